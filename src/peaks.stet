@@ -1,0 +1,54 @@
+// Finds the highest of a series of readings, with vector instructions.
+
+// A block is small enough to be still in the cache when it's searched for the peak's position.
+const block_size = 1024
+
+pub data Peak { value: Int, at: Size }
+
+simd fn highest(values: [Int]) -> Int {
+  require values.size > 0
+  claim every i in 0..values.size { values[i] <= result }
+  claim values.has(result)
+
+  var top = values[0]
+  for i in 0..values.size {
+    invariant every j in 0..i { values[j] <= top }
+    invariant values.has(top)
+
+    top = max(top, values[i])
+  }
+
+  top
+}
+
+// Returns the highest value, and the first place where it's found.
+pub fn find(values: [Int]) -> Peak {
+  require values.size > 0
+  claim never panics
+  claim result.at < values.size and values[result.at] == result.value
+  claim every i in 0..values.size { values[i] <= result.value }
+  claim every i in 0..result.at { values[i] < result.value }
+
+  var value = values[0], at: Size = 0, start: Size = 0
+  while start < values.size {
+    invariant at <= start <= values.size
+    invariant every i in 0..start { values[i] <= value }
+    invariant every i in 0..at { values[i] < value }
+    invariant any i in at..values.size { values[i] == value }
+
+    end = min(start + block_size, values.size)
+    top = highest(values[start..end])
+    if top > value { (value, at) = (top, start) }
+    start = end
+  }
+
+  // So far, `at` is only the start of the peak's block.
+  while values[at] != value {
+    invariant every i in 0..at { values[i] < value }
+    invariant any i in at..values.size { values[i] == value }
+
+    at += 1
+  }
+
+  Peak { value, at }
+}
