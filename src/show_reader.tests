@@ -1,0 +1,77 @@
+import ./fixtures { heading, show_of }
+
+const running_order = """
+  0:00 scene 1 "The garden"
+  0:01 sound S1 a.raw level -3 fade 0.5 "A "big" bang"
+  0:01 light L1 wash=60 aisle=100/0.25 fade 2 "Dawn"
+  0:10 end
+  """
+
+fn complaint(text: Str) -> Text {
+  _ = parse(text) catch e { return e.describe() }
+  "accepted"
+}
+
+test "every part of a show is read" {
+  show = show_of(running_order)
+  expect (show.title, show.room, show.length) == ("Test", -40, 1000)
+  expect show.audio == AudioFormat { rate: 300, channels: 1 }
+  expect show.limits == Limits { loudness: -12, sound_jump: 15, brightness: 800, light_jump: 50 }
+  expect show.allowance
+    == Allowance { sound_cut: 9, sound_fade: 200, light_cut: 40, light_fade: 200 }
+  expect show.lamps[0] == Lamp { name: "wash", lux: 600 }
+  expect show.lamps[2] == Lamp { name: "aisle", lux: 100, preset: 20, is_safety: true }
+
+  bang = Sound { file: "a.raw", level: -3, fade: 50 }
+  dawn: List<Move> = [
+    Move { lamp: 0, level: 60, fade: 200 },
+    Move { lamp: 2, level: 100, fade: 25 },
+  ]
+  expect show.cues == [
+    Cue { at: 0, name: "1", description: "The garden", action: :scene },
+    Cue { at: 100, name: "S1", description: `A "big" bang`, action: :sound(bang) },
+    Cue { at: 100, name: "L1", description: "Dawn", action: :light(dawn) },
+  ]
+}
+
+test "a file that was saved on Windows reads the same" {
+  text = "\u{feff}" + (heading + running_order).replace("\n", "\r\n")
+  expect parse(text) == show_of(running_order)
+}
+
+test "a mistake is reported with its line" {
+  (line, message) = each(
+    ("lamp exit 5 saftey", "expected lamp NAME LUX [preset PERCENT] [safety]"),
+    ("lamp wash 5", "there's already a lamp 'wash'"),
+    ("lamp sun 1000000", "the lamps add up to more than 1000000 lux"),
+    ("room -3", "'room' is given twice"),
+    ("limit smoke 3", "'limit smoke' isn't a setting"),
+    ("0:01 sound S1 a.raw", "a cue ends with a description in quotes"),
+    (`0:01 sound S1 a.raw level 3 "x"`, "'3' isn't a whole number from -60 to 0"),
+    (`0:01 light L1 moon=5 "x"`, "no lamp 'moon' is declared above"),
+    (`0:01 light L1 wash=5 wash=6 "x"`, "'wash' is set twice"),
+    (`0:01 light L1 wash=101 "x"`, "'101' isn't a whole number from 0 to 100"),
+    (`0:01 light L1 fade 1 "x"`, "a light cue has to set a lamp"),
+    ("0:01 scene 1 \"\u{1b}[2J\"", "the line has a control character"),
+    ("0:00 end", "the show can't end at 0:00"),
+  )
+  expect complaint(heading + line) == "line 17: {message}"
+}
+
+test "the running order has to be in order, and complete" {
+  text = heading + running_order
+  expect complaint(text.replace("0:00 scene", "0:02 scene"))
+    == "line 18: this cue is earlier than 1, which is above it"
+  expect complaint(text.replace("0:10", "0:02.99")) == "line 20: the show ends before L1 is done"
+  expect complaint(text.replace("0:10", "0:03")) == "accepted"
+  expect complaint(text + "\nlamp late 1") == "line 21: nothing may come after the end"
+  expect complaint(heading) == "the last line has to be TIME end"
+  expect complaint(text.replace("limit brightness 800", "")) == "'limit brightness' is missing"
+}
+
+test "a damaged file is read or refused, without a panic" (position: u16, byte: u8?) {
+  var bytes = copy (heading + running_order).bytes
+  at = Int(position) % bytes.size
+  if byte is some(changed) { bytes[at] = changed } else { bytes.truncate(at) }
+  _ = complaint(bytes.utf8_lossy())
+}

@@ -1,0 +1,53 @@
+// A show's time is counted in moments from its start. A moment is a hundredth of a second.
+
+pub const tenth = 10
+pub const second = 100
+const minute = 60 * second
+const hour = 60 * minute
+
+pub type Moments = Int where 0 <= it <= 24 * hour
+
+// The moments from `start` up to `end`, which is left out. A span may begin before the show does.
+pub data Span { start: Int, end: Int } where start <= end
+
+pub fn Span.size(self) -> Int { @end - @start }
+
+pub fn Span.has(self, moment: Int) -> Bool { @start <= moment < @end }
+
+pub fn Span.overlaps(self, other: Span) -> Bool { max(@start, other.start) < min(@end, other.end) }
+
+type Seconds = Decimal(2)
+
+// Reads a length such as 3 or 0.25.
+pub fn parse_seconds(text: Str) -> Moments? {
+  if not (try text.get(0)).is_digit() { return none }
+  Moments.of((try Seconds.read(text)).units)
+}
+
+// Reads a time such as 4:05, 4:05.25 or 1:04:05.
+pub fn parse_time(text: Str) -> Moments? {
+  (before, some(last)) = text.cut_last(':') else return none
+  seconds = try parse_seconds(last)
+  if seconds >= minute { return none }
+  Moments.of((try parse_minutes(before)) * minute + seconds)
+}
+
+// Reads 64 or 1:04.
+fn parse_minutes(text: Str) -> Int? {
+  (first, rest) = text.cut(':')
+  leading = Int(try u16.of(try first.to_u64()))
+  minutes = try (rest else return leading).to_u64()
+  if minutes < 60 { leading * 60 + Int(minutes) } else { none }
+}
+
+pub fn seconds_text(length: Int) -> Text { Seconds.units(length).text().without_trailing_zeros() }
+
+// Writes a time with its hundredths.
+pub fn time_text(at: Int) -> Text { "{clock_text(at)}.{(at % second).zero_pad(2)}" }
+
+// Writes a time, rounded down to a whole second.
+pub fn clock_text(at: Int) -> Text {
+  seconds = (at % minute / second).zero_pad(2)
+  if at < hour { return "{at / minute}:{seconds}" }
+  "{at / hour}:{(at % hour / minute).zero_pad(2)}:{seconds}"
+}
