@@ -1,6 +1,10 @@
 // Shows for the tests of several modules.
+import random
+import sim
+import ./clips { Library }
 import ./show_reader
-import ./shows { Show }
+import ./shows { Action, Allowance, AudioFormat, Cue, Lamp, Limits, Move, Show, Sound }
+import ./timeline { Span }
 
 // The top of a show file, in 16 lines. A moment has three samples.
 pub const heading = """
@@ -23,3 +27,102 @@ pub const heading = """
   """
 
 pub fn show_of(running_order: Str) -> Show { show_reader.parse(heading + running_order) }
+
+pub type Recordings = Map<Text, List<i16>>
+
+// Steady sounds for `show_of`, which last 1 second, apart from the hum's 8. They are at -6, -6, -14
+// and -36 dB.
+pub fn steady_sounds() -> Recordings {
+  var recordings: Recordings = Map()
+  recordings["bang.raw"] = List.filled(300, i16(16_384))
+  recordings["antibang.raw"] = List.filled(300, i16(-16_384))
+  recordings["horn.raw"] = List.filled(300, i16(6500))
+  recordings["hum.raw"] = List.filled(2400, i16(512))
+  recordings
+}
+
+pub fn library_of(recordings: Recordings, audio: AudioFormat) -> Library {
+  var library: Library = Map()
+  for name, samples in recordings {
+    var file = List<u8>()
+    for sample in samples { file.put_le16(u16.wrap(sample)) }
+    library[name] = clips.open(name, file, audio)
+  }
+
+  library
+}
+
+// Generates a six-second show whose cues often overlap, interrupt each other and start together.
+pub fn any_show() -> Show {
+  var cues = List<Cue>(), at = 0
+  for number in 0..Sim.below(8) {
+    at += sim.one_of([0, 1, Sim.below(55), 55])
+    cues.push(Cue { at, name: "Q{number}", description: "Effect {number}", action: any_action() })
+  }
+
+  Show {
+    title: "Generated",
+    audio: AudioFormat { rate: sim.one_of([100, 300, 1900]), channels: 1 + Sim.below(2) },
+    room: -20 - Sim.below(30),
+    limits: Limits {
+      loudness: -Sim.below(30),
+      sound_jump: 1 + Sim.below(20),
+      brightness: 1 + Sim.below(1200),
+      light_jump: 1 + Sim.below(200),
+    },
+    allowance: Allowance {
+      sound_cut: Sim.below(13),
+      sound_fade: any_fade(),
+      light_cut: Sim.below(101),
+      light_fade: any_fade(),
+    },
+    lamps: List.filled_by(3, any_lamp),
+    cues,
+    length: 600,
+  }
+}
+
+fn any_fade() -> Int { sim.one_of([0, Sim.below(12), Sim.below(200), 200]) }
+
+fn any_lamp(number: Int) -> Lamp {
+  Lamp {
+    name: "lamp{number}",
+    lux: Sim.below(1000),
+    preset: sim.one_of([0, Sim.below(101)]),
+    is_safety: Sim.below(3) == 0,
+  }
+}
+
+fn any_action() -> Action {
+  match Sim.below(5) {
+    0 => :scene
+    1 | 2 => {
+      level = -sim.one_of([0, Sim.below(12), Sim.below(61)])
+      :sound(Sound { file: "{Sim.below(2)}.raw", level, fade: any_fade() })
+    }
+    else => {
+      first = Sim.below(3)
+      :light(List.filled_by(1 + Sim.below(3), i => any_move((first + i) % 3)))
+    }
+  }
+}
+
+fn any_move(lamp: Int) -> Move {
+  Move { lamp, level: sim.one_of([0, 100, Sim.below(101)]), fade: any_fade() }
+}
+
+// Generates noise for `any_show` to play, which often ends partway through a moment.
+pub fn any_recordings(audio: AudioFormat) -> Recordings {
+  var recordings: Recordings = Map(), rng = random.new(u64(Sim.below(1000)))
+  for number in 0..2 {
+    size = (1 + Sim.below(2 * audio.rate)) * audio.channels
+    recordings["{number}.raw"] = List.filled_by(size, _ => i16(rng.below(65_536) - 32_768))
+  }
+
+  recordings
+}
+
+pub fn any_span(length: Int) -> Span {
+  start = Sim.below(length)
+  Span { start, end: start + Sim.below(length - start + 1) }
+}

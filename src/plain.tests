@@ -1,0 +1,37 @@
+// The plain scan, which the fast code is compared with. It follows README.md's words, goes one
+// sample and one moment at a time, and calls none of the program's functions.
+import ./fixtures { Recordings }
+import ./readings { Readings }
+import ./shows { Show }
+
+fn whole(number: F64) -> Int { number.to_int() else panic("it's in range") }
+
+pub fn energy_at(decibels: Int, show: Show) -> Int {
+  samples = show.audio.rate * show.audio.channels / 10
+  whole((F64(samples) * 32_768.0 * 32_768.0 * F64(10).pow(F64(decibels) / 10.0)).round())
+}
+
+pub fn sound(show: Show, recordings: Recordings) -> Readings {
+  width = show.audio.rate * show.audio.channels / 100
+  var mix = List.filled(show.length * width, 0)
+  for cue in show.cues {
+    :sound(played) = cue.action else continue
+    gain = whole(65_536.0 * F64(10).pow(F64(played.level) / 20.0))
+    samples = recordings.get(played.file) else panic("it was recorded")
+    for i, sample in samples {
+      faded = if i / width < played.fade { gain * (i / width + 1) / played.fade } else { gain }
+      mix[cue.at * width + i] += (sample * faded + 32_768).floor_div(65_536)
+    }
+  }
+
+  level =
+    List.filled_by(show.length, at => mix[max(at - 9, 0) * width..(at + 1) * width].sum(x => x * x))
+  room = energy_at(show.room, show)
+  jump = List.filled_by(show.length, at => {
+    var before = 0
+    for tenths in 1..=min(10, at / 10) { before += level[at - 10 * tenths] }
+    (level[at] * 1000).ceil_div(max(before / 10, room))
+  })
+
+  Readings { level, jump }
+}

@@ -1,0 +1,46 @@
+import ./fixtures { any_recordings, any_show, any_span, library_of, show_of, steady_sounds }
+import ./plain
+
+fn readings_of(cues: Str) -> Readings {
+  show = show_of("{cues}\n0:10 end")
+  library = library_of(steady_sounds(), show.audio)
+  Mixer(show, library).read(Span { start: 0, end: show.length })
+}
+
+const bang = "0:01 sound S1 bang.raw \"Bang\"\n"
+const bang_energy = 30 * 16_384 * 16_384
+
+test "the whole show, and any part of it, reads as a plain scan does" (_run: u8) {
+  show = any_show()
+  recordings = any_recordings(show.audio)
+  library = library_of(recordings, show.audio)
+  mixer = Mixer(show, library)
+  expected = plain.sound(show, recordings)
+  expect mixer.read(Span { start: 0, end: show.length }) == expected
+
+  span = any_span(show.length)
+  expect mixer.read(span).level == expected.level[span.start..span.end]
+  expect mixer.read(span).jump == expected.jump[span.start..span.end]
+}
+
+test "overlapping sounds are mixed before they're measured" {
+  expect readings_of(bang).level[150] == bang_energy
+  expect readings_of(bang.repeat(2)).level[150] == 4 * bang_energy
+  expect readings_of(bang + `0:01 sound S2 antibang.raw "Its opposite"`).level[150] == 0
+}
+
+test "a jump is from the room, or from what was playing" {
+  expect to_decibels(readings_of(bang).jump[109], no_jump).round() == 34.0
+  over_hum = readings_of("0:00 sound S0 hum.raw \"Hum\"\n" + bang)
+  expect to_decibels(over_hum.jump[109], no_jump).round() == 30.0
+}
+
+test "a sound has to end by the end of the show" {
+  expect readings_of(`0:09 sound S1 bang.raw "Bang"`).level[999] == bang_energy
+  expect readings_of(`0:09.01 sound S1 bang.raw "Bang"`) fails Unplayable { cue: "S1", .. }
+}
+
+test "128 sounds may play at once, and no more" {
+  expect readings_of(bang.repeat(128)).level[150] == 128 * 128 * bang_energy
+  expect readings_of(bang.repeat(129)) fails Unplayable { .. }
+}
