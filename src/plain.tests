@@ -35,3 +35,45 @@ pub fn sound(show: Show, recordings: Recordings) -> Readings {
 
   Readings { level, jump }
 }
+
+type Dimmer { output: Int, target: Int, step: Int = 0, moments_left: Int = 0 }
+
+pub fn light(show: Show) -> Readings {
+  one_lux = 4_294_967_296
+  var dimmers = show.lamps.map(lamp => {
+    preset = lamp.lux * lamp.preset * one_lux / 100
+    Dimmer { output: preset, target: preset }
+  })
+
+  var levels = List<Int>()
+  for moment in -10..show.length {
+    for cue in show.cues {
+      if cue.at != moment { continue }
+      :light(moves) = cue.action else continue
+      for move in moves {
+        dimmers[move.lamp].go(show.lamps[move.lamp].lux * move.level * one_lux / 100, move.fade)
+      }
+    }
+
+    for edit dimmer in dimmers { dimmer.tick() }
+    levels.push((dimmers.sum(dimmer => dimmer.output) + one_lux / 2) / one_lux)
+  }
+
+  jump = List.filled_by(show.length, at => {
+    var widest = 0
+    for before in levels[at..at + 10] { widest = max(widest, (levels[at + 10] - before).abs()) }
+    widest
+  })
+
+  Readings { level: levels[10..], jump }
+}
+
+fn Dimmer.go(edit self, target: Int, fade: Int) {
+  (@target, @moments_left) = (target, fade)
+  if fade == 0 { @output = target } else { @step = (target - @output) / fade }
+}
+
+fn Dimmer.tick(edit self) {
+  @moments_left -= 1
+  @output = if @moments_left > 0 { @output + @step } else { @target }
+}

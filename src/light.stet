@@ -1,0 +1,113 @@
+// Plays a show's light cues and measures the stage's brightness.
+import ./readings { Readings }
+import ./shows { Percent, Show }
+import ./timeline { Span, tenth }
+
+// A lamp's output is in lux, with this many bits after the binary point.
+const fraction_bits = 32
+
+// One lamp's straight fade between two outputs, which rules the lamp until its next ramp starts.
+// `cue` is its place in the running order, or none for the lamp's preset.
+type Ramp { cue: Int?, start: Int, fade: Int, from: Int, to: Int }
+
+fn Ramp.slope(self) -> Int { (@to - @from) / @fade }
+
+fn Ramp.output_after(self, moments: Int) -> Int {
+  if moments >= @fade { @to } else { @from + @slope() * moments }
+}
+
+// All that one lamp does, in order of time, beginning with its preset.
+type Track { lux: Int, ramps: List<Ramp> }
+
+pub type Rig { tracks: List<Track> }
+
+fn output(lux: Int, level: Percent) -> Int { ((lux * level) << fraction_bits) / 100 }
+
+pub fn Rig.new(show: Show) -> Rig {
+  var tracks = show.lamps.map(lamp => {
+    // The first moment's jump looks back a tenth of a second, so the preset starts there.
+    preset = output(lamp.lux, lamp.preset)
+    Track {
+      lux: lamp.lux,
+      ramps: [Ramp { cue: none, start: -tenth, fade: 0, from: preset, to: preset }],
+    }
+  })
+
+  for index, cue in show.cues {
+    :light(moves) = cue.action else continue
+    for move in moves {
+      edit track = tracks[move.lamp]
+      previous = track.ramps[track.ramps.size - 1]
+      from = previous.output_after(cue.at - previous.start)
+      to = output(track.lux, move.level)
+      track.ramps.push(Ramp { cue: index, start: cue.at, fade: move.fade, from, to })
+    }
+  }
+
+  Rig { tracks }
+}
+
+// A moment's level is the sum of the lamps, in whole lux. Its jump is the most that the level
+// differs, up or down, from any in the tenth of a second before.
+pub fn Rig.read(self, span: Span) -> Readings {
+  levels = @brightness(Span { start: span.start - tenth, end: span.end })
+  var jump = List.filled(span.size(), 0)
+  find_jumps(levels, edit jump)
+  Readings { level: levels[tenth..], jump }
+}
+
+// A job's totals stay in the cache while every lamp is added to them.
+const moments_per_job = 2048
+
+fn Rig.brightness(self, span: Span) -> List<Int> {
+  half_a_lux = 1 << (fraction_bits - 1)
+  var totals = List.filled(span.size(), half_a_lux)
+  totals.parallel_chunks(moments_per_job, (offset, edit chunk) => {
+    for track in @tracks { track.add_to(edit chunk, span.start + offset) }
+    for edit total in chunk { total >>= fraction_bits }
+  })
+
+  totals
+}
+
+fn Track.ramp_at(self, moment: Int) -> Int {
+  @ramps.partition_point(ramp => ramp.start <= moment) - 1
+}
+
+// Adds the lamp's output to the totals, the first of which is for the moment `start`.
+fn Track.add_to(self, edit totals: [Int], start: Int) {
+  end = start + totals.size
+  for index in @ramp_at(start)..=@ramp_at(end - 1) {
+    ramp = @ramps[index]
+    first = max(ramp.start, start)
+    stop = min(@ramps.get(index + 1)?.start else end, end)
+    arrival = (ramp.start + ramp.fade - 1).clamp(first, stop)
+    if first < arrival {
+      initial = ramp.output_after(first - ramp.start + 1)
+      add_line(edit totals[first - start..arrival - start], initial, ramp.slope())
+    }
+
+    add_line(edit totals[arrival - start..stop - start], ramp.to, 0)
+  }
+}
+
+// Adds a value that changes by `slope` from each total to the next. Nothing wraps, because of
+// `shows.max_lux`, and `+%` lets the loop be vectorized.
+simd fn add_line(edit totals: [Int], initial: Int, slope: Int) {
+  var value = initial
+  for i in 0..totals.size {
+    totals[i] = totals[i] +% value
+    value = value +% slope
+  }
+}
+
+simd fn find_jumps(levels: [Int], edit jumps: [Int]) {
+  require levels.size == jumps.size + tenth
+
+  for back in 1..=tenth {
+    for i in 0..jumps.size {
+      (now, before) = (levels[i + tenth], levels[i + tenth - back])
+      jumps[i] = max(jumps[i], max(now -% before, before -% now))
+    }
+  }
+}

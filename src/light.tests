@@ -1,0 +1,40 @@
+import ./fixtures { any_show, any_span, show_of }
+import ./plain
+
+fn readings_of(cues: [Str]) -> Readings {
+  show = show_of(cues.map(cue => "{cue} \"x\"\n").join("") + "0:30 end")
+  readings = Rig(show).read(Span { start: 0, end: show.length })
+  expect readings == plain.light(show)
+  readings
+}
+
+test "the whole show, and any part of it, reads as a plain scan does" (_run: u8) {
+  show = any_show()
+  expected = plain.light(show)
+  expect Rig(show).read(Span { start: 0, end: show.length }) == expected
+
+  span = any_span(show.length)
+  expect Rig(show).read(span).level == expected.level[span.start..span.end]
+  expect Rig(show).read(span).jump == expected.jump[span.start..span.end]
+}
+
+test "lamps add up, and an even fade has an even jump" {
+  readings = readings_of(["0:00 light L1 spot=10", "0:19 light L2 wash=100 fade 3"])
+  expect (readings.level[1899], readings.level[2049], readings.level[2199]) == (120, 420, 720)
+  expect readings.jump[1909..2200].all(jump => jump == 20)
+}
+
+test "a preset is no jump, but a blackout is" {
+  expect readings_of([]).jump.max() == 0
+  expect readings_of(["0:00 light L1 aisle=0"]).jump[0] == 20
+}
+
+test "the shortest flash is seen" {
+  expect readings_of(["0:01 light L1 spot=100", "0:01.01 light L2 spot=0"]).jump[100] == 1000
+  expect readings_of(["0:01 light L1 spot=100", "0:01 light L2 spot=0 fade 1"]).jump[100] == 990
+}
+
+test "an interrupted fade goes on from where it had got to" {
+  readings = readings_of(["0:01 light L1 spot=100 fade 4", "0:02 light L2 spot=0 fade 1"])
+  expect (readings.level[199], readings.level[249], readings.level[299]) == (270, 145, 20)
+}
