@@ -56,6 +56,22 @@ pub fn Rig.read(self, span: Span) -> Readings {
   Readings { level: levels[tenth..], jump }
 }
 
+// Returns the cue whose lamp changed most in the tenth of a second up to this moment.
+pub fn Rig.fastest_cue(self, moment: Int) -> Int? {
+  fastest = try @tracks.max_by(track => track.recent_change(moment))
+  if fastest.recent_change(moment) == 0 { return none }
+  fastest.ramps[fastest.ramp_at(moment)].cue
+}
+
+fn Track.recent_change(self, moment: Int) -> Int {
+  (@output_at(moment) - @output_at(moment - tenth)).abs()
+}
+
+fn Track.output_at(self, moment: Int) -> Int {
+  ramp = @ramps[@ramp_at(moment)]
+  ramp.output_after(moment - ramp.start + 1)
+}
+
 // A job's totals stay in the cache while every lamp is added to them.
 const moments_per_job = 2048
 

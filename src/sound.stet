@@ -92,6 +92,23 @@ pub fn Mixer.read(self, span: Span) -> Readings {
   Readings { level, jump }
 }
 
+// Returns the cue that would be loudest by itself in the tenth of a second up to this moment.
+pub fn Mixer.loudest_cue(self, moment: Int) -> Int? {
+  window = Span { start: moment + 1 - tenth, end: moment + 1 }
+  audible = @voices.filter(voice => voice.span.overlaps(window))
+  audible.max_by(voice => voice.energy_alone(window, @samples_per_moment))?.cue
+}
+
+fn Voice.energy_alone(self, span: Span, samples_per_moment: Int) -> Int {
+  var mix = List.filled(samples_per_moment, i32(0)), energy = 0
+  for moment in span.start..span.end {
+    @add_moment(moment, edit mix)
+    energy += drain_energy(edit mix)
+  }
+
+  energy
+}
+
 const moments_per_job = 128
 
 // Returns the sum of the squares of the mixed samples, for each moment of the span.

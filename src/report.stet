@@ -1,0 +1,61 @@
+// What the crew is told.
+import unicode
+import ./peaks
+import ./readings { Measure }
+import ./shows { Show }
+import ./sound
+import ./survey { Survey }
+import ./timeline { seconds_text, time_text }
+
+// Lists the show's four peaks, and then its surprises.
+pub fn measurements(show: Show, survey: Survey) -> Text {
+  "{peak_table(show, survey)}\n{surprise_table(show, survey)}"
+}
+
+fn peak_table(show: Show, survey: Survey) -> Text {
+  var rows: List<List<Text>> = [["measure", "peak", "at", "limit", "over for"]]
+  for measure in Measure.all {
+    values = survey.measurement.values(measure)
+    limit = survey.thresholds.limit(measure)
+    peak = peaks.find(values)
+    rows.push([
+      measure.label,
+      reading_text(show, measure, peak.value),
+      time_text(peak.at),
+      reading_text(show, measure, limit),
+      "{seconds_text(values.count(value => value > limit))} s",
+    ])
+  }
+
+  unicode.format_table(rows, [:left, :right, :right, :right, :right])
+}
+
+fn surprise_table(show: Show, survey: Survey) -> Text {
+  found = survey.surprises()
+  if found.is_empty() { return "Nothing is over a limit.\n" }
+  var rows: List<List<Text>> = [["from", "to", "over in", "peak", "cues"]]
+  for surprise in found {
+    peak = survey.peak_in(surprise.measure, surprise.span)
+    rows.push([
+      time_text(surprise.span.start),
+      time_text(surprise.span.end),
+      surprise.measure.label,
+      reading_text(show, surprise.measure, peak.value),
+      survey.causes(surprise).map(index => show.cues[index].name).join(" "),
+    ])
+  }
+
+  unicode.format_table(rows, [:right, :right, :left, :right])
+}
+
+fn reading_text(show: Show, measure: Measure, value: Int) -> Text {
+  match measure {
+    :loudness => decibel_text(value, sound.full_scale(show.audio))
+    :sound_jump => decibel_text(value, sound.no_jump)
+    :brightness | :light_jump => "{value} lux"
+  }
+}
+
+fn decibel_text(value: Int, reference: Int) -> Text {
+  if value == 0 { "silent" } else { "{sound.to_decibels(value, reference).to_fixed(1)} dB" }
+}
