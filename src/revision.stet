@@ -1,0 +1,90 @@
+// Applies proposed changes to a show. Whatever is proposed, the result keeps to the crew's rules,
+// so the planner that does the proposing needn't be trusted.
+import ./shows { Action, Allowance, Cue, Move, Show, Sound }
+import ./timeline { Moments }
+
+// A proposed change to one cue. `cut` is in dB for a sound, and in percent for a light.
+pub data Adjustment { cut: Size = 0, extra_fade: Size = 0 }
+
+// The revised show allows no more changes, so planning it again can't spend the allowance twice.
+pub fn revise(show: Show, adjustments: [Adjustment]) -> Show {
+  require adjustments.size == show.cues.size
+  claim keeps_the_rules(show, result)
+
+  cues = List.filled_by(show.cues.size, index => revise_cue(show, index, adjustments[index]))
+  Show { ..show, cues, allowance: Allowance {} }
+}
+
+// The same cues are in the same order, and the lamps and limits are as they were.
+pub spec fn keeps_the_rules(show: Show, revised: Show) -> Bool {
+  revised == Show { ..show, cues: revised.cues, allowance: Allowance {} }
+    and revised.cues.size == show.cues.size
+    and every i in 0..show.cues.size { is_allowed_cue(show, show.cues[i], revised.cues[i]) }
+}
+
+spec fn is_allowed_cue(show: Show, was: Cue, now: Cue) -> Bool {
+  if now.at != was.at or now.name != was.name or now.description != was.description { return false }
+  match was.action {
+    :scene => now.action is :scene
+    :sound(sound) =>
+      now.action is :sound(revised) and is_allowed_sound(show.allowance, sound, revised)
+    :light(moves) => now.action is :light(revised)
+      and revised.size == moves.size
+      and every i in 0..moves.size { is_allowed_move(show, moves[i], revised[i]) }
+  }
+}
+
+spec fn is_allowed_sound(allowance: Allowance, was: Sound, now: Sound) -> Bool {
+  now.file == was.file
+    and was.level - allowance.sound_cut <= now.level <= was.level
+    and was.fade <= now.fade <= max(was.fade, allowance.sound_fade)
+}
+
+// A safety lamp keeps its fade as well as its level, since a slower rise would leave it dimmer.
+spec fn is_allowed_move(show: Show, was: Move, now: Move) -> Bool {
+  if show.lamps.get(was.lamp) is some(lamp) and lamp.is_safety { return now == was }
+  now.lamp == was.lamp
+    and 0 <= (was.level - now.level) * 100 <= was.level * show.allowance.light_cut
+    and was.fade <= now.fade <= max(was.fade, show.allowance.light_fade)
+}
+
+pub fn revise_cue(show: Show, index: Size, adjustment: Adjustment) -> Cue {
+  require index < show.cues.size
+  claim is_allowed_cue(show, show.cues[index], result)
+
+  cue = show.cues[index]
+  action: Action = match cue.action {
+    :scene => :scene
+    :sound(sound) => :sound(revise_sound(show.allowance, sound, adjustment))
+    :light(moves) => :light(moves.map(move => revise_move(show, index, move, adjustment)))
+  }
+
+  Cue { ..cue, action }
+}
+
+fn revise_sound(allowance: Allowance, sound: Sound, adjustment: Adjustment) -> Sound {
+  level = max(sound.level - min(adjustment.cut, allowance.sound_cut), shows.quietest_level)
+  fade = max(sound.fade, min(sound.fade + adjustment.extra_fade, allowance.sound_fade))
+  Sound { ..sound, level, fade }
+}
+
+fn revise_move(show: Show, index: Size, move: Move, adjustment: Adjustment) -> Move {
+  claim is_allowed_move(show, move, result)
+
+  if show.lamps[move.lamp].is_safety { return move }
+  level = move.level - move.level * min(adjustment.cut, show.allowance.light_cut) / 100
+  wanted = min(move.fade + adjustment.extra_fade, show.allowance.light_fade)
+  Move { ..move, level, fade: max(move.fade, fit_before_next_move(show, index, move.lamp, wanted)) }
+}
+
+// Shortens a fade so that it ends by the lamp's next cue, or by the show's end. Otherwise the lamp
+// would never reach its level, which could be a deeper cut than the crew allowed.
+fn fit_before_next_move(show: Show, index: Size, lamp: Size, fade: Moments) -> Moments {
+  for later in show.cues[index + 1..] {
+    gap = later.at - show.cues[index].at
+    if gap >= fade { break }
+    if later.action is :light(moves) and moves.any(move => move.lamp == lamp) { return gap }
+  }
+
+  min(fade, show.length - show.cues[index].at)
+}
