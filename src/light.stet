@@ -1,6 +1,6 @@
 // Plays a show's light cues and measures the stage's brightness.
 import ./readings { Readings }
-import ./shows { Percent, Show }
+import ./shows { Move, Percent, Show }
 import ./timeline { Span, tenth }
 
 // A lamp's output is in lux, with this many bits after the binary point.
@@ -19,7 +19,7 @@ fn Ramp.output_after(self, moments: Int) -> Int {
 // All that one lamp does, in order of time, beginning with its preset.
 type Track { lux: Int, ramps: List<Ramp> }
 
-pub type Rig { tracks: List<Track> }
+pub type Rig { tracks: List<Track>, length: Int }
 
 fn output(lux: Int, level: Percent) -> Int { ((lux * level) << fraction_bits) / 100 }
 
@@ -44,7 +44,36 @@ pub fn Rig.new(show: Show) -> Rig {
     }
   }
 
-  Rig { tracks }
+  Rig { tracks, length: show.length }
+}
+
+// Gives a light cue new levels and fades, and returns the span whose readings that may change.
+pub fn Rig.set(edit self, cue: Int, moves: [Move]) -> Span {
+  var start = 0, end = 0
+  for move in moves {
+    edit track = @tracks[move.lamp]
+    index = track.ramps.partition_point(ramp => ramp.cue is not some(its_cue) or its_cue < cue)
+    track.ramps[index].fade = move.fade
+    track.ramps[index].to = output(track.lux, move.level)
+    start = track.ramps[index].start
+    end = max(end, track.reconnect(index) else @length)
+  }
+
+  Span { start, end: end + tenth }
+}
+
+// Has each ramp after a changed one start from where the lamp now is. Returns a moment by which the
+// lamp is back on its old course, or none if it never is.
+fn Track.reconnect(edit self, changed: Int) -> Int? {
+  for index in changed + 1..@ramps.size {
+    previous = @ramps[index - 1]
+    @ramps[index].from = previous.output_after(@ramps[index].start - previous.start)
+    arrival = @ramps[index].start + @ramps[index].fade
+    is_interrupted = @ramps.get(index + 1) is some(next) and next.start < arrival
+    if not is_interrupted { return arrival }
+  }
+
+  none
 }
 
 // A moment's level is the sum of the lamps, in whole lux. Its jump is the most that the level

@@ -17,12 +17,20 @@ type Gain = i32 where 0 <= it <= full_gain
 // A jump is a ratio of two energies, in thousandths.
 pub const no_jump = 1000
 
+// How far back a moment's readings look.
+const history = second + tenth
+
 pub data Unplayable { cue: Text, reason: Text }
 
 // A sound cue as the mixer plays it. `cue` is its place in the running order.
 type Voice { cue: Int, span: Span, bytes: [u8], gain: Gain, fade: Int }
 
-pub type Mixer { voices: List<Voice>, samples_per_moment: Int, room_energy: Int }
+pub type Mixer {
+  voices: List<Voice>,
+  samples_per_moment: Int,
+  room_energy: Int,
+  pub readonly most_at_once: Int,
+}
 
 // Returns `reference`, raised or lowered by some decibels of energy.
 pub fn from_decibels(decibels: Int, reference: Int) -> Int {
@@ -46,7 +54,7 @@ fn gain_of(level: shows.SoundLevel) -> Gain {
 // The library has to hold every file that the show names.
 pub fn Mixer.new(show: Show, library: Library) -> Mixer {
   samples_per_moment = show.audio.samples_per_moment()
-  var voices = List<Voice>(), ends = List<Int>()
+  var voices = List<Voice>(), ends = List<Int>(), most_at_once = 0
   for index, cue in show.cues {
     :sound(sound) = cue.action else continue
     bytes = (library.get(sound.file) else panic("every sound was loaded")).sample_bytes()
@@ -57,7 +65,8 @@ pub fn Mixer.new(show: Show, library: Library) -> Mixer {
 
     ends.retain(end => end > span.start)
     ends.push(span.end)
-    if ends.size > max_at_once {
+    most_at_once = max(most_at_once, ends.size)
+    if most_at_once > max_at_once {
       fail Unplayable { cue: cue.name, reason: "{max_at_once} sounds are already playing" }
     }
 
@@ -67,14 +76,28 @@ pub fn Mixer.new(show: Show, library: Library) -> Mixer {
   Mixer {
     voices,
     samples_per_moment,
+    most_at_once,
     room_energy: from_decibels(show.room, full_scale(show.audio)),
   }
+}
+
+fn Mixer.voice_index(self, cue: Int) -> Int { @voices.partition_point(voice => voice.cue < cue) }
+
+// How many moments a sound cue plays for.
+pub fn Mixer.length_of(self, cue: Int) -> Int { @voices[@voice_index(cue)].span.size() }
+
+// Gives a sound cue a new level and fade, and returns the span whose readings that may change.
+pub fn Mixer.set(edit self, cue: Int, sound: Sound) -> Span {
+  edit voice = @voices[@voice_index(cue)]
+  gain = gain_of(sound.level)
+  changed = if gain == voice.gain { max(voice.fade, sound.fade) } else { voice.span.size() }
+  (voice.gain, voice.fade) = (gain, sound.fade)
+  Span { start: voice.span.start, end: voice.span.start + changed + history }
 }
 
 // A moment's level is the energy of the tenth of a second that ends with it. Its jump compares that
 // with the average of the second before that tenth, or with the room if the room is louder.
 pub fn Mixer.read(self, span: Span) -> Readings {
-  history = second + tenth
   energies = @energies(Span { start: span.start - history, end: span.end })
   var earlier = energies[..second].sum(energy => i128(energy))
   var latest = energies[second..history].sum()

@@ -2,14 +2,14 @@
 import ./clips { Library }
 import ./light { Rig }
 import ./peaks { Peak }
-import ./readings { Measure, Measurement, Thresholds }
-import ./shows { Show }
+import ./readings { Measure, Measurement, Readings, Thresholds }
+import ./shows { Action, Show }
 import ./sound { Mixer }
 import ./surprises { Surprise }
 import ./timeline { Span, second }
 
 pub type Survey {
-  mixer: Mixer,
+  pub readonly mixer: Mixer,
   rig: Rig,
   pub readonly thresholds: Thresholds,
   pub readonly measurement: Measurement,
@@ -56,4 +56,35 @@ pub fn Survey.causes(self, surprise: Surprise) -> List<Int> {
   })
 
   Set.of(cues).keys()
+}
+
+// Measures the part of the show that a change to one cue would affect. The change is kept if
+// `is_wanted` says so, given that part's readings before and after. Returns whether it was kept.
+pub fn Survey.try_change(
+  edit self,
+  cue: Int,
+  current: Action,
+  proposed: Action,
+  is_wanted: fn(Readings, Readings) -> Bool,
+) -> Bool {
+  affected = @set(cue, proposed)
+  is_sound = proposed is :sound(_)
+  edit kept = if is_sound { @measurement.sound } else { @measurement.light }
+  span = Span { ..affected, end: min(affected.end, kept.level.size) }
+  after = if is_sound { @mixer.read(span) } else { @rig.read(span) }
+  if is_wanted(kept.part(span), after) {
+    kept.replace_part(span, after)
+    return true
+  }
+
+  _ = @set(cue, current)
+  false
+}
+
+fn Survey.set(edit self, cue: Int, action: Action) -> Span {
+  match action {
+    :scene => Span { start: 0, end: 0 }
+    :sound(played) => @mixer.set(cue, played)
+    :light(moves) => @rig.set(cue, moves)
+  }
 }

@@ -1,0 +1,71 @@
+import ./fixtures { any_recordings, any_show, library_of, show_of, steady_sounds }
+
+fn show_with(cues: [Str]) -> Show {
+  show_of(cues.map(cue => "{cue} \"x\"\n").join("") + "0:10 end")
+}
+
+fn expect_plan(written: [Str], expected: [Str]) {
+  show = show_with(written)
+  expect plan(show, library_of(steady_sounds(), show.audio)).cues == show_with(expected).cues
+}
+
+test "a show that's within its limits is left alone" {
+  cues = ["0:00 sound S1 hum.raw", "0:01 light L1 wash=100 fade 1.2"]
+  expect_plan(cues, cues)
+}
+
+test "a snap gets the shortest fade that will do, and keeps its level" {
+  expect_plan(
+    ["0:01 light L1 wash=100", "0:05 light L2 wash=50"],
+    ["0:01 light L1 wash=100/1.25", "0:05 light L2 wash=50/0.75"],
+  )
+}
+
+test "a stage that's too bright is dimmed, apart from its safety lamp" {
+  expect_plan(
+    ["0:01 light L1 spot=100 aisle=100 fade 5"],
+    ["0:01 light L1 spot=70 aisle=100 fade 5"],
+  )
+}
+
+test "sounds that are only too loud together share the cut" {
+  var show = show_with(["0:01 sound S1 horn.raw", "0:01 sound S2 horn.raw"])
+  show.limits.sound_jump = 90
+  shared = show_with(["0:01 sound S1 horn.raw level -4", "0:01 sound S2 horn.raw level -4"])
+  expect plan(show, library_of(steady_sounds(), show.audio)).cues == shared.cues
+}
+
+test "a faint hum isn't cut for the sake of a bang that can't be mended" {
+  bang = "0:03 sound S2 bang.raw"
+  softened = "0:03 sound S2 bang.raw level -9 fade 1"
+  hum = "0:00 sound S1 hum.raw level -6"
+  expect_plan([hum, bang, bang, bang], [hum, softened, softened, softened])
+}
+
+test "a fade is found for a sound that opens with silence" {
+  var show = show_with(["0:01 sound S1 late.raw"]), recordings = steady_sounds()
+  show.allowance.sound_cut = 0
+  recordings["late.raw"] = List.filled_by(900, i => if i < 150 { i16(0) } else { i16(3000) })
+  library = library_of(recordings, show.audio)
+  expect Survey(show, library).surprises().size == 1
+  expect Survey(plan(show, library), library).surprises().is_empty()
+}
+
+fn total_excess(survey: Survey, department: Department) -> F64 {
+  measures_of(department)
+    .sum(measure => excess(survey.measurement.values(measure), survey.thresholds.limit(measure)))
+}
+
+test "the search's readings stay true, and neither sound nor light is made worse overall" (
+  _run: u8,
+) {
+  show = any_show()
+  library = library_of(any_recordings(show.audio), show.audio)
+  var planner = Planner(show, library)
+  planner.search()
+  afresh = Survey(revision.revise(show, planner.adjustments), library)
+  expect planner.survey.measurement == afresh.measurement
+  for department in Department.all {
+    expect total_excess(afresh, department) <= total_excess(Survey(show, library), department)
+  }
+}
