@@ -104,7 +104,8 @@ fn Track.output_at(self, moment: Int) -> Int {
 // A job's totals stay in the cache while every lamp is added to them.
 const moments_per_job = 2048
 
-fn Rig.brightness(self, span: Span) -> List<Int> {
+// The span may begin up to a tenth of a second before the show.
+pub fn Rig.brightness(self, span: Span) -> List<Int> {
   half_a_lux = 1 << (fraction_bits - 1)
   var totals = List.filled(span.size(), half_a_lux)
   totals.parallel_chunks(moments_per_job, (offset, edit chunk) => {

@@ -10,7 +10,7 @@ import ./timeline { Span, second }
 
 pub type Survey {
   pub readonly mixer: Mixer,
-  rig: Rig,
+  pub readonly rig: Rig,
   pub readonly thresholds: Thresholds,
   pub readonly measurement: Measurement,
 }

@@ -1,0 +1,49 @@
+import ./fixtures { library_of, show_of, steady_sounds }
+
+fn guide_to(running_order: Str) -> Text {
+  show = show_of(running_order)
+  library = library_of(steady_sounds(), show.audio)
+  write(show, Survey(show, library))
+}
+
+test "each kind of surprise is put in plain words, under its scenes" {
+  running_order = """
+    0:00 sound S0 hum.raw "Bees"
+    0:01.5 sound S1 bang.raw "A door slams"
+    0:04 scene 1 "The storm"
+    0:04.5 light L1 spot=50 "Lightning"
+    0:04.7 light L2 spot=0 "Lightning"
+    0:07 light L3 spot=100 "The sun"
+    0:08 scene 2 "Noon"
+    0:09 light L4 spot=0 "An eclipse"
+    0:10 scene 3 "Night"
+    0:11.5 end
+    """
+  expected = """
+    Test: what to expect
+
+    This guide lists the moments that may feel loud, bright or sudden.
+    Times are counted from the start of the show, which ends at 0:12.
+
+    The beginning (from 0:00)
+      0:01 to 0:02  Sudden sound: A door slams
+      0:01 to 0:03  Loud sound: A door slams
+
+    The storm (from 0:04)
+      0:04 to 0:05  Flashing light: Lightning
+      0:07 to 0:08  Suddenly brighter: The sun
+      0:07 to 0:09  Bright light: The sun
+
+    Noon (from 0:08)
+      0:07 to 0:09  Bright light: The sun
+      0:09 to 0:10  Suddenly darker: An eclipse
+
+    Night (from 0:10)
+      No surprises.\n
+    """
+  expect guide_to(running_order) == expected
+}
+
+test "a preset that's too bright is listed, though no cue causes it" {
+  expect guide_to("lamp work 900 preset 100\n0:05 end").ends_with("  0:00 to 0:05  Bright light\n")
+}
