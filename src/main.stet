@@ -1,16 +1,22 @@
 // The command line, and all of the program's reading and writing.
 import cli
+import file_trees
 import io
 import system
 import ./clips { Library }
+import ./guide
+import ./planner
 import ./report
+import ./revision
 import ./show_reader
+import ./show_writer
 import ./shows { Show }
 import ./survey { Survey }
 
 // Measures the jumps in a show's sound and light, and plans a gentler performance.
 type Command =
-  | measure(show: cli.File, sounds: cli.File)  // list the peaks, and all that's over a limit
+  | measure(show: cli.File, sounds: cli.File)              // list its peaks and surprises
+  | plan(show: cli.File, sounds: cli.File, out: cli.File)  // revise it, into a new folder
 
 Command is cli.Cli
 
@@ -54,9 +60,37 @@ fn measure(show: Show, sounds: Path) {
   print(report.measurements(show, survey_of(show, library)))
 }
 
+// The folder appears whole or not at all, so a guide is never beside a show that it isn't for.
+fn save_plan(out: Path, show_text: Str, guide_text: Str) {
+  options = system.TreeOptions { max_total_bytes: show_text.size + guide_text.size, mode: 0o666 }
+  file_trees.save_tree_with(out, options, (edit tree) => {
+    tree.add_file("show.txt", add => add(show_text))
+    tree.add_file("guide.txt", add => add(guide_text))
+  })
+}
+
+fn plan(show: Show, sounds: Path, out: cli.File) {
+  claim before show_writer.write(saved) { revision.keeps_the_rules(show, saved) }
+
+  library = read_sounds(show, sounds)
+  original = survey_of(show, library)
+  as_written = report.measurements(show, original)
+  revised = planner.plan(show, original)
+
+  // The guide comes from measuring the revised show afresh, and not from the planner's readings.
+  survey = survey_of(revised, library)
+  save_plan(out.path(), show_writer.write(revised), guide.write(revised, survey)) catch e {
+    fail Failure.write_failed("can't make the folder {out.text()}: {e}")
+  }
+
+  print("AS WRITTEN\n{as_written}\nCHANGES\n{report.changes(show, revised)}")
+  print("\nAS REVISED\n{report.measurements(revised, survey)}")
+}
+
 fn run(command: Command) {
   match command {
     :measure(show, sounds) => measure(read_show(show), sounds.path())
+    :plan(show, sounds, out) => plan(read_show(show), sounds.path(), out)
   }
 }
 

@@ -1,6 +1,10 @@
 // These tests run the real main on a simulated machine.
-import server/scenarios { CommandResult, run_command, start_command, write_file }
-import ./fixtures { heading }
+import server/scenarios {
+  CommandResult, check_all_or_nothing, check_concurrent, read_file, run_command, start_command,
+  write_file,
+}
+import ./fixtures { any_recordings, any_show, heading, library_of }
+import ./plain
 
 const running_order = """
   0:00 scene 1 "The party"
@@ -74,5 +78,99 @@ test "a reader that goes away ends the tool with 141" with scenarios {
     process = start_command("measure show sounds")
     process.close_output()
     expect process.wait_for_exit(1m) == 141
+  })
+}
+
+fn saved(name: Str) -> Text { read_file(name) else panic("it should have been saved") }
+
+test "plan saves a revised show that measures as it reported, and a guide to it" with scenarios {
+  // The safety lamp still snaps by 20 lux, which leaves the spot 30 in each tenth of a second.
+  changes = """
+    0:01.00  S1  bang.raw  level 0 -> -6 dB, fade 0 -> 1 s
+    0:03.00  L1  spot      level 100 -> 60%, fade 0 -> 2 s
+    """
+  with_tool(() => {
+    planned = run_command("plan show sounds out")
+    revised = run_command("measure out/show.txt sounds").stdout
+    expect planned == CommandResult {
+      stdout: "AS WRITTEN\n{as_written}\nCHANGES\n{changes}\n\nAS REVISED\n{revised}",
+    }
+
+    expect saved("out/guide.txt").contains("The cake (from 0:03)\n  No surprises.")
+  })
+}
+
+test "planning a revised show changes nothing more" with scenarios {
+  with_tool(() => {
+    write_file("show", (heading + running_order).replace("sound-cut 9", "sound-cut 1"))
+    expect run_command("plan show sounds out").exit_code == 0
+    expect run_command("plan out/show.txt sounds again").stdout.contains("CHANGES\nNone.")
+    expect saved("out/guide.txt").contains("A balloon pops")
+    expect saved("again/guide.txt") == saved("out/guide.txt")
+  })
+}
+
+test "plan overwrites nothing" with scenarios {
+  with_tool(() => {
+    out = each("show", "sounds")
+    expect run_command("plan show sounds {out}") == CommandResult {
+      exit_code: 3,
+      stderr: "gentler: can't make the folder {out}: it already exists\n",
+    }
+
+    expect run_command("measure show sounds").stdout == as_written
+  })
+}
+
+test "whatever fails, the show and its guide are saved together or not at all" with scenarios {
+  with_tool(() => check_all_or_nothing("plan show sounds out"))
+}
+
+test "two plans into one folder don't mix" with scenarios {
+  with_tool(() => {
+    write_file("other", heading + "0:05 end")
+    check_concurrent("plan show sounds out", "plan other sounds out", busy: ["in progress"])
+  })
+}
+
+// Reads a generated show's guide as a parent would. Its times are all under a minute.
+fn is_warned_of(guide_text: Str, kinds: [Str], moment: Int) -> Bool {
+  guide_text.lines().any(line => {
+    [from, "to", to, ..] = line.words().list() else return false
+    from[2..].to_int() is some(start)
+      and to[2..].to_int() is some(end)
+      and start * 100 <= moment < end * 100
+      and kinds.any(kind => line.contains(kind))
+  })
+}
+
+test "the guide has every moment that a plain scan of the saved show finds" (_run: u8)
+    with scenarios {
+  show = any_show()
+  recordings = any_recordings(show.audio)
+  with_tool(() => {
+    write_file("show", show_writer.write(show))
+    for name, clip in library_of(recordings, show.audio) {
+      write_file("sounds/{name}", clip.sample_bytes())
+    }
+
+    expect run_command("plan show sounds out").exit_code == 0
+
+    revised = show_reader.parse(saved("out/show.txt"))
+    text = saved("out/guide.txt")
+    (sound, light) = (plain.sound(revised, recordings), plain.light(revised))
+    loudest = plain.energy_at(show.limits.loudness, show)
+    steepest = (1000.0 * F64(10).pow(F64(show.limits.sound_jump) / 10.0)).round()
+    for at in 0..show.length {
+      if sound.level[at] > loudest { expect is_warned_of(text, ["Loud sound"], at) }
+      if F64(sound.jump[at]) > steepest { expect is_warned_of(text, ["Sudden sound"], at) }
+      if light.level[at] > show.limits.brightness {
+        expect is_warned_of(text, ["Bright light"], at)
+      }
+
+      if light.jump[at] > show.limits.light_jump {
+        expect is_warned_of(text, ["Suddenly", "Flashing"], at)
+      }
+    }
   })
 }

@@ -1,6 +1,5 @@
 // Searches for lower levels and longer fades, a small step at a time. Every step is measured, since
 // softening a cue can do harm: quieter music makes a bang stand out more.
-import ./clips { Library }
 import ./readings { Department, Measure, Readings, Thresholds }
 import ./revision { Adjustment }
 import ./shows { Show }
@@ -29,23 +28,23 @@ const treatments: List<(Measure, Remedy)> = [
 // `survey` is always of `show` with `adjustments` applied.
 type Planner { show: read Show, survey: Survey, adjustments: List<Adjustment> }
 
-// Returns the revised show.
-pub fn plan(show: Show, library: Library) -> Show {
-  claim if succeeds { revision.keeps_the_rules(show, result) }
+// Returns the revised show, given a survey of the show as written.
+pub fn plan(show: Show, take survey: Survey) -> Show {
+  claim revision.keeps_the_rules(show, result)
 
-  var planner = Planner(show, library)
+  var planner = Planner(show, survey)
   planner.search()
   revision.revise(show, planner.adjustments)
 }
 
-fn Planner.new(show: Show, library: Library) -> Planner {
+fn Planner.new(show: Show, take survey: Survey) -> Planner {
   adjustments = List.filled(show.cues.size, Adjustment {})
-  Planner { show, survey: Survey(show, library), adjustments }
+  Planner { show, survey, adjustments }
 }
 
 fn Planner.search(edit self) {
   loop {
-    before = @adjustments
+    before = copy @adjustments
     for (measure, remedy) in treatments {
       take_turns(@cues_of(measure.department), cue => @soften(cue, measure, remedy))
     }

@@ -1,12 +1,15 @@
+import ./clips { Library }
 import ./fixtures { any_recordings, any_show, library_of, show_of, steady_sounds }
 
 fn show_with(cues: [Str]) -> Show {
   show_of(cues.map(cue => "{cue} \"x\"\n").join("") + "0:10 end")
 }
 
+fn planned(show: Show, library: Library) -> Show { plan(show, Survey(show, library)) }
+
 fn expect_plan(written: [Str], expected: [Str]) {
   show = show_with(written)
-  expect plan(show, library_of(steady_sounds(), show.audio)).cues == show_with(expected).cues
+  expect planned(show, library_of(steady_sounds(), show.audio)).cues == show_with(expected).cues
 }
 
 test "a show that's within its limits is left alone" {
@@ -32,7 +35,7 @@ test "sounds that are only too loud together share the cut" {
   var show = show_with(["0:01 sound S1 horn.raw", "0:01 sound S2 horn.raw"])
   show.limits.sound_jump = 90
   shared = show_with(["0:01 sound S1 horn.raw level -4", "0:01 sound S2 horn.raw level -4"])
-  expect plan(show, library_of(steady_sounds(), show.audio)).cues == shared.cues
+  expect planned(show, library_of(steady_sounds(), show.audio)).cues == shared.cues
 }
 
 test "a faint hum isn't cut for the sake of a bang that can't be mended" {
@@ -48,7 +51,7 @@ test "a fade is found for a sound that opens with silence" {
   recordings["late.raw"] = List.filled_by(900, i => if i < 150 { i16(0) } else { i16(3000) })
   library = library_of(recordings, show.audio)
   expect Survey(show, library).surprises().size == 1
-  expect Survey(plan(show, library), library).surprises().is_empty()
+  expect Survey(planned(show, library), library).surprises().is_empty()
 }
 
 fn total_excess(survey: Survey, department: Department) -> F64 {
@@ -61,7 +64,7 @@ test "the search's readings stay true, and neither sound nor light is made worse
 ) {
   show = any_show()
   library = library_of(any_recordings(show.audio), show.audio)
-  var planner = Planner(show, library)
+  var planner = Planner(show, Survey(show, library))
   planner.search()
   afresh = Survey(revision.revise(show, planner.adjustments), library)
   expect planner.survey.measurement == afresh.measurement

@@ -2,7 +2,7 @@
 import unicode
 import ./peaks
 import ./readings { Measure }
-import ./shows { Show }
+import ./shows { Action, Lamp, Show }
 import ./sound
 import ./survey { Survey }
 import ./timeline { seconds_text, time_text }
@@ -58,4 +58,45 @@ fn reading_text(show: Show, measure: Measure, value: Int) -> Text {
 
 fn decibel_text(value: Int, reference: Int) -> Text {
   if value == 0 { "silent" } else { "{sound.to_decibels(value, reference).to_fixed(1)} dB" }
+}
+
+// Lists each level and fade that a revision changed.
+pub fn changes(show: Show, revised: Show) -> Text {
+  var rows = List<List<Text>>()
+  for index, cue in show.cues {
+    for change in differences(cue.action, revised.cues[index].action, show.lamps) {
+      rows.push([time_text(cue.at), cue.name, change.subject, change.details.join(", ")])
+    }
+  }
+
+  if rows.is_empty() { "None.\n" } else { unicode.format_table(rows, [:right]) }
+}
+
+// What changed about a sound or a lamp.
+type Change { subject: Text, details: List<Text> }
+
+fn differences(written: Action, revised: Action, lamps: [Lamp]) -> List<Change> {
+  var found = List<Change>()
+  if written is :sound(was) and revised is :sound(now) {
+    details = level_change(was.level, now.level, " dB") + fade_change(was.fade, now.fade)
+    found.push(Change { subject: was.file, details })
+  }
+
+  if written is :light(moves) and revised is :light(new_moves) {
+    for index, was in moves {
+      now = new_moves[index]
+      details = level_change(was.level, now.level, "%") + fade_change(was.fade, now.fade)
+      found.push(Change { subject: lamps[was.lamp].name, details })
+    }
+  }
+
+  found.filter(change => not change.details.is_empty())
+}
+
+fn level_change(was: Int, now: Int, unit: Str) -> List<Text> {
+  if was == now { [] } else { ["level {was} -> {now}{unit}"] }
+}
+
+fn fade_change(was: Int, now: Int) -> List<Text> {
+  if was == now { [] } else { ["fade {seconds_text(was)} -> {seconds_text(now)} s"] }
 }

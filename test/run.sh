@@ -36,6 +36,11 @@ END
 expect_exit 0 "$PROGRAM" measure show sounds
 expect_text out '-6.0 dB  0:01.09'
 
+expect_exit 0 "$PROGRAM" plan show sounds relaxed
+expect_text relaxed/show.txt 'sound S1 bang.raw level -9 fade 0 "A bang"'
+expect_text relaxed/guide.txt '0:01 to 0:02  Sudden sound: A bang'
+expect_exit 3 "$PROGRAM" plan show sounds relaxed
+
 expect_exit 2 "$PROGRAM" measure missing sounds
 expect_text err 'no such file or folder'
 
