@@ -10,6 +10,8 @@ const fraction_bits = 32
 // `cue` is its place in the running order, or none for the lamp's preset.
 type Ramp { cue: Int?, start: Int, fade: Int, from: Int, to: Int }
 
+fn Ramp.end(self) -> Int { @start + @fade }
+
 fn Ramp.slope(self) -> Int { (@to - @from) / @fade }
 
 fn Ramp.output_after(self, moments: Int) -> Int {
@@ -19,7 +21,12 @@ fn Ramp.output_after(self, moments: Int) -> Int {
 // All that one lamp does, in order of time, beginning with its preset.
 type Track { lux: Int, ramps: List<Ramp> }
 
-pub type Rig { tracks: List<Track>, length: Int }
+// `totals` is the sum of the tracks at each moment, from a tenth of a second before the show. It's
+// kept so that a change to a cue only has to add up that cue's lamps again.
+pub type Rig { tracks: List<Track>, totals: List<Int>, length: Int }
+
+// A job's totals stay in the cache while every lamp is added to them.
+const moments_per_job = 2048
 
 fn output(lux: Int, level: Percent) -> Int { ((lux * level) << fraction_bits) / 100 }
 
@@ -44,36 +51,69 @@ pub fn Rig.new(show: Show) -> Rig {
     }
   }
 
-  Rig { tracks, length: show.length }
+  var totals = List.filled(tenth + show.length, 0)
+  totals.parallel_chunks(moments_per_job, (offset, edit chunk) => {
+    for track in tracks { track.add_to(edit chunk, offset - tenth, sign: 1) }
+  })
+
+  Rig { tracks, totals, length: show.length }
 }
 
-// Gives a light cue new levels and fades, and returns the span whose readings that may change.
-pub fn Rig.set(edit self, cue: Int, moves: [Move]) -> Span {
+// The span whose readings depend on a light cue.
+pub fn Rig.reach(self, cue: Int, moves: [Move]) -> Span {
   var start = 0, end = 0
   for move in moves {
-    edit track = @tracks[move.lamp]
-    index = track.ramps.partition_point(ramp => ramp.cue is not some(its_cue) or its_cue < cue)
-    track.ramps[index].fade = move.fade
-    track.ramps[index].to = output(track.lux, move.level)
-    start = track.ramps[index].start
-    end = max(end, track.reconnect(index) else @length)
+    track = @tracks[move.lamp]
+    span = track.reach(track.ramp_of(cue), @length)
+    (start, end) = (span.start, max(end, span.end))
   }
 
   Span { start, end: end + tenth }
 }
 
-// Has each ramp after a changed one start from where the lamp now is. Returns a moment by which the
-// lamp is back on its old course, or none if it never is.
-fn Track.reconnect(edit self, changed: Int) -> Int? {
-  for index in changed + 1..@ramps.size {
-    previous = @ramps[index - 1]
-    @ramps[index].from = previous.output_after(@ramps[index].start - previous.start)
-    arrival = @ramps[index].start + @ramps[index].fade
-    is_interrupted = @ramps.get(index + 1) is some(next) and next.start < arrival
-    if not is_interrupted { return arrival }
+// Gives a light cue new levels and fades, and returns the span whose readings that may change.
+pub fn Rig.set(edit self, cue: Int, moves: [Move]) -> Span {
+  for move in moves {
+    edit track = @tracks[move.lamp]
+    index = track.ramp_of(cue)
+    span = track.reach(index, @length)
+    edit totals = @totals[tenth + span.start..tenth + span.end]
+    track.add_to(edit totals, span.start, sign: -1)
+    track.set(index, move)
+    track.add_to(edit totals, span.start, sign: 1)
+  }
+
+  @reach(cue, moves)
+}
+
+fn Track.ramp_of(self, cue: Int) -> Int {
+  @ramps.partition_point(ramp => ramp.cue is not some(its_cue) or its_cue < cue)
+}
+
+// Each ramp starts from where the one before left the lamp, so a change carries on until a ramp
+// gets all the way to its level. Returns the first to do so after `index`.
+fn Track.next_to_arrive(self, index: Int) -> Int? {
+  for later in index + 1..@ramps.size {
+    is_interrupted = @ramps.get(later + 1) is some(next) and next.start < @ramps[later].end()
+    if not is_interrupted { return later }
   }
 
   none
+}
+
+// The span in which the lamp's output depends on one of its ramps.
+fn Track.reach(self, index: Int, show_length: Int) -> Span {
+  end = if @next_to_arrive(index) is some(later) { @ramps[later].end() } else { show_length }
+  Span { start: @ramps[index].start, end }
+}
+
+fn Track.set(edit self, index: Int, move: Move) {
+  @ramps[index].fade = move.fade
+  @ramps[index].to = output(@lux, move.level)
+  for later in index + 1..=(@next_to_arrive(index) else (@ramps.size - 1)) {
+    previous = @ramps[later - 1]
+    @ramps[later].from = previous.output_after(@ramps[later].start - previous.start)
+  }
 }
 
 // A moment's level is the sum of the lamps, in whole lux. Its jump is the most that the level
@@ -101,39 +141,31 @@ fn Track.output_at(self, moment: Int) -> Int {
   ramp.output_after(moment - ramp.start + 1)
 }
 
-// A job's totals stay in the cache while every lamp is added to them.
-const moments_per_job = 2048
-
 // The span may begin up to a tenth of a second before the show.
 pub fn Rig.brightness(self, span: Span) -> List<Int> {
   half_a_lux = 1 << (fraction_bits - 1)
-  var totals = List.filled(span.size(), half_a_lux)
-  totals.parallel_chunks(moments_per_job, (offset, edit chunk) => {
-    for track in @tracks { track.add_to(edit chunk, span.start + offset) }
-    for edit total in chunk { total >>= fraction_bits }
-  })
-
-  totals
+  @totals[tenth + span.start..tenth + span.end].map(total => (total + half_a_lux) >> fraction_bits)
 }
 
 fn Track.ramp_at(self, moment: Int) -> Int {
   @ramps.partition_point(ramp => ramp.start <= moment) - 1
 }
 
-// Adds the lamp's output to the totals, the first of which is for the moment `start`.
-fn Track.add_to(self, edit totals: [Int], start: Int) {
+// Adds the lamp's output to the totals, or with a `sign` of -1 takes it away. The first total is
+// for the moment `start`.
+fn Track.add_to(self, edit totals: [Int], start: Int, sign: Int) {
   end = start + totals.size
   for index in @ramp_at(start)..=@ramp_at(end - 1) {
     ramp = @ramps[index]
     first = max(ramp.start, start)
     stop = min(@ramps.get(index + 1)?.start else end, end)
-    arrival = (ramp.start + ramp.fade - 1).clamp(first, stop)
+    arrival = (ramp.end() - 1).clamp(first, stop)
     if first < arrival {
       initial = ramp.output_after(first - ramp.start + 1)
-      add_line(edit totals[first - start..arrival - start], initial, ramp.slope())
+      add_line(edit totals[first - start..arrival - start], sign * initial, sign * ramp.slope())
     }
 
-    add_line(edit totals[arrival - start..stop - start], ramp.to, 0)
+    add_line(edit totals[arrival - start..stop - start], sign * ramp.to, 0)
   }
 }
 

@@ -74,6 +74,7 @@ fn take_turns(take cues: List<Int>, step: fn(Int) -> Bool) {
 
 // A small step may do nothing, as when a sound opens with silence, so larger ones are tried too.
 fn Planner.soften(edit self, cue: Int, measure: Measure, remedy: Remedy) -> Bool {
+  if not @survey.is_over_near(cue, @show.cues[cue].action, measure) { return false }
   thresholds = @survey.thresholds
   crowd = @survey.mixer.most_at_once
   var amount = step_size(measure.department, remedy)

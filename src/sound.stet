@@ -86,6 +86,12 @@ fn Mixer.voice_index(self, cue: Int) -> Int { @voices.partition_point(voice => v
 // How many moments a sound cue plays for.
 pub fn Mixer.length_of(self, cue: Int) -> Int { @voices[@voice_index(cue)].span.size() }
 
+// The span whose readings depend on a sound cue.
+pub fn Mixer.reach(self, cue: Int) -> Span {
+  span = @voices[@voice_index(cue)].span
+  Span { ..span, end: span.end + history }
+}
+
 // Gives a sound cue a new level and fade, and returns the span whose readings that may change.
 pub fn Mixer.set(edit self, cue: Int, sound: Sound) -> Span {
   edit voice = @voices[@voice_index(cue)]

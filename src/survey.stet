@@ -58,6 +58,18 @@ pub fn Survey.causes(self, surprise: Surprise) -> List<Int> {
   Set.of(cues).keys()
 }
 
+// Whether any reading that depends on a cue is over a measure's limit.
+pub fn Survey.is_over_near(self, cue: Int, action: Action, measure: Measure) -> Bool {
+  reach = match action {
+    :scene => return false
+    :sound(_) => @mixer.reach(cue)
+    :light(moves) => @rig.reach(cue, moves)
+  }
+
+  values = @measurement.values(measure)[reach.start..].first_items(reach.size())
+  peaks.find(values).value > @thresholds.limit(measure)
+}
+
 // Measures the part of the show that a change to one cue would affect. The change is kept if
 // `is_wanted` says so, given that part's readings before and after. Returns whether it was kept.
 pub fn Survey.try_change(
