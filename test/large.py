@@ -1,0 +1,76 @@
+#!/usr/bin/env python3
+"""Runs the built program, $PROGRAM, on a full-length show and at the limits of its numbers."""
+import os
+import random
+import subprocess
+import time
+from pathlib import Path
+
+SETTINGS = """title "Large"
+room -45
+limit loudness -18
+limit sound-jump 12
+limit brightness 1500
+limit light-jump 20
+allow sound-cut 12
+allow sound-fade 3
+allow light-cut 50
+allow light-fade 4
+"""
+
+
+def run(*arguments):
+    """Returns what the program printed, with single spaces between its words."""
+    start = time.monotonic()
+    printed = subprocess.check_output([os.environ["PROGRAM"], *arguments], text=True)
+    print(*arguments, f"took {time.monotonic() - start:.2f} s")
+    return " ".join(printed.split())
+
+
+def save_show(name, lines):
+    Path(name).write_text(SETTINGS + "\n".join(lines) + "\n")
+
+
+def two_busy_hours():
+    """Unbroken music, 600 effects, and 1,200 light cues that each move 20 of 120 lamps."""
+    rng = random.Random(1)
+    Path("sounds/music.raw").write_bytes(rng.randbytes(120 * 48000 * 4))
+    Path("sounds/effect.raw").write_bytes(rng.randbytes(4 * 48000 * 4))
+    lines = ["rate 48000", "channels 2", "lamp exit 10 preset 100 safety"]
+    lines += [f"lamp l{lamp} 25" for lamp in range(120)]
+    for at in range(0, 7200, 6):
+        clock = f"{at // 60}:{at % 60:02}"
+        if at % 120 == 0:
+            lines.append(f'{clock} sound M{at} music.raw level {rng.randint(-30, -10)} "Music"')
+        if at % 12 == 0:
+            lines.append(f'{clock} sound S{at} effect.raw level {rng.randint(-25, 0)} "Effect"')
+        moves = " ".join(f"l{lamp}={rng.randint(0, 100)}" for lamp in rng.sample(range(120), 20))
+        lines.append(f'{clock} light L{at} exit=100 {moves} "Lights"')
+    save_show("busy", lines + ["2:00:00 end"])
+
+    planned = run("plan", "busy", "sounds", "busy-out")
+    assert planned.endswith("AS REVISED " + run("measure", "busy-out/show.txt", "sounds"))
+    assert Path("busy-out/show.txt").read_text().count("exit=100") == 1200
+
+
+def every_limit_at_once():
+    """The most sounds, at full scale in the widest format, at the end of the longest show."""
+    Path("sounds/full.raw").write_bytes(b"\x00\x80" * 2 * 192000 * 8)
+    lines = ["rate 192000", "channels 8", "lamp sun 1000000", '0:01 light L1 sun=100 "Sun"']
+    lines += [f'23:59:58 sound S{n} full.raw "Roar"' for n in range(128)]
+    save_show("extreme", lines + ["24:00:00 end"])
+
+    as_written = run("measure", "extreme", "sounds")
+    assert "loudness 42.1 dB 23:59:58.09" in as_written  # 20 log10(128)
+    assert "sound jump 87.1 dB 23:59:58.09" in as_written
+    assert "brightness 1000000 lux 0:01.00" in as_written
+
+    # Each of the planner's steps mixes all 128 again, so it gets a shorter sound.
+    os.truncate("sounds/full.raw", 2 * 19200 * 8)
+    revised = run("plan", "extreme", "sounds", "extreme-out").split("AS REVISED")[1]
+    assert "brightness 500000 lux 0:04.99" in revised
+
+
+os.mkdir("sounds")
+two_busy_hours()
+every_limit_at_once()
