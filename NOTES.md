@@ -13,3 +13,23 @@
 4. A safety lamp is never dimmer than the crew wrote it, at any moment, not even by a slower fade.
 5. A proposal only lowers a level or lengthens a fade, and never by more than the crew allows.
 6. Every moment that's still over a limit in the revised show is in the audience guide.
+
+## Other rules
+- A reading that's exactly at a limit isn't over it. The report rounds to 0.1 dB after comparing.
+- A sudden blackout is a jump, but a sudden silence isn't.
+- Fades are straight lines, in amplitude or in lux, and take one step each moment.
+- A cue that interrupts a lamp's fade takes over from where the lamp has got to. Cues with the same
+  time run in the order that they're written.
+- The mix isn't clipped, so overlapping sounds can read above 0 dB.
+- The planner steps by 1 dB, 5% of a lamp's written level or 0.25 s, and cuts no sound below -60 dB.
+  A cue's lamps, other than safety lamps, are cut by the same share.
+- A lengthened fade ends by the end of its sound, or by its lamp's next cue or the show's end.
+- A sound that adds little to a loud moment isn't cut for it.
+- A change has to lessen the excess over the limits as a whole. So one jolt may become a longer and
+  milder stretch that's still over, which the guide then lists.
+- The revised show's `allow` lines are 0, so planning it again only writes a guide. It keeps none of
+  the original's comments.
+- Moments over one limit with less than a second between them are one surprise.
+- The guide rounds times outward to whole seconds, lists a surprise under each scene that it
+  touches, and names only the cues that are most behind it.
+- A sound's file has to be inside the sounds folder.
