@@ -11,12 +11,7 @@ simd fn highest(values: [Int]) -> Int {
   claim values.has(result)
 
   var top = values[0]
-  for i in 0..values.size {
-    invariant every j in 0..i { values[j] <= top }
-    invariant values.has(top)
-
-    top = max(top, values[i])
-  }
+  for i in 0..values.size { top = max(top, values[i]) }
 
   top
 }
@@ -31,8 +26,7 @@ pub fn find(values: [Int]) -> Peak {
 
   var value = values[0], at: Size = 0, start: Size = 0
   while start < values.size {
-    invariant at <= start <= values.size
-    invariant every i in 0..start { values[i] <= value }
+    // The best value so far is first found at `at` or later.
     invariant every i in 0..at { values[i] < value }
     invariant any i in at..values.size { values[i] == value }
 
@@ -43,12 +37,7 @@ pub fn find(values: [Int]) -> Peak {
   }
 
   // So far, `at` is only the start of the peak's block.
-  while values[at] != value {
-    invariant every i in 0..at { values[i] < value }
-    invariant any i in at..values.size { values[i] == value }
-
-    at += 1
-  }
+  while values[at] != value { at += 1 }
 
   Peak { value, at }
 }

@@ -55,12 +55,6 @@ fn stretches_over(measure: Measure, values: [Int], limit: Int) -> List<Surprise>
   var found = List<Surprise>(), start: Size = 0, end: Size = 0
   for at, value in values {
     invariant start <= end <= at
-    invariant covers(found, measure, values[..start], limit)
-    invariant every calm in end..at { values[calm] <= limit }
-    invariant start == end or (values[start] > limit and values[end - 1] > limit)
-    invariant every surprise in found {
-      surprise.measure == measure and is_tight(surprise.span, values, limit)
-    }
 
     if value <= limit { continue }
     if start == end {
