@@ -51,8 +51,9 @@ fn gain_of(level: shows.SoundLevel) -> Gain {
   i32(from_decibels(level, full_gain * full_gain).isqrt())
 }
 
-// The library has to hold every file that the show names.
 pub fn Mixer.new(show: Show, library: Library) -> Mixer {
+  require show.cues.all(cue => cue.action is not :sound(sound) or library.has(sound.file))
+
   samples_per_moment = show.audio.samples_per_moment()
   var voices = List<Voice>(), ends = List<Int>(), most_at_once = 0
   for index, cue in show.cues {
