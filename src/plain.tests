@@ -4,7 +4,7 @@ import ./fixtures { Recordings }
 import ./readings { Readings }
 import ./shows { Show }
 
-fn whole(number: F64) -> Int { number.to_int() else panic("it's in range") }
+pub fn whole(number: F64) -> Int { number.to_int() else panic("it's in range") }
 
 pub fn energy_at(decibels: Int, show: Show) -> Int {
   samples = show.audio.rate * show.audio.channels / 10

@@ -1,5 +1,6 @@
 import ./clips { Library }
 import ./fixtures { any_recordings, any_show, library_of, show_of, steady_sounds }
+import ./plain_planner
 
 fn show_with(cues: [Str]) -> Show {
   show_of(cues.map(cue => "{cue} \"x\"\n").join("") + "0:10 end")
@@ -71,4 +72,10 @@ test "the search's readings stay true, and neither sound nor light is made worse
   for department in Department.all {
     expect total_excess(afresh, department) <= total_excess(Survey(show, library), department)
   }
+}
+
+test "the plan is the one that a plain search finds" (_run: u8) {
+  show = any_show()
+  recordings = any_recordings(show.audio)
+  expect planned(show, library_of(recordings, show.audio)) == plain_planner.plan(show, recordings)
 }

@@ -1,0 +1,193 @@
+// The plain search, which the planner is compared with. It scans the whole show for every step that
+// it tries, and takes no shortcuts.
+import ./fixtures { Recordings }
+import ./plain
+import ./readings { Measure, Readings }
+import ./revision { Adjustment }
+import ./shows { Show }
+
+type Search { show: read Show, recordings: read Recordings, adjustments: List<Adjustment> }
+
+// The readings that a step affects, without it and with it.
+type Trial { adjustments: List<Adjustment>, before: Readings, after: Readings }
+
+// Each is a measure, and whether it's met by a cut rather than a fade.
+const treatments: List<(Measure, Bool)> = [
+  (:loudness, true),
+  (:sound_jump, false),
+  (:sound_jump, true),
+  (:brightness, true),
+  (:light_jump, false),
+  (:light_jump, true),
+]
+
+pub fn plan(show: Show, recordings: Recordings) -> Show {
+  var search = Search { show, recordings, adjustments: show.cues.map(_ => Adjustment {}) }
+  loop {
+    before = copy search.adjustments
+    for (measure, is_cut) in treatments {
+      var cues = cues_for(show, measure)
+      while not cues.is_empty() { cues.retain(cue => search.soften(cue, measure, is_cut)) }
+    }
+
+    if search.adjustments == before { break }
+  }
+
+  for measure in [Measure.loudness, Measure.brightness] {
+    for is_cut in [true, false] {
+      var cues = cues_for(show, measure)
+      while not cues.is_empty() { cues.retain(cue => search.give_back(cue, measure, is_cut)) }
+    }
+  }
+
+  revision.revise(show, search.adjustments)
+}
+
+fn cues_for(show: Show, measure: Measure) -> List<Int> {
+  List.filled_by(show.cues.size, cue => cue).filter(cue => match show.cues[cue].action {
+    :scene => false
+    :sound(_) => measure.department is :sound
+    :light(_) => measure.department is :light
+  })
+}
+
+fn step_size(measure: Measure, is_cut: Bool) -> Int {
+  if not is_cut { 25 } else if measure.department is :sound { 1 } else { 5 }
+}
+
+fn Search.soften(edit self, cue: Int, measure: Measure, is_cut: Bool) -> Bool {
+  var amount = step_size(measure, is_cut)
+  loop {
+    trial = @trial(cue, is_cut, amount) else return false
+    is_sound_cut = is_cut and measure.department is :sound
+    factor = if is_sound_cut { F64(10).pow(F64(amount) / F64(4 * @crowd()) / 10.0) } else { 1.0 }
+    limit = @limit(measure)
+    var lowers_some = false
+    for at, value in trial.before.values(measure) {
+      if value > limit and F64(value) > F64(trial.after.values(measure)[at]) * factor {
+        lowers_some = true
+      }
+    }
+
+    overall = pair_of(measure).sum(each => @relief(trial, each))
+    if lowers_some and @relief(trial, measure) > 0.0 and overall > 0.0 {
+      @adjustments = trial.adjustments
+      return true
+    }
+
+    if amount >= @allowance_left(cue, is_cut) { return false }
+    amount *= 2
+  }
+}
+
+fn Search.give_back(edit self, cue: Int, measure: Measure, is_cut: Bool) -> Bool {
+  trial = @trial(cue, is_cut, -step_size(measure, is_cut)) else return false
+  if pair_of(measure).any(each => @relief(trial, each) < 0.0) { return false }
+  @adjustments = trial.adjustments
+  true
+}
+
+fn pair_of(measure: Measure) -> List<Measure> {
+  Measure.all.filter(each => each.department == measure.department)
+}
+
+fn Search.limit(self, measure: Measure) -> Int {
+  limits = @show.limits
+  match measure {
+    :loudness => plain.energy_at(limits.loudness, @show)
+    :sound_jump => plain.whole((1000.0 * F64(10).pow(F64(limits.sound_jump) / 10.0)).round())
+    :brightness => limits.brightness
+    :light_jump => limits.light_jump
+  }
+}
+
+fn Search.relief(self, trial: Trial, measure: Measure) -> F64 {
+  limit = @limit(measure)
+  excess(trial.before.values(measure), limit) - excess(trial.after.values(measure), limit)
+}
+
+fn excess(values: [Int], limit: Int) -> F64 {
+  var total = 0.0
+  for value in values { total += F64(max(value - limit, 0)).powi(2) }
+  total / F64(limit).powi(2)
+}
+
+// How many moments a cue's sound plays for, if it has one.
+fn Search.length_of(self, cue: Int) -> Int {
+  :sound(sound) = @show.cues[cue].action else return 0
+  samples = @recordings.get(sound.file) else panic("it was recorded")
+  samples.size.ceil_div(@show.audio.rate * @show.audio.channels / 100)
+}
+
+// The most sounds that play at once.
+fn Search.crowd(self) -> Int {
+  var most = 0
+  for cue in @show.cues {
+    var playing = 0
+    for index, other in @show.cues {
+      if other.at <= cue.at < other.at + @length_of(index) { playing += 1 }
+    }
+
+    most = max(most, playing)
+  }
+
+  most
+}
+
+fn Search.allowance_left(self, cue: Int, is_cut: Bool) -> Int {
+  (allowed, used) = (@show.allowance, @adjustments[cue])
+  if @show.cues[cue].action is :sound(sound) {
+    if is_cut { return allowed.sound_cut - used.cut }
+    return max(min(allowed.sound_fade, @length_of(cue)) - sound.fade, 0) - used.extra_fade
+  }
+
+  if is_cut { allowed.light_cut - used.cut } else { allowed.light_fade - used.extra_fade }
+}
+
+// Returns none if the cue can go no further.
+fn Search.trial(self, cue: Int, is_cut: Bool, amount: Int) -> Trial? {
+  var adjustments = copy @adjustments
+  edit setting = if is_cut { adjustments[cue].cut } else { adjustments[cue].extra_fade }
+  setting += amount.clamp(-setting, @allowance_left(cue, is_cut))
+  if adjustments == @adjustments { return none }
+
+  current = revision.revise(@show, @adjustments)
+  proposed = revision.revise(@show, adjustments)
+  end = min(@end_of_change(cue, current, proposed), @show.length)
+  Trial { adjustments, before: @scan(current, cue, end), after: @scan(proposed, cue, end) }
+}
+
+// The readings of a cue's department, from that cue until `end`.
+fn Search.scan(self, show: Show, cue: Int, end: Int) -> Readings {
+  is_sound = show.cues[cue].action is :sound(_)
+  whole = if is_sound { plain.sound(show, @recordings) } else { plain.light(show) }
+  start = show.cues[cue].at
+  Readings { level: whole.level[start..end], jump: whole.jump[start..end] }
+}
+
+// The excess is a sum of floats, so a near tie depends on which moments are added up.
+fn Search.end_of_change(self, cue: Int, current: Show, proposed: Show) -> Int {
+  match (current.cues[cue].action, proposed.cues[cue].action) {
+    (:sound(was), :sound(now)) => {
+      changed = if was.level == now.level { max(was.fade, now.fade) } else { @length_of(cue) }
+      current.cues[cue].at + changed + 110
+    }
+    (:light(moves), _) =>
+      (moves.map(move => next_arrival(current, cue, move.lamp)).max() else 0) + 10
+    else => panic("a scene isn't changed")
+  }
+}
+
+// When a later cue first gets this lamp all the way to a level.
+fn next_arrival(show: Show, cue: Int, lamp: Int) -> Int {
+  var arrival = show.length
+  for later in show.cues[cue + 1..] {
+    if later.at >= arrival { break }
+    if later.action is :light(moves)
+        and moves.first_where(move => move.lamp == lamp) is some(next) {
+      arrival = later.at + next.fade
+    }
+  }
+
+  arrival
+}
