@@ -63,7 +63,7 @@ fn warning(show: Show, survey: Survey, surprise: Surprise) -> Text {
 
 fn light_change(survey: Survey, span: Span) -> Text {
   levels = survey.rig.brightness(Span { ..span, start: span.start - tenth })
-  limit = survey.thresholds.light_jump
+  limit = survey.thresholds.light.jump
   var rises = false, falls = false
   for at in tenth..levels.size {
     for before in levels[at - tenth..at] {

@@ -1,5 +1,5 @@
 // Plays a show's light cues and measures the stage's brightness.
-import ./readings { Readings }
+import ./readings { Readings, Thresholds }
 import ./shows { Move, Percent, Show }
 import ./timeline { Span, tenth }
 
@@ -29,6 +29,10 @@ pub type Rig { tracks: List<Track>, totals: List<Int>, length: Int }
 const moments_per_job = 2048
 
 fn output(lux: Int, level: Percent) -> Int { ((lux * level) << fraction_bits) / 100 }
+
+pub fn thresholds(show: Show) -> Thresholds {
+  Thresholds { level: show.limits.brightness, jump: show.limits.light_jump }
+}
 
 pub fn Rig.new(show: Show) -> Rig {
   var tracks = show.lamps.map(lamp => {

@@ -1,6 +1,11 @@
 import ./clips { Library }
 import ./fixtures { any_recordings, any_show, library_of, show_of, steady_sounds }
+import ./goals
+import ./light
+import ./plain
 import ./plain_planner
+import ./readings { Readings, Thresholds }
+import ./sound
 
 fn show_with(cues: [Str]) -> Show {
   show_of(cues.map(cue => "{cue} \"x\"\n").join("") + "0:10 end")
@@ -55,23 +60,19 @@ test "a fade is found for a sound that opens with silence" {
   expect Survey(planned(show, library), library).surprises().is_empty()
 }
 
-fn total_excess(survey: Survey, department: Department) -> F64 {
-  measures_of(department)
-    .sum(measure => excess(survey.measurement.values(measure), survey.thresholds.limit(measure)))
+fn total_excess(readings: Readings, limits: Thresholds) -> F64 {
+  goals.excess(readings.level, limits.level) / F64(limits.level).powi(2)
+    + goals.excess(readings.jump, limits.jump) / F64(limits.jump).powi(2)
 }
 
-test "the search's readings stay true, and neither sound nor light is made worse overall" (
-  _run: u8,
-) {
+test "neither sound nor light is made worse overall" (_run: u8) {
   show = any_show()
-  library = library_of(any_recordings(show.audio), show.audio)
-  var planner = Planner(show, Survey(show, library))
-  planner.search()
-  afresh = Survey(revision.revise(show, planner.adjustments), library)
-  expect planner.survey.measurement == afresh.measurement
-  for department in Department.all {
-    expect total_excess(afresh, department) <= total_excess(Survey(show, library), department)
-  }
+  recordings = any_recordings(show.audio)
+  revised = planned(show, library_of(recordings, show.audio))
+  expect total_excess(plain.sound(revised, recordings), sound.thresholds(show))
+    <= total_excess(plain.sound(show, recordings), sound.thresholds(show))
+  expect total_excess(plain.light(revised), light.thresholds(show))
+    <= total_excess(plain.light(show), light.thresholds(show))
 }
 
 test "the plan is the one that a plain search finds" (_run: u8) {

@@ -38,14 +38,15 @@ pub fn Measurement.values(self, measure: Measure) -> [Int] {
   }
 }
 
-// The crew's limits, in the same units as the readings.
-pub data Thresholds { loudness: Int, sound_jump: Int, brightness: Int, light_jump: Int }
+// The crew's limits for the sound or the light, in the same units as its readings.
+pub data Thresholds { level: Int, jump: Int }
 
 pub fn Thresholds.limit(self, measure: Measure) -> Int {
-  match measure {
-    :loudness => @loudness
-    :sound_jump => @sound_jump
-    :brightness => @brightness
-    :light_jump => @light_jump
-  }
+  if measure.is_jump { @jump } else { @level }
+}
+
+pub data AllThresholds { sound: Thresholds, light: Thresholds }
+
+pub fn AllThresholds.limit(self, measure: Measure) -> Int {
+  if measure.department is :sound { @sound.limit(measure) } else { @light.limit(measure) }
 }

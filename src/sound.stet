@@ -1,7 +1,7 @@
 // Mixes a show's sound cues and measures the mix. The sums are of integers, so the order in which
 // vector lanes and cores add them makes no difference.
 import ./clips { Library }
-import ./readings { Readings }
+import ./readings { Readings, Thresholds }
 import ./shows { AudioFormat, Show, Sound }
 import ./timeline { Span, second, tenth }
 
@@ -45,6 +45,13 @@ pub fn to_decibels(energy: Int, reference: Int) -> F64 {
 // The energy of a tenth of a second at 0 dB.
 pub fn full_scale(audio: AudioFormat) -> Int {
   32_768 * 32_768 * audio.samples_per_moment() * tenth
+}
+
+pub fn thresholds(show: Show) -> Thresholds {
+  Thresholds {
+    level: from_decibels(show.limits.loudness, full_scale(show.audio)),
+    jump: from_decibels(show.limits.sound_jump, no_jump),
+  }
 }
 
 fn gain_of(level: shows.SoundLevel) -> Gain {

@@ -1,11 +1,11 @@
 // Gathers the moments that are over a limit into surprises.
-import ./readings { Measure, Measurement, Thresholds }
+import ./readings { Measure, Measurement, AllThresholds }
 import ./timeline { Span, second }
 
 pub data Surprise { measure: Measure, span: Span }
 
 // Returns a show's surprises in order of time.
-pub fn find(measurement: Measurement, thresholds: Thresholds) -> List<Surprise> {
+pub fn find(measurement: Measurement, thresholds: AllThresholds) -> List<Surprise> {
   // No moment that's over a limit is left out.
   claim every measure: Measure {
     covers(result, measure, measurement.values(measure), thresholds.limit(measure))
@@ -20,10 +20,10 @@ pub fn find(measurement: Measurement, thresholds: Thresholds) -> List<Surprise> 
     )
   }
 
-  var found = stretches_over(:sound_jump, measurement.sound.jump, thresholds.sound_jump)
-    + stretches_over(:loudness, measurement.sound.level, thresholds.loudness)
-    + stretches_over(:light_jump, measurement.light.jump, thresholds.light_jump)
-    + stretches_over(:brightness, measurement.light.level, thresholds.brightness)
+  var found = stretches_over(:sound_jump, measurement.sound.jump, thresholds.sound.jump)
+    + stretches_over(:loudness, measurement.sound.level, thresholds.sound.level)
+    + stretches_over(:light_jump, measurement.light.jump, thresholds.light.jump)
+    + stretches_over(:brightness, measurement.light.level, thresholds.light.level)
   found.sort_by(surprise => surprise.span.start)
   found
 }

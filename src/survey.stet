@@ -2,8 +2,8 @@
 import ./clips { Library }
 import ./light { Rig }
 import ./peaks { Peak }
-import ./readings { Measure, Measurement, Readings, Thresholds }
-import ./shows { Action, Show }
+import ./readings { Measure, Measurement, AllThresholds }
+import ./shows { Show }
 import ./sound { Mixer }
 import ./surprises { Surprise }
 import ./timeline { Span, second }
@@ -11,7 +11,7 @@ import ./timeline { Span, second }
 pub type Survey {
   pub readonly mixer: Mixer,
   pub readonly rig: Rig,
-  pub readonly thresholds: Thresholds,
+  pub readonly thresholds: AllThresholds,
   pub readonly measurement: Measurement,
 }
 
@@ -20,13 +20,7 @@ pub fn Survey.new(show: Show, library: Library) -> Survey {
   rig = Rig(show)
   whole = Span { start: 0, end: show.length }
   measurement = Measurement { sound: mixer.read(whole), light: rig.read(whole) }
-  thresholds = Thresholds {
-    loudness: sound.from_decibels(show.limits.loudness, sound.full_scale(show.audio)),
-    sound_jump: sound.from_decibels(show.limits.sound_jump, sound.no_jump),
-    brightness: show.limits.brightness,
-    light_jump: show.limits.light_jump,
-  }
-
+  thresholds = AllThresholds { sound: sound.thresholds(show), light: light.thresholds(show) }
   Survey { mixer, rig, thresholds, measurement }
 }
 
@@ -56,47 +50,4 @@ pub fn Survey.causes(self, surprise: Surprise) -> List<Int> {
   })
 
   Set.of(cues).keys()
-}
-
-// Whether any reading that depends on a cue is over a measure's limit.
-pub fn Survey.is_over_near(self, cue: Int, action: Action, measure: Measure) -> Bool {
-  reach = match action {
-    :scene => return false
-    :sound(_) => @mixer.reach(cue)
-    :light(moves) => @rig.reach(cue, moves)
-  }
-
-  values = @measurement.values(measure)[reach.start..].first_items(reach.size())
-  peaks.find(values).value > @thresholds.limit(measure)
-}
-
-// Measures the part of the show that a change to one cue would affect. The change is kept if
-// `is_wanted` says so, given that part's readings before and after. Returns whether it was kept.
-pub fn Survey.try_change(
-  edit self,
-  cue: Int,
-  current: Action,
-  proposed: Action,
-  is_wanted: fn(Readings, Readings) -> Bool,
-) -> Bool {
-  affected = @set(cue, proposed)
-  is_sound = proposed is :sound(_)
-  edit kept = if is_sound { @measurement.sound } else { @measurement.light }
-  span = Span { ..affected, end: min(affected.end, kept.level.size) }
-  after = if is_sound { @mixer.read(span) } else { @rig.read(span) }
-  if is_wanted(kept.part(span), after) {
-    kept.replace_part(span, after)
-    return true
-  }
-
-  _ = @set(cue, current)
-  false
-}
-
-fn Survey.set(edit self, cue: Int, action: Action) -> Span {
-  match action {
-    :scene => Span { start: 0, end: 0 }
-    :sound(played) => @mixer.set(cue, played)
-    :light(moves) => @rig.set(cue, moves)
-  }
 }

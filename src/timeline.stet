@@ -16,6 +16,9 @@ pub fn Span.has(self, moment: Int) -> Bool { @start <= moment < @end }
 
 pub fn Span.overlaps(self, other: Span) -> Bool { max(@start, other.start) < min(@end, other.end) }
 
+// The part of the span that comes before `end`.
+pub fn Span.until(self, end: Int) -> Span { Span { ..self, end: min(@end, end) } }
+
 type Seconds = Decimal(2)
 
 // Reads a length such as 3 or 0.25.
