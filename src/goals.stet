@@ -20,6 +20,15 @@ pub fn Goal.is_met_by(self, outcome: Outcome) -> Bool {
   }
 }
 
+// Bounds on an outcome, which are much quicker to find than the outcome itself.
+pub data Forecast { worst: Outcome = Outcome {}, best: Outcome = Outcome {} }
+
+// Whether the goal is met, or none if the forecast is too loose to tell.
+pub fn Goal.verdict(self, forecast: Forecast) -> Bool? {
+  if @is_met_by(forecast.worst) { return true }
+  if @is_met_by(forecast.best) { none } else { false }
+}
+
 // Compares the readings before and after a change. Moments that are within the limits in both make
 // no difference, so they may be left out.
 pub fn Goal.outcome(self, before: Readings, after: Readings, limits: Thresholds) -> Outcome {

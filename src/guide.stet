@@ -1,4 +1,5 @@
 // The audience's guide to a show's surprises.
+import ./lines
 import ./shows { Show }
 import ./surprises { Surprise }
 import ./survey { Survey }
@@ -62,7 +63,7 @@ fn warning(show: Show, survey: Survey, surprise: Surprise) -> Text {
 }
 
 fn light_change(survey: Survey, span: Span) -> Text {
-  levels = survey.rig.brightness(Span { ..span, start: span.start - tenth })
+  levels = lines.brightness(survey.output, Span { ..span, start: span.start - tenth })
   limit = survey.thresholds.light.jump
   var rises = false, falls = false
   for at in tenth..levels.size {

@@ -1,32 +1,59 @@
-// Plays a show's light cues and measures the stage's brightness.
-import ./readings { Readings, Thresholds }
+// Plays a show's light cues.
+import ./lines { Change, Line, Turn, fraction_bits }
+import ./readings { Thresholds }
 import ./shows { Move, Percent, Show }
-import ./timeline { Span, tenth }
-
-// A lamp's output is in lux, with this many bits after the binary point.
-const fraction_bits = 32
+import ./timeline { tenth }
 
 // One lamp's straight fade between two outputs, which rules the lamp until its next ramp starts.
-// `cue` is its place in the running order, or none for the lamp's preset.
-type Ramp { cue: Int?, start: Int, fade: Int, from: Int, to: Int }
+// `cue` is its place in the running order, or `no_cue` for the lamp's preset.
+type Ramp { cue: i32, start: i32, stop: i32, fade: i32, from: Int, to: Int, slope: Int }
 
-fn Ramp.end(self) -> Int { @start + @fade }
+const no_cue = -1
 
-fn Ramp.slope(self) -> Int { (@to - @from) / @fade }
+inline fn Ramp.reshaped(self, from: Int, to: Int, fade: i32) -> Ramp {
+  Ramp { ..self, from, to, fade, slope: if fade == 0 { 0 } else { (to - from) / fade } }
+}
+
+fn Ramp.end(self) -> Int { Int(@start) + @fade }
 
 fn Ramp.output_after(self, moments: Int) -> Int {
-  if moments >= @fade { @to } else { @from + @slope() * moments }
+  if moments >= @fade { @to } else { @from + @slope * moments }
+}
+
+fn Ramp.output_at(self, moment: Int) -> Int { @output_after(moment - @start + 1) }
+
+// Where the next ramp takes over from.
+fn Ramp.last_output(self) -> Int { @output_at(@stop - 1) }
+
+// The turn that levels a ramp off at its last output.
+inline fn Ramp.arrival(self) -> Turn {
+  at = (@end() - 1).clamp(@start, @stop)
+  Turn { at, step: @to - @from - @slope * (at - @start + 1), bend: -@slope }
+}
+
+// Adds what it does to the output to play `now` in place of `was`.
+inline fn swap_ramp(edit change: Change, was: Ramp, now: Ramp) {
+  bend = now.slope - was.slope
+  change.add(Turn { at: now.start, step: now.from - was.from + bend, bend })
+  (undone, done) = (was.arrival(), now.arrival())
+  if undone.at == done.at {
+    change.add(Turn { ..done, step: done.step - undone.step, bend: done.bend - undone.bend })
+  } else {
+    change.add(Turn { ..undone, step: -undone.step, bend: -undone.bend })
+    change.add(done)
+  }
+
+  if now.to != was.to { change.add(Turn { at: now.stop, step: was.to - now.to }) }
 }
 
 // All that one lamp does, in order of time, beginning with its preset.
 type Track { lux: Int, ramps: List<Ramp> }
 
-// `totals` is the sum of the tracks at each moment, from a tenth of a second before the show. It's
-// kept so that a change to a cue only has to add up that cue's lamps again.
-pub type Rig { tracks: List<Track>, totals: List<Int>, length: Int }
+// Which of a lamp's ramps a move is.
+data Place { lamp: u32, ramp: u32 }
 
-// A job's totals stay in the cache while every lamp is added to them.
-const moments_per_job = 2048
+// `places` has those of each cue's moves.
+pub type Rig { tracks: List<Track>, places: List<List<Place>>, length: Int }
 
 fn output(lux: Int, level: Percent) -> Int { ((lux * level) << fraction_bits) / 100 }
 
@@ -35,161 +62,117 @@ pub fn thresholds(show: Show) -> Thresholds {
 }
 
 pub fn Rig.new(show: Show) -> Rig {
+  // The first moment's jump looks back a tenth of a second, so the presets start there.
+  dark = Ramp {
+    cue: no_cue,
+    start: -tenth,
+    stop: i32(show.length),
+    fade: 0,
+    from: 0,
+    to: 0,
+    slope: 0,
+  }
+
   var tracks = show.lamps.map(lamp => {
-    // The first moment's jump looks back a tenth of a second, so the preset starts there.
     preset = output(lamp.lux, lamp.preset)
-    Track {
-      lux: lamp.lux,
-      ramps: [Ramp { cue: none, start: -tenth, fade: 0, from: preset, to: preset }],
-    }
+    Track { lux: lamp.lux, ramps: [dark.reshaped(preset, preset, 0)] }
   })
 
-  for index, cue in show.cues {
-    :light(moves) = cue.action else continue
-    for move in moves {
+  places = List.filled_by(show.cues.size, index => {
+    :light(moves) = show.cues[index].action else return List<Place>()
+    blank = Ramp { ..dark, cue: i32(index), start: i32(show.cues[index].at) }
+    moves.map(move => {
       edit track = tracks[move.lamp]
-      previous = track.ramps[track.ramps.size - 1]
-      from = previous.output_after(cue.at - previous.start)
-      to = output(track.lux, move.level)
-      track.ramps.push(Ramp { cue: index, start: cue.at, fade: move.fade, from, to })
-    }
-  }
-
-  var totals = List.filled(tenth + show.length, 0)
-  totals.parallel_chunks(moments_per_job, (offset, edit chunk) => {
-    for track in tracks { track.add_to(edit chunk, offset - tenth, sign: 1) }
+      edit previous = track.ramps[track.ramps.size - 1]
+      previous.stop = blank.start
+      from = previous.last_output()
+      track.ramps.push(blank.reshaped(from, output(track.lux, move.level), i32(move.fade)))
+      Place { lamp: u32(move.lamp), ramp: u32(track.ramps.size - 1) }
+    })
   })
 
-  Rig { tracks, totals, length: show.length }
+  Rig { tracks, places, length: show.length }
 }
 
-// The span whose readings depend on a light cue.
-pub fn Rig.reach(self, cue: Int, moves: [Move]) -> Span {
-  var start = 0, end = 0
-  for move in moves {
-    track = @tracks[move.lamp]
-    span = track.reach(track.ramp_of(cue), @length)
-    (start, end) = (span.start, max(end, span.end))
+// The sum of the lamps, from a tenth of a second before the show.
+pub fn Rig.lines(self) -> List<Line> {
+  var change = Change(), sum = List<Line>()
+  for track in @tracks { light_up(edit change, track.ramps[0]) }
+  for places in @places {
+    for place in places { light_up(edit change, @tracks[place.lamp].ramps[place.ramp]) }
   }
 
-  Span { start, end: end + tenth }
+  lines.apply(
+    [Line { start: -tenth, end: @length, initial: 0, slope: 0 }],
+    change.finish(),
+    edit sum,
+  )
+  sum
 }
 
-// Gives a light cue new levels and fades, and returns the span whose readings that may change.
-pub fn Rig.set(edit self, cue: Int, moves: [Move]) -> Span {
-  for move in moves {
-    edit track = @tracks[move.lamp]
-    index = track.ramp_of(cue)
-    span = track.reach(index, @length)
-    edit totals = @totals[tenth + span.start..tenth + span.end]
-    track.add_to(edit totals, span.start, sign: -1)
-    track.set(index, move)
-    track.add_to(edit totals, span.start, sign: 1)
+fn light_up(edit change: Change, ramp: Ramp) {
+  swap_ramp(edit change, Ramp { ..ramp, from: 0, to: 0, slope: 0 }, ramp)
+}
+
+// The moment by which a cue no longer affects the output. Each ramp starts from where the one
+// before left the lamp, so a change carries on until a later ramp gets all the way to its level.
+pub fn Rig.end_of_effect(self, cue: Int) -> Int {
+  var end = 0
+  for place in @places[cue] {
+    arrived = @tracks[place.lamp].ramps[place.ramp + 1..].first_where(
+      ramp => ramp.end() <= ramp.stop
+    ) else return @length
+    end = max(end, arrived.end())
   }
 
-  @reach(cue, moves)
+  end
 }
 
-fn Track.ramp_of(self, cue: Int) -> Int {
-  @ramps.partition_point(ramp => ramp.cue is not some(its_cue) or its_cue < cue)
-}
+// A change to a cue that the rig hasn't yet taken on.
+pub type Proposal { ramps: List<(Place, Ramp)>, change: Change }
 
-// Each ramp starts from where the one before left the lamp, so a change carries on until a ramp
-// gets all the way to its level. Returns the first to do so after `index`.
-fn Track.next_to_arrive(self, index: Int) -> Int? {
-  for later in index + 1..@ramps.size {
-    is_interrupted = @ramps.get(later + 1) is some(next) and next.start < @ramps[later].end()
-    if not is_interrupted { return later }
+pub fn Proposal.new() -> Proposal { Proposal { ramps: [], change: Change() } }
+
+pub fn Proposal.turns(edit self) -> edit [Turn] { @change.finish() }
+
+// Makes `proposal` the change to a cue's moves that `revise` gives, from a move's number and the
+// time until its lamp's next cue or the show's end.
+pub fn Rig.propose(self, cue: Int, edit proposal: Proposal, revise: fn(Int, Int) -> Move) {
+  proposal.ramps.clear()
+  proposal.change.clear()
+  for number, first in @places[cue] {
+    track = @tracks[first.lamp]
+    var place = first, was = track.ramps[place.ramp]
+    move = revise(number, was.stop - was.start)
+    var now = was.reshaped(was.from, output(track.lux, move.level), i32(move.fade))
+    if now.to == was.to and now.fade == was.fade { continue }
+    loop {
+      swap_ramp(edit proposal.change, was, now)
+      proposal.ramps.push((place, now))
+      place.ramp += 1
+      from = now.last_output()
+      was = track.ramps.get(place.ramp) else break
+      if from == was.from { break }
+      now = was.reshaped(from, was.to, was.fade)
+    }
   }
-
-  none
 }
 
-// The span in which the lamp's output depends on one of its ramps.
-fn Track.reach(self, index: Int, show_length: Int) -> Span {
-  end = if @next_to_arrive(index) is some(later) { @ramps[later].end() } else { show_length }
-  Span { start: @ramps[index].start, end }
-}
-
-fn Track.set(edit self, index: Int, move: Move) {
-  @ramps[index].fade = move.fade
-  @ramps[index].to = output(@lux, move.level)
-  for later in index + 1..=(@next_to_arrive(index) else (@ramps.size - 1)) {
-    previous = @ramps[later - 1]
-    @ramps[later].from = previous.output_after(@ramps[later].start - previous.start)
-  }
-}
-
-// A moment's level is the sum of the lamps, in whole lux. Its jump is the most that the level
-// differs, up or down, from any in the tenth of a second before.
-pub fn Rig.read(self, span: Span) -> Readings {
-  levels = @brightness(Span { start: span.start - tenth, end: span.end })
-  var jump = List.filled(span.size(), 0)
-  find_jumps(levels, edit jump)
-  Readings { level: levels[tenth..], jump }
+pub fn Rig.accept(edit self, proposal: Proposal) {
+  for (place, ramp) in proposal.ramps { @tracks[place.lamp].ramps[place.ramp] = ramp }
 }
 
 // Returns the cue whose lamp changed most in the tenth of a second up to this moment.
 pub fn Rig.fastest_cue(self, moment: Int) -> Int? {
   fastest = try @tracks.max_by(track => track.recent_change(moment))
   if fastest.recent_change(moment) == 0 { return none }
-  fastest.ramps[fastest.ramp_at(moment)].cue
+  Int(fastest.ramp_at(moment).cue)
 }
 
 fn Track.recent_change(self, moment: Int) -> Int {
-  (@output_at(moment) - @output_at(moment - tenth)).abs()
+  (@ramp_at(moment).output_at(moment) - @ramp_at(moment - tenth).output_at(moment - tenth)).abs()
 }
 
-fn Track.output_at(self, moment: Int) -> Int {
-  ramp = @ramps[@ramp_at(moment)]
-  ramp.output_after(moment - ramp.start + 1)
-}
-
-// The span may begin up to a tenth of a second before the show.
-pub fn Rig.brightness(self, span: Span) -> List<Int> {
-  half_a_lux = 1 << (fraction_bits - 1)
-  @totals[tenth + span.start..tenth + span.end].map(total => (total + half_a_lux) >> fraction_bits)
-}
-
-fn Track.ramp_at(self, moment: Int) -> Int {
-  @ramps.partition_point(ramp => ramp.start <= moment) - 1
-}
-
-// Adds the lamp's output to the totals, or with a `sign` of -1 takes it away. The first total is
-// for the moment `start`.
-fn Track.add_to(self, edit totals: [Int], start: Int, sign: Int) {
-  end = start + totals.size
-  for index in @ramp_at(start)..=@ramp_at(end - 1) {
-    ramp = @ramps[index]
-    first = max(ramp.start, start)
-    stop = min(@ramps.get(index + 1)?.start else end, end)
-    arrival = (ramp.end() - 1).clamp(first, stop)
-    if first < arrival {
-      initial = ramp.output_after(first - ramp.start + 1)
-      add_line(edit totals[first - start..arrival - start], sign * initial, sign * ramp.slope())
-    }
-
-    add_line(edit totals[arrival - start..stop - start], sign * ramp.to, 0)
-  }
-}
-
-// Adds a value that changes by `slope` from each total to the next. Nothing wraps, because of
-// `shows.max_lux`, and `+%` lets the loop be vectorized.
-simd fn add_line(edit totals: [Int], initial: Int, slope: Int) {
-  var value = initial
-  for i in 0..totals.size {
-    totals[i] = totals[i] +% value
-    value = value +% slope
-  }
-}
-
-simd fn find_jumps(levels: [Int], edit jumps: [Int]) {
-  require levels.size == jumps.size + tenth
-
-  for back in 1..=tenth {
-    for i in 0..jumps.size {
-      (now, before) = (levels[i + tenth], levels[i + tenth - back])
-      jumps[i] = max(jumps[i], max(now -% before, before -% now))
-    }
-  }
+fn Track.ramp_at(self, moment: Int) -> Ramp {
+  @ramps[@ramps.partition_point(ramp => ramp.start <= moment) - 1]
 }

@@ -1,9 +1,11 @@
 import ./fixtures { any_show, any_span, show_of }
 import ./plain
+import ./readings { Readings }
+import ./timeline { Span }
 
 fn readings_of(cues: [Str]) -> Readings {
   show = show_of(cues.map(cue => "{cue} \"x\"\n").join("") + "0:30 end")
-  readings = Rig(show).read(Span { start: 0, end: show.length })
+  readings = lines.read(Rig(show).lines(), Span { start: 0, end: show.length })
   expect readings == plain.light(show)
   readings
 }
@@ -11,11 +13,11 @@ fn readings_of(cues: [Str]) -> Readings {
 test "the whole show, and any part of it, reads as a plain scan does" (_run: u8) {
   show = any_show()
   expected = plain.light(show)
-  expect Rig(show).read(Span { start: 0, end: show.length }) == expected
+  expect lines.read(Rig(show).lines(), Span { start: 0, end: show.length }) == expected
 
   span = any_span(show.length)
-  expect Rig(show).read(span).level == expected.level[span.start..span.end]
-  expect Rig(show).read(span).jump == expected.jump[span.start..span.end]
+  expect lines.read(Rig(show).lines(), span).level == expected.level[span.start..span.end]
+  expect lines.read(Rig(show).lines(), span).jump == expected.jump[span.start..span.end]
 }
 
 test "lamps add up, and an even fade has an even jump" {

@@ -1,33 +1,52 @@
-// Tries out changes to the light cues.
-import ./goals { Goal }
-import ./light { Rig }
-import ./peaks
-import ./readings { Measure, Readings }
+// Tries out changes to the light cues. Only the lines that a change bends are weighed again.
+import ./gap_list { GapList }
+import ./glare { Excess }
+import ./goals { Forecast, Goal, Outcome }
+import ./light { Proposal, Rig }
+import ./lines { Line }
+import ./readings { Measure, Thresholds }
 import ./revision { Adjustment }
 import ./search { Desk, Remedy }
 import ./shows { Show }
-import ./timeline { Span }
+import ./timeline { Span, tenth }
 
-pub type LightDesk { show: read Show, rig: Rig, readings: Readings, adjustments: List<Adjustment> }
-
-pub fn LightDesk.new(show: Show, take rig: Rig, take readings: Readings) -> LightDesk {
-  LightDesk { show, rig, readings, adjustments: List.filled(show.cues.size, Adjustment {}) }
+// `excesses` has an item for each line. The last three fields are for the change that's being
+// tried, and are kept to reuse their memory.
+pub type LightDesk {
+  show: read Show,
+  limits: Thresholds,
+  rig: Rig,
+  lines: GapList<Line>,
+  excesses: GapList<Excess>,
+  proposal: Proposal,
+  new_lines: List<Line> = [],
+  new_excesses: List<Excess> = [],
 }
 
-fn LightDesk.set(edit self, cue: Int, adjustment: Adjustment) -> Span {
-  :light(moves) = revision.revise_cue(@show, cue, adjustment).action else panic("it's a light cue")
-  @rig.set(cue, moves).until(@show.length)
+pub fn LightDesk.new(show: Show, take rig: Rig) -> LightDesk {
+  limits = light.thresholds(show)
+  all_lines = rig.lines()
+  var excesses = List<Excess>()
+  glare.weigh([], all_lines, limits, edit excesses)
+  LightDesk {
+    show,
+    limits,
+    rig,
+    lines: GapList.of(all_lines),
+    excesses: GapList.of(excesses),
+    proposal: Proposal(),
+  }
 }
 
 pub LightDesk is Desk {
   fn reach(self, cue: Int) -> Span {
-    :light(moves) = @show.cues[cue].action else panic("it's a light cue")
-    @rig.reach(cue, moves).until(@show.length)
+    Span { start: @show.cues[cue].at, end: @rig.end_of_effect(cue) + tenth }.until(@show.length)
   }
 
-  fn may_be_over(self, measure: Measure, span: Span) -> Bool {
-    peaks.find(@readings.values(measure)[span.start..span.end]).value
-      > light.thresholds(@show).limit(measure)
+  fn may_be_over(edit self, measure: Measure, span: Span) -> Bool {
+    @seek(span.start)
+    excess = @excess_until(span.end)
+    (if measure.is_jump { excess.jump } else { excess.level }) > 0
   }
 
   fn allowance(self, _cue: Int) -> Adjustment {
@@ -36,16 +55,83 @@ pub LightDesk is Desk {
 
   fn least_gain(self, _remedy: Remedy, _amount: Int) -> F64 { 1.0 }
 
-  fn try_change(edit self, cue: Int, adjustment: Adjustment, goal: Goal) -> Bool {
-    span = @set(cue, adjustment)
-    after = @rig.read(span)
-    if not goal.is_met_by(goal.outcome(@readings.part(span), after, light.thresholds(@show))) {
-      _ = @set(cue, @adjustments[cue])
-      return false
+  fn try_change(edit self, cue: Int, reach: Span, adjustment: Adjustment, goal: Goal) -> Bool {
+    :light(moves) = @show.cues[cue].action else panic("it's a light cue")
+    @rig.propose(cue, edit @proposal, (number, time_left) => {
+      revision.revise_move(@show, moves[number], adjustment, time_left)
+    })
+
+    @seek(reach.start)
+    turns = @proposal.turns()
+    count = count_before(@lines.ahead(), (turns.last()?.at else reach.start) + tenth)
+    lines.apply(@lines.ahead()[..count], turns, edit @new_lines)
+    glare.weigh(@lines.behind(), @new_lines, @limits, edit @new_excesses)
+    is_met = goal.verdict(@forecast(count, reach)) else goal.is_met_by(@outcome(count, reach, goal))
+    if is_met {
+      @rig.accept(@proposal)
+      @lines.splice(count, @new_lines)
+      @excesses.splice(count, @new_excesses)
     }
 
-    @readings.replace_part(span, after)
-    @adjustments[cue] = adjustment
-    true
+    is_met
   }
+}
+
+// Moves the cursor to just before the line that has this moment.
+fn LightDesk.seek(edit self, moment: Int) {
+  behind = @lines.behind()
+  count = if @lines.ahead()[0].start <= moment {
+    behind.size + count_before(@lines.ahead(), moment + 1) - 1
+  } else {
+    behind.partition_point(line => line.end <= moment)
+  }
+
+  @lines.seek(count)
+  @excesses.seek(count)
+}
+
+// How many lines start before a moment, which is expected to be near.
+fn count_before(ahead: [Line], moment: Int) -> Int {
+  ahead.find_where(line => line.start >= moment) else ahead.size
+}
+
+// The excess of the lines from the cursor up to a moment, including all of the last one.
+fn LightDesk.excess_until(self, moment: Int) -> Excess {
+  glare.total(@excesses.ahead()[..count_before(@lines.ahead(), moment)])
+}
+
+// What it would do to replace `count` lines with the new ones. A relief always comes with a lower
+// reading, which is all that this desk's `least_gain` asks for.
+fn LightDesk.forecast(self, count: Int, reach: Span) -> Forecast {
+  before = glare.total(@excesses.ahead()[..count])
+  after = glare.total(@new_excesses)
+  nearby = @excess_until(reach.end)
+  level = relief_range(before.level, after.level, nearby.level, reach.size(), @limits.level)
+  jump = relief_range(before.jump, after.jump, nearby.jump, reach.size(), @limits.jump)
+  Forecast {
+    worst: Outcome { level_relief: level.0, jump_relief: jump.0, lowers_some: true },
+    best: Outcome { level_relief: level.1, jump_relief: jump.1, lowers_some: true },
+  }
+}
+
+// A float holds any whole number up to this, with room to spare.
+const exact_in_a_float = F64(1 << 52)
+
+// These sums are exact, but an outcome adds floats over all the `moments` of a cue's reach, whose
+// excess is at most `nearby`. Returns the least and most relief that its rounding could give.
+fn relief_range(before: Int, after: Int, nearby: Int, moments: Int, limit: Int) -> (F64, F64) {
+  largest_sum = F64(nearby) + F64(after)
+  if before == after and largest_sum <= exact_in_a_float { return (0.0, 0.0) }
+  error = 2.0 * largest_sum * F64(moments + 4) * F64.epsilon()
+  scale = F64(limit).powi(2)
+  ((F64(before - after) - error) / scale, (F64(before - after) + error) / scale)
+}
+
+// Reads every moment of the reach, for a change that's too close to call.
+fn LightDesk.outcome(self, count: Int, reach: Span, goal: Goal) -> Outcome {
+  earlier = @lines.behind().last_items(tenth)
+  ahead = @lines.ahead()[..max(count_before(@lines.ahead(), reach.end), count)]
+  before = lines.read(earlier + ahead, reach)
+  after = lines.read(earlier + @new_lines + ahead[count..], reach)
+  goal.outcome(before, after, @limits)
 }

@@ -12,7 +12,7 @@ pub fn plan(show: Show, survey: Survey) -> Show {
   claim revision.keeps_the_rules(show, result)
 
   for_sound = search.run(show, :sound, SoundDesk(show, survey.mixer, survey.measurement.sound))
-  for_light = search.run(show, :light, LightDesk(show, survey.rig, survey.measurement.light))
+  for_light = search.run(show, :light, LightDesk(show, survey.rig))
   revision.revise(show, List.filled_by(show.cues.size, cue => {
     if show.cues[cue].action is :sound(_) { for_sound[cue] } else { for_light[cue] }
   }))

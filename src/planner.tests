@@ -80,3 +80,15 @@ test "the plan is the one that a plain search finds" (_run: u8) {
   recordings = any_recordings(show.audio)
   expect planned(show, library_of(recordings, show.audio)) == plain_planner.plan(show, recordings)
 }
+
+test "an excess that's too large for a float to hold is planned as by a plain search" {
+  running_order = """
+    lamp sun 998000 preset 100
+    0:00 light L1 wash=100 "x"
+    0:55 light L2 wash=100 spot=10 "x"
+    1:00 end
+    """
+  var show = show_of(running_order)
+  (show.allowance.light_cut, show.allowance.light_fade) = (5, 50)
+  expect planned(show, Map()) == plain_planner.plan(show, Map())
+}

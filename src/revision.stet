@@ -56,7 +56,10 @@ pub fn revise_cue(show: Show, index: Size, adjustment: Adjustment) -> Cue {
   action: Action = match cue.action {
     :scene => :scene
     :sound(sound) => :sound(revise_sound(show.allowance, sound, adjustment))
-    :light(moves) => :light(moves.map(move => revise_move(show, index, move, adjustment)))
+    :light(moves) => :light(moves.map(move => {
+      longest = min(move.fade + adjustment.extra_fade, show.allowance.light_fade)
+      revise_move(show, move, adjustment, fit_before_next_move(show, index, move.lamp, longest))
+    }))
   }
 
   Cue { ..cue, action }
@@ -68,13 +71,14 @@ fn revise_sound(allowance: Allowance, sound: Sound, adjustment: Adjustment) -> S
   Sound { ..sound, level, fade }
 }
 
-fn revise_move(show: Show, index: Size, move: Move, adjustment: Adjustment) -> Move {
+// `time_left` is the longest that the lamp has for a fade.
+pub fn revise_move(show: Show, move: Move, adjustment: Adjustment, time_left: Int) -> Move {
   claim is_allowed_move(show, move, result)
 
   if show.lamps[move.lamp].is_safety { return move }
   level = move.level - move.level * min(adjustment.cut, show.allowance.light_cut) / 100
   wanted = min(move.fade + adjustment.extra_fade, show.allowance.light_fade)
-  Move { ..move, level, fade: max(move.fade, fit_before_next_move(show, index, move.lamp, wanted)) }
+  Move { ..move, level, fade: max(move.fade, min(wanted, time_left)) }
 }
 
 // Shortens a fade so that it ends by the lamp's next cue, or by the show's end. Otherwise the lamp

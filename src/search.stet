@@ -16,7 +16,7 @@ pub trait Desk {
   reach(self, cue: Int) -> Span
 
   // This is false only if no reading in the span is over the limit.
-  may_be_over(self, measure: Measure, span: Span) -> Bool
+  may_be_over(edit self, measure: Measure, span: Span) -> Bool
 
   // How far each remedy could go, in all.
   allowance(self, cue: Int) -> Adjustment
@@ -25,7 +25,8 @@ pub trait Desk {
   least_gain(self, remedy: Remedy, amount: Int) -> F64
 
   // Keeps a cue's new adjustment if that meets the goal, and returns whether it did.
-  try_change(edit self, cue: Int, adjustment: Adjustment, goal: Goal) -> Bool fails Self.Failure
+  try_change(edit self, cue: Int, reach: Span, adjustment: Adjustment, goal: Goal) -> Bool
+    fails Self.Failure
 }
 
 table step_size(department: Department, remedy: Remedy) -> Int {
@@ -61,7 +62,13 @@ pub fn run<D: Desk>(show: Show, department: Department, take desk: D) -> List<Ad
   for remedy in Remedy.all {
     take_turns(
       copy cues,
-      cue => search.try_step(cue, remedy, -step_size(department, remedy), :do_no_harm),
+      cue => search.try_step(
+        cue,
+        search.desk.reach(cue),
+        remedy,
+        -step_size(department, remedy),
+        :do_no_harm,
+      ),
     )
   }
 
@@ -89,7 +96,10 @@ fn Search.soften_all<D: Desk>(edit self, cues: [Int], department: Department) fa
       take_turns(copy cues, cue => {
         reach = @desk.reach(cue)
         if @versions_in(reach).all(version => version <= refused_in[cue][number]) { return false }
-        if @desk.may_be_over(measure, reach) and @soften(cue, measure, remedy) { return true }
+        if @desk.may_be_over(measure, reach) and @soften(cue, reach, measure, remedy) {
+          return true
+        }
+
         refused_in[cue][number] = @version
         false
       })
@@ -104,11 +114,16 @@ fn Search.versions_in(self, span: Span) -> edit [Int] {
 }
 
 // A small step may do nothing, as when a sound opens with silence, so larger ones are tried too.
-fn Search.soften<D: Desk>(edit self, cue: Int, measure: Measure, remedy: Remedy) -> Bool
-    fails D.Failure {
+fn Search.soften<D: Desk>(
+  edit self,
+  cue: Int,
+  reach: Span,
+  measure: Measure,
+  remedy: Remedy,
+) -> Bool fails D.Failure {
   var amount = step_size(measure.department, remedy)
   loop {
-    if @try_step(cue, remedy, amount, :relieve(measure, @desk.least_gain(remedy, amount))) {
+    if @try_step(cue, reach, remedy, amount, :relieve(measure, @desk.least_gain(remedy, amount))) {
       return true
     }
 
@@ -125,8 +140,14 @@ fn setting(adjustment: Adjustment, remedy: Remedy) -> Size {
 }
 
 // Moves a remedy by `amount`, or as far as it can go, and returns whether the step was kept.
-fn Search.try_step<D: Desk>(edit self, cue: Int, remedy: Remedy, amount: Int, goal: Goal) -> Bool
-    fails D.Failure {
+fn Search.try_step<D: Desk>(
+  edit self,
+  cue: Int,
+  reach: Span,
+  remedy: Remedy,
+  amount: Int,
+  goal: Goal,
+) -> Bool fails D.Failure {
   current = @adjustments[cue]
   moved = (setting(current, remedy) + amount).clamp(0, setting(@desk.allowance(cue), remedy))
   proposed = match remedy {
@@ -134,9 +155,9 @@ fn Search.try_step<D: Desk>(edit self, cue: Int, remedy: Remedy, amount: Int, go
     :fade => Adjustment { ..current, extra_fade: moved }
   }
 
-  if proposed == current or not @desk.try_change(cue, proposed, goal) { return false }
+  if proposed == current or not @desk.try_change(cue, reach, proposed, goal) { return false }
   @adjustments[cue] = proposed
   @version += 1
-  @versions_in(@desk.reach(cue)).fill(@version)
+  @versions_in(reach).fill(@version)
   true
 }

@@ -27,7 +27,7 @@ fn SoundDesk.set(edit self, cue: Int, adjustment: Adjustment) -> Span {
 pub SoundDesk is Desk {
   fn reach(self, cue: Int) -> Span { @mixer.reach(cue).until(@show.length) }
 
-  fn may_be_over(self, measure: Measure, span: Span) -> Bool {
+  fn may_be_over(edit self, measure: Measure, span: Span) -> Bool {
     peaks.find(@readings.values(measure)[span.start..span.end]).value
       > sound.thresholds(@show).limit(measure)
   }
@@ -47,7 +47,7 @@ pub SoundDesk is Desk {
     F64(10).pow(F64(amount) / F64(4 * @mixer.most_at_once) / 10.0)
   }
 
-  fn try_change(edit self, cue: Int, adjustment: Adjustment, goal: Goal) -> Bool {
+  fn try_change(edit self, cue: Int, _reach: Span, adjustment: Adjustment, goal: Goal) -> Bool {
     span = @set(cue, adjustment)
     after = @mixer.read(span)
     if not goal.is_met_by(goal.outcome(@readings.part(span), after, sound.thresholds(@show))) {

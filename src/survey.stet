@@ -1,6 +1,7 @@
 // Measures a whole show against the crew's limits.
 import ./clips { Library }
 import ./light { Rig }
+import ./lines { Line }
 import ./peaks { Peak }
 import ./readings { Measure, Measurement, AllThresholds }
 import ./shows { Show }
@@ -11,6 +12,7 @@ import ./timeline { Span, second }
 pub type Survey {
   pub readonly mixer: Mixer,
   pub readonly rig: Rig,
+  pub readonly output: List<Line>,
   pub readonly thresholds: AllThresholds,
   pub readonly measurement: Measurement,
 }
@@ -18,10 +20,11 @@ pub type Survey {
 pub fn Survey.new(show: Show, library: Library) -> Survey {
   mixer = Mixer(show, library)
   rig = Rig(show)
+  output = rig.lines()
   whole = Span { start: 0, end: show.length }
-  measurement = Measurement { sound: mixer.read(whole), light: rig.read(whole) }
+  measurement = Measurement { sound: mixer.read(whole), light: lines.read(output, whole) }
   thresholds = AllThresholds { sound: sound.thresholds(show), light: light.thresholds(show) }
-  Survey { mixer, rig, thresholds, measurement }
+  Survey { mixer, rig, output, thresholds, measurement }
 }
 
 pub fn Survey.surprises(self) -> List<Surprise> { surprises.find(@measurement, @thresholds) }
