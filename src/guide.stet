@@ -1,9 +1,8 @@
 // The audience's guide to a show's surprises.
-import ./lines
 import ./shows { Show }
 import ./surprises { Surprise }
 import ./survey { Survey }
-import ./timeline { Span, clock_text, second, tenth }
+import ./timeline { Span, clock_text, second }
 
 type Scene { title: Str, span: Span }
 
@@ -21,7 +20,7 @@ pub fn write(show: Show, survey: Survey) -> Text {
     during = found.filter(surprise => surprise.span.overlaps(scene.span))
     if during.is_empty() { text.add("  No surprises.\n") }
     for surprise in during {
-      text.add("  {times(surprise.span)}  {warning(show, survey, surprise)}\n")
+      text.add("  {times(surprise.span)}  {warning(show, surprise)}\n")
     }
   }
 
@@ -50,34 +49,8 @@ fn times(span: Span) -> Text {
   "{clock_text(span.start)} to {clock_text(span.end.round_up(second))}"
 }
 
-fn warning(show: Show, survey: Survey, surprise: Surprise) -> Text {
-  kind = match surprise.measure {
-    :loudness => "Loud sound"
-    :sound_jump => "Sudden sound"
-    :brightness => "Bright light"
-    :light_jump => light_change(survey, surprise.span)
-  }
-
-  causes = Set.of(survey.causes(surprise).map(cue => show.cues[cue].description)).keys()
-  if causes.is_empty() { kind } else { "{kind}: {causes.join("; ")}" }
-}
-
-fn light_change(survey: Survey, span: Span) -> Text {
-  levels = lines.brightness(survey.output, Span { ..span, start: span.start - tenth })
-  limit = survey.thresholds.light.jump
-  var rises = false, falls = false
-  for at in tenth..levels.size {
-    for before in levels[at - tenth..at] {
-      if levels[at] - before > limit { rises = true }
-      if before - levels[at] > limit { falls = true }
-    }
-  }
-
-  if rises and falls {
-    "Flashing light"
-  } else if rises {
-    "Suddenly brighter"
-  } else {
-    "Suddenly darker"
-  }
+fn warning(show: Show, surprise: Surprise) -> Text {
+  causes = Set.of(surprise.causes.map(cue => show.cues[cue].description)).keys()
+  if causes.is_empty() { return surprise.kind.warning }
+  "{surprise.kind.warning}: {causes.join("; ")}"
 }

@@ -1,9 +1,12 @@
 import ./fixtures { library_of, show_of, steady_sounds }
+import ./light { Rig }
+import ./sound { Mixer }
 
 fn guide_to(running_order: Str) -> Text {
   show = show_of(running_order)
   library = library_of(steady_sounds(), show.audio)
-  write(show, Survey(show, library))
+  heard = survey.of_sound(show, Mixer(show, library))
+  write(show, Survey { sound: heard, light: survey.of_light(show, Rig(show)) })
 }
 
 test "each kind of surprise is put in plain words, under its scenes" {

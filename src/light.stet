@@ -162,17 +162,22 @@ pub fn Rig.accept(edit self, proposal: Proposal) {
   for (place, ramp) in proposal.ramps { @tracks[place.lamp].ramps[place.ramp] = ramp }
 }
 
-// Returns the cue whose lamp changed most in the tenth of a second up to this moment.
-pub fn Rig.fastest_cue(self, moment: Int) -> Int? {
-  fastest = try @tracks.max_by(track => track.recent_change(moment))
-  if fastest.recent_change(moment) == 0 { return none }
-  Int(fastest.ramp_at(moment).cue)
-}
+// For each moment, returns the cue whose lamp changed most in the tenth of a second up to it.
+pub fn Rig.fastest_cues(self, moments: [Int]) -> List<Int?> {
+  require moments.is_sorted()
 
-fn Track.recent_change(self, moment: Int) -> Int {
-  (@ramp_at(moment).output_at(moment) - @ramp_at(moment - tenth).output_at(moment - tenth)).abs()
-}
+  var cues = List<Int?>.filled(moments.size, none), largest = List.filled(moments.size, 0)
+  for track in @tracks {
+    var current = 0, earlier = 0
+    for index, moment in moments {
+      while track.ramps[current].stop <= moment { current += 1 }
+      ramp = track.ramps[current]
+      if ramp.end() <= moment - tenth { continue }
+      while track.ramps[earlier].stop <= moment - tenth { earlier += 1 }
+      change = (ramp.output_at(moment) - track.ramps[earlier].output_at(moment - tenth)).abs()
+      if change > largest[index] { (largest[index], cues[index]) = (change, Int(ramp.cue)) }
+    }
+  }
 
-fn Track.ramp_at(self, moment: Int) -> Ramp {
-  @ramps[@ramps.partition_point(ramp => ramp.start <= moment) - 1]
+  cues
 }

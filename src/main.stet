@@ -5,12 +5,14 @@ import io
 import system
 import ./clips { Library }
 import ./guide
+import ./light { Rig }
 import ./planner
 import ./report
 import ./revision
 import ./show_reader
 import ./show_writer
 import ./shows { Show }
+import ./sound { Mixer }
 import ./survey { Survey }
 
 // Measures the jumps in a show's sound and light, and plans a gentler performance.
@@ -45,8 +47,15 @@ fn read_sounds(show: Show, folder: Path) -> Library {
   library
 }
 
+fn mixer_for(show: Show, library: Library) -> Mixer {
+  Mixer(show, library) catch e { fail Failure.invalid("{e.cue}: {e.reason}") }
+}
+
 fn survey_of(show: Show, library: Library) -> Survey {
-  Survey(show, library) catch e { fail Failure.invalid("{e.cue}: {e.reason}") }
+  Survey {
+    sound: survey.of_sound(show, mixer_for(show, library)),
+    light: survey.of_light(show, Rig(show)),
+  }
 }
 
 fn print(text: Str) {
@@ -75,16 +84,16 @@ fn plan(show: Show, sounds: Path, out: cli.File) {
   library = read_sounds(show, sounds)
   original = survey_of(show, library)
   as_written = report.measurements(show, original)
-  revised = planner.plan(show, original)
+  revised = planner.plan(show, mixer_for(show, library))
 
   // The guide comes from measuring the revised show afresh, and not from the planner's readings.
-  survey = survey_of(revised, library)
-  save_plan(out.path(), show_writer.write(revised), guide.write(revised, survey)) catch e {
+  remaining = survey_of(revised, library)
+  save_plan(out.path(), show_writer.write(revised), guide.write(revised, remaining)) catch e {
     fail Failure.write_failed("can't make the folder {out.text()}: {e}")
   }
 
   print("AS WRITTEN\n{as_written}\nCHANGES\n{report.changes(show, revised)}")
-  print("\nAS REVISED\n{report.measurements(revised, survey)}")
+  print("\nAS REVISED\n{report.measurements(revised, remaining)}")
 }
 
 fn run(command: Command) {

@@ -5,13 +5,14 @@ import ./light
 import ./plain
 import ./plain_planner
 import ./readings { Readings, Thresholds }
-import ./sound
+import ./surprises { Surprise }
+import ./survey
 
 fn show_with(cues: [Str]) -> Show {
   show_of(cues.map(cue => "{cue} \"x\"\n").join("") + "0:10 end")
 }
 
-fn planned(show: Show, library: Library) -> Show { plan(show, Survey(show, library)) }
+fn planned(show: Show, library: Library) -> Show { plan(show, Mixer(show, library)) }
 
 fn expect_plan(written: [Str], expected: [Str]) {
   show = show_with(written)
@@ -51,13 +52,18 @@ test "a faint hum isn't cut for the sake of a bang that can't be mended" {
   expect_plan([hum, bang, bang, bang], [hum, softened, softened, softened])
 }
 
+fn sound_surprises(show: Show, library: Library) -> List<Surprise> {
+  found = survey.of_sound(show, Mixer(show, library))
+  found.level.surprises + found.jump.surprises
+}
+
 test "a fade is found for a sound that opens with silence" {
   var show = show_with(["0:01 sound S1 late.raw"]), recordings = steady_sounds()
   show.allowance.sound_cut = 0
   recordings["late.raw"] = List.filled_by(900, i => if i < 150 { i16(0) } else { i16(3000) })
   library = library_of(recordings, show.audio)
-  expect Survey(show, library).surprises().size == 1
-  expect Survey(planned(show, library), library).surprises().is_empty()
+  expect sound_surprises(show, library).size == 1
+  expect sound_surprises(planned(show, library), library).is_empty()
 }
 
 fn total_excess(readings: Readings, limits: Thresholds) -> F64 {

@@ -26,27 +26,9 @@ pub fn Readings.replace_part(edit self, span: Span, part: Readings) {
   @jump[span.start..span.end].copy_from(part.jump)
 }
 
-// The readings of a whole show.
-pub data Measurement { sound: Readings, light: Readings }
-
-pub fn Measurement.values(self, measure: Measure) -> [Int] {
-  match measure {
-    :loudness => @sound.level
-    :sound_jump => @sound.jump
-    :brightness => @light.level
-    :light_jump => @light.jump
-  }
-}
-
 // The crew's limits for the sound or the light, in the same units as its readings.
 pub data Thresholds { level: Int, jump: Int }
 
 pub fn Thresholds.limit(self, measure: Measure) -> Int {
   if measure.is_jump { @jump } else { @level }
-}
-
-pub data AllThresholds { sound: Thresholds, light: Thresholds }
-
-pub fn AllThresholds.limit(self, measure: Measure) -> Int {
-  if measure.department is :sound { @sound.limit(measure) } else { @light.limit(measure) }
 }

@@ -1,10 +1,9 @@
 // What the crew is told.
 import unicode
-import ./peaks
 import ./readings { Measure }
 import ./shows { Action, Lamp, Show }
 import ./sound
-import ./survey { Survey }
+import ./survey { Summary, Survey }
 import ./timeline { seconds_text, time_text }
 
 // Lists the show's four peaks, and then its surprises.
@@ -15,15 +14,13 @@ pub fn measurements(show: Show, survey: Survey) -> Text {
 fn peak_table(show: Show, survey: Survey) -> Text {
   var rows: List<List<Text>> = [["measure", "peak", "at", "limit", "over for"]]
   for measure in Measure.all {
-    values = survey.measurement.values(measure)
-    limit = survey.thresholds.limit(measure)
-    peak = peaks.find(values)
+    Summary { limit, peak, moments_over, .. } = survey.summary(measure)
     rows.push([
       measure.label,
       reading_text(show, measure, peak.value),
       time_text(peak.at),
       reading_text(show, measure, limit),
-      "{seconds_text(values.count(value => value > limit))} s",
+      "{seconds_text(moments_over)} s",
     ])
   }
 
@@ -35,13 +32,12 @@ fn surprise_table(show: Show, survey: Survey) -> Text {
   if found.is_empty() { return "Nothing is over a limit.\n" }
   var rows: List<List<Text>> = [["from", "to", "over in", "peak", "cues"]]
   for surprise in found {
-    peak = survey.peak_in(surprise.measure, surprise.span)
     rows.push([
       time_text(surprise.span.start),
       time_text(surprise.span.end),
-      surprise.measure.label,
-      reading_text(show, surprise.measure, peak.value),
-      survey.causes(surprise).map(index => show.cues[index].name).join(" "),
+      surprise.kind.measure.label,
+      reading_text(show, surprise.kind.measure, surprise.peak),
+      surprise.causes.map(index => show.cues[index].name).join(" "),
     ])
   }
 

@@ -15,7 +15,8 @@ pub type SoundDesk {
   adjustments: List<Adjustment>,
 }
 
-pub fn SoundDesk.new(show: Show, take mixer: Mixer, take readings: Readings) -> SoundDesk {
+pub fn SoundDesk.new(show: Show, take mixer: Mixer) -> SoundDesk {
+  readings = mixer.read(Span { start: 0, end: show.length })
   SoundDesk { show, mixer, readings, adjustments: List.filled(show.cues.size, Adjustment {}) }
 }
 

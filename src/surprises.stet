@@ -1,72 +1,66 @@
 // Gathers the moments that are over a limit into surprises.
-import ./readings { Measure, Measurement, AllThresholds }
+import ./readings { Measure }
 import ./timeline { Span, second }
 
-pub data Surprise { measure: Measure, span: Span }
-
-// Returns a show's surprises in order of time.
-pub fn find(measurement: Measurement, thresholds: AllThresholds) -> List<Surprise> {
-  // No moment that's over a limit is left out.
-  claim every measure: Measure {
-    covers(result, measure, measurement.values(measure), thresholds.limit(measure))
-  }
-
-  // There are no false alarms.
-  claim every surprise in result {
-    is_tight(
-      surprise.span,
-      measurement.values(surprise.measure),
-      thresholds.limit(surprise.measure),
-    )
-  }
-
-  var found = stretches_over(:sound_jump, measurement.sound.jump, thresholds.sound.jump)
-    + stretches_over(:loudness, measurement.sound.level, thresholds.sound.level)
-    + stretches_over(:light_jump, measurement.light.jump, thresholds.light.jump)
-    + stretches_over(:brightness, measurement.light.level, thresholds.light.level)
-  found.sort_by(surprise => surprise.span.start)
-  found
+pub table Kind | measure: Measure | warning: Str {
+  loud_sound   | :loudness        | "Loud sound"
+  sudden_sound | :sound_jump      | "Sudden sound"
+  bright_light | :brightness      | "Bright light"
+  brighter     | :light_jump      | "Suddenly brighter"
+  darker       | :light_jump      | "Suddenly darker"
+  flashing     | :light_jump      | "Flashing light"
 }
 
-// Every value that's over the limit is inside one of this measure's surprises.
-spec fn covers(found: [Surprise], measure: Measure, values: [Int], limit: Int) -> Bool {
-  every at in 0..values.size {
-    if values[at] > limit {
-      any surprise in found { surprise.measure == measure and surprise.span.has(at) }
-    }
-  }
-}
+// `causes` has the places in the running order of the cues that are most behind it.
+pub data Surprise { kind: Kind, span: Span, peak: Int, causes: List<Int> }
 
-// The span begins and ends on values that are over the limit.
-spec fn is_tight(span: Span, values: [Int], limit: Int) -> Bool {
-  0 <= span.start < span.end <= values.size
-    and values[span.start] > limit
-    and values[span.end - 1] > limit
-}
+// Adds to the stretches that are over a limit, given the next readings, from the moment `start`.
+// Moments with less than a second's calm between them are one stretch, as a drum roll is.
+pub fn gather(edit found: List<Span>, start: Size, values: [Int], limit: Int) {
+  require found.last() is not some(last) or 0 <= last.start < last.end <= start
 
-// Moments with less than a second's calm between them are one surprise, as a drum roll is.
-fn stretches_over(measure: Measure, values: [Int], limit: Int) -> List<Surprise> {
-  claim covers(result, measure, values, limit)
-  claim every surprise in result {
-    surprise.measure == measure and is_tight(surprise.span, values, limit)
+  // No moment that's over the limit is left out, and none that was found before is lost.
+  tested claim every i in 0..values.size {
+    if values[i] > limit { covers(found, start + i) }
   }
 
-  // The stretch that's still growing is `start..end`, which is empty until the first one is found.
-  var found = List<Surprise>(), start: Size = 0, end: Size = 0
-  for at, value in values {
-    invariant start <= end <= at
+  tested claim found.size >= old found.size
+  tested claim every i in 0..old found.size {
+    found[i].start == (old found)[i].start and found[i].end >= (old found)[i].end
+  }
 
+  // There are no false alarms: each new start and end is on a moment that's over the limit.
+  tested claim every i in old found.size..found.size {
+    is_over(values, found[i].start - start, limit)
+  }
+
+  tested claim every i in 0..found.size {
+    (old found).get(i) == found[i] or is_over(values, found[i].end - 1 - start, limit)
+  }
+
+  // The stretch that's still growing is `from..end`, which is empty until the first one is found.
+  growing = found.pop() else Span { start: 0, end: 0 }
+  var from = growing.start, end = growing.end
+  for i, value in values {
     if value <= limit { continue }
-    if start == end {
-      start = at
+    at = start + i
+    if from == end {
+      from = at
     } else if at - end >= second {
-      found.push(Surprise { measure, span: Span { start, end } })
-      start = at
+      found.push(Span { start: from, end })
+      from = at
     }
 
     end = at + 1
   }
 
-  if start < end { found.push(Surprise { measure, span: Span { start, end } }) }
-  found
+  if from < end { found.push(Span { start: from, end }) }
+}
+
+spec fn covers(found: [Span], moment: Int) -> Bool {
+  any span in found { span.has(moment) }
+}
+
+spec fn is_over(values: [Int], at: Int, limit: Int) -> Bool {
+  0 <= at < values.size and values[at] > limit
 }

@@ -1,7 +1,9 @@
 fn stretches_with(over: [Int]) -> List<(Int, Int)> {
   var values = List.filled(400, 5)
   for at in over { values[at] = 6 }
-  stretches_over(:loudness, values, 5).map(surprise => (surprise.span.start, surprise.span.end))
+  var found = List<Span>()
+  gather(edit found, 0, values, 5)
+  found.map(span => (span.start, span.end))
 }
 
 test "a reading that's exactly at the limit is no surprise" { expect stretches_with([]).is_empty() }

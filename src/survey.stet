@@ -1,56 +1,122 @@
 // Measures a whole show against the crew's limits.
-import ./clips { Library }
 import ./light { Rig }
 import ./lines { Line }
 import ./peaks { Peak }
-import ./readings { Measure, Measurement, AllThresholds }
+import ./readings { Measure, Readings, Thresholds }
 import ./shows { Show }
 import ./sound { Mixer }
-import ./surprises { Surprise }
-import ./timeline { Span, second }
+import ./surprises { Kind, Surprise }
+import ./tally { Tally }
+import ./timeline { Span, tenth }
 
-pub type Survey {
-  pub readonly mixer: Mixer,
-  pub readonly rig: Rig,
-  pub readonly output: List<Line>,
-  pub readonly thresholds: AllThresholds,
-  pub readonly measurement: Measurement,
+// What was found of one measure.
+pub data Summary { limit: Int, peak: Peak, moments_over: Int, surprises: List<Surprise> }
+
+// What was found of the sound or the light.
+pub data Findings { level: Summary, jump: Summary }
+
+pub data Survey { sound: Findings, light: Findings }
+
+pub fn Survey.summary(self, measure: Measure) -> read Summary {
+  match measure {
+    :loudness => @sound.level
+    :sound_jump => @sound.jump
+    :brightness => @light.level
+    :light_jump => @light.jump
+  }
 }
 
-pub fn Survey.new(show: Show, library: Library) -> Survey {
-  mixer = Mixer(show, library)
-  rig = Rig(show)
-  output = rig.lines()
-  whole = Span { start: 0, end: show.length }
-  measurement = Measurement { sound: mixer.read(whole), light: lines.read(output, whole) }
-  thresholds = AllThresholds { sound: sound.thresholds(show), light: light.thresholds(show) }
-  Survey { mixer, rig, output, thresholds, measurement }
+// Returns a show's surprises in order of time.
+pub fn Survey.surprises(self) -> List<Surprise> {
+  var found =
+    @sound.jump.surprises + @sound.level.surprises + @light.jump.surprises + @light.level.surprises
+  found.sort_by(surprise => surprise.span.start)
+  found
 }
 
-pub fn Survey.surprises(self) -> List<Surprise> { surprises.find(@measurement, @thresholds) }
+// A piece's readings stay in the cache while they're tallied.
+const moments_per_piece = 2048
 
-pub fn Survey.peak_in(self, measure: Measure, span: Span) -> Peak {
-  peak = peaks.find(@measurement.values(measure)[span.start..span.end])
-  Peak { ..peak, at: span.start + peak.at }
-}
-
-// Returns the places in the running order of the cues that are most behind a surprise. It looks at
-// where the surprise starts, and at the worst moment of each of its seconds.
-pub fn Survey.causes(self, surprise: Surprise) -> List<Int> {
-  Surprise { measure, span } = surprise
-
-  // A bright scene is looked at as a whole, or every small change during it would be blamed.
-  stride = if measure is :brightness { span.size() } else { second }
-  var moments: List<Int> = [span.start]
-  for start in span.start..span.end by stride {
-    peak = @peak_in(measure, Span { start, end: min(start + stride, span.end) })
-    if peak.value > @thresholds.limit(measure) { moments.push(peak.at) }
+fn tally_all(length: Int, limits: Thresholds, read: fn(Span) -> Readings) -> (Tally, Tally) {
+  var level = Tally(limits.level), jump = Tally(limits.jump)
+  for start in 0..length by moments_per_piece {
+    piece = read(Span { start, end: min(start + moments_per_piece, length) })
+    level.add(start, piece.level)
+    jump.add(start, piece.jump)
   }
 
-  cues = moments.filter_map(moment => match measure.department {
-    :sound => @mixer.loudest_cue(moment)
-    :light => @rig.fastest_cue(moment)
-  })
+  (level, jump)
+}
 
-  Set.of(cues).keys()
+pub fn of_sound(show: Show, mixer: Mixer) -> Findings {
+  (level, jump) = tally_all(show.length, sound.thresholds(show), span => mixer.read(span))
+  Findings {
+    level: summarize(level, _ => :loud_sound, moments => moments.map(at => mixer.loudest_cue(at))),
+    jump: summarize(jump, _ => :sudden_sound, moments => moments.map(at => mixer.loudest_cue(at))),
+  }
+}
+
+pub fn of_light(show: Show, rig: Rig) -> Findings {
+  (output, limits) = (rig.lines(), light.thresholds(show))
+  (level, jump) = tally_all(show.length, limits, span => lines.read(output, span))
+  Findings {
+    level: summarize(level, _ => :bright_light, moments => rig.fastest_cues(moments)),
+    jump: summarize(
+      jump,
+      span => light_change(output, span, limits.jump),
+      moments => rig.fastest_cues(moments),
+    ),
+  }
+}
+
+// `blame` returns the cue that's most behind each of some moments, which are in order of time.
+fn summarize<E>(
+  tally: Tally,
+  kind_of: fn(Span) -> Kind,
+  blame: fn([Int]) -> List<Int?> fails E,
+) -> Summary {
+  var found = List<Surprise>(), moments = List<Int>(), owners = List<Int>()
+  for index, span in tally.stretches {
+    (kind, worst) = (kind_of(span), tally.worst_moments[index][..])
+    peak = worst[peaks.find(worst.map(each => each.value)).at]
+    found.push(Surprise { kind, span, peak: peak.value, causes: [] })
+
+    // The causes are sought where a surprise starts, and at the worst moment of each second. But a
+    // bright scene is looked at as a whole, or every small change during it would be blamed.
+    moments.push(span.start)
+    if kind is :bright_light {
+      moments.push(peak.at)
+    } else {
+      moments += worst.map(each => each.at)
+    }
+
+    owners.grow_to(moments.size, index)
+  }
+
+  for index, cause in blame(moments) {
+    if cause is some(cue) { found[owners[index]].causes.push(cue) }
+  }
+
+  for edit surprise in found { surprise.causes = Set.of(surprise.causes).keys() }
+  Summary {
+    limit: tally.limit,
+    peak: tally.peak,
+    moments_over: tally.moments_over,
+    surprises: found,
+  }
+}
+
+fn light_change(output: [Line], span: Span, limit: Int) -> Kind {
+  levels = lines.brightness(output, Span { ..span, start: span.start - tenth })
+  var rises = false, falls = false
+  for at in tenth..levels.size {
+    for before in levels[at - tenth..at] {
+      if levels[at] - before > limit { rises = true }
+      if before - levels[at] > limit { falls = true }
+    }
+
+    if rises and falls { return :flashing }
+  }
+
+  if rises { :brighter } else { :darker }
 }
