@@ -1,12 +1,5 @@
 // Sound files: raw 16-bit little-endian samples, either bare or in a WAV file.
-import cursor
 import ./shows { AudioFormat }
-
-// The samples are mixed straight from the file's bytes, so a long track is never copied.
-pub type Clip { file: List<u8>, start: Size, end: Size } where start <= end <= file.size
-
-// A show's clips, by the names of their files.
-pub type Library = Map<Text, Clip>
 
 pub table Problem | message: Str {
   unknown_kind    | "a sound's name has to end in .raw, .pcm or .wav"
@@ -17,46 +10,68 @@ pub table Problem | message: Str {
   other_format    | "its rate or its number of channels isn't the show's"
 }
 
-pub fn Clip.sample_bytes(self) -> [u8] { @file[@start..@end] }
-
-pub fn open(name: Str, take file: List<u8>, audio: AudioFormat) -> Clip {
-  claim never panics
+// Returns where a file's samples start and end. `read` is given an offset and a size in the file.
+pub fn find_samples<E>(
+  name: Str,
+  file_size: Size,
+  audio: AudioFormat,
+  read: fn(Size, Size) -> List<u8> fails E,
+) -> (Size, Size) {
+  tested claim never panics
+  tested claim if succeeds { result.0 < result.1 <= file_size }
 
   (start, end) = match name.last_bytes(4).lower_ascii() {
-    ".raw" | ".pcm" => (0, file.size)
-    ".wav" => find_samples(file, audio) catch cursor.Error(_) { fail Problem.cut_short }
+    ".raw" | ".pcm" => (0, file_size)
+    ".wav" => find_data_chunk(file_size, audio, read)
     else => fail Problem.unknown_kind
   }
 
   if start == end { fail Problem.empty }
   if (end - start) % (2 * audio.channels) != 0 { fail Problem.cut_short }
-  Clip { file, start, end }
+  (start, end)
 }
 
-// Returns where a WAV file's samples start and end.
-fn find_samples(file: [u8], audio: AudioFormat) -> (Int, Int) {
-  claim if succeeds { 0 <= result.0 <= result.1 <= file.size }
+const header_size = 12
+const chunk_header_size = 8
+const format_size = 26  // This is as much of a format chunk as matters.
+const page_size = 4096
 
-  var input = cursor.new(file), has_format = false
-  header = input.bytes(12)
+fn find_data_chunk<E>(
+  file_size: Size,
+  audio: AudioFormat,
+  read: fn(Size, Size) -> List<u8> fails E,
+) -> (Size, Size) {
+  tested claim if succeeds { result.0 <= result.1 <= file_size }
+
+  // A page is read at a time, since a damaged file can seem to have millions of tiny chunks.
+  var page = read(0, min(page_size, file_size)), page_start: Size = 0
+  header = page.slice(0, header_size) else fail Problem.cut_short
   if not header.starts_with("RIFF") or not header.ends_with("WAVE") { fail Problem.not_wav }
-  loop {
-    id = input.bytes(4)
-    size = input.le32()
-    start = file.size - input.remaining()
-    chunk = input.bytes(size)
+
+  var at = header_size, has_format = false
+  while at <= file_size - chunk_header_size {
+    if at - page_start > page.size - chunk_header_size {
+      (page, page_start) = (read(at, min(page_size, file_size - at)), at)
+    }
+
+    id = page.slice(at - page_start, at - page_start + 4) else fail Problem.cut_short
+    size = Int(page.le32(at - page_start + 4) else fail Problem.cut_short)
+    start = at + chunk_header_size
+    if size > file_size - start { break }
     if id == "data".bytes {
       if not has_format { fail Problem.not_wav }
       return (start, start + size)
     }
 
     if id == "fmt ".bytes {
-      check_format(chunk, audio)
+      check_format(read(start, min(size, format_size)), audio)
       has_format = true
     }
 
-    _ = input.bytes(size % 2)  // Chunks are padded to an even size.
+    at = start + size + size % 2  // Chunks are padded to an even size.
   }
+
+  fail Problem.cut_short
 }
 
 const pcm = 1

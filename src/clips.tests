@@ -17,21 +17,32 @@ fn wav(samples: [u8], rate: u32 = 48_000, bits: u16 = 16) -> List<u8> {
   concat([file, samples, "LIST", u32(0).le_bytes()])
 }
 
+fn samples_in(name: Str, file: [u8]) -> List<u8> {
+  (start, end) = find_samples(name, file.size, stereo, (at, size) => copy file[at..at + size])
+  file[start..end]
+}
+
+test "the samples are found after more than a page of other chunks" {
+  file = wav("abcd")
+  empty_chunks = List.filled(8 * each(505..515), u8(0))
+  expect samples_in("a.wav", concat([file[..12], empty_chunks, file[12..]])) == "abcd".bytes
+}
+
 test "raw and WAV files give the same samples" {
-  expect open("a.raw", "abcd".bytes, stereo).sample_bytes() == "abcd".bytes
-  expect open("A.WAV", wav("abcd"), stereo).sample_bytes() == "abcd".bytes
+  expect samples_in("a.raw", "abcd".bytes) == "abcd".bytes
+  expect samples_in("A.WAV", wav("abcd")) == "abcd".bytes
 }
 
 test "a file that would be measured wrongly is refused" {
-  expect open("a.mp3", "abcd".bytes, stereo) fails :unknown_kind
-  expect open("a.raw", [], stereo) fails :empty
-  expect open("a.raw", "abcdef".bytes, stereo) fails :cut_short
-  expect open("a.wav", "some other kind of file".bytes, stereo) fails :not_wav
-  expect open("a.wav", wav("abcd", bits: 24), stereo) fails :not_16_bit
-  expect open("a.wav", wav("abcd", rate: 44_100), stereo) fails :other_format
+  expect samples_in("a.mp3", "abcd".bytes) fails :unknown_kind
+  expect samples_in("a.raw", []) fails :empty
+  expect samples_in("a.raw", "abcdef".bytes) fails :cut_short
+  expect samples_in("a.wav", "some other kind of file".bytes) fails :not_wav
+  expect samples_in("a.wav", wav("abcd", bits: 24)) fails :not_16_bit
+  expect samples_in("a.wav", wav("abcd", rate: 44_100)) fails :other_format
 }
 
 test "a WAV file that stops before its last sample is refused" {
   file = wav("abcdefgh")
-  expect open("a.wav", file[..each(0..file.size - 8)], stereo) fails :cut_short
+  expect samples_in("a.wav", file[..each(0..file.size - 8)]) fails :cut_short
 }

@@ -1,7 +1,8 @@
 // Shows for the tests of several modules.
+import io
 import random
 import sim
-import ./clips { Library }
+import ./library { Library }
 import ./show_reader
 import ./shows { Action, Allowance, AudioFormat, Cue, Lamp, Limits, Move, Show, Sound }
 import ./timeline { Span }
@@ -41,12 +42,18 @@ pub fn steady_sounds() -> Recordings {
   recordings
 }
 
+pub fn file_of(samples: [i16]) -> List<u8> {
+  var file = List<u8>()
+  for sample in samples { file.put_le16(u16.wrap(sample)) }
+  file
+}
+
+// Saves the recordings on the test's fake disk.
 pub fn library_of(recordings: Recordings, audio: AudioFormat) -> Library {
-  var library: Library = Map()
+  var library = Library()
   for name, samples in recordings {
-    var file = List<u8>()
-    for sample in samples { file.put_le16(u16.wrap(sample)) }
-    library[name] = clips.open(name, file, audio)
+    io.save("./{name}", file_of(samples), durable: false)
+    library.add(name, "./{name}", audio)
   }
 
   library

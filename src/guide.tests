@@ -1,6 +1,9 @@
+import system { FakeDisk }
 import ./fixtures { library_of, show_of, steady_sounds }
 import ./light { Rig }
-import ./sound { Mixer }
+import ./mixer { Mixer }
+
+with Fs, Disk, FileInfo, FileControl = FakeDisk.new()
 
 fn guide_to(running_order: Str) -> Text {
   show = show_of(running_order)

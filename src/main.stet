@@ -1,18 +1,19 @@
-// The command line, and all of the program's reading and writing.
+// The command line, and all of the program's reading and writing apart from the sound files.
 import cli
 import file_trees
 import io
 import system
-import ./clips { Library }
+import ./clips
 import ./guide
+import ./library { Library }
 import ./light { Rig }
+import ./mixer { Mixer }
 import ./planner
 import ./report
 import ./revision
 import ./show_reader
 import ./show_writer
 import ./shows { Show }
-import ./sound { Mixer }
 import ./survey { Survey }
 
 // Measures the jumps in a show's sound and light, and plans a gentler performance.
@@ -30,17 +31,20 @@ fn read_show(file: cli.File) -> Show {
   show_reader.parse(text) catch e { fail Failure.invalid("{file.text()}: {e.describe()}") }
 }
 
-fn read_sounds(show: Show, folder: Path) -> Library {
-  var library: Library = Map()
+fn open_sounds(show: Show, folder: Path) -> Library {
+  var library = Library()
   for cue in show.cues {
     :sound(sound) = cue.action else continue
-    if library.has(sound.file) { continue }
+    if library.number_of(sound.file) is not none { continue }
     path = folder.inside(sound.file) else fail Failure.invalid(
       "{cue.name}: {sound.file} isn't a plain path inside the sounds folder"
     )
-    file = io.read(path) catch e { fail Failure.read_failed("{cue.name}: {e}") }
-    library[sound.file] = clips.open(sound.file, file, show.audio) catch e {
-      fail Failure.invalid("{cue.name}: {sound.file}: {e.message}")
+    library.add(sound.file, path, show.audio) catch e {
+      match e {
+        clips.Problem(problem) =>
+          fail Failure.invalid("{cue.name}: {sound.file}: {problem.message}")
+        io.Error(error) => fail Failure.read_failed("{cue.name}: {error}")
+      }
     }
   }
 
@@ -65,8 +69,10 @@ fn print(text: Str) {
 }
 
 fn measure(show: Show, sounds: Path) {
-  library = read_sounds(show, sounds)
-  print(report.measurements(show, survey_of(show, library)))
+  library = open_sounds(show, sounds)
+  found = survey_of(show, library)
+  library.check_unchanged()
+  print(report.measurements(show, found))
 }
 
 // The folder appears whole or not at all, so a guide is never beside a show that it isn't for.
@@ -81,13 +87,14 @@ fn save_plan(out: Path, show_text: Str, guide_text: Str) {
 fn plan(show: Show, sounds: Path, out: cli.File) {
   claim before show_writer.write(saved) { revision.keeps_the_rules(show, saved) }
 
-  library = read_sounds(show, sounds)
+  library = open_sounds(show, sounds)
   original = survey_of(show, library)
   as_written = report.measurements(show, original)
   revised = planner.plan(show, mixer_for(show, library))
 
   // The guide comes from measuring the revised show afresh, and not from the planner's readings.
   remaining = survey_of(revised, library)
+  library.check_unchanged()
   save_plan(out.path(), show_writer.write(revised), guide.write(revised, remaining)) catch e {
     fail Failure.write_failed("can't make the folder {out.text()}: {e}")
   }
@@ -111,9 +118,10 @@ fn main() -> u8 {
   command = cli.read<Command>("gentler") catch e { return cli.report(e) }
   run(command) catch failure {
     return match failure {
-      :invalid(message) => complain(1, message)
-      :read_failed(message) => complain(2, message)
-      :write_failed(message) => complain(3, message)
+      Failure(:invalid(message)) => complain(1, message)
+      Failure(:read_failed(message)) => complain(2, message)
+      Failure(:write_failed(message)) => complain(3, message)
+      io.Error(in_a_sound) => complain(2, "{in_a_sound}")
     }
   }
 

@@ -3,7 +3,7 @@ import server/scenarios {
   CommandResult, check_all_or_nothing, check_concurrent, read_file, run_command, start_command,
   write_file,
 }
-import ./fixtures { any_recordings, any_show, heading, library_of }
+import ./fixtures { any_recordings, any_show, file_of, heading }
 import ./plain
 
 const running_order = """
@@ -150,9 +150,7 @@ test "the guide has every moment that a plain scan of the saved show finds" (_ru
   recordings = any_recordings(show.audio)
   with_tool(() => {
     write_file("show", show_writer.write(show))
-    for name, clip in library_of(recordings, show.audio) {
-      write_file("sounds/{name}", clip.sample_bytes())
-    }
+    for name, samples in recordings { write_file("sounds/{name}", file_of(samples)) }
 
     expect run_command("plan show sounds out").exit_code == 0
 

@@ -2,15 +2,15 @@
 // each department is searched by itself.
 import ./light { Rig }
 import ./light_desk { LightDesk }
+import ./mixer { Mixer }
 import ./revision
 import ./search
 import ./shows { Show }
-import ./sound { Mixer }
 import ./sound_desk { SoundDesk }
 
 // Returns the revised show.
 pub fn plan(show: Show, mixer: Mixer) -> Show {
-  claim revision.keeps_the_rules(show, result)
+  claim if succeeds { revision.keeps_the_rules(show, result) }
 
   for_sound = search.run(show, :sound, SoundDesk(show, mixer))
   for_light = search.run(show, :light, LightDesk(show, Rig(show)))

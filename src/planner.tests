@@ -1,12 +1,16 @@
-import ./clips { Library }
+import system { FakeDisk }
 import ./fixtures { any_recordings, any_show, library_of, show_of, steady_sounds }
 import ./goals
 import ./light
+import ./library { Library }
 import ./plain
 import ./plain_planner
 import ./readings { Readings, Thresholds }
+import ./sound
 import ./surprises { Surprise }
 import ./survey
+
+with Fs, Disk, FileInfo, FileControl = FakeDisk.new()
 
 fn show_with(cues: [Str]) -> Show {
   show_of(cues.map(cue => "{cue} \"x\"\n").join("") + "0:10 end")
@@ -96,5 +100,5 @@ test "an excess that's too large for a float to hold is planned as by a plain se
     """
   var show = show_of(running_order)
   (show.allowance.light_cut, show.allowance.light_fade) = (5, 50)
-  expect planned(show, Map()) == plain_planner.plan(show, Map())
+  expect planned(show, Library()) == plain_planner.plan(show, Map())
 }

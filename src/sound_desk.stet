@@ -1,32 +1,45 @@
 // Tries out changes to the sound cues.
+import io
 import ./goals { Goal }
+import ./mixer { Mixer }
 import ./peaks
 import ./readings { Measure, Readings }
 import ./revision { Adjustment }
+import ./score { Fader }
 import ./search { Desk, Remedy }
 import ./shows { Show }
-import ./sound { Mixer }
+import ./sound { history }
 import ./timeline { Span }
 
 pub type SoundDesk {
   show: read Show,
-  mixer: Mixer,
+  mixer: read Mixer,
+  most_at_once: Int,
+  faders: List<Fader>,
   readings: Readings,
-  adjustments: List<Adjustment>,
 }
 
-pub fn SoundDesk.new(show: Show, take mixer: Mixer) -> SoundDesk {
-  readings = mixer.read(Span { start: 0, end: show.length })
-  SoundDesk { show, mixer, readings, adjustments: List.filled(show.cues.size, Adjustment {}) }
+pub fn SoundDesk.new(show: Show, mixer: Mixer) -> SoundDesk {
+  faders = score.faders(show)
+  readings = read(show, mixer, faders, Span { start: 0, end: show.length })
+  SoundDesk { show, mixer, most_at_once: mixer.most_at_once(), faders, readings }
 }
 
-fn SoundDesk.set(edit self, cue: Int, adjustment: Adjustment) -> Span {
-  :sound(played) = revision.revise_cue(@show, cue, adjustment).action else panic("it's a sound cue")
-  @mixer.set(cue, played).until(@show.length)
+fn read(show: Show, mixer: Mixer, faders: [Fader], span: Span) -> Readings {
+  needed = span.with_earlier(history)
+  numbers = mixer.passages_in(needed)
+  mixed = mixer.mix(faders, List.filled_by(numbers.size(), index => numbers.start + index))
+  sound.read(mixer.energies_in(mixed, needed), sound.room_energy(show))
+}
+
+// The span whose readings depend on a cue's first `moments`.
+fn SoundDesk.reach_of(self, cue: Int, moments: Int) -> Span {
+  start = @show.cues[cue].at
+  Span { start, end: start + moments + history }.until(@show.length)
 }
 
 pub SoundDesk is Desk {
-  fn reach(self, cue: Int) -> Span { @mixer.reach(cue).until(@show.length) }
+  fn reach(self, cue: Int) -> Span { @reach_of(cue, @mixer.span_of(cue).size()) }
 
   fn may_be_over(edit self, measure: Measure, span: Span) -> Bool {
     peaks.find(@readings.values(measure)[span.start..span.end]).value
@@ -36,7 +49,7 @@ pub SoundDesk is Desk {
   // A sound has to be at its level by the time that it ends.
   fn allowance(self, cue: Int) -> Adjustment {
     :sound(written) = @show.cues[cue].action else panic("it's a sound cue")
-    longest = min(@show.allowance.sound_fade, @mixer.length_of(cue))
+    longest = min(@show.allowance.sound_fade, @mixer.span_of(cue).size())
     Adjustment { cut: @show.allowance.sound_cut, extra_fade: max(longest - written.fade, 0) }
   }
 
@@ -45,19 +58,19 @@ pub SoundDesk is Desk {
   // that it hardly adds to.
   fn least_gain(self, remedy: Remedy, amount: Int) -> F64 {
     if remedy is :fade { return 1.0 }
-    F64(10).pow(F64(amount) / F64(4 * @mixer.most_at_once) / 10.0)
+    F64(10).pow(F64(amount) / F64(4 * @most_at_once) / 10.0)
   }
 
-  fn try_change(edit self, cue: Int, _reach: Span, adjustment: Adjustment, goal: Goal) -> Bool {
-    span = @set(cue, adjustment)
-    after = @mixer.read(span)
-    if not goal.is_met_by(goal.outcome(@readings.part(span), after, sound.thresholds(@show))) {
-      _ = @set(cue, @adjustments[cue])
-      return false
-    }
-
-    @readings.replace_part(span, after)
-    @adjustments[cue] = adjustment
-    true
+  fn try_change(edit self, cue: Int, reach: Span, adjustment: Adjustment, goal: Goal) -> Bool
+      fails io.Error {
+    :sound(played) =
+      revision.revise_cue(@show, cue, adjustment).action else panic("it's a sound cue")
+    now = Fader.of(played)
+    was = replace(edit @faders[cue], now)
+    span = if now.gain == was.gain { @reach_of(cue, max(was.fade, now.fade)) } else { reach }
+    after = read(@show, @mixer, @faders, span)
+    is_met = goal.is_met_by(goal.outcome(@readings.part(span), after, sound.thresholds(@show)))
+    if is_met { @readings.replace_part(span, after) } else { @faders[cue] = was }
+    is_met
   }
 }

@@ -1,10 +1,12 @@
 // Measures a whole show against the crew's limits.
 import ./light { Rig }
 import ./lines { Line }
+import ./mixer { Mixer }
 import ./peaks { Peak }
 import ./readings { Measure, Readings, Thresholds }
+import ./score
 import ./shows { Show }
-import ./sound { Mixer }
+import ./sound
 import ./surprises { Kind, Surprise }
 import ./tally { Tally }
 import ./timeline { Span, tenth }
@@ -49,10 +51,15 @@ fn tally_all(length: Int, limits: Thresholds, read: fn(Span) -> Readings) -> (Ta
 }
 
 pub fn of_sound(show: Show, mixer: Mixer) -> Findings {
-  (level, jump) = tally_all(show.length, sound.thresholds(show), span => mixer.read(span))
+  (faders, room) = (score.faders(show), sound.room_energy(show))
+  mixed = mixer.mix_all(faders)
+  (level, jump) = tally_all(show.length, sound.thresholds(show), span => {
+    sound.read(mixer.energies_in(mixed, span.with_earlier(sound.history)), room)
+  })
+
   Findings {
-    level: summarize(level, _ => :loud_sound, moments => moments.map(at => mixer.loudest_cue(at))),
-    jump: summarize(jump, _ => :sudden_sound, moments => moments.map(at => mixer.loudest_cue(at))),
+    level: summarize(level, _ => :loud_sound, moments => mixer.loudest_cues(faders, moments)),
+    jump: summarize(jump, _ => :sudden_sound, moments => mixer.loudest_cues(faders, moments)),
   }
 }
 

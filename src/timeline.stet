@@ -19,6 +19,14 @@ pub fn Span.overlaps(self, other: Span) -> Bool { max(@start, other.start) < min
 // The part of the span that comes before `end`.
 pub fn Span.until(self, end: Int) -> Span { Span { ..self, end: min(@end, end) } }
 
+// The part of the span that's in another, which it has to touch.
+pub fn Span.within(self, other: Span) -> Span {
+  Span { start: max(@start, other.start), end: min(@end, other.end) }
+}
+
+// The span, and some moments before it.
+pub fn Span.with_earlier(self, moments: Int) -> Span { Span { ..self, start: @start - moments } }
+
 type Seconds = Decimal(2)
 
 // Reads a length such as 3 or 0.25.

@@ -1,10 +1,21 @@
+import system { FakeDisk }
 import ./fixtures { any_recordings, any_show, any_span, library_of, show_of, steady_sounds }
 import ./plain
+import ./readings { Readings }
+import ./score { Unplayable }
+import ./sound { history, no_jump, to_decibels }
+
+with Fs, Disk, FileInfo, FileControl = FakeDisk.new()
+
+fn read(show: Show, mixer: Mixer, span: Span) -> Readings {
+  mixed = mixer.mix_all(score.faders(show))
+  sound.read(mixer.energies_in(mixed, span.with_earlier(history)), sound.room_energy(show))
+}
 
 fn readings_of(cues: Str) -> Readings {
   show = show_of("{cues}\n0:10 end")
   library = library_of(steady_sounds(), show.audio)
-  Mixer(show, library).read(Span { start: 0, end: show.length })
+  read(show, Mixer(show, library), Span { start: 0, end: show.length })
 }
 
 const bang = "0:01 sound S1 bang.raw \"Bang\"\n"
@@ -16,11 +27,11 @@ test "the whole show, and any part of it, reads as a plain scan does" (_run: u8)
   library = library_of(recordings, show.audio)
   mixer = Mixer(show, library)
   expected = plain.sound(show, recordings)
-  expect mixer.read(Span { start: 0, end: show.length }) == expected
+  expect read(show, mixer, Span { start: 0, end: show.length }) == expected
 
   span = any_span(show.length)
-  expect mixer.read(span).level == expected.level[span.start..span.end]
-  expect mixer.read(span).jump == expected.jump[span.start..span.end]
+  expect read(show, mixer, span).level == expected.level[span.start..span.end]
+  expect read(show, mixer, span).jump == expected.jump[span.start..span.end]
 }
 
 test "overlapping sounds are mixed before they're measured" {

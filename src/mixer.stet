@@ -1,0 +1,227 @@
+// Reads a show's sounds from their files and mixes them, on all cores. Most of the time goes in
+// fetching the samples from main memory, so the work is arranged to keep them in the cache.
+import cores
+import ./library { Library }
+import ./mixing { Gain, Samples }
+import ./score { Fader, Passage, Voice }
+import ./shows { Show }
+import ./timeline { Span, tenth }
+
+// The passages are in order of time, and none is longer than `passage_moments`.
+pub type Mixer {
+  library: read Library,
+  pub readonly voices: List<Voice>,
+  pub readonly passages: List<Passage>,
+  pub readonly samples_per_moment: Int,
+}
+
+const passage_moments = 256
+
+pub fn Mixer.new(show: Show, library: Library) -> Mixer {
+  samples_per_moment = show.audio.samples_per_moment()
+  var voices = List<Voice>(), passages = List<Passage>()
+  for index, cue in show.cues {
+    :sound(played) = cue.action else continue
+    recording = library.number_of(played.file) else panic("every sound is in the library")
+    length = library.size_of(recording).ceil_div(2 * samples_per_moment)
+    voices.push(Voice { cue: index, recording, span: Span { start: cue.at, end: cue.at + length } })
+  }
+
+  replays = replayed_moments(voices)
+  for whole in score.passages(show, voices) {
+    // The cuts are at the same places in a recording each time that it's played.
+    elapsed = whole.span.start - most_replayed(whole, replays).span.start
+    for start in whole.span.start - elapsed % passage_moments..whole.span.end by passage_moments {
+      span = Span { start, end: start + passage_moments }.within(whole.span)
+      passages.push(Passage { span, voices: copy whole.voices })
+    }
+  }
+
+  Mixer { library, voices, passages, samples_per_moment }
+}
+
+// How many moments each recording plays for, after its first time.
+fn replayed_moments(voices: [Voice]) -> List<Int> {
+  var replays = List<Int>(), heard = Set<Size>()
+  for voice in voices {
+    replays.grow_to(voice.recording + 1, 0)
+    if heard.has(voice.recording) { replays[voice.recording] += voice.span.size() }
+    heard.add(voice.recording)
+  }
+
+  replays
+}
+
+fn most_replayed(passage: Passage, replays: [Int]) -> Voice {
+  passage.voices.max_by(voice => replays[voice.recording]) else panic("a passage has a voice")
+}
+
+// The numbers of the passages that overlap a span.
+pub fn Mixer.passages_in(self, span: Span) -> Span {
+  start = @passages.partition_point(passage => passage.span.end <= span.start)
+  later = @passages[start..]
+  Span {
+    start,
+    end: start + (later.find_where(passage => passage.span.start >= span.end) else later.size),
+  }
+}
+
+const bytes_per_read = 64 * 1024
+
+// Calls `visit` with each moment of a span and its samples. The voices play throughout the span.
+pub inline fn Mixer.play(
+  self,
+  voices: [Voice],
+  span: Span,
+  edit buffer: List<u8>,
+  visit: fn(Int, Samples),
+) {
+  moment_bytes = 2 * @samples_per_moment
+  moments_per_read = bytes_per_read / moment_bytes
+  for start in span.start..span.end by moments_per_read {
+    count = min(moments_per_read, span.end - start)
+    stride = count * moment_bytes
+    buffer.grow_to(voices.size * stride + mixing.row_bytes, 0)
+    for index, voice in voices {
+      at = (start - voice.span.start) * moment_bytes
+      @library.read(voice.recording, at, edit buffer.chunk(index, stride))
+    }
+
+    for number in 0..count {
+      samples = Samples {
+        bytes: buffer,
+        start: u32(number * moment_bytes),
+        size: u16(moment_bytes),
+        stride: u32(stride),
+      }
+
+      visit(start + number, samples)
+    }
+  }
+}
+
+// Makes `gains` those of the voices at a moment.
+pub inline fn set_gains(edit gains: List<Gain>, voices: [Voice], faders: [Fader], moment: Int) {
+  gains.clear()
+  for voice in voices {
+    gains.push(faders[voice.cue].gain_after(moment - voice.span.start))
+  }
+}
+
+const passages_per_job = 24
+
+// Returns what `work` makes of each of these passages, with its number. Passages that play the same
+// part of a recording are worked on one after another, so only the first waits for its samples.
+pub fn Mixer.map_passages<R: Copy + Owned, E: Copy>(
+  self,
+  take numbers: List<Int>,
+  work: concurrent fn(Passage, edit List<u8>) -> R fails E,
+) -> List<(Int, R)> fails E {
+  replays = replayed_moments(@voices)
+  places = @passages.map(passage => {
+    voice = most_replayed(passage, replays)
+    (voice.recording << 32) + passage.span.start - voice.span.start
+  })
+
+  numbers.sort_by_int(number => places[number])
+  var results = List<(Int, R)>()
+  batches = cores.map(numbers.chunks(passages_per_job).list(), job => {
+    var buffer = List<u8>()
+    job.map(number => (number, work(@passages[number], edit buffer)))
+  })
+
+  for batch in take batches { results.append(batch) }
+  results
+}
+
+// The sum of the squares of the mixed samples, at each moment of each passage that was mixed.
+pub data Energies { by_passage: List<List<Int>> }
+
+pub fn Mixer.mix(self, faders: [Fader], take numbers: List<Int>) -> Energies {
+  mixed = @map_passages(numbers, (passage, edit buffer) => {
+    @mix_part(passage.voices, passage.span, faders, edit buffer)
+  })
+
+  var by_passage = List.filled(@passages.size, List<Int>())
+  for (number, energies) in take mixed { by_passage[number] = energies }
+  Energies { by_passage }
+}
+
+pub fn Mixer.mix_all(self, faders: [Fader]) -> Energies {
+  @mix(faders, List.filled_by(@passages.size, number => number))
+}
+
+pub fn Mixer.mix_part(
+  self,
+  voices: [Voice],
+  span: Span,
+  faders: [Fader],
+  edit buffer: List<u8>,
+) -> List<Int> {
+  var energies = List.filled(span.size(), 0), gains = List<Gain>()
+  @play(voices, span, edit buffer, (moment, samples) => {
+    set_gains(edit gains, voices, faders, moment)
+    energies[moment - span.start] = mixing.energy(samples, gains)
+  })
+
+  energies
+}
+
+// Returns the energy at each moment of a span, all of whose passages were mixed.
+pub fn Mixer.energies_in(self, mixed: Energies, span: Span) -> List<Int> {
+  var energies = List.filled(span.size(), 0)
+  numbers = @passages_in(span)
+  for number in numbers.start..numbers.end {
+    whole = @passages[number].span
+    part = whole.within(span)
+    energies[part.start - span.start..part.end - span.start].copy_from(
+      mixed.by_passage[number][part.start - whole.start..part.end - whole.start]
+    )
+  }
+
+  energies
+}
+
+const moments_per_job = 64
+
+// For each moment, returns the cue that would be loudest by itself in the tenth of a second up to
+// it.
+pub fn Mixer.loudest_cues(self, faders: [Fader], moments: [Int]) -> List<Int?> {
+  cores
+    .map(moments.chunks(moments_per_job).list(), job => {
+      var buffer = List<u8>()
+      job.map(moment => @loudest_cue(faders, moment, edit buffer))
+    })
+    .flatten()
+}
+
+fn Mixer.loudest_cue(self, faders: [Fader], moment: Int, edit buffer: List<u8>) -> Int? {
+  window = Span { start: moment + 1 - tenth, end: moment + 1 }
+  audible = @voices_in(window)
+  if audible is [only] { return only.cue }
+  energies =
+    audible.map(voice => @mix_part([voice], voice.span.within(window), faders, edit buffer).sum())
+  audible[try energies.find_max_by(energy => energy)].cue
+}
+
+// The voices that play in a span, in the order of their cues.
+pub fn Mixer.voices_in(self, span: Span) -> List<Voice> {
+  var voices = List<Voice>()
+  numbers = @passages_in(span)
+  for passage in @passages[numbers.start..numbers.end] {
+    for voice in passage.voices {
+      if voices.last() is not some(last) or last.cue < voice.cue { voices.push(voice) }
+    }
+  }
+
+  voices
+}
+
+// When a sound cue plays.
+pub fn Mixer.span_of(self, cue: Int) -> Span {
+  @voices[@voices.partition_point(voice => voice.cue < cue)].span
+}
+
+pub fn Mixer.most_at_once(self) -> Int {
+  @passages.map(passage => passage.voices.size).max() else 0
+}

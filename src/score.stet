@@ -1,0 +1,64 @@
+// Works out which sounds play when, and how loudly.
+import ./mixing { Gain, full_gain }
+import ./shows { Show, Sound }
+import ./sound
+import ./timeline { Span }
+
+// With this many sounds at once, a tenth of a second's energy still fits in an Int at the highest
+// rate and the most channels.
+const max_at_once = 128
+
+pub data Unplayable { cue: Text, reason: Text }
+
+// A sound cue as it's played. `cue` is its place in the running order, and `recording` is its
+// file's number in the library.
+pub data Voice { cue: Size, recording: Size, span: Span }
+
+// A span in which the same voices play. They're in the order of their cues.
+pub data Passage { span: Span, voices: List<Voice> }
+
+// The passages are in order of time, and leave out the silences.
+pub fn passages(show: Show, voices: [Voice]) -> List<Passage> {
+  var found = List<Passage>(), playing = List<Voice>()
+  for number, voice in voices {
+    name = show.cues[voice.cue].name
+    if voice.span.end > show.length {
+      fail Unplayable { cue: name, reason: "it's still playing when the show ends" }
+    }
+
+    if playing.size == max_at_once {
+      fail Unplayable { cue: name, reason: "{max_at_once} sounds are already playing" }
+    }
+
+    playing.push(voice)
+    next_start = voices.get(number + 1)?.span.start else show.length
+    var start = voice.span.start
+    while start < next_start and playing.min_by(each => each.span.end) is some(first_to_end) {
+      end = min(first_to_end.span.end, next_start)
+      found.push(Passage { span: Span { start, end }, voices: copy playing })
+      playing.retain(each => each.span.end > end)
+      start = end
+    }
+  }
+
+  found
+}
+
+// A voice rises to its gain over its first `fade` moments.
+pub data Fader { gain: Gain = 0, fade: Int = 0 }
+
+pub fn Fader.of(played: Sound) -> Fader {
+  Fader {
+    gain: i32(sound.from_decibels(played.level, full_gain * full_gain).isqrt()),
+    fade: played.fade,
+  }
+}
+
+pub inline fn Fader.gain_after(self, elapsed: Int) -> Gain {
+  if elapsed < @fade { i32(Int(@gain) * (elapsed + 1) / @fade) } else { @gain }
+}
+
+// Returns a fader for each cue, which is down unless it's a sound.
+pub fn faders(show: Show) -> List<Fader> {
+  show.cues.map(cue => if cue.action is :sound(played) { Fader.of(played) } else { Fader {} })
+}
