@@ -3,6 +3,7 @@ import io
 import random
 import sim
 import ./library { Library }
+import ./revision { Adjustment }
 import ./show_reader
 import ./shows { Action, Allowance, AudioFormat, Cue, Lamp, Limits, Move, Show, Sound }
 import ./timeline { Span }
@@ -70,9 +71,9 @@ pub fn any_show() -> Show {
   Show {
     title: "Generated",
     audio: AudioFormat { rate: sim.one_of([100, 300, 1900]), channels: 1 + Sim.below(2) },
-    room: -20 - Sim.below(30),
+    room: -20 - sim.one_of([Sim.below(30), Sim.below(71)]),
     limits: Limits {
-      loudness: -Sim.below(30),
+      loudness: -sim.one_of([Sim.below(30), Sim.below(91)]),
       sound_jump: 1 + Sim.below(20),
       brightness: 1 + Sim.below(1200),
       light_jump: 1 + Sim.below(200),
@@ -123,10 +124,16 @@ pub fn any_recordings(audio: AudioFormat) -> Recordings {
   var recordings: Recordings = Map(), rng = random.new(u64(Sim.below(1000)))
   for number in 0..2 {
     size = (1 + Sim.below(2 * audio.rate)) * audio.channels
-    recordings["{number}.raw"] = List.filled_by(size, _ => i16(rng.below(65_536) - 32_768))
+    peak = sim.one_of([32_768, 32_768, 8000, 300, 3])
+    recordings["{number}.raw"] = List.filled_by(size, _ => i16(rng.below(2 * peak) - peak))
   }
 
   recordings
+}
+
+pub fn any_revision(show: Show) -> Show {
+  adjustments = show.cues.map(_ => Adjustment { cut: Sim.below(20), extra_fade: any_fade() })
+  revision.revise(show, adjustments)
 }
 
 pub fn any_span(length: Int) -> Span {

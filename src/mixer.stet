@@ -7,19 +7,21 @@ import ./score { Fader, Passage, Voice }
 import ./shows { Show }
 import ./timeline { Span, tenth }
 
-// The passages are in order of time, and none is longer than `passage_moments`.
+// The passages are in order of time, and none is longer than `passage_moments`. For each,
+// `places` has its most replayed recording and how far into that it starts, as one number.
 pub type Mixer {
   library: read Library,
   pub readonly voices: List<Voice>,
   pub readonly passages: List<Passage>,
   pub readonly samples_per_moment: Int,
+  places: List<Int>,
 }
 
 const passage_moments = 256
 
 pub fn Mixer.new(show: Show, library: Library) -> Mixer {
   samples_per_moment = show.audio.samples_per_moment()
-  var voices = List<Voice>(), passages = List<Passage>()
+  var voices = List<Voice>(), passages = List<Passage>(), places = List<Int>()
   for index, cue in show.cues {
     :sound(played) = cue.action else continue
     recording = library.number_of(played.file) else panic("every sound is in the library")
@@ -30,14 +32,16 @@ pub fn Mixer.new(show: Show, library: Library) -> Mixer {
   replays = replayed_moments(voices)
   for whole in score.passages(show, voices) {
     // The cuts are at the same places in a recording each time that it's played.
-    elapsed = whole.span.start - most_replayed(whole, replays).span.start
+    lead = most_replayed(whole, replays)
+    elapsed = whole.span.start - lead.span.start
     for start in whole.span.start - elapsed % passage_moments..whole.span.end by passage_moments {
       span = Span { start, end: start + passage_moments }.within(whole.span)
       passages.push(Passage { span, voices: copy whole.voices })
+      places.push(lead.recording * show.length + span.start - lead.span.start)
     }
   }
 
-  Mixer { library, voices, passages, samples_per_moment }
+  Mixer { library, voices, passages, samples_per_moment, places }
 }
 
 // How many moments each recording plays for, after its first time.
@@ -54,16 +58,6 @@ fn replayed_moments(voices: [Voice]) -> List<Int> {
 
 fn most_replayed(passage: Passage, replays: [Int]) -> Voice {
   passage.voices.max_by(voice => replays[voice.recording]) else panic("a passage has a voice")
-}
-
-// The numbers of the passages that overlap a span.
-pub fn Mixer.passages_in(self, span: Span) -> Span {
-  start = @passages.partition_point(passage => passage.span.end <= span.start)
-  later = @passages[start..]
-  Span {
-    start,
-    end: start + (later.find_where(passage => passage.span.start >= span.end) else later.size),
-  }
 }
 
 const bytes_per_read = 64 * 1024
@@ -100,14 +94,6 @@ pub inline fn Mixer.play(
   }
 }
 
-// Makes `gains` those of the voices at a moment.
-pub inline fn set_gains(edit gains: List<Gain>, voices: [Voice], faders: [Fader], moment: Int) {
-  gains.clear()
-  for voice in voices {
-    gains.push(faders[voice.cue].gain_after(moment - voice.span.start))
-  }
-}
-
 const passages_per_job = 24
 
 // Returns what `work` makes of each of these passages, with its number. Passages that play the same
@@ -117,13 +103,7 @@ pub fn Mixer.map_passages<R: Copy + Owned, E: Copy>(
   take numbers: List<Int>,
   work: concurrent fn(Passage, edit List<u8>) -> R fails E,
 ) -> List<(Int, R)> fails E {
-  replays = replayed_moments(@voices)
-  places = @passages.map(passage => {
-    voice = most_replayed(passage, replays)
-    (voice.recording << 32) + passage.span.start - voice.span.start
-  })
-
-  numbers.sort_by_int(number => places[number])
+  numbers.sort_by_int(number => @places[number])
   var results = List<(Int, R)>()
   batches = cores.map(numbers.chunks(passages_per_job).list(), job => {
     var buffer = List<u8>()
@@ -137,7 +117,14 @@ pub fn Mixer.map_passages<R: Copy + Owned, E: Copy>(
 // The sum of the squares of the mixed samples, at each moment of each passage that was mixed.
 pub data Energies { by_passage: List<List<Int>> }
 
-pub fn Mixer.mix(self, faders: [Fader], take numbers: List<Int>) -> Energies {
+// Mixes the passages that overlap some spans, which are in order of time.
+pub fn Mixer.mix(self, faders: [Fader], spans: [Span]) -> Energies {
+  var numbers = List<Int>()
+  for span in spans {
+    near = score.passages_in(@passages, span)
+    for number in max(near.start, (numbers.last() else -1) + 1)..near.end { numbers.push(number) }
+  }
+
   mixed = @map_passages(numbers, (passage, edit buffer) => {
     @mix_part(passage.voices, passage.span, faders, edit buffer)
   })
@@ -145,10 +132,6 @@ pub fn Mixer.mix(self, faders: [Fader], take numbers: List<Int>) -> Energies {
   var by_passage = List.filled(@passages.size, List<Int>())
   for (number, energies) in take mixed { by_passage[number] = energies }
   Energies { by_passage }
-}
-
-pub fn Mixer.mix_all(self, faders: [Fader]) -> Energies {
-  @mix(faders, List.filled_by(@passages.size, number => number))
 }
 
 pub fn Mixer.mix_part(
@@ -160,7 +143,7 @@ pub fn Mixer.mix_part(
 ) -> List<Int> {
   var energies = List.filled(span.size(), 0), gains = List<Gain>()
   @play(voices, span, edit buffer, (moment, samples) => {
-    set_gains(edit gains, voices, faders, moment)
+    score.set_gains(edit gains, voices, faders, moment)
     energies[moment - span.start] = mixing.energy(samples, gains)
   })
 
@@ -170,7 +153,7 @@ pub fn Mixer.mix_part(
 // Returns the energy at each moment of a span, all of whose passages were mixed.
 pub fn Mixer.energies_in(self, mixed: Energies, span: Span) -> List<Int> {
   var energies = List.filled(span.size(), 0)
-  numbers = @passages_in(span)
+  numbers = score.passages_in(@passages, span)
   for number in numbers.start..numbers.end {
     whole = @passages[number].span
     part = whole.within(span)
@@ -207,7 +190,7 @@ fn Mixer.loudest_cue(self, faders: [Fader], moment: Int, edit buffer: List<u8>) 
 // The voices that play in a span, in the order of their cues.
 pub fn Mixer.voices_in(self, span: Span) -> List<Voice> {
   var voices = List<Voice>()
-  numbers = @passages_in(span)
+  numbers = score.passages_in(@passages, span)
   for passage in @passages[numbers.start..numbers.end] {
     for voice in passage.voices {
       if voices.last() is not some(last) or last.cue < voice.cue { voices.push(voice) }

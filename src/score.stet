@@ -44,6 +44,16 @@ pub fn passages(show: Show, voices: [Voice]) -> List<Passage> {
   found
 }
 
+// The numbers of the passages that overlap a span.
+pub fn passages_in(all: [Passage], span: Span) -> Span {
+  start = all.partition_point(passage => passage.span.end <= span.start)
+  later = all[start..]
+  Span {
+    start,
+    end: start + (later.find_where(passage => passage.span.start >= span.end) else later.size),
+  }
+}
+
 // A voice rises to its gain over its first `fade` moments.
 pub data Fader { gain: Gain = 0, fade: Int = 0 }
 
@@ -56,6 +66,14 @@ pub fn Fader.of(played: Sound) -> Fader {
 
 pub inline fn Fader.gain_after(self, elapsed: Int) -> Gain {
   if elapsed < @fade { i32(Int(@gain) * (elapsed + 1) / @fade) } else { @gain }
+}
+
+// Makes `gains` those of the voices at a moment.
+pub inline fn set_gains(edit gains: List<Gain>, voices: [Voice], faders: [Fader], moment: Int) {
+  gains.clear()
+  for voice in voices {
+    gains.push(faders[voice.cue].gain_after(moment - voice.span.start))
+  }
 }
 
 // Returns a fader for each cue, which is down unless it's a sound.

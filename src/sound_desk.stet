@@ -27,8 +27,7 @@ pub fn SoundDesk.new(show: Show, mixer: Mixer) -> SoundDesk {
 
 fn read(show: Show, mixer: Mixer, faders: [Fader], span: Span) -> Readings {
   needed = span.with_earlier(history)
-  numbers = mixer.passages_in(needed)
-  mixed = mixer.mix(faders, List.filled_by(numbers.size(), index => numbers.start + index))
+  mixed = mixer.mix(faders, [needed])
   sound.read(mixer.energies_in(mixed, needed), sound.room_energy(show))
 }
 

@@ -1,7 +1,7 @@
 // Measures a whole show against the crew's limits.
 import ./light { Rig }
 import ./lines { Line }
-import ./mixer { Mixer }
+import ./mixer { Energies, Mixer }
 import ./peaks { Peak }
 import ./readings { Measure, Readings, Thresholds }
 import ./score
@@ -39,21 +39,32 @@ pub fn Survey.surprises(self) -> List<Surprise> {
 // A piece's readings stay in the cache while they're tallied.
 const moments_per_piece = 2048
 
-fn tally_all(length: Int, limits: Thresholds, read: fn(Span) -> Readings) -> (Tally, Tally) {
+fn tally_all(pieces: [Span], limits: Thresholds, read: fn(Span) -> Readings) -> (Tally, Tally) {
   var level = Tally(limits.level), jump = Tally(limits.jump)
-  for start in 0..length by moments_per_piece {
-    piece = read(Span { start, end: min(start + moments_per_piece, length) })
-    level.add(start, piece.level)
-    jump.add(start, piece.jump)
+  for span in pieces {
+    piece = read(span)
+    level.add(span.start, piece.level)
+    jump.add(span.start, piece.jump)
   }
 
   (level, jump)
 }
 
-pub fn of_sound(show: Show, mixer: Mixer) -> Findings {
+pub fn pieces_of(show: Show) -> List<Span> {
+  Span { start: 0, end: show.length }.pieces(moments_per_piece)
+}
+
+pub fn of_sound(show: Show, mixer: Mixer) -> Findings { of_sound_in(show, mixer, pieces_of(show)) }
+
+// The pieces are in order, and have to include the peaks and all that's over a limit.
+pub fn of_sound_in(show: Show, mixer: Mixer, pieces: [Span]) -> Findings {
+  needed = pieces.map(span => span.with_earlier(sound.history))
+  of_mix(show, mixer, mixer.mix(score.faders(show), needed), pieces)
+}
+
+pub fn of_mix(show: Show, mixer: Mixer, mixed: Energies, pieces: [Span]) -> Findings {
   (faders, room) = (score.faders(show), sound.room_energy(show))
-  mixed = mixer.mix_all(faders)
-  (level, jump) = tally_all(show.length, sound.thresholds(show), span => {
+  (level, jump) = tally_all(pieces, sound.thresholds(show), span => {
     sound.read(mixer.energies_in(mixed, span.with_earlier(sound.history)), room)
   })
 
@@ -65,7 +76,7 @@ pub fn of_sound(show: Show, mixer: Mixer) -> Findings {
 
 pub fn of_light(show: Show, rig: Rig) -> Findings {
   (output, limits) = (rig.lines(), light.thresholds(show))
-  (level, jump) = tally_all(show.length, limits, span => lines.read(output, span))
+  (level, jump) = tally_all(pieces_of(show), limits, span => lines.read(output, span))
   Findings {
     level: summarize(level, _ => :bright_light, moments => rig.fastest_cues(moments)),
     jump: summarize(

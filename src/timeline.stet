@@ -27,6 +27,13 @@ pub fn Span.within(self, other: Span) -> Span {
 // The span, and some moments before it.
 pub fn Span.with_earlier(self, moments: Int) -> Span { Span { ..self, start: @start - moments } }
 
+// Cuts the span into pieces of one size, apart from the last.
+pub fn Span.pieces(self, size: Int) -> List<Span> {
+  List.filled_by(@size().ceil_div(size), number => {
+    Span { start: @start + number * size, end: min(@start + (number + 1) * size, @end) }
+  })
+}
+
 type Seconds = Decimal(2)
 
 // Reads a length such as 3 or 0.25.
