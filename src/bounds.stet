@@ -1,7 +1,7 @@
 // Bounds on the sound's readings, from estimates of its levels. They're found a row of moments at a
 // time. Each list of levels begins a second before its first moment, and has a spare row at its
 // end.
-import ./readings { Thresholds }
+import ./readings { Measure, Thresholds }
 import ./shows { Show }
 import ./sound { no_jump }
 import ./timeline { second, tenth }
@@ -19,6 +19,15 @@ pub data Scale { level: F32, jump: F32, room: F32 }
 pub fn Scale.of(show: Show) -> Scale {
   Thresholds { level, jump } = sound.thresholds(show)
   Scale { level: F32(level), jump: F32(jump), room: F32(sound.room_energy(show)) }
+}
+
+// Lifts the other measure's limit.
+pub fn Scale.only(self, measure: Measure) -> Scale {
+  if measure.is_jump {
+    Scale { ..self, level: F32.infinity() }
+  } else {
+    Scale { ..self, jump: F32.infinity() }
+  }
 }
 
 pub data Range { low: Row, high: Row }

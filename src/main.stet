@@ -14,6 +14,7 @@ import ./revision
 import ./show_reader
 import ./show_writer
 import ./shows { Show }
+import ./sketch
 import ./survey { Survey }
 
 // Measures the jumps in a show's sound and light, and plans a gentler performance.
@@ -88,12 +89,22 @@ fn plan(show: Show, sounds: Path, out: cli.File) {
   claim before show_writer.write(saved) { revision.keeps_the_rules(show, saved) }
 
   library = open_sounds(show, sounds)
-  original = survey_of(show, library)
+  players = mixer_for(show, library)
+  (mixed, outline) = sketch.make(show, players)
+  original = Survey {
+    sound: survey.of_mix(show, players, mixed, survey.pieces_of(show)),
+    light: survey.of_light(show, Rig(show)),
+  }
+
   as_written = report.measurements(show, original)
-  revised = planner.plan(show, mixer_for(show, library))
+  revised = planner.plan(show, players, outline)
 
   // The guide comes from measuring the revised show afresh, and not from the planner's readings.
-  remaining = survey_of(revised, library)
+  remaining = Survey {
+    sound: survey.of_sound_in(revised, players, outline.spans_to_measure(players, revised)),
+    light: survey.of_light(revised, Rig(revised)),
+  }
+
   library.check_unchanged()
   save_plan(out.path(), show_writer.write(revised), guide.write(revised, remaining)) catch e {
     fail Failure.write_failed("can't make the folder {out.text()}: {e}")

@@ -150,6 +150,34 @@ pub fn Mixer.mix_part(
   energies
 }
 
+// Returns a span's energies for two settings of the faders, from one reading of the files.
+pub fn Mixer.mix_both(
+  self,
+  first: [Fader],
+  second: [Fader],
+  span: Span,
+  edit buffer: List<u8>,
+) -> (List<Int>, List<Int>) {
+  var energies = (List.filled(span.size(), 0), List.filled(span.size(), 0))
+  var gains = (List<Gain>(), List<Gain>())
+  numbers = score.passages_in(@passages, span)
+  for passage in @passages[numbers.start..numbers.end] {
+    @play(passage.voices, passage.span.within(span), edit buffer, (moment, samples) => {
+      score.set_gains(edit gains.0, passage.voices, first, moment)
+      score.set_gains(edit gains.1, passage.voices, second, moment)
+      energy = mixing.energy(samples, gains.0)
+      energies.0[moment - span.start] = energy
+      energies.1[moment - span.start] = if gains.1 == gains.0 {
+        energy
+      } else {
+        mixing.energy(samples, gains.1)
+      }
+    })
+  }
+
+  energies
+}
+
 // Returns the energy at each moment of a span, all of whose passages were mixed.
 pub fn Mixer.energies_in(self, mixed: Energies, span: Span) -> List<Int> {
   var energies = List.filled(span.size(), 0)

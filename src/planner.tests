@@ -1,3 +1,4 @@
+import sim
 import system { FakeDisk }
 import ./fixtures { any_recordings, any_show, library_of, show_of, steady_sounds }
 import ./goals
@@ -16,7 +17,10 @@ fn show_with(cues: [Str]) -> Show {
   show_of(cues.map(cue => "{cue} \"x\"\n").join("") + "0:10 end")
 }
 
-fn planned(show: Show, library: Library) -> Show { plan(show, Mixer(show, library)) }
+fn planned(show: Show, library: Library, room: Int = 1 << 20) -> Show {
+  players = Mixer(show, library)
+  plan(show, players, sketch.make(show, players, room).1)
+}
 
 fn expect_plan(written: [Str], expected: [Str]) {
   show = show_with(written)
@@ -71,8 +75,7 @@ test "a fade is found for a sound that opens with silence" {
 }
 
 fn total_excess(readings: Readings, limits: Thresholds) -> F64 {
-  goals.excess(readings.level, limits.level) / F64(limits.level).powi(2)
-    + goals.excess(readings.jump, limits.jump) / F64(limits.jump).powi(2)
+  goals.excess(readings.level, limits.level) + goals.excess(readings.jump, limits.jump)
 }
 
 test "neither sound nor light is made worse overall" (_run: u8) {
@@ -88,7 +91,9 @@ test "neither sound nor light is made worse overall" (_run: u8) {
 test "the plan is the one that a plain search finds" (_run: u8) {
   show = any_show()
   recordings = any_recordings(show.audio)
-  expect planned(show, library_of(recordings, show.audio)) == plain_planner.plan(show, recordings)
+  room = sim.one_of([1 << 20, 1 << 20, 300, 0])
+  expect planned(show, library_of(recordings, show.audio), room)
+    == plain_planner.plan(show, recordings)
 }
 
 test "an excess that's too large for a float to hold is planned as by a plain search" {

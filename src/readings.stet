@@ -1,5 +1,4 @@
 // The four things that are measured at each moment.
-import ./timeline { Span }
 
 pub type Department = sound | light
 
@@ -11,19 +10,15 @@ pub table Measure | department: Department | is_jump: Bool | label: Str {
 }
 
 // What's measured of the sound or the light, with an item for each moment of a span.
-pub data Readings { level: List<Int>, jump: List<Int> }
+pub data Readings { level: List<Int> = [], jump: List<Int> = [] }
 
 pub fn Readings.values(self, measure: Measure) -> [Int] {
   if measure.is_jump { @jump } else { @level }
 }
 
-pub fn Readings.part(self, span: Span) -> Readings {
-  Readings { level: @level[span.start..span.end], jump: @jump[span.start..span.end] }
-}
-
-pub fn Readings.replace_part(edit self, span: Span, part: Readings) {
-  @level[span.start..span.end].copy_from(part.level)
-  @jump[span.start..span.end].copy_from(part.jump)
+pub fn Readings.extend(edit self, later: Readings) {
+  @level.extend(later.level)
+  @jump.extend(later.jump)
 }
 
 // The crew's limits for the sound or the light, in the same units as its readings.
