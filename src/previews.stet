@@ -1,51 +1,94 @@
 // Forecasts what a change does to the sound, from estimates of its levels before and after.
-import ./bounds { Range, Row, Scale, lanes, larger }
+import ./bounds { Range, Row, Scale, Shift, lanes, larger, smaller }
 import ./goals { Forecast, Goal, Outcome }
 import ./products { total }
 import ./readings { Measure }
 import ./sketch { Sketch }
 import ./timeline { Span }
 
-// The forecast for a span that may have readings over a limit, before the change or after it.
-pub data Preview { span: Span, forecast: Forecast }
+// The forecast for a span in which a measure may be over its limit, before the change or after it.
+pub data Preview { is_jump: Bool, span: Span, forecast: Forecast }
 
 // A preview that's in doubt is settled by mixing it, so it's kept short.
-const longest_preview = 8 * lanes
+const longest_preview = 4 * lanes
 
-// This is false only if no reading in the span is over either limit.
-pub simd fn may_be_over(sketch: Sketch, levels: [F32], span: Span, scale: Scale) -> Bool {
+// This is false only if the measure is within its limit throughout the span.
+pub simd fn may_be_over(
+  sketch: Sketch,
+  levels: [F32],
+  span: Span,
+  scale: Scale,
+  is_jump: Bool,
+) -> Bool {
   for at in 0..span.size() by lanes {
-    if bounds.may_be_over(levels, at, sketch.tolerance_at(span.start + at), scale) { return true }
+    if bounds.may_be_over(is_jump, levels, at, sketch.tolerance_at(span.start + at), scale) {
+      return true
+    }
   }
 
   false
 }
 
-// The rest of the span makes no difference to the outcome.
+// The estimates of a span's levels, without a change and with it.
+pub data Estimates { span: Span, before: [F32], after: [F32], shift: Shift }
+
+// Makes `found` the span's previews. The rest of it makes no difference to the outcome.
 pub simd fn compare(
   sketch: Sketch,
-  before: [F32],
-  after: [F32],
-  span: Span,
+  estimates: Estimates,
   scale: Scale,
   goal: Goal,
-) -> List<Preview> {
-  var found = List<Preview>(), at: Size = 0
+  edit found: List<Preview>,
+) {
+  found.clear()
+  compare_measure(false, sketch, estimates, scale, least_gain_of(goal, :loudness), edit found)
+  compare_measure(true, sketch, estimates, scale, least_gain_of(goal, :sound_jump), edit found)
+}
+
+inline fn least_gain_of(goal: Goal, measure: Measure) -> F32? {
+  if goal is :relieve(target, least_gain) and target == measure { F32(least_gain) } else { none }
+}
+
+inline fn compare_measure(
+  is_jump: Bool,
+  sketch: Sketch,
+  estimates: Estimates,
+  scale: Scale,
+  least_gain: F32?,
+  edit found: List<Preview>,
+) {
+  Estimates { span, before, after, shift } = estimates
+  limit = if is_jump { scale.jump } else { scale.level }
+  var at: Size = 0
   while at < span.size() {
     start = at
-    var level = Relief {}, jump = Relief {}
+    var relief = Relief {}
     while at < min(start + longest_preview, span.size()) {
       tolerance = sketch.tolerance_at(span.start + at)
-      if not bounds.may_be_over(before, at, tolerance, scale)
-          and not bounds.may_be_over(after, at, tolerance, scale) {
-        break
+      is_near_limit = bounds.may_be_over(is_jump, before, at, tolerance, scale)
+        or bounds.may_be_over(is_jump, after, at, tolerance, scale)
+      if not is_near_limit { break }
+
+      was = bounds.of_row(is_jump, before, at, tolerance, scale)
+      now = bounds.of_row(is_jump, after, at, tolerance, scale)
+      limits = limits_for(i32(span.size() - at), limit)
+      var change = relief_between(was, now, limits, 1.0 / limit)
+      if not is_jump {
+        narrow(
+          edit change,
+          was,
+          bounds.fall(before, after, at, tolerance, shift),
+          limits,
+          1.0 / limit,
+        )
       }
 
-      was = bounds.of_row(before, at, tolerance, scale)
-      now = bounds.of_row(after, at, tolerance, scale)
-      count = i32(span.size() - at)
-      level.add(was.level, now.level, count, scale.level, least_gain_of(goal, :loudness))
-      jump.add(was.jump, now.jump, count, scale.jump, least_gain_of(goal, :sound_jump))
+      relief.add(change)
+      if least_gain is some(factor) {
+        relief.surely_lowered |= lowered(was.low, now.high, limits, factor)
+        relief.maybe_lowered |= lowered(was.high, now.low, limits, factor)
+      }
+
       at += lanes
     }
 
@@ -53,55 +96,61 @@ pub simd fn compare(
       at += lanes
     } else {
       part = Span { start: span.start + start, end: span.start + at }.until(span.end)
-      found.push(Preview { span: part, forecast: forecast_of(level, jump) })
+      found.push(Preview { is_jump, span: part, forecast: relief.forecast(is_jump) })
     }
   }
-
-  found
 }
 
-// No reading can be lowered enough, unless the goal is to relieve its measure.
-inline fn least_gain_of(goal: Goal, measure: Measure) -> F32 {
-  if goal is :relieve(target, least_gain) and target == measure {
-    F32(least_gain)
-  } else {
-    F32.infinity()
-  }
-}
-
-// Bounds on one measure's excess before and after. Each bit of the last two fields is for a lane in
-// which an over-limit reading is lowered enough.
-type Relief {
-  before: Range = zero,
-  after: Range = zero,
-  surely_lowered: u32 = 0,
-  maybe_lowered: u32 = 0,
-}
-
-const zero = Range { low: [0.0; lanes], high: [0.0; lanes] }
-
-// Adds the first `count` readings of a row.
-inline fn Relief.add(edit self, was: Range, now: Range, count: i32, limit: F32, least_gain: F32) {
-  var limits = was.low
+// Only the first `count` lanes can be over these limits.
+inline fn limits_for(count: i32, limit: F32) -> Row {
+  var limits = [limit; lanes]
   for k in 0..lanes {
     limits[k] = if i32(k) < count { limit } else { F32.infinity() }
   }
 
-  unit = 1.0 / limit
-  add_excess(edit @before.low, was.low, limits, unit)
-  add_excess(edit @before.high, was.high, limits, unit)
-  add_excess(edit @after.low, now.low, limits, unit)
-  add_excess(edit @after.high, now.high, limits, unit)
-  if least_gain == F32.infinity() { return }
-  @surely_lowered |= lowered(was.low, now.high, limits, least_gain)
-  @maybe_lowered |= lowered(was.high, now.low, limits, least_gain)
+  limits
 }
 
-inline fn add_excess(edit sums: Row, values: Row, limits: Row, unit: F32) {
+inline fn excess(value: F32, limit: F32, unit: F32) -> F32 {
+  over = larger(value - limit, 0.0) * unit
+  over * over
+}
+
+inline fn relief_between(was: Range, now: Range, limits: Row, unit: F32) -> Range {
+  var low = limits, high = limits
   for k in 0..lanes {
-    over = larger(values[k] - limits[k], 0.0) * unit
-    sums[k] += over * over
+    low[k] = excess(was.low[k], limits[k], unit) - excess(now.high[k], limits[k], unit)
   }
+
+  for k in 0..lanes {
+    high[k] = excess(was.high[k], limits[k], unit) - excess(now.low[k], limits[k], unit)
+  }
+
+  Range { low, high }
+}
+
+// Tightens a relief, given how far the readings fall. The excess is convex, so any one fall gives
+// its least and its most relief at the two ends of `was`.
+inline fn narrow(edit relief: Range, was: Range, fall: Range, limits: Row, unit: F32) {
+  for k in 0..lanes {
+    least = smaller(
+      relief_of(was.low[k], fall.low[k], limits[k], unit),
+      relief_of(was.high[k], fall.low[k], limits[k], unit),
+    )
+    relief.low[k] = larger(relief.low[k], least)
+  }
+
+  for k in 0..lanes {
+    most = larger(
+      relief_of(was.low[k], fall.high[k], limits[k], unit),
+      relief_of(was.high[k], fall.high[k], limits[k], unit),
+    )
+    relief.high[k] = smaller(relief.high[k], most)
+  }
+}
+
+inline fn relief_of(value: F32, fall: F32, limit: F32, unit: F32) -> F32 {
+  excess(value, limit, unit) - excess(value - fall, limit, unit)
 }
 
 inline fn lowered(was: Row, now: Row, limits: Row, factor: F32) -> u32 {
@@ -113,21 +162,27 @@ inline fn lowered(was: Row, now: Row, limits: Row, factor: F32) -> u32 {
   found
 }
 
-inline fn Relief.least(self) -> F64 { F64(total(@before.low)) - F64(total(@after.high)) }
+// Each bit of the last two fields is for a lane in which an over-limit reading is lowered enough.
+type Relief {
+  least: Row = [0.0; lanes],
+  most: Row = [0.0; lanes],
+  surely_lowered: u32 = 0,
+  maybe_lowered: u32 = 0,
+}
 
-inline fn Relief.most(self) -> F64 { F64(total(@before.high)) - F64(total(@after.low)) }
+inline fn Relief.add(edit self, more: Range) {
+  for k in 0..lanes { @least[k] += more.low[k] }
+  for k in 0..lanes { @most[k] += more.high[k] }
+}
 
-inline fn forecast_of(level: Relief, jump: Relief) -> Forecast {
+inline fn Relief.forecast(self, is_jump: Bool) -> Forecast {
   Forecast {
-    worst: Outcome {
-      level_relief: level.least(),
-      jump_relief: jump.least(),
-      lowers_some: (level.surely_lowered | jump.surely_lowered) != 0,
-    },
-    best: Outcome {
-      level_relief: level.most(),
-      jump_relief: jump.most(),
-      lowers_some: (level.maybe_lowered | jump.maybe_lowered) != 0,
-    },
+    worst: outcome_of(is_jump, F64(total(@least)), @surely_lowered != 0),
+    best: outcome_of(is_jump, F64(total(@most)), @maybe_lowered != 0),
   }
+}
+
+inline fn outcome_of(is_jump: Bool, relief: F64, lowers_some: Bool) -> Outcome {
+  if is_jump { return Outcome { jump_relief: relief, lowers_some } }
+  Outcome { level_relief: relief, lowers_some }
 }

@@ -1,17 +1,22 @@
 // Estimates the sound's levels for any setting of the faders, without reading the files again.
 import parallel
-import ./bounds { Scale, Tolerance, lanes, larger }
+import ./bounds { Scale, Shift, Tolerance, lanes, larger }
 import ./mixer { Energies, Mixer }
 import ./mixing { Gain, full_gain }
 import ./products { pair_count, pair_number }
-import ./score { Fader, Passage }
+import ./score { Fader, Passage, Voice }
 import ./shows { Show }
 import ./sound { history }
 import ./timeline { Span, second, tenth }
 
 // For each pair of a passage's voices in turn, `products` has an item for each moment. It's empty
 // if there's no room for them, and the passage is then mixed whenever it's needed.
-data Table { products: List<F32> = [], tolerance: Tolerance = Tolerance {} }
+// `loudest` has a bound on the square root of each voice's own level, at full gain.
+data Table {
+  products: List<F32> = [],
+  loudest: List<F32> = [],
+  tolerance: Tolerance = Tolerance {},
+}
 
 // There's a table for each passage. No fader may be raised above the level that it was written at.
 pub type Sketch { passages: [Passage], tables: List<Table>, tolerances: List<Tolerance> }
@@ -75,51 +80,71 @@ fn study(
 ) -> (List<Int>, Table) {
   Passage { span, voices } = passage
   var energies = List.filled(span.size(), 0), gains = List<Gain>()
-  var table = List.filled(pair_count(voices.size) * span.size(), F32(0))
+  var table = List.filled(pair_count(voices.size) * span.size() + lanes, F32(0))
   mixer.play(voices, span, edit buffer, (moment, samples) => {
     score.set_gains(edit gains, voices, faders, moment)
     energies[moment - span.start] = mixing.energy(samples, gains)
     products.write(samples, voices.size, edit table[moment - span.start..], span.size())
   })
 
-  tolerance = tolerance_of(passage, table, faders, mixer.samples_per_moment)
-  (energies, Table { products: table, tolerance })
+  loudest = List.filled_by(voices.size, index => {
+    energy = highest(table.chunk(pair_number(index, index), span.size()))
+    (spare * F32(tenth) * (energy + F32(mixer.samples_per_moment))).sqrt()
+  })
+
+  tolerance = tolerance_of(voices, loudest, faders, mixer.samples_per_moment)
+  (energies, Table { products: table, loudest, tolerance })
 }
 
-// An estimate is off for two reasons.
-// - The mixer rounds each voice's sample by up to a half. That moves the square root of a level by
-//   at most `rounding`.
-// - Each float is rounded by a share of its size. The terms may cancel, so that's taken as a share
-//   of the energy that the voices would have in unison.
+// Errors are overstated by this factor, to cover their own rounding.
+const spare: F32 = 1.01
+
+// The mixer rounds a voice's samples by up to a half, which can move a level's square root this
+// far.
+fn rounding_per_voice(samples_per_moment: Int) -> F32 {
+  spare * F32(tenth * samples_per_moment).sqrt() / 2.0
+}
+
+// Besides the mixer's rounding, each float is rounded by a share of its size. The terms may cancel,
+// so that's taken as a share of the level that the voices would have in unison.
 fn tolerance_of(
-  passage: Passage,
-  table: [F32],
+  voices: [Voice],
+  loudest: [F32],
   faders: [Fader],
   samples_per_moment: Int,
 ) -> Tolerance {
-  crowd = passage.voices.size
-  rounding = F64(crowd) / 2.0 * F64(tenth * samples_per_moment).sqrt()
-  var unison = 0.0
-  for index, voice in passage.voices {
-    loudest = highest(table.chunk(pair_number(index, index), passage.span.size()))
-    unison += F64(faders[voice.cue].gain) / F64(full_gain)
-      * (F64(loudest) + F64(2 * (samples_per_moment + mixing.lanes))).sqrt()
-  }
+  rounding = F32(voices.size) * rounding_per_voice(samples_per_moment)
+  var unison = F32(0)
+  for index, voice in voices { unison += share_of(faders[voice.cue].gain) * loudest[index] }
+  roundings = products.roundings(samples_per_moment) + pair_count(voices.size) + 2 + tenth
+  float_error = spare * F32(roundings) * F32.epsilon() / 2.0 * unison * unison
 
-  roundings = products.roundings(samples_per_moment) + pair_count(crowd) + 2 + tenth
-  float_error = F64(roundings) * F64(F32.epsilon()) / 2.0 * F64(tenth) * unison * unison
-
-  // The spare 1% is for the rounding of errors themselves, and the 1 for that of a baseline.
-  Tolerance {
-    fixed: F32(1.01 * (float_error + rounding * rounding) + 1.0),
-    per_root: F32(1.01 * 2.0 * rounding),
-  }
+  // The 1 is because a baseline is rounded down.
+  Tolerance { fixed: float_error + rounding * rounding + 1.0, per_root: 2.0 * rounding }
 }
+
+inline fn share_of(gain: Gain) -> F32 { F32(gain) * (1.0 / F32(full_gain)) }
 
 fn highest(values: [F32]) -> F32 {
   var top = F32(0)
   for value in values { top = larger(value, top) }
   top
+}
+
+// Bounds what it does to the mix to move a sound cue's fader.
+pub fn Sketch.shift(self, mixer: Mixer, cue: Int, was: Fader, now: Fader) -> Shift {
+  var loudest = F32(0)
+  numbers = score.passages_in(@passages, mixer.span_of(cue))
+  for number in numbers.start..numbers.end {
+    index = @passages[number].voices.partition_point(voice => voice.cue < cue)
+    if @tables[number].loudest.get(index) is some(own) { loudest = larger(loudest, own) }
+  }
+
+  (lower, higher) = (min(was.gain, now.gain), max(was.gain, now.gain))
+
+  // Each step of a fade is rounded down, which can add one to the difference.
+  gain = if was.fade == now.fade { min(higher - lower + 1, higher) } else { higher }
+  Shift { size: share_of(gain) * loudest, rounding: rounding_per_voice(mixer.samples_per_moment) }
 }
 
 // The tolerance for a row of moments that begins with this one.
@@ -144,65 +169,92 @@ pub fn Sketch.mix_crowds(self, mixer: Mixer, faders: [Fader], span: Span) -> Cro
   }))
 }
 
-// Estimates a span's levels, in the form that `bounds` takes.
-pub fn Sketch.levels(self, faders: [Fader], crowds: Crowds, span: Span) -> List<F32> {
+// Makes `levels` the estimates for a span, in the form that `bounds` takes.
+pub fn Sketch.estimate(self, faders: [Fader], crowds: Crowds, span: Span, edit levels: List<F32>) {
   needed = span.with_earlier(history - 1)
-  var levels = List.filled(needed.size() + 2 * lanes, F32(0)), gains = List<F32>()
+  levels.clear()
+  levels.grow_to(needed.size() + 2 * lanes, 0.0)
+  var scratch = List<F32>()
   numbers = score.passages_in(@passages, needed)
   for number in numbers.start..numbers.end {
-    passage = @passages[number]
+    (passage, table) = (@passages[number], @tables[number].products[..])
     part = passage.span.within(needed)
-    edit energies = levels[part.start - needed.start..part.end - needed.start]
-    table = @tables[number].products
+    edit energies = levels[part.start - needed.start..]
     if table.is_empty() {
       mixed = crowds.get(number) else panic("the crowds were mixed")
-      for i in 0..energies.size {
+      for i in 0..part.size() {
         energies[i] = F32(mixed[part.start - passage.span.start + i])
       }
+    } else if passage.voices.all(voice => part.start - voice.span.start >= faders[voice.cue].fade) {
+      write_steady(passage, table, faders, part, edit energies, edit scratch)
     } else {
-      estimate(passage, table, faders, part.start, edit energies, edit gains)
+      add_fading(passage, table, faders, part.start, edit energies[..part.size()], edit scratch)
     }
   }
 
   sum_tenths(edit levels)
-  levels.truncate(second + span.size() + lanes)
-  levels
 }
 
-// Adds a passage's energies from the moment `start`. `gains` is scratch space.
-simd fn estimate(
+// Writes the energies of part of a passage in which nothing fades, and up to a row of zeros after.
+simd fn write_steady(
+  passage: Passage,
+  table: [F32],
+  faders: [Fader],
+  part: Span,
+  edit energies: [F32],
+  edit weights: List<F32>,
+) {
+  weights.clear()
+  for a, voice in passage.voices {
+    share = share_of(faders[voice.cue].gain)
+    for other in passage.voices[..a] {
+      weights.push(2.0 * share * share_of(faders[other.cue].gain))
+    }
+
+    weights.push(share * share)
+  }
+
+  stride = u16(passage.span.size())
+  for offset in 0..part.size() by lanes {
+    var sums = [F32(0); lanes], at = part.start - passage.span.start + offset
+    for weight in weights {
+      row = table[at..at + lanes]
+      for k in 0..lanes { sums[k] += weight * row[k] }
+      at += stride
+    }
+
+    count = i32(part.size() - offset)
+    edit row = energies[offset..offset + lanes]
+    for k in 0..lanes {
+      row[k] = if i32(k) < count { sums[k] } else { 0.0 }
+    }
+  }
+}
+
+// Adds a passage's energies from the moment `start`.
+simd fn add_fading(
   passage: Passage,
   table: [F32],
   faders: [Fader],
   start: Int,
   edit energies: [F32],
-  edit gains: List<F32>,
+  edit shares: List<F32>,
 ) {
   size = energies.size
-  is_steady = passage.voices.all(voice => start - voice.span.start >= faders[voice.cue].fade)
-  gains.clear()
+  shares.clear()
   for voice in passage.voices {
     (fader, elapsed) = (faders[voice.cue], start - voice.span.start)
     fading = (fader.fade - elapsed).clamp(0, size)
-    for i in 0..fading {
-      gains.push(F32(fader.gain_after(elapsed + i)) / F32(full_gain))
-    }
-
-    gains.grow_by(if is_steady { 1 } else { size - fading }, F32(fader.gain) / F32(full_gain))
+    for i in 0..fading { shares.push(share_of(fader.gain_after(elapsed + i))) }
+    shares.grow_by(size - fading, share_of(fader.gain))
   }
 
   var at = start - passage.span.start
   for a in 0..passage.voices.size {
     for b in 0..=a {
       (row, times) = (table[at..at + size], if a == b { F32(1) } else { F32(2) })
-      if is_steady {
-        weight = times * gains[a] * gains[b]
-        for i in 0..size { energies[i] += weight * row[i] }
-      } else {
-        (gains_a, gains_b) = (gains.chunk(a, size), gains.chunk(b, size))
-        for i in 0..size { energies[i] += times * gains_a[i] * gains_b[i] * row[i] }
-      }
-
+      (shares_a, shares_b) = (shares.chunk(a, size), shares.chunk(b, size))
+      for i in 0..size { energies[i] += times * shares_a[i] * shares_b[i] * row[i] }
       at += passage.span.size()
     }
   }
@@ -222,8 +274,8 @@ simd fn sum_tenths(edit energies: [F32]) {
   }
 }
 
-// Bounds on the highest readings in a span.
-data Summit { span: Span, least_level: F32, most_level: F32, least_jump: F32, most_jump: F32 }
+// Bounds on the highest of a measure's readings in some span.
+data Summit { least: F32, most: F32 }
 
 const summit_moments = 128
 const moments_per_job = 32 * summit_moments
@@ -233,38 +285,36 @@ pub fn Sketch.spans_to_measure(self, mixer: Mixer, show: Show) -> List<Span> {
   (faders, scale) = (score.faders(show), Scale.of(show))
   whole = Span { start: 0, end: show.length }
   crowds = @mix_crowds(mixer, faders, whole)
-  summits = parallel
-    .map(whole.pieces(moments_per_job), job => {
-      levels = @levels(faders, crowds, job)
-      job.pieces(summit_moments).map(span => @summit(levels[span.start - job.start..], span, scale))
+  by_job = parallel.map(whole.pieces(moments_per_job), job => {
+    var levels = List<F32>()
+    @estimate(faders, crowds, job, edit levels)
+    job.pieces(summit_moments).map(span => {
+      own = levels[span.start - job.start..]
+      (span, @summit(false, own, span, scale), @summit(true, own, span, scale))
     })
-    .flatten()
+  })
 
-  level = min(scale.level, highest(summits.map(summit => summit.least_level)))
-  jump = min(scale.jump, highest(summits.map(summit => summit.least_jump)))
-  summits
-    .filter(summit => summit.most_level >= level or summit.most_jump >= jump)
-    .map(summit => summit.span)
+  summits = by_job.flatten()
+  least_level = min(scale.level, highest(summits.map(((_, level, _)) => level.least)))
+  least_jump = min(scale.jump, highest(summits.map(((_, _, jump)) => jump.least)))
+  summits.filter_map(((span, level, jump)) => {
+    if level.most >= least_level or jump.most >= least_jump { span } else { none }
+  })
 }
 
-simd fn Sketch.summit(self, levels: [F32], span: Span, scale: Scale) -> Summit {
-  var tops = [[F32(0); lanes]; 4]
+simd fn Sketch.summit(self, is_jump: Bool, levels: [F32], span: Span, scale: Scale) -> Summit {
+  var least = [F32(0); lanes], most = [F32(0); lanes]
   for at in 0..span.size() by lanes {
-    found = bounds.of_row(levels, at, @tolerance_at(span.start + at), scale)
-    (rows, count) =
-      ([found.level.low, found.level.high, found.jump.low, found.jump.high], i32(span.size() - at))
-    for r in 0..4 {
-      for k in 0..lanes {
-        tops[r][k] = larger(if i32(k) < count { rows[r][k] } else { 0.0 }, tops[r][k])
-      }
+    found = bounds.of_row(is_jump, levels, at, @tolerance_at(span.start + at), scale)
+    count = i32(span.size() - at)
+    for k in 0..lanes {
+      least[k] = larger(if i32(k) < count { found.low[k] } else { 0.0 }, least[k])
+    }
+
+    for k in 0..lanes {
+      most[k] = larger(if i32(k) < count { found.high[k] } else { 0.0 }, most[k])
     }
   }
 
-  Summit {
-    span,
-    least_level: highest(tops[0]),
-    most_level: highest(tops[1]),
-    least_jump: highest(tops[2]),
-    most_jump: highest(tops[3]),
-  }
+  Summit { least: highest(least), most: highest(most) }
 }

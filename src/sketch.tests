@@ -3,6 +3,7 @@ import system { FakeDisk }
 import ./bounds { Range }
 import ./fixtures { any_recordings, any_revision, any_show, library_of, show_of }
 import ./plain
+import ./readings { Measure }
 import ./survey
 
 with Fs, Disk, FileInfo, FileControl = FakeDisk.new()
@@ -21,15 +22,30 @@ fn expect_bounds_hold(show: Show, revised: Show, recordings: fixtures.Recordings
   (_, sketch) = make(show, players, room)
   (faders, scale, limits) = (score.faders(revised), Scale.of(show), sound.thresholds(show))
   whole = Span { start: 0, end: show.length }
-  levels = sketch.levels(faders, sketch.mix_crowds(players, faders, whole), whole)
+  var levels = List<F32>()
+  sketch.estimate(faders, sketch.mix_crowds(players, faders, whole), whole, edit levels)
   expected = plain.sound(revised, recordings)
-  for at in 0..show.length by 5 {
-    found = bounds.of_row(levels, at, sketch.tolerance_at(at), scale)
-    expect is_within(found.level, expected.level[at..])
-      and is_within(found.jump, expected.jump[at..])
-    if expected.level[at] > limits.level or expected.jump[at] > limits.jump {
-      expect bounds.may_be_over(levels, at, sketch.tolerance_at(at), scale)
+  for measure in [Measure.loudness, Measure.sound_jump] {
+    for at in 0..show.length by 5 {
+      (values, tolerance) = (expected.values(measure)[at..], sketch.tolerance_at(at))
+      expect is_within(bounds.of_row(measure.is_jump, levels, at, tolerance, scale), values)
+      if values.first_items(lanes).any(value => value > limits.limit(measure)) {
+        expect bounds.may_be_over(measure.is_jump, levels, at, tolerance, scale)
+      }
     }
+  }
+
+  // Taking back one cue's revision moves the levels within bounds too.
+  cue = show.cues.find_where(each => each.action is :sound(_)) else return
+  var undone = copy revised, after = List<F32>()
+  undone.cues[cue] = show.cues[cue]
+  moved = score.faders(undone)
+  sketch.estimate(moved, sketch.mix_crowds(players, moved, whole), whole, edit after)
+  shift = sketch.shift(players, cue, faders[cue], moved[cue])
+  exact = plain.sound(undone, recordings).level
+  falls = List.filled_by(show.length, at => expected.level[at] - exact[at])
+  for at in 0..show.length by 5 {
+    expect is_within(bounds.fall(levels, after, at, sketch.tolerance_at(at), shift), falls[at..])
   }
 }
 

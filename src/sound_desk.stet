@@ -1,12 +1,12 @@
 // Tries out changes to the sound cues. Most are decided from the sketch, and the files are only
 // mixed where its bounds leave a doubt. So each verdict is the one that mixing everything would
 // give.
+import cores
 import io
-import parallel
-import ./bounds { Scale }
+import ./bounds { Scale, Shift }
 import ./goals { Forecast, Goal }
 import ./mixer { Mixer }
-import ./previews { Preview }
+import ./previews { Estimates, Preview }
 import ./readings { Measure, Readings }
 import ./revision { Adjustment }
 import ./score { Fader }
@@ -14,10 +14,10 @@ import ./search { Desk, Remedy }
 import ./shows { Show }
 import ./sketch { Crowds, Sketch }
 import ./sound { history }
-import ./timeline { Span, second }
+import ./timeline { Span, second, tenth }
 
 // `levels` has the whole show's estimates for the `faders`. The `proposed` ones are the same, apart
-// from the change that's being tried.
+// from the change that's being tried. The last two fields are kept to reuse their memory.
 pub type SoundDesk {
   show: read Show,
   mixer: read Mixer,
@@ -27,6 +27,7 @@ pub type SoundDesk {
   faders: List<Fader>,
   proposed: List<Fader>,
   levels: List<F32>,
+  trials: List<Trial> = [],
   buffer: List<u8> = [],
 }
 
@@ -38,7 +39,8 @@ pub fn SoundDesk.new(show: Show, mixer: Mixer, sketch: Sketch) -> SoundDesk {
   crowds = sketch.mix_crowds(mixer, faders, whole)
   var levels = List.filled(second + show.length + bounds.lanes, F32(0))
   levels[second..second + show.length].parallel_chunks(moments_per_piece, (start, edit piece) => {
-    estimates = sketch.levels(faders, crowds, Span { start, end: start + piece.size })
+    var estimates = List<F32>()
+    sketch.estimate(faders, crowds, Span { start, end: start + piece.size }, edit estimates)
     piece.copy_from(estimates[second..second + piece.size])
   })
 
@@ -64,7 +66,7 @@ pub SoundDesk is Desk {
   fn reach(self, cue: Int) -> Span { @reach_of(cue, @mixer.span_of(cue).size()) }
 
   fn may_be_over(edit self, measure: Measure, span: Span) -> Bool {
-    previews.may_be_over(@sketch, @levels[span.start..], span, @scale.only(measure))
+    previews.may_be_over(@sketch, @levels[span.start..], span, @scale, measure.is_jump)
   }
 
   // A sound has to be at its level by the time that it ends.
@@ -89,57 +91,100 @@ pub SoundDesk is Desk {
     (was, now) = (@faders[cue], Fader.of(played))
     @proposed[cue] = now
     span = if now.gain == was.gain { @reach_of(cue, max(was.fade, now.fade)) } else { reach }
-    is_met = @try_proposed(span, goal)
+    is_met = @try_proposed(span, @sketch.shift(@mixer, cue, was, now), goal)
     if is_met { @faders[cue] = now } else { @proposed[cue] = was }
     is_met
   }
 }
 
 // A piece of the show, as it would be with the proposed faders.
-data Trial { span: Span, levels: List<F32>, previews: List<Preview> }
+type Trial { is_done: Bool = false, levels: List<F32> = [], previews: List<Preview> = [] }
 
 // Takes on the levels of the proposed faders, if they meet the goal.
-fn SoundDesk.try_proposed(edit self, span: Span, goal: Goal) -> Bool {
+fn SoundDesk.try_proposed(edit self, span: Span, shift: Shift, goal: Goal) -> Bool {
   crowds = @sketch.mix_crowds(@mixer, @proposed, span)
   (sketch, faders, scale, current) = (@sketch, @proposed[..], @scale, @levels[..])
-  trials = parallel.map(span.pieces(moments_per_piece), piece => {
-    levels = sketch.levels(faders, crowds, piece)
-    found = previews.compare(sketch, current[piece.start..], levels, piece, scale, goal)
-    Trial { span: piece, levels, previews: found }
-  })
+  pieces = span.pieces(moments_per_piece)
+  @trials.grow_to(pieces.size, Trial {})
+  edit trials = @trials[..pieces.size]
+  for edit trial in trials {
+    trial.is_done = false
+    trial.previews.clear()
+  }
 
-  if not @decide(trials.flat_map(trial => trial.previews), goal) { return false }
-  for trial in trials {
-    @levels[second + trial.span.start..second + trial.span.end].copy_from(
-      trial.levels[second..second + trial.span.size()]
+  // Only a piece that's over a limit can be relieved, so those may be enough to refuse the change.
+  var forecast = Forecast {}
+  for is_last_round in [pieces.size == 1, true] {
+    trials.parallel_each((number, edit trial) => {
+      piece = pieces[number]
+      before = current[piece.start..]
+      if trial.is_done { return }
+      trial.is_done = is_last_round
+        or [false, true].any(is_jump => previews.may_be_over(sketch, before, piece, scale, is_jump))
+      if not trial.is_done { return }
+      sketch.estimate(faders, crowds, piece, edit trial.levels)
+      estimates = Estimates { span: piece, before, after: trial.levels, shift }
+      previews.compare(sketch, estimates, scale, goal, edit trial.previews)
+    })
+
+    forecast = Forecast {}
+    for trial in trials { forecast = forecast.plus(sum_of(trial.previews)) }
+    if goal.verdict(forecast) == false { return false }
+    if trials.all(trial => trial.is_done) { break }
+  }
+
+  if not (goal.verdict(forecast) else @settle(trials.flat_map(trial => trial.previews), goal)) {
+    return false
+  }
+
+  for number, piece in pieces {
+    @levels[second + piece.start..second + piece.end].copy_from(
+      @trials[number].levels[second..second + piece.size()]
     )
   }
 
   true
 }
 
-// A span's exact readings, with the faders as they are and as proposed.
-data Comparison { span: Span, before: Readings, after: Readings }
+fn sum_of(parts: [Preview]) -> Forecast {
+  var sum = Forecast {}
+  for part in parts { sum = sum.plus(part.forecast) }
+  sum
+}
 
-// Mixes the previews that are most in doubt, twice as many each time, until there's a verdict.
-fn SoundDesk.decide(edit self, take unsettled: List<Preview>, goal: Goal) -> Bool {
+// A preview's exact readings, with the faders as they are and as proposed.
+data Comparison { start: Int, before: Readings, after: Readings }
+
+// Fewer previews than this aren't worth starting the other cores for.
+const least_to_share = 6
+
+// Mixes the previews that are most in doubt, in growing batches, until there's a verdict.
+fn SoundDesk.settle(edit self, take unsettled: List<Preview>, goal: Goal) -> Bool {
+  (mixer, was, now, room) = (@mixer, @faders[..], @proposed[..], sound.room_energy(@show))
   var settled = List<Comparison>()
   loop {
     forecast = forecast_of(settled, unsettled, goal, @show)
     if goal.verdict(forecast) is some(is_met) { return is_met }
     unsettled.sort_by(preview => goal.doubt(preview.forecast, forecast))
-    for preview in unsettled.split_off(max(unsettled.size - settled.size - 1, 0)) {
-      settled.push(@compare(preview.span))
+    batch = unsettled.split_off(max(unsettled.size - settled.size / 2 - 1, 0))
+    if batch.size < least_to_share {
+      for preview in batch {
+        settled.push(compare(preview, mixer, was, now, room, edit @buffer))
+      }
+    } else {
+      settled += cores.map(batch, preview => {
+        var buffer = List<u8>()
+        compare(preview, mixer, was, now, room, edit buffer)
+      })
     }
 
-    settled.sort_by(comparison => comparison.span.start)
+    settled.sort_by(comparison => comparison.start)
   }
 }
 
 // Once nothing unsettled can be over a limit, that measure's relief is exact to the last bit.
 fn forecast_of(settled: [Comparison], unsettled: [Preview], goal: Goal, show: Show) -> Forecast {
-  var rest = Forecast {}
-  for preview in unsettled { rest = rest.plus(preview.forecast) }
+  rest = sum_of(unsettled)
   if settled.is_empty() { return rest }
 
   var before = Readings {}, after = Readings {}
@@ -151,8 +196,25 @@ fn forecast_of(settled: [Comparison], unsettled: [Preview], goal: Goal, show: Sh
   goal.forecast(before, after, sound.thresholds(show), rest)
 }
 
-fn SoundDesk.compare(edit self, span: Span) -> Comparison {
-  (before, after) = @mixer.mix_both(@faders, @proposed, span.with_earlier(history), edit @buffer)
-  room = sound.room_energy(@show)
-  Comparison { span, before: sound.read(before, room), after: sound.read(after, room) }
+fn compare(
+  preview: Preview,
+  mixer: Mixer,
+  was: [Fader],
+  now: [Fader],
+  room: Int,
+  edit buffer: List<u8>,
+) -> Comparison {
+  needed = preview.span.with_earlier(if preview.is_jump { history } else { tenth - 1 })
+  (before, after) = mixer.mix_both(was, now, needed, edit buffer)
+  Comparison {
+    start: preview.span.start,
+    before: read(preview, before, room),
+    after: read(preview, after, room),
+  }
+}
+
+// Reads only the preview's own measure.
+fn read(preview: Preview, energies: [Int], room: Int) -> Readings {
+  if preview.is_jump { return Readings { jump: sound.read(energies, room).jump } }
+  Readings { level: List.filled_by(preview.span.size(), at => energies[at..at + tenth].sum()) }
 }
