@@ -1,6 +1,5 @@
 import system { FakeDisk }
 import ./fixtures { library_of, show_of, steady_sounds }
-import ./light { Rig }
 import ./mixer { Mixer }
 
 with Fs, Disk, FileInfo, FileControl = FakeDisk.new()
@@ -8,8 +7,7 @@ with Fs, Disk, FileInfo, FileControl = FakeDisk.new()
 fn guide_to(running_order: Str) -> Text {
   show = show_of(running_order)
   library = library_of(steady_sounds(), show.audio)
-  heard = survey.of_sound(show, Mixer(show, library))
-  write(show, Survey { sound: heard, light: survey.of_light(show, Rig(show)) })
+  write(show, Survey(show, Mixer(show, library)))
 }
 
 test "each kind of surprise is put in plain words, under its scenes" {

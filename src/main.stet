@@ -6,15 +6,13 @@ import system
 import ./clips
 import ./guide
 import ./library { Library }
-import ./light { Rig }
 import ./mixer { Mixer }
-import ./planner
+import ./planner { Plan }
 import ./report
 import ./revision
 import ./show_reader
 import ./show_writer
 import ./shows { Show }
-import ./sketch
 import ./survey { Survey }
 
 // Measures the jumps in a show's sound and light, and plans a gentler performance.
@@ -56,13 +54,6 @@ fn mixer_for(show: Show, library: Library) -> Mixer {
   Mixer(show, library) catch e { fail Failure.invalid("{e.cue}: {e.reason}") }
 }
 
-fn survey_of(show: Show, library: Library) -> Survey {
-  Survey {
-    sound: survey.of_sound(show, mixer_for(show, library)),
-    light: survey.of_light(show, Rig(show)),
-  }
-}
-
 fn print(text: Str) {
   io.with_stdout(add => add(text)) catch e {
     fail Failure.write_failed("the report is incomplete: {e}")
@@ -71,7 +62,7 @@ fn print(text: Str) {
 
 fn measure(show: Show, sounds: Path) {
   library = open_sounds(show, sounds)
-  found = survey_of(show, library)
+  found = Survey(show, mixer_for(show, library))
   library.check_unchanged()
   print(report.measurements(show, found))
 }
@@ -89,29 +80,16 @@ fn plan(show: Show, sounds: Path, out: cli.File) {
   claim before show_writer.write(saved) { revision.keeps_the_rules(show, saved) }
 
   library = open_sounds(show, sounds)
-  players = mixer_for(show, library)
-  (mixed, outline) = sketch.make(show, players)
-  original = Survey {
-    sound: survey.of_mix(show, players, mixed, survey.pieces_of(show)),
-    light: survey.of_light(show, Rig(show)),
-  }
-
-  as_written = report.measurements(show, original)
-  revised = planner.plan(show, players, outline)
-
-  // The guide comes from measuring the revised show afresh, and not from the planner's readings.
-  remaining = Survey {
-    sound: survey.of_sound_in(revised, players, outline.spans_to_measure(players, revised)),
-    light: survey.of_light(revised, Rig(revised)),
-  }
-
+  Plan { as_written, revised, as_revised } = planner.plan(show, mixer_for(show, library))
   library.check_unchanged()
-  save_plan(out.path(), show_writer.write(revised), guide.write(revised, remaining)) catch e {
+  save_plan(out.path(), show_writer.write(revised), guide.write(revised, as_revised)) catch e {
     fail Failure.write_failed("can't make the folder {out.text()}: {e}")
   }
 
-  print("AS WRITTEN\n{as_written}\nCHANGES\n{report.changes(show, revised)}")
-  print("\nAS REVISED\n{report.measurements(revised, remaining)}")
+  print(
+    "AS WRITTEN\n{report.measurements(show, as_written)}\nCHANGES\n{report.changes(show, revised)}"
+  )
+  print("\nAS REVISED\n{report.measurements(revised, as_revised)}")
 }
 
 fn run(command: Command) {

@@ -18,8 +18,7 @@ fn show_with(cues: [Str]) -> Show {
 }
 
 fn planned(show: Show, library: Library, room: Int = 1 << 20) -> Show {
-  players = Mixer(show, library)
-  plan(show, players, sketch.make(show, players, room).1)
+  plan(show, Mixer(show, library), room).revised
 }
 
 fn expect_plan(written: [Str], expected: [Str]) {

@@ -26,7 +26,7 @@ const block_moments = 32
 
 // The number of products goes with the square of the number of voices, so a long crowded show can't
 // have them all. This many take 256 MB.
-const usual_room = 64 << 20
+pub const usual_room = 64 << 20
 
 // Mixes the show as written, and makes its sketch in the same pass over the files.
 pub fn make(show: Show, mixer: Mixer, room: Int = usual_room) -> (Energies, Sketch) {

@@ -1,4 +1,5 @@
 // Measures a whole show against the crew's limits.
+import ./departments
 import ./light { Rig }
 import ./lines { Line }
 import ./mixer { Energies, Mixer }
@@ -52,6 +53,11 @@ fn tally_all(pieces: [Span], limits: Thresholds, read: fn(Span) -> Readings) -> 
 
 pub fn pieces_of(show: Show) -> List<Span> {
   Span { start: 0, end: show.length }.pieces(moments_per_piece)
+}
+
+pub fn Survey.new(show: Show, mixer: Mixer) -> Survey {
+  (heard, seen) = departments.both(() => of_sound(show, mixer), () => of_light(show, Rig(show)))
+  Survey { sound: heard, light: seen }
 }
 
 pub fn of_sound(show: Show, mixer: Mixer) -> Findings { of_sound_in(show, mixer, pieces_of(show)) }
