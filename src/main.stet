@@ -86,9 +86,8 @@ fn plan(show: Show, sounds: Path, out: cli.File) {
     fail Failure.write_failed("can't make the folder {out.text()}: {e}")
   }
 
-  print(
-    "AS WRITTEN\n{report.measurements(show, as_written)}\nCHANGES\n{report.changes(show, revised)}"
-  )
+  print("AS WRITTEN\n{report.measurements(show, as_written)}\nCHANGES\n")
+  print(report.changes(show, revised))
   print("\nAS REVISED\n{report.measurements(revised, as_revised)}")
 }
 

@@ -1,10 +1,10 @@
 // What the crew is told.
 import unicode
 import ./readings { Measure }
-import ./shows { Action, Lamp, Show }
+import ./shows { Action, Move, Show }
 import ./sound
 import ./survey { Summary, Survey }
-import ./timeline { seconds_text, time_text }
+import ./timeline { add_seconds, seconds_text, time_text }
 
 // Lists the show's four peaks, and then its surprises.
 pub fn measurements(show: Show, survey: Survey) -> Text {
@@ -58,41 +58,68 @@ fn decibel_text(value: Int, reference: Int) -> Text {
 
 // Lists each level and fade that a revision changed.
 pub fn changes(show: Show, revised: Show) -> Text {
-  var rows = List<List<Text>>()
-  for index, cue in show.cues {
-    for change in differences(cue.action, revised.cues[index].action, show.lamps) {
-      rows.push([time_text(cue.at), cue.name, change.subject, change.details.join(", ")])
+  changed = List
+    .filled_by(show.cues.size, index => index)
+    .filter(index => show.cues[index].action != revised.cues[index].action)
+  if changed.is_empty() { return "None.\n" }
+
+  // There's a subject for each lamp and then each changed cue, which is blank if it has no row.
+  var subjects = List<Text>.filled(show.lamps.size + changed.size, "")
+  for number, index in changed {
+    if show.cues[index].action is :sound(played) {
+      subjects[show.lamps.size + number] = played.file
     }
+
+    each_changed_move(show.cues[index].action, revised.cues[index].action, (was, _) => {
+      if subjects[was.lamp].is_empty() { subjects[was.lamp] = show.lamps[was.lamp].name }
+    })
   }
 
-  if rows.is_empty() { "None.\n" } else { unicode.format_table(rows, [:right]) }
-}
-
-// What changed about a sound or a lamp.
-type Change { subject: Text, details: List<Text> }
-
-fn differences(written: Action, revised: Action, lamps: [Lamp]) -> List<Change> {
-  var found = List<Change>()
-  if written is :sound(was) and revised is :sound(now) {
-    details = level_change(was.level, now.level, " dB") + fade_change(was.fade, now.fade)
-    found.push(Change { subject: was.file, details })
-  }
-
-  if written is :light(moves) and revised is :light(new_moves) {
-    for index, was in moves {
-      now = new_moves[index]
-      details = level_change(was.level, now.level, "%") + fade_change(was.fade, now.fade)
-      found.push(Change { subject: lamps[was.lamp].name, details })
+  // The rows repeat a few cells many times, so each cell is laid out just once.
+  times = column(changed.map(index => time_text(show.cues[index].at)), :right)
+  names = column(changed.map(index => show.cues[index].name), :left)
+  subjects = column(subjects, :left)
+  var text = ""
+  for number, index in changed {
+    (written, action) = (show.cues[index].action, revised.cues[index].action)
+    start = times[number] + names[number]
+    if written is :sound(was) and action is :sound(now) {
+      text.add("{start}{subjects[show.lamps.size + number]}")
+      add_details(edit text, (was.level, now.level), " dB", (was.fade, now.fade))
     }
+
+    each_changed_move(written, action, (was, now) => {
+      text.add("{start}{subjects[was.lamp]}")
+      add_details(edit text, (was.level, now.level), "%", (was.fade, now.fade))
+    })
   }
 
-  found.filter(change => not change.details.is_empty())
+  text
 }
 
-fn level_change(was: Int, now: Int, unit: Str) -> List<Text> {
-  if was == now { [] } else { ["level {was} -> {now}{unit}"] }
+fn each_changed_move(written: Action, revised: Action, visit: fn(Move, Move)) {
+  :light(moves) = written else return
+  :light(new_moves) = revised else return
+  for index, was in moves {
+    if was != new_moves[index] { visit(was, new_moves[index]) }
+  }
 }
 
-fn fade_change(was: Int, now: Int) -> List<Text> {
-  if was == now { [] } else { ["fade {seconds_text(was)} -> {seconds_text(now)} s"] }
+// Pads each cell as a table would, up to the start of the next column.
+fn column(cells: [Text], alignment: unicode.Align) -> List<Text> {
+  table = unicode.format_table(cells.map(cell => [cell, "|"].list()), [alignment])
+  table.lines().map(line => copy line.trim_suffix("|"))
+}
+
+fn add_details(edit text: Text, level: (Int, Int), unit: Str, fade: (Size, Size)) {
+  if level.0 != level.1 { text.add("level {level.0} -> {level.1}{unit}") }
+  if fade.0 != fade.1 {
+    text.add(if level.0 == level.1 { "fade " } else { ", fade " })
+    add_seconds(edit text, fade.0)
+    text.add(" -> ")
+    add_seconds(edit text, fade.1)
+    text.add(" s")
+  }
+
+  text.add("\n")
 }

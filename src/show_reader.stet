@@ -11,11 +11,13 @@ pub fn Mistake.describe(self) -> Text {
 
 fn mistake(message: Str) -> Mistake { Mistake { message } }
 
-// The part of a show that has been read so far.
+// The part of a show that has been read so far. `last_moved_by` has a cue's number for each lamp.
 type Draft {
   title: Text? = none,
   settings: Map<Text, Int> = Map(),
   lamps: List<Lamp> = [],
+  lamp_numbers: Map<Text, Size> = Map(),
+  last_moved_by: List<Int?> = [],
   cues: List<Cue> = [],
   length: Moments? = none,
 }
@@ -51,9 +53,12 @@ fn Draft.add_line(edit self, line: Str) {
   }
 }
 
+const printable_ascii = ascii_set_where(c => c is ' '..='~')
+
 // Separates a line's words from the text in quotes that may end it.
 fn split_quoted(line: Str) -> (Str, Str?) {
-  if line.char_list().any(c => c != '\t' and c.is_unsafe_to_print()) {
+  is_plain = line.bytes.skip(0, printable_ascii) == line.size
+  if not is_plain and line.char_list().any(c => c != '\t' and c.is_unsafe_to_print()) {
     fail mistake("the line has a control character")
   }
 
@@ -80,7 +85,7 @@ fn Draft.add_setting(edit self, name: Str, value: Str) {
 
 fn Draft.add_lamp(edit self, name: Str, lux: Str, options: [Str]) {
   if name.contains("=") { fail mistake("a lamp's name can't have an = in it") }
-  if @lamps.any(lamp => lamp.name == name) { fail mistake("there's already a lamp '{name}'") }
+  if @lamp_numbers.has(name) { fail mistake("there's already a lamp '{name}'") }
   preset = match options {
     [] | ["safety"] => 0
     ["preset", level] | ["preset", level, "safety"] => parse_number(level, 0, 100)
@@ -88,6 +93,8 @@ fn Draft.add_lamp(edit self, name: Str, lux: Str, options: [Str]) {
   }
 
   is_safety = options.has("safety")
+  @lamp_numbers[name] = @lamps.size
+  @last_moved_by.push(none)
   @lamps.push(Lamp { name, lux: parse_number(lux, 0, shows.max_lux), preset, is_safety })
   if @lamps.sum(lamp => lamp.lux) > shows.max_lux {
     fail mistake("the lamps add up to more than {shows.max_lux} lux")
@@ -119,15 +126,16 @@ fn parse_sound(file: Str, words: [Str]) -> Sound {
   }
 }
 
-fn Draft.parse_moves(self, words: [Str]) -> List<Move> {
+fn Draft.parse_moves(edit self, words: [Str]) -> List<Move> {
   (targets, cue_fade) = split_fade(words)
   if targets.is_empty() { fail mistake("a light cue has to set a lamp") }
   var moves = List<Move>()
+  moves.reserve(targets.size)
   for target in targets {
     (name, some(value)) = target.cut('=') else fail mistake("'{target}' isn't LAMP=PERCENT")
-    lamp = @lamps.find_where(each => each.name == name)
-      else fail mistake("no lamp '{name}' is declared above")
-    if moves.any(move => move.lamp == lamp) { fail mistake("'{name}' is set twice") }
+    lamp = @lamp_numbers.get(name) else fail mistake("no lamp '{name}' is declared above")
+    if @last_moved_by[lamp] == @cues.size { fail mistake("'{name}' is set twice") }
+    @last_moved_by[lamp] = @cues.size
     (level, own_fade) = value.cut('/')
     fade = if own_fade is some(seconds) { parse_fade(seconds) } else { cue_fade }
     moves.push(Move { lamp, level: parse_number(level, 0, 100), fade })

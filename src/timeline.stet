@@ -58,7 +58,18 @@ fn parse_minutes(text: Str) -> Int? {
   if minutes < 60 { leading * 60 + Int(minutes) } else { none }
 }
 
-pub fn seconds_text(length: Int) -> Text { Seconds.units(length).text().without_trailing_zeros() }
+pub fn seconds_text(length: Size) -> Text {
+  var text = ""
+  add_seconds(edit text, length)
+  text
+}
+
+// Writes a length such as 3 or 0.25, with no trailing zeros.
+pub fn add_seconds(edit text: Text, length: Size) {
+  text.add_int(length / second)
+  if length % second != 0 { text.add(".{length % second / tenth}") }
+  if length % tenth != 0 { text.add_int(length % tenth) }
+}
 
 // Writes a time with its hundredths.
 pub fn time_text(at: Int) -> Text { "{clock_text(at)}.{(at % second).zero_pad(2)}" }
