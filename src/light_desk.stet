@@ -1,4 +1,5 @@
 // Tries out changes to the light cues. Only the lines that a change bends are weighed again.
+import ./agenda { Remedy }
 import ./gap_list { GapList }
 import ./glare { Excess }
 import ./goals { Forecast, Goal, Outcome }
@@ -6,7 +7,7 @@ import ./light { Proposal, Rig }
 import ./lines { Line }
 import ./readings { Measure, Thresholds }
 import ./revision { Adjustment }
-import ./search { Desk, Remedy }
+import ./search { Desk }
 import ./shows { Show }
 import ./timeline { Span, tenth }
 
@@ -39,13 +40,15 @@ pub fn LightDesk.new(show: Show, take rig: Rig) -> LightDesk {
 }
 
 pub LightDesk is Desk {
+  fn cut_step(self) -> Int { 5 }  // percent
+
   fn reach(self, cue: Int) -> Span {
     Span { start: @show.cues[cue].at, end: @rig.end_of_effect(cue) + tenth }.until(@show.length)
   }
 
-  fn may_be_over(edit self, measure: Measure, span: Span) -> Bool {
-    @seek(span.start)
-    excess = @excess_until(span.end)
+  fn may_help(edit self, _cue: Int, reach: Span, measure: Measure, _remedy: Remedy) -> Bool {
+    @seek(reach.start)
+    excess = @excess_until(reach.end)
     (if measure.is_jump { excess.jump } else { excess.level }) > 0
   }
 

@@ -1,4 +1,5 @@
 // Plans a gentler show.
+import ./agenda { Agenda }
 import ./departments
 import ./light { Rig }
 import ./light_desk { LightDesk }
@@ -7,8 +8,9 @@ import ./revision { Adjustment }
 import ./search
 import ./shows { Show }
 import ./sketch { Sketch }
-import ./sound_desk { SoundDesk }
+import ./sound_search
 import ./survey { Findings, Survey }
+import ./timeline { Span }
 
 pub data Plan { as_written: Survey, revised: Show, as_revised: Survey }
 
@@ -40,7 +42,7 @@ pub fn plan(show: Show, mixer: Mixer, room: Int = sketch.usual_room) -> Plan {
 
 fn advise_on_sound(show: Show, mixer: Mixer, room: Int) -> (Advice, Sketch) {
   (findings, outline) = study_sound(show, mixer, room)
-  adjustments = search.run(show, :sound, SoundDesk(show, mixer, outline))
+  adjustments = sound_search.run(show, mixer, outline)
   (Advice { findings, adjustments }, outline)
 }
 
@@ -53,5 +55,6 @@ fn study_sound(show: Show, mixer: Mixer, room: Int) -> (Findings, Sketch) {
 fn advise_on_light(show: Show) -> Advice {
   rig = Rig(show)
   findings = survey.of_light(show, rig)
-  Advice { findings, adjustments: search.run(show, :light, LightDesk(show, rig)) }
+  turns = Agenda(show, :light, _ => Span { start: 0, end: 0 })  // They're taken one at a time.
+  Advice { findings, adjustments: search.run(turns, LightDesk(show, rig)) }
 }

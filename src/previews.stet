@@ -32,7 +32,7 @@ pub simd fn may_be_over(
 // The estimates of a span's levels, without a change and with it.
 pub data Estimates { span: Span, before: [F32], after: [F32], shift: Shift }
 
-// Makes `found` the span's previews. The rest of it makes no difference to the outcome.
+// Adds the span's previews to `found`. The rest of it makes no difference to the outcome.
 pub simd fn compare(
   sketch: Sketch,
   estimates: Estimates,
@@ -40,7 +40,6 @@ pub simd fn compare(
   goal: Goal,
   edit found: List<Preview>,
 ) {
-  found.clear()
   compare_measure(false, sketch, estimates, scale, least_gain_of(goal, :loudness), edit found)
   compare_measure(true, sketch, estimates, scale, least_gain_of(goal, :sound_jump), edit found)
 }

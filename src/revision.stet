@@ -65,7 +65,7 @@ pub fn revise_cue(show: Show, index: Size, adjustment: Adjustment) -> Cue {
   Cue { ..cue, action }
 }
 
-fn revise_sound(allowance: Allowance, sound: Sound, adjustment: Adjustment) -> Sound {
+pub fn revise_sound(allowance: Allowance, sound: Sound, adjustment: Adjustment) -> Sound {
   level = max(sound.level - min(adjustment.cut, allowance.sound_cut), shows.quietest_level)
   fade = max(sound.fade, min(sound.fade + adjustment.extra_fade, allowance.sound_fade))
   Sound { ..sound, level, fade }

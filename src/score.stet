@@ -57,11 +57,13 @@ pub fn passages_in(all: [Passage], span: Span) -> Span {
 // A voice rises to its gain over its first `fade` moments.
 pub data Fader { gain: Gain = 0, fade: Int = 0 }
 
+// The gain for each dB below full.
+const gains_by_cut: List<Gain> = List.filled_by(1 - shows.quietest_level, cut => {
+  i32(sound.from_decibels(-cut, full_gain * full_gain).isqrt())
+})
+
 pub fn Fader.of(played: Sound) -> Fader {
-  Fader {
-    gain: i32(sound.from_decibels(played.level, full_gain * full_gain).isqrt()),
-    fade: played.fade,
-  }
+  Fader { gain: gains_by_cut[-played.level], fade: played.fade }
 }
 
 pub inline fn Fader.gain_after(self, elapsed: Int) -> Gain {

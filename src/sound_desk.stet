@@ -1,8 +1,8 @@
 // Tries out changes to the sound cues. Most are decided from the sketch, and the files are only
 // mixed where its bounds leave a doubt. So each verdict is the one that mixing everything would
 // give.
-import cores
 import io
+import ./agenda { Remedy }
 import ./bounds { Scale, Shift }
 import ./goals { Forecast, Goal }
 import ./mixer { Mixer }
@@ -10,14 +10,20 @@ import ./previews { Estimates, Preview }
 import ./readings { Measure, Readings }
 import ./revision { Adjustment }
 import ./score { Fader }
-import ./search { Desk, Remedy }
+import ./search { Desk }
 import ./shows { Show }
-import ./sketch { Crowds, Sketch }
+import ./sketch { Sketch }
 import ./sound { history }
-import ./timeline { Span, second, tenth }
+import ./timeline { Span, tenth }
 
-// `levels` has the whole show's estimates for the `faders`. The `proposed` ones are the same, apart
-// from the change that's being tried. The last two fields are kept to reuse their memory.
+// Part of a cue's reach, with the estimates of its levels for the desk's faders.
+type Piece { span: Span, levels: List<F32>, may_be_loud: Bool, may_jump: Bool }
+
+const moments_per_piece = 1024
+
+// The `proposed` faders are the same as the others, apart from the change that's being tried. A
+// cue's steps share the `pieces` that have been estimated so far, which are in order. The last
+// three fields are kept to reuse their memory.
 pub type SoundDesk {
   show: read Show,
   mixer: read Mixer,
@@ -26,47 +32,75 @@ pub type SoundDesk {
   scale: Scale,
   faders: List<Fader>,
   proposed: List<Fader>,
-  levels: List<F32>,
-  trials: List<Trial> = [],
+  pieces: List<Piece> = [],
+  spare_levels: List<List<F32>> = [],
+  new_levels: List<F32> = [],
   buffer: List<u8> = [],
 }
 
-// A long sound's pieces are estimated on all cores.
-const moments_per_piece = 1024
-
 pub fn SoundDesk.new(show: Show, mixer: Mixer, sketch: Sketch) -> SoundDesk {
-  (faders, whole) = (score.faders(show), Span { start: 0, end: show.length })
-  crowds = sketch.mix_crowds(mixer, faders, whole)
-  var levels = List.filled(second + show.length + bounds.lanes, F32(0))
-  levels[second..second + show.length].parallel_chunks(moments_per_piece, (start, edit piece) => {
-    var estimates = List<F32>()
-    sketch.estimate(faders, crowds, Span { start, end: start + piece.size }, edit estimates)
-    piece.copy_from(estimates[second..second + piece.size])
-  })
-
-  SoundDesk {
-    show,
-    mixer,
-    sketch,
-    most_at_once: mixer.most_at_once(),
-    scale: Scale.of(show),
-    faders,
-    proposed: faders,
-    levels,
-  }
+  (faders, scale, most_at_once) = (score.faders(show), Scale.of(show), mixer.most_at_once())
+  SoundDesk { show, mixer, sketch, most_at_once, scale, faders, proposed: faders }
 }
 
-// The span whose readings depend on a cue's first `moments`.
-fn SoundDesk.reach_of(self, cue: Int, moments: Int) -> Span {
-  start = @show.cues[cue].at
-  Span { start, end: start + moments + history }.until(@show.length)
+// The span whose readings depend on what's played in this one.
+pub fn reach_of(show: Show, played: Span) -> Span {
+  Span { ..played, end: played.end + history }.until(show.length)
+}
+
+// The part of a cue's reach that depends on a fade of this length.
+fn opening(reach: Span, fade: Int) -> Span { reach.until(reach.start + fade + history) }
+
+fn SoundDesk.fader_for(self, cue: Int, adjustment: Adjustment) -> Fader {
+  :sound(written) = @show.cues[cue].action else panic("it's a sound cue")
+  Fader.of(revision.revise_sound(@show.allowance, written, adjustment))
+}
+
+// Takes on a step that has been kept, whether here or at another desk.
+pub fn SoundDesk.adopt(edit self, cue: Int, adjustment: Adjustment) {
+  fader = @fader_for(cue, adjustment)
+  (@faders[cue], @proposed[cue]) = (fader, fader)
+  @forget_pieces(0)
+}
+
+fn SoundDesk.forget_pieces(edit self, kept: Int) {
+  while @pieces.size > kept and @pieces.pop() is some(piece) { @spare_levels.push(piece.levels) }
+}
+
+// Makes sure that a span is among the pieces, as this number.
+fn SoundDesk.estimate_piece(edit self, number: Int, span: Span) {
+  if @pieces.get(number) is some(known)
+      and known.span.start == span.start
+      and known.span.end >= span.end {
+    return
+  }
+
+  @forget_pieces(number)
+  var levels = @spare_levels.pop() else []
+  @sketch.estimate(@faders, @sketch.mix_crowds(@mixer, @faders, span), span, edit levels)
+  may_be_loud = previews.may_be_over(@sketch, levels, span, @scale, is_jump: false)
+  may_jump = previews.may_be_over(@sketch, levels, span, @scale, is_jump: true)
+  @pieces.push(Piece { span, levels, may_be_loud, may_jump })
+}
+
+fn Piece.may_be_over(self, measure: Measure) -> Bool {
+  if measure.is_jump { @may_jump } else { @may_be_loud }
 }
 
 pub SoundDesk is Desk {
-  fn reach(self, cue: Int) -> Span { @reach_of(cue, @mixer.span_of(cue).size()) }
+  fn cut_step(self) -> Int { 1 }  // dB
 
-  fn may_be_over(edit self, measure: Measure, span: Span) -> Bool {
-    previews.may_be_over(@sketch, @levels[span.start..], span, @scale, measure.is_jump)
+  fn reach(self, cue: Int) -> Span { reach_of(@show, @mixer.span_of(cue)) }
+
+  fn may_help(edit self, _cue: Int, reach: Span, measure: Measure, remedy: Remedy) -> Bool
+      fails io.Error {
+    span = if remedy is :fade { opening(reach, @show.allowance.sound_fade) } else { reach }
+    for number, part in span.pieces(moments_per_piece) {
+      @estimate_piece(number, part)
+      if @pieces[number].may_be_over(measure) { return true }
+    }
+
+    false
   }
 
   // A sound has to be at its level by the time that it ends.
@@ -86,64 +120,50 @@ pub SoundDesk is Desk {
 
   fn try_change(edit self, cue: Int, reach: Span, adjustment: Adjustment, goal: Goal) -> Bool
       fails io.Error {
-    :sound(played) =
-      revision.revise_cue(@show, cue, adjustment).action else panic("it's a sound cue")
-    (was, now) = (@faders[cue], Fader.of(played))
+    (was, now) = (@faders[cue], @fader_for(cue, adjustment))
     @proposed[cue] = now
-    span = if now.gain == was.gain { @reach_of(cue, max(was.fade, now.fade)) } else { reach }
-    is_met = @try_proposed(span, @sketch.shift(@mixer, cue, was, now), goal)
-    if is_met { @faders[cue] = now } else { @proposed[cue] = was }
+    span = if now.gain == was.gain { opening(reach, max(was.fade, now.fade)) } else { reach }
+    is_met = @meets(goal, span, @sketch.shift(@mixer, cue, was, now))
+    if is_met { @adopt(cue, adjustment) } else { @proposed[cue] = was }
     is_met
   }
 }
 
-// A piece of the show, as it would be with the proposed faders.
-type Trial { is_done: Bool = false, levels: List<F32> = [], previews: List<Preview> = [] }
-
-// Takes on the levels of the proposed faders, if they meet the goal.
-fn SoundDesk.try_proposed(edit self, span: Span, shift: Shift, goal: Goal) -> Bool {
-  crowds = @sketch.mix_crowds(@mixer, @proposed, span)
-  (sketch, faders, scale, current) = (@sketch, @proposed[..], @scale, @levels[..])
-  pieces = span.pieces(moments_per_piece)
-  @trials.grow_to(pieces.size, Trial {})
-  edit trials = @trials[..pieces.size]
-  for edit trial in trials {
-    trial.is_done = false
-    trial.previews.clear()
+// Whether the proposed faders, which change the readings in `span`, meet the goal.
+fn SoundDesk.meets(edit self, goal: Goal, span: Span, shift: Shift) -> Bool {
+  var found = List<Preview>(), calm = List<(Int, Span)>()
+  for number, part in span.pieces(moments_per_piece) {
+    @estimate_piece(number, part)
+    if @pieces[number].may_be_loud or @pieces[number].may_jump {
+      @preview(number, part, shift, goal, edit found)
+    } else {
+      calm.push((number, part))
+    }
   }
 
-  // Only a piece that's over a limit can be relieved, so those may be enough to refuse the change.
-  var forecast = Forecast {}
-  for is_last_round in [pieces.size == 1, true] {
-    trials.parallel_each((number, edit trial) => {
-      piece = pieces[number]
-      before = current[piece.start..]
-      if trial.is_done { return }
-      trial.is_done = is_last_round
-        or [false, true].any(is_jump => previews.may_be_over(sketch, before, piece, scale, is_jump))
-      if not trial.is_done { return }
-      sketch.estimate(faders, crowds, piece, edit trial.levels)
-      estimates = Estimates { span: piece, before, after: trial.levels, shift }
-      previews.compare(sketch, estimates, scale, goal, edit trial.previews)
-    })
-
-    forecast = Forecast {}
-    for trial in trials { forecast = forecast.plus(sum_of(trial.previews)) }
+  // A piece that's within the limits can only get worse, so it can't overturn a refusal.
+  var forecast = sum_of(found)
+  for (number, part) in calm {
     if goal.verdict(forecast) == false { return false }
-    if trials.all(trial => trial.is_done) { break }
+    counted = found.size
+    @preview(number, part, shift, goal, edit found)
+    forecast = forecast.plus(sum_of(found[counted..]))
   }
 
-  if not (goal.verdict(forecast) else @settle(trials.flat_map(trial => trial.previews), goal)) {
-    return false
-  }
+  goal.verdict(forecast) else @settle(found, goal)
+}
 
-  for number, piece in pieces {
-    @levels[second + piece.start..second + piece.end].copy_from(
-      @trials[number].levels[second..second + piece.size()]
-    )
-  }
-
-  true
+fn SoundDesk.preview(
+  edit self,
+  number: Int,
+  span: Span,
+  shift: Shift,
+  goal: Goal,
+  edit found: List<Preview>,
+) {
+  @sketch.estimate(@proposed, @sketch.mix_crowds(@mixer, @proposed, span), span, edit @new_levels)
+  estimates = Estimates { span, before: @pieces[number].levels, after: @new_levels, shift }
+  previews.compare(@sketch, estimates, @scale, goal, edit found)
 }
 
 fn sum_of(parts: [Preview]) -> Forecast {
@@ -155,29 +175,15 @@ fn sum_of(parts: [Preview]) -> Forecast {
 // A preview's exact readings, with the faders as they are and as proposed.
 data Comparison { start: Int, before: Readings, after: Readings }
 
-// Fewer previews than this aren't worth starting the other cores for.
-const least_to_share = 6
-
 // Mixes the previews that are most in doubt, in growing batches, until there's a verdict.
 fn SoundDesk.settle(edit self, take unsettled: List<Preview>, goal: Goal) -> Bool {
-  (mixer, was, now, room) = (@mixer, @faders[..], @proposed[..], sound.room_energy(@show))
   var settled = List<Comparison>()
   loop {
     forecast = forecast_of(settled, unsettled, goal, @show)
     if goal.verdict(forecast) is some(is_met) { return is_met }
     unsettled.sort_by(preview => goal.doubt(preview.forecast, forecast))
     batch = unsettled.split_off(max(unsettled.size - settled.size / 2 - 1, 0))
-    if batch.size < least_to_share {
-      for preview in batch {
-        settled.push(compare(preview, mixer, was, now, room, edit @buffer))
-      }
-    } else {
-      settled += cores.map(batch, preview => {
-        var buffer = List<u8>()
-        compare(preview, mixer, was, now, room, edit buffer)
-      })
-    }
-
+    for preview in batch { settled.push(@compare(preview)) }
     settled.sort_by(comparison => comparison.start)
   }
 }
@@ -196,16 +202,10 @@ fn forecast_of(settled: [Comparison], unsettled: [Preview], goal: Goal, show: Sh
   goal.forecast(before, after, sound.thresholds(show), rest)
 }
 
-fn compare(
-  preview: Preview,
-  mixer: Mixer,
-  was: [Fader],
-  now: [Fader],
-  room: Int,
-  edit buffer: List<u8>,
-) -> Comparison {
+fn SoundDesk.compare(edit self, preview: Preview) -> Comparison {
+  room = sound.room_energy(@show)
   needed = preview.span.with_earlier(if preview.is_jump { history } else { tenth - 1 })
-  (before, after) = mixer.mix_both(was, now, needed, edit buffer)
+  (before, after) = @mixer.mix_both(@faders, @proposed, needed, edit @buffer)
   Comparison {
     start: preview.span.start,
     before: read(preview, before, room),

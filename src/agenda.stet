@@ -1,0 +1,152 @@
+// The order in which cues are stepped. They take turns at each task until their steps are refused,
+// so that overlapping cues share the change. A cue only has to wait for those that it overlaps, so
+// turns can be taken on several cores with the same result as on one.
+import ./readings { Department, Measure }
+import ./revision { Adjustment }
+import ./shows { Show }
+import ./timeline { Span, second }
+
+pub type Remedy = cut | fade
+
+pub type Task = soften(Measure, Remedy) | give_back(Remedy)
+
+// Levels come first, since a lower level is also a smaller jump. A jump is met by a fade if it can
+// be, since that leaves the rest of the cue as it was designed.
+table treatments(department: Department) -> [Task; 3] {
+  :sound => [:soften(:loudness, :cut), :soften(:sound_jump, :fade), :soften(:sound_jump, :cut)]
+  :light => [:soften(:brightness, :cut), :soften(:light_jump, :fade), :soften(:light_jump, :cut)]
+}
+
+// A later step can make an earlier one needless.
+const last_pass: List<Task> = [:give_back(:cut), :give_back(:fade)]
+
+// A turn's place in a pass: the numbers of its task, its round and its entry.
+type Place = (Int, Int, Int)
+
+// One of the department's cues. `outlasted_by` is the nearest earlier entry whose span ends later,
+// or -1. `waiting` has the entries that can't go until this one has had its next turn, and
+// `refused_at` has how many steps had been kept when each treatment was last refused.
+type Entry {
+  cue: Int,
+  span: Span,
+  outlasted_by: Int,
+  next_turn: Place = (0, 0, 0),
+  waiting: List<Int> = [],
+  refused_at: [Int; 3] = [-1; 3],
+}
+
+pub data Turn { cue: Int, span: Span, task: Task, adjustment: Adjustment, entry: Int }
+
+// `steps` has each one that was kept, as a cue and its new adjustment. For each second of the show,
+// `changed_at` has how many steps had been kept when it last changed.
+pub type Agenda {
+  pub readonly adjustments: List<Adjustment>,
+  pub readonly steps: List<(Int, Adjustment)> = [],
+  changed_at: List<Int>,
+  entries: List<Entry>,
+  tasks: List<Task>,
+  ready: Heap<Place> = Heap(),
+  unfinished: Int = 0,
+  steps_before_pass: Int = 0,
+}
+
+// Two cues' turns may be taken in either order, or at once, unless their spans overlap. If turns
+// are only ever taken one at a time, they come in strict order whatever the spans are.
+pub fn Agenda.new(show: Show, department: Department, span_of: fn(Int) -> Span) -> Agenda {
+  var entries = List<Entry>()
+  for cue, each in show.cues {
+    is_own = if department is :sound { each.action is :sound(_) } else { each.action is :light(_) }
+    if not is_own { continue }
+    span = span_of(cue)
+    var earlier = entries.size - 1
+    while earlier >= 0 and entries[earlier].span.end <= span.end {
+      earlier = entries[earlier].outlasted_by
+    }
+
+    entries.push(Entry { cue, span, outlasted_by: earlier })
+  }
+
+  var agenda = Agenda {
+    adjustments: List.filled(show.cues.size, Adjustment {}),
+    changed_at: List.filled(show.length.ceil_div(second), 0),
+    entries,
+    tasks: treatments(department).list(),
+  }
+
+  agenda.begin_pass()
+  agenda
+}
+
+fn Agenda.begin_pass(edit self) {
+  (@unfinished, @steps_before_pass) = (@entries.size, @steps.size)
+  for number in 0..@entries.size { @entries[number].next_turn = (0, 0, number) }
+  for number in 0..@entries.size { @queue(number) }
+}
+
+// Makes an entry wait for the last of the overlapping turns that come before its own.
+fn Agenda.queue(edit self, number: Int) {
+  (span, own) = (@entries[number].span, @entries[number].next_turn)
+  var last: Place? = none, other = number
+  while @entries.get(other + 1) is some(later) and later.span.start < span.end { other += 1 }
+  while other >= 0 {
+    entry = @entries[other]
+    if entry.span.end <= span.start {
+      other = entry.outlasted_by
+      continue
+    }
+
+    if entry.next_turn < own and (last is not some(place) or place < entry.next_turn) {
+      last = entry.next_turn
+    }
+
+    other -= 1
+  }
+
+  if last is some((_, _, awaited)) {
+    @entries[awaited].waiting.push(number)
+  } else {
+    @ready.push(own, (a, b) => a < b)
+  }
+}
+
+pub fn Agenda.is_done(self) -> Bool { @unfinished == 0 }
+
+pub fn Agenda.has_turn_ready(self) -> Bool { not @ready.is_empty() }
+
+pub fn Agenda.next(edit self) -> Turn? {
+  (task, _, entry) = try @ready.pop((a, b) => a < b)
+  Entry { cue, span, .. } = @entries[entry]
+  Turn { cue, span, task: @tasks[task], adjustment: @adjustments[cue], entry }
+}
+
+// A treatment that was refused would be refused again, until something in the cue's reach changes.
+pub fn Agenda.is_futile(self, turn: Turn, reach: Span) -> Bool {
+  entry = @entries[turn.entry]
+  refused_at = entry.refused_at[entry.next_turn.0]
+  turn.task is :soften(_, _) and @changes_in(reach).all(changed => changed <= refused_at)
+}
+
+fn Agenda.changes_in(self, span: Span) -> edit [Int] {
+  @changed_at[span.start / second..span.end.ceil_div(second)]
+}
+
+// `kept` is the cue's new adjustment, or none if its step was refused.
+pub fn Agenda.finish(edit self, turn: Turn, reach: Span, kept: Adjustment?) {
+  (task, round, number) = @entries[turn.entry].next_turn
+  if kept is some(adjustment) {
+    @adjustments[turn.cue] = adjustment
+    @steps.push((turn.cue, adjustment))
+    @changes_in(reach).fill(@steps.size)
+    @entries[number].next_turn = (task, round + 1, number)
+  } else {
+    @entries[number].refused_at[task] = @steps.size
+    @entries[number].next_turn = (task + 1, 0, number)
+  }
+
+  if @entries[number].next_turn.0 < @tasks.size { @queue(number) } else { @unfinished -= 1 }
+  for other in replace(edit @entries[number].waiting, []) { @queue(other) }
+  if @unfinished == 0 and turn.task is :soften(_, _) {
+    if @steps.size == @steps_before_pass { @tasks = last_pass }
+    @begin_pass()
+  }
+}
