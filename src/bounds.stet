@@ -55,13 +55,25 @@ inline fn earlier(levels: [F32], at: Size) -> Row {
   row
 }
 
+inline fn error_of(estimate: F32, tolerance: Tolerance) -> F32 {
+  most = larger(estimate + tolerance.fixed, 0.0)
+  tolerance.fixed + tolerance.per_root * most.sqrt() + margin * most
+}
+
+// Returns which of some levels is highest, unless their estimates are too close to tell.
+pub fn clearly_highest(estimates: [F32], tolerance: Tolerance) -> Int? {
+  top = try estimates.find_max_by(estimate => estimate)
+  least = estimates[top] - error_of(estimates[top], tolerance)
+  if estimates.count(estimate => estimate + error_of(estimate, tolerance) >= least) == 1 {
+    top
+  } else {
+    none
+  }
+}
+
 inline fn around(estimate: Row, tolerance: Tolerance) -> Range {
   var error = [F32(0); lanes], low = estimate, high = estimate
-  for k in 0..lanes {
-    most = larger(estimate[k] + tolerance.fixed, 0.0)
-    error[k] = tolerance.fixed + tolerance.per_root * most.sqrt() + margin * most
-  }
-
+  for k in 0..lanes { error[k] = error_of(estimate[k], tolerance) }
   for k in 0..lanes { low[k] = larger(estimate[k] - error[k], 0.0) }
   for k in 0..lanes { high[k] = estimate[k] + error[k] }
   Range { low, high }

@@ -78,13 +78,21 @@ inline fn extend(edit lines: List<Line>, line: Line) {
   }
 }
 
-// A moment's level is the sum of the lamps, in whole lux. Its jump is the most that the level
-// differs, up or down, from any in the tenth of a second before.
 pub fn read(lines: [Line], span: Span) -> Readings {
-  levels = brightness(lines, Span { start: span.start - tenth, end: span.end })
-  var jump = List.filled(span.size(), 0)
-  find_jumps(levels, edit jump)
-  Readings { level: levels[tenth..].map(level => Int(level)), jump }
+  Readings { level: read_levels(lines, span), jump: read_jumps(lines, span) }
+}
+
+// A moment's level is the sum of the lamps, in whole lux.
+pub fn read_levels(lines: [Line], span: Span) -> List<Int> {
+  brightness(lines, span).map(level => Int(level))
+}
+
+// Its jump is the most that the level differs, up or down, from any in the tenth of a second
+// before.
+pub fn read_jumps(lines: [Line], span: Span) -> List<Int> {
+  var jumps = List.filled(span.size(), 0)
+  find_jumps(brightness(lines, span.with_earlier(tenth)), edit jumps)
+  jumps
 }
 
 pub fn brightness(lines: [Line], span: Span) -> List<i32> {

@@ -115,7 +115,7 @@ pub fn Mixer.map_passages<R: Copy + Owned, E: Copy>(
 }
 
 // The sum of the squares of the mixed samples, at each moment of each passage that was mixed.
-pub data Energies { by_passage: List<List<Int>> }
+pub data Energies { passages: [Passage], by_passage: List<List<Int>> }
 
 // Mixes the passages that overlap some spans, which are in order of time.
 pub fn Mixer.mix(self, faders: [Fader], spans: [Span]) -> Energies {
@@ -131,7 +131,7 @@ pub fn Mixer.mix(self, faders: [Fader], spans: [Span]) -> Energies {
 
   var by_passage = List.filled(@passages.size, List<Int>())
   for (number, energies) in take mixed { by_passage[number] = energies }
-  Energies { by_passage }
+  Energies { passages: @passages, by_passage }
 }
 
 pub fn Mixer.mix_part(
@@ -179,14 +179,14 @@ pub fn Mixer.mix_both(
 }
 
 // Returns the energy at each moment of a span, all of whose passages were mixed.
-pub fn Mixer.energies_in(self, mixed: Energies, span: Span) -> List<Int> {
+pub fn Energies.during(self, span: Span) -> List<Int> {
   var energies = List.filled(span.size(), 0)
   numbers = score.passages_in(@passages, span)
   for number in numbers.start..numbers.end {
     whole = @passages[number].span
     part = whole.within(span)
     energies[part.start - span.start..part.end - span.start].copy_from(
-      mixed.by_passage[number][part.start - whole.start..part.end - whole.start]
+      @by_passage[number][part.start - whole.start..part.end - whole.start]
     )
   }
 
@@ -208,24 +208,11 @@ pub fn Mixer.loudest_cues(self, faders: [Fader], moments: [Int]) -> List<Int?> {
 
 fn Mixer.loudest_cue(self, faders: [Fader], moment: Int, edit buffer: List<u8>) -> Int? {
   window = Span { start: moment + 1 - tenth, end: moment + 1 }
-  audible = @voices_in(window)
+  audible = score.voices_in(@passages, window)
   if audible is [only] { return only.cue }
   energies =
     audible.map(voice => @mix_part([voice], voice.span.within(window), faders, edit buffer).sum())
   audible[try energies.find_max_by(energy => energy)].cue
-}
-
-// The voices that play in a span, in the order of their cues.
-pub fn Mixer.voices_in(self, span: Span) -> List<Voice> {
-  var voices = List<Voice>()
-  numbers = score.passages_in(@passages, span)
-  for passage in @passages[numbers.start..numbers.end] {
-    for voice in passage.voices {
-      if voices.last() is not some(last) or last.cue < voice.cue { voices.push(voice) }
-    }
-  }
-
-  voices
 }
 
 // When a sound cue plays.

@@ -9,7 +9,10 @@ with Fs, Disk, FileInfo, FileControl = FakeDisk.new()
 
 fn read(show: Show, mixer: Mixer, span: Span) -> Readings {
   mixed = mixer.mix(score.faders(show), [span.with_earlier(history)])
-  sound.read(mixer.energies_in(mixed, span.with_earlier(history)), sound.room_energy(show))
+  Readings {
+    level: sound.levels(mixed.during(span.with_earlier(tenth))),
+    jump: sound.jumps(mixed.during(span.with_earlier(history)), sound.room_energy(show)),
+  }
 }
 
 fn readings_of(cues: Str) -> Readings {

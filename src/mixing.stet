@@ -69,17 +69,23 @@ inline fn scale_rows<count>(edit rows: [Row; count], gain: Gain) {
   }
 }
 
+inline fn load_scaled<count>(bytes: [u8], at: Int, gain: Gain) -> [Row; count] {
+  part = bytes[at..at + count * row_bytes]
+  var rows = [[i16(0); lanes]; count]
+  for r in 0..count { rows[r] = load_row(part, r * row_bytes) }
+  scale_rows(edit rows, gain)
+  rows
+}
+
 // A sum of squares. `low` has it modulo 2^32, and `high` sums all but the last 16 bits of each
 // term. `overflow` is nonzero if the mix didn't fit in 16 bits.
 type Sums { low: [u32; lanes / 2], high: [u32; lanes / 2], overflow: Row }
 
 inline fn Sums.mix<count>(edit self, samples: Samples, offset: u16, gains: [Gain]) -> [Row; count] {
-  var mix = [[i16(0); lanes]; count], at = Int(samples.start) + offset
-  for gain in gains {
-    bytes = samples.bytes[at..at + count * row_bytes]
-    var rows = [[i16(0); lanes]; count]
-    for r in 0..count { rows[r] = load_row(bytes, r * row_bytes) }
-    scale_rows(edit rows, gain)
+  var at = Int(samples.start) + offset, mix = load_scaled<count>(samples.bytes, at, gains[0])
+  for gain in gains[1..] {
+    at += samples.stride
+    rows = load_scaled<count>(samples.bytes, at, gain)
     for r in 0..count {
       for k in 0..lanes {
         @overflow[k] |= (mix[r][k] +% rows[r][k]) ^ mix[r][k].saturating_add(rows[r][k])
@@ -87,8 +93,6 @@ inline fn Sums.mix<count>(edit self, samples: Samples, offset: u16, gains: [Gain
 
       for k in 0..lanes { mix[r][k] = mix[r][k] +% rows[r][k] }
     }
-
-    at += samples.stride
   }
 
   mix
@@ -110,7 +114,7 @@ inline fn Sums.total(self) -> Int? {
   (Int(high) << 16) + (low -% (high <<% 16))
 }
 
-const rows_at_once = 3
+const rows_at_once = 5
 
 // Returns the sum of the squares of the mixed samples, given each sound's gain.
 pub simd fn energy(samples: Samples, gains: [Gain]) -> Int {

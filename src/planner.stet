@@ -1,6 +1,5 @@
 // Plans a gentler show.
 import ./agenda { Agenda }
-import ./departments
 import ./light { Rig }
 import ./light_desk { LightDesk }
 import ./mixer { Mixer }
@@ -9,52 +8,42 @@ import ./search
 import ./shows { Show }
 import ./sketch { Sketch }
 import ./sound_search
-import ./survey { Findings, Survey }
+import ./survey { Survey }
 import ./timeline { Span }
 
 pub data Plan { as_written: Survey, revised: Show, as_revised: Survey }
-
-// One department's findings in the show as written, and what to do about them.
-data Advice { findings: Findings, adjustments: List<Adjustment> }
 
 // `room` is how many products the sketch may keep, which only affects the speed.
 pub fn plan(show: Show, mixer: Mixer, room: Int = sketch.usual_room) -> Plan {
   tested claim if succeeds { revision.keeps_the_rules(show, result.revised) }
 
-  ((sound, outline), light) =
-    departments.both(() => advise_on_sound(show, mixer, room), () => advise_on_light(show))
-  revised = revision.revise(show, List.filled_by(show.cues.size, cue => {
-    if show.cues[cue].action is :sound(_) { sound.adjustments[cue] } else { light.adjustments[cue] }
-  }))
+  (as_written, outline) = study(show, mixer, room)
+  revised = revision.revise(show, find_adjustments(show, mixer, outline))
 
   // The guide comes from measuring the revised show afresh, and not from the search's readings.
-  (heard, seen) = departments.both(
-    () => survey.of_sound_in(revised, mixer, outline.spans_to_measure(mixer, revised)),
-    () => survey.of_light(revised, Rig(revised)),
-  )
-
-  Plan {
-    as_written: Survey { sound: sound.findings, light: light.findings },
-    revised,
-    as_revised: Survey { sound: heard, light: seen },
-  }
-}
-
-fn advise_on_sound(show: Show, mixer: Mixer, room: Int) -> (Advice, Sketch) {
-  (findings, outline) = study_sound(show, mixer, room)
-  adjustments = sound_search.run(show, mixer, outline)
-  (Advice { findings, adjustments }, outline)
+  as_revised = Survey.of_pieces(revised, mixer, outline.spans_to_measure(mixer, revised))
+  Plan { as_written, revised, as_revised }
 }
 
 // The exact energies are freed before the search begins.
-fn study_sound(show: Show, mixer: Mixer, room: Int) -> (Findings, Sketch) {
+fn study(show: Show, mixer: Mixer, room: Int) -> (Survey, Sketch) {
   (mixed, outline) = sketch.make(show, mixer, room)
-  (survey.of_mix(show, mixer, mixed, survey.pieces_of(show)), outline)
+  found = Survey.of_mix(show, mixed, survey.pieces_of(show), (faders, moments) => {
+    outline.loudest_cues(mixer, faders, moments)
+  })
+
+  (found, outline)
 }
 
-fn advise_on_light(show: Show) -> Advice {
-  rig = Rig(show)
-  findings = survey.of_light(show, rig)
-  turns = Agenda(show, :light, _ => Span { start: 0, end: 0 })  // They're taken one at a time.
-  Advice { findings, adjustments: search.run(turns, LightDesk(show, rig)) }
+// No sound cue changes a reading of the light, or the other way round, so the two departments are
+// searched at the same time.
+fn find_adjustments(show: Show, mixer: Mixer, outline: Sketch) -> List<Adjustment> {
+  (for_sound, for_light) = sound_search.run(show, mixer, outline, meanwhile: () => {
+    turns = Agenda(show, :light, _ => Span { start: 0, end: 0 })  // They're taken one at a time.
+    search.run(turns, LightDesk(show, Rig(show)))
+  })
+
+  List.filled_by(show.cues.size, cue => {
+    if show.cues[cue].action is :sound(_) { for_sound[cue] } else { for_light[cue] }
+  })
 }

@@ -59,9 +59,8 @@ test "a faint hum isn't cut for the sake of a bang that can't be mended" {
   expect_plan([hum, bang, bang, bang], [hum, softened, softened, softened])
 }
 
-fn sound_surprises(show: Show, library: Library) -> List<Surprise> {
-  found = survey.of_sound(show, Mixer(show, library))
-  found.level.surprises + found.jump.surprises
+fn surprises_in(show: Show, library: Library) -> List<Surprise> {
+  Survey(show, Mixer(show, library)).surprises()
 }
 
 test "a fade is found for a sound that opens with silence" {
@@ -69,8 +68,8 @@ test "a fade is found for a sound that opens with silence" {
   show.allowance.sound_cut = 0
   recordings["late.raw"] = List.filled_by(900, i => if i < 150 { i16(0) } else { i16(3000) })
   library = library_of(recordings, show.audio)
-  expect sound_surprises(show, library).size == 1
-  expect sound_surprises(planned(show, library), library).is_empty()
+  expect surprises_in(show, library).size == 1
+  expect surprises_in(planned(show, library), library).is_empty()
 }
 
 fn total_excess(readings: Readings, limits: Thresholds) -> F64 {

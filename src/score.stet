@@ -54,6 +54,19 @@ pub fn passages_in(all: [Passage], span: Span) -> Span {
   }
 }
 
+// The voices that play in a span, in the order of their cues.
+pub fn voices_in(all: [Passage], span: Span) -> List<Voice> {
+  var voices = List<Voice>()
+  numbers = passages_in(all, span)
+  for passage in all[numbers.start..numbers.end] {
+    for voice in passage.voices {
+      if voices.last() is not some(last) or last.cue < voice.cue { voices.push(voice) }
+    }
+  }
+
+  voices
+}
+
 // A voice rises to its gain over its first `fade` moments.
 pub data Fader { gain: Gain = 0, fade: Int = 0 }
 

@@ -53,7 +53,10 @@ pub fn make(show: Show, mixer: Mixer, room: Int = usual_room) -> (Energies, Sket
     (by_passage[number], tables[number]) = (energies, table)
   }
 
-  (Energies { by_passage }, Sketch { passages: mixer.passages, tables, tolerances })
+  (
+    Energies { passages: mixer.passages, by_passage },
+    Sketch { passages: mixer.passages, tables, tolerances },
+  )
 }
 
 // The most voices that a passage can have, if all such passages' products are to fit in `room`.
@@ -214,7 +217,13 @@ simd fn write_steady(
     weights.push(share * share)
   }
 
+  // The rows are too short for the processor to see the pattern in time.
   stride = u16(passage.span.size())
+  for pair in 0..weights.size {
+    first = pair * stride + part.start - passage.span.start
+    for at in first..first + part.size() by lanes { table.prefetch(at) }
+  }
+
   for offset in 0..part.size() by lanes {
     var sums = [F32(0); lanes], at = part.start - passage.span.start + offset
     for weight in weights {
@@ -272,6 +281,39 @@ simd fn sum_tenths(edit energies: [F32]) {
     for k in 0..lanes { energies[at + k] = sums[k] }
     at += lanes
   }
+}
+
+// Gives the same answers as `Mixer.loudest_cues`, which it only asks about the close calls.
+pub fn Sketch.loudest_cues(self, mixer: Mixer, faders: [Fader], moments: [Int]) -> List<Int?> {
+  var cues = parallel.map(moments, moment => @clearly_loudest(faders, moment))
+  doubts = List.filled_by(cues.size, index => index).filter(index => cues[index] is none)
+  for number, cue in mixer.loudest_cues(faders, doubts.map(index => moments[index])) {
+    cues[doubts[number]] = cue
+  }
+
+  cues
+}
+
+fn Sketch.clearly_loudest(self, faders: [Fader], moment: Int) -> Int? {
+  window = Span { start: moment + 1 - tenth, end: moment + 1 }
+  voices = score.voices_in(@passages, window)
+  var levels = List.filled(voices.size, F32(0))
+  numbers = score.passages_in(@passages, window)
+  for number in numbers.start..numbers.end {
+    (passage, table) = (@passages[number], @tables[number].products[..])
+    if table.is_empty() { return none }
+    part = passage.span.within(window)
+    for index, voice in passage.voices {
+      own = table.chunk(pair_number(index, index), passage.span.size())
+      edit level = levels[voices.partition_point(other => other.cue < voice.cue)]
+      for at in part.start..part.end {
+        share = share_of(faders[voice.cue].gain_after(at - voice.span.start))
+        level += share * share * own[at - passage.span.start]
+      }
+    }
+  }
+
+  voices[try bounds.clearly_highest(levels, @tolerance_at(moment))].cue
 }
 
 // Bounds on the highest of a measure's readings in some span.

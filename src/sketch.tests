@@ -4,7 +4,7 @@ import ./bounds { Range }
 import ./fixtures { any_recordings, any_revision, any_show, library_of, show_of }
 import ./plain
 import ./readings { Measure }
-import ./survey
+import ./survey { Survey }
 
 with Fs, Disk, FileInfo, FileControl = FakeDisk.new()
 
@@ -76,6 +76,33 @@ test "measuring only the spans that the sketch picks finds all that there is" (_
   library = library_of(any_recordings(show.audio), show.audio)
   players = Mixer(show, library)
   (_, sketch) = make(show, players)
-  expect survey.of_sound_in(revised, players, sketch.spans_to_measure(players, revised))
-    == survey.of_sound(revised, players)
+  expect Survey.of_pieces(revised, players, sketch.spans_to_measure(players, revised))
+    == Survey(revised, players)
+}
+
+// Each cue's levels when it's played by itself, which are -1 where it can't be heard.
+fn solo_levels(show: Show, recordings: fixtures.Recordings) -> List<List<Int>> {
+  show.cues.map(cue => {
+    :sound(played) = cue.action else return List.filled(show.length, -1)
+    size = (recordings.get(played.file) else panic("it was recorded")).size
+    end = cue.at + size.ceil_div(show.audio.samples_per_moment()) + 9
+    levels = plain.sound(Show { ..show, cues: [cue] }, recordings).level
+    List.filled_by(show.length, at => if cue.at <= at < end { levels[at] } else { -1 })
+  })
+}
+
+test "the loudest cue is the first with the highest level in a plain scan of it alone" (_run: u8) {
+  show = any_show()
+  recordings = any_recordings(show.audio)
+  library = library_of(recordings, show.audio)
+  players = Mixer(show, library)
+  (_, sketch) = make(show, players, sim.one_of([usual_room, 300]))
+  (solos, moments) = (solo_levels(show, recordings), List.filled_by(show.length / 7, n => 7 * n))
+  expected = moments.map(at => {
+    top = solos.map(levels => levels[at]).max()
+    solos.find_where(levels => levels[at] >= 0 and levels[at] == top)
+  })
+
+  expect players.loudest_cues(score.faders(show), moments) == expected
+  expect sketch.loudest_cues(players, score.faders(show), moments) == expected
 }

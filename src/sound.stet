@@ -1,5 +1,5 @@
 // Turns the mix's energy at each moment into readings of its loudness and its jumps.
-import ./readings { Readings, Thresholds }
+import ./readings { Thresholds }
 import ./shows { AudioFormat, Show }
 import ./timeline { second, tenth }
 
@@ -33,23 +33,32 @@ pub fn thresholds(show: Show) -> Thresholds {
   }
 }
 
-// A moment's level is the energy of the tenth of a second that ends with it. Its jump compares that
-// with the average of the second before that tenth, or with the room if the room is louder. The
-// first `history` energies come before the moments that are read.
-pub fn read(energies: [Int], room: Int) -> Readings {
-  require energies.size >= history
+// A moment's level is the energy of the tenth of a second that ends with it. The first tenth of a
+// second of the energies comes before the moments that are read.
+pub fn levels(energies: [Int]) -> List<Int> {
+  require energies.size >= tenth
 
-  var earlier = energies[..second].sum(energy => i128(energy))
-  var latest = energies[second..history].sum()
-  var level = List.filled(energies.size - history, 0), jump = List.filled(level.size, 0)
-  for at in history..energies.size {
-    latest += energies[at] - energies[at - tenth]
-    earlier += energies[at - tenth] - energies[at - history]
-    level[at - history] = latest
-    jump[at - history] = jump_of(latest, earlier, room)
+  var latest = energies[..tenth].sum(), found = List.filled(energies.size - tenth, 0)
+  for at in 0..found.size {
+    latest += energies[at + tenth] - energies[at]
+    found[at] = latest
   }
 
-  Readings { level, jump }
+  found
+}
+
+// A moment's jump compares its level with the average of the second before that tenth, or with the
+// room if the room is louder. The first `history` energies come before the moments that are read.
+pub fn jumps(energies: [Int], room: Int) -> List<Int> {
+  require energies.size >= history
+
+  var earlier = energies[..second].sum(energy => i128(energy)), found = levels(energies[second..])
+  for at in 0..found.size {
+    earlier += energies[at + second] - energies[at]
+    found[at] = jump_of(found[at], earlier, room)
+  }
+
+  found
 }
 
 // Rounding up keeps a jump that's barely over a limit from being taken for one that's at it.

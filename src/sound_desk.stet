@@ -204,7 +204,7 @@ fn forecast_of(settled: [Comparison], unsettled: [Preview], goal: Goal, show: Sh
 
 fn SoundDesk.compare(edit self, preview: Preview) -> Comparison {
   room = sound.room_energy(@show)
-  needed = preview.span.with_earlier(if preview.is_jump { history } else { tenth - 1 })
+  needed = preview.span.with_earlier(if preview.is_jump { history } else { tenth })
   (before, after) = @mixer.mix_both(@faders, @proposed, needed, edit @buffer)
   Comparison {
     start: preview.span.start,
@@ -215,6 +215,6 @@ fn SoundDesk.compare(edit self, preview: Preview) -> Comparison {
 
 // Reads only the preview's own measure.
 fn read(preview: Preview, energies: [Int], room: Int) -> Readings {
-  if preview.is_jump { return Readings { jump: sound.read(energies, room).jump } }
-  Readings { level: List.filled_by(preview.span.size(), at => energies[at..at + tenth].sum()) }
+  if preview.is_jump { return Readings { jump: sound.jumps(energies, room) } }
+  Readings { level: sound.levels(energies) }
 }

@@ -9,16 +9,25 @@ import ./shows { Show }
 import ./sketch { Sketch }
 import ./sound_desk { SoundDesk }
 
-// Returns an adjustment for each of the show's cues, which is empty unless it's a sound.
-pub fn run(show: Show, mixer: Mixer, sketch: Sketch) -> List<Adjustment> {
+// Returns an adjustment for each of the show's cues, which is empty unless it's a sound. One core
+// calls `meanwhile` before it joins in, and that list is returned too.
+pub fn run(
+  show: Show,
+  mixer: Mixer,
+  sketch: Sketch,
+  meanwhile: concurrent fn() -> List<Adjustment>,
+) -> (List<Adjustment>, List<Adjustment>) {
   changed = tasks.Notify.new()
   turns = Agenda(show, :sound, cue => sound_desk.reach_of(show, mixer.span_of(cue)))
+  workers = List.filled_by(min(cores.count(), 1 + mixer.voices.size), worker => worker)
   with Turns = SharedAgenda { agenda: turns, changed } {
-    _ = cores.map(List.filled(min(cores.count(), mixer.voices.size), ()), _ => {
+    results = cores.map(workers, worker => {
+      other = if worker == 0 { meanwhile() } else { List<Adjustment>() }
       take_turns(SoundDesk(show, mixer, sketch), changed)
+      other
     })
 
-    Turns.adjustments()
+    (Turns.adjustments(), results[0])
   }
 }
 

@@ -1,11 +1,11 @@
 // Measures a whole show against the crew's limits.
-import ./departments
+import parallel
 import ./light { Rig }
 import ./lines { Line }
 import ./mixer { Energies, Mixer }
 import ./peaks { Peak }
-import ./readings { Measure, Readings, Thresholds }
-import ./score
+import ./readings { Measure, Thresholds }
+import ./score { Fader }
 import ./shows { Show }
 import ./sound
 import ./surprises { Kind, Surprise }
@@ -40,57 +40,85 @@ pub fn Survey.surprises(self) -> List<Surprise> {
 // A piece's readings stay in the cache while they're tallied.
 const moments_per_piece = 2048
 
-fn tally_all(pieces: [Span], limits: Thresholds, read: fn(Span) -> Readings) -> (Tally, Tally) {
-  var level = Tally(limits.level), jump = Tally(limits.jump)
-  for span in pieces {
-    piece = read(span)
-    level.add(span.start, piece.level)
-    jump.add(span.start, piece.jump)
-  }
-
-  (level, jump)
-}
-
 pub fn pieces_of(show: Show) -> List<Span> {
   Span { start: 0, end: show.length }.pieces(moments_per_piece)
 }
 
 pub fn Survey.new(show: Show, mixer: Mixer) -> Survey {
-  (heard, seen) = departments.both(() => of_sound(show, mixer), () => of_light(show, Rig(show)))
+  Survey.of_pieces(show, mixer, pieces_of(show))
+}
+
+// Only mixes some pieces of the show. They're in order, and have to include the sound's peaks and
+// all of it that's over a limit.
+pub fn Survey.of_pieces(show: Show, mixer: Mixer, pieces: [Span]) -> Survey {
+  mixed = mixer.mix(score.faders(show), pieces.map(span => span.with_earlier(sound.history)))
+  Survey.of_mix(show, mixed, pieces, (faders, moments) => mixer.loudest_cues(faders, moments))
+}
+
+pub fn Survey.of_mix<E>(
+  show: Show,
+  mixed: Energies,
+  pieces: [Span],
+  loudest_cues: fn([Fader], [Int]) -> List<Int?> fails E,
+) -> Survey {
+  (faders, room) = (score.faders(show), sound.room_energy(show))
+  (seen, (level, jump)) = parallel.both_complete(
+    () => of_light(show),
+    () => {
+      tally_both(
+        pieces,
+        sound.thresholds(show),
+        span => sound.levels(mixed.during(span.with_earlier(tenth))),
+        span => sound.jumps(mixed.during(span.with_earlier(sound.history)), room),
+      )
+    },
+  )
+
+  heard = Findings {
+    level: summarize(level, _ => :loud_sound, moments => loudest_cues(faders, moments)),
+    jump: summarize(jump, _ => :sudden_sound, moments => loudest_cues(faders, moments)),
+  }
+
   Survey { sound: heard, light: seen }
 }
 
-pub fn of_sound(show: Show, mixer: Mixer) -> Findings { of_sound_in(show, mixer, pieces_of(show)) }
-
-// The pieces are in order, and have to include the peaks and all that's over a limit.
-pub fn of_sound_in(show: Show, mixer: Mixer, pieces: [Span]) -> Findings {
-  needed = pieces.map(span => span.with_earlier(sound.history))
-  of_mix(show, mixer, mixer.mix(score.faders(show), needed), pieces)
-}
-
-pub fn of_mix(show: Show, mixer: Mixer, mixed: Energies, pieces: [Span]) -> Findings {
-  (faders, room) = (score.faders(show), sound.room_energy(show))
-  (level, jump) = tally_all(pieces, sound.thresholds(show), span => {
-    sound.read(mixer.energies_in(mixed, span.with_earlier(sound.history)), room)
-  })
-
-  Findings {
-    level: summarize(level, _ => :loud_sound, moments => mixer.loudest_cues(faders, moments)),
-    jump: summarize(jump, _ => :sudden_sound, moments => mixer.loudest_cues(faders, moments)),
-  }
-}
-
-pub fn of_light(show: Show, rig: Rig) -> Findings {
+fn of_light(show: Show) -> Findings {
+  rig = Rig(show)
   (output, limits) = (rig.lines(), light.thresholds(show))
-  (level, jump) = tally_all(pieces_of(show), limits, span => lines.read(output, span))
-  Findings {
-    level: summarize(level, _ => :bright_light, moments => rig.fastest_cues(moments)),
-    jump: summarize(
+  (level, jump) = tally_both(
+    pieces_of(show),
+    limits,
+    span => lines.read_levels(output, span),
+    span => lines.read_jumps(output, span),
+  )
+  (brightness, jumps) = parallel.both_complete(
+    () => summarize(level, _ => :bright_light, moments => rig.fastest_cues(moments)),
+    () => summarize(
       jump,
       span => light_change(output, span, limits.jump),
       moments => rig.fastest_cues(moments),
     ),
-  }
+  )
+
+  Findings { level: brightness, jump: jumps }
+}
+
+fn tally_both(
+  pieces: [Span],
+  limits: Thresholds,
+  levels: pure fn(Span) -> List<Int>,
+  jumps: pure fn(Span) -> List<Int>,
+) -> (Tally, Tally) {
+  parallel.both_complete(
+    () => tally_of(pieces, limits.level, levels),
+    () => tally_of(pieces, limits.jump, jumps),
+  )
+}
+
+fn tally_of(pieces: [Span], limit: Int, read: fn(Span) -> List<Int>) -> Tally {
+  var sum = Tally(limit)
+  for span in pieces { sum.add(span.start, read(span)) }
+  sum
 }
 
 // `blame` returns the cue that's most behind each of some moments, which are in order of time.
