@@ -111,7 +111,7 @@ fn Agenda.queue(edit self, number: Int) {
 
 pub fn Agenda.is_done(self) -> Bool { @unfinished == 0 }
 
-pub fn Agenda.has_turn_ready(self) -> Bool { not @ready.is_empty() }
+pub fn Agenda.turns_ready(self) -> Int { @ready.size }
 
 pub fn Agenda.next(edit self) -> Turn? {
   (task, _, entry) = try @ready.pop((a, b) => a < b)

@@ -17,7 +17,7 @@ pub type Mixer {
   places: List<Int>,
 }
 
-const passage_moments = 256
+const passage_moments = 128
 
 pub fn Mixer.new(show: Show, library: Library) -> Mixer {
   samples_per_moment = show.audio.samples_per_moment()
@@ -60,7 +60,9 @@ fn most_replayed(passage: Passage, replays: [Int]) -> Voice {
   passage.voices.max_by(voice => replays[voice.recording]) else panic("a passage has a voice")
 }
 
-const bytes_per_read = 64 * 1024
+// All the voices' samples should fit in a core's own cache.
+const bytes_per_read = 128 * 1024
+const bytes_per_buffer = 512 * 1024
 
 // Calls `visit` with each moment of a span and its samples. The voices play throughout the span.
 pub inline fn Mixer.play(
@@ -71,7 +73,7 @@ pub inline fn Mixer.play(
   visit: fn(Int, Samples),
 ) {
   moment_bytes = 2 * @samples_per_moment
-  moments_per_read = bytes_per_read / moment_bytes
+  moments_per_read = max(min(bytes_per_read, bytes_per_buffer / voices.size) / moment_bytes, 1)
   for start in span.start..span.end by moments_per_read {
     count = min(moments_per_read, span.end - start)
     stride = count * moment_bytes
@@ -94,7 +96,12 @@ pub inline fn Mixer.play(
   }
 }
 
-const passages_per_job = 24
+// Shares out even a few items among the cores, since each may have many voices.
+fn jobs_of<T: Plain>(items: [T], largest: Int) -> List<[T]> {
+  items.chunks(items.size.ceil_div(2 * cores.count()).clamp(1, largest)).list()
+}
+
+const passages_per_job = 96
 
 // Returns what `work` makes of each of these passages, with its number. Passages that play the same
 // part of a recording are worked on one after another, so only the first waits for its samples.
@@ -105,7 +112,7 @@ pub fn Mixer.map_passages<R: Copy + Owned, E: Copy>(
 ) -> List<(Int, R)> fails E {
   numbers.sort_by_int(number => @places[number])
   var results = List<(Int, R)>()
-  batches = cores.map(numbers.chunks(passages_per_job).list(), job => {
+  batches = cores.map(jobs_of(numbers, passages_per_job), job => {
     var buffer = List<u8>()
     job.map(number => (number, work(@passages[number], edit buffer)))
   })
@@ -150,14 +157,61 @@ pub fn Mixer.mix_part(
   energies
 }
 
-// Returns a span's energies for two settings of the faders, from one reading of the files.
-pub fn Mixer.mix_both(
+// How many bytes are read to mix a span.
+pub fn Mixer.bytes_in(self, span: Span) -> Int {
+  numbers = score.passages_in(@passages, span)
+  moments = @passages[numbers.start..numbers.end].sum(
+    passage => passage.voices.size * passage.span.within(span).size()
+  )
+  2 * @samples_per_moment * moments
+}
+
+// A span's energies for two settings of the faders.
+pub data Remix { span: Span, first: List<Int>, second: List<Int> }
+
+// Less than this isn't worth starting the other cores for.
+pub const bytes_worth_sharing = 4 << 20
+
+// Mixes some spans with two settings of the faders, from one reading of the files. Where
+// `needs_first` is false, the second setting is used for both.
+pub fn Mixer.remix(
+  self,
+  first: [Fader],
+  second: [Fader],
+  spans: [Span],
+  edit buffer: List<u8>,
+  needs_first: pure fn(Span) -> Bool,
+) -> List<Remix> {
+  if spans.sum(span => @bytes_in(span)) < bytes_worth_sharing {
+    return spans.map(
+      span => @mix_both(if needs_first(span) { first } else { second }, second, span, edit buffer)
+    )
+  }
+
+  size = spans.sum(span => span.size()).ceil_div(2 * cores.count())
+  pieces = spans.flat_map(span => span.pieces(size)).map(span => (span, needs_first(span)))
+  batches = cores.map(jobs_of(pieces, pieces.size), job => {
+    var own = List<u8>()
+    job.map(
+      ((span, is_needed)) => @mix_both(
+        if is_needed { first } else { second },
+        second,
+        span,
+        edit own,
+      )
+    )
+  })
+
+  batches.flatten()
+}
+
+fn Mixer.mix_both(
   self,
   first: [Fader],
   second: [Fader],
   span: Span,
   edit buffer: List<u8>,
-) -> (List<Int>, List<Int>) {
+) -> Remix {
   var energies = (List.filled(span.size(), 0), List.filled(span.size(), 0))
   var gains = (List<Gain>(), List<Gain>())
   numbers = score.passages_in(@passages, span)
@@ -175,7 +229,7 @@ pub fn Mixer.mix_both(
     })
   }
 
-  energies
+  Remix { span, first: energies.0, second: energies.1 }
 }
 
 // Returns the energy at each moment of a span, all of whose passages were mixed.
@@ -199,7 +253,7 @@ const moments_per_job = 64
 // it.
 pub fn Mixer.loudest_cues(self, faders: [Fader], moments: [Int]) -> List<Int?> {
   cores
-    .map(moments.chunks(moments_per_job).list(), job => {
+    .map(jobs_of(moments, moments_per_job), job => {
       var buffer = List<u8>()
       job.map(moment => @loudest_cue(faders, moment, edit buffer))
     })

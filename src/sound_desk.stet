@@ -4,7 +4,8 @@
 import io
 import ./agenda { Remedy }
 import ./bounds { Scale, Shift }
-import ./goals { Forecast, Goal }
+import ./goals { Forecast, Goal, Outcome }
+import ./mix_cache { MixCache }
 import ./mixer { Mixer }
 import ./previews { Estimates, Preview }
 import ./readings { Measure, Readings }
@@ -32,6 +33,8 @@ pub type SoundDesk {
   scale: Scale,
   faders: List<Fader>,
   proposed: List<Fader>,
+  known: MixCache = MixCache(),
+  pub readonly bytes_mixed: Int = 0,
   pieces: List<Piece> = [],
   spare_levels: List<List<F32>> = [],
   new_levels: List<F32> = [],
@@ -48,8 +51,11 @@ pub fn reach_of(show: Show, played: Span) -> Span {
   Span { ..played, end: played.end + history }.until(show.length)
 }
 
-// The part of a cue's reach that depends on a fade of this length.
-fn opening(reach: Span, fade: Int) -> Span { reach.until(reach.start + fade + history) }
+// The span in which a new fader changes the mix.
+fn SoundDesk.changed_by(self, cue: Int, now: Fader) -> Span {
+  (was, played) = (@faders[cue], @mixer.span_of(cue))
+  if now.gain == was.gain { played.until(played.start + max(was.fade, now.fade)) } else { played }
+}
 
 fn SoundDesk.fader_for(self, cue: Int, adjustment: Adjustment) -> Fader {
   :sound(written) = @show.cues[cue].action else panic("it's a sound cue")
@@ -59,6 +65,8 @@ fn SoundDesk.fader_for(self, cue: Int, adjustment: Adjustment) -> Fader {
 // Takes on a step that has been kept, whether here or at another desk.
 pub fn SoundDesk.adopt(edit self, cue: Int, adjustment: Adjustment) {
   fader = @fader_for(cue, adjustment)
+  if fader == @faders[cue] { return }
+  @known.forget(@changed_by(cue, fader))
   (@faders[cue], @proposed[cue]) = (fader, fader)
   @forget_pieces(0)
 }
@@ -94,7 +102,8 @@ pub SoundDesk is Desk {
 
   fn may_help(edit self, _cue: Int, reach: Span, measure: Measure, remedy: Remedy) -> Bool
       fails io.Error {
-    span = if remedy is :fade { opening(reach, @show.allowance.sound_fade) } else { reach }
+    longest_fade = reach.until(reach.start + @show.allowance.sound_fade + history)
+    span = if remedy is :fade { longest_fade } else { reach }
     for number, part in span.pieces(moments_per_piece) {
       @estimate_piece(number, part)
       if @pieces[number].may_be_over(measure) { return true }
@@ -121,16 +130,31 @@ pub SoundDesk is Desk {
   fn try_change(edit self, cue: Int, reach: Span, adjustment: Adjustment, goal: Goal) -> Bool
       fails io.Error {
     (was, now) = (@faders[cue], @fader_for(cue, adjustment))
+    if now == was { return goal.is_met_by(Outcome {}) }
     @proposed[cue] = now
-    span = if now.gain == was.gain { opening(reach, max(was.fade, now.fade)) } else { reach }
-    is_met = @meets(goal, span, @sketch.shift(@mixer, cue, was, now))
-    if is_met { @adopt(cue, adjustment) } else { @proposed[cue] = was }
-    is_met
+    changed = @changed_by(cue, now)
+    found = @previews(goal, reach_of(@show, changed), @sketch.shift(@mixer, cue, was, now))
+    if goal.verdict(sum_of(found)) is some(is_met) {
+      if is_met { @adopt(cue, adjustment) } else { @proposed[cue] = was }
+      return is_met
+    }
+
+    @known.cover(reach_of(@show, changed).with_earlier(history))
+    var after = @known
+    after.forget(changed)
+    if not @settle(found, goal, edit after) {
+      @proposed[cue] = was
+      return false
+    }
+
+    @adopt(cue, adjustment)
+    @known = after
+    true
   }
 }
 
-// Whether the proposed faders, which change the readings in `span`, meet the goal.
-fn SoundDesk.meets(edit self, goal: Goal, span: Span, shift: Shift) -> Bool {
+// Previews a span with the proposed faders, or as much of it as shows that they miss the goal.
+fn SoundDesk.previews(edit self, goal: Goal, span: Span, shift: Shift) -> List<Preview> {
   var found = List<Preview>(), calm = List<(Int, Span)>()
   for number, part in span.pieces(moments_per_piece) {
     @estimate_piece(number, part)
@@ -144,13 +168,13 @@ fn SoundDesk.meets(edit self, goal: Goal, span: Span, shift: Shift) -> Bool {
   // A piece that's within the limits can only get worse, so it can't overturn a refusal.
   var forecast = sum_of(found)
   for (number, part) in calm {
-    if goal.verdict(forecast) == false { return false }
+    if goal.verdict(forecast) == false { break }
     counted = found.size
     @preview(number, part, shift, goal, edit found)
     forecast = forecast.plus(sum_of(found[counted..]))
   }
 
-  goal.verdict(forecast) else @settle(found, goal)
+  found
 }
 
 fn SoundDesk.preview(
@@ -175,15 +199,27 @@ fn sum_of(parts: [Preview]) -> Forecast {
 // A preview's exact readings, with the faders as they are and as proposed.
 data Comparison { start: Int, before: Readings, after: Readings }
 
-// Mixes the previews that are most in doubt, in growing batches, until there's a verdict.
-fn SoundDesk.settle(edit self, take unsettled: List<Preview>, goal: Goal) -> Bool {
+// Mixes the previews that are most in doubt, in growing batches, until there's a verdict. `after`
+// has what's known of the mix with the proposed faders.
+fn SoundDesk.settle(
+  edit self,
+  take unsettled: List<Preview>,
+  goal: Goal,
+  edit after: MixCache,
+) -> Bool {
+  room = sound.room_energy(@show)
   var settled = List<Comparison>()
   loop {
     forecast = forecast_of(settled, unsettled, goal, @show)
     if goal.verdict(forecast) is some(is_met) { return is_met }
     unsettled.sort_by(preview => goal.doubt(preview.forecast, forecast))
     batch = unsettled.split_off(max(unsettled.size - settled.size / 2 - 1, 0))
-    for preview in batch { settled.push(@compare(preview)) }
+    @fill_gaps(batch.map(needed_by), edit after)
+    for preview in batch {
+      (was, now) = (read(preview, @known, room), read(preview, after, room))
+      settled.push(Comparison { start: preview.span.start, before: was, after: now })
+    }
+
     settled.sort_by(comparison => comparison.start)
   }
 }
@@ -202,19 +238,23 @@ fn forecast_of(settled: [Comparison], unsettled: [Preview], goal: Goal, show: Sh
   goal.forecast(before, after, sound.thresholds(show), rest)
 }
 
-fn SoundDesk.compare(edit self, preview: Preview) -> Comparison {
-  room = sound.room_energy(@show)
-  needed = preview.span.with_earlier(if preview.is_jump { history } else { tenth })
-  (before, after) = @mixer.mix_both(@faders, @proposed, needed, edit @buffer)
-  Comparison {
-    start: preview.span.start,
-    before: read(preview, before, room),
-    after: read(preview, after, room),
+fn SoundDesk.fill_gaps(edit self, spans: [Span], edit after: MixCache) {
+  (gaps, known) = (after.gaps(spans), @known)
+  @bytes_mixed += gaps.sum(gap => @mixer.bytes_in(gap))
+  remixes = @mixer.remix(@faders, @proposed, gaps, edit @buffer, span => not known.knows(span))
+  for remix in remixes {
+    if not @known.knows(remix.span) { @known.during(remix.span).copy_from(remix.first) }
+    after.during(remix.span).copy_from(remix.second)
   }
 }
 
+fn needed_by(preview: Preview) -> Span {
+  preview.span.with_earlier(if preview.is_jump { history } else { tenth })
+}
+
 // Reads only the preview's own measure.
-fn read(preview: Preview, energies: [Int], room: Int) -> Readings {
+fn read(preview: Preview, mixed: MixCache, room: Int) -> Readings {
+  energies = mixed.during(needed_by(preview))
   if preview.is_jump { return Readings { jump: sound.jumps(energies, room) } }
   Readings { level: sound.levels(energies) }
 }

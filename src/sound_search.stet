@@ -2,7 +2,7 @@
 import cores
 import tasks
 import ./agenda { Agenda, Turn }
-import ./mixer { Mixer }
+import ./mixer { Mixer, bytes_worth_sharing }
 import ./revision { Adjustment }
 import ./search
 import ./shows { Show }
@@ -22,50 +22,100 @@ pub fn run(
   workers = List.filled_by(min(cores.count(), 1 + mixer.voices.size), worker => worker)
   with Turns = SharedAgenda { agenda: turns, changed } {
     results = cores.map(workers, worker => {
-      other = if worker == 0 { meanwhile() } else { List<Adjustment>() }
-      take_turns(SoundDesk(show, mixer, sketch), changed)
+      var other = List<Adjustment>()
+      if worker == 0 {
+        other = meanwhile()
+        Turns.allow_pauses()
+      }
+
+      Worker(show, mixer, sketch).take_turns(changed)
       other
     })
+
+    // Only this task can mix on several cores, so it takes over while the turns come one by one.
+    var soloist = Worker(show, mixer, sketch)
+    while not Turns.is_done() {
+      while Turns.next_alone(soloist.steps_seen) is some(job) { soloist.take_turn(job) }
+      _ = cores.map(workers, _ => Worker(show, mixer, sketch).take_turns(changed))
+    }
 
     (Turns.adjustments(), results[0])
   }
 }
 
-fn take_turns(take desk: SoundDesk, changed: tasks.Notify) {
-  var steps_seen = 0
-  while changed.wait_for_item(() => Turns.next(steps_seen)) is :ok(:turn(turn, steps)) {
-    for (cue, adjustment) in steps { desk.adopt(cue, adjustment) }
-    steps_seen += steps.size
-    Turns.finish(turn, search.take_turn(edit desk, turn, turn.span))
-  }
+type Worker { desk: SoundDesk, steps_seen: Int = 0 }
+
+fn Worker.new(show: Show, mixer: Mixer, sketch: Sketch) -> Worker {
+  Worker { desk: SoundDesk(show, mixer, sketch) }
 }
 
-type SharedAgenda { agenda: Agenda, changed: tasks.Notify }
+fn Worker.take_turns(take self, changed: tasks.Notify) {
+  while changed.wait_for_item(() => Turns.next(@steps_seen)) is :ok(:job(job)) { @take_turn(job) }
+}
 
-locked port Turns = SharedAgenda { next, finish, adjustments }
+fn Worker.take_turn(edit self, job: Job) {
+  for (cue, adjustment) in job.steps { @desk.adopt(cue, adjustment) }
+  @steps_seen += job.steps.size
+  bytes_before = @desk.bytes_mixed
+  kept = search.take_turn(edit @desk, job.turn, job.turn.span)
+  Turns.finish(job.turn, kept, @desk.bytes_mixed - bytes_before >= bytes_worth_sharing)
+}
 
-// A turn comes with the steps that have been kept since its core last had one.
-type Work = turn(Turn, List<(Int, Adjustment)>) | done
+// A turn, and the steps that have been kept since its worker last had one.
+data Job { turn: Turn, steps: List<(Int, Adjustment)> }
 
-// Returns none if the core has to wait for another's turn to end.
-fn SharedAgenda.next(edit self, steps_seen: Int) -> Work? {
-  while @agenda.next() is some(turn) {
-    if not @agenda.is_futile(turn, turn.span) {
-      if @agenda.has_turn_ready() { @changed.wake_one() }
-      return :turn(turn, copy @agenda.steps[steps_seen..])
-    }
+type Order = job(Job) | stop
 
-    @finish(turn, none)
+// The workers are paused when a turn has needed much mixing, and they had nothing to do beside it.
+type SharedAgenda {
+  agenda: Agenda,
+  changed: tasks.Notify,
+  running: Int = 0,
+  may_pause: Bool = false,
+  is_paused: Bool = false,
+}
+
+locked port Turns = SharedAgenda { next, next_alone, finish, allow_pauses, is_done, adjustments }
+
+// Returns none if the worker has to wait for another's turn to end.
+fn SharedAgenda.next(edit self, steps_seen: Int) -> Order? {
+  if not @is_paused and @start_job(steps_seen) is some(job) {
+    if @agenda.turns_ready() > 0 { @changed.wake_one() }
+    return :job(job)
   }
 
-  if not @agenda.is_done() { return none }
+  if not @is_paused and not @agenda.is_done() { return none }
   @changed.wake_all()
-  :done
+  :stop
+}
+
+// Ends the pause, and returns none, once there's work for more than one.
+fn SharedAgenda.next_alone(edit self, steps_seen: Int) -> Job? {
+  @is_paused = false
+  if @agenda.turns_ready() > 1 { none } else { @start_job(steps_seen) }
+}
+
+fn SharedAgenda.start_job(edit self, steps_seen: Int) -> Job? {
+  loop {
+    turn = try @agenda.next()
+    if not @agenda.is_futile(turn, turn.span) {
+      @running += 1
+      return Job { turn, steps: copy @agenda.steps[steps_seen..] }
+    }
+
+    @agenda.finish(turn, turn.span, none)
+  }
 }
 
 // This wakes nobody, since its caller goes straight on to `next`, which does.
-fn SharedAgenda.finish(edit self, turn: Turn, kept: Adjustment?) {
+fn SharedAgenda.finish(edit self, turn: Turn, kept: Adjustment?, was_costly: Bool) {
   @agenda.finish(turn, turn.span, kept)
+  @running -= 1
+  @is_paused = @may_pause and was_costly and @running == 0 and @agenda.turns_ready() == 1
 }
+
+fn SharedAgenda.allow_pauses(edit self) { @may_pause = true }
+
+fn SharedAgenda.is_done(self) -> Bool { @agenda.is_done() }
 
 fn SharedAgenda.adjustments(self) -> List<Adjustment> { @agenda.adjustments }
