@@ -170,7 +170,7 @@ pub fn Mixer.bytes_in(self, span: Span) -> Int {
 pub data Remix { span: Span, first: List<Int>, second: List<Int> }
 
 // Less than this isn't worth starting the other cores for.
-pub const bytes_worth_sharing = 4 << 20
+pub const bytes_worth_sharing = 2 << 20
 
 // Mixes some spans with two settings of the faders, from one reading of the files. Where
 // `needs_first` is false, the second setting is used for both.

@@ -1,6 +1,6 @@
 // Estimates the sound's levels for any setting of the faders, without reading the files again.
 import parallel
-import ./bounds { Scale, Shift, Tolerance, lanes, larger }
+import ./bounds { Row, Scale, Shift, Tolerance, lanes, larger, smaller }
 import ./mixer { Energies, Mixer }
 import ./mixing { Gain, full_gain }
 import ./products { pair_count, pair_number }
@@ -191,7 +191,7 @@ pub fn Sketch.estimate(self, faders: [Fader], crowds: Crowds, span: Span, edit l
     } else if passage.voices.all(voice => part.start - voice.span.start >= faders[voice.cue].fade) {
       write_steady(passage, table, faders, part, edit energies, edit scratch)
     } else {
-      add_fading(passage, table, faders, part.start, edit energies[..part.size()], edit scratch)
+      write_fading(passage, table, faders, part, edit energies)
     }
   }
 
@@ -232,40 +232,59 @@ simd fn write_steady(
       at += stride
     }
 
-    count = i32(part.size() - offset)
-    edit row = energies[offset..offset + lanes]
-    for k in 0..lanes {
-      row[k] = if i32(k) < count { sums[k] } else { 0.0 }
-    }
+    write_row(sums, i32(part.size() - offset), edit energies[offset..offset + lanes])
   }
 }
 
-// Adds a passage's energies from the moment `start`.
-simd fn add_fading(
+// The same for a part in which some gains change from moment to moment.
+simd fn write_fading(
   passage: Passage,
   table: [F32],
   faders: [Fader],
-  start: Int,
+  part: Span,
   edit energies: [F32],
-  edit shares: List<F32>,
 ) {
-  size = energies.size
-  shares.clear()
-  for voice in passage.voices {
-    (fader, elapsed) = (faders[voice.cue], start - voice.span.start)
-    fading = (fader.fade - elapsed).clamp(0, size)
-    for i in 0..fading { shares.push(share_of(fader.gain_after(elapsed + i))) }
-    shares.grow_by(size - fading, share_of(fader.gain))
+  var shares = List.filled(passage.voices.size, [F32(0); lanes])
+  stride = u16(passage.span.size())
+  for offset in 0..part.size() by lanes {
+    var sums = [F32(0); lanes], at = part.start - passage.span.start + offset
+    for a, voice in passage.voices {
+      var with_others = [F32(0); lanes]
+      for other in shares[..a] {
+        row = table[at..at + lanes]
+        for k in 0..lanes { with_others[k] += other[k] * row[k] }
+        at += stride
+      }
+
+      own = shares_from(faders[voice.cue], part.start + offset - voice.span.start)
+      row = table[at..at + lanes]
+      for k in 0..lanes { sums[k] += own[k] * (own[k] * row[k] + 2.0 * with_others[k]) }
+      shares[a] = own
+      at += stride
+    }
+
+    write_row(sums, i32(part.size() - offset), edit energies[offset..offset + lanes])
+  }
+}
+
+// `Fader.gain_after` for a row of moments. The numbers are small enough for floats to be exact.
+inline fn shares_from(fader: Fader, elapsed: Int) -> Row {
+  var shares = [share_of(fader.gain); lanes]
+  if elapsed >= fader.fade { return shares }
+  (gain, first, fade) = (F64(fader.gain), F64(elapsed + 1), F64(fader.fade))
+  for k in 0..lanes {
+    rising = F32((gain * (first + F64(k)) / fade).floor())
+    shares[k] = smaller(rising * (1.0 / F32(full_gain)), shares[k])
   }
 
-  var at = start - passage.span.start
-  for a in 0..passage.voices.size {
-    for b in 0..=a {
-      (row, times) = (table[at..at + size], if a == b { F32(1) } else { F32(2) })
-      (shares_a, shares_b) = (shares.chunk(a, size), shares.chunk(b, size))
-      for i in 0..size { energies[i] += times * shares_a[i] * shares_b[i] * row[i] }
-      at += passage.span.size()
-    }
+  shares
+}
+
+inline fn write_row(sums: Row, count: i32, edit energies: [F32]) {
+  require energies.size == lanes
+
+  for k in 0..lanes {
+    energies[k] = if i32(k) < count { sums[k] } else { 0.0 }
   }
 }
 
