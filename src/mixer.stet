@@ -20,6 +20,10 @@ pub type Mixer {
 const passage_moments = 128
 
 pub fn Mixer.new(show: Show, library: Library) -> Mixer {
+  require show.cues.all(cue => {
+    cue.action is not :sound(played) or library.number_of(played.file) is not none
+  })
+
   samples_per_moment = show.audio.samples_per_moment()
   var voices = List<Voice>(), passages = List<Passage>(), places = List<Int>()
   for index, cue in show.cues {

@@ -1,7 +1,9 @@
 #!/usr/bin/env python3
 """Runs the built program, $PROGRAM, on a full-length show and at the limits of its numbers."""
+import hashlib
 import os
 import random
+import resource
 import subprocess
 import time
 from pathlib import Path
@@ -31,6 +33,12 @@ def save_show(name, lines):
     Path(name).write_text(SETTINGS + "\n".join(lines) + "\n")
 
 
+def digest(folder):
+    """Identifies a plan. The expected ones came from a planner that mixed every step in full."""
+    saved = Path(folder, "show.txt").read_bytes() + Path(folder, "guide.txt").read_bytes()
+    return hashlib.sha256(saved).hexdigest()[:16]
+
+
 def two_busy_hours():
     """Unbroken music, 600 effects, and 1,200 light cues that each move 20 of 120 lamps."""
     rng = random.Random(1)
@@ -51,6 +59,7 @@ def two_busy_hours():
     planned = run("plan", "busy", "sounds", "busy-out")
     assert planned.endswith("AS REVISED " + run("measure", "busy-out/show.txt", "sounds"))
     assert Path("busy-out/show.txt").read_text().count("exit=100") == 1200
+    assert digest("busy-out") == "b1491db9972e1b61"
 
 
 def every_limit_at_once():
@@ -69,8 +78,25 @@ def every_limit_at_once():
     os.truncate("sounds/full.raw", 2 * 19200 * 8)
     revised = run("plan", "extreme", "sounds", "extreme-out").split("AS REVISED")[1]
     assert "brightness 500000 lux 0:04.99" in revised
+    assert digest("extreme-out") == "2b32a3a9d63b25da"
+
+
+def more_files_than_can_be_open():
+    """300 different sounds, with room to keep some of their files open, and then with none."""
+    lines = ["rate 48000", "channels 1"]
+    for n in range(300):
+        Path(f"sounds/{n}.raw").write_bytes((100 * n).to_bytes(2, "little") * 9600)
+        lines.append(f'{n // 60}:{n % 60:02} sound S{n} {n}.raw "Beep"')
+    save_show("many", lines + ["5:00 end"])
+
+    planned = run("plan", "many", "sounds", "many-out")
+    assert "loudness -0.8 dB 4:59.09" in planned  # 20 log10(29,900 / 32,768)
+    resource.setrlimit(resource.RLIMIT_NOFILE, (100, 100))
+    os.environ["STET_CORES"] = "2"
+    assert run("plan", "many", "sounds", "many-again") == planned
 
 
 os.mkdir("sounds")
 two_busy_hours()
 every_limit_at_once()
+more_files_than_can_be_open()

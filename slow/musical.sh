@@ -1,0 +1,14 @@
+#!/bin/sh
+# Times a built program on the two-hour musical, which needs 2 GB of temporary space.
+# Usage: slow/musical.sh PROGRAM
+set -eu
+
+folder=$(mktemp -d)
+trap 'rm -r "$folder"' EXIT
+python3 "$(dirname "$0")/make_musical.py" "$folder"
+time "$1" measure "$folder/show.txt" "$folder/sounds" > "$folder/report"
+time "$1" plan "$folder/show.txt" "$folder/sounds" "$folder/out" >> "$folder/report"
+
+# This sum came from a planner that mixed every step in full.
+sum=$(cat "$folder/report" "$folder/out/show.txt" "$folder/out/guide.txt" | cksum)
+[ "$sum" = "1430578655 2408619" ] || { echo "the answers have changed"; exit 1; }
