@@ -17,8 +17,8 @@ pub fn find_samples<E>(
   audio: AudioFormat,
   read: fn(Size, Size) -> List<u8> fails E,
 ) -> (Size, Size) {
-  tested claim never panics
-  tested claim if succeeds { result.0 < result.1 <= file_size }
+  claim never panics
+  claim if succeeds { result.0 < result.1 <= file_size }
 
   (start, end) = match name.last_bytes(4).lower_ascii() {
     ".raw" | ".pcm" => (0, file_size)
@@ -41,7 +41,7 @@ fn find_data_chunk<E>(
   audio: AudioFormat,
   read: fn(Size, Size) -> List<u8> fails E,
 ) -> (Size, Size) {
-  tested claim if succeeds { result.0 <= result.1 <= file_size }
+  claim if succeeds { result.0 <= result.1 <= file_size }
 
   // A page is read at a time, since a damaged file can seem to have millions of tiny chunks.
   var page = read(0, min(page_size, file_size)), page_start: Size = 0

@@ -15,7 +15,7 @@ pub data Plan { as_written: Survey, revised: Show, as_revised: Survey }
 
 // `room` is how many products the sketch may keep, which only affects the speed.
 pub fn plan(show: Show, mixer: Mixer, room: Int = sketch.usual_room) -> Plan {
-  tested claim if succeeds { revision.keeps_the_rules(show, result.revised) }
+  claim if succeeds { revision.keeps_the_rules(show, result.revised) }
 
   (as_written, outline) = study(show, mixer, room)
   revised = revision.revise(show, find_adjustments(show, mixer, outline))

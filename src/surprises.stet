@@ -20,21 +20,19 @@ pub fn gather(edit found: List<Span>, start: Size, values: [Int], limit: Int) {
   require found.last() is not some(last) or 0 <= last.start < last.end <= start
 
   // No moment that's over the limit is left out, and none that was found before is lost.
-  tested claim every i in 0..values.size {
+  claim every i in 0..values.size {
     if values[i] > limit { covers(found, start + i) }
   }
 
-  tested claim found.size >= old found.size
-  tested claim every i in 0..old found.size {
+  claim found.size >= old found.size
+  claim every i in 0..old found.size {
     found[i].start == (old found)[i].start and found[i].end >= (old found)[i].end
   }
 
   // There are no false alarms: each new start and end is on a moment that's over the limit.
-  tested claim every i in old found.size..found.size {
-    is_over(values, found[i].start - start, limit)
-  }
+  claim every i in old found.size..found.size { is_over(values, found[i].start - start, limit) }
 
-  tested claim every i in 0..found.size {
+  claim every i in 0..found.size {
     (old found).get(i) == found[i] or is_over(values, found[i].end - 1 - start, limit)
   }
 
@@ -42,6 +40,16 @@ pub fn gather(edit found: List<Span>, start: Size, values: [Int], limit: Int) {
   growing = found.pop() else Span { start: 0, end: 0 }
   var from = growing.start, end = growing.end
   for i, value in values {
+    invariant 0 <= from <= end <= start + i
+    invariant if from < end and found.size >= old found.size {
+      is_over(values, from - start, limit)
+    }
+
+    invariant if from < end {
+      (old found).get(found.size) == Span { start: from, end }
+        or is_over(values, end - 1 - start, limit)
+    }
+
     if value <= limit { continue }
     at = start + i
     if from == end {
