@@ -22,9 +22,10 @@ type Piece { span: Span, levels: List<F32>, may_be_loud: Bool, may_jump: Bool }
 
 const moments_per_piece = 1024
 
-// The `proposed` faders are the same as the others, apart from the change that's being tried. A
-// cue's steps share the `pieces` that have been estimated so far, which are in order. The last
-// three fields are kept to reuse their memory.
+// The `proposed` faders are the same as the others, apart from the change that's being tried.
+// `known` has exact energies for the `faders`, and `bytes_mixed` counts all that was read to find
+// any. A cue's steps share the `pieces` that have been estimated so far, which are in order. The
+// last three fields are kept to reuse their memory.
 pub type SoundDesk {
   show: read Show,
   mixer: read Mixer,
@@ -127,7 +128,7 @@ pub SoundDesk is Desk {
     F64(10).pow(F64(amount) / F64(4 * @most_at_once) / 10.0)
   }
 
-  fn try_change(edit self, cue: Int, reach: Span, adjustment: Adjustment, goal: Goal) -> Bool
+  fn try_change(edit self, cue: Int, _reach: Span, adjustment: Adjustment, goal: Goal) -> Bool
       fails io.Error {
     (was, now) = (@faders[cue], @fader_for(cue, adjustment))
     if now == was { return goal.is_met_by(Outcome {}) }

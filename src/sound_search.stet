@@ -32,7 +32,8 @@ pub fn run(
       other
     })
 
-    // Only this task can mix on several cores, so it takes over while the turns come one by one.
+    // The workers may have been paused. Only this task can mix on several cores, so it takes over
+    // while the turns come one by one.
     var soloist = Worker(show, mixer, sketch)
     while not Turns.is_done() {
       while Turns.next_alone(soloist.steps_seen) is some(job) { soloist.take_turn(job) }
