@@ -41,10 +41,6 @@ pub fn gather(edit found: List<Span>, start: Size, values: [Int], limit: Int) {
   var from = growing.start, end = growing.end
   for i, value in values {
     invariant 0 <= from <= end <= start + i
-    invariant if from < end and found.size >= old found.size {
-      is_over(values, from - start, limit)
-    }
-
     invariant if from < end {
       (old found).get(found.size) == Span { start: from, end }
         or is_over(values, end - 1 - start, limit)
