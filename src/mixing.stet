@@ -1,8 +1,6 @@
 // The vector code that mixes samples and sums their squares. The sums are of integers, so the order
 // in which the lanes add them makes no difference.
 
-import hint
-
 const gain_bits = 16
 pub const full_gain = 1 << gain_bits
 
@@ -138,7 +136,6 @@ pub simd fn energy(samples: Samples, gains: [Gain]) -> Int {
 // The same in 32-bit lanes, for a mix that goes over full scale. The sums never wrap, because of
 // `max_at_once`. They use `+%` since a guard would keep them from being vectorized.
 simd fn wide_energy(samples: Samples, gains: [Gain]) -> Int {
-  hint.no_inline()
   var sums = [0; lanes / 2]
   for offset in 0..Int(samples.size) by lanes {
     var mix = [i32(0); lanes / 2], at = samples.start + offset
