@@ -125,17 +125,12 @@ pub fn Mixer.map_passages<R: Copy + Owned, E: Copy>(
   results
 }
 
-// The sum of the squares of the mixed samples, at each moment of each passage that was mixed.
+// The sum of the squares of the mixed samples, at each moment of each passage.
 pub data Energies { passages: [Passage], by_passage: List<List<Int>> }
 
-// Mixes the passages that overlap some spans, which are in order of time.
-pub fn Mixer.mix(self, faders: [Fader], spans: [Span]) -> Energies {
-  var numbers = List<Int>()
-  for span in spans {
-    near = score.passages_in(@passages, span)
-    for number in max(near.start, (numbers.last() else -1) + 1)..near.end { numbers.push(number) }
-  }
-
+// Mixes the whole show.
+pub fn Mixer.mix(self, faders: [Fader]) -> Energies {
+  numbers = List.filled_by(@passages.size, number => number)
   mixed = @map_passages(numbers, (passage, edit buffer) => {
     @mix_part(passage.voices, passage.span, faders, edit buffer)
   })
@@ -236,7 +231,7 @@ fn Mixer.mix_both(
   Remix { span, first: energies.0, second: energies.1 }
 }
 
-// Returns the energy at each moment of a span, all of whose passages were mixed.
+// Returns the energy at each moment of a span.
 pub fn Energies.during(self, span: Span) -> List<Int> {
   var energies = List.filled(span.size(), 0)
   numbers = score.passages_in(@passages, span)

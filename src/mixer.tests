@@ -8,7 +8,7 @@ import ./sound { history, no_jump, to_decibels }
 with Fs, Disk, FileInfo, FileControl = FakeDisk.new()
 
 fn read(show: Show, mixer: Mixer, span: Span) -> Readings {
-  mixed = mixer.mix(score.faders(show), [span.with_earlier(history)])
+  mixed = mixer.mix(score.faders(show))
   Readings {
     level: sound.levels(mixed.during(span.with_earlier(tenth))),
     jump: sound.jumps(mixed.during(span.with_earlier(history)), sound.room_energy(show)),

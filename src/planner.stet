@@ -20,15 +20,15 @@ pub fn plan(show: Show, mixer: Mixer, room: Int = sketch.usual_room) -> Plan {
   (as_written, outline) = study(show, mixer, room)
   revised = revision.revise(show, find_adjustments(show, mixer, outline))
 
-  // The guide comes from measuring the revised show afresh, and not from the search's readings.
-  as_revised = Survey.of_pieces(revised, mixer, outline.spans_to_measure(mixer, revised))
+  // All of the revised show is mixed afresh, so that no slip in an estimate can cost a warning.
+  as_revised = Survey(revised, mixer)
   Plan { as_written, revised, as_revised }
 }
 
 // The exact energies are freed before the search begins.
 fn study(show: Show, mixer: Mixer, room: Int) -> (Survey, Sketch) {
   (mixed, outline) = sketch.make(show, mixer, room)
-  found = Survey.of_mix(show, mixed, survey.pieces_of(show), (faders, moments) => {
+  found = Survey.of_mix(show, mixed, (faders, moments) => {
     outline.loudest_cues(mixer, faders, moments)
   })
 

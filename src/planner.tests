@@ -94,6 +94,14 @@ test "the plan is the one that a plain search finds" (_run: u8) {
     == plain_planner.plan(show, recordings)
 }
 
+test "a plan's findings are those of measuring each show by itself" (_run: u8) {
+  show = any_show()
+  library = library_of(any_recordings(show.audio), show.audio)
+  Plan { as_written, revised, as_revised } = plan(show, Mixer(show, library))
+  expect as_written == Survey(show, Mixer(show, library))
+  expect as_revised == Survey(revised, Mixer(revised, library))
+}
+
 test "an excess that's too large for a float to hold is planned as by a plain search" {
   running_order = """
     lamp sun 998000 preset 100

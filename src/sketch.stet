@@ -334,48 +334,3 @@ fn Sketch.clearly_loudest(self, faders: [Fader], moment: Int) -> Int? {
 
   voices[try bounds.clearly_highest(levels, @tolerance_at(moment))].cue
 }
-
-// Bounds on the highest of a measure's readings in some span.
-data Summit { least: F32, most: F32 }
-
-const summit_moments = 128
-const moments_per_job = 32 * summit_moments
-
-// Returns the spans that could have a peak, or a reading over a limit, in a revision of the show.
-pub fn Sketch.spans_to_measure(self, mixer: Mixer, show: Show) -> List<Span> {
-  (faders, scale) = (score.faders(show), Scale.of(show))
-  whole = Span { start: 0, end: show.length }
-  crowds = @mix_crowds(mixer, faders, whole)
-  by_job = parallel.map(whole.pieces(moments_per_job), job => {
-    var levels = List<F32>()
-    @estimate(faders, crowds, job, edit levels)
-    job.pieces(summit_moments).map(span => {
-      own = levels[span.start - job.start..]
-      (span, @summit(false, own, span, scale), @summit(true, own, span, scale))
-    })
-  })
-
-  summits = by_job.flatten()
-  least_level = min(scale.level, highest(summits.map(((_, level, _)) => level.least)))
-  least_jump = min(scale.jump, highest(summits.map(((_, _, jump)) => jump.least)))
-  summits.filter_map(((span, level, jump)) => {
-    if level.most >= least_level or jump.most >= least_jump { span } else { none }
-  })
-}
-
-simd fn Sketch.summit(self, is_jump: Bool, levels: [F32], span: Span, scale: Scale) -> Summit {
-  var least = [F32(0); lanes], most = [F32(0); lanes]
-  for at in 0..span.size() by lanes {
-    found = bounds.of_row(is_jump, levels, at, @tolerance_at(span.start + at), scale)
-    count = i32(span.size() - at)
-    for k in 0..lanes {
-      least[k] = larger(if i32(k) < count { found.low[k] } else { 0.0 }, least[k])
-    }
-
-    for k in 0..lanes {
-      most[k] = larger(if i32(k) < count { found.high[k] } else { 0.0 }, most[k])
-    }
-  }
-
-  Summit { least: highest(least), most: highest(most) }
-}

@@ -4,7 +4,6 @@ import ./bounds { Range }
 import ./fixtures { any_recordings, any_revision, any_show, library_of, show_of }
 import ./plain
 import ./readings { Measure }
-import ./survey { Survey }
 
 with Fs, Disk, FileInfo, FileControl = FakeDisk.new()
 
@@ -68,16 +67,6 @@ test "the bounds hold for loud sounds that all but cancel, and for faint ones th
   recordings: fixtures.Recordings =
     Map.of_pairs([("a.raw", List.filled(9600, i16(a))), ("b.raw", List.filled(9600, i16(b)))])
   expect_bounds_hold(show, show, recordings, usual_room)
-}
-
-test "measuring only the spans that the sketch picks finds all that there is" (_run: u8) {
-  show = any_show()
-  revised = any_revision(show)
-  library = library_of(any_recordings(show.audio), show.audio)
-  players = Mixer(show, library)
-  (_, sketch) = make(show, players)
-  expect Survey.of_pieces(revised, players, sketch.spans_to_measure(players, revised))
-    == Survey(revised, players)
 }
 
 // Each cue's levels when it's played by itself, which are -1 where it can't be heard.

@@ -40,25 +40,18 @@ pub fn Survey.surprises(self) -> List<Surprise> {
 // A piece's readings stay in the cache while they're tallied.
 const moments_per_piece = 2048
 
-pub fn pieces_of(show: Show) -> List<Span> {
+fn pieces_of(show: Show) -> List<Span> {
   Span { start: 0, end: show.length }.pieces(moments_per_piece)
 }
 
 pub fn Survey.new(show: Show, mixer: Mixer) -> Survey {
-  Survey.of_pieces(show, mixer, pieces_of(show))
-}
-
-// Only mixes some pieces of the show. They're in order, and have to include the sound's peaks and
-// all of it that's over a limit.
-pub fn Survey.of_pieces(show: Show, mixer: Mixer, pieces: [Span]) -> Survey {
-  mixed = mixer.mix(score.faders(show), pieces.map(span => span.with_earlier(sound.history)))
-  Survey.of_mix(show, mixed, pieces, (faders, moments) => mixer.loudest_cues(faders, moments))
+  mixed = mixer.mix(score.faders(show))
+  Survey.of_mix(show, mixed, (faders, moments) => mixer.loudest_cues(faders, moments))
 }
 
 pub fn Survey.of_mix<E>(
   show: Show,
   mixed: Energies,
-  pieces: [Span],
   loudest_cues: fn([Fader], [Int]) -> List<Int?> fails E,
 ) -> Survey {
   (faders, room) = (score.faders(show), sound.room_energy(show))
@@ -66,7 +59,7 @@ pub fn Survey.of_mix<E>(
     () => of_light(show),
     () => {
       tally_both(
-        pieces,
+        pieces_of(show),
         sound.thresholds(show),
         span => sound.levels(mixed.during(span.with_earlier(tenth))),
         span => sound.jumps(mixed.during(span.with_earlier(sound.history)), room),
