@@ -56,14 +56,9 @@ fn read_all(file: io.File, at: Int, edit into: [u8]) {
 }
 
 // Parts of a file are read more than once, so nothing can be trusted if one changed meanwhile.
+// Each is looked up by its path, since a file that's open doesn't show that it has been replaced.
 pub fn Library.check_unchanged(self) {
-  for number, recording in @recordings {
-    stat: Stat? = if @files.get(number) is some(file) {
-      file.stat()
-    } else {
-      io.stat(recording.path)
-    }
-
-    if stat != recording.stat { fail io.error(recording.path, :changed) }
+  for recording in @recordings {
+    if io.stat(recording.path) != recording.stat { fail io.error(recording.path, :changed) }
   }
 }

@@ -29,3 +29,10 @@ test "a file that changes is noticed" {
   expect library.read(number, 0, edit bytes) fails io.Error { reason: :changed, .. }
   expect library.check_unchanged() fails io.Error { reason: :changed, .. }
 }
+
+test "so is one that's removed, or replaced as an editor saves it" {
+  library = library_with(most_kept_open + 1)
+  number = each(0, most_kept_open)
+  if each(true, false) { io.save("./{number}.raw", "louder") } else { io.remove("./{number}.raw") }
+  expect library.check_unchanged() fails io.Error { reason: :changed, .. }
+}

@@ -25,6 +25,11 @@ Command is cli.Cli
 // Each one holds the message for the user.
 type Failure = invalid(Text) | read_failed(Text) | write_failed(Text)
 
+// Nothing is reported or saved until the sounds are found to be unchanged, after their last read.
+claim before print(_) { Library.check_unchanged returned _ }
+claim before save_plan(_, _, _) { Library.check_unchanged returned _ }
+claim before Library.read(_, _, _, _) { not Library.check_unchanged called }
+
 fn read_show(file: cli.File) -> Show {
   text = io.read_text(file.path()) catch e { fail Failure.read_failed("{e}") }
   show_reader.parse(text) catch e { fail Failure.invalid("{file.text()}: {e.describe()}") }

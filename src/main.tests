@@ -1,4 +1,5 @@
 // These tests run the real main on a simulated machine.
+import sim
 import server/scenarios {
   CommandResult, check_all_or_nothing, check_concurrent, read_file, run_command, start_command,
   write_file,
@@ -130,6 +131,48 @@ test "two plans into one folder don't mix" with scenarios {
   with_tool(() => {
     write_file("other", heading + "0:05 end")
     check_concurrent("plan show sounds out", "plan other sounds out", busy: ["in progress"])
+  })
+}
+
+// Runs a command, and silences its sound just before one of its file operations, if it has so many.
+fn run_with_change(command: Str, operation: Int) -> CommandResult? {
+  write_file("sounds/bang.raw", "\u{0}\u{40}".repeat(300))
+  (result, change) = sim.pause_at_file_operation(
+    operation,
+    1m,
+    () => run_command(command),
+    _ => write_file("sounds/bang.raw", "\u{0}".repeat(606)),
+  )
+  if change is none { none } else { result }
+}
+
+test "nothing is reported or saved if a sound changes after it's opened" with scenarios {
+  is_plan = each(false, true)
+  refusal = CommandResult {
+    exit_code: 2,
+    stderr: "gentler: \"sounds/bang.raw\": it has changed since it was read\n",
+  }
+
+  with_tool(() => {
+    var refusals = 0
+    for operation in 1..1000 {
+      command: Text = if is_plan {
+        "plan show sounds out{operation}"
+      } else {
+        "measure show sounds"
+      }
+
+      result = run_with_change(command, operation) else break
+      if result.exit_code != 0 {
+        expect result == refusal and read_file("out{operation}/guide.txt") is none
+        refusals += 1
+      } else {
+        // The change came before the sound was opened, or else after it was last looked at.
+        expect result.stdout.contains(if refusals == 0 { "silent" } else { as_written })
+      }
+    }
+
+    expect refusals > 0
   })
 }
 
