@@ -104,15 +104,17 @@ fn any_lamp(number: Int) -> Lamp {
 fn any_action() -> Action {
   match Sim.below(5) {
     0 => :scene
-    1 | 2 => {
-      level = -sim.one_of([0, Sim.below(12), Sim.below(61)])
-      :sound(Sound { file: "{Sim.below(2)}.raw", level, fade: any_fade() })
-    }
+    1 | 2 => any_sound(Sim.below(2))
     else => {
       first = Sim.below(3)
       :light(List.filled_by(1 + Sim.below(3), i => any_move((first + i) % 3)))
     }
   }
+}
+
+fn any_sound(number: Int) -> Action {
+  level = -sim.one_of([0, Sim.below(12), Sim.below(61)])
+  :sound(Sound { file: "{number}.raw", level, fade: any_fade() })
 }
 
 fn any_move(lamp: Int) -> Move {
@@ -121,14 +123,84 @@ fn any_move(lamp: Int) -> Move {
 
 // Generates noise for `any_show` to play, which often ends partway through a moment.
 pub fn any_recordings(audio: AudioFormat) -> Recordings {
+  any_noise(List.filled_by(2, _ => (1 + Sim.below(2 * audio.rate)) * audio.channels))
+}
+
+fn any_noise(sizes: [Int]) -> Recordings {
   var recordings: Recordings = Map(), rng = random.new(u64(Sim.below(1000)))
-  for number in 0..2 {
-    size = (1 + Sim.below(2 * audio.rate)) * audio.channels
+  for number, size in sizes {
     peak = sim.one_of([32_768, 32_768, 8000, 300, 3])
     recordings["{number}.raw"] = List.filled_by(size, _ => i16(rng.below(2 * peak) - peak))
   }
 
   recordings
+}
+
+// The sizes that `any_show` doesn't reach. One show with them all would be too slow to scan.
+pub type Scale =
+  | long_sounds  // Its sounds outlast the 1,024 moments that the planner estimates at a time.
+  | long_show    // It has dozens of cues, and its readings are tallied in pieces of 2,048.
+  | real_rate
+
+pub fn any_large_show(scale: Scale) -> (Show, Recordings) {
+  var show = any_show()
+  match scale {
+    :long_sounds => {
+      (show.audio.rate, show.length) = (100, sim.one_of([2049, 2300]))
+      with_cues(show, count: 3, sound_lengths: [sim.one_of([2049, 1025]), 1 + Sim.below(1025)])
+    }
+    :long_show => {
+      (show.audio.rate, show.length) = (300, sim.one_of([6145, 4096, 4097, 6200 + Sim.below(2100)]))
+      with_cues(show, count: 20 + Sim.below(40), sound_lengths: [
+        1 + Sim.below(2500),
+        1 + Sim.below(200),
+      ])
+    }
+    :real_rate => {
+      (rate, channels) =
+        sim.one_of([(44_100, 2), (44_100, 1), (48_000, 2), (96_000, 5), (192_000, 8)])
+      show.audio = AudioFormat { rate, channels }
+
+      // That's long enough for a sound to take several reads.
+      show.length = 200_000 / show.audio.samples_per_moment()
+      with_cues(show, count: 4, sound_lengths: [show.length - 1, 1 + Sim.below(show.length)])
+    }
+  }
+}
+
+// Gives a show new cues, which play both of the sounds.
+fn with_cues(take show: Show, count: Int, sound_lengths: [Int]) -> (Show, Recordings) {
+  show.cues = List.filled_by(count, number => {
+    var action = if number < 2 { any_sound(number) } else { any_action() }
+    if edit action is :light(moves) {
+      for edit move in moves { move.fade = min(move.fade, show.length) }
+    }
+
+    length = match action {
+      :scene => 1
+      :sound(played) => sound_lengths[if played.file == "0.raw" { 0 } else { 1 }]
+      :light(moves) => max(moves.map(move => move.fade).max() else 0, 1)
+    }
+
+    at = any_start(show.length - length)
+    Cue { at, name: "Q{number}", description: "Effect {number}", action }
+  })
+
+  show.cues.sort_by(cue => cue.at)
+  frames = show.audio.rate / 100
+  sizes = sound_lengths.map(length => (length * frames - Sim.below(frames)) * show.audio.channels)
+  (show, any_noise(sizes))
+}
+
+// A cue often runs to the show's last moment, or its readings just reach the edge of a piece.
+fn any_start(latest: Int) -> Int {
+  near_edge = 1024 * Sim.below(latest / 1024 + 2) - sim.one_of([1, 0, -1, 9, 10, 101, 109, 110])
+  sim.one_of([
+    Sim.below(latest + 1),
+    near_edge.clamp(0, latest),
+    near_edge.clamp(0, latest),
+    latest,
+  ])
 }
 
 pub fn any_revision(show: Show) -> Show {

@@ -51,3 +51,17 @@ test "each kind of surprise is put in plain words, under its scenes" {
 test "a preset that's too bright is listed, though no cue causes it" {
   expect guide_to("lamp work 900 preset 100\n0:05 end").ends_with("  0:00 to 0:05  Bright light\n")
 }
+
+test "a snap in the show's last moment is listed, even in a scene of its own" {
+  (scene, heading) =
+    each(("", "The beginning (from 0:00)"), ("0:04.99 scene 1 \"Bows\"\n", "Bows (from 0:04)"))
+  text = guide_to("{scene}0:04.99 light L1 spot=50 \"A flash\"\n0:05 end")
+  expect text.ends_with("{heading}\n  0:04 to 0:05  Suddenly brighter: A flash\n")
+}
+
+test "a surprise may cross a minute or an hour" {
+  (at, end, times) =
+    each(("0:59.95", "1:02", "0:59 to 1:01"), ("59:59.95", "1:00:02", "59:59 to 1:00:01"))
+  expect guide_to("{at} light L1 spot=50 \"Dawn\"\n{end} end")
+    .ends_with("  {times}  Suddenly brighter: Dawn\n")
+}

@@ -4,8 +4,9 @@ import server/scenarios {
   CommandResult, check_all_or_nothing, check_concurrent, read_file, run_command, start_command,
   write_file,
 }
-import ./fixtures { any_recordings, any_show, file_of, heading }
+import ./fixtures { Recordings, any_large_show, any_recordings, any_show, file_of, heading }
 import ./plain
+import ./readings { Measure }
 
 const running_order = """
   0:00 scene 1 "The party"
@@ -176,42 +177,64 @@ test "nothing is reported or saved if a sound changes after it's opened" with sc
   })
 }
 
-// Reads a generated show's guide as a parent would. Its times are all under a minute.
-fn is_warned_of(guide_text: Str, kinds: [Str], moment: Int) -> Bool {
-  guide_text.lines().any(line => {
-    [from, "to", to, ..] = line.words().list() else return false
-    from[2..].to_int() is some(start)
-      and to[2..].to_int() is some(end)
-      and start * 100 <= moment < end * 100
-      and kinds.any(kind => line.contains(kind))
-  })
+// Reads a time such as 4:05 or 1:04:05.
+fn moment_of(clock: Str) -> Int {
+  var seconds = 0
+  for part in clock.split(':') {
+    seconds = 60 * seconds + (part.to_int() else panic("it's a time"))
+  }
+
+  100 * seconds
+}
+
+table words_for(measure: Measure) -> [Str] {
+  :loudness   => ["Loud sound"]
+  :sound_jump => ["Sudden sound"]
+  :brightness => ["Bright light"]
+  :light_jump => ["Suddenly", "Flashing"]
+}
+
+// Reads a guide as a parent would, who looks only under the scene that's playing.
+fn warned_moments(guide_text: Str, measure: Measure, length: Int) -> List<Bool> {
+  var is_warned = List.filled(length, false), scene_start = length
+  for line in guide_text.lines() {
+    if line.cut_text(" (from ").1 is some(time) {
+      scene_start = moment_of(time.trim_suffix(")"))
+
+      // A heading's time is rounded down, so the scene before may have some of that second.
+      is_warned[min(scene_start + 100, length)..].fill(false)
+    } else if line.words().list() is [from, "to", to, ..]
+        and words_for(measure).any(words => line.contains(words)) {
+      is_warned[max(moment_of(from), scene_start)..min(moment_of(to), length)].fill(true)
+    }
+  }
+
+  is_warned
+}
+
+fn expect_whole_guide(show: Show, recordings: Recordings) {
+  write_file("show", show_writer.write(show))
+  for name, samples in recordings { write_file("sounds/{name}", file_of(samples)) }
+
+  expect run_command("plan show sounds out").exit_code == 0
+
+  for (measure, values) in plain.scan(show_reader.parse(saved("out/show.txt")), recordings) {
+    is_warned = warned_moments(saved("out/guide.txt"), measure, show.length)
+    limit = plain.limit(show, measure)
+    for at, value in values {
+      if value > limit { expect is_warned[at] }
+    }
+  }
 }
 
 test "the guide has every moment that a plain scan of the saved show finds" (_run: u8)
     with scenarios {
   show = any_show()
   recordings = any_recordings(show.audio)
-  with_tool(() => {
-    write_file("show", show_writer.write(show))
-    for name, samples in recordings { write_file("sounds/{name}", file_of(samples)) }
+  with_tool(() => expect_whole_guide(show, recordings))
+}
 
-    expect run_command("plan show sounds out").exit_code == 0
-
-    revised = show_reader.parse(saved("out/show.txt"))
-    text = saved("out/guide.txt")
-    (sound, light) = (plain.sound(revised, recordings), plain.light(revised))
-    loudest = plain.energy_at(show.limits.loudness, show)
-    steepest = (1000.0 * F64(10).pow(F64(show.limits.sound_jump) / 10.0)).round()
-    for at in 0..show.length {
-      if sound.level[at] > loudest { expect is_warned_of(text, ["Loud sound"], at) }
-      if F64(sound.jump[at]) > steepest { expect is_warned_of(text, ["Sudden sound"], at) }
-      if light.level[at] > show.limits.brightness {
-        expect is_warned_of(text, ["Bright light"], at)
-      }
-
-      if light.jump[at] > show.limits.light_jump {
-        expect is_warned_of(text, ["Suddenly", "Flashing"], at)
-      }
-    }
-  })
+test "so does the guide to a long show, or one at a real rate" (_run: u8) with scenarios {
+  (show, recordings) = any_large_show(sim.one_of([:long_show, :real_rate]))
+  with_tool(() => expect_whole_guide(show, recordings))
 }

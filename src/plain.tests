@@ -1,7 +1,7 @@
 // The plain scan, which the fast code is compared with. It follows README.md's words, goes one
 // sample and one moment at a time, and calls none of the program's functions.
 import ./fixtures { Recordings }
-import ./readings { Readings }
+import ./readings { Measure, Readings }
 import ./shows { Show }
 
 pub fn whole(number: F64) -> Int { number.to_int() else panic("it's in range") }
@@ -9,6 +9,26 @@ pub fn whole(number: F64) -> Int { number.to_int() else panic("it's in range") }
 pub fn energy_at(decibels: Int, show: Show) -> Int {
   samples = show.audio.rate * show.audio.channels / 10
   whole((F64(samples) * 32_768.0 * 32_768.0 * F64(10).pow(F64(decibels) / 10.0)).round())
+}
+
+pub fn limit(show: Show, measure: Measure) -> Int {
+  match measure {
+    :loudness => energy_at(show.limits.loudness, show)
+    :sound_jump => whole((1000.0 * F64(10).pow(F64(show.limits.sound_jump) / 10.0)).round())
+    :brightness => show.limits.brightness
+    :light_jump => show.limits.light_jump
+  }
+}
+
+// Returns each measure with its readings.
+pub fn scan(show: Show, recordings: Recordings) -> List<(Measure, List<Int>)> {
+  (heard, seen) = (sound(show, recordings), light(show))
+  [
+    (:loudness, heard.level),
+    (:sound_jump, heard.jump),
+    (:brightness, seen.level),
+    (:light_jump, seen.jump),
+  ]
 }
 
 pub fn sound(show: Show, recordings: Recordings) -> Readings {

@@ -61,7 +61,7 @@ fn Search.soften(edit self, cue: Int, measure: Measure, is_cut: Bool) -> Bool {
     trial = @trial(cue, is_cut, amount) else return false
     is_sound_cut = is_cut and measure.department is :sound
     factor = if is_sound_cut { F64(10).pow(F64(amount) / F64(4 * @crowd()) / 10.0) } else { 1.0 }
-    limit = @limit(measure)
+    limit = plain.limit(@show, measure)
     var lowers_some = false
     for at, value in trial.before.values(measure) {
       if value > limit and F64(value) > F64(trial.after.values(measure)[at]) * factor {
@@ -91,18 +91,8 @@ fn pair_of(measure: Measure) -> List<Measure> {
   Measure.all.filter(each => each.department == measure.department)
 }
 
-fn Search.limit(self, measure: Measure) -> Int {
-  limits = @show.limits
-  match measure {
-    :loudness => plain.energy_at(limits.loudness, @show)
-    :sound_jump => plain.whole((1000.0 * F64(10).pow(F64(limits.sound_jump) / 10.0)).round())
-    :brightness => limits.brightness
-    :light_jump => limits.light_jump
-  }
-}
-
 fn Search.relief(self, trial: Trial, measure: Measure) -> F64 {
-  limit = @limit(measure)
+  limit = plain.limit(@show, measure)
   excess(trial.before.values(measure), limit) - excess(trial.after.values(measure), limit)
 }
 

@@ -1,6 +1,6 @@
 import sim
 import system { FakeDisk }
-import ./fixtures { any_recordings, any_show, library_of, show_of, steady_sounds }
+import ./fixtures { any_large_show, any_recordings, any_show, library_of, show_of, steady_sounds }
 import ./goals
 import ./light
 import ./library { Library }
@@ -92,6 +92,18 @@ test "the plan is the one that a plain search finds" (_run: u8) {
   room = sim.one_of([1 << 20, 1 << 20, 300, 0])
   expect planned(show, library_of(recordings, show.audio), room)
     == plain_planner.plan(show, recordings)
+}
+
+test "so is the plan for sounds that are estimated in several pieces" (_run: u8) {
+  set_time_limit(120s)
+  (show, recordings) = any_large_show(:long_sounds)
+  expect planned(show, library_of(recordings, show.audio)) == plain_planner.plan(show, recordings)
+}
+
+test "so is the plan at a real rate" (_run: u8) {
+  set_time_limit(120s)
+  (show, recordings) = any_large_show(:real_rate)
+  expect planned(show, library_of(recordings, show.audio)) == plain_planner.plan(show, recordings)
 }
 
 test "a plan's findings are those of measuring each show by itself" (_run: u8) {

@@ -1,7 +1,7 @@
 import sim
 import system { FakeDisk }
 import ./bounds { Range }
-import ./fixtures { any_recordings, any_revision, any_show, library_of, show_of }
+import ./fixtures { any_large_show, any_recordings, any_revision, any_show, library_of, show_of }
 import ./plain
 import ./readings { Measure }
 
@@ -56,6 +56,11 @@ test "a plain scan's readings are within the bounds, whatever room there is" (_r
     any_recordings(show.audio),
     sim.one_of([usual_room, 300, 0]),
   )
+}
+
+test "the bounds hold in a long show, and at a real rate" (_run: u8) {
+  (show, recordings) = any_large_show(sim.one_of(fixtures.Scale.all))
+  expect_bounds_hold(show, any_revision(show), recordings, usual_room)
 }
 
 test "the bounds hold for loud sounds that all but cancel, and for faint ones that round one way" {

@@ -1,0 +1,60 @@
+import system { FakeDisk }
+import ./fixtures { Recordings, any_large_show, any_recordings, any_show, library_of, show_of }
+import ./plain
+
+with Fs, Disk, FileInfo, FileControl = FakeDisk.new()
+
+// Returns the start, the end and the highest reading of each stretch that's over a limit.
+fn plain_surprises(values: [Int], limit: Int) -> List<(Int, Int, Int)> {
+  var found = List<(Int, Int, Int)>()
+  for at, value in values {
+    if value <= limit { continue }
+    if edit found.last() is some(last) and at - last.1 < 100 {
+      last = (last.0, at + 1, max(last.2, value))
+    } else {
+      found.push((at, at + 1, value))
+    }
+  }
+
+  found
+}
+
+fn expect_plain_findings(show: Show, recordings: Recordings) {
+  library = library_of(recordings, show.audio)
+  found = Survey(show, Mixer(show, library))
+  for (measure, values) in plain.scan(show, recordings) {
+    (summary, limit) = (found.summary(measure), plain.limit(show, measure))
+    expect summary.peak.value == values.max() and summary.peak.at == values.find(summary.peak.value)
+    expect summary.moments_over == values.count(value => value > limit)
+    expect summary.surprises.map(each => (each.span.start, each.span.end, each.peak))
+      == plain_surprises(values, limit)
+    expect summary.surprises.all(each => each.kind.measure == measure)
+  }
+}
+
+test "a show's peaks and surprises are a plain scan's" (_run: u8) {
+  show = any_show()
+  expect_plain_findings(show, any_recordings(show.audio))
+}
+
+test "so are those of a show with many pieces" (_run: u8) {
+  (show, recordings) = any_large_show(:long_show)
+  expect_plain_findings(show, recordings)
+}
+
+test "so are those of a show at a real rate" (_run: u8) {
+  (show, recordings) = any_large_show(:real_rate)
+  expect_plain_findings(show, recordings)
+}
+
+test "a click and a flash are found on either side of a piece's edge, and at the show's ends" {
+  length = 2 * moments_per_piece + each(0, 1)
+  at = each(0, moments_per_piece - tenth, moments_per_piece - 1, moments_per_piece, length - 1)
+  (start, end) = (timeline.time_text(at), timeline.time_text(at + 1))
+  var cues = "{start} sound S1 click.raw \"x\"\n{start} light L1 spot=100 \"x\"\n"
+  if at + 1 < length { cues += "{end} light L2 spot=0 \"x\"\n" }
+  expect_plain_findings(
+    show_of("{cues}{timeline.time_text(length)} end"),
+    Map.of_pairs([("click.raw", List.filled(3, i16(32_767)))]),
+  )
+}
