@@ -5,6 +5,14 @@ const block_size = 1024
 
 pub data Peak { value: Int, at: Size }
 
+// The peak is the highest of the values, at the first place that has it.
+pub spec fn is_peak_of(values: [Int], peak: Peak) -> Bool {
+  peak.at < values.size
+    and values[peak.at] == peak.value
+    and (every i in 0..values.size { values[i] <= peak.value })
+    and (every i in 0..peak.at { values[i] < peak.value })
+}
+
 simd fn highest(values: [Int]) -> Int {
   require values.size > 0
   claim every i in 0..values.size { values[i] <= result }

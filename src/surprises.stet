@@ -36,6 +36,8 @@ pub fn gather(edit found: List<Span>, start: Size, values: [Int], limit: Int) {
     (old found).get(i) == found[i] or is_over(values, found[i].end - 1 - start, limit)
   }
 
+  claim every i in old found.size..found.size { found[i].start < found[i].end }
+
   // The stretch that's still growing is `from..end`, which is empty until the first one is found.
   growing = found.pop() else Span { start: 0, end: 0 }
   var from = growing.start, end = growing.end
@@ -61,8 +63,15 @@ pub fn gather(edit found: List<Span>, start: Size, values: [Int], limit: Int) {
   if from < end { found.push(Span { start: from, end }) }
 }
 
-spec fn covers(found: [Span], moment: Int) -> Bool {
-  any span in found { span.has(moment) }
+pub spec fn covers(found: [Span], moment: Int) -> Bool {
+  any span in found { span.start <= moment < span.end }
+}
+
+// The span's first and last readings are over the limit.
+pub spec fn has_ends_over(values: [Int], span: Span, limit: Int) -> Bool {
+  span.start < span.end
+    and is_over(values, span.start, limit)
+    and is_over(values, span.end - 1, limit)
 }
 
 spec fn is_over(values: [Int], at: Int, limit: Int) -> Bool {

@@ -110,7 +110,7 @@ fn tally_both(
 
 fn tally_of(pieces: [Span], limit: Int, read: fn(Span) -> List<Int>) -> Tally {
   var sum = Tally(limit)
-  for span in pieces { sum.add(span.start, read(span)) }
+  for span in pieces { sum.add(read(span)) }
   sum
 }
 

@@ -4,23 +4,39 @@ import ./surprises
 import ./timeline { Span, second }
 
 // For each stretch, `worst_moments` has the peak of each of its seconds that's over the limit.
+// `readings` has all that were added, one for each of the show's first `size` moments.
 pub type Tally {
   pub readonly limit: Int,
   pub readonly peak: Peak = Peak { value: 0, at: 0 },
   pub readonly moments_over: Int = 0,
   pub readonly stretches: List<Span> = [],
   pub readonly worst_moments: List<List<Peak>> = [],
+  pub readonly size: Size = 0,
+  pub readonly readings: ProofOnly<List<Int>> = proof_only([]),
 }
+  claim @size == @readings.size
+  claim @size == 0 or peaks.is_peak_of(@readings, @peak)
+  claim @moments_over == @readings.count(value => value > @limit)
+  claim every at in 0..@readings.size {
+    if @readings[at] > @limit { surprises.covers(@stretches, at) }
+  }
+  claim every span in @stretches { surprises.has_ends_over(@readings, span, @limit) }
 
 pub fn Tally.new(limit: Int) -> Tally { Tally { limit } }
 
-// Adds the readings from the moment `start`, which come after all those so far. Any that are
-// neither over the limit nor the show's peak may be skipped.
-pub fn Tally.add(edit self, start: Size, values: [Int]) {
+// Adds the readings of the next moments.
+pub fn Tally.add(edit self, values: [Int]) {
   require values.size > 0
+  claim @readings == old @readings + values and @limit == old @limit
 
+  start = @size
+  @size += values.size
+  @readings = proof_only(@readings + values)
   highest = peaks.find(values)
-  if highest.value > @peak.value { @peak = Peak { ..highest, at: start + highest.at } }
+  if start == 0 or highest.value > @peak.value {
+    @peak = Peak { ..highest, at: start + highest.at }
+  }
+
   if highest.value <= @limit { return }
 
   @moments_over += count_over(values, @limit)

@@ -20,7 +20,7 @@ test "however the readings are cut into pieces, the tally is a plain scan's" (_r
   values = any_readings()
   var tally = Tally(5), stretches = List<Span>()
   size = sim.one_of([1, 100, 1 + Sim.below(values.size)])
-  for start in 0..values.size by size { tally.add(start, values[start..].first_items(size)) }
+  for start in 0..values.size by size { tally.add(values[start..].first_items(size)) }
 
   surprises.gather(edit stretches, 0, values, 5)
   expect tally.stretches == stretches
