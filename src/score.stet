@@ -44,8 +44,25 @@ pub fn passages(show: Show, voices: [Voice]) -> List<Passage> {
   found
 }
 
+spec fn are_in_order(all: [Passage]) -> Bool {
+  every j in 0..all.size {
+    every i in 0..j { all[i].span.end <= all[j].span.start }
+  }
+}
+
+pub proof fn all_in_order(all: [Passage]) {
+  require every i in 1..all.size { all[i - 1].span.end <= all[i].span.start }
+  claim are_in_order(all)
+}
+
 // The numbers of the passages that overlap a span.
 pub fn passages_in(all: [Passage], span: Span) -> Span {
+  claim 0 <= result.start and result.end <= all.size
+  claim if are_in_order(all) {
+    (every i in 0..all.size { (i < result.start) == (all[i].span.end <= span.start) })
+      and (every i in result.start..all.size { (i < result.end) == (all[i].span.start < span.end) })
+  }
+
   start = all.partition_point(passage => passage.span.end <= span.start)
   later = all[start..]
   Span {

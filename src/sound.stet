@@ -37,9 +37,13 @@ pub fn thresholds(show: Show) -> Thresholds {
 // second of the energies comes before the moments that are read.
 pub fn levels(energies: [Int]) -> List<Int> {
   require energies.size >= tenth
+  claim result.size == energies.size - tenth
+  claim every at in 0..result.size { result[at] == energies[at + 1..at + 1 + tenth].sum() }
 
   var latest = energies[..tenth].sum(), found = List.filled(energies.size - tenth, 0)
   for at in 0..found.size {
+    invariant latest == energies[at..at + tenth].sum()
+
     latest += energies[at + tenth] - energies[at]
     found[at] = latest
   }
@@ -50,10 +54,20 @@ pub fn levels(energies: [Int]) -> List<Int> {
 // A moment's jump compares its level with the average of the second before that tenth, or with the
 // room if the room is louder. The first `history` energies come before the moments that are read.
 pub fn jumps(energies: [Int], room: Int) -> List<Int> {
-  require energies.size >= history
+  require energies.size >= history, room > 0
+  claim result.size == energies.size - history
+  claim every at in 0..result.size {
+    result[at] == plain_jump(
+      energies[at + 1 + second..at + 1 + history].sum(),
+      energies[at + 1..at + 1 + second].sum(),
+      room,
+    )
+  }
 
   var earlier = energies[..second].sum(energy => i128(energy)), found = levels(energies[second..])
   for at in 0..found.size {
+    invariant earlier == energies[at..at + second].sum()
+
     earlier += energies[at + second] - energies[at]
     found[at] = jump_of(found[at], earlier, room)
   }
@@ -61,8 +75,18 @@ pub fn jumps(energies: [Int], room: Int) -> List<Int> {
   found
 }
 
+// The jump to a tenth of a second with the energy `latest`, from a second with the energy
+// `earlier`.
+pub spec fn plain_jump(latest: Int, earlier: Int, room: Int) -> Int {
+  baseline = max(earlier / 10, max(room, 1))
+  (1000 * latest + baseline - 1) / baseline
+}
+
 // Rounding up keeps a jump that's barely over a limit from being taken for one that's at it.
 inline fn jump_of(latest: Int, earlier: i128, room: Int) -> Int {
+  proved require room > 0
+  claim result == plain_jump(latest, earlier, room)
+
   // Only a mix that's far over full scale needs the slow, wide division.
   if 0 <= latest < 1 << 53 and 0 <= earlier < 1 << 57 {
     baseline = max(u64(earlier) / (second / tenth), u64(room))
