@@ -6,7 +6,8 @@ import ./light
 import ./library { Library }
 import ./plain
 import ./plain_planner
-import ./readings { Readings, Thresholds }
+import ./readings { Measure, Readings, Thresholds }
+import ./report
 import ./sound
 import ./surprises { Surprise }
 import ./survey
@@ -110,8 +111,12 @@ test "a plan's findings are those of measuring each show by itself" (_run: u8) {
   show = any_show()
   library = library_of(any_recordings(show.audio), show.audio)
   Plan { as_written, revised, as_revised } = plan(show, Mixer(show, library))
-  expect as_written == Survey(show, Mixer(show, library))
-  expect as_revised == Survey(revised, Mixer(revised, library))
+  for (measured, found) in [(show, as_written), (revised, as_revised)] {
+    expected = Survey(measured, Mixer(measured, library))
+    expect found.surprises() == expected.surprises()
+    expect Measure.all.all(measure => found.summary(measure).peak == expected.summary(measure).peak)
+    expect report.measurements(measured, found) == report.measurements(measured, expected)
+  }
 }
 
 test "an excess that's too large for a float to hold is planned as by a plain search" {

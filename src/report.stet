@@ -3,7 +3,8 @@ import unicode
 import ./readings { Measure }
 import ./shows { Action, Move, Show }
 import ./sound
-import ./survey { Summary, Survey }
+import ./summary { Summary }
+import ./survey { Survey }
 import ./timeline { add_seconds, seconds_text, time_text }
 
 // Lists the show's four peaks, and then its surprises.

@@ -1,5 +1,6 @@
 import system { FakeDisk }
 import ./fixtures { Recordings, any_large_show, any_recordings, any_show, library_of, show_of }
+import ./meters { moments_per_piece }
 import ./plain
 
 with Fs, Disk, FileInfo, FileControl = FakeDisk.new()
