@@ -84,6 +84,14 @@ fn save_plan(out: Path, show_text: Str, guide_text: Str) {
 fn plan(show: Show, sounds: Path, out: cli.File) {
   claim before show_writer.write(saved) { revision.keeps_the_rules(show, saved) }
 
+  // The saved guide warns of all that's found by measuring the very show that's saved with it.
+  claim before save_plan(_, show_text, guide_text) {
+    any Survey.new(measured, _) returned found {
+      guide.warns_of_everything(guide_text, measured, found)
+        and any show_writer.write(saved) returned text { saved == measured and text == show_text }
+    }
+  }
+
   library = open_sounds(show, sounds)
   Plan { as_written, revised, as_revised } = planner.plan(show, mixer_for(show, library))
   library.check_unchanged()

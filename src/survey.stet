@@ -25,6 +25,10 @@ pub fn Survey.summary(self, measure: Measure) -> read Summary {
 
 // Returns a show's surprises in order of time.
 pub fn Survey.surprises(self) -> List<Surprise> {
+  claim every measure: Measure {
+    every each in @summary(measure).surprises { result.has(each) }
+  }
+
   var found =
     @sound_jump.surprises + @loudness.surprises + @light_jump.surprises + @brightness.surprises
   found.sort_by(surprise => surprise.span.start)

@@ -75,8 +75,21 @@ pub fn add_seconds(edit text: Text, length: Size) {
 pub fn time_text(at: Int) -> Text { "{clock_text(at)}.{(at % second).zero_pad(2)}" }
 
 // Writes a time, rounded down to a whole second.
-pub fn clock_text(at: Int) -> Text {
+pub fn clock_text(at: Size) -> Text {
+  claim result == plain_clock(at / 100)
+
   seconds = (at % minute / second).zero_pad(2)
   if at < hour { return "{at / minute}:{seconds}" }
   "{at / hour}:{(at % hour / minute).zero_pad(2)}:{seconds}"
+}
+
+// Some seconds as M:SS, or as H:MM:SS from an hour on.
+pub spec fn plain_clock(seconds: Int) -> [u8] {
+  minutes = seconds / 60
+  if minutes < 60 { return signed_decimal(minutes) + sixtieths(seconds) }
+  signed_decimal(minutes / 60) + sixtieths(minutes) + sixtieths(seconds)
+}
+
+spec fn sixtieths(count: Int) -> [u8] {
+  (if count % 60 < 10 { ":0" } else { ":" }) + signed_decimal(count % 60)
 }
