@@ -1,5 +1,10 @@
 // The vector code that mixes samples and sums their squares. The sums are of integers, so the order
 // in which the lanes add them makes no difference.
+import ./plain_mix { mixed, sample_at, scaled, square }
+
+// With this many sounds at once, a tenth of a second's energy still fits in an Int at the highest
+// rate and the most channels.
+pub const max_at_once = 128
 
 const gain_bits = 16
 pub const full_gain = 1 << gain_bits
@@ -44,6 +49,8 @@ pub inline fn multiply_pairs(a: Row, b: Row) -> [i32; lanes / 2] {
 }
 
 inline fn scale(sample: i16, gain: Gain) -> i32 {
+  claim result == scaled(sample, gain)
+
   (i32(sample) * gain + full_gain / 2) >> gain_bits
 }
 
@@ -136,25 +143,62 @@ pub simd fn energy(samples: Samples, gains: [Gain]) -> Int {
 // The same in 32-bit lanes, for a mix that goes over full scale. The sums never wrap, because of
 // `max_at_once`. They use `+%` since a guard would keep them from being vectorized.
 simd fn wide_energy(samples: Samples, gains: [Gain]) -> Int {
-  var sums = [0; lanes / 2]
-  for offset in 0..Int(samples.size) by lanes {
-    var mix = [i32(0); lanes / 2], at = samples.start + offset
-    for gain in gains {
-      bytes = samples.bytes[at..at + lanes]
-      for k in 0..lanes / 2 {
-        mix[k] = mix[k] +% scale(i16.wrap(bytes.load_le16(2 * k)), gain)
-      }
+  require gains.size <= max_at_once
+  claim result == plain_mix.energy(samples, gains, samples.size / 2)
 
-      at += samples.stride
-    }
+  var sums = [0; lanes / 2], offset: Size = 0
+  while offset < samples.size {
+    invariant offset % lanes == 0
+    invariant every k in 0..lanes / 2 { 0 <= sums[k] <= offset << 39 }
+    invariant sums.sum() == plain_mix.energy(samples, gains, min(offset, Int(samples.size)) / 2)
 
+    var mix = wide_mix(samples, offset, gains)
     count = i32((samples.size - offset) / 2)
     for k in 0..lanes / 2 {
       mix[k] = if i32(k) < count { mix[k] } else { 0 }
     }
 
-    for k in 0..lanes / 2 { sums[k] = sums[k] +% Int(mix[k]) * Int(mix[k]) }
+    for k in 0..lanes / 2 {
+      invariant every j in 0..lanes / 2 {
+        0 <= sums[j] <= (if j < k { offset + lanes } else { offset }) << 39
+      }
+
+      invariant sums.sum() == plain_mix.energy(samples, gains, offset / 2 + min(k, Int(count)))
+
+      prove 0 <= square(mix[k]) <= 1 << 44
+      sums[k] = sums[k] +% Int(mix[k]) * Int(mix[k])
+    }
+
+    offset += lanes
   }
 
   sums.sum()
+}
+
+inline fn wide_mix(samples: Samples, offset: Size, gains: [Gain]) -> [i32; lanes / 2] {
+  proved require gains.size <= max_at_once
+  claim every k in 0..lanes / 2 {
+    result[k] == mixed(samples, gains, gains.size, offset + 2 * k)
+  }
+
+  var mix = [i32(0); lanes / 2], at = samples.start + offset
+  for sound, gain in gains {
+    invariant at == samples.start + sound * samples.stride + offset
+    invariant every k in 0..lanes / 2 { mix[k] == mixed(samples, gains, sound, offset + 2 * k) }
+
+    bytes = samples.bytes[at..at + lanes]
+    for k in 0..lanes / 2 {
+      invariant every j in 0..lanes / 2 {
+        mix[j] == mixed(samples, gains, if j < k { sound + 1 } else { sound }, offset + 2 * j)
+      }
+
+      sample = i16.wrap(bytes.load_le16(2 * k))
+      prove sample == sample_at(samples.bytes, at + 2 * k)
+      mix[k] = mix[k] +% scale(sample, gain)
+    }
+
+    at += samples.stride
+  }
+
+  mix
 }

@@ -42,3 +42,8 @@ test "the widest moment can be at full scale" {
   sounds = List.filled(each(1, 2), List.filled(15_360, i16(each(-32_768, 32_767))))
   expect_plain_energy(sounds, List<Gain>.filled(sounds.size, i32(each(65_534, 65_535, 65_536))))
 }
+
+test "so can the most sounds that may play at once" {
+  sounds = List.filled(max_at_once, List.filled(15_360, i16(each(-32_768, 32_767))))
+  expect_plain_energy(sounds, List<Gain>.filled(sounds.size, full_gain))
+}

@@ -1,12 +1,8 @@
 // Works out which sounds play when, and how loudly.
-import ./mixing { Gain, full_gain }
+import ./mixing { Gain, full_gain, max_at_once }
 import ./shows { Show, Sound }
 import ./sound
 import ./timeline { Span }
-
-// With this many sounds at once, a tenth of a second's energy still fits in an Int at the highest
-// rate and the most channels.
-const max_at_once = 128
 
 pub data Unplayable { cue: Text, reason: Text }
 
