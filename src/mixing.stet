@@ -22,6 +22,7 @@ pub data Samples { bytes: [u8], start: u32, size: u16, stride: u32 }
 
 pub inline fn load_row(bytes: [u8], at: Size) -> Row {
   require at + row_bytes <= bytes.size
+  claim every k in 0..lanes { result[k] == sample_at(bytes, at + 2 * k) }
 
   var row = [i16(0); lanes]
   for k in 0..lanes { row[k] = i16.wrap(bytes.load_le16(at + 2 * k)) }
@@ -30,6 +31,10 @@ pub inline fn load_row(bytes: [u8], at: Size) -> Row {
 
 // Silences all but the first `count` samples.
 pub inline fn first_lanes(row: Row, count: i16) -> Row {
+  claim every k in 0..lanes {
+    result[k] == if k < count { row[k] } else { 0 }
+  }
+
   var kept = row
   for k in 0..lanes {
     kept[k] = if i16(k) < count { row[k] } else { 0 }
@@ -40,6 +45,11 @@ pub inline fn first_lanes(row: Row, count: i16) -> Row {
 
 // Multiplies two rows, and adds each pair of neighbors. Only 2^31 doesn't fit, and wraps.
 pub inline fn multiply_pairs(a: Row, b: Row) -> [i32; lanes / 2] {
+  claim every k in 0..lanes / 2 {
+    exact = a[2 * k] * b[2 * k] + a[2 * k + 1] * b[2 * k + 1]
+    -(1 << 31) < exact and result[k] == if exact == 1 << 31 { -exact } else { exact }
+  }
+
   var sums = [i32(0); lanes / 2]
   for k in 0..lanes / 2 {
     sums[k] = i32(a[2 * k]) * i32(b[2 * k]) +% i32(a[2 * k + 1]) * i32(b[2 * k + 1])
@@ -54,90 +64,258 @@ inline fn scale(sample: i16, gain: Gain) -> i32 {
   (i32(sample) * gain + full_gain / 2) >> gain_bits
 }
 
-// `scale` in 16-bit lanes, where each case takes at most one multiplication. For an odd gain,
-// adding 32,768 to the sample adds `half` and a half to the product, which rounds it.
+// `scale` in 16-bit lanes, where each case takes at most one multiplication.
 inline fn scale_rows<count>(edit rows: [Row; count], gain: Gain) {
-  half = i16.wrap(gain >> 1)
+  claim every r in 0..count {
+    every k in 0..lanes { rows[r][k] == scaled((old rows)[r][k], gain) }
+  }
+
   if gain & 1 == 1 {
     for r in 0..count {
-      for k in 0..lanes {
-        raised = u16.wrap(rows[r][k]) ^ 0x8000
-        rows[r][k] = i16.wrap((u32(raised) * u32(u16.wrap(gain))) >> gain_bits) -% half
-      }
+      for k in 0..lanes { rows[r][k] = scale_by_odd(rows[r][k], gain) }
     }
   } else if gain < full_gain {
     for r in 0..count {
-      for k in 0..lanes {
-        rows[r][k] = i16.wrap((i32(rows[r][k]) * i32(half) + full_gain / 4) >> (gain_bits - 1))
-      }
+      for k in 0..lanes { rows[r][k] = scale_by_even(rows[r][k], gain) }
     }
   }
 }
 
+// Adding 32,768 to the sample adds half of the gain to the product, whose odd half rounds it.
+inline fn scale_by_odd(sample: i16, gain: Gain) -> i16 {
+  proved require gain % 2 == 1
+  claim result == scaled(sample, gain)
+
+  raised = u16.wrap(sample) ^ 0x8000
+  prove raised == sample + 32_768
+  prove (Int(raised) * gain) >> gain_bits == scaled(sample, gain) + gain / 2
+  i16.wrap((u32(raised) * u32(u16.wrap(gain))) >> gain_bits) -% i16.wrap(gain >> 1)
+}
+
+inline fn scale_by_even(sample: i16, gain: Gain) -> i16 {
+  proved require gain % 2 == 0 and gain < full_gain
+  claim result == scaled(sample, gain)
+
+  i16.wrap((i32(sample) * i32(i16.wrap(gain >> 1)) + full_gain / 4) >> (gain_bits - 1))
+}
+
 inline fn load_scaled<count>(bytes: [u8], at: Int, gain: Gain) -> [Row; count] {
+  claim every r in 0..count {
+    every k in 0..lanes {
+      result[r][k] == scaled(sample_at(bytes, at + r * row_bytes + 2 * k), gain)
+    }
+  }
+
   part = bytes[at..at + count * row_bytes]
   var rows = [[i16(0); lanes]; count]
   for r in 0..count { rows[r] = load_row(part, r * row_bytes) }
+  prove every r in 0..count {
+    every k in 0..lanes { rows[r][k] == sample_at(bytes, at + r * row_bytes + 2 * k) }
+  }
+
   scale_rows(edit rows, gain)
   rows
 }
 
-// A sum of squares. `low` has it modulo 2^32, and `high` sums all but the last 16 bits of each
-// term. `overflow` is nonzero if the mix didn't fit in 16 bits.
-type Sums { low: [u32; lanes / 2], high: [u32; lanes / 2], overflow: Row }
+// A lane of `overflow` is nonzero once a mix hasn't fitted in it.
+spec fn is_clear(overflow: Row) -> Bool {
+  every k in 0..lanes { overflow[k] == 0 }
+}
 
-inline fn Sums.mix<count>(edit self, samples: Samples, offset: u16, gains: [Gain]) -> [Row; count] {
+inline fn has_overflowed(overflow: Row) -> Bool {
+  claim result != is_clear(overflow)
+
+  var bits: i16 = 0
+  for k in 0..lanes {
+    invariant (bits == 0) == every j in 0..k { overflow[j] == 0 }
+
+    bits |= overflow[k]
+  }
+
+  bits != 0
+}
+
+inline fn add_row(edit mix: Row, row: Row, edit overflow: Row) {
+  claim every k in 0..lanes {
+    if overflow[k] == 0 { (old overflow)[k] == 0 and mix[k] == (old mix)[k] + row[k] }
+  }
+
+  for k in 0..lanes {
+    overflow[k] |= (mix[k] +% row[k]) ^ mix[k].saturating_add(row[k])
+  }
+
+  for k in 0..lanes { mix[k] = mix[k] +% row[k] }
+}
+
+// The row is the mix of the first few sounds, from `offset` bytes into the moment.
+spec fn is_mix(row: Row, samples: Samples, gains: [Gain], sounds: Int, offset: Int) -> Bool {
+  every k in 0..lanes { row[k] == mixed(samples, gains, sounds, offset + 2 * k) }
+}
+
+inline fn mix_rows<count>(
+  samples: Samples,
+  offset: u16,
+  gains: [Gain],
+  edit overflow: Row,
+) -> [Row; count] {
+  claim if is_clear(overflow) {
+    is_clear(old overflow) and every r in 0..count {
+      is_mix(result[r], samples, gains, gains.size, offset + r * row_bytes)
+    }
+  }
+
   var at = Int(samples.start) + offset, mix = load_scaled<count>(samples.bytes, at, gains[0])
-  for gain in gains[1..] {
+  for sound in 1..gains.size {
+    invariant at == samples.start + (sound - 1) * samples.stride + offset
+    invariant if is_clear(overflow) {
+      is_clear(old overflow) and every r in 0..count {
+        is_mix(mix[r], samples, gains, sound, offset + r * row_bytes)
+      }
+    }
+
     at += samples.stride
-    rows = load_scaled<count>(samples.bytes, at, gain)
+    rows = load_scaled<count>(samples.bytes, at, gains[sound])
     for r in 0..count {
-      for k in 0..lanes {
-        @overflow[k] |= (mix[r][k] +% rows[r][k]) ^ mix[r][k].saturating_add(rows[r][k])
+      invariant if is_clear(overflow) {
+        is_clear(old overflow) and every i in 0..count {
+          is_mix(
+            mix[i],
+            samples,
+            gains,
+            if i < r { sound + 1 } else { sound },
+            offset + i * row_bytes,
+          )
+        }
       }
 
-      for k in 0..lanes { mix[r][k] = mix[r][k] +% rows[r][k] }
+      add_row(edit mix[r], rows[r], edit overflow)
     }
   }
 
   mix
 }
 
-inline fn Sums.add_squares(edit self, row: Row) {
-  squares = multiply_pairs(row, row)
-  for k in 0..lanes / 2 { @low[k] = @low[k] +% u32.wrap(squares[k]) }
-  for k in 0..lanes / 2 { @high[k] = @high[k] +% (u32.wrap(squares[k]) >> 16) }
+// No moment has more, since its size is a u16.
+const max_rows = 1024
+
+// The `exact` sum of the squares in some `rows`. `low` has it modulo 2^32, and `high` sums all but
+// the last 16 bits of each term. Neither `high` nor what it leaves out can reach 2^32.
+type Squares {
+  low: [u32; lanes / 2] = [0; lanes / 2],
+  high: [u32; lanes / 2] = [0; lanes / 2],
+  exact: ProofOnly<Int> = proof_only(0),
+  rows: ProofOnly<Int> = proof_only(0),
+}
+  claim 0 <= @rows <= max_rows
+  claim @low.sum() % (1 << 32) == @exact % (1 << 32)
+  claim every k in 0..lanes / 2 { @high[k] <= @rows << 15 }
+  claim 0 <= @exact - (@high.sum() << 16) <= @rows << 20
+
+spec fn squares_in(row: Row, count: Int) -> Int {
+  if 0 < count <= lanes { squares_in(row, count - 1) + square(row[count - 1]) } else { 0 }
 }
 
-// A moment has fewer than 2^16 terms, so neither `high` nor what it leaves out can reach 2^32.
-inline fn Sums.total(self) -> Int? {
-  var low: u32 = 0, high: u32 = 0, overflow: i16 = 0
-  for k in 0..lanes / 2 { low = low +% @low[k] }
-  for k in 0..lanes / 2 { high = high +% @high[k] }
-  for k in 0..lanes { overflow |= @overflow[k] }
-  if overflow != 0 { return none }
+inline fn Squares.add(edit self, row: Row) {
+  proved require @rows < max_rows
+  claim @rows == old @rows + 1 and @exact == old @exact + squares_in(row, lanes)
+
+  pairs = multiply_pairs(row, row)
+  prove every k in 0..lanes / 2 {
+    u32.wrap(pairs[k]) == squares_in(row, 2 * k + 2) - squares_in(row, 2 * k) <= 1 << 31
+  }
+
+  for k in 0..lanes / 2 {
+    invariant (@low.sum() - @exact - squares_in(row, 2 * k)) % (1 << 32) == 0
+
+    @low[k] = @low[k] +% u32.wrap(pairs[k])
+  }
+
+  for k in 0..lanes / 2 {
+    invariant every j in 0..lanes / 2 {
+      @high[j] <= (if j < k { @rows + 1 } else { @rows }) << 15
+    }
+
+    invariant 0 <= @exact + squares_in(row, 2 * k) - (@high.sum() << 16) <= (16 * @rows + k) << 16
+
+    @high[k] = @high[k] +% (u32.wrap(pairs[k]) >> 16)
+  }
+
+  (@exact, @rows) = (proof_only(@exact + squares_in(row, lanes)), proof_only(@rows + 1))
+}
+
+inline fn Squares.total(self) -> Int {
+  claim result == @exact
+
+  (low, high) = (wrapping_sum(@low), wrapping_sum(@high))
+  prove high == @high.sum()
   (Int(high) << 16) + (low -% (high <<% 16))
+}
+
+inline fn wrapping_sum(sums: [u32; lanes / 2]) -> u32 {
+  claim result == sums.sum() % (1 << 32)
+
+  var total: u32 = 0
+  for k in 0..lanes / 2 {
+    invariant total == sums[..k].sum() % (1 << 32)
+
+    total = total +% sums[k]
+  }
+
+  total
+}
+
+// A row that has `count` of the mix's samples, and then silence, adds just their energy.
+proof fn row_adds_energy(row: Row, samples: Samples, gains: [Gain], first: Int, count: Int) {
+  require 0 <= first, 0 <= count <= lanes
+  claim if every k in 0..lanes {
+    row[k] == if k < count { mixed(samples, gains, gains.size, 2 * first + 2 * k) } else { 0 }
+  } {
+    every n in 0..=lanes {
+      plain_mix.energy(samples, gains, first) + squares_in(row, n)
+        == plain_mix.energy(samples, gains, first + min(n, count))
+    }
+  }
 }
 
 const rows_at_once = 5
 
 // Returns the sum of the squares of the mixed samples, given each sound's gain.
 pub simd fn energy(samples: Samples, gains: [Gain]) -> Int {
-  var sums = Sums { low: [0; lanes / 2], high: [0; lanes / 2], overflow: [0; lanes] }
-  var at: Size = 0
+  claim result == plain_mix.energy(samples, gains, samples.size / 2)
+
+  var squares = Squares {}, overflow = [i16(0); lanes], at: Size = 0
   while at + rows_at_once * row_bytes <= samples.size {
-    mix = sums.mix<rows_at_once>(samples, u16(at), gains)
-    for r in 0..rows_at_once { sums.add_squares(mix[r]) }
+    invariant at == squares.rows * row_bytes <= samples.size
+    invariant if is_clear(overflow) { squares.exact == plain_mix.energy(samples, gains, at / 2) }
+
+    mix = mix_rows<rows_at_once>(samples, u16(at), gains, edit overflow)
+    for r in 0..rows_at_once {
+      invariant at + r * row_bytes == squares.rows * row_bytes
+      invariant if is_clear(overflow) {
+        squares.exact == plain_mix.energy(samples, gains, at / 2 + r * lanes)
+      }
+
+      proof row_adds_energy(mix[r], samples, gains, at / 2 + r * lanes, lanes)
+      squares.add(mix[r])
+    }
+
     at += rows_at_once * row_bytes
   }
 
   while at < samples.size {
-    mix = sums.mix<1>(samples, u16(at), gains)
-    sums.add_squares(first_lanes(mix[0], i16((samples.size - at) / 2)))
+    invariant at == squares.rows * row_bytes
+    invariant if is_clear(overflow) {
+      squares.exact == plain_mix.energy(samples, gains, min(at, Int(samples.size)) / 2)
+    }
+
+    count = (samples.size - at) / 2
+    row = first_lanes(mix_rows<1>(samples, u16(at), gains, edit overflow)[0], i16(count))
+    proof row_adds_energy(row, samples, gains, at / 2, min(count, lanes))
+    squares.add(row)
     at += row_bytes
   }
 
-  sums.total() else wide_energy(samples, gains)
+  if has_overflowed(overflow) { wide_energy(samples, gains) } else { squares.total() }
 }
 
 // The same in 32-bit lanes, for a mix that goes over full scale. The sums never wrap, because of
