@@ -7,7 +7,7 @@ import ./timeline { Span, tenth }
 // An output is in lux, with this many bits after the binary point.
 pub const fraction_bits = 32
 
-const max_output = max_lux << fraction_bits
+pub const max_output = max_lux << fraction_bits
 
 pub inline fn whole_lux(output: Int) -> Int {
   (output + (1 << (fraction_bits - 1))) >> fraction_bits
@@ -95,7 +95,7 @@ proof fn joined_lines_are_in_order(lines: [Line]) {
   }
 }
 
-spec fn nearest_lux(output: Int) -> Int { (output + (1 << 31)) / (1 << 32) }
+pub spec fn nearest_lux(output: Int) -> Int { (output + (1 << 31)) >> 32 }
 
 pub spec fn plain_level(lines: [Line], moment: Int) -> Int {
   number = lines.find_where(each => each.start <= moment < each.end) else return 0
@@ -103,7 +103,7 @@ pub spec fn plain_level(lines: [Line], moment: Int) -> Int {
   nearest_lux(line.initial + line.slope * (moment - line.start))
 }
 
-spec fn distance(a: Int, b: Int) -> Int { max(a - b, b - a) }
+pub spec fn distance(a: Int, b: Int) -> Int { max(a - b, b - a) }
 
 // The most that the level differs from that of any of the `count` moments before.
 pub spec fn plain_jump(lines: [Line], moment: Int, count: Int) -> Int {
@@ -179,7 +179,7 @@ pub fn brightness(lines: [Line], span: Span) -> List<i32> {
 
 // `whole_lux` for vector code, which a guard would stop. Nothing wraps, because of `shows.max_lux`.
 pub inline fn lane_lux(output: Int) -> i32 {
-  claim if 0 <= output <= max_output { result == nearest_lux(output) }
+  claim if -(1 << 62) <= output <= 1 << 62 { result == nearest_lux(output) }
 
   i32.wrap(u64.wrap(output +% (1 << (fraction_bits - 1))) >> fraction_bits)
 }

@@ -4,8 +4,9 @@ pub const tenth = 10
 pub const second = 100
 const minute = 60 * second
 const hour = 60 * minute
+pub const longest_show = 24 * hour
 
-pub type Moments = Int where 0 <= it <= 24 * hour
+pub type Moments = Int where 0 <= it <= longest_show
 
 // The moments from `start` up to `end`, which is left out. A span may begin before the show does.
 pub data Span { start: Int, end: Int } where start <= end
