@@ -61,6 +61,12 @@ def two_busy_hours():
     assert Path("busy-out/show.txt").read_text().count("exit=100") == 1200
     assert digest("busy-out") == "b1491db9972e1b61"
 
+    for cores in "1", "3":
+        os.environ["STET_CORES"] = cores
+        assert run("plan", "busy", "sounds", f"busy-{cores}") == planned
+        assert digest(f"busy-{cores}") == digest("busy-out")
+    del os.environ["STET_CORES"]
+
 
 def every_limit_at_once():
     """The most sounds, at full scale in the widest format, at the end of the longest show."""
