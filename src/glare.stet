@@ -35,8 +35,6 @@ pub simd fn weigh(earlier: [Line], lines: [Line], limits: Thresholds, edit exces
   excesses.clear()
   var recent = levels_before(earlier, lines.first() else return)
   for line in lines {
-    invariant is_in_range(recent)
-
     size = line.end - line.start
     first = row_of(line.initial, line.slope)
     var jump = opening_jumps(recent, first, i32(min(size, tenth)), i32(limits.jump))

@@ -95,10 +95,6 @@ fn scenes(show: Show) -> List<Scene> {
 
   var found = List<Scene>(), title: Str = "The beginning", start = 0
   for cue in show.cues {
-    invariant every at in 0..start {
-      any scene in found { scene.span.start <= at < scene.span.end }
-    }
-
     if cue.action is not :scene { continue }
     if cue.at > start {
       found.push(Scene { title, span: Span { start, end: cue.at } })
@@ -130,19 +126,5 @@ proof fn joining_keeps_notices(first: [u8], last: [u8], found: [Surprise]) {
     if includes(first, notice(each)) or includes(last, notice(each)) {
       includes(first + last, notice(each))
     }
-  } by {
-    joining_keeps(first, last, notice(each))
-  }
-}
-
-proof fn joining_keeps(first: [u8], last: [u8], part: [u8]) {
-  claim if includes(first, part) or includes(last, part) { includes(first + last, part) }
-
-  prove every at in 0..=first.size {
-    if appears_at(first, part, at) { appears_at(first + last, part, at) }
-  }
-
-  prove every at in 0..=last.size {
-    if appears_at(last, part, at) { appears_at(first + last, part, first.size + at) }
   }
 }

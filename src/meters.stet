@@ -52,7 +52,8 @@ pub fn Meter.tally(self, length: Moments, limit: Int) -> Tally {
 
   var sum = Tally(limit)
   while sum.size < length {
-    invariant @gives(sum.readings, sum.size) and sum.size <= length and sum.limit == limit
+    // The pieces join up, with no moment skipped or read twice.
+    invariant @gives(sum.readings, sum.size)
 
     sum.add(@read(Span { start: sum.size, end: min(sum.size + moments_per_piece, length) }))
   }

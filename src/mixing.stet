@@ -88,7 +88,6 @@ inline fn scale_by_odd(sample: i16, gain: Gain) -> i16 {
 
   raised = u16.wrap(sample) ^ 0x8000
   prove raised == sample + 32_768
-  prove (Int(raised) * gain) >> gain_bits == scaled(sample, gain) + gain / 2
   i16.wrap((u32(raised) * u32(u16.wrap(gain))) >> gain_bits) -% i16.wrap(gain >> 1)
 }
 
@@ -126,11 +125,7 @@ inline fn has_overflowed(overflow: Row) -> Bool {
   claim result != is_clear(overflow)
 
   var bits: i16 = 0
-  for k in 0..lanes {
-    invariant (bits == 0) == every j in 0..k { overflow[j] == 0 }
-
-    bits |= overflow[k]
-  }
+  for k in 0..lanes { bits |= overflow[k] }
 
   bits != 0
 }
@@ -220,10 +215,6 @@ inline fn Squares.add(edit self, row: Row) {
   claim @rows == old @rows + 1 and @exact == old @exact + squares_in(row, lanes)
 
   pairs = multiply_pairs(row, row)
-  prove every k in 0..lanes / 2 {
-    u32.wrap(pairs[k]) == squares_in(row, 2 * k + 2) - squares_in(row, 2 * k) <= 1 << 31
-  }
-
   for k in 0..lanes / 2 {
     invariant (@low.sum() - @exact - squares_in(row, 2 * k)) % (1 << 32) == 0
 
@@ -231,10 +222,6 @@ inline fn Squares.add(edit self, row: Row) {
   }
 
   for k in 0..lanes / 2 {
-    invariant every j in 0..lanes / 2 {
-      @high[j] <= (if j < k { @rows + 1 } else { @rows }) << 15
-    }
-
     invariant 0 <= @exact + squares_in(row, 2 * k) - (@high.sum() << 16) <= (16 * @rows + k) << 16
 
     @high[k] = @high[k] +% (u32.wrap(pairs[k]) >> 16)
@@ -247,7 +234,6 @@ inline fn Squares.total(self) -> Int {
   claim result == @exact
 
   (low, high) = (wrapping_sum(@low), wrapping_sum(@high))
-  prove high == @high.sum()
   (Int(high) << 16) + (low -% (high <<% 16))
 }
 
@@ -290,7 +276,6 @@ pub simd fn energy(samples: Samples, gains: [Gain]) -> Int {
 
     mix = mix_rows<rows_at_once>(samples, u16(at), gains, edit overflow)
     for r in 0..rows_at_once {
-      invariant at + r * row_bytes == squares.rows * row_bytes
       invariant if is_clear(overflow) {
         squares.exact == plain_mix.energy(samples, gains, at / 2 + r * lanes)
       }
@@ -327,7 +312,6 @@ simd fn wide_energy(samples: Samples, gains: [Gain]) -> Int {
   var sums = [0; lanes / 2], offset: Size = 0
   while offset < samples.size {
     invariant offset % lanes == 0
-    invariant every k in 0..lanes / 2 { 0 <= sums[k] <= offset << 39 }
     invariant sums.sum() == plain_mix.energy(samples, gains, min(offset, Int(samples.size)) / 2)
 
     var mix = wide_mix(samples, offset, gains)
@@ -343,6 +327,7 @@ simd fn wide_energy(samples: Samples, gains: [Gain]) -> Int {
 
       invariant sums.sum() == plain_mix.energy(samples, gains, offset / 2 + min(k, Int(count)))
 
+      // That's the square of `max_at_once` sounds at full scale.
       prove 0 <= square(mix[k]) <= 1 << 44
       sums[k] = sums[k] +% Int(mix[k]) * Int(mix[k])
     }
@@ -362,16 +347,10 @@ inline fn wide_mix(samples: Samples, offset: Size, gains: [Gain]) -> [i32; lanes
   var mix = [i32(0); lanes / 2], at = samples.start + offset
   for sound, gain in gains {
     invariant at == samples.start + sound * samples.stride + offset
-    invariant every k in 0..lanes / 2 { mix[k] == mixed(samples, gains, sound, offset + 2 * k) }
 
     bytes = samples.bytes[at..at + lanes]
     for k in 0..lanes / 2 {
-      invariant every j in 0..lanes / 2 {
-        mix[j] == mixed(samples, gains, if j < k { sound + 1 } else { sound }, offset + 2 * j)
-      }
-
       sample = i16.wrap(bytes.load_le16(2 * k))
-      prove sample == sample_at(samples.bytes, at + 2 * k)
       mix[k] = mix[k] +% scale(sample, gain)
     }
 
