@@ -14,6 +14,8 @@
 5. A proposal only lowers a level or lengthens a fade, and never by more than the crew allows.
 6. Every moment that's still over a limit in the revised show is in the audience guide.
 7. An estimate only saves time. No plan or reading depends on one, or on the number of cores.
+   The peaks and the guide come from mixing every moment.
+8. Nothing is reported or saved from a sound file that changed while it was being read.
 
 ## Other rules
 - A reading that's exactly at a limit isn't over it. The report rounds to 0.1 dB after comparing.
