@@ -1,14 +1,15 @@
 import system { FakeDisk }
-import ./fixtures { library_of, show_of, steady_sounds }
+import ./fixtures { Recordings, library_of, show_of, steady_sounds }
 import ./mixer { Mixer }
 
 with Fs, Disk, FileInfo, FileControl = FakeDisk.new()
 
-fn guide_to(running_order: Str) -> Text {
-  show = show_of(running_order)
-  library = library_of(steady_sounds(), show.audio)
+fn guide_of(show: Show, recordings: Recordings) -> Text {
+  library = library_of(recordings, show.audio)
   write(show, Survey(show, Mixer(show, library)))
 }
+
+fn guide_to(running_order: Str) -> Text { guide_of(show_of(running_order), steady_sounds()) }
 
 test "each kind of surprise is put in plain words, under its scenes" {
   running_order = """
@@ -64,4 +65,20 @@ test "a surprise may cross a minute or an hour" {
     each(("0:59.95", "1:02", "0:59 to 1:01"), ("59:59.95", "1:00:02", "59:59 to 1:00:01"))
   expect guide_to("{at} light L1 spot=50 \"Dawn\"\n{end} end")
     .ends_with("  {times}  Suddenly brighter: Dawn\n")
+}
+
+const one_click = "0:01 sound S1 click.raw \"A click\"\n0:02 end"
+
+fn guide_with_click(show: Show, take samples: List<i16>) -> Text {
+  guide_of(show, Map.of_pairs([("click.raw", samples)]))
+}
+
+test "a click of -88.95 dB is over a limit of -89" {
+  var show = show_of(one_click)
+  show.limits.loudness = -89
+  expect guide_with_click(show, [5, 4]).contains("Loud sound")
+}
+
+test "a jump of 15.00001 dB is over a limit of 15" {
+  expect guide_with_click(show_of(one_click), [10_092, 126]).contains("Sudden sound")
 }
