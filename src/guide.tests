@@ -1,6 +1,8 @@
+import sim
 import system { FakeDisk }
 import ./fixtures { Recordings, library_of, show_of, steady_sounds }
 import ./mixer { Mixer }
+import ./plain
 
 with Fs, Disk, FileInfo, FileControl = FakeDisk.new()
 
@@ -81,4 +83,38 @@ test "a click of -88.95 dB is over a limit of -89" {
 
 test "a jump of 15.00001 dB is over a limit of 15" {
   expect guide_with_click(show_of(one_click), [10_092, 126]).contains("Sudden sound")
+}
+
+// Returns a few samples whose squares add up to this energy.
+fn click_of(energy: Int) -> List<i16> {
+  var samples = List<i16>(), left = energy
+  while left > 0 {
+    sample = min(left.isqrt(), 32_767)
+    samples.push(i16(sample))
+    left -= sample * sample
+  }
+
+  samples
+}
+
+// The least energy that makes a tenth of a second of mono louder than this.
+fn least_energy_over(decibels: Int, rate: Int) -> Int {
+  plain.whole(F64(rate / 10 * 32_768 * 32_768) / F64(10).pow(F64(-decibels) / 10.0)) + 1
+}
+
+test "the faintest click that's too loud is in the guide, and no fainter one" {
+  var show = show_of(one_click)
+  (show.audio.rate, show.limits.loudness) = (each(1900, 44_100, 48_000), each(-90..0))
+  energy = least_energy_over(show.limits.loudness, show.audio.rate)
+  expect guide_with_click(show, click_of(energy)).contains("Loud sound")
+  expect not guide_with_click(show, click_of(energy - 1)).contains("Loud sound")
+}
+
+test "so is the faintest that's too far above the room, but not one 1% fainter" (_run: u8) {
+  var show = show_of(one_click)
+  (show.audio.rate, show.room) = (sim.one_of([1900, 44_100, 48_000]), -2 - Sim.below(89))
+  show.limits.sound_jump = 1 + Sim.below(-show.room - 1)
+  energy = least_energy_over(show.room + show.limits.sound_jump, show.audio.rate)
+  expect guide_with_click(show, click_of(energy)).contains("Sudden sound")
+  expect not guide_with_click(show, click_of(energy * 99 / 100)).contains("Sudden sound")
 }
