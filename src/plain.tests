@@ -8,13 +8,13 @@ pub fn whole(number: F64) -> Int { number.to_int() else panic("it's in range") }
 
 pub fn energy_at(decibels: Int, show: Show) -> Int {
   samples = show.audio.rate * show.audio.channels / 10
-  whole((F64(samples) * 32_768.0 * 32_768.0 * F64(10).pow(F64(decibels) / 10.0)).round())
+  whole((F64(samples) * 32_768.0 * 32_768.0 * F64(10).pow(F64(decibels) / 10.0)).floor())
 }
 
 pub fn limit(show: Show, measure: Measure) -> Int {
   match measure {
     :loudness => energy_at(show.limits.loudness, show)
-    :sound_jump => whole((1000.0 * F64(10).pow(F64(show.limits.sound_jump) / 10.0)).round())
+    :sound_jump => whole((1000.0 * F64(10).pow(F64(show.limits.sound_jump) / 10.0)).floor())
     :brightness => show.limits.brightness
     :light_jump => show.limits.light_jump
   }

@@ -9,9 +9,10 @@ pub const no_jump = 1000
 // How far back a moment's readings look.
 pub const history = second + tenth
 
-// Returns `reference`, raised or lowered by some decibels of energy.
+// Returns `reference`, raised or lowered by some decibels of energy. It's rounded down, since a
+// higher limit or a louder room could hide a reading that's barely over.
 pub fn from_decibels(decibels: Int, reference: Int) -> Int {
-  (F64(reference) * F64(10).pow(F64(decibels) / 10.0)).round().to_int()
+  (F64(reference) * F64(10).pow(F64(decibels) / 10.0)).floor().to_int()
     else panic("a show's decibels are within 90 of 0")
 }
 
