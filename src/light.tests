@@ -73,3 +73,14 @@ test "an interrupted fade goes on from where it had got to" {
   readings = readings_of(["0:01 light L1 spot=100 fade 4", "0:02 light L2 spot=0 fade 1"])
   expect (readings.level[199], readings.level[249], readings.level[299]) == (270, 145, 20)
 }
+
+test "800.5 lux reads the same, whichever lamps give it" {
+  lamps = each("lamp a 1561 preset 50", "lamp a 1001 preset 30\nlamp b 2401 preset 20")
+  output = Rig(show_of("{lamps}\n0:01 end")).lines()
+  expect lines.read_levels(output, Span { start: 0, end: 1 }) == [801]
+}
+
+test "so does half a lux on the way up a fade, and on the way down" {
+  readings = readings_of(["0:00 light L1 spot=10 fade 10", "0:10 light L2 spot=0 fade 10"])
+  expect (readings.level[994], readings.level[1004]) == (120, 120)
+}
