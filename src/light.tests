@@ -1,3 +1,4 @@
+import sim
 import ./fixtures { any_show, any_span, show_of }
 import ./plain
 import ./readings { Readings }
@@ -83,4 +84,45 @@ test "800.5 lux reads the same, whichever lamps give it" {
 test "so does half a lux on the way up a fade, and on the way down" {
   readings = readings_of(["0:00 light L1 spot=10 fade 10", "0:10 light L2 spot=0 fade 10"])
   expect (readings.level[994], readings.level[1004]) == (120, 120)
+}
+
+// In these parts of a lux, nothing has to be rounded in seven fades that each divide 60.
+const exact_lux = 100 * Int(60).pow(7)
+
+fn exact_output(show: Show, lamp: Int) -> List<Int> {
+  one_percent = show.lamps[lamp].lux * exact_lux / 100
+  var now = show.lamps[lamp].preset * one_percent, target = now, moments_left = 0
+  List.filled_by(show.length, moment => {
+    for cue in show.cues {
+      if cue.at == moment
+          and cue.action is :light(moves)
+          and moves.first_where(each => each.lamp == lamp) is some(move) {
+        (target, moments_left) = (move.level * one_percent, move.fade)
+        if move.fade == 0 { now = target }
+      }
+    }
+
+    if moments_left > 0 {
+      expect (target - now) % moments_left == 0
+      now += (target - now) / moments_left
+      moments_left -= 1
+    }
+
+    now
+  })
+}
+
+test "the brightness is the exact sum's nearest lux, and never leans down" (_run: u8) {
+  var show = any_show()
+  for edit cue in show.cues {
+    if edit cue.action is :light(moves) {
+      for edit move in moves { move.fade = sim.one_of([0, 1, 3, 10, 20, 30, 60]) }
+    }
+  }
+
+  outputs = List.filled_by(show.lamps.size, lamp => exact_output(show, lamp))
+  for at, level in lines.read_levels(Rig(show).lines(), Span { start: 0, end: show.length }) {
+    raised = outputs.sum(each => each[at]) + exact_lux / 2
+    expect raised / exact_lux <= level <= (raised + exact_lux / 1_000_000) / exact_lux
+  }
 }
