@@ -16,8 +16,12 @@ inline fn Ramp.reshaped(self, from: Int, to: Int, fade: i32) -> Ramp {
 
 fn Ramp.end(self) -> Int { Int(@start) + @fade }
 
+// Where a ramp's line starts. A rise's slope is rounded down, so it starts higher by the remainder.
+// The line is then never below the exact one, and stays between `from` and `to`.
+inline fn Ramp.origin(self) -> Int { max(@from, @to - @slope * @fade) }
+
 fn Ramp.output_after(self, moments: Int) -> Int {
-  if moments >= @fade { @to } else { @from + @slope * moments }
+  if moments >= @fade { @to } else { @origin() + @slope * moments }
 }
 
 fn Ramp.output_at(self, moment: Int) -> Int { @output_after(moment - @start + 1) }
@@ -28,13 +32,13 @@ fn Ramp.last_output(self) -> Int { @output_at(@stop - 1) }
 // The turn that levels a ramp off at its last output.
 inline fn Ramp.arrival(self) -> Turn {
   at = (@end() - 1).clamp(@start, @stop)
-  Turn { at, step: @to - @from - @slope * (at - @start + 1), bend: -@slope }
+  Turn { at, step: @to - @origin() - @slope * (at - @start + 1), bend: -@slope }
 }
 
 // Adds what it does to the output to play `now` in place of `was`.
 inline fn swap_ramp(edit change: Change, was: Ramp, now: Ramp) {
   bend = now.slope - was.slope
-  change.add(Turn { at: now.start, step: now.from - was.from + bend, bend })
+  change.add(Turn { at: now.start, step: now.origin() - was.origin() + bend, bend })
   (undone, done) = (was.arrival(), now.arrival())
   if undone.at == done.at {
     change.add(Turn { ..done, step: done.step - undone.step, bend: done.bend - undone.bend })
@@ -55,7 +59,8 @@ data Place { lamp: u32, ramp: u32 }
 // `places` has those of each cue's moves.
 pub type Rig { tracks: List<Track>, places: List<List<Place>>, length: Int }
 
-fn output(lux: Int, level: Percent) -> Int { ((lux * level) << fraction_bits) / 100 }
+// It's rounded up, so that lamps which add up to half a lux never fall just short of it.
+fn output(lux: Int, level: Percent) -> Int { ((lux * level) << fraction_bits).ceil_div(100) }
 
 pub fn thresholds(show: Show) -> Thresholds {
   Thresholds { level: show.limits.brightness, jump: show.limits.light_jump }

@@ -61,7 +61,7 @@ type Dimmer { output: Int, target: Int, step: Int = 0, moments_left: Int = 0 }
 pub fn light(show: Show) -> Readings {
   one_lux = 4_294_967_296
   var dimmers = show.lamps.map(lamp => {
-    preset = lamp.lux * lamp.preset * one_lux / 100
+    preset = (lamp.lux * lamp.preset * one_lux).ceil_div(100)
     Dimmer { output: preset, target: preset }
   })
 
@@ -71,7 +71,8 @@ pub fn light(show: Show) -> Readings {
       if cue.at != moment { continue }
       :light(moves) = cue.action else continue
       for move in moves {
-        dimmers[move.lamp].go(show.lamps[move.lamp].lux * move.level * one_lux / 100, move.fade)
+        target = (show.lamps[move.lamp].lux * move.level * one_lux).ceil_div(100)
+        dimmers[move.lamp].go(target, move.fade)
       }
     }
 
@@ -91,6 +92,7 @@ pub fn light(show: Show) -> Readings {
 fn Dimmer.go(edit self, target: Int, fade: Int) {
   (@target, @moments_left) = (target, fade)
   if fade == 0 { @output = target } else { @step = (target - @output) / fade }
+  if target > @output { @output += (target - @output) % fade }
 }
 
 fn Dimmer.tick(edit self) {

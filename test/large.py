@@ -59,7 +59,7 @@ def two_busy_hours():
     planned = run("plan", "busy", "sounds", "busy-out")
     assert planned.endswith("AS REVISED " + run("measure", "busy-out/show.txt", "sounds"))
     assert Path("busy-out/show.txt").read_text().count("exit=100") == 1200
-    assert digest("busy-out") == "b1491db9972e1b61"
+    assert digest("busy-out") == "b8fbd37909d1452a"
 
     for cores in "1", "3":
         os.environ["STET_CORES"] = cores
