@@ -118,3 +118,25 @@ test "so is the faintest that's too far above the room, but not one 1% fainter" 
   expect guide_with_click(show, click_of(energy)).contains("Sudden sound")
   expect not guide_with_click(show, click_of(energy * 99 / 100)).contains("Sudden sound")
 }
+
+test "a cue that raises many small lamps is named, and not one with a single larger lamp" {
+  running_order = """
+    lamp left 30
+    lamp right 30
+    0:01 light L1 left=100 right=100 wash=5 "Lightning"
+    0:01 light L2 spot=4 "A candle"
+    0:02 end
+    """
+  expect guide_to(running_order).ends_with("Suddenly brighter: Lightning\n")
+}
+
+test "a cue that takes light away isn't named for a rise" {
+  running_order = """
+    lamp moon 700 preset 100
+    0:01 light L1 wash=100 spot=60 "The sun"
+    0:01 light L2 {each("moon=0", "wash=0 spot=0 fade 9")} "Dusk"
+    0:10 end
+    """
+  text = guide_to(running_order)
+  expect text.contains("Suddenly brighter: The sun\n") and text.contains("Bright light: The sun\n")
+}
