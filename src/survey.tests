@@ -59,3 +59,51 @@ test "a click and a flash are found on either side of a piece's edge, and at the
     Map.of_pairs([("click.raw", List.filled(3, i16(32_767)))]),
   )
 }
+
+// For each cue, the lux that it adds to the stage at each moment, or takes away.
+fn light_steps(show: Show) -> List<List<F64>> {
+  var steps = show.cues.map(_ => List.filled(show.length, 0.0))
+  var outputs = show.lamps.map(lamp => F64(lamp.lux * lamp.preset) / 100.0)
+  for number, cue in show.cues {
+    :light(moves) = cue.action else continue
+    for move in moves {
+      next = show.cues[number + 1..].first_where(later => {
+        later.action is :light(others) and others.any(other => other.lamp == move.lamp)
+      })
+
+      end = if move.fade == 0 {
+        cue.at + 1
+      } else {
+        min(cue.at + move.fade, next?.at else show.length)
+      }
+
+      target = F64(show.lamps[move.lamp].lux * move.level) / 100.0
+      step = (target - outputs[move.lamp]) / F64(max(move.fade, 1))
+      for at in cue.at..end {
+        steps[number][at] += step
+        outputs[move.lamp] += step
+      }
+    }
+  }
+
+  steps
+}
+
+test "the first cue that's named for the light did as much as any to bring it on" (_run: u8) {
+  show = any_show()
+  preset = plain.light(Show { ..show, cues: [] }).level[0]
+  (steps, levels) = (light_steps(show), List.filled(10, preset) + plain.light(show).level)
+  (bright, sudden) = of_light(show)
+  for surprise in bright.surprises + sudden.surprises {
+    // A jump is from the level that differs most, and a bright light has risen from the lowest.
+    (at, now) = (surprise.span.start, levels[surprise.span.start + 10])
+    since = levels[at..at + 10].find_max_by(level => {
+      if surprise.kind is :bright_light { now - level } else { (now - level).abs() }
+    }) else panic("there are ten")
+
+    sign = if surprise.kind is :bright_light or now > levels[at + since] { 1.0 } else { -1.0 }
+    shares = steps.map(own => sign * own[max(at + since - 9, 0)..=at].sum())
+    named = surprise.causes.first().map(cue => shares[cue]) else 0.0
+    expect shares.all(share => share <= named + 0.001)
+  }
+}
