@@ -2,13 +2,10 @@
 import ./lines { Change, Line, Turn, fraction_bits }
 import ./readings { Thresholds }
 import ./shows { Move, Percent, Show }
-import ./timeline { tenth }
+import ./timeline { Span, tenth }
 
 // One lamp's straight fade between two outputs, which rules the lamp until its next ramp starts.
-// `cue` is its place in the running order, or `no_cue` for the lamp's preset.
-type Ramp { cue: i32, start: i32, stop: i32, fade: i32, from: Int, to: Int, slope: Int }
-
-const no_cue = -1
+type Ramp { start: i32, stop: i32, fade: i32, from: Int, to: Int, slope: Int }
 
 inline fn Ramp.reshaped(self, from: Int, to: Int, fade: i32) -> Ramp {
   Ramp { ..self, from, to, fade, slope: if fade == 0 { 0 } else { (to - from) / fade } }
@@ -68,16 +65,7 @@ pub fn thresholds(show: Show) -> Thresholds {
 
 pub fn Rig.new(show: Show) -> Rig {
   // The first moment's jump looks back a tenth of a second, so the presets start there.
-  dark = Ramp {
-    cue: no_cue,
-    start: -tenth,
-    stop: i32(show.length),
-    fade: 0,
-    from: 0,
-    to: 0,
-    slope: 0,
-  }
-
+  dark = Ramp { start: -tenth, stop: i32(show.length), fade: 0, from: 0, to: 0, slope: 0 }
   var tracks = show.lamps.map(lamp => {
     preset = output(lamp.lux, lamp.preset)
     Track { lux: lamp.lux, ramps: [dark.reshaped(preset, preset, 0)] }
@@ -85,7 +73,7 @@ pub fn Rig.new(show: Show) -> Rig {
 
   places = List.filled_by(show.cues.size, index => {
     :light(moves) = show.cues[index].action else return List<Place>()
-    blank = Ramp { ..dark, cue: i32(index), start: i32(show.cues[index].at) }
+    blank = Ramp { ..dark, start: i32(show.cues[index].at) }
     moves.map(move => {
       edit track = tracks[move.lamp]
       edit previous = track.ramps[track.ramps.size - 1]
@@ -167,22 +155,61 @@ pub fn Rig.accept(edit self, proposal: Proposal) {
   for (place, ramp) in proposal.ramps { @tracks[place.lamp].ramps[place.ramp] = ramp }
 }
 
-// For each moment, returns the cue whose lamp changed most in the tenth of a second up to it.
-pub fn Rig.fastest_cues(self, moments: [Int]) -> List<Int?> {
-  require moments.is_sorted()
+// A change in the stage's light, from the moment `since` to one at most a tenth of a second later.
+pub type Swing { since: Int, until: Int, is_rise: Bool }
 
-  var cues = List<Int?>.filled(moments.size, none), largest = List.filled(moments.size, 0)
-  for track in @tracks {
-    var current = 0, earlier = 0
-    for index, moment in moments {
-      while track.ramps[current].stop <= moment { current += 1 }
-      ramp = track.ramps[current]
-      if ramp.end() <= moment - tenth { continue }
-      while track.ramps[earlier].stop <= moment - tenth { earlier += 1 }
-      change = (ramp.output_at(moment) - track.ramps[earlier].output_at(moment - tenth)).abs()
-      if change > largest[index] { (largest[index], cues[index]) = (change, Int(ramp.cue)) }
+// The swing that a moment's jump measures.
+pub fn Swing.widest(sum: [Line], until: Int) -> Swing {
+  levels = lines.brightness(sum, Span { start: until - tenth, end: until + 1 })
+  at = levels[..tenth].find_max_by(level => (levels[tenth] - level).abs()) else panic("it has ten")
+  Swing { since: until - tenth + at, until, is_rise: levels[tenth] > levels[at] }
+}
+
+// The rise to a moment from the darkest in the tenth of a second before.
+pub fn Swing.rise(sum: [Line], until: Int) -> Swing {
+  levels = lines.brightness(sum, Span { start: until - tenth, end: until })
+  at = levels.find_min_by(level => level) else panic("it has ten")
+  Swing { since: until - tenth + at, until, is_rise: true }
+}
+
+// How far a ramp has taken its lamp by a moment.
+fn Ramp.progress(self, moment: Int) -> Int {
+  if moment < @start { 0 } else { @output_at(min(moment, Int(@stop) - 1)) - @from }
+}
+
+fn Ramp.share_of(self, swing: Swing) -> Int {
+  rise = @progress(swing.until) - @progress(swing.since)
+  if swing.is_rise { rise } else { -rise }
+}
+
+// For each swing, returns the cue whose lamps together moved the light furthest that way, if any.
+pub fn Rig.causes(self, swings: [Swing]) -> List<Int?> {
+  require every i in 1..swings.size { swings[i - 1].until <= swings[i].until }
+
+  var cues = List<Int?>.filled(swings.size, none), largest = List.filled(swings.size, 0)
+  for cue, places in @places {
+    ramps = places.map(place => @tracks[place.lamp].ramps[place.ramp])
+    start = ramps.first()?.start else continue
+    first = swings.partition_point(swing => swing.until < start)
+    for offset, share in shares_of(ramps, swings[first..]) {
+      index = first + offset
+      if share > largest[index] { (largest[index], cues[index]) = (share, cue) }
     }
   }
 
   cues
+}
+
+// The ramps' combined share of each swing, up to the last one that they can have a part in.
+fn shares_of(ramps: [Ramp], swings: [Swing]) -> List<Int> {
+  var shares = List<Int>()
+  for ramp in ramps {
+    for index, swing in swings {
+      if swing.until - tenth >= min(ramp.end(), Int(ramp.stop)) { break }
+      shares.grow_to(index + 1, 0)
+      shares[index] += ramp.share_of(swing)
+    }
+  }
+
+  shares
 }

@@ -21,39 +21,6 @@ test "the whole show, and any part of it, reads as a plain scan does" (_run: u8)
   expect lines.read(Rig(show).lines(), span).jump == expected.jump[span.start..span.end]
 }
 
-// Only one lamp is lit in each scan, and its levels are rounded, so a near tie may go either way.
-test "the fastest cue is the latest to move a lamp that changed as much as any" (_run: u8) {
-  show = any_show()
-  solos = List.filled_by(show.lamps.size, lit => {
-    var solo = copy show
-    for lamp in 0..solo.lamps.size {
-      if lamp != lit { solo.lamps[lamp].lux = 0 }
-    }
-
-    plain.light(solo).level
-  })
-
-  moments = List.filled_by((show.length - tenth) / 3, number => tenth + 3 * number)
-  for number, fastest in Rig(show).fastest_cues(moments) {
-    at = moments[number]
-    changes = solos.map(levels => (levels[at] - levels[at - tenth]).abs())
-    largest = changes.max() else 0
-    if fastest is none {
-      expect largest == 0
-      continue
-    }
-
-    lamps = List.filled_by(changes.size, lamp => lamp).filter(lamp => changes[lamp] >= largest - 1)
-    expect lamps.any(lamp => latest_to_move(show, lamp, at) == fastest)
-  }
-}
-
-fn latest_to_move(show: Show, lamp: Int, moment: Int) -> Int? {
-  show.cues.find_last_where(cue => {
-    cue.at <= moment and cue.action is :light(moves) and moves.any(move => move.lamp == lamp)
-  })
-}
-
 test "lamps add up, and an even fade has an even jump" {
   readings = readings_of(["0:00 light L1 spot=10", "0:19 light L2 wash=100 fade 3"])
   expect (readings.level[1899], readings.level[2049], readings.level[2199]) == (120, 420, 720)

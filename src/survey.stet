@@ -1,6 +1,6 @@
 // Measures a whole show against the crew's limits.
 import parallel
-import ./light { Rig }
+import ./light { Rig, Swing }
 import ./meters { Meter, Output }
 import ./mixer { Energies, Mixer }
 import ./readings { Measure, Thresholds }
@@ -85,8 +85,8 @@ fn of_light(show: Show) -> (Summary, Summary) {
   (levels, jumps) = (Meter.brightness(output), Meter.light_jump(output))
   (level, jump) = tally_both(show, light.thresholds(show), levels, jumps)
   parallel.both_complete(
-    () => Summary(levels, level, moments => rig.fastest_cues(moments)),
-    () => Summary(jumps, jump, moments => rig.fastest_cues(moments)),
+    () => Summary(levels, level, moments => rig.causes(moments.map(at => Swing.rise(output, at)))),
+    () => Summary(jumps, jump, moments => rig.causes(moments.map(at => Swing.widest(output, at)))),
   )
 }
 
