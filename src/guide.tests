@@ -140,3 +140,15 @@ test "a cue that takes light away isn't named for a rise" {
   text = guide_to(running_order)
   expect text.contains("Suddenly brighter: The sun\n") and text.contains("Bright light: The sun\n")
 }
+
+test "a steady sound isn't named for a sudden one, even if it's the loudest" {
+  running_order = """
+    0:00 sound S0 hum.raw fade 3 "Bees"
+    0:05 sound S1 horn.raw level -23 "Horns"
+    0:05 sound S2 horn.raw level -23 "Horns"
+    0:08 end
+    """
+  var show = show_of(running_order)
+  show.limits.sound_jump = 6
+  expect guide_of(show, steady_sounds()).ends_with("0:05 to 0:06  Sudden sound: Horns\n")
+}
