@@ -107,3 +107,24 @@ test "the first cue that's named for the light did as much as any to bring it on
     expect shares.all(share => share <= named + 0.001)
   }
 }
+
+test "the first cue that's named for a sudden sound has risen as much as any" (_run: u8) {
+  var show = any_show(), recordings = any_recordings(show.audio)
+
+  // A sound that's as loud as the room plays throughout, and a small jump over it counts.
+  recordings["bed.raw"] = List.filled(show.length * show.audio.samples_per_moment(), i16(20_000))
+  show.cues.insert(0, show_of("0:00 sound B bed.raw \"Bed\"\n0:06 end").cues[0])
+  (show.room, show.limits.sound_jump) = (-4, 1)
+
+  solos = show.cues.map(cue => plain.sound(Show { ..show, cues: [cue] }, recordings).level)
+  library = library_of(recordings, show.audio)
+  for surprise in Survey(show, Mixer(show, library)).summary(:sound_jump).surprises {
+    at = surprise.span.start
+    rises = solos.map(levels => {
+      before = List.filled_by(min(10, at / 10), tenths => levels[at - 10 - 10 * tenths])
+      10 * levels[at] - before.sum()
+    })
+
+    expect rises.all(rise => rise <= max(rises[surprise.causes[0]], 0))
+  }
+}
