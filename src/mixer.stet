@@ -273,21 +273,51 @@ const moments_per_job = 64
 // For each moment, returns the cue that would be loudest by itself in the tenth of a second up to
 // it.
 pub fn Mixer.loudest_cues(self, faders: [Fader], moments: [Int]) -> List<Int?> {
-  cores
-    .map(jobs_of(moments, moments_per_job), job => {
-      var buffer = List<u8>()
-      job.map(moment => @loudest_cue(faders, moment, edit buffer))
-    })
-    .flatten()
+  @leading_cues(moments, (voice, window, edit buffer) => {
+    @energy_alone(voice, window, faders, edit buffer)
+  })
 }
 
-fn Mixer.loudest_cue(self, faders: [Fader], moment: Int, edit buffer: List<u8>) -> Int? {
+// The same for the cue that's furthest above its own average in the second before that tenth.
+pub fn Mixer.most_risen_cues(self, faders: [Fader], moments: [Int]) -> List<Int?> {
+  @leading_cues(moments, (voice, window, edit buffer) => {
+    earlier = Span { start: window.start - timeline.second, end: window.start }
+    latest = @energy_alone(voice, window, faders, edit buffer)
+    latest * (timeline.second / tenth) - @energy_alone(voice, earlier, faders, edit buffer)
+  })
+}
+
+// For each moment, `rank` is given the voices in the tenth of a second up to it, with that span.
+fn Mixer.leading_cues<E: Copy>(
+  self,
+  moments: [Int],
+  rank: concurrent fn(Voice, Span, edit List<u8>) -> Int fails E,
+) -> List<Int?> fails E {
+  batches = cores.map(jobs_of(moments, moments_per_job), job => {
+    var buffer = List<u8>()
+    job.map(moment => @leading_cue(moment, (voice, window) => rank(voice, window, edit buffer)))
+  })
+
+  batches.flatten()
+}
+
+fn Mixer.leading_cue<E>(self, moment: Int, rank: fn(Voice, Span) -> Int fails E) -> Int? {
   window = Span { start: moment + 1 - tenth, end: moment + 1 }
   audible = score.voices_in(@passages, window)
   if audible is [only] { return only.cue }
-  energies =
-    audible.map(voice => @mix_part([voice], voice.span.within(window), faders, edit buffer).sum())
-  audible[try energies.find_max_by(energy => energy)].cue
+  ranks = audible.map(voice => rank(voice, window))
+  audible[try ranks.find_max_by(each => each)].cue
+}
+
+fn Mixer.energy_alone(
+  self,
+  voice: Voice,
+  span: Span,
+  faders: [Fader],
+  edit buffer: List<u8>,
+) -> Int {
+  if not voice.span.overlaps(span) { return 0 }
+  @mix_part([voice], voice.span.within(span), faders, edit buffer).sum()
 }
 
 // When a sound cue plays.

@@ -28,7 +28,7 @@ pub fn plan(show: Show, mixer: Mixer, room: Int = sketch.usual_room) -> Plan {
 // The exact energies are freed before the search begins.
 fn study(show: Show, mixer: Mixer, room: Int) -> (Survey, Sketch) {
   (mixed, outline) = sketch.make(show, mixer, room)
-  found = Survey.of_mix(show, mixed, (faders, moments) => {
+  found = Survey.of_mix(show, mixer, mixed, (faders, moments) => {
     outline.loudest_cues(mixer, faders, moments)
   })
 

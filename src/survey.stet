@@ -52,11 +52,12 @@ pub fn Survey.new(show: Show, mixer: Mixer) -> Survey {
   }
 
   mixed = mixer.mix(score.faders(show))
-  Survey.of_mix(show, mixed, (faders, moments) => mixer.loudest_cues(faders, moments))
+  Survey.of_mix(show, mixer, mixed, (faders, moments) => mixer.loudest_cues(faders, moments))
 }
 
 pub fn Survey.of_mix<E>(
   show: Show,
+  mixer: Mixer,
   mixed: Energies,
   loudest_cues: fn([Fader], [Int]) -> List<Int?> fails E,
 ) -> Survey {
@@ -71,7 +72,7 @@ pub fn Survey.of_mix<E>(
   faders = score.faders(show)
   Survey {
     loudness: Summary(levels, level, moments => loudest_cues(faders, moments)),
-    sound_jump: Summary(jumps, jump, moments => loudest_cues(faders, moments)),
+    sound_jump: Summary(jumps, jump, moments => mixer.most_risen_cues(faders, moments)),
     brightness,
     light_jump,
   }
