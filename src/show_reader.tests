@@ -75,3 +75,8 @@ test "a damaged file is read or refused, without a panic" (position: u16, byte: 
   if byte is some(changed) { bytes[at] = changed } else { bytes.truncate(at) }
   _ = complaint(bytes.utf8_lossy())
 }
+
+test "a cue isn't lost in a comment that ends with a bare carriage return" {
+  text = heading + "# Act one\r0:01 sound S1 a.raw \"A bang\"\n0:10 end"
+  expect complaint(text) == "line 17: the line has a control character"
+}
