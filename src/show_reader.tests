@@ -80,3 +80,11 @@ test "a cue isn't lost in a comment that ends with a bare carriage return" {
   text = heading + "# Act one\r0:01 sound S1 a.raw \"A bang\"\n0:10 end"
   expect complaint(text) == "line 17: the line has a control character"
 }
+
+test "whichever way a line is ended, the same show is read or it's refused" {
+  lines = (heading + running_order).lines().map(line => copy line)
+  ending = each("\r", "\r\r\n", "\n\r", "\u{b}", "\u{c}", "\u{85}", "\u{2028}", "\u{2029}")
+  at = each(1..lines.size)
+  show = parse(lines[..at].join("\n") + ending + lines[at..].join("\n")) catch _ { return }
+  expect show == show_of(running_order)
+}
