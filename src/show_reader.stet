@@ -25,11 +25,17 @@ type Draft {
 pub fn parse(text: Str) -> Show {
   var draft = Draft {}
   for index, line in text.trim_prefix("\u{feff}").lines() {
-    if line.is_blank() or line.trim().starts_with("#") { continue }
+    if line.is_blank() or is_comment(line.trim()) { continue }
     draft.add_line(line.trim()) catch e { fail Mistake { ..e, line: index + 1 } }
   }
 
   draft.finish()
+}
+
+// An editor may show what follows one of these breaks as a line of its own, so it can't be skipped.
+fn is_comment(line: Str) -> Bool {
+  line.starts_with("#")
+    and not line.char_list().any(c => c is '\u{b}'..='\r' | '\u{85}' | '\u{2028}' | '\u{2029}')
 }
 
 fn Draft.add_line(edit self, line: Str) {
