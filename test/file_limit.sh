@@ -1,0 +1,26 @@
+#!/bin/sh
+# Runs the built program, $PROGRAM, with little room for open files. It runs in an empty folder.
+set -eu
+
+export STET_CORES=4
+mkdir sounds
+cat > show <<'END'
+title "Test"
+rate 100
+channels 1
+room -40
+limit loudness -30
+limit sound-jump 15
+limit brightness 800
+limit light-jump 50
+allow sound-cut 1
+END
+for n in $(seq 130); do
+  printf '\000\100' > "sounds/$n.raw"
+  echo "$((n / 60)):$((n % 60)) sound S$n $n.raw \"A click\"" >> show
+done
+echo '3:00 end' >> show
+
+"$PROGRAM" plan show sounds out > expected
+(ulimit -n 137 && "$PROGRAM" plan show sounds again) > report
+cmp expected report
