@@ -22,5 +22,7 @@ done
 echo '3:00 end' >> show
 
 "$PROGRAM" plan show sounds out > expected
-(ulimit -n 137 && "$PROGRAM" plan show sounds again) > report
-cmp expected report
+for limit in $(seq 32 180); do
+  (ulimit -n "$limit" && "$PROGRAM" plan show sounds "out$limit") > report 2> err &&
+    cmp expected report || { echo "with a limit of $limit: $(cat err)"; exit 1; }
+done
