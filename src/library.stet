@@ -1,4 +1,5 @@
 // A show's sound files. They're read a piece at a time, and never held in memory.
+import cores
 import io
 import system { Stat }
 import ./clips
@@ -36,6 +37,17 @@ pub fn Library.add(edit self, name: Str, path: Path, audio: AudioFormat) {
   if @files.size == @recordings.size and @files.size < most_kept_open { @files.push(file) }
   @numbers[name] = @recordings.size
   @recordings.push(Recording { path, stat, start, size: end - start })
+}
+
+// Closes the files that were kept open, unless there's room beside them for each core to start and
+// read a sound, and for a plan to be saved. It finds out by opening that many more.
+pub fn Library.leave_room(edit self) {
+  if @files.is_empty() { return }
+  needed = 4 * cores.count() + 8
+  _ = List.filled_by(needed, _ => io.open(@recordings[0].path)) catch e {
+    if e.reason is not :too_many { fail e }
+    @files.clear()
+  }
 }
 
 // Fills `into` with a recording's samples from the byte `at`, and then with silence.

@@ -52,6 +52,7 @@ fn open_sounds(show: Show, folder: Path) -> Library {
     }
   }
 
+  library.leave_room()
   library
 }
 
