@@ -38,10 +38,10 @@ pub fn Survey.surprises(self) -> List<Surprise> {
 // Each summary is of its own measure, at every moment of the show, and against the show's limit.
 spec fn Survey.is_of(self, show: Show, mixed: Energies) -> Bool {
   (heard, room, output) = (sound.thresholds(show), sound.room_energy(show), output_of(Rig(show)))
-  @loudness.is_of(:loudness(mixed), show.length, heard.level)
-    and @sound_jump.is_of(:sound_jump(mixed, room), show.length, heard.jump)
-    and @brightness.is_of(:brightness(output), show.length, show.limits.brightness)
-    and @light_jump.is_of(:light_jump(output), show.length, show.limits.light_jump)
+  @summary(:loudness).is_of(:loudness(mixed), show.length, heard.level)
+    and @summary(:sound_jump).is_of(:sound_jump(mixed, room), show.length, heard.jump)
+    and @summary(:brightness).is_of(:brightness(output), show.length, show.limits.brightness)
+    and @summary(:light_jump).is_of(:light_jump(output), show.length, show.limits.light_jump)
 }
 
 pub fn Survey.new(show: Show, mixer: Mixer) -> Survey {
