@@ -30,6 +30,15 @@ claim before print(_) { Library.check_unchanged returned _ }
 claim before save_plan(_, _, _) { Library.check_unchanged returned _ }
 claim before Library.read(_, _, _, _) { not Library.check_unchanged called }
 
+claim before Library.check_unchanged(checked) {
+  any Mixer.new(_, mixed) returned _ { identical(checked, mixed) }
+}
+
+// There's no other way to report or to save.
+claim never uses Console except [print, cli.read, cli.report]
+claim never uses Stdout except [print, cli.read, cli.report]
+claim never uses files except [files.read, save_plan]
+
 fn read_show(file: cli.File) -> Show {
   text = io.read_text(file.path()) catch e { fail Failure.read_failed("{e}") }
   show_reader.parse(text) catch e { fail Failure.invalid("{file.text()}: {e.describe()}") }
