@@ -9,8 +9,11 @@ pub data Adjustment { cut: Size = 0, extra_fade: Size = 0 }
 // The revised show allows no more changes, so planning it again can't spend the allowance twice.
 pub fn revise(show: Show, adjustments: [Adjustment]) -> Show {
   require adjustments.size == show.cues.size
+  require every i in 1..show.cues.size { show.cues[i - 1].at <= show.cues[i].at }
+  require show.cues.all(cue => cue.at < show.length)
   claim keeps_the_rules(show, result)
 
+  proof all_in_order(show.cues)
   cues = List.filled_by(show.cues.size, index => revise_cue(show, index, adjustments[index]))
   Show { ..show, cues, allowance: Allowance {} }
 }
@@ -19,7 +22,42 @@ pub fn revise(show: Show, adjustments: [Adjustment]) -> Show {
 pub spec fn keeps_the_rules(show: Show, revised: Show) -> Bool {
   revised == Show { ..show, cues: revised.cues, allowance: Allowance {} }
     and revised.cues.size == show.cues.size
-    and every i in 0..show.cues.size { is_allowed_cue(show, show.cues[i], revised.cues[i]) }
+    and every i in 0..show.cues.size {
+      is_allowed_cue(show, show.cues[i], revised.cues[i])
+        and has_time_to_fade(show, i, revised.cues[i])
+    }
+}
+
+spec fn is_in_order(show: Show) -> Bool {
+  every j in 0..show.cues.size {
+    show.cues[j].at < show.length and every i in 0..j { show.cues[i].at <= show.cues[j].at }
+  }
+}
+
+proof fn all_in_order(cues: [Cue]) {
+  require every i in 1..cues.size { cues[i - 1].at <= cues[i].at }
+  claim every j in 0..cues.size {
+    every i in 0..j { cues[i].at <= cues[j].at }
+  }
+}
+
+// A lamp whose fade was lengthened still gets to its level.
+spec fn has_time_to_fade(show: Show, index: Int, now: Cue) -> Bool {
+  was = show.cues.get(index) else return false
+  :light(moves) = was.action else return true
+  now.action is :light(revised) and revised.size == moves.size and every i in 0..moves.size {
+    revised[i].fade == moves[i].fade
+      or is_left_alone(show, index, moves[i].lamp, was.at + revised[i].fade)
+  }
+}
+
+// After this cue, the lamp isn't moved and the show doesn't end before the moment `end`.
+spec fn is_left_alone(show: Show, index: Int, lamp: Int, end: Int) -> Bool {
+  end <= show.length and every later in 0..show.cues.size {
+    if later > index and show.cues[later].at < end and show.cues[later].action is :light(moves) {
+      every move in moves { move.lamp != lamp }
+    }
+  }
 }
 
 spec fn is_allowed_cue(show: Show, was: Cue, now: Cue) -> Bool {
@@ -51,6 +89,7 @@ spec fn is_allowed_move(show: Show, was: Move, now: Move) -> Bool {
 pub fn revise_cue(show: Show, index: Size, adjustment: Adjustment) -> Cue {
   require index < show.cues.size
   claim is_allowed_cue(show, show.cues[index], result)
+  claim if is_in_order(show) { has_time_to_fade(show, index, result) }
 
   cue = show.cues[index]
   action: Action = match cue.action {
@@ -84,6 +123,11 @@ pub fn revise_move(show: Show, move: Move, adjustment: Adjustment, time_left: In
 // Shortens a fade so that it ends by the lamp's next cue, or by the show's end. Otherwise the lamp
 // would never reach its level, which could be a deeper cut than the crew allowed.
 fn fit_before_next_move(show: Show, index: Size, lamp: Size, fade: Moments) -> Moments {
+  require index < show.cues.size
+  claim if is_in_order(show) {
+    is_left_alone(show, index, lamp, show.cues[index].at + result)
+  }
+
   for later in show.cues[index + 1..] {
     gap = later.at - show.cues[index].at
     if gap >= fade { break }
