@@ -76,6 +76,7 @@ fn section(show: Show, scene: Scene, found: [Surprise]) -> Text {
   var text = "\n{scene.title} (from {clock_text(scene.span.start)})\n"
   if not found.any(surprise => surprise.span.overlaps(scene.span)) { text.add("  No surprises.\n") }
   for number, surprise in found {
+    // Each surprise so far that touches the scene has its notice.
     invariant lists(text, found[..number], scene.span)
 
     if not surprise.span.overlaps(scene.span) { continue }

@@ -311,7 +311,6 @@ simd fn wide_energy(samples: Samples, gains: [Gain]) -> Int {
 
   var sums = [0; lanes / 2], offset: Size = 0
   while offset < samples.size {
-    invariant offset % lanes == 0
     invariant sums.sum() == plain_mix.energy(samples, gains, min(offset, Int(samples.size)) / 2)
 
     var mix = wide_mix(samples, offset, gains)

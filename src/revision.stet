@@ -13,7 +13,6 @@ pub fn revise(show: Show, adjustments: [Adjustment]) -> Show {
   require show.cues.all(cue => cue.at < show.length)
   claim keeps_the_rules(show, result)
 
-  proof all_in_order(show.cues)
   cues = List.filled_by(show.cues.size, index => revise_cue(show, index, adjustments[index]))
   Show { ..show, cues, allowance: Allowance {} }
 }
@@ -31,13 +30,6 @@ pub spec fn keeps_the_rules(show: Show, revised: Show) -> Bool {
 spec fn is_in_order(show: Show) -> Bool {
   every j in 0..show.cues.size {
     show.cues[j].at < show.length and every i in 0..j { show.cues[i].at <= show.cues[j].at }
-  }
-}
-
-proof fn all_in_order(cues: [Cue]) {
-  require every i in 1..cues.size { cues[i - 1].at <= cues[i].at }
-  claim every j in 0..cues.size {
-    every i in 0..j { cues[i].at <= cues[j].at }
   }
 }
 
