@@ -5,6 +5,18 @@
   lamp, so it does just what the running order says, even if that's to go down.
 - **What are the limits measured in?** The spec doesn't say. Sound is in dB relative to the files'
   full scale, since the program can't know the amplifier's setting, and light is in lux.
+- **May a plan add a surprise that the show didn't have?** For now, yes, if it lessens the excess as
+  a whole, and the guide lists it. Where cuts are allowed but fades aren't, a stage that's too
+  bright can become a sudden drop. Refusing such steps would leave more of the first surprise.
+- **Should cues with the same time be changed together?** For now, no. A crossfade that's written as
+  two snaps gets no fade, since fading either alone is worse. Written as one cue, it does.
+- **How little may a sound add to a loud moment, and still be cut for it?** For now, about a quarter
+  of an equal share among the most sounds that ever play at once. So a crowd of sounds in one scene
+  can get quiet music cut in another. Counting only the nearby sounds would change existing plans.
+- **May a cue's text have quotes in it?** For now, yes. So if two cues are run together on one line,
+  the second is taken as text and isn't measured. Refusing inner quotes would catch that.
+- **Should a `.raw` or `.pcm` file that looks like a WAV be refused?** For now, its name is trusted,
+  and all of it is measured as samples in the show's format.
 
 ## Rules that must always hold
 1. Every peak, and the time given for it, is exactly what a plain scan finds.
@@ -19,6 +31,8 @@
 
 ## Other rules
 - A reading that's exactly at a limit isn't over it. The report rounds to 0.1 dB after comparing.
+  But a sound jump is rounded toward a warning, so one that's at its limit or a hair under may
+  count.
 - A sudden blackout is a jump, but a sudden silence isn't.
 - Fades are straight lines, in amplitude or in lux, and take one step each moment.
 - A cue that interrupts a lamp's fade takes over from where the lamp has got to. Cues with the same
@@ -27,7 +41,6 @@
 - The planner steps by 1 dB, 5% of a lamp's written level or 0.25 s, and cuts no sound below -60 dB.
   A cue's lamps, other than safety lamps, are cut by the same share.
 - A lengthened fade ends by the end of its sound, or by its lamp's next cue or the show's end.
-- A sound that adds little to a loud moment isn't cut for it.
 - A change has to lessen the excess over the limits as a whole. So one jolt may become a longer and
   milder stretch that's still over, which the guide then lists.
 - The revised show's `allow` lines are 0, so planning it again only writes a guide. It keeps none of
@@ -35,4 +48,9 @@
 - Moments over one limit with less than a second between them are one surprise.
 - The guide rounds times outward to whole seconds, lists a surprise under each scene that it
   touches, and names only the cues that are most behind it.
+- Those are the loudest cue for a loud sound, the one that has risen most for a sudden sound, and
+  for light the one whose lamps together moved furthest the way that the stage did.
+- A scene that starts at the same time as the next one has no heading in the guide.
+- A line of the show can't have a control character, other than a tab, or a mark that changes the
+  text's direction. A comment may, unless it's one that an editor could show as a line break.
 - A sound's file has to be inside the sounds folder.
