@@ -152,3 +152,9 @@ test "a steady sound isn't named for a sudden one, even if it's the loudest" {
   show.limits.sound_jump = 6
   expect guide_of(show, steady_sounds()).ends_with("0:05 to 0:06  Sudden sound: Horns\n")
 }
+
+test "a preset that's too bright is put down to a cue that adds to it, but not one that dims it" {
+  (moves, cause) = each(("work=90 wash=100/2", ": Dawn"), ("work=98", ""))
+  text = guide_to("lamp work 900 preset 100\n0:00 light L1 {moves} \"Dawn\"\n0:05 end")
+  expect text.ends_with("  0:00 to 0:05  Bright light{cause}\n")
+}

@@ -89,21 +89,34 @@ fn light_steps(show: Show) -> List<List<F64>> {
   steps
 }
 
+// How far each cue has moved the light toward a moment's reading. A jump is from the level that
+// differs most, and a bright light has risen from the lowest. The levels begin ten moments early.
+fn light_shares(steps: [List<F64>], levels: [Int], at: Int, is_bright: Bool) -> List<F64> {
+  now = levels[at + 10]
+  since = levels[at..at + 10].find_max_by(level => {
+    if is_bright { now - level } else { (now - level).abs() }
+  }) else panic("there are ten")
+
+  sign = if is_bright or now > levels[at + since] { 1.0 } else { -1.0 }
+  steps.map(own => sign * own[max(at + since - 9, 0)..=at].sum())
+}
+
 test "the first cue that's named for the light did as much as any to bring it on" (_run: u8) {
   show = any_show()
   preset = plain.light(Show { ..show, cues: [] }).level[0]
   (steps, levels) = (light_steps(show), List.filled(10, preset) + plain.light(show).level)
   (bright, sudden) = of_light(show)
   for surprise in bright.surprises + sudden.surprises {
-    // A jump is from the level that differs most, and a bright light has risen from the lowest.
-    (at, now) = (surprise.span.start, levels[surprise.span.start + 10])
-    since = levels[at..at + 10].find_max_by(level => {
-      if surprise.kind is :bright_light { now - level } else { (now - level).abs() }
-    }) else panic("there are ten")
+    (start, is_bright) = (surprise.span.start, surprise.kind is :bright_light)
+    var shares = light_shares(steps, levels, start, is_bright), cause = surprise.causes.first()
 
-    sign = if surprise.kind is :bright_light or now > levels[at + since] { 1.0 } else { -1.0 }
-    shares = steps.map(own => sign * own[max(at + since - 9, 0)..=at].sum())
-    named = surprise.causes.first().map(cue => shares[cue]) else 0.0
+    // If the presets were too bright by themselves, a cue can only be named for the peak.
+    if is_bright and start == 0 and shares.all(share => share <= 0.001) {
+      peak_at = levels[10..].find(surprise.peak) else panic("the peak is a reading")
+      (shares, cause) = (light_shares(steps, levels, peak_at, is_bright), surprise.causes.last())
+    }
+
+    named = cause.map(cue => shares[cue]) else 0.0
     expect shares.all(share => share <= named + 0.001)
   }
 }
