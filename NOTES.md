@@ -3,11 +3,6 @@
 ## Open questions
 - **May the crew's own cue dim a safety lamp?** For now, yes. The planner never touches a safety
   lamp, so it does just what the running order says, even if that's to go down.
-- **What are the limits measured in?** The spec doesn't say. Sound is in dB relative to the files'
-  full scale, since the program can't know the amplifier's setting, and light is in lux.
-- **May a plan add a surprise that the show didn't have?** For now, yes, if it lessens the excess as
-  a whole, and the guide lists it. Where cuts are allowed but fades aren't, a stage that's too
-  bright can become a sudden drop. Refusing such steps would leave more of the first surprise.
 - **Should cues with the same time be changed together?** For now, no. A crossfade that's written as
   two snaps gets no fade, since fading either alone is worse. Written as one cue, it does.
 - **How little may a sound add to a loud moment, and still be cut for it?** For now, about a quarter
