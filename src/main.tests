@@ -238,3 +238,33 @@ test "so does the guide to a long show, or one at a real rate" (_run: u8) with s
   (show, recordings) = any_large_show(sim.one_of([:long_show, :real_rate]))
   with_tool(() => expect_whole_guide(show, recordings))
 }
+
+// The top of a show file, in 8 lines. A moment has one sample, and no change is allowed.
+const short_heading = """
+  title "T"
+  rate 100
+  channels 1
+  room -45
+  limit loudness -18
+  limit sound-jump 12
+  limit brightness 900
+  limit light-jump 40\n
+  """
+
+// Saves a second of loud sound, which begins with these bytes.
+fn write_sound(name: Str, opening: Str = "") {
+  write_file("sounds/{name}", opening.pad_end(200, '@'))
+}
+
+test "a cue isn't lost in the text of the one before it" with scenarios {
+  with_tool(() => {
+    cues = `0:01 sound S1 hum.raw level -50 "Hum" 0:03 sound S2 bang.raw "Bang"`
+    write_file("show", "{short_heading}{cues}\n0:10 end\n")
+    write_sound("hum.raw")
+    write_sound("bang.raw")
+    expect run_command("plan show sounds out") == CommandResult {
+      exit_code: 1,
+      stderr: "gentler: show: line 9: the text has a straight double quote inside it\n",
+    }
+  })
+}
