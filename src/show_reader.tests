@@ -1,8 +1,10 @@
-import ./fixtures { heading, show_of }
+import sim
+import ./fixtures { any_show, heading, show_of }
+import ./show_writer
 
 const running_order = """
   0:00 scene 1 "The garden"
-  0:01 sound S1 a.raw level -3 fade 0.5 "A "big" bang"
+  0:01 sound S1 a.raw level -3 fade 0.5 "A “big” bang"
   0:01 light L1 wash=60 aisle=100/0.25 fade 2 "Dawn"
   0:10 end
   """
@@ -29,7 +31,7 @@ test "every part of a show is read" {
   ]
   expect show.cues == [
     Cue { at: 0, name: "1", description: "The garden", action: :scene },
-    Cue { at: 100, name: "S1", description: `A "big" bang`, action: :sound(bang) },
+    Cue { at: 100, name: "S1", description: "A “big” bang", action: :sound(bang) },
     Cue { at: 100, name: "L1", description: "Dawn", action: :light(dawn) },
   ]
 }
@@ -87,4 +89,27 @@ test "whichever way a line is ended, the same show is read or it's refused" {
   at = each(1..lines.size)
   show = parse(lines[..at].join("\n") + ending + lines[at..].join("\n")) catch _ { return }
   expect show == show_of(running_order)
+}
+
+test "a generated show is refused if any two of its lines are run together" (_run: u8) {
+  lines = show_writer.write(any_show()).lines().filter_map(line => {
+    if line.is_blank() { none } else { copy line }
+  })
+
+  gap = sim.one_of(["", " ", "\t"])
+  for at in 1..lines.size {
+    expect complaint(lines[..at].join("\n") + gap + lines[at..].join("\n")) != "accepted"
+  }
+}
+
+test "a straight double quote is the only mark that a title or a cue's text can't have" {
+  (old_text, line) = each(("Test", 1), ("The garden", 17), ("Dawn", 19))
+  mark = each("\"", "\"\"", "'", "’", "“", "”", "#")
+  new_text = each("{mark}", "{mark}a", "a{mark}", "a {mark}b{mark} c")
+  text = (heading + running_order).replace(old_text, new_text) + "\n# A \"big\" finish"
+  if mark.contains("\"") {
+    expect complaint(text) == "line {line}: the text has a straight double quote inside it"
+  } else {
+    expect show_writer.write(parse(text)).contains(" \"{new_text}\"\n")
+  }
 }
