@@ -8,8 +8,6 @@
 - **How little may a sound add to a loud moment, and still be cut for it?** For now, about a quarter
   of an equal share among the most sounds that ever play at once. So a crowd of sounds in one scene
   can get quiet music cut in another. Counting only the nearby sounds would change existing plans.
-- **May a cue's text have quotes in it?** For now, yes. So if two cues are run together on one line,
-  the second is taken as text and isn't measured. Refusing inner quotes would catch that.
 - **Should a `.raw` or `.pcm` file that looks like a WAV be refused?** For now, its name is trusted,
   and all of it is measured as samples in the show's format.
 

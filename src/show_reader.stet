@@ -71,6 +71,12 @@ fn split_quoted(line: Str) -> (Str, Str?) {
   (head, some(rest)) = line.cut('"') else return (line, none)
   quoted = rest.strip_suffix("\"") else fail mistake("the line has to end with its closing quote")
   if quoted.is_blank() { fail mistake("the quotes are empty") }
+
+  // Otherwise a cue that had lost the line break before it would be taken for more of this text.
+  if quoted.has('"') {
+    fail mistake("the text has a straight double quote inside it")
+  }
+
   (head, quoted)
 }
 
