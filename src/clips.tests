@@ -46,3 +46,25 @@ test "a WAV file that stops before its last sample is refused" {
   file = wav("abcdefgh")
   expect samples_in("a.wav", file[..each(0..file.size - 8)]) fails :cut_short
 }
+
+test "whatever a WAV file is called, only its samples are measured, in the show's format" {
+  name = each("a.wav", "a.raw", "a.pcm", "A.RAW", "a.wav.Pcm")
+  (rate, bits) = (each(u32(48_000), 44_100), each(u16(16), 8, 24))
+  samples = "abcdefgh"[..each(0..=8)].bytes
+  found = samples_in(name, wav(samples, rate, bits)) catch _ { return }
+  expect found == samples and rate == 48_000 and bits == 16
+}
+
+test "a bare file is trusted unless it has all eight of a WAV file's letters" {
+  var file = wav("abcd")
+  file.truncate(each(12, 16, 48))
+  at = each(0..12)
+  file[at] ^= each(u8(1), 0x20)
+  if 4 <= at < 8 {
+    expect samples_in("a.raw", file) fails Problem
+  } else {
+    expect samples_in("a.raw", file) == file
+  }
+
+  expect samples_in("a.raw", file[..8]) == file[..8]
+}
