@@ -8,8 +8,6 @@
 - **How little may a sound add to a loud moment, and still be cut for it?** For now, about a quarter
   of an equal share among the most sounds that ever play at once. So a crowd of sounds in one scene
   can get quiet music cut in another. Counting only the nearby sounds would change existing plans.
-- **Should a `.raw` or `.pcm` file that looks like a WAV be refused?** For now, its name is trusted,
-  and all of it is measured as samples in the show's format.
 
 ## Rules that must always hold
 1. Every peak, and the time given for it, is exactly what a plain scan finds.

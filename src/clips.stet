@@ -6,6 +6,7 @@ pub table Problem | message: Str {
   empty           | "it has no samples"
   cut_short       | "it's cut short"
   not_wav         | "it isn't a WAV file"
+  misnamed_wav    | "it looks like a WAV file, so its name has to end in .wav"
   not_16_bit      | "it isn't 16-bit PCM"
   other_format    | "its rate or its number of channels isn't the show's"
 }
@@ -21,7 +22,10 @@ pub fn find_samples<E>(
   claim if succeeds { result.0 < result.1 <= file_size }
 
   (start, end) = match name.last_bytes(4).lower_ascii() {
-    ".raw" | ".pcm" => (0, file_size)
+    ".raw" | ".pcm" => {
+      if is_wav_header(read(0, min(header_size, file_size))) { fail Problem.misnamed_wav }
+      (0, file_size)
+    }
     ".wav" => find_data_chunk(file_size, audio, read)
     else => fail Problem.unknown_kind
   }
@@ -36,6 +40,10 @@ const chunk_header_size = 8
 const format_size = 26  // This is as much of a format chunk as matters.
 const page_size = 4096
 
+fn is_wav_header(header: [u8]) -> Bool {
+  header.size == header_size and header.starts_with("RIFF") and header.ends_with("WAVE")
+}
+
 fn find_data_chunk<E>(
   file_size: Size,
   audio: AudioFormat,
@@ -46,7 +54,7 @@ fn find_data_chunk<E>(
   // A page is read at a time, since a damaged file can seem to have millions of tiny chunks.
   var page = read(0, min(page_size, file_size)), page_start: Size = 0
   header = page.slice(0, header_size) else fail Problem.cut_short
-  if not header.starts_with("RIFF") or not header.ends_with("WAVE") { fail Problem.not_wav }
+  if not is_wav_header(header) { fail Problem.not_wav }
 
   var at = header_size, has_format = false
   while at <= file_size - chunk_header_size {

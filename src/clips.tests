@@ -61,10 +61,11 @@ test "a bare file is trusted unless it has all eight of a WAV file's letters" {
   at = each(0..12)
   file[at] ^= each(u8(1), 0x20)
   if 4 <= at < 8 {
-    expect samples_in("a.raw", file) fails Problem
+    expect samples_in("a.raw", file) fails :misnamed_wav
   } else {
     expect samples_in("a.raw", file) == file
   }
-
-  expect samples_in("a.raw", file[..8]) == file[..8]
 }
+
+expect samples_in("a.raw", "RIFFWAVE".bytes) == "RIFFWAVE".bytes
+expect samples_in("a.raw", "RIFF....WAVE.".bytes) fails :misnamed_wav
