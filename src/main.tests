@@ -212,10 +212,13 @@ fn warned_moments(guide_text: Str, measure: Measure, length: Int) -> List<Bool> 
   is_warned
 }
 
-fn expect_whole_guide(show: Show, recordings: Recordings) {
+fn write_show(show: Show, recordings: Recordings) {
   write_file("show", show_writer.write(show))
   for name, samples in recordings { write_file("sounds/{name}", file_of(samples)) }
+}
 
+fn expect_whole_guide(show: Show, recordings: Recordings) {
+  write_show(show, recordings)
   expect run_command("plan show sounds out").exit_code == 0
 
   for (measure, values) in plain.scan(show_reader.parse(saved("out/show.txt")), recordings) {
@@ -368,5 +371,42 @@ test "a safety lamp is lowered if it's set below its last written level" with sc
   with_tool(() => {
     write_file("show", short_heading + lines)
     expect run_command("measure show sounds") == CommandResult { stdout: expected }
+  })
+}
+
+// The time of the first cue that a report lists as lowering this lamp.
+fn first_lowering(report_text: Str, show: Show, lamp: Str) -> Int? {
+  rows = try report_text.cut_text("\n\nSAFETY LAMPS LOWERED\n").1
+  row = try rows.lines().first_where(line => line.words().get(2) == lamp)
+  show.cues.first_where(cue => row.words().get(1) == cue.name)?.at
+}
+
+// What a plain scan finds of one lamp, from its preset on. It's made bright, so small dips show.
+fn light_of(take show: Show, number: Int) -> List<Int> {
+  for index, edit lamp in show.lamps {
+    lamp.lux = if index == number { shows.max_lux } else { 0 }
+  }
+
+  plain.light(Show { ..show, cues: [] }).level[..1] + plain.light(show).level
+}
+
+test "a safety lamp never gets dimmer before a cue that the report lists for it" (_run: u8)
+    with scenarios {
+  show = any_show()
+  recordings = any_recordings(show.audio)
+  is_plan = Sim.below(2) == 0
+  with_tool(() => {
+    write_show(show, recordings)
+    printed =
+      run_command(if is_plan { "plan show sounds out" } else { "measure show sounds" }).stdout
+    played = show_reader.parse(saved(if is_plan { "out/show.txt" } else { "show" }))
+    for number, lamp in show.lamps {
+      listed_at = first_lowering(printed, show, lamp.name)
+      if lamp.is_safety {
+        expect light_of(played, number)[..=(listed_at else show.length)].is_sorted()
+      } else {
+        expect listed_at is none
+      }
+    }
   })
 }
