@@ -1,8 +1,6 @@
 # Notes
 
 ## Open questions
-- **May the crew's own cue dim a safety lamp?** For now, yes. The planner never touches a safety
-  lamp, so it does just what the running order says, even if that's to go down.
 - **Should cues with the same time be changed together?** For now, no. A crossfade that's written as
   two snaps gets no fade, since fading either alone is worse. Written as one cue, it does.
 - **How little may a sound add to a loud moment, and still be cut for it?** For now, about a quarter
@@ -19,6 +17,7 @@
 7. An estimate only saves time. No plan or reading depends on one, or on the number of cores.
    The peaks and the guide come from mixing every moment.
 8. Nothing is reported or saved from a sound file that changed while it was being read.
+9. A safety lamp never gets dimmer unless the report lists a cue of the crew's that lowered it.
 
 ## Other rules
 - A reading that's exactly at a limit isn't over it. The report rounds to 0.1 dB after comparing.

@@ -79,7 +79,7 @@ fn measure(show: Show, sounds: Path) {
   library = open_sounds(show, sounds)
   found = Survey(show, mixer_for(show, library))
   library.check_unchanged()
-  print(report.measurements(show, found))
+  print(report.measurements(show, found) + report.safety_section(show))
 }
 
 // The folder appears whole or not at all, so a guide is never beside a show that it isn't for.
@@ -111,7 +111,7 @@ fn plan(show: Show, sounds: Path, out: cli.File) {
 
   print("AS WRITTEN\n{report.measurements(show, as_written)}\nCHANGES\n")
   print(report.changes(show, revised))
-  print("\nAS REVISED\n{report.measurements(revised, as_revised)}")
+  print("\nAS REVISED\n{report.measurements(revised, as_revised)}{report.safety_section(show)}")
 }
 
 fn run(command: Command) {

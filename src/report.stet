@@ -1,6 +1,7 @@
 // What the crew is told.
 import unicode
 import ./readings { Measure }
+import ./safety
 import ./shows { Action, Move, Show }
 import ./sound
 import ./summary { Summary }
@@ -123,4 +124,15 @@ fn add_details(edit text: Text, level: (Int, Int), unit: Str, fade: (Size, Size)
   }
 
   text.add("\n")
+}
+
+// The section that ends a report, which is empty unless a cue lowers a safety lamp.
+pub fn safety_section(show: Show) -> Text {
+  rows: List<List<Text>> = safety.lowerings(show).map(each => {
+    cue = show.cues[each.cue]
+    [time_text(cue.at), cue.name, show.lamps[each.lamp].name, "level {each.from} -> {each.to}%"]
+  })
+
+  if rows.is_empty() { return "" }
+  "\nSAFETY LAMPS LOWERED\n{unicode.format_table(rows, [:right])}"
 }
