@@ -121,6 +121,23 @@ fn any_move(lamp: Int) -> Move {
   Move { lamp, level: sim.one_of([0, 100, Sim.below(101)]), fade: any_fade() }
 }
 
+// Adds a crossfade to one of `any_show`'s, as two or three snaps with the same time. They're mixed
+// in with any other cues that have that time.
+pub fn with_crossfade(take show: Show) -> Show {
+  at = sim.one_of(show.cues.map(cue => cue.at) + [Sim.below(400)])
+  for lamp in 0..2 + Sim.below(2) {
+    preset = 100 * (lamp % 2)
+    show.lamps[lamp] =
+      Lamp { name: "lamp{lamp}", lux: 100 * (4 + Sim.below(4)), preset, is_safety: Sim.below(8) == 7 }
+    first = show.cues.count(cue => cue.at < at)
+    place = first + Sim.below(show.cues.count(cue => cue.at == at) + 1)
+    action: Action = :light([Move { lamp, level: 100 - preset }])
+    show.cues.insert(place, Cue { at, name: "X{lamp}", description: "Crossfade", action })
+  }
+
+  show
+}
+
 // Generates noise for `any_show` to play, which often ends partway through a moment.
 pub fn any_recordings(audio: AudioFormat) -> Recordings {
   any_noise(List.filled_by(2, _ => (1 + Sim.below(2 * audio.rate)) * audio.channels))

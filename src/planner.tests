@@ -1,6 +1,8 @@
 import sim
 import system { FakeDisk }
-import ./fixtures { any_large_show, any_recordings, any_show, library_of, show_of, steady_sounds }
+import ./fixtures {
+  any_large_show, any_recordings, any_show, library_of, show_of, steady_sounds, with_crossfade,
+}
 import ./goals
 import ./light
 import ./library { Library }
@@ -129,4 +131,50 @@ test "an excess that's too large for a float to hold is planned as by a plain se
   var show = show_of(running_order)
   (show.allowance.light_cut, show.allowance.light_fade) = (5, 50)
   expect planned(show, Library()) == plain_planner.plan(show, Map())
+}
+
+// Generates a show with just a crossfade, which can be given up to two seconds but no cut.
+fn any_crossfade() -> Show {
+  with_crossfade(Show { ..any_show(), cues: [], allowance: shows.Allowance { light_fade: 200 } })
+}
+
+// Makes the chosen cues' fades longer or shorter, apart from their safety lamps'.
+fn with_fades_moved(take show: Show, amount: Int, is_chosen: fn(Int) -> Bool) -> Show {
+  for number, edit cue in show.cues {
+    if is_chosen(number) and edit cue.action is :light(moves) {
+      for edit move in moves {
+        if not show.lamps[move.lamp].is_safety { move.fade = max(move.fade + amount, 0) }
+      }
+    }
+  }
+
+  show
+}
+
+// How far the light is over its two limits, for brightness and for jumps.
+fn light_excess(show: Show) -> (F64, F64) {
+  Readings { level, jump } = plain.light(show)
+  (goals.excess(level, show.limits.brightness), goals.excess(jump, show.limits.light_jump))
+}
+
+test "a crossfade is made gentler whenever fading all of its cues would do that" (_run: u8) {
+  show = any_crossfade()
+  (written, revised) = (light_excess(show), light_excess(planned(show, Library())))
+  for fade in [25, 50, 100, 200] {
+    faded = light_excess(with_fades_moved(show, fade, _ => true))
+    if faded.0 <= written.0 and faded.1 < written.1 {
+      expect revised.0 + revised.1 < written.0 + written.1
+    }
+  }
+}
+
+test "a crossfade keeps no fade that its cues can spare, alone or together" (_run: u8) {
+  revised = planned(any_crossfade(), Library())
+  kept = light_excess(revised)
+  alone =
+    List.filled_by(revised.cues.size, own => with_fades_moved(revised, -25, cue => cue == own))
+  for shorter in alone + [with_fades_moved(revised, -25, _ => true)] {
+    (level, jump) = light_excess(shorter)
+    expect shorter == revised or level > kept.0 or jump > kept.1
+  }
 }
