@@ -35,13 +35,16 @@ type Entry {
   refused_at: [Int; 3] = [-1; 3],
 }
 
-pub data Turn { cue: Int, span: Span, task: Task, adjustment: Adjustment, entry: Int }
+pub data Choice { cue: Int, adjustment: Adjustment }
 
-// `steps` has each one that was kept, as a cue and its new adjustment. For each second of the show,
-// `changed_at` has how many steps had been kept when it last changed.
+// `choices` has the cues that are to be stepped, as they stand.
+pub data Turn { choices: List<Choice>, span: Span, task: Task, entry: Int }
+
+// `steps` has each one that was kept. For each second of the show, `changed_at` has how many steps
+// had been kept when it last changed.
 pub type Agenda {
   pub readonly adjustments: List<Adjustment>,
-  pub readonly steps: List<(Int, Adjustment)> = [],
+  pub readonly steps: List<Choice> = [],
   changed_at: List<Int>,
   entries: List<Entry>,
   tasks: List<Task>,
@@ -116,7 +119,7 @@ pub fn Agenda.turns_ready(self) -> Int { @ready.size }
 pub fn Agenda.next(edit self) -> Turn? {
   (task, _, entry) = try @ready.pop((a, b) => a < b)
   Entry { cue, span, .. } = @entries[entry]
-  Turn { cue, span, task: @tasks[task], adjustment: @adjustments[cue], entry }
+  Turn { choices: [Choice { cue, adjustment: @adjustments[cue] }], span, task: @tasks[task], entry }
 }
 
 // A treatment that was refused would be refused again, until something in the cue's reach changes.
@@ -130,12 +133,12 @@ fn Agenda.changes_in(self, span: Span) -> edit [Int] {
   @changed_at[span.start / second..span.end.ceil_div(second)]
 }
 
-// `kept` is the cue's new adjustment, or none if its step was refused.
-pub fn Agenda.finish(edit self, turn: Turn, reach: Span, kept: Adjustment?) {
+// `kept` has the new choices, and is empty if the step was refused.
+pub fn Agenda.finish(edit self, turn: Turn, reach: Span, kept: [Choice]) {
   (task, round, number) = @entries[turn.entry].next_turn
-  if kept is some(adjustment) {
-    @adjustments[turn.cue] = adjustment
-    @steps.push((turn.cue, adjustment))
+  if not kept.is_empty() {
+    for choice in kept { @adjustments[choice.cue] = choice.adjustment }
+    @steps.extend(kept)
     @changes_in(reach).fill(@steps.size)
     @entries[number].next_turn = (task, round + 1, number)
   } else {

@@ -2,28 +2,31 @@ import sim
 import ./fixtures { show_of }
 
 // Whether a step is kept depends on all the cues that overlap its own.
-fn outcome(turn: Turn, spans: [Span], adjustments: [Adjustment]) -> Adjustment? {
-  var mixture = turn.cue
+fn outcome(turn: Turn, spans: [Span], adjustments: [Adjustment]) -> List<Choice> {
+  [own] = turn.choices else panic("a sound takes its turns alone")
+  var mixture = own.cue
   for cue, span in spans {
-    if span.overlaps(spans[turn.cue]) { mixture = (31 * mixture + adjustments[cue].cut) % 1009 }
+    if span.overlaps(spans[own.cue]) { mixture = (31 * mixture + adjustments[cue].cut) % 1009 }
   }
 
   if turn.task is :soften(_, :fade) { mixture += 1 }
-  if turn.adjustment.cut == 9 or mixture % 3 == 0 { return none }
-  Adjustment { cut: turn.adjustment.cut + 1 }
+  if own.adjustment.cut == 9 or mixture % 3 == 0 { return [] }
+  [Choice { ..own, adjustment: Adjustment { cut: own.adjustment.cut + 1 } }]
 }
 
+fn span_of(turn: Turn, spans: [Span]) -> Span { spans[turn.choices[0].cue] }
+
 fn work_through(show: Show, spans: [Span], at_once: Int) -> List<Adjustment> {
-  var agenda = Agenda(show, :sound, cue => spans[cue]), running = List<(Turn, Adjustment?)>()
+  var agenda = Agenda(show, :sound, cue => spans[cue]), running = List<(Turn, List<Choice>)>()
   while not agenda.is_done() {
     while running.size < at_once and agenda.next() is some(turn) {
-      expect not running.any(((other, _)) => spans[other.cue].overlaps(spans[turn.cue]))
+      expect not running.any(((other, _)) => span_of(other, spans).overlaps(span_of(turn, spans)))
       running.push((turn, outcome(turn, spans, agenda.adjustments)))
     }
 
     (turn, kept) = running.remove(Sim.below(running.size))
-    if agenda.is_futile(turn, spans[turn.cue]) { expect kept is none }
-    agenda.finish(turn, spans[turn.cue], kept)
+    if agenda.is_futile(turn, span_of(turn, spans)) { expect kept.is_empty() }
+    agenda.finish(turn, span_of(turn, spans), kept)
   }
 
   agenda.adjustments

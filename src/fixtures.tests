@@ -127,8 +127,13 @@ pub fn with_crossfade(take show: Show) -> Show {
   at = sim.one_of(show.cues.map(cue => cue.at) + [Sim.below(400)])
   for lamp in 0..2 + Sim.below(2) {
     preset = 100 * (lamp % 2)
-    show.lamps[lamp] =
-      Lamp { name: "lamp{lamp}", lux: 100 * (4 + Sim.below(4)), preset, is_safety: Sim.below(8) == 7 }
+    show.lamps[lamp] = Lamp {
+      name: "lamp{lamp}",
+      lux: 100 * (4 + Sim.below(4)),
+      preset,
+      is_safety: Sim.below(8) == 7,
+    }
+
     first = show.cues.count(cue => cue.at < at)
     place = first + Sim.below(show.cues.count(cue => cue.at == at) + 1)
     action: Action = :light([Move { lamp, level: 100 - preset }])

@@ -121,18 +121,21 @@ pub fn Rig.end_of_effect(self, cue: Int) -> Int {
   end
 }
 
-// A change to a cue that the rig hasn't yet taken on.
+// A change to some cues that the rig hasn't yet taken on.
 pub type Proposal { ramps: List<(Place, Ramp)>, change: Change }
 
 pub fn Proposal.new() -> Proposal { Proposal { ramps: [], change: Change() } }
 
+pub fn Proposal.clear(edit self) {
+  @ramps.clear()
+  @change.clear()
+}
+
 pub fn Proposal.turns(edit self) -> edit [Turn] { @change.finish() }
 
-// Makes `proposal` the change to a cue's moves that `revise` gives, from a move's number and the
-// time until its lamp's next cue or the show's end.
+// Adds to `proposal` the change to a cue's moves that `revise` gives, from a move's number and the
+// time until its lamp's next cue or the show's end. A proposal may change each lamp only once.
 pub fn Rig.propose(self, cue: Int, edit proposal: Proposal, revise: fn(Int, Int) -> Move) {
-  proposal.ramps.clear()
-  proposal.change.clear()
   for number, first in @places[cue] {
     track = @tracks[first.lamp]
     var place = first, was = track.ramps[place.ramp]

@@ -1,5 +1,5 @@
 // Tries out changes to the light cues. Only the lines that a change bends are weighed again.
-import ./agenda { Remedy }
+import ./agenda { Choice, Remedy }
 import ./gap_list { GapList }
 import ./glare { Excess }
 import ./goals { Forecast, Goal, Outcome }
@@ -42,11 +42,13 @@ pub fn LightDesk.new(show: Show, take rig: Rig) -> LightDesk {
 pub LightDesk is Desk {
   fn cut_step(self) -> Int { 5 }  // percent
 
-  fn reach(self, cue: Int) -> Span {
-    Span { start: @show.cues[cue].at, end: @rig.end_of_effect(cue) + tenth }.until(@show.length)
+  fn reach(self, choices: [Choice]) -> Span {
+    var end = 0
+    for choice in choices { end = max(end, @rig.end_of_effect(choice.cue)) }
+    Span { start: @show.cues[choices[0].cue].at, end: end + tenth }.until(@show.length)
   }
 
-  fn may_help(edit self, _cue: Int, reach: Span, measure: Measure, _remedy: Remedy) -> Bool {
+  fn may_help(edit self, reach: Span, measure: Measure, _remedy: Remedy) -> Bool {
     @seek(reach.start)
     excess = @excess_until(reach.end)
     (if measure.is_jump { excess.jump } else { excess.level }) > 0
@@ -58,11 +60,14 @@ pub LightDesk is Desk {
 
   fn least_gain(self, _remedy: Remedy, _amount: Int) -> F64 { 1.0 }
 
-  fn try_change(edit self, cue: Int, reach: Span, adjustment: Adjustment, goal: Goal) -> Bool {
-    :light(moves) = @show.cues[cue].action else panic("it's a light cue")
-    @rig.propose(cue, edit @proposal, (number, time_left) => {
-      revision.revise_move(@show, moves[number], adjustment, time_left)
-    })
+  fn try_change(edit self, choices: [Choice], reach: Span, goal: Goal) -> Bool {
+    @proposal.clear()
+    for Choice { cue, adjustment } in choices {
+      :light(moves) = @show.cues[cue].action else panic("it's a light cue")
+      @rig.propose(cue, edit @proposal, (number, time_left) => {
+        revision.revise_move(@show, moves[number], adjustment, time_left)
+      })
+    }
 
     @seek(reach.start)
     turns = @proposal.turns()

@@ -1,6 +1,6 @@
 // Searches for lower levels and longer fades, a small step at a time. Every step is measured, since
 // softening a cue can do harm: quieter music makes a bang stand out more.
-import ./agenda { Agenda, Remedy, Turn }
+import ./agenda { Agenda, Choice, Remedy, Turn }
 import ./goals { Goal }
 import ./readings { Measure }
 import ./revision { Adjustment }
@@ -13,12 +13,11 @@ pub trait Desk {
   // The smallest step of a cut.
   cut_step(self) -> Int
 
-  // The span whose readings depend on a cue.
-  reach(self, cue: Int) -> Span
+  // The span whose readings depend on some cues, which have the same time.
+  reach(self, choices: [Choice]) -> Span
 
   // This is false only if the remedy could change no reading that's over the measure's limit.
-  may_help(edit self, cue: Int, reach: Span, measure: Measure, remedy: Remedy) -> Bool
-    fails Self.Failure
+  may_help(edit self, reach: Span, measure: Measure, remedy: Remedy) -> Bool fails Self.Failure
 
   // How far each remedy could go, in all.
   allowance(self, cue: Int) -> Adjustment
@@ -26,32 +25,31 @@ pub trait Desk {
   // The factor by which a step has to lower some reading.
   least_gain(self, remedy: Remedy, amount: Int) -> F64
 
-  // Keeps a cue's new adjustment if that meets the goal, and returns whether it did.
-  try_change(edit self, cue: Int, reach: Span, adjustment: Adjustment, goal: Goal) -> Bool
-    fails Self.Failure
+  // Keeps all of the new choices if that meets the goal, and returns whether it did.
+  try_change(edit self, choices: [Choice], reach: Span, goal: Goal) -> Bool fails Self.Failure
 }
 
 // Returns an adjustment for each of the show's cues, which is empty for other departments' cues.
 pub fn run<D: Desk>(take agenda: Agenda, take desk: D) -> List<Adjustment> fails D.Failure {
   while agenda.next() is some(turn) {
-    reach = desk.reach(turn.cue)
-    kept = if agenda.is_futile(turn, reach) { none } else { take_turn(edit desk, turn, reach) }
+    reach = desk.reach(turn.choices)
+    kept = if agenda.is_futile(turn, reach) {
+      List<Choice>()
+    } else {
+      take_turn(edit desk, turn, reach)
+    }
+
     agenda.finish(turn, reach, kept)
   }
 
   agenda.adjustments
 }
 
-// Returns the cue's new adjustment, unless its step is refused.
-pub fn take_turn<D: Desk>(edit desk: D, turn: Turn, reach: Span) -> Adjustment? fails D.Failure {
+// Returns the new choices, or an empty list if the step is refused.
+pub fn take_turn<D: Desk>(edit desk: D, turn: Turn, reach: Span) -> List<Choice> fails D.Failure {
   match turn.task {
-    :soften(measure, remedy) => soften(edit desk, turn, reach, measure, remedy)
-    :give_back(remedy) => {
-      proposed = moved(turn.adjustment, remedy, -step_size(desk, remedy), turn.adjustment)
-      is_kept =
-        proposed != turn.adjustment and desk.try_change(turn.cue, reach, proposed, :do_no_harm)
-      if is_kept { proposed } else { none }
-    }
+    :soften(measure, remedy) => soften(edit desk, turn.choices, reach, measure, remedy)
+    :give_back(remedy) => give_back(edit desk, turn.choices, reach, remedy)
   }
 }
 
@@ -62,31 +60,42 @@ fn step_size<D: Desk>(desk: D, remedy: Remedy) -> Int {
 // A small step may do nothing, as when a sound opens with silence, so larger ones are tried too.
 fn soften<D: Desk>(
   edit desk: D,
-  turn: Turn,
+  choices: [Choice],
   reach: Span,
   measure: Measure,
   remedy: Remedy,
-) -> Adjustment? fails D.Failure {
-  allowance = desk.allowance(turn.cue)
-  var amount = step_size(desk, remedy), proposed = moved(turn.adjustment, remedy, amount, allowance)
-  if proposed == turn.adjustment or not desk.may_help(turn.cue, reach, measure, remedy) {
-    return none
-  }
+) -> List<Choice> fails D.Failure {
+  var amount = step_size(desk, remedy), proposed = moved(desk, choices, remedy, amount)
+  if proposed == choices or not desk.may_help(reach, measure, remedy) { return [] }
 
   loop {
     goal: Goal = :relieve(measure, desk.least_gain(remedy, amount))
-    if desk.try_change(turn.cue, reach, proposed, goal) { return proposed }
+    if desk.try_change(proposed, reach, goal) { return proposed }
     amount *= 2
-    larger = moved(turn.adjustment, remedy, amount, allowance)
-    if larger == proposed { return none }
+    larger = moved(desk, choices, remedy, amount)
+    if larger == proposed { return [] }
     proposed = larger
   }
 }
 
-// Moves a remedy by `amount`, or as far as it can go.
-fn moved(from: Adjustment, remedy: Remedy, amount: Int, most: Adjustment) -> Adjustment {
-  match remedy {
-    :cut => Adjustment { ..from, cut: (from.cut + amount).clamp(0, most.cut) }
-    :fade => Adjustment { ..from, extra_fade: (from.extra_fade + amount).clamp(0, most.extra_fade) }
-  }
+fn give_back<D: Desk>(edit desk: D, choices: [Choice], reach: Span, remedy: Remedy) -> List<Choice>
+    fails D.Failure {
+  proposed = moved(desk, choices, remedy, -step_size(desk, remedy))
+  if proposed != choices and desk.try_change(proposed, reach, :do_no_harm) { proposed } else { [] }
+}
+
+// Moves each cue's remedy by `amount`, or as far as it can go.
+fn moved<D: Desk>(desk: D, choices: [Choice], remedy: Remedy, amount: Int) -> List<Choice> {
+  choices.map(choice => {
+    (from, most) = (choice.adjustment, desk.allowance(choice.cue))
+    adjustment = match remedy {
+      :cut => Adjustment { ..from, cut: (from.cut + amount).clamp(0, most.cut) }
+      :fade => Adjustment {
+        ..from,
+        extra_fade: (from.extra_fade + amount).clamp(0, most.extra_fade),
+      }
+    }
+
+    Choice { ..choice, adjustment }
+  })
 }

@@ -2,7 +2,7 @@
 // mixed where its bounds leave a doubt. So each verdict is the one that mixing everything would
 // give.
 import io
-import ./agenda { Remedy }
+import ./agenda { Choice, Remedy }
 import ./bounds { Scale, Shift }
 import ./goals { Forecast, Goal, Outcome }
 import ./mix_cache { MixCache }
@@ -96,13 +96,17 @@ fn Piece.may_be_over(self, measure: Measure) -> Bool {
   if measure.is_jump { @may_jump } else { @may_be_loud }
 }
 
+fn only(choices: [Choice]) -> Choice {
+  [choice] = choices else panic("sounds are changed one at a time")
+  choice
+}
+
 pub SoundDesk is Desk {
   fn cut_step(self) -> Int { 1 }  // dB
 
-  fn reach(self, cue: Int) -> Span { reach_of(@show, @mixer.span_of(cue)) }
+  fn reach(self, choices: [Choice]) -> Span { reach_of(@show, @mixer.span_of(only(choices).cue)) }
 
-  fn may_help(edit self, _cue: Int, reach: Span, measure: Measure, remedy: Remedy) -> Bool
-      fails io.Error {
+  fn may_help(edit self, reach: Span, measure: Measure, remedy: Remedy) -> Bool fails io.Error {
     longest_fade = reach.until(reach.start + @show.allowance.sound_fade + history)
     span = if remedy is :fade { longest_fade } else { reach }
     for number, part in span.pieces(moments_per_piece) {
@@ -128,8 +132,8 @@ pub SoundDesk is Desk {
     F64(10).pow(F64(amount) / F64(4 * @most_at_once) / 10.0)
   }
 
-  fn try_change(edit self, cue: Int, _reach: Span, adjustment: Adjustment, goal: Goal) -> Bool
-      fails io.Error {
+  fn try_change(edit self, choices: [Choice], _reach: Span, goal: Goal) -> Bool fails io.Error {
+    Choice { cue, adjustment } = only(choices)
     (was, now) = (@faders[cue], @fader_for(cue, adjustment))
     if now == was { return goal.is_met_by(Outcome {}) }
     @proposed[cue] = now

@@ -1,7 +1,7 @@
 // Searches the sound cues on all cores. Each core has a desk of its own, and they share the agenda.
 import cores
 import tasks
-import ./agenda { Agenda, Turn }
+import ./agenda { Agenda, Choice, Turn }
 import ./mixer { Mixer, bytes_worth_sharing }
 import ./revision { Adjustment }
 import ./search
@@ -55,7 +55,7 @@ fn Worker.take_turns(take self, changed: tasks.Notify) {
 }
 
 fn Worker.take_turn(edit self, job: Job) {
-  for (cue, adjustment) in job.steps { @desk.adopt(cue, adjustment) }
+  for step in job.steps { @desk.adopt(step.cue, step.adjustment) }
   @steps_seen += job.steps.size
   bytes_before = @desk.bytes_mixed
   kept = search.take_turn(edit @desk, job.turn, job.turn.span)
@@ -63,7 +63,7 @@ fn Worker.take_turn(edit self, job: Job) {
 }
 
 // A turn, and the steps that have been kept since its worker last had one.
-data Job { turn: Turn, steps: List<(Int, Adjustment)> }
+data Job { turn: Turn, steps: List<Choice> }
 
 type Order = job(Job) | stop
 
@@ -104,12 +104,12 @@ fn SharedAgenda.start_job(edit self, steps_seen: Int) -> Job? {
       return Job { turn, steps: copy @agenda.steps[steps_seen..] }
     }
 
-    @agenda.finish(turn, turn.span, none)
+    @agenda.finish(turn, turn.span, [])
   }
 }
 
 // This wakes nobody, since its caller goes straight on to `next`, which does.
-fn SharedAgenda.finish(edit self, turn: Turn, kept: Adjustment?, was_costly: Bool) {
+fn SharedAgenda.finish(edit self, turn: Turn, kept: [Choice], was_costly: Bool) {
   @agenda.finish(turn, turn.span, kept)
   @running -= 1
   @is_paused = @may_pause and was_costly and @running == 0 and @agenda.turns_ready() == 1
