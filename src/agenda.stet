@@ -6,33 +6,39 @@ import ./revision { Adjustment }
 import ./shows { Show }
 import ./timeline { Span, second }
 
-pub type Remedy = cut | fade
+// A joint fade is one for all the light cues that have the same time, as in a crossfade.
+pub type Remedy = cut | fade | joint_fade
 
 pub type Task = soften(Measure, Remedy) | give_back(Remedy)
 
+fn Task.is_joint(self) -> Bool { self is :soften(_, :joint_fade) | :give_back(:joint_fade) }
+
 // Levels come first, since a lower level is also a smaller jump. A jump is met by a fade if it can
-// be, since that leaves the rest of the cue as it was designed.
-table treatments(department: Department) -> [Task; 3] {
+// be, since that leaves the rest of the cue as it was designed. Cues are faded alone first, so
+// that those beside them are left as they are if that will do.
+table treatments(department: Department) -> [Task] {
   :sound => [:soften(:loudness, :cut), :soften(:sound_jump, :fade), :soften(:sound_jump, :cut)]
-  :light => [:soften(:brightness, :cut), :soften(:light_jump, :fade), :soften(:light_jump, :cut)]
+  :light => [:soften(:brightness, :cut), :soften(:light_jump, :fade), :soften(:light_jump, :joint_fade), :soften(:light_jump, :cut)]
 }
 
 // A later step can make an earlier one needless.
-const last_pass: List<Task> = [:give_back(:cut), :give_back(:fade)]
+const last_pass: List<Task> = [:give_back(:cut), :give_back(:fade), :give_back(:joint_fade)]
 
 // A turn's place in a pass: the numbers of its task, its round and its entry.
 type Place = (Int, Int, Int)
 
 // One of the department's cues. `outlasted_by` is the nearest earlier entry whose span ends later,
 // or -1. `waiting` has the entries that can't go until this one has had its next turn, and
-// `refused_at` has how many steps had been kept when each treatment was last refused.
+// `refused_at` has how many steps had been kept when each treatment was last refused. The first
+// of several light cues with the same time takes their joint turns, and has the rest as `partners`.
 type Entry {
   cue: Int,
+  partners: List<Int> = [],
   span: Span,
   outlasted_by: Int,
   next_turn: Place = (0, 0, 0),
   waiting: List<Int> = [],
-  refused_at: [Int; 3] = [-1; 3],
+  refused_at: [Int; 4] = [-1; 4],
 }
 
 pub data Choice { cue: Int, adjustment: Adjustment }
@@ -69,6 +75,7 @@ pub fn Agenda.new(show: Show, department: Department, span_of: fn(Int) -> Span) 
     entries.push(Entry { cue, span, outlasted_by: earlier })
   }
 
+  if department is :light { find_partners(show, edit entries) }
   var agenda = Agenda {
     adjustments: List.filled(show.cues.size, Adjustment {}),
     changed_at: List.filled(show.length.ceil_div(second), 0),
@@ -78,6 +85,18 @@ pub fn Agenda.new(show: Show, department: Department, span_of: fn(Int) -> Span) 
 
   agenda.begin_pass()
   agenda
+}
+
+fn find_partners(show: Show, edit entries: [Entry]) {
+  var first = 0
+  for number in 1..entries.size {
+    cue = entries[number].cue
+    if show.cues[cue].at == show.cues[entries[first].cue].at {
+      entries[first].partners.push(cue)
+    } else {
+      first = number
+    }
+  }
 }
 
 fn Agenda.begin_pass(edit self) {
@@ -118,8 +137,18 @@ pub fn Agenda.turns_ready(self) -> Int { @ready.size }
 
 pub fn Agenda.next(edit self) -> Turn? {
   (task, _, entry) = try @ready.pop((a, b) => a < b)
-  Entry { cue, span, .. } = @entries[entry]
-  Turn { choices: [Choice { cue, adjustment: @adjustments[cue] }], span, task: @tasks[task], entry }
+  Entry { cue, partners, span, .. } = @entries[entry]
+  var choices: List<Choice> = [@choice_for(cue)]
+  if @tasks[task].is_joint() { choices += partners.map(partner => @choice_for(partner)) }
+  Turn { choices, span, task: @tasks[task], entry }
+}
+
+fn Agenda.choice_for(self, cue: Int) -> Choice { Choice { cue, adjustment: @adjustments[cue] } }
+
+// An entry with no partners skips the joint tasks.
+fn Agenda.task_after(self, task: Int, entry: Entry) -> Int {
+  is_skipped = entry.partners.is_empty() and @tasks.get(task + 1) is some(next) and next.is_joint()
+  if is_skipped { task + 2 } else { task + 1 }
 }
 
 // A treatment that was refused would be refused again, until something in the cue's reach changes.
@@ -143,7 +172,7 @@ pub fn Agenda.finish(edit self, turn: Turn, reach: Span, kept: [Choice]) {
     @entries[number].next_turn = (task, round + 1, number)
   } else {
     @entries[number].refused_at[task] = @steps.size
-    @entries[number].next_turn = (task + 1, 0, number)
+    @entries[number].next_turn = (@task_after(task, @entries[number]), 0, number)
   }
 
   if @entries[number].next_turn.0 < @tasks.size { @queue(number) } else { @unfinished -= 1 }

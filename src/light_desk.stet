@@ -61,6 +61,8 @@ pub LightDesk is Desk {
   fn least_gain(self, _remedy: Remedy, _amount: Int) -> F64 { 1.0 }
 
   fn try_change(edit self, choices: [Choice], reach: Span, goal: Goal) -> Bool {
+    // If cues with the same time share a lamp, only the last has time to fade it. So a joint fade
+    // changes no lamp twice.
     @proposal.clear()
     for Choice { cue, adjustment } in choices {
       :light(moves) = @show.cues[cue].action else panic("it's a light cue")

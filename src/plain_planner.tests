@@ -11,36 +11,50 @@ type Search { show: read Show, recordings: read Recordings, adjustments: List<Ad
 // The readings that a step affects, without it and with it.
 type Trial { adjustments: List<Adjustment>, before: Readings, after: Readings }
 
-// Each is a measure, and whether it's met by a cut rather than a fade.
-const treatments: List<(Measure, Bool)> = [
-  (:loudness, true),
-  (:sound_jump, false),
-  (:sound_jump, true),
-  (:brightness, true),
-  (:light_jump, false),
-  (:light_jump, true),
+type Way = cut | fade | fade_together
+
+const treatments: List<(Measure, Way)> = [
+  (:loudness, :cut),
+  (:sound_jump, :fade),
+  (:sound_jump, :cut),
+  (:brightness, :cut),
+  (:light_jump, :fade),
+  (:light_jump, :fade_together),
+  (:light_jump, :cut),
 ]
 
 pub fn plan(show: Show, recordings: Recordings) -> Show {
   var search = Search { show, recordings, adjustments: show.cues.map(_ => Adjustment {}) }
   loop {
     before = copy search.adjustments
-    for (measure, is_cut) in treatments {
-      var cues = cues_for(show, measure)
-      while not cues.is_empty() { cues.retain(cue => search.soften(cue, measure, is_cut)) }
+    for (measure, way) in treatments {
+      var groups = groups_for(show, measure, way)
+      while not groups.is_empty() {
+        groups.retain(cues => search.soften(cues, measure, way is :cut))
+      }
     }
 
     if search.adjustments == before { break }
   }
 
   for measure in [Measure.loudness, Measure.brightness] {
-    for is_cut in [true, false] {
-      var cues = cues_for(show, measure)
-      while not cues.is_empty() { cues.retain(cue => search.give_back(cue, measure, is_cut)) }
+    for way in Way.all {
+      var groups = groups_for(show, measure, way)
+      while not groups.is_empty() {
+        groups.retain(cues => search.give_back(cues, measure, way is :cut))
+      }
     }
   }
 
   revision.revise(show, search.adjustments)
+}
+
+// The cues that are changed at once: each by itself, or else light cues with the same time.
+fn groups_for(show: Show, measure: Measure, way: Way) -> List<List<Int>> {
+  cues = cues_for(show, measure)
+  if way is not :fade_together { return cues.map(cue => [cue].list()) }
+  if measure.department is :sound { return [] }
+  cues.group_by(cue => show.cues[cue].at).values().filter(group => group.size > 1)
 }
 
 fn cues_for(show: Show, measure: Measure) -> List<Int> {
@@ -55,10 +69,10 @@ fn step_size(measure: Measure, is_cut: Bool) -> Int {
   if not is_cut { 25 } else if measure.department is :sound { 1 } else { 5 }
 }
 
-fn Search.soften(edit self, cue: Int, measure: Measure, is_cut: Bool) -> Bool {
+fn Search.soften(edit self, cues: [Int], measure: Measure, is_cut: Bool) -> Bool {
   var amount = step_size(measure, is_cut)
   loop {
-    trial = @trial(cue, is_cut, amount) else return false
+    trial = @trial(cues, is_cut, amount) else return false
     is_sound_cut = is_cut and measure.department is :sound
     factor = if is_sound_cut { F64(10).pow(F64(amount) / F64(4 * @crowd()) / 10.0) } else { 1.0 }
     limit = plain.limit(@show, measure)
@@ -75,16 +89,20 @@ fn Search.soften(edit self, cue: Int, measure: Measure, is_cut: Bool) -> Bool {
       return true
     }
 
-    if amount >= @allowance_left(cue, is_cut) { return false }
+    if cues.all(cue => amount >= @allowance_left(cue, is_cut)) { return false }
     amount *= 2
   }
 }
 
-fn Search.give_back(edit self, cue: Int, measure: Measure, is_cut: Bool) -> Bool {
-  trial = @trial(cue, is_cut, -step_size(measure, is_cut)) else return false
-  if pair_of(measure).any(each => @relief(trial, each) < 0.0) { return false }
-  @adjustments = trial.adjustments
-  true
+// If several cues can't give back a step together, each is asked by itself.
+fn Search.give_back(edit self, cues: [Int], measure: Measure, is_cut: Bool) -> Bool {
+  trial = @trial(cues, is_cut, -step_size(measure, is_cut)) else return false
+  if pair_of(measure).all(each => @relief(trial, each) >= 0.0) {
+    @adjustments = trial.adjustments
+    return true
+  }
+
+  cues.size > 1 and cues.map(cue => @give_back([cue], measure, is_cut)).has(true)
 }
 
 fn pair_of(measure: Measure) -> List<Measure> {
@@ -134,17 +152,24 @@ fn Search.allowance_left(self, cue: Int, is_cut: Bool) -> Int {
   if is_cut { allowed.light_cut - used.cut } else { allowed.light_fade - used.extra_fade }
 }
 
-// Returns none if the cue can go no further.
-fn Search.trial(self, cue: Int, is_cut: Bool, amount: Int) -> Trial? {
+// Returns none if the cues can go no further.
+fn Search.trial(self, cues: [Int], is_cut: Bool, amount: Int) -> Trial? {
   var adjustments = copy @adjustments
-  edit setting = if is_cut { adjustments[cue].cut } else { adjustments[cue].extra_fade }
-  setting += amount.clamp(-setting, @allowance_left(cue, is_cut))
+  for cue in cues {
+    edit setting = if is_cut { adjustments[cue].cut } else { adjustments[cue].extra_fade }
+    setting += amount.clamp(-setting, @allowance_left(cue, is_cut))
+  }
+
   if adjustments == @adjustments { return none }
 
   current = revision.revise(@show, @adjustments)
   proposed = revision.revise(@show, adjustments)
-  end = min(@end_of_change(cue, current, proposed), @show.length)
-  Trial { adjustments, before: @scan(current, cue, end), after: @scan(proposed, cue, end) }
+  var end = 0
+  for cue in cues {
+    end = max(end, min(@end_of_change(cue, current, proposed), @show.length))
+  }
+
+  Trial { adjustments, before: @scan(current, cues[0], end), after: @scan(proposed, cues[0], end) }
 }
 
 // The readings of a cue's department, from that cue until `end`.

@@ -48,6 +48,18 @@ test "a stage that's too bright is dimmed, apart from its safety lamp" {
   )
 }
 
+test "a cue that shares a crossfade's time is left alone if it needs no fade" {
+  written = """
+    lamp day 600 preset 100
+    0:05 light L1 day=0 "x"
+    0:05 light L2 wash=1 "x"
+    0:05 light L3 spot=40 "x"
+    0:10 end
+    """
+  expected = written.replace("=0", "=0/0.5").replace("=40", "=40/0.5")
+  expect planned(show_of(written), Library()).cues == show_of(expected).cues
+}
+
 test "sounds that are only too loud together share the cut" {
   var show = show_with(["0:01 sound S1 horn.raw", "0:01 sound S2 horn.raw"])
   show.limits.sound_jump = 90
@@ -95,6 +107,12 @@ test "the plan is the one that a plain search finds" (_run: u8) {
   room = sim.one_of([1 << 20, 1 << 20, 300, 0])
   expect planned(show, library_of(recordings, show.audio), room)
     == plain_planner.plan(show, recordings)
+}
+
+test "so is the plan for a crossfade among other cues" (_run: u8) {
+  show = with_crossfade(any_show())
+  recordings = any_recordings(show.audio)
+  expect planned(show, library_of(recordings, show.audio)) == plain_planner.plan(show, recordings)
 }
 
 test "so is the plan for sounds that are estimated in several pieces" (_run: u8) {

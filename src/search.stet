@@ -81,7 +81,11 @@ fn soften<D: Desk>(
 fn give_back<D: Desk>(edit desk: D, choices: [Choice], reach: Span, remedy: Remedy) -> List<Choice>
     fails D.Failure {
   proposed = moved(desk, choices, remedy, -step_size(desk, remedy))
-  if proposed != choices and desk.try_change(proposed, reach, :do_no_harm) { proposed } else { [] }
+  if proposed != choices and desk.try_change(proposed, reach, :do_no_harm) { return proposed }
+  if choices.size == 1 { return [] }
+
+  // What the cues have given back together may have left one of them with more to spare.
+  choices.flat_map(choice => give_back(edit desk, [choice], desk.reach([choice]), remedy))
 }
 
 // Moves each cue's remedy by `amount`, or as far as it can go.
@@ -90,7 +94,7 @@ fn moved<D: Desk>(desk: D, choices: [Choice], remedy: Remedy, amount: Int) -> Li
     (from, most) = (choice.adjustment, desk.allowance(choice.cue))
     adjustment = match remedy {
       :cut => Adjustment { ..from, cut: (from.cut + amount).clamp(0, most.cut) }
-      :fade => Adjustment {
+      :fade | :joint_fade => Adjustment {
         ..from,
         extra_fade: (from.extra_fade + amount).clamp(0, most.extra_fade),
       }
