@@ -491,3 +491,42 @@ test "a crossfade around a scene keeps its safety lamp, and the allowance" with 
     expect run_command("plan show sounds out") == CommandResult { stdout: expected }
   })
 }
+
+test "birds in one scene don't get the music cut in another" with scenarios {
+  lines = """
+    allow sound-cut 6
+    0:00 sound S1 music.raw level -30 "Quiet music"
+    0:02 sound S2 bang.raw "Bang"\n
+    """
+  birds = List.filled_by(20, n => "0:20 sound B{n + 1} bang.raw level -60 \"Birds\"\n").join("")
+  expected = """
+    AS WRITTEN
+    measure        peak       at     limit  over for
+    loudness    -5.7 dB  0:02.09  -18.0 dB    1.09 s
+    sound jump  30.3 dB  0:02.09   60.0 dB       0 s
+    brightness    0 lux  0:00.00   900 lux       0 s
+    light jump    0 lux  0:00.00    40 lux       0 s
+
+       from       to  over in      peak  cues
+    0:02.00  0:03.09  loudness  -5.7 dB  S2
+
+    CHANGES
+    0:02.00  S2  bang.raw  level 0 -> -6 dB
+
+    AS REVISED
+    measure         peak       at     limit  over for
+    loudness    -11.5 dB  0:02.09  -18.0 dB    1.05 s
+    sound jump   24.5 dB  0:02.09   60.0 dB       0 s
+    brightness     0 lux  0:00.00   900 lux       0 s
+    light jump     0 lux  0:00.00    40 lux       0 s
+
+       from       to  over in       peak  cues
+    0:02.02  0:03.07  loudness  -11.5 dB  S2\n
+    """
+  with_tool(() => {
+    write_file("show", short_heading.replace("jump 12", "jump 60") + "{lines}{birds}0:30 end\n")
+    write_file("sounds/music.raw", "@".repeat(1000))
+    write_sound("bang.raw")
+    expect run_command("plan show sounds out") == CommandResult { stdout: expected }
+  })
+}
