@@ -10,6 +10,7 @@ import ./plain
 import ./plain_planner
 import ./readings { Measure, Readings, Thresholds }
 import ./report
+import ./shows { Allowance, Cue }
 import ./sound
 import ./surprises { Surprise }
 import ./survey
@@ -153,7 +154,7 @@ test "an excess that's too large for a float to hold is planned as by a plain se
 
 // Generates a show with just a crossfade, which can be given up to two seconds but no cut.
 fn any_crossfade() -> Show {
-  with_crossfade(Show { ..any_show(), cues: [], allowance: shows.Allowance { light_fade: 200 } })
+  with_crossfade(Show { ..any_show(), cues: [], allowance: Allowance { light_fade: 200 } })
 }
 
 // Makes the chosen cues' fades longer or shorter, apart from their safety lamps'.
@@ -195,4 +196,21 @@ test "a crossfade keeps no fade that its cues can spare, alone or together" (_ru
     (level, jump) = light_excess(shorter)
     expect shorter == revised or level > kept.0 or jump > kept.1
   }
+}
+
+// Generates some sound cues from a moment on, which may end with a crowd.
+fn any_sounds_from(start: Int) -> List<Cue> {
+  var cues = any_show().cues.filter(cue => cue.action is :sound(_))
+  if cues.last() is some(last) { cues += List.filled(sim.one_of([0, 3, 20]), last) }
+  cues.map(cue => Cue { ..cue, at: start + cue.at })
+}
+
+test "sounds on either side of two silent seconds are planned as if by themselves" (_run: u8) {
+  set_time_limit(120s)
+  show = Show { ..any_show(), cues: any_sounds_from(0), length: 1400 }
+  library = library_of(any_recordings(show.audio), show.audio)
+  silent_from = Mixer(show, library).passages.last()?.span.end else 0
+  later = Show { ..show, cues: any_sounds_from(silent_from + 200) }
+  expect planned(Show { ..show, cues: show.cues + later.cues }, library).cues
+    == planned(show, library).cues + planned(later, library).cues
 }
