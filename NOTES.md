@@ -1,9 +1,7 @@
 # Notes
 
 ## Open questions
-- **How little may a sound add to a loud moment, and still be cut for it?** For now, about a quarter
-  of an equal share among the most sounds that ever play at once. So a crowd of sounds in one scene
-  can get quiet music cut in another. Counting only the nearby sounds would change existing plans.
+None.
 
 ## Rules that must always hold
 1. Every peak, and the time given for it, is exactly what a plain scan finds.
@@ -18,6 +16,7 @@
 9. A safety lamp never gets dimmer unless the report lists a cue of the crew's that lowered it.
 10. Cues that are faded together keep their order, their times and their safety lamps, and each
     stays within the allowance.
+11. Sounds on either side of two seconds in which no sound plays never change each other's plan.
 
 ## Other rules
 - A reading that's exactly at a limit isn't over it. The report rounds to 0.1 dB after comparing.
@@ -30,6 +29,8 @@
 - The mix isn't clipped, so overlapping sounds can read above 0 dB.
 - The planner steps by 1 dB, 5% of a lamp's written level or 0.25 s, and cuts no sound below -60 dB.
   A cue's lamps, other than safety lamps, are cut by the same share.
+- A sound is only cut for a loud moment if it adds about a quarter of an equal share, among the most
+  sounds that play at once while it plays.
 - Light cues with the same time are faded alone first, then all together, and only then cut for a
   jump. Needless fade is given back by each alone, or by all together, but not by just some of them.
 - A lengthened fade ends by the end of its sound, or by its lamp's next cue or the show's end.

@@ -11,4 +11,4 @@ time "$1" plan "$folder/show.txt" "$folder/sounds" "$folder/out" >> "$folder/rep
 
 # This sum came from a planner that mixed every step in full.
 sum=$(cat "$folder/report" "$folder/out/show.txt" "$folder/out/guide.txt" | cksum)
-[ "$sum" = "1119184919 2468021" ] || { echo "the answers have changed"; exit 1; }
+[ "$sum" = "307795307 2468056" ] || { echo "the answers have changed"; exit 1; }

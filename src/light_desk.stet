@@ -58,7 +58,7 @@ pub LightDesk is Desk {
     Adjustment { cut: @show.allowance.light_cut, extra_fade: @show.allowance.light_fade }
   }
 
-  fn least_gain(self, _remedy: Remedy, _amount: Int) -> F64 { 1.0 }
+  fn least_gain(self, _choices: [Choice], _remedy: Remedy, _amount: Int) -> F64 { 1.0 }
 
   fn try_change(edit self, choices: [Choice], reach: Span, goal: Goal) -> Bool {
     // If cues with the same time share a lamp, only the last has time to fade it. So a joint fade

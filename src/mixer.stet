@@ -325,6 +325,8 @@ pub fn Mixer.span_of(self, cue: Int) -> Span {
   @voices[@voices.partition_point(voice => voice.cue < cue)].span
 }
 
-pub fn Mixer.most_at_once(self) -> Int {
-  @passages.map(passage => passage.voices.size).max() else 0
+// The most sounds that play together in a span.
+pub fn Mixer.most_at_once(self, span: Span) -> Int {
+  numbers = score.passages_in(@passages, span)
+  @passages[numbers.start..numbers.end].map(passage => passage.voices.size).max() else 0
 }

@@ -74,7 +74,12 @@ fn Search.soften(edit self, cues: [Int], measure: Measure, is_cut: Bool) -> Bool
   loop {
     trial = @trial(cues, is_cut, amount) else return false
     is_sound_cut = is_cut and measure.department is :sound
-    factor = if is_sound_cut { F64(10).pow(F64(amount) / F64(4 * @crowd()) / 10.0) } else { 1.0 }
+    factor = if is_sound_cut {
+      F64(10).pow(F64(amount) / F64(4 * @crowd(cues[0])) / 10.0)
+    } else {
+      1.0
+    }
+
     limit = plain.limit(@show, measure)
     var lowers_some = false
     for at, value in trial.before.values(measure) {
@@ -127,13 +132,14 @@ fn Search.length_of(self, cue: Int) -> Int {
   samples.size.ceil_div(@show.audio.rate * @show.audio.channels / 100)
 }
 
-// The most sounds that play at once.
-fn Search.crowd(self) -> Int {
+// The most sounds that play at once while this cue's does.
+fn Search.crowd(self, cue: Int) -> Int {
   var most = 0
-  for cue in @show.cues {
+  for elapsed in 0..@length_of(cue) {
+    moment = @show.cues[cue].at + elapsed
     var playing = 0
     for index, other in @show.cues {
-      if other.at <= cue.at < other.at + @length_of(index) { playing += 1 }
+      if other.at <= moment < other.at + @length_of(index) { playing += 1 }
     }
 
     most = max(most, playing)

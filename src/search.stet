@@ -23,7 +23,7 @@ pub trait Desk {
   allowance(self, cue: Int) -> Adjustment
 
   // The factor by which a step has to lower some reading.
-  least_gain(self, remedy: Remedy, amount: Int) -> F64
+  least_gain(self, choices: [Choice], remedy: Remedy, amount: Int) -> F64
 
   // Keeps all of the new choices if that meets the goal, and returns whether it did.
   try_change(edit self, choices: [Choice], reach: Span, goal: Goal) -> Bool fails Self.Failure
@@ -69,7 +69,7 @@ fn soften<D: Desk>(
   if proposed == choices or not desk.may_help(reach, measure, remedy) { return [] }
 
   loop {
-    goal: Goal = :relieve(measure, desk.least_gain(remedy, amount))
+    goal: Goal = :relieve(measure, desk.least_gain(choices, remedy, amount))
     if desk.try_change(proposed, reach, goal) { return proposed }
     amount *= 2
     larger = moved(desk, choices, remedy, amount)

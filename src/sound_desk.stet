@@ -30,7 +30,6 @@ pub type SoundDesk {
   show: read Show,
   mixer: read Mixer,
   sketch: read Sketch,
-  most_at_once: Int,
   scale: Scale,
   faders: List<Fader>,
   proposed: List<Fader>,
@@ -43,8 +42,8 @@ pub type SoundDesk {
 }
 
 pub fn SoundDesk.new(show: Show, mixer: Mixer, sketch: Sketch) -> SoundDesk {
-  (faders, scale, most_at_once) = (score.faders(show), Scale.of(show), mixer.most_at_once())
-  SoundDesk { show, mixer, sketch, most_at_once, scale, faders, proposed: faders }
+  (faders, scale) = (score.faders(show), Scale.of(show))
+  SoundDesk { show, mixer, sketch, scale, faders, proposed: faders }
 }
 
 // The span whose readings depend on what's played in this one.
@@ -127,9 +126,10 @@ pub SoundDesk is Desk {
   // Of several sounds, the loudest has at least an equal share, and a cut is asked for about a
   // quarter of that. Otherwise faint music would be cut to nothing for the sake of a thunderclap
   // that it hardly adds to.
-  fn least_gain(self, remedy: Remedy, amount: Int) -> F64 {
+  fn least_gain(self, choices: [Choice], remedy: Remedy, amount: Int) -> F64 {
     if remedy is :fade { return 1.0 }
-    F64(10).pow(F64(amount) / F64(4 * @most_at_once) / 10.0)
+    crowd = @mixer.most_at_once(@mixer.span_of(only(choices).cue))
+    F64(10).pow(F64(amount) / F64(4 * crowd) / 10.0)
   }
 
   fn try_change(edit self, choices: [Choice], _reach: Span, goal: Goal) -> Bool fails io.Error {
