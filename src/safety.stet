@@ -6,7 +6,12 @@ pub data Lowering { cue: Size, lamp: Size, from: Percent, to: Percent }
 
 // They're in the order written.
 pub fn lowerings(show: Show) -> List<Lowering> {
-  claim every each in result { is_safety(show, each.lamp) and each.to < each.from }
+  claim every each in result {
+    is_safety(show, each.lamp)
+      and each.to < each.from
+      and any move in moves_of(show, each.cue) { move.lamp == each.lamp and move.level == each.to }
+  }
+
   claim every cue in 0..show.cues.size { explains(result, show, cue, moves_of(show, cue)) }
 
   var found = List<Lowering>(), levels = show.lamps.map(lamp => lamp.preset)
@@ -24,7 +29,7 @@ pub fn lowerings(show: Show) -> List<Lowering> {
       invariant explains(found, show, cue, moves[..number])
       invariant every made in moves[..number] {
         if is_safety(show, made.lamp) and levels[made.lamp] < made.level {
-          lists(found, made.lamp, cue, cue)
+          lists_fall(found, made.lamp, made.level, cue, cue)
         }
       }
 
@@ -44,18 +49,23 @@ spec fn explains(found: [Lowering], show: Show, cue: Int, moves: [Move]) -> Bool
 }
 
 // If a cue leaves a safety lamp below its preset, or below the level of any earlier cue, then a cue
-// that has lowered it since then is listed.
+// that has taken it below that level since then is listed.
 spec fn explains_level(found: [Lowering], show: Show, cue: Int, lamp: Int, level: Int) -> Bool {
   if not is_safety(show, lamp) { return true }
-  (level >= show.lamps[lamp].preset or lists(found, lamp, 0, cue)) and every earlier in 0..cue {
-    every move in moves_of(show, earlier) {
-      if move.lamp == lamp and level < move.level { lists(found, lamp, earlier, cue) }
+  (level >= show.lamps[lamp].preset or lists_fall(found, lamp, show.lamps[lamp].preset, 0, cue))
+    and every earlier in 0..cue {
+      every move in moves_of(show, earlier) {
+        if move.lamp == lamp and level < move.level {
+          lists_fall(found, lamp, move.level, earlier, cue)
+        }
+      }
     }
-  }
 }
 
-spec fn lists(found: [Lowering], lamp: Int, first: Int, last: Int) -> Bool {
-  any each in found { each.lamp == lamp and first <= each.cue <= last }
+spec fn lists_fall(found: [Lowering], lamp: Int, level: Int, first: Int, last: Int) -> Bool {
+  any each in found {
+    each.lamp == lamp and each.to < level <= each.from and first <= each.cue <= last
+  }
 }
 
 spec fn is_safety(show: Show, lamp: Int) -> Bool {
