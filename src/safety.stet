@@ -16,9 +16,6 @@ pub fn lowerings(show: Show) -> List<Lowering> {
 
   var found = List<Lowering>(), levels = show.lamps.map(lamp => lamp.preset)
   for cue, each in show.cues {
-    invariant every done in 0..cue { explains(found, show, done, moves_of(show, done)) }
-    invariant every lamp in 0..levels.size { explains_level(found, show, cue, lamp, levels[lamp]) }
-
     :light(moves) = each.action else continue
     for number, move in moves {
       invariant every done in 0..cue { explains(found, show, done, moves_of(show, done)) }
