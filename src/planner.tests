@@ -61,6 +61,19 @@ test "a cue that shares a crossfade's time is left alone if it needs no fade" {
   expect planned(show_of(written), Library()).cues == show_of(expected).cues
 }
 
+test "a cue gives back more fade by itself, once its crossfade has given back some together" {
+  written = """
+    lamp moon 200
+    lamp day 600 preset 100
+    0:01 light L1 moon=100 "x"
+    0:01 light L2 day=0 "x"
+    0:01 light L3 wash=50 fade 1 "x"
+    0:10 end
+    """
+  expected = written.replace("=100", "=100/0.25").replace("=0", "=0/0.75")
+  expect planned(show_of(written), Library()).cues == show_of(expected).cues
+}
+
 test "sounds that are only too loud together share the cut" {
   var show = show_with(["0:01 sound S1 horn.raw", "0:01 sound S2 horn.raw"])
   show.limits.sound_jump = 90
