@@ -18,7 +18,12 @@ fn Task.is_joint(self) -> Bool { self is :soften(_, :joint_fade) | :give_back(:j
 // that those beside them are left as they are if that will do.
 table treatments(department: Department) -> [Task] {
   :sound => [:soften(:loudness, :cut), :soften(:sound_jump, :fade), :soften(:sound_jump, :cut)]
-  :light => [:soften(:brightness, :cut), :soften(:light_jump, :fade), :soften(:light_jump, :joint_fade), :soften(:light_jump, :cut)]
+  :light => [
+    :soften(:brightness, :cut),
+    :soften(:light_jump, :fade),
+    :soften(:light_jump, :joint_fade),
+    :soften(:light_jump, :cut),
+  ]
 }
 
 // A later step can make an earlier one needless.
