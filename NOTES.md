@@ -1,7 +1,8 @@
 # Notes
 
 ## Open questions
-None.
+- May a stop with no fade have the same time as `end`? Its sound would end within the show, but
+  every cue has to begin before the end, so for now it's refused like any other.
 
 ## Rules that must always hold
 1. Every peak, and the time given for it, is exactly what a plain scan finds.
@@ -17,6 +18,9 @@ None.
 10. Cues that are faded together keep their order, their times and their safety lamps, and each
     stays within the allowance.
 11. Sounds on either side of two seconds in which no sound plays never change each other's plan.
+12. At no moment is a sound turned up higher in the revised show than the crew wrote it, and it
+    ends exactly when they wrote. A stop is never changed.
+13. Each level cue stays within the crew's allowance, from its own written level.
 
 ## Other rules
 - A reading that's exactly at a limit isn't over it. The report rounds to 0.1 dB after comparing.
@@ -24,16 +28,22 @@ None.
   count.
 - A sudden blackout is a jump, but a sudden silence isn't.
 - Fades are straight lines, in amplitude or in lux, and take one step each moment.
-- A cue that interrupts a lamp's fade takes over from where the lamp has got to. Cues with the same
-  time run in the order that they're written.
+- A sound's amplitude is in 65,536ths, and each step of its fade is rounded toward where it began.
+- A cue that interrupts a lamp's or a sound's fade takes over from where that has got to. Cues with
+  the same time run in the order that they're written.
+- A sound that has ended doesn't count as playing, for any rule or limit, but one at -60 dB does.
+  That goes by time alone: a stop with no fade makes room for a sound with the same time, even one
+  above it, and a sound that's stopped as it starts never plays.
 - The mix isn't clipped, so overlapping sounds can read above 0 dB.
 - The planner steps by 1 dB, 5% of a lamp's written level or 0.25 s, and cuts no sound below -60 dB.
   A cue's lamps, other than safety lamps, are cut by the same share.
 - A sound is only cut for a loud moment if it adds about a quarter of an equal share, among the most
-  sounds that play at once while it plays.
+  sounds that play at once while it plays. For a level cue too, that's over the whole of its sound.
+- Sound and level cues are tried alike, in the order written, and needless change is given back.
 - Light cues with the same time are faded alone first, then all together, and only then cut for a
   jump. Needless fade is given back by each alone, or by all together, but not by just some of them.
-- A lengthened fade ends by the end of its sound, or by its lamp's next cue or the show's end.
+- A sound's lengthened fade ends by its next level or stop cue, and by the sound's end. A lamp's
+  ends by its next cue, and by the show's end.
 - A change has to lessen the excess over the limits as a whole. So one jolt may become a longer and
   milder stretch that's still over, which the guide then lists.
 - The revised show's `allow` lines are 0, so planning it again only writes a guide. It keeps none of
