@@ -530,3 +530,26 @@ test "birds in one scene don't get the music cut in another" with scenarios {
     expect run_command("plan show sounds out") == CommandResult { stdout: expected }
   })
 }
+
+test "a stop lets a sound's file outlast the show" with scenarios {
+  lines = """
+    0:00 sound S1 house.raw level -10 "House music"
+    0:02 stop X1 S1 fade 2 "Music out"
+    0:04 end
+    """
+  expected = """
+    measure         peak       at     limit  over for
+    loudness    -12.9 dB  0:02.59  -18.0 dB    0.71 s
+    sound jump    9.4 dB  0:02.59   12.0 dB       0 s
+    brightness     0 lux  0:00.00   900 lux       0 s
+    light jump     0 lux  0:00.00    40 lux       0 s
+
+       from       to  over in       peak  cues
+    0:02.52  0:03.23  loudness  -12.9 dB  S1\n
+    """
+  with_tool(() => {
+    write_file("show", short_heading.replace("room -45", "room -30") + lines)
+    write_file("sounds/house.raw", "!".repeat(500) + "~".repeat(900))
+    expect run_command("measure show sounds") == CommandResult { stdout: expected }
+  })
+}

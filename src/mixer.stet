@@ -8,13 +8,15 @@ import ./shows { Show }
 import ./timeline { Span, tenth }
 
 // The passages are in order of time, and none is longer than `passage_moments`. For each,
-// `places` has its most replayed recording and how far into that it starts, as one number.
+// `places` has its most replayed recording and how far into that it starts, as one number. For each
+// sound cue, `crowds` has the most sounds that play together while its own does.
 pub type Mixer {
   library: read Library,
   pub readonly voices: List<Voice>,
   pub readonly passages: List<Passage>,
   pub readonly samples_per_moment: Int,
   places: List<Int>,
+  crowds: List<Int>,
 }
 
 const passage_moments = 128
@@ -25,36 +27,55 @@ pub fn Mixer.new(show: Show, library: Library) -> Mixer {
   })
 
   samples_per_moment = show.audio.samples_per_moment()
-  var voices = List<Voice>(), passages = List<Passage>(), places = List<Int>()
-  for index, cue in show.cues {
-    :sound(played) = cue.action else continue
-    recording = library.number_of(played.file) else panic("every sound is in the library")
-    length = library.size_of(recording).ceil_div(2 * samples_per_moment)
-    voices.push(Voice { cue: index, recording, span: Span { start: cue.at, end: cue.at + length } })
-  }
-
+  var passages = List<Passage>(), places = List<Int>(), crowds = List.filled(show.cues.size, 0)
+  voices = voices_of(show, library)
   replays = replayed_moments(voices)
   for whole in score.passages(show, voices) {
+    for voice in whole.voices {
+      crowds[voice.sound] = max(crowds[voice.sound], whole.voices.size)
+    }
+
     // The cuts are at the same places in a recording each time that it's played.
     lead = most_replayed(whole, replays)
-    elapsed = whole.span.start - lead.span.start
+    elapsed = whole.span.start - lead.origin
     for start in whole.span.start - elapsed % passage_moments..whole.span.end by passage_moments {
       span = Span { start, end: start + passage_moments }.within(whole.span)
       passages.push(Passage { span, voices: copy whole.voices })
-      places.push(lead.recording * show.length + span.start - lead.span.start)
+      places.push(lead.recording * show.length + span.start - lead.origin)
     }
   }
 
-  Mixer { library, voices, passages, samples_per_moment, places }
+  Mixer { library, voices, passages, samples_per_moment, places, crowds }
+}
+
+// Returns a voice for each cue that's for a sound, in their order.
+fn voices_of(show: Show, library: Library) -> List<Voice> {
+  var voices = List<Voice>(), latest = List.filled(show.cues.size, 0)
+  for index, cue in show.cues {
+    sound = show.sound_of(index) else continue
+    voice = if cue.action is :sound(played) {
+      recording = library.number_of(played.file) else panic("every sound is in the library")
+      length = library.size_of(recording).ceil_div(2 * show.audio.samples_per_moment())
+      span = Span { start: cue.at, end: cue.at + length }
+      Voice { cue: index, sound, recording, origin: cue.at, span }
+    } else {
+      voices[latest[sound]].hand_over(show, index)
+    }
+
+    latest[sound] = voices.size
+    voices.push(voice)
+  }
+
+  voices
 }
 
 // How many moments each recording plays for, after its first time.
 fn replayed_moments(voices: [Voice]) -> List<Int> {
-  var replays = List<Int>(), heard = Set<Size>()
+  var replays = List<Int>(), first_sounds = Map<Size, Size>()
   for voice in voices {
     replays.grow_to(voice.recording + 1, 0)
-    if heard.has(voice.recording) { replays[voice.recording] += voice.span.size() }
-    heard.add(voice.recording)
+    first = first_sounds.get_or_insert(voice.recording, voice.sound)
+    if voice.sound != first { replays[voice.recording] += voice.span.size() }
   }
 
   replays
@@ -83,7 +104,7 @@ pub inline fn Mixer.play(
     stride = count * moment_bytes
     buffer.grow_to(voices.size * stride + mixing.row_bytes, 0)
     for index, voice in voices {
-      at = (start - voice.span.start) * moment_bytes
+      at = (start - voice.origin) * moment_bytes
       @library.read(voice.recording, at, edit buffer.chunk(index, stride))
     }
 
@@ -270,8 +291,8 @@ pub fn Energies.during(self, span: Span) -> List<Int> {
 
 const moments_per_job = 64
 
-// For each moment, returns the cue that would be loudest by itself in the tenth of a second up to
-// it.
+// For each moment, returns the sound cue whose sound would be loudest by itself in the tenth of a
+// second up to it.
 pub fn Mixer.loudest_cues(self, faders: [Fader], moments: [Int]) -> List<Int?> {
   @leading_cues(moments, (voice, window, edit buffer) => {
     @energy_alone(voice, window, faders, edit buffer)
@@ -287,7 +308,8 @@ pub fn Mixer.most_risen_cues(self, faders: [Fader], moments: [Int]) -> List<Int?
   })
 }
 
-// For each moment, `rank` is given the voices in the tenth of a second up to it, with that span.
+// For each moment, ranks the sounds in the tenth of a second up to it. `rank` is given that span,
+// and is added up over each sound's voices in it and in the second before.
 fn Mixer.leading_cues<E: Copy>(
   self,
   moments: [Int],
@@ -303,10 +325,16 @@ fn Mixer.leading_cues<E: Copy>(
 
 fn Mixer.leading_cue<E>(self, moment: Int, rank: fn(Voice, Span) -> Int fails E) -> Int? {
   window = Span { start: moment + 1 - tenth, end: moment + 1 }
-  audible = score.voices_in(@passages, window)
-  if audible is [only] { return only.cue }
-  ranks = audible.map(voice => rank(voice, window))
-  audible[try ranks.find_max_by(each => each)].cue
+  voices = score.voices_in(@passages, window.with_earlier(timeline.second))
+  audible = score.sounds_of(voices.filter(voice => voice.span.overlaps(window)))
+  if audible is [only] { return only }
+  var ranks = List.filled(audible.size, 0)
+  for voice in voices {
+    place = audible.partition_point(sound => sound < voice.sound)
+    if audible.get(place) == voice.sound { ranks[place] += rank(voice, window) }
+  }
+
+  audible[try ranks.find_max_by(each => each)]
 }
 
 fn Mixer.energy_alone(
@@ -320,13 +348,35 @@ fn Mixer.energy_alone(
   @mix_part([voice], voice.span.within(span), faders, edit buffer).sum()
 }
 
-// When a sound cue plays.
-pub fn Mixer.span_of(self, cue: Int) -> Span {
-  @voices[@voices.partition_point(voice => voice.cue < cue)].span
+pub fn Mixer.voice_of(self, cue: Int) -> Voice {
+  @voices[@voices.partition_point(voice => voice.cue < cue)]
 }
 
-// The most sounds that play together in a span.
-pub fn Mixer.most_at_once(self, span: Span) -> Int {
-  numbers = score.passages_in(@passages, span)
-  @passages[numbers.start..numbers.end].map(passage => passage.voices.size).max() else 0
+// Changes a cue's fader, and so where its sound's later cues take over from.
+pub fn Mixer.set_fader(self, edit faders: [Fader], cue: Int, fader: Fader) {
+  faders[cue] = fader
+  var voice = @voice_of(cue)
+  while voice.next is some(next) {
+    from = faders[voice.cue].gain_at_step(voice.span.size())
+    if from == faders[next].from { break }
+    faders[next].from = from
+    voice = @voice_of(next)
+  }
 }
+
+// The span in which a cue's level affects its sound, which is until a later fade gets all the way
+// to its own. That fade is taken to last for at least `least_fade`.
+pub fn Mixer.effect_of(self, faders: [Fader], cue: Int, least_fade: Int = 0) -> Span {
+  var voice = @voice_of(cue), span = voice.span
+  while voice.next is some(next) {
+    voice = @voice_of(next)
+    span.end = voice.span.end
+    fade = faders[next].fade
+    if fade <= voice.span.size() { return span.until(voice.span.start + max(fade, least_fade)) }
+  }
+
+  span
+}
+
+// The most sounds that play together while a cue's sound does.
+pub fn Mixer.most_at_once(self, cue: Int) -> Int { @crowds[@voice_of(cue).sound] }

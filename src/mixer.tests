@@ -58,3 +58,23 @@ test "128 sounds may play at once, and no more" {
   expect readings_of(bang.repeat(128)).level[150] == 128 * 128 * bang_energy
   expect readings_of(bang.repeat(129)) fails Unplayable { .. }
 }
+
+test "a stopped sound makes room for another once its fade is over" {
+  (crowd, late) = (bang.repeat(128), "0:01.5 sound S2 bang.raw \"x\"\n")
+  full = 128 * 128 * bang_energy
+  expect readings_of("{crowd}0:01.2 stop X1 S1 fade 0.3 \"x\"\n{late}").level[170] == full
+  expect readings_of("{crowd}{late}0:01.5 stop X1 S1 \"x\"").level[170] == full
+  expect readings_of("{crowd}{late}0:01.5 stop X1 S2 \"x\"").level[170] == full
+  expect readings_of("{crowd}0:01.2 stop X1 S1 fade 0.31 \"x\"\n{late}") fails Unplayable {
+    cue: "S2",
+    ..,
+  }
+}
+
+test "a sound ends with its file or its stop's fade, and only that has to be within the show" {
+  hum = "0:05 sound S1 hum.raw \"x\"\n"
+  expect readings_of(hum + `0:09 stop X1 S1 fade 1 "x"`).level[999] > 0
+  expect readings_of(hum + `0:09 stop X1 S1 fade 1.01 "x"`) fails Unplayable { cue: "S1", .. }
+  expect readings_of(bang + `0:01.99 stop X1 S1 fade 60 "x"`).level[209] == 0
+  expect readings_of(bang + `0:02 stop X1 S1 "x"`) fails Unplayable { cue: "X1", .. }
+}

@@ -58,6 +58,7 @@ spec fn is_allowed_cue(show: Show, was: Cue, now: Cue) -> Bool {
     :scene => now.action is :scene
     :sound(sound) =>
       now.action is :sound(revised) and is_allowed_sound(show.allowance, sound, revised)
+    :stop(stop) => now.action is :stop(revised) and revised == stop
     :light(moves) => now.action is :light(revised)
       and revised.size == moves.size
       and every i in 0..moves.size { is_allowed_move(show, moves[i], revised[i]) }
@@ -87,6 +88,7 @@ pub fn revise_cue(show: Show, index: Size, adjustment: Adjustment) -> Cue {
   action: Action = match cue.action {
     :scene => :scene
     :sound(sound) => :sound(revise_sound(show.allowance, sound, adjustment))
+    :stop(stop) => :stop(stop)
     :light(moves) => :light(moves.map(move => {
       longest = min(move.fade + adjustment.extra_fade, show.allowance.light_fade)
       revise_move(show, move, adjustment, fit_before_next_move(show, index, move.lamp, longest))

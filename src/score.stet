@@ -1,14 +1,35 @@
 // Works out which sounds play when, and how loudly.
 import ./mixing { Gain, full_gain, max_at_once }
-import ./shows { Show, Sound }
+import ./shows { Cue, Show, Sound }
 import ./sound
 import ./timeline { Span }
 
 pub data Unplayable { cue: Text, reason: Text }
 
-// A sound cue as it's played. `cue` is its place in the running order, and `recording` is its
-// file's number in the library.
-pub data Voice { cue: Size, recording: Size, span: Span }
+// The part of a sound that one cue rules, until the sound's `next` cue or its end. That may be no
+// time at all. `sound` is the cue that started it, and all three are places in the running order.
+// `recording` is its file's number in the library, and `origin` is when the file began to play.
+pub data Voice {
+  cue: Size,
+  sound: Size,
+  next: Size? = none,
+  recording: Size,
+  origin: Int,
+  span: Span,
+}
+
+// Hands the rest of a sound to a later cue, and returns that cue's voice.
+pub fn Voice.hand_over(edit self, show: Show, cue: Size) -> Voice {
+  Cue { at, name, action, .. } = show.cues[cue]
+  if @span.end <= at {
+    fail Unplayable { cue: name, reason: "{show.cues[@sound].name} has already ended" }
+  }
+
+  rest = Span { ..@span, start: at }
+  span = if action is :stop(stop) { rest.until(at + stop.fade) } else { rest }
+  (@span, @next) = (@span.until(at), cue)
+  Voice { ..self, cue, next: none, span }
+}
 
 // A span in which the same voices play. They're in the order of their cues.
 pub data Passage { span: Span, voices: List<Voice> }
@@ -16,8 +37,9 @@ pub data Passage { span: Span, voices: List<Voice> }
 // The passages are in order of time, and leave out the silences.
 pub fn passages(show: Show, voices: [Voice]) -> List<Passage> {
   var found = List<Passage>(), playing = List<Voice>()
-  for number, voice in voices {
-    name = show.cues[voice.cue].name
+  heard = voices.filter(voice => voice.span.size() > 0)
+  for number, voice in heard {
+    name = show.cues[voice.sound].name
     if voice.span.end > show.length {
       fail Unplayable { cue: name, reason: "it's still playing when the show ends" }
     }
@@ -27,7 +49,7 @@ pub fn passages(show: Show, voices: [Voice]) -> List<Passage> {
     }
 
     playing.push(voice)
-    next_start = voices.get(number + 1)?.span.start else show.length
+    next_start = heard.get(number + 1)?.span.start else show.length
     var start = voice.span.start
     while start < next_start and playing.min_by(each => each.span.end) is some(first_to_end) {
       end = min(first_to_end.span.end, next_start)
@@ -80,8 +102,16 @@ pub fn voices_in(all: [Passage], span: Span) -> List<Voice> {
   voices
 }
 
-// A voice rises to its gain over its first `fade` moments.
-pub data Fader { gain: Gain = 0, fade: Int = 0 }
+// The cues that started these voices' sounds, in order.
+pub fn sounds_of(voices: [Voice]) -> List<Size> {
+  var sounds = voices.map(voice => voice.sound)
+  sounds.sort()
+  sounds.dedup()
+  sounds
+}
+
+// A voice moves to its gain over its first `fade` moments, `from` where its sound had got to.
+pub data Fader { from: Gain = 0, gain: Gain = 0, fade: Int = 0 }
 
 // The gain for each dB below full.
 const gains_by_cut: List<Gain> = List.filled_by(1 - shows.quietest_level, cut => {
@@ -92,8 +122,13 @@ pub fn Fader.of(played: Sound) -> Fader {
   Fader { gain: gains_by_cut[-played.level], fade: played.fade }
 }
 
-pub inline fn Fader.gain_after(self, elapsed: Int) -> Gain {
-  if elapsed < @fade { i32(Int(@gain) * (elapsed + 1) / @fade) } else { @gain }
+pub inline fn Fader.highest(self) -> Gain { max(@from, @gain) }
+
+pub inline fn Fader.gain_after(self, elapsed: Int) -> Gain { @gain_at_step(elapsed + 1) }
+
+// A fade takes its first step at its cue's own moment.
+pub inline fn Fader.gain_at_step(self, step: Int) -> Gain {
+  if step < @fade { i32(@from + (Int(@gain) - @from) * step / @fade) } else { @gain }
 }
 
 // Makes `gains` those of the voices at a moment.
@@ -104,7 +139,23 @@ pub inline fn set_gains(edit gains: List<Gain>, voices: [Voice], faders: [Fader]
   }
 }
 
-// Returns a fader for each cue, which is down unless it's a sound.
+// Returns a fader for each cue, which is down unless it's for a sound.
 pub fn faders(show: Show) -> List<Fader> {
-  show.cues.map(cue => if cue.action is :sound(played) { Fader.of(played) } else { Fader {} })
+  var found = List<Fader>(), latest = List.filled_by(show.cues.size, started => started)
+  for index, cue in show.cues {
+    var fader = match cue.action {
+      :sound(played) => Fader.of(played)
+      :stop(stop) => Fader { fade: stop.fade }
+      :scene | :light(_) => Fader {}
+    }
+
+    if show.sound_of(index) is some(started) and started != index {
+      previous = replace(edit latest[started], index)
+      fader.from = found[previous].gain_at_step(cue.at - show.cues[previous].at)
+    }
+
+    found.push(fader)
+  }
+
+  found
 }

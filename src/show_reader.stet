@@ -1,5 +1,5 @@
 // Reads a show file. README.md describes the format.
-import ./shows { Action, Allowance, AudioFormat, Cue, Lamp, Limits, Move, Show, Sound }
+import ./shows { Action, Allowance, AudioFormat, Cue, Lamp, Limits, Move, Show, Sound, Stop }
 import ./timeline { Moments }
 
 // `line` is none if something is missing from the file.
@@ -12,12 +12,15 @@ pub fn Mistake.describe(self) -> Text {
 fn mistake(message: Str) -> Mistake { Mistake { message } }
 
 // The part of a show that has been read so far. `last_moved_by` has a cue's number for each lamp.
+// `sound_numbers` has the latest sound cue with each name, and `stopped` has those with a stop.
 type Draft {
   title: Text? = none,
   settings: Map<Text, Int> = Map(),
   lamps: List<Lamp> = [],
   lamp_numbers: Map<Text, Size> = Map(),
   last_moved_by: List<Int?> = [],
+  sound_numbers: Map<Text, Size> = Map(),
+  stopped: Set<Size> = Set(),
   cues: List<Cue> = [],
   length: Moments? = none,
 }
@@ -51,7 +54,8 @@ fn Draft.add_line(edit self, line: Str) {
 
   match words {
     ["lamp", name, lux, ..] => @add_lamp(name, lux, words[3..])
-    [_, "scene" | "sound" | "light", ..] => fail mistake("a cue ends with a description in quotes")
+    [_, "scene" | "sound" | "stop" | "light", ..] =>
+      fail mistake("a cue ends with a description in quotes")
     [time, "end"] => @end_at(parse_time(time))
     [name, value] => @add_setting(name, value)
     [group, name, value] => @add_setting("{group} {name}", value)
@@ -117,7 +121,9 @@ fn Draft.add_cue(edit self, words: [Str], description: Str) {
   action: Action = match words {
     [_, "scene", _] => :scene
     [_, "sound", _, file, ..] => :sound(parse_sound(file, words[4..]))
+    [_, "stop", name, sound, ..] => :stop(parse_stop(@sound_for(name, sound), words[4..]))
     [_, "light", _, ..] => :light(@parse_moves(words[3..]))
+    [_, "stop", ..] => fail mistake("expected TIME stop NAME SOUND")
     else => fail mistake("expected TIME scene NAME, TIME sound NAME FILE or TIME light NAME")
   }
 
@@ -126,7 +132,16 @@ fn Draft.add_cue(edit self, words: [Str], description: Str) {
     fail mistake("this cue is earlier than {previous.name}, which is above it")
   }
 
+  if action is :sound(_) { @sound_numbers[words[2]] = @cues.size }
+  if action is :stop(stop) { @stopped.add(stop.sound) }
   @cues.push(Cue { at, name: words[2], description, action })
+}
+
+// Finds the sound that a cue names. Whether its file has run out isn't known until that's opened.
+fn Draft.sound_for(self, cue: Str, name: Str) -> Size {
+  sound = @sound_numbers.get(name) else fail mistake("{cue}: there's no sound cue '{name}' above")
+  if @stopped.has(sound) { fail mistake("{cue}: {name} already has a stop") }
+  sound
 }
 
 fn parse_sound(file: Str, words: [Str]) -> Sound {
@@ -136,6 +151,11 @@ fn parse_sound(file: Str, words: [Str]) -> Sound {
     ["level", level] => Sound { file, level: parse_number(level, shows.quietest_level, 0), fade }
     else => fail mistake("expected [level DB] [fade SECONDS] after the file")
   }
+}
+
+fn parse_stop(sound: Size, words: [Str]) -> Stop {
+  ([], fade) = split_fade(words) else fail mistake("expected [fade SECONDS] after the sound")
+  Stop { sound, fade }
 }
 
 fn Draft.parse_moves(edit self, words: [Str]) -> List<Move> {

@@ -50,6 +50,9 @@ test "a mistake is reported with its line" {
     ("limit smoke 3", "'limit smoke' isn't a setting"),
     ("0:01 sound S1 a.raw", "a cue ends with a description in quotes"),
     (`0:01 sound S1 a.raw level 3 "x"`, "'3' isn't a whole number from -60 to 0"),
+    ("0:01 stop X1 S1", "a cue ends with a description in quotes"),
+    (`0:01 stop X1 "x"`, "expected TIME stop NAME SOUND"),
+    (`0:01 stop X1 S1 "x"`, "X1: there's no sound cue 'S1' above"),
     (`0:01 light L1 moon=5 "x"`, "no lamp 'moon' is declared above"),
     (`0:01 light L1 wash=5 wash=6 "x"`, "'wash' is set twice"),
     (`0:01 light L1 wash=101 "x"`, "'101' isn't a whole number from 0 to 100"),

@@ -21,7 +21,7 @@ pub fn write(show: Show) -> Text {
     """
   for lamp in show.lamps { text.add(lamp_line(lamp)) }
   text.add("\n")
-  for cue in show.cues { text.add(cue_line(cue, show.lamps)) }
+  for cue in show.cues { text.add(cue_line(cue, show)) }
   text + "{time_text(show.length)} end\n"
 }
 
@@ -31,12 +31,13 @@ fn lamp_line(lamp: Lamp) -> Text {
   "lamp {lamp.name} {lamp.lux}{preset}{safety}\n"
 }
 
-fn cue_line(cue: Cue, lamps: [Lamp]) -> Text {
+fn cue_line(cue: Cue, show: Show) -> Text {
   body = match cue.action {
     :scene => "scene {cue.name}"
     :sound(sound) =>
       "sound {cue.name} {sound.file} level {sound.level} fade {seconds_text(sound.fade)}"
-    :light(moves) => "light {cue.name} {moves_text(moves, lamps)}"
+    :stop(stop) => "stop {cue.name} {show.cues[stop.sound].name} fade {seconds_text(stop.fade)}"
+    :light(moves) => "light {cue.name} {moves_text(moves, show.lamps)}"
   }
 
   "{time_text(cue.at)} {body} \"{cue.description}\"\n"

@@ -32,10 +32,13 @@ pub data Lamp { name: Text, lux: Int, preset: Percent = 0, is_safety: Bool = fal
 
 pub data Sound { file: Text, level: SoundLevel = 0, fade: Moments = 0 }
 
+// Fades a sound to silence, and ends it. `sound` is the place of the cue that started it.
+pub data Stop { sound: Size, fade: Moments = 0 }
+
 // Takes one of the show's lamps to a new level.
 pub data Move { lamp: Size, level: Percent, fade: Moments = 0 }
 
-pub type Action = scene | sound(Sound) | light(List<Move>)
+pub type Action = scene | sound(Sound) | stop(Stop) | light(List<Move>)
 
 // `name` is what the crew calls the cue, and `description` is what the audience is told.
 pub data Cue { at: Moments, name: Text, description: Text, action: Action }
@@ -50,4 +53,15 @@ pub data Show {
   lamps: List<Lamp>,
   cues: List<Cue>,
   length: Moments,
+}
+
+// The place of the cue that started the sound which this one is for, if it's for any.
+pub fn Show.sound_of(self, cue: Size) -> Size? {
+  require cue < @cues.size
+
+  match @cues[cue].action {
+    :sound(_) => cue
+    :stop(stop) => stop.sound
+    :scene | :light(_) => none
+  }
 }

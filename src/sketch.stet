@@ -118,7 +118,10 @@ fn tolerance_of(
 ) -> Tolerance {
   rounding = F32(voices.size) * rounding_per_voice(samples_per_moment)
   var unison = F32(0)
-  for index, voice in voices { unison += share_of(faders[voice.cue].gain) * loudest[index] }
+  for index, voice in voices {
+    unison += share_of(faders[voice.cue].highest()) * loudest[index]
+  }
+
   roundings = products.roundings(samples_per_moment) + pair_count(voices.size) + 2 + tenth
   float_error = spare * F32(roundings) * F32.epsilon() / 2.0 * unison * unison
 
@@ -134,19 +137,21 @@ fn highest(values: [F32]) -> F32 {
   top
 }
 
-// Bounds what it does to the mix to move a sound cue's fader.
-pub fn Sketch.shift(self, mixer: Mixer, cue: Int, was: Fader, now: Fader) -> Shift {
+// Bounds what it does to the mix to move one cue's fader. The fades that take over from it move by
+// no more than it does.
+pub fn Sketch.shift(self, mixer: Mixer, faders: [Fader], cue: Int, now: Fader) -> Shift {
+  (was, started) = (faders[cue], mixer.voice_of(cue).sound)
   var loudest = F32(0)
-  numbers = score.passages_in(@passages, mixer.span_of(cue))
+  numbers = score.passages_in(@passages, mixer.effect_of(faders, cue))
   for number in numbers.start..numbers.end {
-    index = @passages[number].voices.partition_point(voice => voice.cue < cue)
+    index = @passages[number].voices.find_where(voice => voice.sound == started) else continue
     if @tables[number].loudest.get(index) is some(own) { loudest = larger(loudest, own) }
   }
 
   (lower, higher) = (min(was.gain, now.gain), max(was.gain, now.gain))
 
   // Each step of a fade is rounded down, which can add one to the difference.
-  gain = if was.fade == now.fade { min(higher - lower + 1, higher) } else { higher }
+  gain = if was.fade == now.fade { min(higher - lower + 1, higher) } else { max(higher, was.from) }
   Shift { size: share_of(gain) * loudest, rounding: rounding_per_voice(mixer.samples_per_moment) }
 }
 
@@ -271,10 +276,12 @@ simd fn write_fading(
 inline fn shares_from(fader: Fader, elapsed: Int) -> Row {
   var shares = [share_of(fader.gain); lanes]
   if elapsed >= fader.fade { return shares }
-  (gain, first, fade) = (F64(fader.gain), F64(elapsed + 1), F64(fader.fade))
+  (from, first, fade) = (F64(fader.from), F64(elapsed + 1), F64(fader.fade))
+  (low, high) = (share_of(min(fader.from, fader.gain)), share_of(fader.highest()))
+  rise = F64(fader.gain) - from
   for k in 0..lanes {
-    rising = F32((gain * (first + F64(k)) / fade).floor())
-    shares[k] = smaller(rising * (1.0 / F32(full_gain)), shares[k])
+    moving = F32(from + (rise * (first + F64(k)) / fade).trunc())
+    shares[k] = larger(smaller(moving * (1.0 / F32(full_gain)), high), low)
   }
 
   shares
@@ -315,8 +322,8 @@ pub fn Sketch.loudest_cues(self, mixer: Mixer, faders: [Fader], moments: [Int]) 
 
 fn Sketch.clearly_loudest(self, faders: [Fader], moment: Int) -> Int? {
   window = Span { start: moment + 1 - tenth, end: moment + 1 }
-  voices = score.voices_in(@passages, window)
-  var levels = List.filled(voices.size, F32(0))
+  sounds = score.sounds_of(score.voices_in(@passages, window))
+  var levels = List.filled(sounds.size, F32(0))
   numbers = score.passages_in(@passages, window)
   for number in numbers.start..numbers.end {
     (passage, table) = (@passages[number], @tables[number].products[..])
@@ -324,7 +331,7 @@ fn Sketch.clearly_loudest(self, faders: [Fader], moment: Int) -> Int? {
     part = passage.span.within(window)
     for index, voice in passage.voices {
       own = table.chunk(pair_number(index, index), passage.span.size())
-      edit level = levels[voices.partition_point(other => other.cue < voice.cue)]
+      edit level = levels[sounds.partition_point(other => other < voice.sound)]
       for at in part.start..part.end {
         share = share_of(faders[voice.cue].gain_after(at - voice.span.start))
         level += share * share * own[at - passage.span.start]
@@ -332,5 +339,5 @@ fn Sketch.clearly_loudest(self, faders: [Fader], moment: Int) -> Int? {
     }
   }
 
-  voices[try bounds.clearly_highest(levels, @tolerance_at(moment))].cue
+  sounds[try bounds.clearly_highest(levels, @tolerance_at(moment))]
 }

@@ -40,7 +40,7 @@ fn expect_bounds_hold(show: Show, revised: Show, recordings: fixtures.Recordings
   undone.cues[cue] = show.cues[cue]
   moved = score.faders(undone)
   sketch.estimate(moved, sketch.mix_crowds(players, moved, whole), whole, edit after)
-  shift = sketch.shift(players, cue, faders[cue], moved[cue])
+  shift = sketch.shift(players, faders, cue, moved[cue])
   exact = plain.sound(undone, recordings).level
   falls = List.filled_by(show.length, at => expected.level[at] - exact[at])
   for at in 0..show.length by 5 {

@@ -47,13 +47,18 @@ pub fn SoundDesk.new(show: Show, mixer: Mixer, sketch: Sketch) -> SoundDesk {
 }
 
 // The span whose readings depend on what's played in this one.
-pub fn reach_of(show: Show, played: Span) -> Span {
+fn reach_of(show: Show, played: Span) -> Span {
   Span { ..played, end: played.end + history }.until(show.length)
+}
+
+// The span whose readings may depend on a cue, however the fades are lengthened.
+pub fn widest_reach(show: Show, mixer: Mixer, faders: [Fader], cue: Int) -> Span {
+  reach_of(show, mixer.effect_of(faders, cue, least_fade: show.allowance.sound_fade))
 }
 
 // The span in which a new fader changes the mix.
 fn SoundDesk.changed_by(self, cue: Int, now: Fader) -> Span {
-  (was, played) = (@faders[cue], @mixer.span_of(cue))
+  (was, played) = (@faders[cue], @mixer.effect_of(@faders, cue))
   if now.gain == was.gain { played.until(played.start + max(was.fade, now.fade)) } else { played }
 }
 
@@ -67,8 +72,13 @@ pub fn SoundDesk.adopt(edit self, cue: Int, adjustment: Adjustment) {
   fader = @fader_for(cue, adjustment)
   if fader == @faders[cue] { return }
   @known.forget(@changed_by(cue, fader))
-  (@faders[cue], @proposed[cue]) = (fader, fader)
+  @mixer.set_fader(edit @faders, cue, fader)
+  @propose(cue, fader)
   @forget_pieces(0)
+}
+
+fn SoundDesk.propose(edit self, cue: Int, fader: Fader) {
+  @mixer.set_fader(edit @proposed, cue, fader)
 }
 
 fn SoundDesk.forget_pieces(edit self, kept: Int) {
@@ -103,7 +113,9 @@ fn only(choices: [Choice]) -> Choice {
 pub SoundDesk is Desk {
   fn cut_step(self) -> Int { 1 }  // dB
 
-  fn reach(self, choices: [Choice]) -> Span { reach_of(@show, @mixer.span_of(only(choices).cue)) }
+  fn reach(self, choices: [Choice]) -> Span {
+    widest_reach(@show, @mixer, @faders, only(choices).cue)
+  }
 
   fn may_help(edit self, reach: Span, measure: Measure, remedy: Remedy) -> Bool fails io.Error {
     longest_fade = reach.until(reach.start + @show.allowance.sound_fade + history)
@@ -116,10 +128,11 @@ pub SoundDesk is Desk {
     false
   }
 
-  // A sound has to be at its level by the time that it ends.
+  // A sound has to be at its level by its next cue, and by the time that it ends.
   fn allowance(self, cue: Int) -> Adjustment {
+    if @mixer.most_at_once(cue) == 0 { return Adjustment {} }  // It's stopped as it starts.
     :sound(written) = @show.cues[cue].action else panic("it's a sound cue")
-    longest = min(@show.allowance.sound_fade, @mixer.span_of(cue).size())
+    longest = min(@show.allowance.sound_fade, @mixer.voice_of(cue).span.size())
     Adjustment { cut: @show.allowance.sound_cut, extra_fade: max(longest - written.fade, 0) }
   }
 
@@ -128,7 +141,7 @@ pub SoundDesk is Desk {
   // that it hardly adds to.
   fn least_gain(self, choices: [Choice], remedy: Remedy, amount: Int) -> F64 {
     if remedy is :fade { return 1.0 }
-    crowd = @mixer.most_at_once(@mixer.span_of(only(choices).cue))
+    crowd = @mixer.most_at_once(only(choices).cue)
     F64(10).pow(F64(amount) / F64(4 * crowd) / 10.0)
   }
 
@@ -136,11 +149,11 @@ pub SoundDesk is Desk {
     Choice { cue, adjustment } = only(choices)
     (was, now) = (@faders[cue], @fader_for(cue, adjustment))
     if now == was { return goal.is_met_by(Outcome {}) }
-    @proposed[cue] = now
+    @propose(cue, now)
     changed = @changed_by(cue, now)
-    found = @previews(goal, reach_of(@show, changed), @sketch.shift(@mixer, cue, was, now))
+    found = @previews(goal, reach_of(@show, changed), @sketch.shift(@mixer, @faders, cue, now))
     if goal.verdict(sum_of(found)) is some(is_met) {
-      if is_met { @adopt(cue, adjustment) } else { @proposed[cue] = was }
+      if is_met { @adopt(cue, adjustment) } else { @propose(cue, was) }
       return is_met
     }
 
@@ -148,7 +161,7 @@ pub SoundDesk is Desk {
     var after = @known
     after.forget(changed)
     if not @settle(found, goal, edit after) {
-      @proposed[cue] = was
+      @propose(cue, was)
       return false
     }
 

@@ -4,6 +4,7 @@ import tasks
 import ./agenda { Agenda, Choice, Turn }
 import ./mixer { Mixer, bytes_worth_sharing }
 import ./revision { Adjustment }
+import ./score
 import ./search
 import ./shows { Show }
 import ./sketch { Sketch }
@@ -18,7 +19,8 @@ pub fn run(
   meanwhile: concurrent fn() -> List<Adjustment>,
 ) -> (List<Adjustment>, List<Adjustment>) {
   changed = tasks.Notify.new()
-  turns = Agenda(show, :sound, cue => sound_desk.reach_of(show, mixer.span_of(cue)))
+  faders = score.faders(show)
+  turns = Agenda(show, :sound, cue => sound_desk.widest_reach(show, mixer, faders, cue))
   workers = List.filled_by(min(cores.count(), 1 + mixer.voices.size), worker => worker)
   with Turns = SharedAgenda { agenda: turns, changed } {
     results = cores.map(workers, worker => {
