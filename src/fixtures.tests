@@ -199,7 +199,7 @@ fn with_cues(take show: Show, count: Int, sound_lengths: [Int]) -> (Show, Record
     }
 
     length = match action {
-      :scene | :stop(_) => 1
+      :scene | :level(_) | :stop(_) => 1
       :sound(played) => sound_lengths[if played.file == "0.raw" { 0 } else { 1 }]
       :light(moves) => max(moves.map(move => move.fade).max() else 0, 1)
     }

@@ -553,3 +553,62 @@ test "a stop lets a sound's file outlast the show" with scenarios {
     expect run_command("measure show sounds") == CommandResult { stdout: expected }
   })
 }
+
+test "each cue takes over from where the nearest sound with that name has got to" with scenarios {
+  lines = """
+    0:00 sound S1 hum.raw level -30 "Hum"
+    0:01 sound S1 hum.raw fade 8 "Second hum"
+    0:02 level V1 S1 -6 fade 2 "Up"
+    0:03 level V2 S1 -40 fade 1 "Down"
+    0:04.5 level V3 S1 -11 "Up again"
+    0:04.5 stop X1 S1 fade 1 "And out"
+    0:06 end
+    """
+  expected = """
+    measure         peak       at     limit  over for
+    loudness    -15.4 dB  0:03.02  -18.0 dB    1.01 s
+    sound jump   10.2 dB  0:04.59   12.0 dB       0 s
+    brightness     0 lux  0:00.00   900 lux       0 s
+    light jump     0 lux  0:00.00    40 lux       0 s
+
+       from       to  over in       peak  cues
+    0:02.54  0:03.35  loudness  -15.4 dB  S1
+    0:04.56  0:04.76  loudness  -16.5 dB  S1\n
+    """
+  with_tool(() => {
+    write_file("show", short_heading.replace("room -45", "room -30") + lines)
+    write_file("sounds/hum.raw", "@".repeat(1200))
+    expect run_command("measure show sounds") == CommandResult { stdout: expected }
+  })
+}
+
+test "a level cue is refused once its sound has ended" with scenarios {
+  lines = """
+    0:01 sound S1 bell.raw level -40 "Bell"
+    0:02 level V1 S1 -50 "Too late"
+    0:06 end
+    """
+  with_tool(() => {
+    write_file("show", short_heading + lines)
+    write_file("sounds/bell.raw", "@".repeat(200))
+    expect run_command("measure show sounds")
+      == CommandResult { exit_code: 1, stderr: "gentler: V1: S1 has already ended\n" }
+  })
+}
+
+test "a level cue is refused while its sound's stop is still fading" with scenarios {
+  lines = """
+    0:01 sound S1 hum.raw level -40 "Hum"
+    0:02 stop X1 S1 fade 2 "Out"
+    0:03 level V1 S1 -40 "Back"
+    0:06 end
+    """
+  with_tool(() => {
+    write_file("show", short_heading + lines)
+    write_file("sounds/hum.raw", "@".repeat(800))
+    expect run_command("plan show sounds out") == CommandResult {
+      exit_code: 1,
+      stderr: "gentler: show: line 11: V1: S1 already has a stop\n",
+    }
+  })
+}

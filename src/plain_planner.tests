@@ -59,7 +59,7 @@ fn groups_for(show: Show, measure: Measure, way: Way) -> List<List<Int>> {
 
 fn cues_for(show: Show, measure: Measure) -> List<Int> {
   List.filled_by(show.cues.size, cue => cue).filter(cue => match show.cues[cue].action {
-    :scene | :stop(_) => false
+    :scene | :level(_) | :stop(_) => false
     :sound(_) => measure.department is :sound
     :light(_) => measure.department is :light
   })

@@ -58,6 +58,7 @@ spec fn is_allowed_cue(show: Show, was: Cue, now: Cue) -> Bool {
     :scene => now.action is :scene
     :sound(sound) =>
       now.action is :sound(revised) and is_allowed_sound(show.allowance, sound, revised)
+    :level(change) => now.action is :level(revised) and revised == change
     :stop(stop) => now.action is :stop(revised) and revised == stop
     :light(moves) => now.action is :light(revised)
       and revised.size == moves.size
@@ -88,6 +89,7 @@ pub fn revise_cue(show: Show, index: Size, adjustment: Adjustment) -> Cue {
   action: Action = match cue.action {
     :scene => :scene
     :sound(sound) => :sound(revise_sound(show.allowance, sound, adjustment))
+    :level(change) => :level(change)
     :stop(stop) => :stop(stop)
     :light(moves) => :light(moves.map(move => {
       longest = min(move.fade + adjustment.extra_fade, show.allowance.light_fade)

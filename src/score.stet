@@ -1,6 +1,6 @@
 // Works out which sounds play when, and how loudly.
 import ./mixing { Gain, full_gain, max_at_once }
-import ./shows { Cue, Show, Sound }
+import ./shows { Action, Cue, Show, SoundLevel }
 import ./sound
 import ./timeline { Span }
 
@@ -118,8 +118,16 @@ const gains_by_cut: List<Gain> = List.filled_by(1 - shows.quietest_level, cut =>
   i32(sound.from_decibels(-cut, full_gain * full_gain).isqrt())
 })
 
-pub fn Fader.of(played: Sound) -> Fader {
-  Fader { gain: gains_by_cut[-played.level], fade: played.fade }
+pub fn gain_of(level: SoundLevel) -> Gain { gains_by_cut[-level] }
+
+// The fader for a cue that finds its sound at the gain `from`.
+pub fn Fader.of(action: Action, from: Gain) -> Fader {
+  match action {
+    :sound(played) => Fader { from, gain: gain_of(played.level), fade: played.fade }
+    :level(change) => Fader { from, gain: gain_of(change.level), fade: change.fade }
+    :stop(stop) => Fader { from, fade: stop.fade }
+    :scene | :light(_) => Fader {}
+  }
 }
 
 pub inline fn Fader.highest(self) -> Gain { max(@from, @gain) }
@@ -143,18 +151,13 @@ pub inline fn set_gains(edit gains: List<Gain>, voices: [Voice], faders: [Fader]
 pub fn faders(show: Show) -> List<Fader> {
   var found = List<Fader>(), latest = List.filled_by(show.cues.size, started => started)
   for index, cue in show.cues {
-    var fader = match cue.action {
-      :sound(played) => Fader.of(played)
-      :stop(stop) => Fader { fade: stop.fade }
-      :scene | :light(_) => Fader {}
-    }
-
+    var from: Gain = 0
     if show.sound_of(index) is some(started) and started != index {
       previous = replace(edit latest[started], index)
-      fader.from = found[previous].gain_at_step(cue.at - show.cues[previous].at)
+      from = found[previous].gain_at_step(cue.at - show.cues[previous].at)
     }
 
-    found.push(fader)
+    found.push(Fader.of(cue.action, from))
   }
 
   found

@@ -1,5 +1,5 @@
 // Reads a show file. README.md describes the format.
-import ./shows { Action, Allowance, AudioFormat, Cue, Lamp, Limits, Move, Show, Sound, Stop }
+import ./shows { Action, Allowance, AudioFormat, Cue, Lamp, Level, Limits, Move, Show, Sound, Stop }
 import ./timeline { Moments }
 
 // `line` is none if something is missing from the file.
@@ -54,7 +54,7 @@ fn Draft.add_line(edit self, line: Str) {
 
   match words {
     ["lamp", name, lux, ..] => @add_lamp(name, lux, words[3..])
-    [_, "scene" | "sound" | "stop" | "light", ..] =>
+    [_, "scene" | "sound" | "level" | "stop" | "light", ..] =>
       fail mistake("a cue ends with a description in quotes")
     [time, "end"] => @end_at(parse_time(time))
     [name, value] => @add_setting(name, value)
@@ -121,8 +121,11 @@ fn Draft.add_cue(edit self, words: [Str], description: Str) {
   action: Action = match words {
     [_, "scene", _] => :scene
     [_, "sound", _, file, ..] => :sound(parse_sound(file, words[4..]))
+    [_, "level", name, sound, level, ..] =>
+      :level(parse_level(@sound_for(name, sound), level, words[5..]))
     [_, "stop", name, sound, ..] => :stop(parse_stop(@sound_for(name, sound), words[4..]))
     [_, "light", _, ..] => :light(@parse_moves(words[3..]))
+    [_, "level", ..] => fail mistake("expected TIME level NAME SOUND DB")
     [_, "stop", ..] => fail mistake("expected TIME stop NAME SOUND")
     else => fail mistake("expected TIME scene NAME, TIME sound NAME FILE or TIME light NAME")
   }
@@ -151,6 +154,11 @@ fn parse_sound(file: Str, words: [Str]) -> Sound {
     ["level", level] => Sound { file, level: parse_number(level, shows.quietest_level, 0), fade }
     else => fail mistake("expected [level DB] [fade SECONDS] after the file")
   }
+}
+
+fn parse_level(sound: Size, level: Str, words: [Str]) -> Level {
+  ([], fade) = split_fade(words) else fail mistake("expected [fade SECONDS] after the level")
+  Level { sound, level: parse_number(level, shows.quietest_level, 0), fade }
 }
 
 fn parse_stop(sound: Size, words: [Str]) -> Stop {

@@ -116,3 +116,36 @@ test "a straight double quote is the only mark that a title or a cue's text can'
     expect show_writer.write(parse(text)).contains(" \"{new_text}\"\n")
   }
 }
+
+test "a level or a stop is for the nearest sound cue above with that name" {
+  cues = """
+    0:00 sound fade a.raw "x"
+    0:00 stop X1 fade "x"
+    0:01 sound fade a.raw "x"
+    0:01 scene fade "x"
+    0:02 level V1 fade -60 "x"
+    0:02 level fade fade 0 fade 20 "x"
+    0:03 stop X2 fade fade 0.5 "x"
+    0:10 end
+    """
+  expected: List<Action> = [
+    :level(Level { sound: 2, level: -60 }),
+    :level(Level { sound: 2, level: 0, fade: 2000 }),
+    :stop(Stop { sound: 2, fade: 50 }),
+  ]
+  expect show_of(cues).cues[4..].map(cue => cue.action) == expected
+}
+
+test "a mistake in a level or a stop is explained" {
+  cues = "0:00 sound S1 a.raw \"x\"\n0:00 sound S2 a.raw \"x\"\n0:00 stop X2 S2 fade 5 \"x\"\n"
+  (line, message) = each(
+    ("level V1 S1", "expected TIME level NAME SOUND DB"),
+    ("level V1 S1 1", "'1' isn't a whole number from -60 to 0"),
+    ("level V1 S1 -61", "'-61' isn't a whole number from -60 to 0"),
+    ("level V1 S1 -6 2", "expected [fade SECONDS] after the level"),
+    ("level V1 X2 -6", "V1: there's no sound cue 'X2' above"),
+    ("stop X1 S1 2", "expected [fade SECONDS] after the sound"),
+    ("stop X1 S2", "X1: S2 already has a stop"),
+  )
+  expect complaint("{heading}{cues}0:01 {line} \"x\"") == "line 20: {message}"
+}

@@ -36,6 +36,10 @@ fn cue_line(cue: Cue, show: Show) -> Text {
     :scene => "scene {cue.name}"
     :sound(sound) =>
       "sound {cue.name} {sound.file} level {sound.level} fade {seconds_text(sound.fade)}"
+    :level(change) => {
+      sound = show.cues[change.sound].name
+      "level {cue.name} {sound} {change.level} fade {seconds_text(change.fade)}"
+    }
     :stop(stop) => "stop {cue.name} {show.cues[stop.sound].name} fade {seconds_text(stop.fade)}"
     :light(moves) => "light {cue.name} {moves_text(moves, show.lamps)}"
   }

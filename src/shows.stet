@@ -32,13 +32,16 @@ pub data Lamp { name: Text, lux: Int, preset: Percent = 0, is_safety: Bool = fal
 
 pub data Sound { file: Text, level: SoundLevel = 0, fade: Moments = 0 }
 
-// Fades a sound to silence, and ends it. `sound` is the place of the cue that started it.
+// Takes a playing sound to a new level. `sound` is the place of the cue that started it.
+pub data Level { sound: Size, level: SoundLevel, fade: Moments = 0 }
+
+// Fades a playing sound to silence, and ends it.
 pub data Stop { sound: Size, fade: Moments = 0 }
 
 // Takes one of the show's lamps to a new level.
 pub data Move { lamp: Size, level: Percent, fade: Moments = 0 }
 
-pub type Action = scene | sound(Sound) | stop(Stop) | light(List<Move>)
+pub type Action = scene | sound(Sound) | level(Level) | stop(Stop) | light(List<Move>)
 
 // `name` is what the crew calls the cue, and `description` is what the audience is told.
 pub data Cue { at: Moments, name: Text, description: Text, action: Action }
@@ -61,6 +64,7 @@ pub fn Show.sound_of(self, cue: Size) -> Size? {
 
   match @cues[cue].action {
     :sound(_) => cue
+    :level(change) => change.sound
     :stop(stop) => stop.sound
     :scene | :light(_) => none
   }

@@ -64,7 +64,7 @@ fn SoundDesk.changed_by(self, cue: Int, now: Fader) -> Span {
 
 fn SoundDesk.fader_for(self, cue: Int, adjustment: Adjustment) -> Fader {
   :sound(written) = @show.cues[cue].action else panic("it's a sound cue")
-  Fader.of(revision.revise_sound(@show.allowance, written, adjustment))
+  Fader.of(:sound(revision.revise_sound(@show.allowance, written, adjustment)), 0)
 }
 
 // Takes on a step that has been kept, whether here or at another desk.
