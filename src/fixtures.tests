@@ -5,7 +5,7 @@ import sim
 import ./library { Library }
 import ./revision { Adjustment }
 import ./show_reader
-import ./shows { Action, Allowance, AudioFormat, Cue, Lamp, Limits, Move, Show, Sound }
+import ./shows { Action, Allowance, AudioFormat, Cue, Lamp, Level, Limits, Move, Show, Sound, Stop }
 import ./timeline { Span }
 
 // The top of a show file, in 16 lines. A moment has three samples.
@@ -223,6 +223,54 @@ fn any_start(latest: Int) -> Int {
     near_edge.clamp(0, latest),
     latest,
   ])
+}
+
+// One of `any_show`'s, which opens with a sound, and has level and stop cues.
+pub fn any_show_with_levels() -> (Show, Recordings) {
+  var show = any_show()
+  show.cues.insert(0, Cue { at: 0, name: "S", description: "Song", action: any_sound(0) })
+  with_levels((show, any_recordings(show.audio)))
+}
+
+// Gives each of a show's sounds up to three level cues, and perhaps a stop. They often share a
+// time, interrupt a fade or come at the sound's last moment.
+pub fn with_levels(take generated: (Show, Recordings)) -> (Show, Recordings) {
+  (show, recordings) = take generated
+  var cues = List<Cue>(), waiting = List<Cue>()
+  for cue in show.cues {
+    due = cue.at + Sim.below(2)
+    while waiting.first() is some(next) and next.at < due { cues.push(waiting.remove(0)) }
+    if cue.action is :sound(played) {
+      samples = recordings.get(played.file) else panic("it was recorded")
+      end = cue.at + samples.size.ceil_div(show.audio.samples_per_moment())
+      waiting += any_cues_for(cues.size, played, Span { start: cue.at, end })
+      waiting.sort_by(each => each.at)
+    }
+
+    cues.push(cue)
+  }
+
+  (Show { ..show, cues: cues + waiting }, recordings)
+}
+
+fn any_cues_for(sound: Size, played: Sound, span: Span) -> List<Cue> {
+  var cues = List<Cue>(), at = span.start
+  levels = Sim.below(4)
+  for number in 0..levels + Sim.below(2) {
+    left = span.end - at
+    at += sim.one_of([left / 3, left / 2, Sim.below(left), Sim.below(left), 0, left - 1])
+    level = sim.one_of([Int(played.level), -Sim.below(12), -Sim.below(61)])
+    fade = sim.one_of([0, any_fade(), any_fade()])
+    action: Action = if number < levels {
+      :level(Level { sound, level, fade })
+    } else {
+      :stop(Stop { sound, fade })
+    }
+
+    cues.push(Cue { at, name: "V{sound}.{number}", description: "Change", action })
+  }
+
+  cues
 }
 
 pub fn any_revision(show: Show) -> Show {

@@ -1,5 +1,7 @@
 import system { FakeDisk }
-import ./fixtures { any_recordings, any_show, any_span, library_of, show_of, steady_sounds }
+import ./fixtures {
+  any_recordings, any_show, any_show_with_levels, any_span, library_of, show_of, steady_sounds,
+}
 import ./plain
 import ./readings { Readings }
 import ./score { Unplayable }
@@ -35,6 +37,13 @@ test "the whole show, and any part of it, reads as a plain scan does" (_run: u8)
   span = any_span(show.length)
   expect read(show, mixer, span).level == expected.level[span.start..span.end]
   expect read(show, mixer, span).jump == expected.jump[span.start..span.end]
+}
+
+test "so does every moment of a show with level and stop cues" (_run: u8) {
+  (show, recordings) = any_show_with_levels()
+  library = library_of(recordings, show.audio)
+  expect read(show, Mixer(show, library), Span { start: 0, end: show.length })
+    == plain.sound(show, recordings)
 }
 
 test "overlapping sounds are mixed before they're measured" {

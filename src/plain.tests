@@ -31,16 +31,66 @@ pub fn scan(show: Show, recordings: Recordings) -> List<(Measure, List<Int>)> {
   ]
 }
 
+// A sound's fade, which has taken `steps` of its steps so far.
+type Knob { from: Int = 0, to: Int = 0, fade: Int = 0, steps: Int = 0 }
+
+fn Knob.gain(self) -> Int {
+  if @steps >= @fade { @to } else { @from + (@to - @from) * @steps / @fade }
+}
+
+fn Knob.turn(edit self, to: Int, fade: Int) { self = Knob { from: @gain(), to, fade } }
+
+fn gain_at(level: Int) -> Int { whole(65_536.0 * F64(10).pow(F64(level) / 20.0)) }
+
+// A sound's gain at each moment from its start to its end, and the level cues that turn it down.
+pub data Playback { gains: List<Int> = [], turned_down_by: List<Int> = [] }
+
+// It's empty unless the cue starts a sound.
+pub fn playback(show: Show, recordings: Recordings, started: Int) -> Playback {
+  :sound(played) = show.cues[started].action else return Playback {}
+  samples = recordings.get(played.file) else panic("it was recorded")
+  var found = Playback {}, knob = Knob { to: gain_at(played.level), fade: played.fade }
+  var moment: Int = show.cues[started].at, next = started + 1
+  var end = moment + samples.size.ceil_div(show.audio.rate * show.audio.channels / 100)
+  loop {
+    while show.cues.get(next) is some(cue) and cue.at == moment {
+      if cue.action is :level(change) and change.sound == started {
+        if gain_at(change.level) < knob.gain() { found.turned_down_by.push(next) }
+        knob.turn(gain_at(change.level), change.fade)
+      } else if cue.action is :stop(stop) and stop.sound == started {
+        knob.turn(0, stop.fade)
+        end = min(end, moment + stop.fade)
+      }
+
+      next += 1
+    }
+
+    if moment == end { return found }
+    knob.steps += 1
+    found.gains.push(knob.gain())
+    moment += 1
+  }
+}
+
 pub fn sound(show: Show, recordings: Recordings) -> Readings {
+  some_sounds(show, recordings, _ => true)
+}
+
+// The readings if only one cue's sound were heard.
+pub fn solo(show: Show, recordings: Recordings, started: Int) -> Readings {
+  some_sounds(show, recordings, cue => cue == started)
+}
+
+fn some_sounds(show: Show, recordings: Recordings, is_heard: fn(Int) -> Bool) -> Readings {
   width = show.audio.rate * show.audio.channels / 100
   var mix = List.filled(show.length * width, 0)
-  for cue in show.cues {
+  for number, cue in show.cues {
     :sound(played) = cue.action else continue
-    gain = whole(65_536.0 * F64(10).pow(F64(played.level) / 20.0))
+    if not is_heard(number) { continue }
+    gains = playback(show, recordings, number).gains
     samples = recordings.get(played.file) else panic("it was recorded")
-    for i, sample in samples {
-      faded = if i / width < played.fade { gain * (i / width + 1) / played.fade } else { gain }
-      mix[cue.at * width + i] += (sample * faded + 32_768).floor_div(65_536)
+    for i, sample in samples.first_items(gains.size * width) {
+      mix[cue.at * width + i] += (sample * gains[i / width] + 32_768).floor_div(65_536)
     }
   }
 

@@ -1,7 +1,9 @@
 import sim
 import system { FakeDisk }
 import ./bounds { Range }
-import ./fixtures { any_large_show, any_recordings, any_revision, any_show, library_of, show_of }
+import ./fixtures {
+  any_large_show, any_recordings, any_revision, any_show, any_show_with_levels, library_of, show_of,
+}
 import ./plain
 import ./readings { Measure }
 
@@ -76,18 +78,19 @@ test "the bounds hold for loud sounds that all but cancel, and for faint ones th
 
 // Each cue's levels when it's played by itself, which are -1 where it can't be heard.
 fn solo_levels(show: Show, recordings: fixtures.Recordings) -> List<List<Int>> {
-  show.cues.map(cue => {
-    :sound(played) = cue.action else return List.filled(show.length, -1)
-    size = (recordings.get(played.file) else panic("it was recorded")).size
-    end = cue.at + size.ceil_div(show.audio.samples_per_moment()) + 9
-    levels = plain.sound(Show { ..show, cues: [cue] }, recordings).level
-    List.filled_by(show.length, at => if cue.at <= at < end { levels[at] } else { -1 })
+  List.filled_by(show.cues.size, cue => {
+    (start, length) = (show.cues[cue].at, plain.playback(show, recordings, cue).gains.size)
+    if length == 0 { return List.filled(show.length, -1) }
+    levels = plain.solo(show, recordings, cue).level
+    List.filled_by(show.length, at => if start <= at < start + length + 9 {
+      levels[at]
+    } else {
+      -1
+    })
   })
 }
 
-test "the loudest cue is the first with the highest level in a plain scan of it alone" (_run: u8) {
-  show = any_show()
-  recordings = any_recordings(show.audio)
+fn expect_loudest_named(show: Show, recordings: fixtures.Recordings) {
   library = library_of(recordings, show.audio)
   players = Mixer(show, library)
   (_, sketch) = make(show, players, sim.one_of([usual_room, 300]))
@@ -99,4 +102,14 @@ test "the loudest cue is the first with the highest level in a plain scan of it 
 
   expect players.loudest_cues(score.faders(show), moments) == expected
   expect sketch.loudest_cues(players, score.faders(show), moments) == expected
+}
+
+test "the loudest cue is the first with the highest level in a plain scan of it alone" (_run: u8) {
+  show = any_show()
+  expect_loudest_named(show, any_recordings(show.audio))
+}
+
+test "it's the cue that started the sound, whichever has turned it up" (_run: u8) {
+  (show, recordings) = any_show_with_levels()
+  expect_loudest_named(show, recordings)
 }

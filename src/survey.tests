@@ -1,5 +1,9 @@
+import sim
 import system { FakeDisk }
-import ./fixtures { Recordings, any_large_show, any_recordings, any_show, library_of, show_of }
+import ./fixtures {
+  Recordings, any_large_show, any_recordings, any_show, any_show_with_levels, library_of, show_of,
+  with_levels,
+}
 import ./meters { moments_per_piece }
 import ./plain
 
@@ -38,6 +42,11 @@ test "a show's peaks and surprises are a plain scan's" (_run: u8) {
   expect_plain_findings(show, any_recordings(show.audio))
 }
 
+test "so are those of a show with level and stop cues" (_run: u8) {
+  (show, recordings) = any_show_with_levels()
+  expect_plain_findings(show, recordings)
+}
+
 test "so are those of a show with many pieces" (_run: u8) {
   (show, recordings) = any_large_show(:long_show)
   expect_plain_findings(show, recordings)
@@ -45,6 +54,11 @@ test "so are those of a show with many pieces" (_run: u8) {
 
 test "so are those of a show at a real rate" (_run: u8) {
   (show, recordings) = any_large_show(:real_rate)
+  expect_plain_findings(show, recordings)
+}
+
+test "so are those of a long show with level and stop cues, or one at a real rate" (_run: u8) {
+  (show, recordings) = with_levels(any_large_show(sim.one_of(fixtures.Scale.all)))
   expect_plain_findings(show, recordings)
 }
 
@@ -121,15 +135,18 @@ test "the first cue that's named for the light did as much as any to bring it on
   }
 }
 
-test "the first cue that's named for a sudden sound has risen as much as any" (_run: u8) {
+fn any_show_with_bed() -> (Show, Recordings) {
   var show = any_show(), recordings = any_recordings(show.audio)
 
   // A sound that's as loud as the room plays throughout, and a small jump over it counts.
   recordings["bed.raw"] = List.filled(show.length * show.audio.samples_per_moment(), i16(20_000))
   show.cues.insert(0, show_of("0:00 sound B bed.raw \"Bed\"\n0:06 end").cues[0])
   (show.room, show.limits.sound_jump) = (-4, 1)
+  (show, recordings)
+}
 
-  solos = show.cues.map(cue => plain.sound(Show { ..show, cues: [cue] }, recordings).level)
+fn expect_most_risen_named(show: Show, recordings: Recordings) {
+  solos = List.filled_by(show.cues.size, cue => plain.solo(show, recordings, cue).level)
   library = library_of(recordings, show.audio)
   for surprise in Survey(show, Mixer(show, library)).summary(:sound_jump).surprises {
     at = surprise.span.start
@@ -138,6 +155,17 @@ test "the first cue that's named for a sudden sound has risen as much as any" (_
       10 * levels[at] - before.sum()
     })
 
+    expect surprise.causes.all(cue => show.cues[cue].action is :sound(_))
     expect rises.all(rise => rise <= max(rises[surprise.causes[0]], 0))
   }
+}
+
+test "the first cue that's named for a sudden sound has risen as much as any" (_run: u8) {
+  (show, recordings) = any_show_with_bed()
+  expect_most_risen_named(show, recordings)
+}
+
+test "it's the cue that started the sound, whichever has turned it up" (_run: u8) {
+  (show, recordings) = with_levels(any_show_with_bed())
+  expect_most_risen_named(show, recordings)
 }
