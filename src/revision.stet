@@ -1,6 +1,7 @@
 // Applies proposed changes to a show. Whatever is proposed, the result keeps to the crew's rules,
 // so the planner that does the proposing needn't be trusted.
-import ./shows { Action, Allowance, Cue, Move, Show, Sound }
+import ./score { Fader }
+import ./shows { Action, Allowance, Cue, Level, Move, Show, Sound, SoundLevel }
 import ./timeline { Moments }
 
 // A proposed change to one cue. `cut` is in dB for a sound, and in percent for a light.
@@ -13,7 +14,11 @@ pub fn revise(show: Show, adjustments: [Adjustment]) -> Show {
   require show.cues.all(cue => cue.at < show.length)
   claim keeps_the_rules(show, result)
 
-  cues = List.filled_by(show.cues.size, index => revise_cue(show, index, adjustments[index]))
+  faders = score.faders(show)
+  cues = List.filled_by(show.cues.size, index => {
+    revise_cue(show, index, faders[index], adjustments[index])
+  })
+
   Show { ..show, cues, allowance: Allowance {} }
 }
 
@@ -58,7 +63,8 @@ spec fn is_allowed_cue(show: Show, was: Cue, now: Cue) -> Bool {
     :scene => now.action is :scene
     :sound(sound) =>
       now.action is :sound(revised) and is_allowed_sound(show.allowance, sound, revised)
-    :level(change) => now.action is :level(revised) and revised == change
+    :level(change) =>
+      now.action is :level(revised) and is_allowed_level(show.allowance, change, revised)
     :stop(stop) => now.action is :stop(revised) and revised == stop
     :light(moves) => now.action is :light(revised)
       and revised.size == moves.size
@@ -72,6 +78,12 @@ spec fn is_allowed_sound(allowance: Allowance, was: Sound, now: Sound) -> Bool {
     and was.fade <= now.fade <= max(was.fade, allowance.sound_fade)
 }
 
+spec fn is_allowed_level(allowance: Allowance, was: Level, now: Level) -> Bool {
+  now.sound == was.sound
+    and was.level - allowance.sound_cut <= now.level <= was.level
+    and was.fade <= now.fade <= max(was.fade, allowance.sound_fade)
+}
+
 // A safety lamp keeps its fade as well as its level, since a slower rise would leave it dimmer.
 spec fn is_allowed_move(show: Show, was: Move, now: Move) -> Bool {
   if show.lamps.get(was.lamp) is some(lamp) and lamp.is_safety { return now == was }
@@ -80,7 +92,7 @@ spec fn is_allowed_move(show: Show, was: Move, now: Move) -> Bool {
     and was.fade <= now.fade <= max(was.fade, show.allowance.light_fade)
 }
 
-pub fn revise_cue(show: Show, index: Size, adjustment: Adjustment) -> Cue {
+pub fn revise_cue(show: Show, index: Size, written: Fader, adjustment: Adjustment) -> Cue {
   require index < show.cues.size
   claim is_allowed_cue(show, show.cues[index], result)
   claim if is_in_order(show) { has_time_to_fade(show, index, result) }
@@ -88,8 +100,15 @@ pub fn revise_cue(show: Show, index: Size, adjustment: Adjustment) -> Cue {
   cue = show.cues[index]
   action: Action = match cue.action {
     :scene => :scene
-    :sound(sound) => :sound(revise_sound(show.allowance, sound, adjustment))
-    :level(change) => :level(change)
+    :sound(_) | :level(_) => {
+      longest = min(written.fade + adjustment.extra_fade, longest_fade(show.allowance, written))
+      revise_sound(
+        show.allowance,
+        cue.action,
+        adjustment,
+        fit_before_next_cue(show, index, longest),
+      )
+    }
     :stop(stop) => :stop(stop)
     :light(moves) => :light(moves.map(move => {
       longest = min(move.fade + adjustment.extra_fade, show.allowance.light_fade)
@@ -100,10 +119,49 @@ pub fn revise_cue(show: Show, index: Size, adjustment: Adjustment) -> Cue {
   Cue { ..cue, action }
 }
 
-pub fn revise_sound(allowance: Allowance, sound: Sound, adjustment: Adjustment) -> Sound {
-  level = max(sound.level - min(adjustment.cut, allowance.sound_cut), shows.quietest_level)
-  fade = max(sound.fade, min(sound.fade + adjustment.extra_fade, allowance.sound_fade))
-  Sound { ..sound, level, fade }
+// A cue that turns its sound down keeps its fade, since a slower one would leave the sound louder.
+pub fn longest_fade(allowance: Allowance, written: Fader) -> Moments {
+  if written.turns_down() { 0 } else { allowance.sound_fade }
+}
+
+// Revises a sound cue or a level cue, whose fade may be lengthened up to `longest`.
+pub fn revise_sound(
+  allowance: Allowance,
+  was: Action,
+  adjustment: Adjustment,
+  longest: Int,
+) -> Action {
+  cut = min(adjustment.cut, allowance.sound_cut)
+  match was {
+    :sound(sound) => {
+      fade = lengthened(sound.fade, adjustment, longest)
+      :sound(Sound { ..sound, level: lowered(sound.level, cut), fade })
+    }
+    :level(change) => {
+      fade = lengthened(change.fade, adjustment, longest)
+      :level(Level { ..change, level: lowered(change.level, cut), fade })
+    }
+    else => panic("it's a sound cue or a level cue")
+  }
+}
+
+fn lowered(level: SoundLevel, cut: Size) -> SoundLevel { max(level - cut, shows.quietest_level) }
+
+fn lengthened(fade: Moments, adjustment: Adjustment, longest: Int) -> Moments {
+  max(fade, min(fade + adjustment.extra_fade, longest))
+}
+
+// Shortens a fade so that it ends by its sound's next level or stop cue.
+fn fit_before_next_cue(show: Show, index: Size, fade: Moments) -> Moments {
+  require index < show.cues.size
+
+  for later in index + 1..show.cues.size {
+    gap = show.cues[later].at - show.cues[index].at
+    if gap >= fade { break }
+    if show.sound_of(later) == show.sound_of(index) { return gap }
+  }
+
+  fade
 }
 
 // `time_left` is the longest that the lamp has for a fade.

@@ -1,5 +1,5 @@
 import sim
-import ./fixtures { any_show, show_of }
+import ./fixtures { any_revision, any_show, any_show_with_levels, show_of }
 import ./plain
 
 fn gentlest(running_order: Str) -> List<Cue> {
@@ -23,6 +23,45 @@ test "a proposal that asks too much is held to the allowance" {
     0:10 end
     """
   expect gentlest(written) == show_of(expected).cues
+}
+
+test "a level cue has its own cut, and keeps its fade if it turns its sound down" {
+  written = """
+    0:00 sound S1 a.raw level -10 "x"
+    0:00.5 level V1 S1 -10 "The same"
+    0:01 sound S2 a.raw fade 8 "x"
+    0:02 level V2 S1 -11 fade 0.1 "Down"
+    0:02 level V3 S2 -6 "Up from where it has got to"
+    0:03 level V4 S1 -55 fade 9 "Down"
+    0:04 level V5 S1 -20 "Down from where it has got to"
+    0:05 level V6 S1 0 "Up"
+    0:05.3 stop X1 S1 "x"
+    0:10 end
+    """
+  expected = """
+    0:00 sound S1 a.raw level -19 fade 0.5 "x"
+    0:00.5 level V1 S1 -19 fade 1.5 "The same"
+    0:01 sound S2 a.raw level -9 fade 8 "x"
+    0:02 level V2 S1 -20 fade 0.1 "Down"
+    0:02 level V3 S2 -15 fade 2 "Up from where it has got to"
+    0:03 level V4 S1 -60 fade 9 "Down"
+    0:04 level V5 S1 -29 "Down from where it has got to"
+    0:05 level V6 S1 -9 fade 0.3 "Up"
+    0:05.3 stop X1 S1 "x"
+    0:10 end
+    """
+  expect gentlest(written) == show_of(expected).cues
+}
+
+test "whatever is proposed, no sound is ever turned up higher, or ends at another time" (_run: u8) {
+  (show, recordings) = any_show_with_levels()
+  revised = any_revision(show)
+  for cue in 0..show.cues.size {
+    was = plain.playback(show, recordings, cue).gains
+    now = plain.playback(revised, recordings, cue).gains
+    expect now.size == was.size
+    for at, gain in now { expect gain <= was[at] }
+  }
 }
 
 test "a fade isn't stretched past the end of the show" {

@@ -132,6 +132,8 @@ pub fn Fader.of(action: Action, from: Gain) -> Fader {
 
 pub inline fn Fader.highest(self) -> Gain { max(@from, @gain) }
 
+pub fn Fader.turns_down(self) -> Bool { @gain < @from }
+
 pub inline fn Fader.gain_after(self, elapsed: Int) -> Gain { @gain_at_step(elapsed + 1) }
 
 // A fade takes its first step at its cue's own moment.

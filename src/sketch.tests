@@ -37,7 +37,11 @@ fn expect_bounds_hold(show: Show, revised: Show, recordings: fixtures.Recordings
   }
 
   // Taking back one cue's revision moves the levels within bounds too.
-  cue = show.cues.find_where(each => each.action is :sound(_)) else return
+  revisable = List
+    .filled_by(show.cues.size, index => index)
+    .filter(index => show.cues[index].action is :sound(_) | :level(_))
+  if revisable.is_empty() { return }
+  cue = sim.one_of(revisable)
   var undone = copy revised, after = List<F32>()
   undone.cues[cue] = show.cues[cue]
   moved = score.faders(undone)
@@ -58,6 +62,11 @@ test "a plain scan's readings are within the bounds, whatever room there is" (_r
     any_recordings(show.audio),
     sim.one_of([usual_room, 300, 0]),
   )
+}
+
+test "the bounds hold with level and stop cues" (_run: u8) {
+  (show, recordings) = any_show_with_levels()
+  expect_bounds_hold(show, any_revision(show), recordings, sim.one_of([usual_room, 300]))
 }
 
 test "the bounds hold in a long show, and at a real rate" (_run: u8) {

@@ -63,8 +63,9 @@ fn SoundDesk.changed_by(self, cue: Int, now: Fader) -> Span {
 }
 
 fn SoundDesk.fader_for(self, cue: Int, adjustment: Adjustment) -> Fader {
-  :sound(written) = @show.cues[cue].action else panic("it's a sound cue")
-  Fader.of(:sound(revision.revise_sound(@show.allowance, written, adjustment)), 0)
+  (allowed, written) = (@show.allowance, @show.cues[cue].action)
+  revised = revision.revise_sound(allowed, written, adjustment, allowed.sound_fade)
+  Fader.of(revised, @faders[cue].from)
 }
 
 // Takes on a step that has been kept, whether here or at another desk.
