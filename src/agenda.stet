@@ -69,7 +69,11 @@ pub type Agenda {
 pub fn Agenda.new(show: Show, department: Department, span_of: fn(Int) -> Span) -> Agenda {
   var entries = List<Entry>()
   for cue, each in show.cues {
-    is_own = if department is :sound { each.action is :sound(_) } else { each.action is :light(_) }
+    is_own = match department {
+      :sound => each.action is :sound(_) | :level(_)
+      :light => each.action is :light(_)
+    }
+
     if not is_own { continue }
     span = span_of(cue)
     var earlier = entries.size - 1

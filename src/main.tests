@@ -4,7 +4,9 @@ import server/scenarios {
   CommandResult, check_all_or_nothing, check_concurrent, read_file, run_command, start_command,
   write_file,
 }
-import ./fixtures { Recordings, any_large_show, any_recordings, any_show, file_of, heading }
+import ./fixtures {
+  Recordings, any_large_show, any_recordings, any_show, any_show_with_levels, file_of, heading,
+}
 import ./plain
 import ./readings { Measure }
 
@@ -240,6 +242,17 @@ test "the guide has every moment that a plain scan of the saved show finds" (_ru
 test "so does the guide to a long show, or one at a real rate" (_run: u8) with scenarios {
   (show, recordings) = any_large_show(sim.one_of([:long_show, :real_rate]))
   with_tool(() => expect_whole_guide(show, recordings))
+}
+
+test "so does the guide with level and stop cues, and the saved show measures as reported" (
+  _run: u8,
+) with scenarios {
+  (show, recordings) = any_show_with_levels()
+  with_tool(() => {
+    expect_whole_guide(show, recordings)
+    revised = run_command("measure out/show.txt sounds").stdout
+    expect run_command("plan show sounds again").stdout.ends_with("\nAS REVISED\n{revised}")
+  })
 }
 
 // The top of a show file, in 8 lines. A moment has one sample, and no change is allowed.
@@ -610,5 +623,164 @@ test "a level cue is refused while its sound's stop is still fading" with scenar
       exit_code: 1,
       stderr: "gentler: show: line 11: V1: S1 already has a stop\n",
     }
+  })
+}
+
+test "level cues on either side of a loud bar let it be cut alone" with scenarios {
+  lines = """
+    allow sound-cut 12
+    allow sound-fade 3
+    0:00 sound S1 song.raw level -10 "Song"
+    0:02 level V1 S1 -10 "The loud bar"
+    0:03 level V2 S1 -10 "The last verse"
+    0:06 end
+    """
+  expected = """
+    AS WRITTEN
+    measure         peak       at     limit  over for
+    loudness    -10.1 dB  0:02.09  -18.0 dB    1.07 s
+    sound jump   11.6 dB  0:02.09   12.0 dB       0 s
+    brightness     0 lux  0:00.00   900 lux       0 s
+    light jump     0 lux  0:00.00    40 lux       0 s
+
+       from       to  over in       peak  cues
+    0:02.01  0:03.08  loudness  -10.1 dB  S1
+
+    CHANGES
+    0:02.00  V1  song.raw  level -10 -> -18 dB
+
+    AS REVISED
+    measure         peak       at     limit  over for
+    loudness    -18.1 dB  0:02.09  -18.0 dB       0 s
+    sound jump    8.3 dB  0:00.09   12.0 dB       0 s
+    brightness     0 lux  0:00.00   900 lux       0 s
+    light jump     0 lux  0:00.00    40 lux       0 s
+
+    Nothing is over a limit.\n
+    """
+  with_tool(() => {
+    write_file("show", short_heading.replace("room -45", "room -30") + lines)
+    write_file("sounds/song.raw", "!".repeat(400) + "~".repeat(200) + "!".repeat(400))
+    expect run_command("plan show sounds out") == CommandResult { stdout: expected }
+    expect saved("out/show.txt").lines().has(`0:02.00 level V1 S1 -18 fade 0 "The loud bar"`)
+  })
+}
+
+test "a level cue's rise is faded, and a stop is left as it is" with scenarios {
+  lines = """
+    allow sound-cut 12
+    allow sound-fade 3
+    0:00 sound S1 song.raw level -30 "Song"
+    0:02 level V1 S1 -14 "Music up"
+    0:04 stop X1 S1 "Music out"
+    0:06 end
+    """
+  expected = """
+    AS WRITTEN
+    measure         peak       at     limit  over for
+    loudness    -20.0 dB  0:02.09  -18.0 dB       0 s
+    sound jump   16.0 dB  0:02.09   12.0 dB     0.1 s
+    brightness     0 lux  0:00.00   900 lux       0 s
+    light jump     0 lux  0:00.00    40 lux       0 s
+
+       from       to  over in        peak  cues
+    0:02.03  0:02.13  sound jump  16.0 dB  S1
+
+    CHANGES
+    0:02.00  V1  song.raw  fade 0 -> 0.25 s
+
+    AS REVISED
+    measure         peak       at     limit  over for
+    loudness    -20.0 dB  0:02.33  -18.0 dB       0 s
+    sound jump   11.5 dB  0:02.23   12.0 dB       0 s
+    brightness     0 lux  0:00.00   900 lux       0 s
+    light jump     0 lux  0:00.00    40 lux       0 s
+
+    Nothing is over a limit.\n
+    """
+  with_tool(() => {
+    write_file("show", short_heading + lines)
+    write_file("sounds/song.raw", "@".repeat(1000))
+    expect run_command("plan show sounds out") == CommandResult { stdout: expected }
+    expect saved("out/show.txt").lines().has(`0:04.00 stop X1 S1 fade 0 "Music out"`)
+  })
+}
+
+test "a level cue's fade is only lengthened up to the next one" with scenarios {
+  lines = """
+    allow sound-fade 3
+    0:00 sound S1 song.raw level -34 "Song"
+    0:02 level V1 S1 -14 "Music up"
+    0:02.4 level V2 S1 -14 fade 9 "Hold it"
+    0:06 end
+    """
+  expected = """
+    AS WRITTEN
+    measure         peak       at     limit  over for
+    loudness    -20.0 dB  0:02.09  -18.0 dB       0 s
+    sound jump   20.0 dB  0:02.09   12.0 dB    0.14 s
+    brightness     0 lux  0:00.00   900 lux       0 s
+    light jump     0 lux  0:00.00    40 lux       0 s
+
+       from       to  over in        peak  cues
+    0:02.01  0:02.15  sound jump  20.0 dB  S1
+
+    CHANGES
+    0:02.00  V1  song.raw  fade 0 -> 0.4 s
+
+    AS REVISED
+    measure         peak       at     limit  over for
+    loudness    -20.0 dB  0:02.48  -18.0 dB       0 s
+    sound jump   11.7 dB  0:02.22   12.0 dB       0 s
+    brightness     0 lux  0:00.00   900 lux       0 s
+    light jump     0 lux  0:00.00    40 lux       0 s
+
+    Nothing is over a limit.\n
+    """
+  with_tool(() => {
+    write_file("show", short_heading + lines)
+    write_file("sounds/song.raw", "@".repeat(1000))
+    expect run_command("plan show sounds out") == CommandResult { stdout: expected }
+  })
+}
+
+test "a cue that turns its sound down keeps its fade, though that would hide a knock"
+    with scenarios {
+  lines = """
+    allow sound-fade 3
+    0:00 sound S1 song.raw level -20 "Song"
+    0:00 sound S2 knock.raw level -15 "Knock"
+    0:02 level V1 S1 -50 "Under the speech"
+    0:06 end
+    """
+  expected = """
+    AS WRITTEN
+    measure         peak       at     limit  over for
+    loudness    -20.8 dB  0:03.59  -18.0 dB       0 s
+    sound jump   15.2 dB  0:03.59   12.0 dB    0.12 s
+    brightness     0 lux  0:00.00   900 lux       0 s
+    light jump     0 lux  0:00.00    40 lux       0 s
+
+       from       to  over in        peak  cues
+    0:03.54  0:03.66  sound jump  15.2 dB  S2
+
+    CHANGES
+    None.
+
+    AS REVISED
+    measure         peak       at     limit  over for
+    loudness    -20.8 dB  0:03.59  -18.0 dB       0 s
+    sound jump   15.2 dB  0:03.59   12.0 dB    0.12 s
+    brightness     0 lux  0:00.00   900 lux       0 s
+    light jump     0 lux  0:00.00    40 lux       0 s
+
+       from       to  over in        peak  cues
+    0:03.54  0:03.66  sound jump  15.2 dB  S2\n
+    """
+  with_tool(() => {
+    write_file("show", short_heading.replace("room -45", "room -36") + lines)
+    write_file("sounds/song.raw", "@".repeat(1000))
+    write_file("sounds/knock.raw", "\u{0}".repeat(700) + "@".repeat(40))
+    expect run_command("plan show sounds out") == CommandResult { stdout: expected }
   })
 }

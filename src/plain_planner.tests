@@ -59,8 +59,8 @@ fn groups_for(show: Show, measure: Measure, way: Way) -> List<List<Int>> {
 
 fn cues_for(show: Show, measure: Measure) -> List<Int> {
   List.filled_by(show.cues.size, cue => cue).filter(cue => match show.cues[cue].action {
-    :scene | :level(_) | :stop(_) => false
-    :sound(_) => measure.department is :sound
+    :scene | :stop(_) => false
+    :sound(_) | :level(_) => measure.department is :sound
     :light(_) => measure.department is :light
   })
 }
@@ -125,21 +125,37 @@ fn excess(values: [Int], limit: Int) -> F64 {
   total / F64(limit).powi(2)
 }
 
-// How many moments a cue's sound plays for, if it has one.
-fn Search.length_of(self, cue: Int) -> Int {
-  :sound(sound) = @show.cues[cue].action else return 0
-  samples = @recordings.get(sound.file) else panic("it was recorded")
-  samples.size.ceil_div(@show.audio.rate * @show.audio.channels / 100)
+// The cue that started a level's or a stop's sound. Any other cue stands for itself.
+fn Search.starter(self, cue: Int) -> Int {
+  match @show.cues[cue].action {
+    :level(change) => change.sound
+    :stop(stop) => stop.sound
+    else => cue
+  }
+}
+
+// When the sound that a cue starts is over. That's at once, if it starts none.
+fn Search.end_of(self, cue: Int) -> Int {
+  @show.cues[cue].at + plain.playback(@show, @recordings, cue).gains.size
+}
+
+// The time until the next cue for this one's sound, or until that sound ends.
+fn Search.time_left(self, cue: Int) -> Int {
+  for later in cue + 1..@show.cues.size {
+    if @starter(later) == @starter(cue) { return @show.cues[later].at - @show.cues[cue].at }
+  }
+
+  @end_of(@starter(cue)) - @show.cues[cue].at
 }
 
 // The most sounds that play at once while this cue's does.
 fn Search.crowd(self, cue: Int) -> Int {
   var most = 0
-  for elapsed in 0..@length_of(cue) {
-    moment = @show.cues[cue].at + elapsed
+  ends = List.filled_by(@show.cues.size, index => @end_of(index))
+  for moment in @show.cues[@starter(cue)].at..ends[@starter(cue)] {
     var playing = 0
     for index, other in @show.cues {
-      if other.at <= moment < other.at + @length_of(index) { playing += 1 }
+      if other.at <= moment < ends[index] { playing += 1 }
     }
 
     most = max(most, playing)
@@ -148,11 +164,22 @@ fn Search.crowd(self, cue: Int) -> Int {
   most
 }
 
+// The level and the fade of a cue that's for a sound. A stop has no level.
+fn sound_setting(show: Show, cue: Int) -> (Int?, Int)? {
+  match show.cues[cue].action {
+    :sound(sound) => (sound.level, sound.fade)
+    :level(change) => (change.level, change.fade)
+    :stop(stop) => (none, stop.fade)
+    :scene | :light(_) => none
+  }
+}
+
 fn Search.allowance_left(self, cue: Int, is_cut: Bool) -> Int {
   (allowed, used) = (@show.allowance, @adjustments[cue])
-  if @show.cues[cue].action is :sound(sound) {
+  if sound_setting(@show, cue) is some((_, fade)) {
     if is_cut { return allowed.sound_cut - used.cut }
-    return max(min(allowed.sound_fade, @length_of(cue)) - sound.fade, 0) - used.extra_fade
+    if plain.playback(@show, @recordings, @starter(cue)).turned_down_by.has(cue) { return 0 }
+    return max(min(allowed.sound_fade, @time_left(cue)) - fade, 0) - used.extra_fade
   }
 
   if is_cut { allowed.light_cut - used.cut } else { allowed.light_fade - used.extra_fade }
@@ -180,7 +207,7 @@ fn Search.trial(self, cues: [Int], is_cut: Bool, amount: Int) -> Trial? {
 
 // The readings of a cue's department, from that cue until `end`.
 fn Search.scan(self, show: Show, cue: Int, end: Int) -> Readings {
-  is_sound = show.cues[cue].action is :sound(_)
+  is_sound = sound_setting(show, cue) is not none
   whole = if is_sound { plain.sound(show, @recordings) } else { plain.light(show) }
   start = show.cues[cue].at
   Readings { level: whole.level[start..end], jump: whole.jump[start..end] }
@@ -188,15 +215,26 @@ fn Search.scan(self, show: Show, cue: Int, end: Int) -> Readings {
 
 // The excess is a sum of floats, so a near tie depends on which moments are added up.
 fn Search.end_of_change(self, cue: Int, current: Show, proposed: Show) -> Int {
-  match (current.cues[cue].action, proposed.cues[cue].action) {
-    (:sound(was), :sound(now)) => {
-      changed = if was.level == now.level { max(was.fade, now.fade) } else { @length_of(cue) }
-      current.cues[cue].at + changed + 110
-    }
-    (:light(moves), _) =>
-      (moves.map(move => next_arrival(current, cue, move.lamp)).max() else 0) + 10
-    else => panic("a scene isn't changed")
+  if sound_setting(current, cue) is some(was) and sound_setting(proposed, cue) is some(now) {
+    if was.0 == now.0 { return current.cues[cue].at + max(was.1, now.1) + 110 }
+    return min(@next_sound_arrival(current, cue), @end_of(@starter(cue))) + 110
   }
+
+  :light(moves) = current.cues[cue].action else panic("a scene isn't changed")
+  (moves.map(move => next_arrival(current, cue, move.lamp)).max() else 0) + 10
+}
+
+// When a later cue first gets this one's sound all the way to a level.
+fn Search.next_sound_arrival(self, show: Show, cue: Int) -> Int {
+  var arrival: Int = show.length
+  for later in cue + 1..show.cues.size {
+    if show.cues[later].at >= arrival { break }
+    if @starter(later) == @starter(cue) and sound_setting(show, later) is some((_, fade)) {
+      arrival = show.cues[later].at + fade
+    }
+  }
+
+  arrival
 }
 
 // When a later cue first gets this lamp all the way to a level.

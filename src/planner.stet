@@ -44,6 +44,6 @@ fn find_adjustments(show: Show, mixer: Mixer, outline: Sketch) -> List<Adjustmen
   })
 
   List.filled_by(show.cues.size, cue => {
-    if show.cues[cue].action is :sound(_) { for_sound[cue] } else { for_light[cue] }
+    if show.cues[cue].action is :light(_) { for_light[cue] } else { for_sound[cue] }
   })
 }

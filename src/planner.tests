@@ -1,7 +1,8 @@
 import sim
 import system { FakeDisk }
 import ./fixtures {
-  any_large_show, any_recordings, any_show, library_of, show_of, steady_sounds, with_crossfade,
+  any_large_show, any_recordings, any_show, any_show_with_levels, library_of, show_of,
+  steady_sounds, with_crossfade, with_levels,
 }
 import ./goals
 import ./light
@@ -88,6 +89,17 @@ test "a faint hum isn't cut for the sake of a bang that can't be mended" {
   expect_plan([hum, bang, bang, bang], [hum, softened, softened, softened])
 }
 
+test "a lengthened fade ends by the sound's next cue, or by its end" {
+  expect_plan(
+    ["0:01 sound S1 bang.raw", "0:01.6 stop X1 S1"],
+    ["0:01 sound S1 bang.raw level -9 fade 0.6", "0:01.6 stop X1 S1"],
+  )
+  expect_plan(
+    ["0:01 sound S1 bang.raw level -60", "0:01.6 level V1 S1 0"],
+    ["0:01 sound S1 bang.raw level -60", "0:01.6 level V1 S1 -9 fade 0.4"],
+  )
+}
+
 fn surprises_in(show: Show, library: Library) -> List<Surprise> {
   Survey(show, Mixer(show, library)).surprises()
 }
@@ -126,6 +138,20 @@ test "the plan is the one that a plain search finds" (_run: u8) {
 test "so is the plan for a crossfade among other cues" (_run: u8) {
   show = with_crossfade(any_show())
   recordings = any_recordings(show.audio)
+  expect planned(show, library_of(recordings, show.audio)) == plain_planner.plan(show, recordings)
+}
+
+test "so is the plan with level and stop cues" (_run: u8) {
+  set_time_limit(120s)
+  (show, recordings) = any_show_with_levels()
+  room = sim.one_of([1 << 20, 1 << 20, 300, 0])
+  expect planned(show, library_of(recordings, show.audio), room)
+    == plain_planner.plan(show, recordings)
+}
+
+test "so is the plan for level cues that are out of each other's reach" (_run: u8) {
+  set_time_limit(120s)
+  (show, recordings) = with_levels(any_large_show(:long_sounds))
   expect planned(show, library_of(recordings, show.audio)) == plain_planner.plan(show, recordings)
 }
 

@@ -68,7 +68,7 @@ pub fn changes(show: Show, revised: Show) -> Text {
   // There's a subject for each lamp and then each changed cue, which is blank if it has no row.
   var subjects = List<Text>.filled(show.lamps.size + changed.size, "")
   for number, index in changed {
-    if show.cues[index].action is :sound(played) {
+    if show.sound_of(index) is some(started) and show.cues[started].action is :sound(played) {
       subjects[show.lamps.size + number] = played.file
     }
 
@@ -85,9 +85,9 @@ pub fn changes(show: Show, revised: Show) -> Text {
   for number, index in changed {
     (written, action) = (show.cues[index].action, revised.cues[index].action)
     start = times[number] + names[number]
-    if written is :sound(was) and action is :sound(now) {
+    if level_and_fade(written) is some(was) and level_and_fade(action) is some(now) {
       text.add("{start}{subjects[show.lamps.size + number]}")
-      add_details(edit text, (was.level, now.level), " dB", (was.fade, now.fade))
+      add_details(edit text, (was.0, now.0), " dB", (was.1, now.1))
     }
 
     each_changed_move(written, action, (was, now) => {
@@ -97,6 +97,14 @@ pub fn changes(show: Show, revised: Show) -> Text {
   }
 
   text
+}
+
+fn level_and_fade(action: Action) -> (Int, Size)? {
+  match action {
+    :sound(played) => (played.level, played.fade)
+    :level(change) => (change.level, change.fade)
+    :scene | :stop(_) | :light(_) => none
+  }
 }
 
 fn each_changed_move(written: Action, revised: Action, visit: fn(Move, Move)) {

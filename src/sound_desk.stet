@@ -31,6 +31,7 @@ pub type SoundDesk {
   mixer: read Mixer,
   sketch: read Sketch,
   scale: Scale,
+  written: List<Fader>,
   faders: List<Fader>,
   proposed: List<Fader>,
   known: MixCache = MixCache(),
@@ -43,7 +44,7 @@ pub type SoundDesk {
 
 pub fn SoundDesk.new(show: Show, mixer: Mixer, sketch: Sketch) -> SoundDesk {
   (faders, scale) = (score.faders(show), Scale.of(show))
-  SoundDesk { show, mixer, sketch, scale, faders, proposed: faders }
+  SoundDesk { show, mixer, sketch, scale, written: faders, faders, proposed: faders }
 }
 
 // The span whose readings depend on what's played in this one.
@@ -132,8 +133,8 @@ pub SoundDesk is Desk {
   // A sound has to be at its level by its next cue, and by the time that it ends.
   fn allowance(self, cue: Int) -> Adjustment {
     if @mixer.most_at_once(cue) == 0 { return Adjustment {} }  // It's stopped as it starts.
-    :sound(written) = @show.cues[cue].action else panic("it's a sound cue")
-    longest = min(@show.allowance.sound_fade, @mixer.voice_of(cue).span.size())
+    (written, time_left) = (@written[cue], @mixer.voice_of(cue).span.size())
+    longest = min(revision.longest_fade(@show.allowance, written), time_left)
     Adjustment { cut: @show.allowance.sound_cut, extra_fade: max(longest - written.fade, 0) }
   }
 

@@ -10,8 +10,8 @@ import ./shows { Show }
 import ./sketch { Sketch }
 import ./sound_desk { SoundDesk }
 
-// Returns an adjustment for each of the show's cues, which is empty unless it's a sound. One core
-// calls `meanwhile` before it joins in, and that list is returned too.
+// Returns an adjustment for each of the show's cues, which is empty unless it's for a sound. One
+// core calls `meanwhile` before it joins in, and that list is returned too.
 pub fn run(
   show: Show,
   mixer: Mixer,
