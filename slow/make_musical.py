@@ -1,4 +1,5 @@
 """Makes a two-hour musical to time the program on: FOLDER/show.txt, and 1.9 GB in FOLDER/sounds.
+FOLDER/levels.txt is the same show, with ten level cues and a stop on each song.
 
 Usage: python3 make_musical.py FOLDER
 """
@@ -91,6 +92,22 @@ def cues():
         yield at, f'light L{n} {moves} fade {fade} "Look {n}"'
 
 
+def level_cues():
+    for n in range(30):
+        start = n * SONG_SECONDS * 100
+        for number, at in enumerate(sorted(rng.sample(range((SONG_SECONDS - 10) * 100), 10))):
+            level, fade = -rng.randint(0, 10), rng.choice([0, 0.5, 2, 5])
+            yield start + at, f'level V{n}.{number} M{n} {level} fade {fade} "Verse {number}"'
+        yield start + (SONG_SECONDS - 10) * 100, f'stop X{n} M{n} fade 5 "Song out"'
+
+
+def save_show(path, lamps, running_order):
+    lines = lamps.copy()
+    for at, rest in sorted(running_order, key=lambda cue: cue[0]):
+        lines.append(f"{at // 6000}:{at // 100 % 60:02}.{at % 100:02} {rest}")
+    path.write_text(SETTINGS + "\n".join(lines) + "\n2:00:00 end\n")
+
+
 def main(folder):
     sounds = folder / "sounds"
     sounds.mkdir(parents=True)
@@ -102,11 +119,11 @@ def main(folder):
     for n in range(80):
         save_sound(sounds / f"effect{n}.raw", palette, rng.uniform(1, 8), effect())
 
-    lines = [f"lamp l{n} 10 preset 100 safety" for n in range(4)]
-    lines += [f"lamp l{n} {rng.randint(10, 40)}" for n in range(4, 120)]
-    for at, rest in sorted(cues(), key=lambda cue: cue[0]):
-        lines.append(f"{at // 6000}:{at // 100 % 60:02}.{at % 100:02} {rest}")
-    (folder / "show.txt").write_text(SETTINGS + "\n".join(lines) + "\n2:00:00 end\n")
+    lamps = [f"lamp l{n} 10 preset 100 safety" for n in range(4)]
+    lamps += [f"lamp l{n} {rng.randint(10, 40)}" for n in range(4, 120)]
+    running_order = list(cues())
+    save_show(folder / "show.txt", lamps, running_order)
+    save_show(folder / "levels.txt", lamps, running_order + list(level_cues()))
 
 
 if __name__ == "__main__":

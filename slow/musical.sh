@@ -12,3 +12,8 @@ time "$1" plan "$folder/show.txt" "$folder/sounds" "$folder/out" >> "$folder/rep
 # This sum came from a planner that mixed every step in full.
 sum=$(cat "$folder/report" "$folder/out/show.txt" "$folder/out/guide.txt" | cksum)
 [ "$sum" = "307795307 2468056" ] || { echo "the answers have changed"; exit 1; }
+
+# With level cues and stops, it should plan in at most three times as long.
+time "$1" plan "$folder/levels.txt" "$folder/sounds" "$folder/levels" > "$folder/report"
+"$1" measure "$folder/levels/show.txt" "$folder/sounds" > "$folder/measured"
+sed '1,/^AS REVISED$/d' "$folder/report" | cmp - "$folder/measured"

@@ -68,6 +68,25 @@ def two_busy_hours():
     del os.environ["STET_CORES"]
 
 
+def a_day_of_level_cues():
+    """One sound that outlasts the longest show, with a level cue every five seconds."""
+    rng = random.Random(1)
+    Path("sounds/day.raw").write_bytes(rng.randbytes(25 * 3600 * 100 * 2))
+    lines = ["rate 100", "channels 1", '0:00 sound S1 day.raw "Music"']
+    for at in range(5, 86400, 5):
+        level, fade = rng.randint(-40, 0), rng.choice([0, 0.5, 2, 8])
+        lines.append(f'{at // 60}:{at % 60:02} level V{at} S1 {level} fade {fade} "Change"')
+    save_show("day", lines + ['23:59:58 stop X1 S1 fade 2 "Out"', "24:00:00 end"])
+
+    planned = run("plan", "day", "sounds", "day-out")
+    assert planned.endswith("AS REVISED " + run("measure", "day-out/show.txt", "sounds"))
+    assert '23:59:58.00 stop X1 S1 fade 2 "Out"' in Path("day-out/show.txt").read_text()
+
+    os.environ["STET_CORES"] = "1"
+    assert run("plan", "day", "sounds", "day-1") == planned
+    del os.environ["STET_CORES"]
+
+
 def every_limit_at_once():
     """The most sounds, at full scale in the widest format, at the end of the longest show."""
     Path("sounds/full.raw").write_bytes(b"\x00\x80" * 2 * 192000 * 8)
@@ -104,5 +123,6 @@ def more_files_than_can_be_open():
 
 os.mkdir("sounds")
 two_busy_hours()
+a_day_of_level_cues()
 every_limit_at_once()
 more_files_than_can_be_open()
