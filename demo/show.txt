@@ -35,5 +35,8 @@ lamp aisle 20 preset 50 safety
 0:36    scene 3 "The rainbow"
 0:36    light L5 wash=90 sun=80 aisle=50 fade 1 "The sun comes out"
 0:37    sound S5 music.raw fade 4 "Gentle music"
+0:43    level V1 S5 -18 fade 1 "The music drops while Mouse speaks"
+0:48    level V2 S5 0 "The music swells"
+0:51    stop X1 S5 fade 3 "The music fades away"
 0:56    light L6 wash=0 sun=0 "The lights go down"
 1:00    end
