@@ -1,5 +1,6 @@
 // Applies proposed changes to a show. Whatever is proposed, the result keeps to the crew's rules,
 // so the planner that does the proposing needn't be trusted.
+import ./plain_gain { fade_of, gain, is_for, target }
 import ./score { Fader }
 import ./shows { Action, Allowance, Cue, Level, Move, Show, Sound, SoundLevel }
 import ./timeline { Moments }
@@ -29,12 +30,59 @@ pub spec fn keeps_the_rules(show: Show, revised: Show) -> Bool {
     and every i in 0..show.cues.size {
       is_allowed_cue(show, show.cues[i], revised.cues[i])
         and has_time_to_fade(show, i, revised.cues[i])
+        and may_fade_sound(show, i, revised.cues[i])
     }
 }
 
-spec fn is_in_order(show: Show) -> Bool {
-  every j in 0..show.cues.size {
-    show.cues[j].at < show.length and every i in 0..j { show.cues[i].at <= show.cues[j].at }
+// A sound's fade is only lengthened if it doesn't turn the sound down, and then it ends by that
+// sound's next cue.
+spec fn may_fade_sound(show: Show, index: Int, now: Cue) -> Bool {
+  was = show.cues.get(index) else return false
+  fade_of(now.action) == fade_of(was.action) or every sound in 0..show.cues.size {
+    if is_for(show, index, sound) {
+      gain(show, sound, index, was.at - 1) <= target(was.action)
+        and plays_on(show, index, sound, was.at + fade_of(now.action))
+    }
+  }
+}
+
+// After this cue, the sound has no other before the moment `end`.
+spec fn plays_on(show: Show, index: Int, sound: Int, end: Int) -> Bool {
+  every later in 0..show.cues.size {
+    if later > index and is_for(show, later, sound) { end <= show.cues[later].at }
+  }
+}
+
+// However many of the cues have run, no sound is ever turned up higher than the crew wrote it.
+pub proof fn no_sound_is_turned_up(
+  show: Show,
+  revised: Show,
+  sound: Size,
+  count: Size,
+  moment: Int,
+) {
+  require keeps_the_rules(show, revised), sound < show.cues.size, count <= show.cues.size
+  claim gain(revised, sound, count, moment) <= gain(show, sound, count, moment)
+
+  if count == 0 { return }
+  last = count - 1
+  (was, now) = (show.cues[last], revised.cues[last])
+  prove is_allowed_cue(show, was, now) and may_fade_sound(show, last, now)
+  prove is_for(revised, last, sound) == is_for(show, last, sound)
+  if is_for(show, last, sound) {
+    no_sound_is_turned_up(show, revised, sound, last, was.at - 1)
+    prove target(now.action) <= target(was.action) by { score.lower_levels_have_lower_gains() }
+    plain_gain.stays_below(
+      gain(show, sound, last, was.at - 1),
+      target(was.action),
+      fade_of(was.action),
+      gain(revised, sound, last, was.at - 1),
+      target(now.action),
+      fade_of(now.action),
+      moment - was.at + 1,
+    )
+  } else {
+    no_sound_is_turned_up(show, revised, sound, last, moment)
   }
 }
 
@@ -95,7 +143,8 @@ spec fn is_allowed_move(show: Show, was: Move, now: Move) -> Bool {
 pub fn revise_cue(show: Show, index: Size, written: Fader, adjustment: Adjustment) -> Cue {
   require index < show.cues.size
   claim is_allowed_cue(show, show.cues[index], result)
-  claim if is_in_order(show) { has_time_to_fade(show, index, result) }
+  claim if show.is_in_order() { has_time_to_fade(show, index, result) }
+  claim if show.is_in_order() and written.is_of(show, index) { may_fade_sound(show, index, result) }
 
   cue = show.cues[index]
   action: Action = match cue.action {
@@ -154,6 +203,10 @@ fn lengthened(fade: Moments, adjustment: Adjustment, longest: Int) -> Moments {
 // Shortens a fade so that it ends by its sound's next level or stop cue.
 fn fit_before_next_cue(show: Show, index: Size, fade: Moments) -> Moments {
   require index < show.cues.size
+  claim result <= fade
+  claim if show.is_in_order() and show.sound_of(index) is some(sound) {
+    plays_on(show, index, sound, show.cues[index].at + result)
+  }
 
   for later in index + 1..show.cues.size {
     gap = show.cues[later].at - show.cues[index].at
@@ -178,7 +231,7 @@ pub fn revise_move(show: Show, move: Move, adjustment: Adjustment, time_left: In
 // would never reach its level, which could be a deeper cut than the crew allowed.
 fn fit_before_next_move(show: Show, index: Size, lamp: Size, fade: Moments) -> Moments {
   require index < show.cues.size
-  claim if is_in_order(show) {
+  claim if show.is_in_order() {
     is_left_alone(show, index, lamp, show.cues[index].at + result)
   }
 

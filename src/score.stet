@@ -1,5 +1,6 @@
 // Works out which sounds play when, and how loudly.
 import ./mixing { Gain, full_gain, max_at_once }
+import ./plain_gain
 import ./shows { Action, Cue, Show, SoundLevel }
 import ./sound
 import ./timeline { Span }
@@ -120,6 +121,14 @@ const gains_by_cut: List<Gain> = List.filled_by(1 - shows.quietest_level, cut =>
 
 pub fn gain_of(level: SoundLevel) -> Gain { gains_by_cut[-level] }
 
+pub proof fn lower_levels_have_lower_gains() {
+  claim every low: SoundLevel {
+    every high: SoundLevel {
+      if low <= high { gain_of(low) <= gain_of(high) }
+    }
+  }
+}
+
 // The fader for a cue that finds its sound at the gain `from`.
 pub fn Fader.of(action: Action, from: Gain) -> Fader {
   match action {
@@ -138,6 +147,8 @@ pub inline fn Fader.gain_after(self, elapsed: Int) -> Gain { @gain_at_step(elaps
 
 // A fade takes its first step at its cue's own moment.
 pub inline fn Fader.gain_at_step(self, step: Int) -> Gain {
+  claim if step >= 0 { result == plain_gain.faded(@from, @gain, @fade, step) }
+
   if step < @fade { i32(@from + (Int(@gain) - @from) * step / @fade) } else { @gain }
 }
 
@@ -151,11 +162,22 @@ pub inline fn set_gains(edit gains: List<Gain>, voices: [Voice], faders: [Fader]
 
 // Returns a fader for each cue, which is down unless it's for a sound.
 pub fn faders(show: Show) -> List<Fader> {
-  var found = List<Fader>(), latest = List.filled_by(show.cues.size, started => started)
+  claim result.size == show.cues.size
+  claim if show.is_in_order() {
+    every i in 0..result.size { result[i].is_of(show, i) }
+  }
+
+  var found = List<Fader>(), latest = List<Size?>.filled(show.cues.size, none)
   for index, cue in show.cues {
+    invariant if show.is_in_order() {
+      every i in 0..index { found[i].is_of(show, i) }
+    }
+
+    invariant every started in 0..latest.size { is_latest(show, started, index, latest[started]) }
+
     var from: Gain = 0
-    if show.sound_of(index) is some(started) and started != index {
-      previous = replace(edit latest[started], index)
+    if show.sound_of(index) is some(started)
+        and replace(edit latest[started], index) is some(previous) {
       from = found[previous].gain_at_step(cue.at - show.cues[previous].at)
     }
 
@@ -163,4 +185,24 @@ pub fn faders(show: Show) -> List<Fader> {
   }
 
   found
+}
+
+// It has the cue's gain and fade, and starts from where the cues above have got the sound to.
+pub spec fn Fader.is_of(self, show: Show, index: Int) -> Bool {
+  cue = show.cues.get(index) else return false
+  @gain == plain_gain.target(cue.action)
+    and @fade == plain_gain.fade_of(cue.action)
+    and every started in 0..show.cues.size {
+      if plain_gain.is_for(show, index, started) {
+        @from == plain_gain.gain(show, started, index, cue.at - 1)
+      }
+    }
+}
+
+// Of the first `count` cues, this one rules the sound.
+spec fn is_latest(show: Show, started: Int, count: Int, latest: Size?) -> Bool {
+  cue = latest else return every moment: Int { plain_gain.gain(show, started, count, moment) == 0 }
+  cue < count and plain_gain.is_for(show, cue, started) and every moment: Int {
+    plain_gain.gain(show, started, count, moment) == plain_gain.gain(show, started, cue + 1, moment)
+  }
 }

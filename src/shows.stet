@@ -58,6 +58,12 @@ pub data Show {
   length: Moments,
 }
 
+pub spec fn Show.is_in_order(self) -> Bool {
+  every j in 0..@cues.size {
+    @cues[j].at < @length and every i in 0..j { @cues[i].at <= @cues[j].at }
+  }
+}
+
 // The place of the cue that started the sound which this one is for, if it's for any.
 pub fn Show.sound_of(self, cue: Size) -> Size? {
   require cue < @cues.size
