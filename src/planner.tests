@@ -253,3 +253,21 @@ test "sounds on either side of two silent seconds are planned as if by themselve
   expect planned(Show { ..show, cues: show.cues + later.cues }, library).cues
     == planned(show, library).cues + planned(later, library).cues
 }
+
+test "music that has been stopped isn't cut for a crowd that its file would have reached" {
+  scene: List<Str> = [
+    "0:00 sound S1 hum.raw",
+    "0:01 level V1 S1 0",
+    "0:02 sound S2 bang.raw",
+    "0:03 stop X1 S1 fade 1",
+  ]
+  var show = show_with(scene + List<Str>.filled(20, "0:06 sound B horn.raw level -60"))
+  (show.limits.sound_jump, show.allowance.sound_cut) = (90, 3)
+  var expected = copy show.cues
+  expected[2] = show_with(["0:02 sound S2 bang.raw level -3"]).cues[0]
+  expect planned(show, library_of(steady_sounds(), show.audio)).cues == expected
+
+  // If it's still fading out by then, the crowd counts, even though the level cue's part is over.
+  show.cues[3] = show_with(["0:00 sound S1 hum.raw", "0:03 stop X1 S1 fade 4"]).cues[1]
+  expect planned(show, library_of(steady_sounds(), show.audio)).cues[1] != show.cues[1]
+}
