@@ -56,6 +56,7 @@ pub proof fn stays_below(
   require new_from <= from, new_to <= to, new_fade == fade or (new_fade > fade and from <= to)
   claim faded(new_from, new_to, new_fade, steps) <= faded(from, to, fade, steps)
 
+  // The end, the start and the length are put back one at a time.
   prove faded(new_from, new_to, new_fade, steps) <= faded(new_from, to, new_fade, steps)
   prove faded(new_from, to, new_fade, steps) <= faded(from, to, new_fade, steps)
   prove faded(from, to, new_fade, steps) <= faded(from, to, fade, steps)

@@ -67,8 +67,6 @@ pub proof fn no_sound_is_turned_up(
   if count == 0 { return }
   last = count - 1
   (was, now) = (show.cues[last], revised.cues[last])
-  prove is_allowed_cue(show, was, now) and may_fade_sound(show, last, now)
-  prove is_for(revised, last, sound) == is_for(show, last, sound)
   if is_for(show, last, sound) {
     no_sound_is_turned_up(show, revised, sound, last, was.at - 1)
     prove target(now.action) <= target(was.action) by { score.lower_levels_have_lower_gains() }

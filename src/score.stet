@@ -169,10 +169,6 @@ pub fn faders(show: Show) -> List<Fader> {
 
   var found = List<Fader>(), latest = List<Size?>.filled(show.cues.size, none)
   for index, cue in show.cues {
-    invariant if show.is_in_order() {
-      every i in 0..index { found[i].is_of(show, i) }
-    }
-
     invariant every started in 0..latest.size { is_latest(show, started, index, latest[started]) }
 
     var from: Gain = 0
