@@ -150,7 +150,7 @@ pub fn Sketch.shift(self, mixer: Mixer, faders: [Fader], cue: Int, now: Fader) -
 
   (lower, higher) = (min(was.gain, now.gain), max(was.gain, now.gain))
 
-  // Each step of a fade is rounded down, which can add one to the difference.
+  // Each step of a fade is rounded, which can add one to the difference.
   gain = if was.fade == now.fade { min(higher - lower + 1, higher) } else { max(higher, was.from) }
   Shift { size: share_of(gain) * loudest, rounding: rounding_per_voice(mixer.samples_per_moment) }
 }
