@@ -1,8 +1,11 @@
 # Notes
 
 ## Open questions
-- May a stop with no fade have the same time as `end`? Its sound would end within the show, but
-  every cue has to begin before the end, so for now it's refused like any other.
+- Should a bang's line be widened where it misses part of the sudden sound? The ticket drops the
+  sudden sound's line, but a jump at 0:01.98 whose loud line says "0:02 to 0:04" would then come
+  before its warning, against rule 6. A jump can also outlast that line, or touch a scene that
+  doesn't have it. For now the sudden sound's line stays in just those places, so such a bang still
+  has two lines. One wider line would mend that, but could call quiet knocks after a bang loud.
 
 ## Rules that must always hold
 1. Every peak, and the time given for it, is exactly what a plain scan finds.
@@ -21,6 +24,8 @@
 12. At no moment is a sound turned up higher in the revised show than the crew wrote it, and it
     ends exactly when they wrote. A stop is never changed.
 13. Each level cue stays within the crew's allowance, from its own written level.
+14. A sound that's only loud, or only sudden, is never called both.
+15. Giving a bang one line in the guide changes neither the report nor the saved show.
 
 ## Other rules
 - A reading that's exactly at a limit isn't over it. The report rounds to 0.1 dB after comparing.
@@ -53,6 +58,8 @@
   touches, and names only the cues that are most behind it.
 - Those are the loudest cue for a loud sound, the one that has risen most for a sudden sound, and
   for light the one whose lamps together moved furthest the way that the stage did.
+- A bang's causes are compared as the guide writes them, so "Drums; Bells" isn't "Bells; Drums".
+- A stop with the same time as `end` is refused, as any cue is, even if it has no fade.
 - A scene that starts at the same time as the next one has no heading in the guide.
 - A line of the show can't have a control character, other than a tab, or a mark that changes the
   text's direction. A comment may, unless it's one that an editor could show as a line break.
