@@ -1,4 +1,5 @@
 // The audience's guide to a show's surprises.
+import ./bangs { are_partners, begin_together }
 import ./readings { Measure }
 import ./shows { Show }
 import ./surprises { Surprise }
@@ -7,24 +8,44 @@ import ./timeline { Span, clock_text, plain_clock, second }
 
 type Scene { title: Str, span: Span }
 
-// Each of the show's readings that's over its limit is in a surprise whose notice is in the text.
+// Each of the show's readings that's over its limit is in a surprise, and the text warns of it.
 pub spec fn warns_of_everything(text: [u8], show: Show, survey: Survey) -> Bool {
   every measure: Measure {
     found = survey.summary(measure)
     found.readings.size == show.length and every at in 0..show.length {
       if found.readings[at] > found.limit {
         any each in found.surprises {
-          each.span.start <= at < each.span.end and includes(text, notice(each))
+          each.span.start <= at < each.span.end and warns_of(text, each, at)
         }
       }
     }
   }
 }
 
-// A surprise's times, rounded outward to whole seconds, and its kind.
-spec fn notice(surprise: Surprise) -> [u8] {
-  (from, to) = (plain_clock(surprise.span.start / 100), plain_clock((surprise.span.end + 99) / 100))
-  "  " + from + " to " + to + "  " + surprise.kind.warning
+// The text has the surprise's own notice or, for a sound, a bang's that takes in this moment of it.
+spec fn warns_of(text: [u8], surprise: Surprise, at: Int) -> Bool {
+  includes(text, notice(surprise.span, surprise.kind.warning)) or match surprise.kind {
+    :loud_sound => includes(text, bang_notice(surprise.span))
+    :sudden_sound => any loud: Span {
+      begin_together(surprise.span, loud)
+        and takes_in(loud, at)
+        and includes(text, bang_notice(loud))
+    }
+    else => false
+  }
+}
+
+// A span's times, rounded outward to whole seconds, and a warning.
+spec fn notice(span: Span, warning: [u8]) -> [u8] {
+  (from, to) = (plain_clock(span.start / 100), plain_clock((span.end + 99) / 100))
+  "  " + from + " to " + to + "  " + warning
+}
+
+spec fn bang_notice(span: Span) -> [u8] { notice(span, "Sudden loud sound") }
+
+// The moment is within the times of the span's notice.
+spec fn takes_in(span: Span, at: Int) -> Bool {
+  span.start / 100 * 100 <= at < (span.end + 99) / 100 * 100
 }
 
 spec fn includes(text: [u8], part: [u8]) -> Bool {
@@ -43,49 +64,75 @@ pub fn write(show: Show, survey: Survey) -> Text {
     Times are counted from the start of the show, which ends at {clock_text(show.length.round_up(second))}.\n
     """
   found = survey.surprises()
+  partners = bangs.find_partners(found, found.map(surprise => causes_text(show, surprise)))
   all_scenes = scenes(show)
   for number, scene in all_scenes {
     invariant every i in 0..number { lists(text, found, all_scenes[i].span) }
 
-    more = section(show, scene, found)
-    proof joining_keeps_notices(text, more, found)
+    more = section(show, scene, found, partners)
+    proof joining_keeps_notices(text, more)
     text.add(more)
   }
 
   prove every each in found {
-    if 0 <= each.span.start < show.length and each.span.start < each.span.end {
-      includes(text, notice(each))
+    every at in max(each.span.start, 0)..min(each.span.end, show.length) {
+      warns_of(text, each, at)
     }
   }
 
   text
 }
 
-// The text has a notice of each of these surprises that touches the span.
+// The text warns of each moment that these surprises have in the span.
 spec fn lists(text: [u8], found: [Surprise], span: Span) -> Bool {
   every each in found {
-    if max(each.span.start, span.start) < min(each.span.end, span.end) {
-      includes(text, notice(each))
+    every at in max(each.span.start, span.start)..min(each.span.end, span.end) {
+      warns_of(text, each, at)
     }
   }
 }
 
-fn section(show: Show, scene: Scene, found: [Surprise]) -> Text {
+fn section(show: Show, scene: Scene, found: [Surprise], partners: [Int?]) -> Text {
+  proved require are_partners(found, partners) and scene.span.start >= 0
   claim lists(result, found, scene.span)
 
   var text = "\n{scene.title} (from {clock_text(scene.span.start)})\n"
   if not found.any(surprise => surprise.span.overlaps(scene.span)) { text.add("  No surprises.\n") }
   for number, surprise in found {
-    // Each surprise so far that touches the scene has its notice.
-    invariant lists(text, found[..number], scene.span)
+    // Each surprise so far that needs a line has its notice.
+    invariant every i in 0..number {
+      if needs_line(found, i, partners[i], scene.span) {
+        includes(text, notice(found[i].span, warning_for(found[i], partners[i])))
+      }
+    }
 
-    if not surprise.span.overlaps(scene.span) { continue }
-    more = line(show, surprise)
-    proof joining_keeps_notices(text, more, found)
+    if not needs_line(found, number, partners[number], scene.span) { continue }
+    more = line(show, surprise, warning_for(surprise, partners[number]))
+    proof joining_keeps_notices(text, more)
     text.add(more)
   }
 
   text
+}
+
+// A bang's sudden sound only loses its line if the loud sound's is under this scene too, and takes
+// in all of its moments there. Otherwise some of them would have no warning.
+fn needs_line(found: [Surprise], number: Int, partner: Int?, scene: Span) -> Bool {
+  surprise = found[number]
+  if not surprise.span.overlaps(scene) { return false }
+  if surprise.kind is not :sudden_sound { return true }
+  (loud, part) = (found[partner else return true].span, surprise.span.within(scene))
+  not loud.overlaps(scene)
+    or part.start / second < loud.start / second
+    or (part.end - 1) / second > (loud.end - 1) / second
+}
+
+fn warning_for(surprise: Surprise, partner: Int?) -> Str {
+  if surprise.kind is :loud_sound and partner is not none {
+    "Sudden loud sound"
+  } else {
+    surprise.kind.warning
+  }
 }
 
 // Divides the whole show into scenes, including any time before the first.
@@ -93,6 +140,8 @@ fn scenes(show: Show) -> List<Scene> {
   claim every at in 0..show.length {
     any scene in result { scene.span.start <= at < scene.span.end }
   }
+
+  claim every scene in result { scene.span.start >= 0 }
 
   var found = List<Scene>(), title: Str = "The beginning", start = 0
   for cue in show.cues {
@@ -110,11 +159,11 @@ fn scenes(show: Show) -> List<Scene> {
 }
 
 // The times are rounded outward to whole seconds, so they take in all of the span.
-fn line(show: Show, surprise: Surprise) -> Text {
-  claim appears_at(result, notice(surprise), 0)
+fn line(show: Show, surprise: Surprise, warning: Str) -> Text {
+  claim appears_at(result, notice(surprise.span, warning), 0)
 
   (from, to) = (clock_text(surprise.span.start), clock_text(surprise.span.end.round_up(second)))
-  "  {from} to {to}  {surprise.kind.warning}{causes_text(show, surprise)}\n"
+  "  {from} to {to}  {warning}{causes_text(show, surprise)}\n"
 }
 
 fn causes_text(show: Show, surprise: Surprise) -> Text {
@@ -122,10 +171,8 @@ fn causes_text(show: Show, surprise: Surprise) -> Text {
   if causes.is_empty() { "" } else { ": {causes.join("; ")}" }
 }
 
-proof fn joining_keeps_notices(first: [u8], last: [u8], found: [Surprise]) {
-  claim every each in found {
-    if includes(first, notice(each)) or includes(last, notice(each)) {
-      includes(first + last, notice(each))
-    }
+proof fn joining_keeps_notices(first: [u8], last: [u8]) {
+  claim every part: [u8] {
+    if includes(first, part) or includes(last, part) { includes(first + last, part) }
   }
 }

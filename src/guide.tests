@@ -33,8 +33,7 @@ test "each kind of surprise is put in plain words, under its scenes" {
     Times are counted from the start of the show, which ends at 0:12.
 
     The beginning (from 0:00)
-      0:01 to 0:02  Sudden sound: A door slams
-      0:01 to 0:03  Loud sound: A door slams
+      0:01 to 0:03  Sudden loud sound: A door slams
 
     The storm (from 0:04)
       0:04 to 0:05  Flashing light: Lightning
@@ -75,14 +74,22 @@ fn guide_with_click(show: Show, take samples: List<i16>) -> Text {
   guide_of(show, Map.of_pairs([("click.raw", samples)]))
 }
 
+fn says_loud(text: Str) -> Bool {
+  text.contains("Loud sound") or text.contains("Sudden loud sound")
+}
+
+fn says_sudden(text: Str) -> Bool {
+  text.contains("Sudden sound") or text.contains("Sudden loud sound")
+}
+
 test "a click of -88.95 dB is over a limit of -89" {
   var show = show_of(one_click)
   show.limits.loudness = -89
-  expect guide_with_click(show, [5, 4]).contains("Loud sound")
+  expect says_loud(guide_with_click(show, [5, 4]))
 }
 
 test "a jump of 15.00001 dB is over a limit of 15" {
-  expect guide_with_click(show_of(one_click), [10_092, 126]).contains("Sudden sound")
+  expect says_sudden(guide_with_click(show_of(one_click), [10_092, 126]))
 }
 
 // Returns a few samples whose squares add up to this energy.
@@ -106,8 +113,8 @@ test "the faintest click that's too loud is in the guide, and no fainter one" {
   var show = show_of(one_click)
   (show.audio.rate, show.limits.loudness) = (each(1900, 44_100, 48_000), each(-90..0))
   energy = least_energy_over(show.limits.loudness, show.audio.rate)
-  expect guide_with_click(show, click_of(energy)).contains("Loud sound")
-  expect not guide_with_click(show, click_of(energy - 1)).contains("Loud sound")
+  expect says_loud(guide_with_click(show, click_of(energy)))
+  expect not says_loud(guide_with_click(show, click_of(energy - 1)))
 }
 
 test "so is the faintest that's too far above the room, but not one 1% fainter" (_run: u8) {
@@ -115,8 +122,8 @@ test "so is the faintest that's too far above the room, but not one 1% fainter" 
   (show.audio.rate, show.room) = (sim.one_of([1900, 44_100, 48_000]), -2 - Sim.below(89))
   show.limits.sound_jump = 1 + Sim.below(-show.room - 1)
   energy = least_energy_over(show.room + show.limits.sound_jump, show.audio.rate)
-  expect guide_with_click(show, click_of(energy)).contains("Sudden sound")
-  expect not guide_with_click(show, click_of(energy * 99 / 100)).contains("Sudden sound")
+  expect says_sudden(guide_with_click(show, click_of(energy)))
+  expect not says_sudden(guide_with_click(show, click_of(energy * 99 / 100)))
 }
 
 test "a cue that raises many small lamps is named, and not one with a single larger lamp" {
@@ -157,4 +164,35 @@ test "a preset that's too bright is put down to a cue that adds to it, but not o
   (moves, cause) = each(("work=90 wash=100/2", ": Dawn"), ("work=98", ""))
   text = guide_to("lamp work 900 preset 100\n0:00 light L1 {moves} \"Dawn\"\n0:05 end")
   expect text.ends_with("  0:00 to 0:05  Bright light{cause}\n")
+}
+
+// What follows the guide's first heading.
+fn warnings_in(text: Str) -> Str {
+  text.cut_text("(from 0:00)\n").1 else panic("every guide has that heading")
+}
+
+test "a bang keeps its sudden line if that begins in an earlier second than the loud one" {
+  expect warnings_in(guide_to("0:01.98 sound S1 bang.raw \"A door\"\n0:05 end")).lines()
+    == ["  0:01 to 0:03  Sudden sound: A door", "  0:02 to 0:04  Sudden loud sound: A door"]
+}
+
+test "a bang keeps its sudden line if quiet knocks outlast the loud one" {
+  var show = show_of("0:02 sound S1 click.raw \"Knocks\"\n0:08 end")
+  show.limits.sound_jump = 6
+  quiet_knock = List.filled(300, i16(0)) + List.filled(30, i16(4000))
+  knocks = List.filled(9, i16(16_384)) + quiet_knock + quiet_knock
+  expect warnings_in(guide_with_click(show, knocks)).lines()
+    == ["  0:02 to 0:05  Sudden sound: Knocks", "  0:02 to 0:03  Sudden loud sound: Knocks"]
+}
+
+test "a bang keeps its sudden line under just the scene that doesn't have the loud one" {
+  (at, scene_at, times) =
+    each(("0:02", "0:02.01", "0:02 to 0:03"), ("0:01.98", "0:02", "0:01 to 0:03"))
+  text = guide_to("{at} sound S1 bang.raw \"A door\"\n{scene_at} scene 1 \"Home\"\n0:05 end")
+  expect warnings_in(text).lines() == [
+    "  {times}  Sudden sound: A door",
+    "",
+    "Home (from 0:02)",
+    "  0:02 to 0:04  Sudden loud sound: A door",
+  ]
 }

@@ -190,8 +190,8 @@ fn moment_of(clock: Str) -> Int {
 }
 
 table words_for(measure: Measure) -> [Str] {
-  :loudness   => ["Loud sound"]
-  :sound_jump => ["Sudden sound"]
+  :loudness   => ["Loud sound", "Sudden loud sound"]
+  :sound_jump => ["Sudden sound", "Sudden loud sound"]
   :brightness => ["Bright light"]
   :light_jump => ["Suddenly", "Flashing"]
 }

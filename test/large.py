@@ -34,7 +34,8 @@ def save_show(name, lines):
 
 
 def digest(folder):
-    """Identifies a plan. The expected ones came from a planner that mixed every step in full."""
+    """Identifies a plan. The expected ones came from a planner that mixed every step in full,
+    and a separate script then gave each bang in their guides one line."""
     saved = Path(folder, "show.txt").read_bytes() + Path(folder, "guide.txt").read_bytes()
     return hashlib.sha256(saved).hexdigest()[:16]
 
@@ -103,7 +104,7 @@ def every_limit_at_once():
     os.truncate("sounds/full.raw", 2 * 19200 * 8)
     revised = run("plan", "extreme", "sounds", "extreme-out").split("AS REVISED")[1]
     assert "brightness 500000 lux 0:04.99" in revised
-    assert digest("extreme-out") == "2b32a3a9d63b25da"
+    assert digest("extreme-out") == "29338f6cacd39c17"
 
 
 def more_files_than_can_be_open():
