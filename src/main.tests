@@ -784,3 +784,236 @@ test "a cue that turns its sound down keeps its fade, though that would hide a k
     expect run_command("plan show sounds out") == CommandResult { stdout: expected }
   })
 }
+
+// Plans the show, and compares its report, and its guide from the first heading on.
+fn expect_plan(report_text: Str, scenes: Str) {
+  expect run_command("plan show sounds out") == CommandResult { stdout: report_text }
+  expect saved("out/guide.txt").cut_text(".\n\n").1 == "{scenes}\n"
+}
+
+fn report_with_no_changes(measured: Str) -> Text {
+  "AS WRITTEN\n{measured}\nCHANGES\nNone.\n\nAS REVISED\n{measured}"
+}
+
+test "a door that slams once has one line in the guide, and two rows in the report" with scenarios {
+  lines = """
+    0:02 sound S1 bang.raw "A door slams"
+    0:10 end
+    """
+  measured = """
+    measure        peak       at     limit  over for
+    loudness    -6.0 dB  0:02.09  -18.0 dB    1.09 s
+    sound jump  39.0 dB  0:02.09   12.0 dB    0.16 s
+    brightness    0 lux  0:00.00   900 lux       0 s
+    light jump    0 lux  0:00.00    40 lux       0 s
+
+       from       to  over in        peak  cues
+    0:02.00  0:02.16  sound jump  39.0 dB  S1
+    0:02.00  0:03.09  loudness    -6.0 dB  S1\n
+    """
+  scenes = """
+    The beginning (from 0:00)
+      0:02 to 0:04  Sudden loud sound: A door slams
+    """
+  with_tool(() => {
+    write_file("show", short_heading + lines)
+    write_file("sounds/bang.raw", "@".repeat(200))
+    expect_plan(report_with_no_changes(measured), scenes)
+  })
+}
+
+test "a bang's halves may begin 0.5 s apart, but not 0.51" with scenarios {
+  lines = """
+    0:02 sound S1 a.raw level -8 "Drums"
+    0:06 sound S2 b.raw level -8 "Drums"
+    0:10 end
+    """
+  measured = """
+    measure        peak       at     limit  over for
+    loudness    -8.1 dB  0:02.59  -18.0 dB    2.16 s
+    sound jump  25.3 dB  0:02.09   12.0 dB    0.48 s
+    brightness    0 lux  0:00.00   900 lux       0 s
+    light jump    0 lux  0:00.00    40 lux       0 s
+
+       from       to  over in        peak  cues
+    0:02.00  0:02.62  sound jump  25.3 dB  S1
+    0:02.50  0:03.58  loudness    -8.1 dB  S1
+    0:06.00  0:06.63  sound jump  25.3 dB  S2
+    0:06.51  0:07.59  loudness    -8.1 dB  S2\n
+    """
+  scenes = """
+    The beginning (from 0:00)
+      0:02 to 0:04  Sudden loud sound: Drums
+      0:06 to 0:07  Sudden sound: Drums
+      0:06 to 0:08  Loud sound: Drums
+    """
+  with_tool(() => {
+    write_file("show", short_heading + lines)
+    write_file("sounds/a.raw", "!".repeat(100) + "~".repeat(200))
+    write_file("sounds/b.raw", "!".repeat(102) + "~".repeat(200))
+    expect_plan(report_with_no_changes(measured), scenes)
+  })
+}
+
+test "a bang goes by its causes' text, and not by their cues" with scenarios {
+  lines = """
+    0:02 sound S1 bang.raw level -20 "A creak"
+    0:02.3 sound S2 bang.raw level -12 fade 0.25 "Wind"
+    0:06 sound S3 bang.raw level -20 "Wind"
+    0:06.3 sound S4 bang.raw level -12 fade 0.25 "Wind"
+    0:10 end
+    """
+  measured = """
+    measure         peak       at     limit  over for
+    loudness    -15.1 dB  0:02.63  -18.0 dB    1.62 s
+    sound jump   19.0 dB  0:02.09   12.0 dB     0.3 s
+    brightness     0 lux  0:00.00   900 lux       0 s
+    light jump     0 lux  0:00.00    40 lux       0 s
+
+       from       to  over in         peak  cues
+    0:02.01  0:02.16  sound jump   19.0 dB  S1
+    0:02.49  0:03.30  loudness    -15.1 dB  S2
+    0:06.01  0:06.16  sound jump   19.0 dB  S3
+    0:06.49  0:07.30  loudness    -15.1 dB  S4\n
+    """
+  scenes = """
+    The beginning (from 0:00)
+      0:02 to 0:03  Sudden sound: A creak
+      0:02 to 0:04  Loud sound: Wind
+      0:06 to 0:08  Sudden loud sound: Wind
+    """
+  with_tool(() => {
+    write_file("show", short_heading + lines)
+    write_file("sounds/bang.raw", "@".repeat(200))
+    expect_plan(report_with_no_changes(measured), scenes)
+  })
+}
+
+test "a bang's line is where the loud sound's was, under each scene" with scenarios {
+  lines = """
+    lamp flash 500
+    0:00 scene 1 "The storm"
+    0:02 sound S1 roll.raw level -9 "Thunder"
+    0:02 light L1 flash=100 "Lightning"
+    0:04 scene 2 "The cave"
+    0:08 scene 3 "Morning"
+    0:10 end
+    """
+  measured = """
+    measure         peak       at     limit  over for
+    loudness    -15.0 dB  0:02.09  -18.0 dB    4.01 s
+    sound jump   30.0 dB  0:02.09   12.0 dB    0.16 s
+    brightness   500 lux  0:02.00   900 lux       0 s
+    light jump   500 lux  0:02.00    40 lux     0.1 s
+
+       from       to  over in         peak  cues
+    0:02.00  0:02.16  sound jump   30.0 dB  S1
+    0:02.00  0:02.10  light jump   500 lux  L1
+    0:02.04  0:06.05  loudness    -15.0 dB  S1\n
+    """
+  scenes = """
+    The storm (from 0:00)
+      0:02 to 0:03  Suddenly brighter: Lightning
+      0:02 to 0:07  Sudden loud sound: Thunder
+
+    The cave (from 0:04)
+      0:02 to 0:07  Sudden loud sound: Thunder
+
+    Morning (from 0:08)
+      No surprises.
+    """
+  with_tool(() => {
+    write_file("show", short_heading + lines)
+    write_file("sounds/roll.raw", "@".repeat(800))
+    expect_plan(report_with_no_changes(measured), scenes)
+  })
+}
+
+test "a bang's loud sound may begin first" with scenarios {
+  lines = """
+    0:02 sound S1 roar.raw level -9 "The bear roars"
+    0:02.3 level V1 S1 0 "Louder"
+    0:10 end
+    """
+  measured = """
+    measure        peak       at     limit  over for
+    loudness    -6.0 dB  0:02.39  -18.0 dB    2.05 s
+    sound jump  14.2 dB  0:02.39   12.0 dB    0.08 s
+    brightness    0 lux  0:00.00   900 lux       0 s
+    light jump    0 lux  0:00.00    40 lux       0 s
+
+       from       to  over in        peak  cues
+    0:02.04  0:04.09  loudness    -6.0 dB  S1
+    0:02.34  0:02.42  sound jump  14.2 dB  S1\n
+    """
+  scenes = """
+    The beginning (from 0:00)
+      0:02 to 0:05  Sudden loud sound: The bear roars
+    """
+  with_tool(() => {
+    write_file("show", short_heading.replace("room -45", "room -24") + lines)
+    write_file("sounds/roar.raw", "@".repeat(400))
+    expect_plan(report_with_no_changes(measured), scenes)
+  })
+}
+
+test "a sound is only loud once the plan's fade takes its jump away" with scenarios {
+  lines = """
+    allow sound-cut 3
+    allow sound-fade 3
+    0:02 sound S1 roll.raw level -8 "Thunder"
+    0:10 end
+    """
+  expected = """
+    AS WRITTEN
+    measure         peak       at     limit  over for
+    loudness    -14.0 dB  0:02.09  -18.0 dB    5.03 s
+    sound jump   31.0 dB  0:02.09   12.0 dB    0.16 s
+    brightness     0 lux  0:00.00   900 lux       0 s
+    light jump     0 lux  0:00.00    40 lux       0 s
+
+       from       to  over in         peak  cues
+    0:02.00  0:02.16  sound jump   31.0 dB  S1
+    0:02.03  0:07.06  loudness    -14.0 dB  S1
+
+    CHANGES
+    0:02.00  S1  roll.raw  level -8 -> -11 dB, fade 0 -> 2 s
+
+    AS REVISED
+    measure         peak       at     limit  over for
+    loudness    -17.0 dB  0:04.08  -18.0 dB     3.2 s
+    sound jump   12.0 dB  0:02.35   12.0 dB       0 s
+    brightness     0 lux  0:00.00   900 lux       0 s
+    light jump     0 lux  0:00.00    40 lux       0 s
+
+       from       to  over in       peak  cues
+    0:03.82  0:07.02  loudness  -17.0 dB  S1\n
+    """
+  scenes = """
+    The beginning (from 0:00)
+      0:03 to 0:08  Loud sound: Thunder
+    """
+  with_tool(() => {
+    write_file("show", short_heading + lines)
+    write_file("sounds/roll.raw", "@".repeat(1000))
+    expect_plan(expected, scenes)
+  })
+}
+
+test "a stop with the same time as the end is refused, and nothing is saved" with scenarios {
+  lines = """
+    0:00 sound S1 song.raw level -30 "Song"
+    0:03 stop X1 S1 "Music out"
+    0:03 end
+    """
+  with_tool(() => {
+    write_file("show", short_heading + lines)
+    write_file("sounds/song.raw", "@".repeat(1000))
+    expect run_command("plan show sounds out") == CommandResult {
+      exit_code: 1,
+      stderr: "gentler: show: line 11: the show ends before X1 is done\n",
+    }
+
+    expect read_file("out/show.txt") is none and read_file("out/guide.txt") is none
+  })
+}
