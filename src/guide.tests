@@ -1,8 +1,9 @@
 import sim
 import system { FakeDisk }
-import ./fixtures { Recordings, library_of, show_of, steady_sounds }
+import ./fixtures { Recordings, any_show_with_levels, library_of, show_of, steady_sounds }
 import ./mixer { Mixer }
 import ./plain
+import ./shows { Cue }
 
 with Fs, Disk, FileInfo, FileControl = FakeDisk.new()
 
@@ -195,4 +196,84 @@ test "a bang keeps its sudden line under just the scene that doesn't have the lo
     "Home (from 0:02)",
     "  0:02 to 0:04  Sudden loud sound: A door",
   ]
+}
+
+test "light that comes between a bang's halves doesn't part them, or join them" {
+  running_order = """
+    0:02 sound S1 bang.raw "A firework"
+    0:02.01 light L1 spot=100 "A firework"
+    0:05 end
+    """
+  expect warnings_in(guide_to(running_order)).lines() == [
+    "  0:02 to 0:03  Suddenly brighter: A firework",
+    "  0:02 to 0:05  Bright light: A firework",
+    "  0:02 to 0:04  Sudden loud sound: A firework",
+  ]
+}
+
+test "a bang's jump may last to the very end of the loud line's times, but no longer" {
+  var show = show_of("0:02.9 sound S1 click.raw \"A pop\"\n0:05 end")
+  show.limits.sound_jump = 6
+  (pop, ringing) = (List.filled(3, i16(32_767)), List.filled(30, i16(7500)))
+  bang = "  0:02 to 0:03  Sudden loud sound: A pop\n"
+  expect warnings_in(guide_with_click(show, pop)) == bang
+  expect warnings_in(guide_with_click(show, pop + ringing))
+    == "  0:02 to 0:04  Sudden sound: A pop\n{bang}"
+}
+
+// A scene's lines, by README.md's words. It tries every pair of surprises, and every moment.
+fn plain_lines(show: Show, found: [Surprise], scene: Span) -> Text {
+  here = found.filter(surprise => surprise.span.overlaps(scene))
+  var text = if here.is_empty() { "  No surprises.\n" } else { "" }
+  for surprise in here {
+    moments = List.filled_by(surprise.span.size(), i => surprise.span.start + i)
+    is_dropped = here.any(loud => {
+      is_one_bang(show, surprise, loud)
+        and moments.all(at => not scene.has(at) or times_of(loud).has(at))
+    })
+
+    if is_dropped { continue }
+    is_both = found.any(sudden => is_one_bang(show, sudden, surprise))
+    warning: Str = if is_both { "Sudden loud sound" } else { surprise.kind.warning }
+    times = times_of(surprise)
+    text.add("  {clock_text(times.start)} to {clock_text(times.end)}  ")
+    text.add("{warning}{causes_text(show, surprise)}\n")
+  }
+
+  text
+}
+
+fn times_of(surprise: Surprise) -> Span {
+  Span { start: surprise.span.start / 100 * 100, end: surprise.span.end.round_up(100) }
+}
+
+fn is_one_bang(show: Show, sudden: Surprise, loud: Surprise) -> Bool {
+  sudden.kind is :sudden_sound
+    and loud.kind is :loud_sound
+    and (sudden.span.start - loud.span.start).abs() <= 50
+    and causes_text(show, sudden) == causes_text(show, loud)
+}
+
+test "a generated show has the plain lines, wherever a scene cuts its surprises" (_run: u8) {
+  (generated, recordings) = any_show_with_levels()
+  var show = generated
+  show.limits.loudness = -20 - Sim.below(20)
+  for edit cue in show.cues { cue.description = sim.one_of(["Drums", "Drums", "Bells"]) }
+  library = library_of(recordings, show.audio)
+  survey = Survey(show, Mixer(show, library))
+  found = survey.surprises()
+
+  // The only scene cue goes last, so that the causes keep their places.
+  for edit cue in show.cues {
+    if cue.action is :scene { cue.action = :light([]) }
+  }
+
+  for at in found.flat_map(surprise => [surprise.span.start, surprise.span.end].list()) {
+    if not 0 < at < show.length { continue }
+    scene = Cue { at, name: "2", description: "Later", action: :scene }
+    earlier = plain_lines(show, found, Span { start: 0, end: at })
+    later = plain_lines(show, found, Span { start: at, end: show.length })
+    expect warnings_in(write(Show { ..show, cues: show.cues + [scene] }, survey))
+      == "{earlier}\nLater (from {clock_text(at)})\n{later}"
+  }
 }
