@@ -88,6 +88,19 @@ def a_day_of_level_cues():
     del os.environ["STET_CORES"]
 
 
+def a_day_of_bangs():
+    """A door that slams every 1.25 seconds, for the whole of the longest show."""
+    Path("sounds/door.raw").write_bytes(b"@@" * 5)
+    lines = ["rate 100", "channels 1"]
+    for at in range(0, 8640000, 125):
+        lines.append(f'{at // 6000}:{at % 6000 / 100:05.2f} sound S{at} door.raw "A door slams"')
+    Path("bangs").write_text(SETTINGS.split("allow")[0] + "\n".join(lines) + "\n24:00:00 end\n")
+
+    run("plan", "bangs", "sounds", "bangs-out")
+    guide = Path("bangs-out/guide.txt").read_text()
+    assert guide.count("A door slams") == guide.count("Sudden loud sound") == 69120
+
+
 def every_limit_at_once():
     """The most sounds, at full scale in the widest format, at the end of the longest show."""
     Path("sounds/full.raw").write_bytes(b"\x00\x80" * 2 * 192000 * 8)
@@ -125,5 +138,6 @@ def more_files_than_can_be_open():
 os.mkdir("sounds")
 two_busy_hours()
 a_day_of_level_cues()
+a_day_of_bangs()
 every_limit_at_once()
 more_files_than_can_be_open()
