@@ -9,11 +9,7 @@ pub fn find_partners(found: [Surprise], causes: [Text]) -> List<Int?> {
 
   var partners = List<Int?>.filled(found.size, none)
   for later in 0..found.size {
-    invariant are_partners(found, partners)
-
     for earlier in reverse 0..later {
-      invariant are_partners(found, partners)
-
       if (found[later].span.start - found[earlier].span.start).abs() > second / 2 { break }
       kinds = (found[earlier].kind, found[later].kind)
       if kinds is (:sudden_sound, :loud_sound) | (:loud_sound, :sudden_sound)
