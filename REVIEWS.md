@@ -106,3 +106,63 @@ README.md or NOTES.md allows each of these. Each was tried, and could hurt or mi
   of 6000 at 0:01.98 gives "0:01 to 0:03  Sudden sound" and "0:02 to 0:04  Sudden loud sound".
 - **A sound that's edited during a run isn't noticed if its size and time are kept.** The plan is
   saved, with exit code 0.
+
+## 2027-01-08, at 513ef33
+
+This looked where the review above didn't. One more bug was found, and it only costs time. The code
+hasn't changed since that review, so its three bugs stand.
+
+What was tried, with no other fault:
+- 5,000 generated shows of up to 16 cues, against a separate model of each surprise's causes and
+  kind, the guide's lines, and the rows under CHANGES and SAFETY LAMPS LOWERED. Causes of light
+  that tie exactly weren't compared.
+- The same shows kept their plans with the lamps declared in reverse, on 1 to 7 cores. Their sounds
+  kept theirs when moved later by up to an hour, or put two seconds before another show's.
+- 3,000 shows of one to three cues, against a search for a change to one cue that clears them.
+- A two-hour track under 2,000 effects or with 500 level cues, a doubled track, a steady hum, a
+  loop of 3,500 cues, 500 light cues at a time, a two-hour fade, and the musical with low limits
+  or large allowances. The slowest took 11 s to plan.
+- A bang at the end of a 5 GB .raw file and a 4 GB WAV. Odd paths for OUT, and joined emoji in names.
+- 360 plans that were each sent a signal. OUT was always whole or absent, though three that were
+  stopped left something else beside it.
+
+### Bugs
+
+**1. With 14 tracks to a song, one more song takes planning from 7 seconds to 8 minutes.** Take the
+sounds that slow/make_musical.py makes, its show's first 12 lines, which are the settings, and:
+
+    TIME sound M{n}.{j} song{(n + j) % 30}.raw level -8 "Song {n}"
+    1:48:00 end
+
+The first line is repeated for `n` from 0 to 26 and `j` from 0 to 13, and TIME is `4 * n` minutes.
+
+- Right: a plan within seconds. With 26 songs, ending at 1:44:00, it takes 7 s, and so do 30 songs
+  of 13 tracks. README.md warns only of "dozens of sounds at once", and of very low limits.
+- Seen: 486 s on four cores, with nothing printed meanwhile, though `measure` takes 1.3 s. The first
+  26 songs get the same changes either way. With 30 songs, it was stopped after 570 s.
+
+### Known gaps, for the owner to decide
+
+README.md or NOTES.md allows each of these. Each was tried, and could hurt or mislead someone. The
+shows begin with the same eight lines as in the review above, and end at 0:30 unless it says so.
+- **A bang from one speaker of eight is missed,** since the channels are averaged. A second of
+  samples of 6000 reads -14.7 dB in a mono show, and is both loud and sudden. In one channel of
+  eight it reads -23.8 dB, and "Nothing is over a limit."
+- **A plan can make a flash last longer, and no lower.** Take `allow light-fade 4`,
+  `lamp wash 500 preset 100` and `lamp flash 1200`, with `flash=100` at 0:01 and `flash=0` at
+  0:01.1. Both peaks stay as they were, but the stage is too bright for 1.56 s in place of 0.1 s.
+- **A calm scene is warned of another scene's gunshot.** A minute of samples of 6000, fading in
+  over 10 s, has half a second of 30000 over it at 0:50, and the show ends at 1:00. A scene from
+  0:20 to 0:40 gets "0:06 to 1:00  Loud sound: Music; A gunshot".
+- **A faint sound is faded for a bang that it hardly adds to.** The rule of a quarter share is only
+  for cuts. Take `allow sound-fade 3`, six seconds of samples of 100 at 0:01 with `level -20`, and
+  half a second of 30000 at 0:03.5. The first, at -70 dB, gets a 3 s fade, which would swallow a
+  narrator's first words. `measure` prints the same report with that fade as without it.
+- **A fade isn't tried for a stage that's too bright.** Take `allow light-cut 50`,
+  `allow light-fade 4`, `lamp a 1000 preset 60` and `lamp b 1000`, with `b=100` at 0:01,
+  `a=0 fade 1` at 0:02 and `b=80 fade 1` at 0:03. The plan changes two cues, and leaves 1,000 lux
+  and a warning. Changing just the first to `b=60 fade 2` leaves nothing over a limit. Two of the
+  3,000 small shows were like this.
+- **The cue that snaps a safety lamp down may not be listed.** With `lamp aisle 20 preset 100 safety`,
+  `aisle=0 fade 600` at 0:01, `aisle=5` at 0:02 and an end at 11:00, the lamp falls from nearly
+  full to 5% at once. Only the slow fade has a row.
