@@ -1017,3 +1017,103 @@ test "a stop with the same time as the end is refused, and nothing is saved" wit
     expect read_file("out/show.txt") is none and read_file("out/guide.txt") is none
   })
 }
+
+test "a bang just before a whole second has one line, in its printed order" with scenarios {
+  lines = """
+    lamp flash 200
+    0:01.98 sound S1 bang.raw level -9 "A door slams"
+    0:02 light L1 flash=100 "A torch"
+    0:10 end
+    """
+  measured = """
+    measure         peak       at     limit  over for
+    loudness    -15.0 dB  0:02.07  -18.0 dB    1.01 s
+    sound jump   30.0 dB  0:02.07   12.0 dB    0.16 s
+    brightness   200 lux  0:02.00   900 lux       0 s
+    light jump   200 lux  0:02.00    40 lux     0.1 s
+
+       from       to  over in         peak  cues
+    0:01.98  0:02.14  sound jump   30.0 dB  S1
+    0:02.00  0:02.10  light jump   200 lux  L1
+    0:02.02  0:03.03  loudness    -15.0 dB  S1\n
+    """
+  scenes = """
+    The beginning (from 0:00)
+      0:01 to 0:04  Sudden loud sound: A door slams
+      0:02 to 0:03  Suddenly brighter: A torch
+    """
+  with_tool(() => {
+    write_file("show", short_heading + lines)
+    write_file("sounds/bang.raw", "@".repeat(200))
+    expect_plan(report_with_no_changes(measured), scenes)
+  })
+}
+
+test "a bang's line has the same times under each scene that has it" with scenarios {
+  lines = """
+    0:00 scene A "The hall"
+    0:01.98 sound S1 bang.raw level -9 "A door slams"
+    0:02 scene B "The cellar"
+    0:03.01 scene C "The stairs"
+    0:05 scene D "The attic"
+    0:10 end
+    """
+  measured = """
+    measure         peak       at     limit  over for
+    loudness    -15.0 dB  0:02.07  -18.0 dB    1.01 s
+    sound jump   30.0 dB  0:02.07   12.0 dB    0.16 s
+    brightness     0 lux  0:00.00   900 lux       0 s
+    light jump     0 lux  0:00.00    40 lux       0 s
+
+       from       to  over in         peak  cues
+    0:01.98  0:02.14  sound jump   30.0 dB  S1
+    0:02.02  0:03.03  loudness    -15.0 dB  S1\n
+    """
+  scenes = """
+    The hall (from 0:00)
+      0:01 to 0:03  Sudden sound: A door slams
+
+    The cellar (from 0:02)
+      0:01 to 0:04  Sudden loud sound: A door slams
+
+    The stairs (from 0:03)
+      0:01 to 0:04  Sudden loud sound: A door slams
+
+    The attic (from 0:05)
+      No surprises.
+    """
+  with_tool(() => {
+    write_file("show", short_heading + lines)
+    write_file("sounds/bang.raw", "@".repeat(200))
+    expect_plan(report_with_no_changes(measured), scenes)
+  })
+}
+
+test "a quiet knock after a bang isn't called loud" with scenarios {
+  lines = """
+    0:01.98 sound S1 tap.raw level -11 "Knocks"
+    0:03 sound S2 tap.raw level -15 "Knocks"
+    0:10 end
+    """
+  measured = """
+    measure         peak       at     limit  over for
+    loudness    -17.0 dB  0:02.07  -18.0 dB    0.05 s
+    sound jump   28.0 dB  0:02.07    6.0 dB    0.23 s
+    brightness     0 lux  0:00.00   900 lux       0 s
+    light jump     0 lux  0:00.00    40 lux       0 s
+
+       from       to  over in         peak  cues
+    0:01.98  0:03.15  sound jump   28.0 dB  S1 S2
+    0:02.05  0:02.10  loudness    -17.0 dB  S1\n
+    """
+  scenes = """
+    The beginning (from 0:00)
+      0:01 to 0:04  Sudden sound: Knocks
+      0:01 to 0:03  Sudden loud sound: Knocks
+    """
+  with_tool(() => {
+    write_file("show", short_heading.replace("jump 12", "jump 6") + lines)
+    write_file("sounds/tap.raw", "@".repeat(20))
+    expect_plan(report_with_no_changes(measured), scenes)
+  })
+}
