@@ -224,27 +224,33 @@ test "a bang's jump may last to the very end of the loud line's times, but no lo
 // A scene's lines, by README.md's words. It tries every pair of surprises, and every moment.
 fn plain_lines(show: Show, found: [Surprise], scene: Span) -> Text {
   here = found.filter(surprise => surprise.span.overlaps(scene))
-  var text = if here.is_empty() { "  No surprises.\n" } else { "" }
+  if here.is_empty() { return "  No surprises.\n" }
+  var lines = List<(Int, Text)>()
   for surprise in here {
     moments = List.filled_by(surprise.span.size(), i => surprise.span.start + i)
     is_dropped = here.any(loud => {
-      is_one_bang(show, surprise, loud)
-        and moments.all(at => not scene.has(at) or times_of(loud).has(at))
+      printed = printed_times(show, found, loud)
+      is_one_bang(show, surprise, loud) and moments.all(at => not scene.has(at) or at < printed.end)
     })
 
     if is_dropped { continue }
     is_both = found.any(sudden => is_one_bang(show, sudden, surprise))
     warning: Str = if is_both { "Sudden loud sound" } else { surprise.kind.warning }
-    times = times_of(surprise)
-    text.add("  {clock_text(times.start)} to {clock_text(times.end)}  ")
-    text.add("{warning}{causes_text(show, surprise)}\n")
+    Span { start, end } = printed_times(show, found, surprise)
+    words = "{warning}{causes_text(show, surprise)}"
+    lines.push((start, "  {clock_text(start)} to {clock_text(end)}  {words}\n"))
   }
 
-  text
+  lines.sorted_by(each => each.0).map(each => each.1).join("")
 }
 
-fn times_of(surprise: Surprise) -> Span {
-  Span { start: surprise.span.start / 100 * 100, end: surprise.span.end.round_up(100) }
+fn printed_times(show: Show, found: [Surprise], surprise: Surprise) -> Span {
+  var start = surprise.span.start
+  for sudden in found {
+    if is_one_bang(show, sudden, surprise) { start = min(start, sudden.span.start) }
+  }
+
+  Span { start: start / 100 * 100, end: surprise.span.end.round_up(100) }
 }
 
 fn is_one_bang(show: Show, sudden: Surprise, loud: Surprise) -> Bool {
@@ -259,6 +265,11 @@ test "a generated show has the plain lines, wherever a scene cuts its surprises"
   var show = generated
   show.limits.loudness = -20 - Sim.below(20)
   for edit cue in show.cues { cue.description = sim.one_of(["Drums", "Drums", "Bells"]) }
+
+  // The opening sound often has its two halves on either side of a whole second.
+  delay = sim.one_of([0, 99, 90 + Sim.below(10)])
+  for edit cue in show.cues { cue.at += delay }
+  show.length += delay
   library = library_of(recordings, show.audio)
   survey = Survey(show, Mixer(show, library))
   found = survey.surprises()
