@@ -1,19 +1,12 @@
 # Notes
 
-## Open questions
-- Should a bang's line be widened where it misses part of the sudden sound? The ticket drops the
-  sudden sound's line, but a jump at 0:01.98 whose loud line says "0:02 to 0:04" would then come
-  before its warning, against rule 6. A jump can also outlast that line, or touch a scene that
-  doesn't have it. For now the sudden sound's line stays in just those places, so such a bang still
-  has two lines. One wider line would mend that, but could call quiet knocks after a bang loud.
-
 ## Rules that must always hold
 1. Every peak, and the time given for it, is exactly what a plain scan finds.
 2. Cues that overlap are measured together, as the audience hears and sees them.
 3. No cue is added, dropped, reordered or moved in time.
 4. A safety lamp is never dimmer than the crew wrote it, at any moment, not even by a slower fade.
 5. A proposal only lowers a level or lengthens a fade, and never by more than the crew allows.
-6. Every moment that's still over a limit in the revised show is in the audience guide.
+6. Every moment that's still over a limit in the revised show has a warning under its own scene.
 7. An estimate only saves time. No plan or reading depends on one, or on the number of cores.
    The peaks and the guide come from mixing every moment.
 8. Nothing is reported or saved from a sound file that changed while it was being read.
@@ -58,6 +51,9 @@
   touches, and names only the cues that are most behind it.
 - Those are the loudest cue for a loud sound, the one that has risen most for a sudden sound, and
   for light the one whose lamps together moved furthest the way that the stage did.
+- A scene's lines go in order of their printed first time, and then of when each surprise begins,
+  which for a bang is when its loud sound does.
+- Whether a bang's sudden sound outlasts the bang's line goes by its part in each scene.
 - A bang's causes are compared as the guide writes them, so "Drums; Bells" isn't "Bells; Drums".
 - A stop with the same time as `end` is refused, as any cue is, even if it has no fade.
 - A scene that starts at the same time as the next one has no heading in the guide.

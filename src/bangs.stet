@@ -13,7 +13,8 @@ pub fn find_partners(found: [Surprise], causes: [Text]) -> List<Int?> {
       if (found[later].span.start - found[earlier].span.start).abs() > second / 2 { break }
       kinds = (found[earlier].kind, found[later].kind)
       if kinds is (:sudden_sound, :loud_sound) | (:loud_sound, :sudden_sound)
-          and causes[earlier] == causes[later] {
+          and causes[earlier] == causes[later]
+          and (partners[earlier], partners[later]) is (none, none) {
         partners[earlier] = later
         partners[later] = earlier
       }
@@ -23,12 +24,12 @@ pub fn find_partners(found: [Surprise], causes: [Text]) -> List<Int?> {
   partners
 }
 
-// Only a sudden sound and a loud sound that begin together are paired, and never just one of them.
+// Only a sudden sound and a loud sound that begin together are paired, each with just the other.
 pub spec fn are_partners(found: [Surprise], partners: [Int?]) -> Bool {
   partners.size == found.size and every i in 0..found.size {
     if partners[i] is some(j) {
       0 <= j < found.size
-        and partners[j] is not none
+        and partners[j] == i
         and begin_together(found[i].span, found[j].span)
         and match found[i].kind {
           :sudden_sound => found[j].kind is :loud_sound

@@ -24,15 +24,16 @@ pub spec fn warns_of_everything(text: [u8], show: Show, survey: Survey) -> Bool 
 
 // The text has the surprise's own notice or, for a sound, a bang's that takes in this moment of it.
 spec fn warns_of(text: [u8], surprise: Surprise, at: Int) -> Bool {
-  includes(text, notice(surprise.span, surprise.kind.warning)) or match surprise.kind {
-    :loud_sound => includes(text, bang_notice(surprise.span))
-    :sudden_sound => any loud: Span {
-      begin_together(surprise.span, loud)
-        and takes_in(loud, at)
-        and includes(text, bang_notice(loud))
-    }
-    else => false
-  }
+  includes(text, notice(surprise.span, surprise.kind.warning))
+    or (surprise.kind is :loud_sound | :sudden_sound and any bang: Span {
+      is_bang_for(bang, surprise, at) and includes(text, bang_notice(bang))
+    })
+}
+
+spec fn is_bang_for(bang: Span, sound: Surprise, at: Int) -> Bool {
+  begin_together(sound.span, bang)
+    and (sound.kind is :sudden_sound or bang.end == sound.span.end)
+    and takes_in(bang, at)
 }
 
 // A span's times, rounded outward to whole seconds, and a warning.
@@ -97,34 +98,84 @@ fn section(show: Show, scene: Scene, found: [Surprise], partners: [Int?]) -> Tex
   claim lists(result, found, scene.span)
 
   var text = "\n{scene.title} (from {clock_text(scene.span.start)})\n"
-  if not found.any(surprise => surprise.span.overlaps(scene.span)) { text.add("  No surprises.\n") }
-  for number, surprise in found {
-    // Each surprise so far that needs a line has its notice.
-    invariant every i in 0..number {
-      if needs_line(found, i, partners[i], scene.span) {
-        includes(text, notice(found[i].span, warning_for(found[i], partners[i])))
-      }
+  numbers = listed_under(scene.span, found, partners)
+  if numbers.is_empty() { text.add("  No surprises.\n") }
+  for done, number in numbers {
+    // Each surprise so far has its notice.
+    invariant every i in numbers[..done] {
+      includes(text, notice(times_of(found, i, partners[i]), warning_for(found[i], partners[i])))
     }
 
-    if not needs_line(found, number, partners[number], scene.span) { continue }
-    more = line(show, surprise, warning_for(surprise, partners[number]))
+    (surprise, partner) = (found[number], partners[number])
+    more = line(show, surprise, times_of(found, number, partner), warning_for(surprise, partner))
     proof joining_keeps_notices(text, more)
     text.add(more)
+  }
+
+  // A bang's notice does for both of its sounds.
+  prove every i in 0..found.size {
+    if found[i].kind is :loud_sound
+        and partners[i] is not none
+        and found[i].span.overlaps(scene.span) {
+      includes(text, bang_notice(times_of(found, i, partners[i])))
+    }
+  }
+
+  prove every i in 0..found.size {
+    every at in max(found[i].span.start, scene.span.start)..min(found[i].span.end, scene.span.end) {
+      warns_of(text, found[i], at)
+    }
+  } by {
+    if partners[i] is some(other) {
+      loud = if found[i].kind is :loud_sound { i } else { other }
+      a_bang_warns(text, found[i], times_of(found, loud, partners[loud]))
+    }
   }
 
   text
 }
 
-// A bang's sudden sound only loses its line if the loud sound's is under this scene too, and takes
-// in all of its moments there. Otherwise some of them would have no warning.
-fn needs_line(found: [Surprise], number: Int, partner: Int?, scene: Span) -> Bool {
+proof fn a_bang_warns(text: [u8], surprise: Surprise, bang: Span) {
+  claim every at: Int {
+    if surprise.kind is :loud_sound | :sudden_sound
+        and is_bang_for(bang, surprise, at)
+        and includes(text, bang_notice(bang)) {
+      warns_of(text, surprise, at)
+    }
+  }
+}
+
+// The places of the surprises that have a line under a scene, in order of their printed first time.
+fn listed_under(scene: Span, found: [Surprise], partners: [Int?]) -> List<Int> {
+  claim every i in result { 0 <= i < found.size }
+  claim every i in 0..found.size {
+    if needs_line(found, partners, i, scene) { result.has(i) }
+  }
+
+  var numbers = List<Int>()
+  for number in 0..found.size {
+    if needs_line(found, partners, number, scene) { numbers.push(number) }
+  }
+
+  numbers.sort_by(number => times_of(found, number, partners[number]).start / second)
+  numbers
+}
+
+// A bang's sudden sound only loses its line if the bang's is under this scene too, and lasts for
+// all of its moments there. Otherwise some of them would have no warning.
+fn needs_line(found: [Surprise], partners: [Int?], number: Int, scene: Span) -> Bool {
   surprise = found[number]
   if not surprise.span.overlaps(scene) { return false }
   if surprise.kind is not :sudden_sound { return true }
-  (loud, part) = (found[partner else return true].span, surprise.span.within(scene))
-  not loud.overlaps(scene)
-    or part.start / second < loud.start / second
-    or (part.end - 1) / second > (loud.end - 1) / second
+  (loud, part) = (found[partners[number] else return true].span, surprise.span.within(scene))
+  not loud.overlaps(scene) or (part.end - 1) / second > (loud.end - 1) / second
+}
+
+// A bang's line is its loud sound's, but begins with the earlier of the two.
+fn times_of(found: [Surprise], number: Int, partner: Int?) -> Span {
+  Surprise { kind, span, .. } = found[number]
+  if kind is not :loud_sound { return span }
+  Span { ..span, start: min(span.start, found[partner else return span].span.start) }
 }
 
 fn warning_for(surprise: Surprise, partner: Int?) -> Str {
@@ -159,10 +210,10 @@ fn scenes(show: Show) -> List<Scene> {
 }
 
 // The times are rounded outward to whole seconds, so they take in all of the span.
-fn line(show: Show, surprise: Surprise, warning: Str) -> Text {
-  claim appears_at(result, notice(surprise.span, warning), 0)
+fn line(show: Show, surprise: Surprise, span: Span, warning: Str) -> Text {
+  claim appears_at(result, notice(span, warning), 0)
 
-  (from, to) = (clock_text(surprise.span.start), clock_text(surprise.span.end.round_up(second)))
+  (from, to) = (clock_text(span.start), clock_text(span.end.round_up(second)))
   "  {from} to {to}  {warning}{causes_text(show, surprise)}\n"
 }
 

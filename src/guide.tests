@@ -172,9 +172,9 @@ fn warnings_in(text: Str) -> Str {
   text.cut_text("(from 0:00)\n").1 else panic("every guide has that heading")
 }
 
-test "a bang keeps its sudden line if that begins in an earlier second than the loud one" {
+test "a bang's line begins with its sudden sound, if that's in an earlier second" {
   expect warnings_in(guide_to("0:01.98 sound S1 bang.raw \"A door\"\n0:05 end")).lines()
-    == ["  0:01 to 0:03  Sudden sound: A door", "  0:02 to 0:04  Sudden loud sound: A door"]
+    == ["  0:01 to 0:04  Sudden loud sound: A door"]
 }
 
 test "a bang keeps its sudden line if quiet knocks outlast the loud one" {
@@ -187,14 +187,13 @@ test "a bang keeps its sudden line if quiet knocks outlast the loud one" {
 }
 
 test "a bang keeps its sudden line under just the scene that doesn't have the loud one" {
-  (at, scene_at, times) =
-    each(("0:02", "0:02.01", "0:02 to 0:03"), ("0:01.98", "0:02", "0:01 to 0:03"))
+  (at, scene_at, from) = each(("0:02", "0:02.01", "0:02"), ("0:01.98", "0:02", "0:01"))
   text = guide_to("{at} sound S1 bang.raw \"A door\"\n{scene_at} scene 1 \"Home\"\n0:05 end")
   expect warnings_in(text).lines() == [
-    "  {times}  Sudden sound: A door",
+    "  {from} to 0:03  Sudden sound: A door",
     "",
     "Home (from 0:02)",
-    "  0:02 to 0:04  Sudden loud sound: A door",
+    "  {from} to 0:04  Sudden loud sound: A door",
   ]
 }
 
