@@ -1117,3 +1117,130 @@ test "a quiet knock after a bang isn't called loud" with scenarios {
     expect_plan(report_with_no_changes(measured), scenes)
   })
 }
+
+// The guide has no warnings, and the saved show has just the changes that are reported.
+fn expect_calm_plan(report_text: Str) {
+  expect_plan(report_text, "The beginning (from 0:00)\n  No surprises.")
+  (written, revised) = (show_reader.parse(saved("show")), show_reader.parse(saved("out/show.txt")))
+  expect report_text.contains("CHANGES\n{report.changes(written, revised)}\n")
+}
+
+test "music isn't changed if a crash's own changes will do" with scenarios {
+  lines = """
+    allow sound-cut 20
+    allow sound-fade 3
+    0:03 sound S1 music.raw level -18 fade 1 "Music"
+    0:03.5 sound S2 crash.raw level -3 "Crash"
+    0:10 end
+    """
+  expected = """
+    AS WRITTEN
+    measure        peak       at     limit  over for
+    loudness    -2.5 dB  0:03.79  -18.0 dB    0.39 s
+    sound jump  32.3 dB  0:03.59   12.0 dB    0.16 s
+    brightness    0 lux  0:00.00   900 lux       0 s
+    light jump    0 lux  0:00.00    40 lux       0 s
+
+       from       to  over in        peak  cues
+    0:03.50  0:03.66  sound jump  32.3 dB  S2
+    0:03.50  0:03.89  loudness    -2.5 dB  S2
+
+    CHANGES
+    0:03.50  S2  crash.raw  level -3 -> -23 dB, fade 0 -> 0.3 s
+
+    AS REVISED
+    measure         peak       at     limit  over for
+    loudness    -19.4 dB  0:03.79  -18.0 dB       0 s
+    sound jump   11.9 dB  0:03.67   12.0 dB       0 s
+    brightness     0 lux  0:00.00   900 lux       0 s
+    light jump     0 lux  0:00.00    40 lux       0 s
+
+    Nothing is over a limit.\n
+    """
+  with_tool(() => {
+    write_file("show", short_heading.replace("room -45", "room -35") + lines)
+    write_file("sounds/music.raw", "@".repeat(1200))
+    write_file("sounds/crash.raw", "~".repeat(60))
+    expect_calm_plan(expected)
+  })
+}
+
+test "music that needs a longer fade doesn't keep a cut as well" with scenarios {
+  lines = """
+    allow sound-cut 20
+    allow sound-fade 3
+    0:03 sound S1 music.raw level -13 fade 1 "Music"
+    0:03.75 sound S2 crash.raw level -3 "Crash"
+    0:10 end
+    """
+  expected = """
+    AS WRITTEN
+    measure        peak       at     limit  over for
+    loudness    -2.0 dB  0:03.84  -18.0 dB    0.19 s
+    sound jump  25.4 dB  0:03.84   12.0 dB    0.13 s
+    brightness    0 lux  0:00.00   900 lux       0 s
+    light jump    0 lux  0:00.00    40 lux       0 s
+
+       from       to  over in        peak  cues
+    0:03.75  0:03.88  sound jump  25.4 dB  S2
+    0:03.75  0:03.94  loudness    -2.0 dB  S2
+
+    CHANGES
+    0:03.00  S1  music.raw  fade 1 -> 1.25 s
+    0:03.75  S2  crash.raw  level -3 -> -21 dB, fade 0 -> 0.1 s
+
+    AS REVISED
+    measure         peak       at     limit  over for
+    loudness    -18.1 dB  0:03.85  -18.0 dB       0 s
+    sound jump   11.2 dB  0:03.84   12.0 dB       0 s
+    brightness     0 lux  0:00.00   900 lux       0 s
+    light jump     0 lux  0:00.00    40 lux       0 s
+
+    Nothing is over a limit.\n
+    """
+  with_tool(() => {
+    write_file("show", short_heading.replace("room -45", "room -35") + lines)
+    write_file("sounds/music.raw", "@".repeat(1200))
+    write_file("sounds/crash.raw", "~".repeat(20))
+    expect_calm_plan(expected)
+  })
+}
+
+test "dusk keeps its fade if night's longer one will do" with scenarios {
+  lines = """
+    allow light-cut 50
+    allow light-fade 4
+    lamp a 700 preset 60
+    lamp c 300 preset 100
+    0:01 light L1 c=30 fade 1 "Dusk"
+    0:02 light L2 a=0 "Night"
+    0:30 end
+    """
+  expected = """
+    AS WRITTEN
+    measure        peak       at     limit  over for
+    loudness     silent  0:00.00  -18.0 dB       0 s
+    sound jump   silent  0:00.00   12.0 dB       0 s
+    brightness  720 lux  0:00.00   900 lux       0 s
+    light jump  439 lux  0:02.00    40 lux     0.1 s
+
+       from       to  over in        peak  cues
+    0:02.00  0:02.10  light jump  439 lux  L2
+
+    CHANGES
+    0:02.00  L2  a  fade 0 -> 1.25 s
+
+    AS REVISED
+    measure        peak       at     limit  over for
+    loudness     silent  0:00.00  -18.0 dB       0 s
+    sound jump   silent  0:00.00   12.0 dB       0 s
+    brightness  720 lux  0:00.00   900 lux       0 s
+    light jump   34 lux  0:02.09    40 lux       0 s
+
+    Nothing is over a limit.\n
+    """
+  with_tool(() => {
+    write_file("show", short_heading.replace("room -45", "room -35") + lines)
+    expect_calm_plan(expected)
+  })
+}
