@@ -1,7 +1,7 @@
 import sim
 import system { FakeDisk }
 import ./fixtures {
-  any_large_show, any_recordings, any_show, any_show_with_levels, library_of, show_of,
+  Recordings, any_large_show, any_recordings, any_show, any_show_with_levels, library_of, show_of,
   steady_sounds, with_crossfade, with_levels,
 }
 import ./goals
@@ -11,7 +11,7 @@ import ./plain
 import ./plain_planner
 import ./readings { Measure, Readings, Thresholds }
 import ./report
-import ./shows { Allowance, Cue }
+import ./shows { Action, Allowance, Cue }
 import ./sound
 import ./surprises { Surprise }
 import ./survey
@@ -270,4 +270,83 @@ test "music that has been stopped isn't cut for a crowd that its file would have
   // If it's still fading out by then, the crowd counts, even though the level cue's part is over.
   show.cues[3] = show_with(["0:00 sound S1 hum.raw", "0:03 stop X1 S1 fade 4"]).cues[1]
   expect planned(show, library_of(steady_sounds(), show.audio)).cues[1] != show.cues[1]
+}
+
+// A revised cue's action, with its level, its fade or both as the crew wrote them.
+fn put_back(take action: Action, written: Action, has_level: Bool, has_fade: Bool) -> Action {
+  if edit action is :sound(now) and written is :sound(was) {
+    if has_level { now.level = was.level }
+    if has_fade { now.fade = was.fade }
+  } else if edit action is :level(now) and written is :level(was) {
+    if has_level { now.level = was.level }
+    if has_fade { now.fade = was.fade }
+  } else if edit action is :light(moves) and written is :light(was) {
+    for number, edit now in moves {
+      if has_level { now.level = was[number].level }
+      if has_fade { now.fade = was[number].fade }
+    }
+  }
+
+  action
+}
+
+// How far each reading of each measure is over its limit.
+fn amounts_over(show: Show, recordings: Recordings) -> List<Int> {
+  plain.scan(show, recordings).flat_map(((measure, values)) => {
+    limit = plain.limit(show, measure)
+    values.map(value => max(value - limit, 0))
+  })
+}
+
+// This knows nothing of how the plan was found.
+fn expect_no_needless_change(show: Show, recordings: Recordings) {
+  revised = planned(show, library_of(recordings, show.audio))
+  as_planned = amounts_over(revised, recordings)
+  for number, cue in revised.cues {
+    for (has_level, has_fade) in [(true, false), (false, true), (true, true)] {
+      var other = copy revised, is_worse = false
+      other.cues[number].action =
+        put_back(cue.action, show.cues[number].action, has_level, has_fade)
+      if other == revised { continue }
+      for at, amount in amounts_over(other, recordings) {
+        if amount > as_planned[at] { is_worse = true }
+      }
+
+      expect is_worse
+    }
+  }
+}
+
+test "putting back any cue's level, fade or both takes some moment further over" (_run: u8) {
+  set_time_limit(120s)
+  (show, recordings) = any_show_with_levels()
+  expect_no_needless_change(show, recordings)
+}
+
+test "so it does in a crossfade among other cues" (_run: u8) {
+  set_time_limit(120s)
+  show = with_crossfade(any_show())
+  expect_no_needless_change(show, any_recordings(show.audio))
+}
+
+// Generates gentle cues that harsh ones come in on, so that they share the first steps.
+fn any_interrupted_calm() -> (Show, Recordings) {
+  var show = show_with([
+    "0:01 sound S1 music.raw level -{10 + Sim.below(10)} fade 1",
+    "0:01 light L1 spot={Sim.below(20)} fade 1",
+    "0:01.{Sim.below(10)} sound S2 crash.raw level -{Sim.below(6)}",
+    "0:02 light L2 wash={Sim.below(30)}",
+  ])
+  (show.lamps[0].preset, show.lamps[1].preset) = (50 + Sim.below(30), 30)
+  (show.room, show.limits.loudness, show.limits.sound_jump) = (-35, -18, 12)
+  show.allowance = Allowance { sound_cut: 20, sound_fade: 300, light_cut: 50, light_fade: 400 }
+  music = List.filled(900, i16(16_384))
+  crash = List.filled(30 + Sim.below(90), i16(32_000))
+  (show, Map.of_pairs([("music.raw", music), ("crash.raw", crash)]))
+}
+
+test "so it does where a harsh cue comes in on a gentle one" (_run: u8) {
+  set_time_limit(120s)
+  (show, recordings) = any_interrupted_calm()
+  expect_no_needless_change(show, recordings)
 }
