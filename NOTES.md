@@ -19,6 +19,8 @@
 13. Each level cue stays within the crew's allowance, from its own written level.
 14. A sound that's only loud, or only sudden, is never called both.
 15. Giving a bang one line in the guide changes neither the report nor the saved show.
+16. No cue keeps a change if its level, its fade or both could be put back as written, with the rest
+    as planned, and no moment would be further over a limit.
 
 ## Other rules
 - A reading that's exactly at a limit isn't over it. The report rounds to 0.1 dB after comparing.
@@ -40,6 +42,8 @@
 - Sound and level cues are tried alike, in the order written, and needless change is given back.
 - Light cues with the same time are faded alone first, then all together, and only then cut for a
   jump. Needless fade is given back by each alone, or by all together, but not by just some of them.
+- Whole changes are put back last, in the order written. A cue gets back both its level and its fade
+  if it can, or else its level, or else its fade. A light cue's lamps go back together.
 - A sound's lengthened fade ends by its next level or stop cue, and by the sound's end. A lamp's
   ends by its next cue, and by the show's end.
 - A change has to lessen the excess over the limits as a whole. So one jolt may become a longer and

@@ -9,10 +9,10 @@ python3 "$(dirname "$0")/make_musical.py" "$folder"
 time "$1" measure "$folder/show.txt" "$folder/sounds" > "$folder/report"
 time "$1" plan "$folder/show.txt" "$folder/sounds" "$folder/out" >> "$folder/report"
 
-# This sum came from a planner that mixed every step in full, and a separate script then gave each
-# bang in its guide one line.
+# This sum came from a planner that mixed every step in full, and separate scripts then put back its
+# needless changes and gave each bang one line.
 sum=$(cat "$folder/report" "$folder/out/show.txt" "$folder/out/guide.txt" | cksum)
-[ "$sum" = "3293966323 2467989" ] || { echo "the answers have changed"; exit 1; }
+[ "$sum" = "3451551642 2452149" ] || { echo "the answers have changed"; exit 1; }
 
 # With level cues and stops, it should plan in at most three times as long.
 time "$1" plan "$folder/levels.txt" "$folder/sounds" "$folder/levels" > "$folder/report"

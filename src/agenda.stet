@@ -9,7 +9,8 @@ import ./timeline { Span, second }
 // A joint fade is one for all the light cues that have the same time, as in a crossfade.
 pub type Remedy = cut | fade | joint_fade
 
-pub type Task = soften(Measure, Remedy) | give_back(Remedy)
+// A change is given back a step at a time, but put back whole.
+pub type Task = soften(Measure, Remedy) | give_back(Remedy) | put_back
 
 fn Task.is_joint(self) -> Bool { self is :soften(_, :joint_fade) | :give_back(:joint_fade) }
 
@@ -27,14 +28,14 @@ table treatments(department: Department) -> [Task] {
 }
 
 // A later step can make an earlier one needless.
-const last_pass: List<Task> = [:give_back(:cut), :give_back(:fade), :give_back(:joint_fade)]
+const giving_back: List<Task> = [:give_back(:cut), :give_back(:fade), :give_back(:joint_fade)]
 
 // A turn's place in a pass: the numbers of its task, its round and its entry.
 type Place = (Int, Int, Int)
 
 // One of the department's cues. `outlasted_by` is the nearest earlier entry whose span ends later,
 // or -1. `waiting` has the entries that can't go until this one has had its next turn, and
-// `refused_at` has how many steps had been kept when each treatment was last refused. The first
+// `refused_at` has how many steps had been kept when each task was last refused. The first
 // of several light cues with the same time takes their joint turns, and has the rest as `partners`.
 type Entry {
   cue: Int,
@@ -160,11 +161,11 @@ fn Agenda.task_after(self, task: Int, entry: Entry) -> Int {
   if is_skipped { task + 2 } else { task + 1 }
 }
 
-// A treatment that was refused would be refused again, until something in the cue's reach changes.
+// A task that was refused would be refused again, until something in the cue's reach changes.
 pub fn Agenda.is_futile(self, turn: Turn, reach: Span) -> Bool {
   entry = @entries[turn.entry]
   refused_at = entry.refused_at[entry.next_turn.0]
-  turn.task is :soften(_, _) and @changes_in(reach).all(changed => changed <= refused_at)
+  @changes_in(reach).all(changed => changed <= refused_at)
 }
 
 fn Agenda.changes_in(self, span: Span) -> edit [Int] {
@@ -186,8 +187,22 @@ pub fn Agenda.finish(edit self, turn: Turn, reach: Span, kept: [Choice]) {
 
   if @entries[number].next_turn.0 < @tasks.size { @queue(number) } else { @unfinished -= 1 }
   for other in replace(edit @entries[number].waiting, []) { @queue(other) }
-  if @unfinished == 0 and turn.task is :soften(_, _) {
-    if @steps.size == @steps_before_pass { @tasks = last_pass }
-    @begin_pass()
+  if @unfinished == 0 { @end_pass() }
+}
+
+// The treatments are repeated until a pass changes nothing, and so is putting back. That comes
+// last, so every change that's left has been tried against the finished plan.
+fn Agenda.end_pass(edit self) {
+  is_settled = @steps.size == @steps_before_pass
+  match @tasks[0] {
+    :soften(_, _) => if is_settled { @begin_tasks(giving_back) } else { @begin_pass() }
+    :give_back(_) => @begin_tasks([:put_back])
+    :put_back => if not is_settled { @begin_pass() }
   }
+}
+
+fn Agenda.begin_tasks(edit self, take tasks: List<Task>) {
+  @tasks = tasks
+  for edit entry in @entries { entry.refused_at.fill(-1) }
+  @begin_pass()
 }

@@ -2,21 +2,29 @@
 import ./readings { Measure, Readings, Thresholds }
 
 // To relieve a measure, a change also has to lower some over-limit reading by more than
-// `least_gain`, which is a factor.
-pub type Goal = relieve(measure: Measure, least_gain: F64) | do_no_harm
+// `least_gain`, which is a factor. Harm goes by each measure's excess in all, so a change that does
+// none may still worsen some moments.
+pub type Goal = relieve(measure: Measure, least_gain: F64) | do_no_harm | worsen_no_moment
 
-// What a change does. A relief is how much of the excess over a limit it takes away.
-pub data Outcome { level_relief: F64 = 0.0, jump_relief: F64 = 0.0, lowers_some: Bool = false }
+// What a change does. A relief is how much of the excess over a limit it takes away. A moment is
+// worsened if it's left further over a limit. Each Bool is only set for the goal that needs it.
+pub data Outcome {
+  level_relief: F64 = 0.0,
+  jump_relief: F64 = 0.0,
+  lowers_some: Bool = false,
+  worsens_some: Bool = false,
+}
 
 // A step has to relieve the measure that it's for, by more than it harms the other one.
 pub fn Goal.is_met_by(self, outcome: Outcome) -> Bool {
-  Outcome { level_relief, jump_relief, lowers_some } = outcome
+  Outcome { level_relief, jump_relief, lowers_some, worsens_some } = outcome
   match self {
     :relieve(measure, _) => {
       relief = if measure.is_jump { jump_relief } else { level_relief }
       lowers_some and relief > 0.0 and level_relief + jump_relief > 0.0
     }
     :do_no_harm => level_relief >= 0.0 and jump_relief >= 0.0
+    :worsen_no_moment => not worsens_some
   }
 }
 
@@ -32,6 +40,7 @@ fn Outcome.plus(self, other: Outcome) -> Outcome {
     level_relief: @level_relief + other.level_relief,
     jump_relief: @jump_relief + other.jump_relief,
     lowers_some: @lowers_some or other.lowers_some,
+    worsens_some: @worsens_some or other.worsens_some,
   }
 }
 
@@ -47,6 +56,11 @@ pub fn Goal.verdict(self, forecast: Forecast) -> Bool? {
 
 // How much a part of a forecast keeps the whole from having a verdict. It only affects the speed.
 pub fn Goal.doubt(self, part: Forecast, whole: Forecast) -> F64 {
+  if self is :worsen_no_moment {
+    if not part.worst.worsens_some { return -F64.infinity() }
+    return -(part.worst.level_relief + part.worst.jump_relief)
+  }
+
   if self is :relieve(_, _) and not whole.worst.lowers_some and part.best.lowers_some {
     return F64.infinity()
   }
@@ -105,6 +119,9 @@ pub fn Goal.outcome(self, before: Readings, after: Readings, limits: Thresholds)
         limits.limit(measure),
         least_gain,
       ),
+    worsens_some: self is :worsen_no_moment
+      and (is_any_worsened(before.level, after.level, limits.level)
+        or is_any_worsened(before.jump, after.jump, limits.jump)),
   }
 }
 
@@ -114,6 +131,10 @@ fn is_any_lowered(before: [Int], after: [Int], limit: Int, factor: F64) -> Bool 
   }
 
   false
+}
+
+fn is_any_worsened(before: [Int], after: [Int], limit: Int) -> Bool {
+  any at in 0..before.size { after[at] > max(before[at], limit) }
 }
 
 // How far the values are over the limit, in all. Squaring makes one sharp jolt count for more than

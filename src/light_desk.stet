@@ -73,10 +73,13 @@ pub LightDesk is Desk {
 
     @seek(reach.start)
     turns = @proposal.turns()
-    count = count_before(@lines.ahead(), (turns.last()?.at else reach.start) + tenth)
+    changed = reach.until((turns.last()?.at else reach.start) + tenth)
+    count = count_before(@lines.ahead(), changed.end)
     lines.apply(@lines.ahead()[..count], turns, edit @new_lines)
     glare.weigh(@lines.behind(), @new_lines, @limits, edit @new_excesses)
-    is_met = goal.verdict(@forecast(count, reach)) else goal.is_met_by(@outcome(count, reach, goal))
+    compared = if goal is :worsen_no_moment { changed } else { reach }
+    is_met =
+      goal.verdict(@forecast(count, reach)) else goal.is_met_by(@outcome(count, compared, goal))
     if is_met {
       @rig.accept(@proposal)
       @lines.splice(count, @new_lines)
@@ -118,9 +121,21 @@ fn LightDesk.forecast(self, count: Int, reach: Span) -> Forecast {
   nearby = @excess_until(reach.end)
   level = relief_range(before.level, after.level, nearby.level, reach.size(), @limits.level)
   jump = relief_range(before.jump, after.jump, nearby.jump, reach.size(), @limits.jump)
+  may_worsen = after != Excess {}
+  must_worsen = after.level > before.level or after.jump > before.jump
   Forecast {
-    worst: Outcome { level_relief: level.0, jump_relief: jump.0, lowers_some: true },
-    best: Outcome { level_relief: level.1, jump_relief: jump.1, lowers_some: true },
+    worst: Outcome {
+      level_relief: level.0,
+      jump_relief: jump.0,
+      lowers_some: true,
+      worsens_some: may_worsen,
+    },
+    best: Outcome {
+      level_relief: level.1,
+      jump_relief: jump.1,
+      lowers_some: true,
+      worsens_some: must_worsen,
+    },
   }
 }
 

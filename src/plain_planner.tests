@@ -46,6 +46,16 @@ pub fn plan(show: Show, recordings: Recordings) -> Show {
     }
   }
 
+  loop {
+    before = copy search.adjustments
+    for measure in [Measure.loudness, Measure.brightness] {
+      var cues = cues_for(show, measure)
+      while not cues.is_empty() { cues.retain(cue => search.put_back(cue, measure)) }
+    }
+
+    if search.adjustments == before { break }
+  }
+
   revision.revise(show, search.adjustments)
 }
 
@@ -108,6 +118,29 @@ fn Search.give_back(edit self, cues: [Int], measure: Measure, is_cut: Bool) -> B
   }
 
   cues.size > 1 and cues.map(cue => @give_back([cue], measure, is_cut)).has(true)
+}
+
+// Puts back a cue's level and fade if it can, or else its level, or else its fade.
+fn Search.put_back(edit self, cue: Int, measure: Measure) -> Bool {
+  was = @adjustments[cue]
+  for way in [Adjustment {}, Adjustment { ..was, cut: 0 }, Adjustment { ..was, extra_fade: 0 }] {
+    if way == was { continue }
+    var adjustments = copy @adjustments
+    adjustments[cue] = way
+    before = @scan(revision.revise(@show, @adjustments), cue, @show.length)
+    after = @scan(revision.revise(@show, adjustments), cue, @show.length)
+    is_harmless = pair_of(measure).all(each => {
+      (earlier, now, limit) = (before.values(each), after.values(each), plain.limit(@show, each))
+      every at in 0..now.size { now[at] <= limit or now[at] <= earlier[at] }
+    })
+
+    if is_harmless {
+      @adjustments = adjustments
+      return true
+    }
+  }
+
+  false
 }
 
 fn pair_of(measure: Measure) -> List<Measure> {

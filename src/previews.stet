@@ -2,7 +2,6 @@
 import ./bounds { Range, Row, Scale, Shift, lanes, larger, smaller }
 import ./goals { Forecast, Goal, Outcome }
 import ./products { total }
-import ./readings { Measure }
 import ./sketch { Sketch }
 import ./timeline { Span }
 
@@ -40,12 +39,8 @@ pub simd fn compare(
   goal: Goal,
   edit found: List<Preview>,
 ) {
-  compare_measure(false, sketch, estimates, scale, least_gain_of(goal, :loudness), edit found)
-  compare_measure(true, sketch, estimates, scale, least_gain_of(goal, :sound_jump), edit found)
-}
-
-inline fn least_gain_of(goal: Goal, measure: Measure) -> F32? {
-  if goal is :relieve(target, least_gain) and target == measure { F32(least_gain) } else { none }
+  compare_measure(false, sketch, estimates, scale, goal, edit found)
+  compare_measure(true, sketch, estimates, scale, goal, edit found)
 }
 
 inline fn compare_measure(
@@ -53,7 +48,7 @@ inline fn compare_measure(
   sketch: Sketch,
   estimates: Estimates,
   scale: Scale,
-  least_gain: F32?,
+  goal: Goal,
   edit found: List<Preview>,
 ) {
   Estimates { span, before, after, shift } = estimates
@@ -83,9 +78,12 @@ inline fn compare_measure(
       }
 
       relief.add(change)
-      if least_gain is some(factor) {
-        relief.surely_lowered |= lowered(was.low, now.high, limits, factor)
-        relief.maybe_lowered |= lowered(was.high, now.low, limits, factor)
+      if goal is :relieve(measure, least_gain) and measure.is_jump == is_jump {
+        relief.surely_lowered |= above(was.low, now.high, limits, F32(least_gain))
+        relief.maybe_lowered |= above(was.high, now.low, limits, F32(least_gain))
+      } else if goal is :worsen_no_moment {
+        relief.surely_worsened |= above(now.low, was.high, limits, 1.0)
+        relief.maybe_worsened |= above(now.high, was.low, limits, 1.0)
       }
 
       at += lanes
@@ -152,21 +150,25 @@ inline fn relief_of(value: F32, fall: F32, limit: F32, unit: F32) -> F32 {
   excess(value, limit, unit) - excess(value - fall, limit, unit)
 }
 
-inline fn lowered(was: Row, now: Row, limits: Row, factor: F32) -> u32 {
+// The lanes in which one row is over the limit, and more than `factor` times another.
+inline fn above(one: Row, other: Row, limits: Row, factor: F32) -> u32 {
   var found: u32 = 0
   for k in 0..lanes {
-    found |= if was[k] > larger(now[k] * factor, limits[k]) { u32(1) << k } else { 0 }
+    found |= if one[k] > larger(other[k] * factor, limits[k]) { u32(1) << k } else { 0 }
   }
 
   found
 }
 
-// Each bit of the last two fields is for a lane in which an over-limit reading is lowered enough.
+// Each bit of the last four fields is for a lane in which an over-limit reading is lowered enough,
+// or one is left further over.
 type Relief {
   least: Row = [0.0; lanes],
   most: Row = [0.0; lanes],
   surely_lowered: u32 = 0,
   maybe_lowered: u32 = 0,
+  surely_worsened: u32 = 0,
+  maybe_worsened: u32 = 0,
 }
 
 inline fn Relief.add(edit self, more: Range) {
@@ -176,12 +178,13 @@ inline fn Relief.add(edit self, more: Range) {
 
 inline fn Relief.forecast(self, is_jump: Bool) -> Forecast {
   Forecast {
-    worst: outcome_of(is_jump, F64(total(@least)), @surely_lowered != 0),
-    best: outcome_of(is_jump, F64(total(@most)), @maybe_lowered != 0),
+    worst: outcome_of(is_jump, F64(total(@least)), @surely_lowered, @maybe_worsened),
+    best: outcome_of(is_jump, F64(total(@most)), @maybe_lowered, @surely_worsened),
   }
 }
 
-inline fn outcome_of(is_jump: Bool, relief: F64, lowers_some: Bool) -> Outcome {
-  if is_jump { return Outcome { jump_relief: relief, lowers_some } }
-  Outcome { level_relief: relief, lowers_some }
+inline fn outcome_of(is_jump: Bool, relief: F64, lowered: u32, worsened: u32) -> Outcome {
+  var outcome = Outcome { lowers_some: lowered != 0, worsens_some: worsened != 0 }
+  if is_jump { outcome.jump_relief = relief } else { outcome.level_relief = relief }
+  outcome
 }

@@ -50,6 +50,7 @@ pub fn take_turn<D: Desk>(edit desk: D, turn: Turn, reach: Span) -> List<Choice>
   match turn.task {
     :soften(measure, remedy) => soften(edit desk, turn.choices, reach, measure, remedy)
     :give_back(remedy) => give_back(edit desk, turn.choices, reach, remedy)
+    :put_back => put_back(edit desk, turn.choices[0], reach)
   }
 }
 
@@ -86,6 +87,20 @@ fn give_back<D: Desk>(edit desk: D, choices: [Choice], reach: Span, remedy: Reme
 
   // What the cues have given back together may have left one of them with more to spare.
   choices.flat_map(choice => give_back(edit desk, [choice], desk.reach([choice]), remedy))
+}
+
+// The whole way back may do no harm, even though the first step of it would.
+fn put_back<D: Desk>(edit desk: D, choice: Choice, reach: Span) -> List<Choice> fails D.Failure {
+  Adjustment { cut, extra_fade } = choice.adjustment
+  var ways = List<Adjustment>()
+  if cut > 0 or extra_fade > 0 { ways.push(Adjustment {}) }
+  if cut > 0 and extra_fade > 0 { ways += [Adjustment { extra_fade }, Adjustment { cut }] }
+  for adjustment in ways {
+    proposed: List<Choice> = [Choice { ..choice, adjustment }]
+    if desk.try_change(proposed, reach, :worsen_no_moment) { return proposed }
+  }
+
+  []
 }
 
 // Moves each cue's remedy by `amount`, or as far as it can go.

@@ -179,7 +179,9 @@ fn SoundDesk.previews(edit self, goal: Goal, span: Span, shift: Shift) -> List<P
   for number, part in span.pieces(moments_per_piece) {
     @estimate_piece(number, part)
     if @pieces[number].may_be_loud or @pieces[number].may_jump {
+      counted = found.size
       @preview(number, part, shift, goal, edit found)
+      if sum_of(found[counted..]).best.worsens_some { return found }
     } else {
       calm.push((number, part))
     }

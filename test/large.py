@@ -35,7 +35,7 @@ def save_show(name, lines):
 
 def digest(folder):
     """Identifies a plan. The expected ones came from a planner that mixed every step in full,
-    and a separate script then gave each bang in their guides one line."""
+    and separate scripts then put back its needless changes and gave each bang one line."""
     saved = Path(folder, "show.txt").read_bytes() + Path(folder, "guide.txt").read_bytes()
     return hashlib.sha256(saved).hexdigest()[:16]
 
@@ -60,7 +60,7 @@ def two_busy_hours():
     planned = run("plan", "busy", "sounds", "busy-out")
     assert planned.endswith("AS REVISED " + run("measure", "busy-out/show.txt", "sounds"))
     assert Path("busy-out/show.txt").read_text().count("exit=100") == 1200
-    assert digest("busy-out") == "b8fbd37909d1452a"
+    assert digest("busy-out") == "515b73f794dbc3b1"
 
     for cores in "1", "3":
         os.environ["STET_CORES"] = cores
