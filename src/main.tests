@@ -1244,3 +1244,50 @@ test "dusk keeps its fade if night's longer one will do" with scenarios {
     expect_calm_plan(expected)
   })
 }
+
+test "a very slow fade peaks when it reaches half a lux, and no sooner" with scenarios {
+  lines = """
+    lamp a 900 preset 100
+    lamp b 901
+    0:00 light L1 a=0 b=100 fade 1800 "Sunset"
+    31:00 end
+    """
+  expected = """
+    measure        peak        at     limit  over for
+    loudness     silent   0:00.00  -18.0 dB       0 s
+    sound jump   silent   0:00.00   12.0 dB       0 s
+    brightness  901 lux  14:59.99   900 lux  960.01 s
+    light jump    1 lux  14:59.99    40 lux       0 s
+
+        from        to  over in        peak  cues
+    14:59.99  31:00.00  brightness  901 lux  L1\n
+    """
+  with_tool(() => {
+    write_file("show", short_heading.replace("room -45", "room -35") + lines)
+    expect run_command("measure show sounds") == CommandResult { stdout: expected }
+  })
+}
+
+test "a very slow fade is too bright until it falls below half a lux, and no longer"
+    with scenarios {
+  lines = """
+    lamp a 901 preset 100
+    lamp b 900
+    0:00 light L1 a=0 b=100 fade 1800 "Dawn"
+    31:00 end
+    """
+  expected = """
+    measure        peak        at     limit  over for
+    loudness     silent   0:00.00  -18.0 dB       0 s
+    sound jump   silent   0:00.00   12.0 dB       0 s
+    brightness  901 lux   0:00.00   900 lux     900 s
+    light jump    1 lux  15:00.00    40 lux       0 s
+
+       from        to  over in        peak  cues
+    0:00.00  15:00.00  brightness  901 lux  L1\n
+    """
+  with_tool(() => {
+    write_file("show", short_heading.replace("room -45", "room -35") + lines)
+    expect run_command("measure show sounds") == CommandResult { stdout: expected }
+  })
+}
