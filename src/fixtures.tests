@@ -143,6 +143,36 @@ pub fn with_crossfade(take show: Show) -> Show {
   show
 }
 
+// Generates a show whose fades come to some lux and a half, or miss that by as little as they can,
+// which may be 10^-20 lux. Their lengths have no common factor, and a blackout follows.
+pub fn any_near_half() -> Show {
+  fades = [307, 311, 313, 317, 331, 337, 347].first_items(1 + Sim.below(7)).list()
+  (steps, miss) = (1 + Sim.below(300), sim.one_of([-1, 0, 1]))
+  var common = 1, sum = i128(0), lamps = List<Lamp>(), moves = List<Move>()
+  for fade in fades { common *= fade }
+  for lamp, fade in fades {
+    // A lamp at 1% gives a hundredth of its lux, and `sum` is in `common` parts of a hundredth.
+    level = Sim.below(2)
+    share = i128(common / fade) * (if level == 1 { steps } else { fade - steps })
+    var lux = fade * (if level == 1 { 10 + Sim.below(30) } else { 0 })
+    while (share * lux - miss) % fade != 0 { lux += 1 }
+    sum += share * lux
+    lamps.push(Lamp { name: "lamp{lamp}", lux, preset: 1 - level })
+    moves.push(Move { lamp, level, fade })
+  }
+
+  hundredths = Int((sum - miss) / common)
+  lamps.push(Lamp { name: "rest", lux: 150 - hundredths % 100, preset: 1 })
+  blackout = moves.map(move => Move { lamp: move.lamp, level: 0 })
+  cues: List<Cue> = [
+    Cue { at: 0, name: "L1", description: "Fades", action: :light(moves) },
+    Cue { at: steps, name: "L2", description: "Blackout", action: :light(blackout) },
+  ]
+  var show = Show { ..any_show(), lamps, cues }
+  show.limits.brightness = hundredths / 100 + 1
+  show
+}
+
 // Generates noise for `any_show` to play, which often ends partway through a moment.
 pub fn any_recordings(audio: AudioFormat) -> Recordings {
   any_noise(List.filled_by(2, _ => (1 + Sim.below(2 * audio.rate)) * audio.channels))

@@ -1,5 +1,5 @@
 import sim
-import ./fixtures { any_show, any_span, show_of }
+import ./fixtures { any_near_half, any_show, any_span, show_of }
 import ./plain
 import ./readings { Readings }
 import ./timeline { Span }
@@ -92,4 +92,38 @@ test "the brightness is the exact sum's nearest lux, and never leans down" (_run
     raised = outputs.sum(each => each[at]) + exact_lux / 2
     expect raised / exact_lux <= level <= (raised + exact_lux / 1_000_000) / exact_lux
   }
+}
+
+fn expect_plain_readings(show: Show) {
+  expect lines.read(Rig(show).lines(), Span { start: 0, end: show.length }) == plain.light(show)
+}
+
+test "slow fades that all but cancel read as a plain scan does, even if interrupted" (_run: u8) {
+  set_time_limit(120s)
+  (lux, seconds) = (sim.one_of([900, Sim.below(400_000)]), 1500 + Sim.below(300))
+  again = sim.one_of(["aisle=20", "a=0 fade {seconds - 100}", "b=100 fade {seconds - 100}"])
+  expect_plain_readings(show_of("""
+    lamp a {lux + 1} preset 100
+    lamp b {lux + sim.one_of([0, 2, Sim.below(5)])}
+    lamp c 1 preset {sim.one_of([0, 50, Sim.below(101)])}
+    0:00 light L1 a=0/{seconds}.0{sim.one_of([0, 0, 1])} b=100 fade {seconds} "x"
+    1:40 light L2 {again} "x"
+    30:00 end
+    """))
+}
+
+test "so does a sum that's half a lux, or as near to it as its fades allow" (_run: u8) {
+  expect_plain_readings(any_near_half())
+}
+
+test "so do round numbers, which often come to half a lux" (_run: u8) {
+  var show = any_show()
+  for edit lamp in show.lamps { lamp.lux = sim.one_of([1, 25, 100, 250]) }
+  for edit cue in show.cues {
+    if edit cue.action is :light(moves) {
+      for edit move in moves { move.fade = sim.one_of([0, 2, 30, 50, 150, 200]) }
+    }
+  }
+
+  expect_plain_readings(show)
 }

@@ -106,28 +106,31 @@ fn some_sounds(show: Show, recordings: Recordings, is_heard: fn(Int) -> Bool) ->
   Readings { level, jump }
 }
 
-type Dimmer { output: Int, target: Int, step: Int = 0, moments_left: Int = 0 }
+// A lamp's fade, in billionths of a lux, which has taken `steps` of its steps so far.
+type Dimmer { from: Int = 0, to: Int, fade: Int = 0, steps: Int = 0 }
+
+const one_lux = 1_000_000_000
 
 pub fn light(show: Show) -> Readings {
-  one_lux = 4_294_967_296
-  var dimmers = show.lamps.map(lamp => {
-    preset = (lamp.lux * lamp.preset * one_lux).ceil_div(100)
-    Dimmer { output: preset, target: preset }
-  })
-
+  var dimmers = show.lamps.map(lamp => Dimmer { to: lamp.lux * lamp.preset * one_lux / 100 })
   var levels = List<Int>()
   for moment in -10..show.length {
     for cue in show.cues {
       if cue.at != moment { continue }
       :light(moves) = cue.action else continue
       for move in moves {
-        target = (show.lamps[move.lamp].lux * move.level * one_lux).ceil_div(100)
-        dimmers[move.lamp].go(target, move.fade)
+        dimmers[move.lamp].go(show.lamps[move.lamp].lux * move.level * one_lux / 100, move.fade)
       }
     }
 
-    for edit dimmer in dimmers { dimmer.tick() }
-    levels.push((dimmers.sum(dimmer => dimmer.output) + one_lux / 2) / one_lux)
+    var sum = i128(one_lux / 2), parts = i128(1)
+    for edit dimmer in dimmers {
+      dimmer.steps += 1
+      (numerator, denominator) = dimmer.output()
+      (sum, parts) = (sum * denominator + numerator * parts, parts * denominator)
+    }
+
+    levels.push(Int(sum / (parts * one_lux)))
   }
 
   jump = List.filled_by(show.length, at => {
@@ -139,13 +142,13 @@ pub fn light(show: Show) -> Readings {
   Readings { level: levels[10..], jump }
 }
 
-fn Dimmer.go(edit self, target: Int, fade: Int) {
-  (@target, @moments_left) = (target, fade)
-  if fade == 0 { @output = target } else { @step = (target - @output) / fade }
-  if target > @output { @output += (target - @output) % fade }
+// Returns an exact fraction.
+fn Dimmer.output(self) -> (i128, i128) {
+  if @steps >= @fade { return (i128(@to), 1) }
+  (i128(@from) * (@fade - @steps) + i128(@to) * @steps, i128(@fade))
 }
 
-fn Dimmer.tick(edit self) {
-  @moments_left -= 1
-  @output = if @moments_left > 0 { @output + @step } else { @target }
+fn Dimmer.go(edit self, to: Int, fade: Int) {
+  (numerator, denominator) = @output()
+  self = Dimmer { from: Int((numerator + denominator - 1) / denominator), to, fade }
 }

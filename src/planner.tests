@@ -1,8 +1,8 @@
 import sim
 import system { FakeDisk }
 import ./fixtures {
-  Recordings, any_large_show, any_recordings, any_show, any_show_with_levels, library_of, show_of,
-  steady_sounds, with_crossfade, with_levels,
+  Recordings, any_large_show, any_near_half, any_recordings, any_show, any_show_with_levels,
+  library_of, show_of, steady_sounds, with_crossfade, with_levels,
 }
 import ./goals
 import ./light
@@ -139,6 +139,13 @@ test "so is the plan for a crossfade among other cues" (_run: u8) {
   show = with_crossfade(any_show())
   recordings = any_recordings(show.audio)
   expect planned(show, library_of(recordings, show.audio)) == plain_planner.plan(show, recordings)
+}
+
+test "so is the plan for a stage that's within a hair of its limit" (_run: u8) {
+  set_time_limit(120s)
+  var show = any_near_half()
+  show.allowance.light_cut = 100  // A lamp at 1% can't be cut by less.
+  expect planned(show, Library()) == plain_planner.plan(show, Map())
 }
 
 test "so is the plan with level and stop cues" (_run: u8) {
