@@ -1,5 +1,10 @@
 # Notes
 
+## Open questions
+- Should a cue be named for a bright stage that it's very slowly dimming? A half-hour crossfade from
+  901 lux to 900 is, and the ticket about slow fades expects that. It's because causes are ranked by
+  rounded fades, which favor a rise's first step. Exact ones would name no cue there.
+
 ## Rules that must always hold
 1. Every peak, and the time given for it, is exactly what a plain scan finds.
 2. Cues that overlap are measured together, as the audience hears and sees them.

@@ -144,7 +144,7 @@ pub fn with_crossfade(take show: Show) -> Show {
 }
 
 // Generates a show whose fades come to some lux and a half, or miss that by as little as they can,
-// which may be 10^-20 lux. Their lengths have no common factor, and a blackout follows.
+// which may be under 10^-19 lux. Their lengths have no common factor, and a blackout follows.
 pub fn any_near_half() -> Show {
   fades = [307, 311, 313, 317, 331, 337, 347].first_items(1 + Sim.below(7)).list()
   (steps, miss) = (1 + Sim.below(300), sim.one_of([-1, 0, 1]))

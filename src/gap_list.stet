@@ -23,6 +23,20 @@ pub fn GapList.seek<T: Plain>(edit self, count: Size) {
   (@gap_start, @gap_end) = (count, gap_end)
 }
 
+// Moves the cursor past just the items that pass a test, which have to come first.
+pub fn GapList.seek_past<T: Plain>(edit self, is_behind: fn(T) -> Bool) {
+  if @behind().last() is some(last) and not is_behind(last) {
+    @seek(@behind().partition_point(is_behind))
+  } else {
+    @seek(@gap_start + @count_ahead(is_behind))
+  }
+}
+
+// How many items in a row pass a test, from the cursor on. They're expected to be few.
+pub inline fn GapList.count_ahead<T: Plain>(self, passes: fn(T) -> Bool) -> Size {
+  @ahead().find_where(item => not passes(item)) else @ahead().size
+}
+
 // Replaces the first `count` items ahead of the cursor.
 pub fn GapList.splice<T: Plain>(edit self, count: Size, replacements: [T]) {
   @gap_end += count

@@ -1,50 +1,36 @@
 // Plays a show's light cues.
-import ./lines { Change, Line, Turn, fraction_bits }
+import ./courses { Change, Course, Fade, Turn }
+import ./exact_sum { ExactSum, billionths_per_lux }
+import ./lines { Line, fraction_bits }
 import ./readings { Thresholds }
 import ./shows { Move, Percent, Show }
 import ./timeline { Span, tenth }
+import ./tracing
 
-// One lamp's straight fade between two outputs, which rules the lamp until its next ramp starts.
-type Ramp { start: i32, stop: i32, fade: i32, from: Int, to: Int, slope: Int }
-
-inline fn Ramp.reshaped(self, from: Int, to: Int, fade: i32) -> Ramp {
-  Ramp { ..self, from, to, fade, slope: if fade == 0 { 0 } else { (to - from) / fade } }
-}
+// One lamp's straight fade, which rules the lamp until its next ramp starts. `from` and `to` are in
+// billionths of a lux.
+type Ramp { start: i32, stop: i32, fade: i32, from: Int, to: Int }
 
 fn Ramp.end(self) -> Int { Int(@start) + @fade }
 
-// Where a ramp's line starts. A rise's slope is rounded down, so it starts higher by the remainder.
-// The line is then never below the exact one, and stays between `from` and `to`.
-inline fn Ramp.origin(self) -> Int { max(@from, @to - @slope * @fade) }
-
-fn Ramp.output_after(self, moments: Int) -> Int {
-  if moments >= @fade { @to } else { @origin() + @slope * moments }
+// Where the next ramp takes over from. This is the only place where a lamp's level is rounded.
+inline fn Ramp.last_level(self) -> Int {
+  if @end() <= @stop { return @to }
+  rise = (@to - @from).mul_div(@stop - @start, @fade, :ceiling) else panic("it's part of the whole")
+  @from + rise
 }
 
-fn Ramp.output_at(self, moment: Int) -> Int { @output_after(moment - @start + 1) }
-
-// Where the next ramp takes over from.
-fn Ramp.last_output(self) -> Int { @output_at(@stop - 1) }
-
-// The turn that levels a ramp off at its last output.
-inline fn Ramp.arrival(self) -> Turn {
-  at = (@end() - 1).clamp(@start, @stop)
-  Turn { at, step: @to - @origin() - @slope * (at - @start + 1), bend: -@slope }
+inline fn Ramp.as_fade(self, sign: Int) -> Fade {
+  arrival = (@end() - 1).clamp(@start, @stop)
+  Fade { start: @start, length: @fade, arrival, from: sign * @from, to: sign * @to }
 }
 
 // Adds what it does to the output to play `now` in place of `was`.
 inline fn swap_ramp(edit change: Change, was: Ramp, now: Ramp) {
-  bend = now.slope - was.slope
-  change.add(Turn { at: now.start, step: now.origin() - was.origin() + bend, bend })
-  (undone, done) = (was.arrival(), now.arrival())
-  if undone.at == done.at {
-    change.add(Turn { ..done, step: done.step - undone.step, bend: done.bend - undone.bend })
-  } else {
-    change.add(Turn { ..undone, step: -undone.step, bend: -undone.bend })
-    change.add(done)
-  }
-
-  if now.to != was.to { change.add(Turn { at: now.stop, step: was.to - now.to }) }
+  if now.start == now.stop { return }  // Any number of these could be added up, and overflow.
+  change.add_fade(was.as_fade(sign: -1))
+  change.add_fade(now.as_fade(sign: 1))
+  if now.to != was.to { change.add_step(now.stop, was.to - now.to) }
 }
 
 // All that one lamp does, in order of time, beginning with its preset.
@@ -56,8 +42,7 @@ data Place { lamp: u32, ramp: u32 }
 // `places` has those of each cue's moves.
 pub type Rig { tracks: List<Track>, places: List<List<Place>>, length: Int }
 
-// It's rounded up, so that lamps which add up to half a lux never fall just short of it.
-fn output(lux: Int, level: Percent) -> Int { ((lux * level) << fraction_bits).ceil_div(100) }
+fn billionths(lux: Int, level: Percent) -> Int { lux * level * (billionths_per_lux / 100) }
 
 pub fn thresholds(show: Show) -> Thresholds {
   Thresholds { level: show.limits.brightness, jump: show.limits.light_jump }
@@ -65,10 +50,10 @@ pub fn thresholds(show: Show) -> Thresholds {
 
 pub fn Rig.new(show: Show) -> Rig {
   // The first moment's jump looks back a tenth of a second, so the presets start there.
-  dark = Ramp { start: -tenth, stop: i32(show.length), fade: 0, from: 0, to: 0, slope: 0 }
+  dark = Ramp { start: -tenth, stop: i32(show.length), fade: 0, from: 0, to: 0 }
   var tracks = show.lamps.map(lamp => {
-    preset = output(lamp.lux, lamp.preset)
-    Track { lux: lamp.lux, ramps: [dark.reshaped(preset, preset, 0)] }
+    preset = billionths(lamp.lux, lamp.preset)
+    Track { lux: lamp.lux, ramps: [Ramp { ..dark, from: preset, to: preset }] }
   })
 
   places = List.filled_by(show.cues.size, index => {
@@ -78,8 +63,8 @@ pub fn Rig.new(show: Show) -> Rig {
       edit track = tracks[move.lamp]
       edit previous = track.ramps[track.ramps.size - 1]
       previous.stop = blank.start
-      from = previous.last_output()
-      track.ramps.push(blank.reshaped(from, output(track.lux, move.level), i32(move.fade)))
+      (from, to) = (previous.last_level(), billionths(track.lux, move.level))
+      track.ramps.push(Ramp { ..blank, from, to, fade: i32(move.fade) })
       Place { lamp: u32(move.lamp), ramp: u32(track.ramps.size - 1) }
     })
   })
@@ -88,23 +73,57 @@ pub fn Rig.new(show: Show) -> Rig {
 }
 
 // The sum of the lamps, from a tenth of a second before the show.
-pub fn Rig.lines(self) -> List<Line> {
-  var change = Change(), sum = List<Line>()
+pub fn Rig.courses(self) -> List<Course> {
+  var change = Change(), sum = List<Course>()
   for track in @tracks { light_up(edit change, track.ramps[0]) }
   for places in @places {
     for place in places { light_up(edit change, @tracks[place.lamp].ramps[place.ramp]) }
   }
 
-  lines.apply(
-    [Line { start: -tenth, end: @length, initial: 0, slope: 0 }],
+  courses.apply(
+    [Course { start: -tenth, end: @length, initial: 0, slope: 0 }],
     change.finish(),
     edit sum,
   )
   sum
 }
 
+pub fn Rig.lines(self) -> List<Line> {
+  var traced = List<Line>(), bookmarks = @bookmarks()
+  no_change = Proposal()
+  tracing.trace(@courses(), edit traced, moment => @sum_from(moment, no_change, edit bookmarks))
+  traced
+}
+
+// For each lamp, the ramp that was last looked up. The next that's needed is seldom far from it.
+pub type Bookmarks = List<Int>
+
+pub fn Rig.bookmarks(self) -> Bookmarks { List.filled(@tracks.size, 0) }
+
+// The exact sum from a moment on, as it would be with a proposal.
+pub fn Rig.sum_from(self, moment: Int, proposal: Proposal, edit bookmarks: Bookmarks) -> ExactSum {
+  var ramps =
+    List.filled_by(@tracks.size, lamp => @tracks[lamp].ramp_at(moment, edit bookmarks[lamp]))
+  for (place, ramp) in proposal.ramps {
+    if ramp.start <= moment < ramp.stop { ramps[place.lamp] = ramp }
+  }
+
+  var sum = ExactSum(moment, @length)
+  for ramp in ramps {
+    sum.add(ramp.from, ramp.to, ramp.fade, steps: moment - ramp.start + 1, stop: ramp.stop)
+  }
+
+  sum
+}
+
+inline fn Track.ramp_at(self, moment: Int, edit bookmark: Int) -> Ramp {
+  while @ramps[bookmark].start > moment { bookmark -= 1 }
+  while @ramps[bookmark].stop <= moment { bookmark += 1 }
+  @ramps[bookmark]
+}
+
 fn light_up(edit change: Change, ramp: Ramp) {
-  swap_ramp(edit change, Ramp { ..ramp, from: 0, to: 0, slope: 0 }, ramp)
+  swap_ramp(edit change, Ramp { ..ramp, from: 0, to: 0 }, ramp)
 }
 
 // The moment by which a cue no longer affects the output. Each ramp starts from where the one
@@ -121,14 +140,15 @@ pub fn Rig.end_of_effect(self, cue: Int) -> Int {
   end
 }
 
-// A change to some cues that the rig hasn't yet taken on.
-pub type Proposal { ramps: List<(Place, Ramp)>, change: Change }
+// A change to some cues that the rig hasn't yet taken on. It changes nothing from the moment `end`.
+pub type Proposal { ramps: List<(Place, Ramp)>, change: Change, pub readonly end: Int = 0 }
 
 pub fn Proposal.new() -> Proposal { Proposal { ramps: [], change: Change() } }
 
 pub fn Proposal.clear(edit self) {
   @ramps.clear()
   @change.clear()
+  @end = 0
 }
 
 pub fn Proposal.turns(edit self) -> edit [Turn] { @change.finish() }
@@ -140,16 +160,18 @@ pub fn Rig.propose(self, cue: Int, edit proposal: Proposal, revise: fn(Int, Int)
     track = @tracks[first.lamp]
     var place = first, was = track.ramps[place.ramp]
     move = revise(number, was.stop - was.start)
-    var now = was.reshaped(was.from, output(track.lux, move.level), i32(move.fade))
+    var now = Ramp { ..was, to: billionths(track.lux, move.level), fade: i32(move.fade) }
     if now.to == was.to and now.fade == was.fade { continue }
     loop {
       swap_ramp(edit proposal.change, was, now)
       proposal.ramps.push((place, now))
+      end = if now.to == was.to { min(max(was.end(), now.end()), now.stop) } else { now.stop }
+      proposal.end = max(proposal.end, end)
       place.ramp += 1
-      from = now.last_output()
+      from = now.last_level()
       was = track.ramps.get(place.ramp) else break
       if from == was.from { break }
-      now = was.reshaped(from, was.to, was.fade)
+      now = Ramp { ..was, from }
     }
   }
 }
@@ -175,12 +197,22 @@ pub fn Swing.rise(sum: [Line], until: Int) -> Swing {
   Swing { since: until - tenth + at, until, is_rise: true }
 }
 
-// How far a ramp has taken its lamp by a moment.
-fn Ramp.progress(self, moment: Int) -> Int {
-  if moment < @start { 0 } else { @output_at(min(moment, Int(@stop) - 1)) - @from }
+// A ramp in a line's units, with a rounded slope. It only ranks causes, and gives no reading.
+type RoughRamp { ramp: Ramp, from: Int }
+
+fn rough_output(level: Int) -> Int {
+  level.mul_div(1 << fraction_bits, billionths_per_lux, :ceiling) else panic("a lamp's output fits")
 }
 
-fn Ramp.share_of(self, swing: Swing) -> Int {
+// How far a ramp has taken its lamp by a moment. A rise's first step has its slope's remainder.
+fn RoughRamp.progress(self, moment: Int) -> Int {
+  Ramp { start, stop, fade, to, .. } = @ramp
+  if moment < start { return 0 }
+  (whole, steps) = (rough_output(to) - @from, min(moment + 1, Int(stop)) - start)
+  if steps >= fade { whole } else { max(whole % fade, 0) + whole / fade * steps }
+}
+
+fn RoughRamp.share_of(self, swing: Swing) -> Int {
   rise = @progress(swing.until) - @progress(swing.since)
   if swing.is_rise { rise } else { -rise }
 }
@@ -190,9 +222,15 @@ pub fn Rig.causes(self, swings: [Swing]) -> List<Int?> {
   require every i in 1..swings.size { swings[i - 1].until <= swings[i].until }
 
   var cues = List<Int?>.filled(swings.size, none), largest = List.filled(swings.size, 0)
+  var outputs = @tracks.map(track => rough_output(track.ramps[0].to))
   for cue, places in @places {
-    ramps = places.map(place => @tracks[place.lamp].ramps[place.ramp])
-    start = ramps.first()?.start else continue
+    ramps = places.map(place => {
+      rough = RoughRamp { ramp: @tracks[place.lamp].ramps[place.ramp], from: outputs[place.lamp] }
+      outputs[place.lamp] += rough.progress(@length)
+      rough
+    })
+
+    start = ramps.first()?.ramp.start else continue
     first = swings.partition_point(swing => swing.until < start)
     for offset, share in shares_of(ramps, swings[first..]) {
       index = first + offset
@@ -204,13 +242,13 @@ pub fn Rig.causes(self, swings: [Swing]) -> List<Int?> {
 }
 
 // The ramps' combined share of each swing, up to the last one that they can have a part in.
-fn shares_of(ramps: [Ramp], swings: [Swing]) -> List<Int> {
+fn shares_of(ramps: [RoughRamp], swings: [Swing]) -> List<Int> {
   var shares = List<Int>()
-  for ramp in ramps {
+  for rough in ramps {
     for index, swing in swings {
-      if swing.until - tenth >= min(ramp.end(), Int(ramp.stop)) { break }
+      if swing.until - tenth >= min(rough.ramp.end(), Int(rough.ramp.stop)) { break }
       shares.grow_to(index + 1, 0)
-      shares[index] += ramp.share_of(swing)
+      shares[index] += rough.share_of(swing)
     }
   }
 

@@ -127,3 +127,24 @@ test "so do round numbers, which often come to half a lux" (_run: u8) {
 
   expect_plain_readings(show)
 }
+
+test "a million lux can be moved by many cues with the same time" (_run: u8) {
+  cues = List.filled_by(60, number => {
+    (level, fade) = (sim.one_of([100, 100, 0]), sim.one_of([0, 1, 2]))
+    "0:00.0{number / 20} light L sun={level} fade 0.0{fade} \"x\"\n"
+  })
+
+  expect_plain_readings(show_of("lamp sun 998300\n{cues.join("")}0:01 end"))
+}
+
+test "a day's fade of a million lux is exact, up or down" (_run: u8) {
+  (from, to) = each((0, 100), (100, 0))
+  (lux, fade) = (998_300 - Sim.below(1000), timeline.longest_show - Sim.below(1000))
+  var show = show_of("lamp sun {lux} preset {from}\n0:00 light L sun={to} \"x\"\n24:00:00 end")
+  show.cues[0].action = :light([Move { lamp: 3, level: to, fade }])
+  last_minutes = Span { start: fade - 20_000, end: fade }
+  for offset, level in lines.read_levels(Rig(show).lines(), last_minutes) {
+    steps = last_minutes.start + offset + 1
+    expect level == 20 + (lux * (from * (fade - steps) + to * steps) + 50 * fade) / (100 * fade)
+  }
+}

@@ -1,38 +1,45 @@
 // Tries out changes to the light cues. Only the lines that a change bends are weighed again.
 import ./agenda { Choice, Remedy }
+import ./courses { Course }
 import ./gap_list { GapList }
 import ./glare { Excess }
 import ./goals { Forecast, Goal, Outcome }
-import ./light { Proposal, Rig }
+import ./light { Bookmarks, Proposal, Rig }
 import ./lines { Line }
 import ./readings { Measure, Thresholds }
 import ./revision { Adjustment }
 import ./search { Desk }
 import ./shows { Show }
 import ./timeline { Span, tenth }
+import ./tracing
 
-// `excesses` has an item for each line. The last three fields are for the change that's being
+// `excesses` has an item for each line. The last four fields are for the change that's being
 // tried, and are kept to reuse their memory.
 pub type LightDesk {
   show: read Show,
   limits: Thresholds,
   rig: Rig,
+  bookmarks: Bookmarks,
+  courses: GapList<Course>,
   lines: GapList<Line>,
   excesses: GapList<Excess>,
   proposal: Proposal,
+  new_courses: List<Course> = [],
   new_lines: List<Line> = [],
   new_excesses: List<Excess> = [],
 }
 
 pub fn LightDesk.new(show: Show, take rig: Rig) -> LightDesk {
   limits = light.thresholds(show)
-  all_lines = rig.lines()
+  (all_courses, all_lines, bookmarks) = (rig.courses(), rig.lines(), rig.bookmarks())
   var excesses = List<Excess>()
   glare.weigh([], all_lines, limits, edit excesses)
   LightDesk {
     show,
     limits,
     rig,
+    bookmarks,
+    courses: GapList.of(all_courses),
     lines: GapList.of(all_lines),
     excesses: GapList.of(excesses),
     proposal: Proposal(),
@@ -72,16 +79,22 @@ pub LightDesk is Desk {
     }
 
     @seek(reach.start)
-    turns = @proposal.turns()
-    changed = reach.until((turns.last()?.at else reach.start) + tenth)
-    count = count_before(@lines.ahead(), changed.end)
-    lines.apply(@lines.ahead()[..count], turns, edit @new_lines)
+    changed = reach.until(max(@proposal.end, reach.start) + tenth)
+    bent = @courses.count_ahead(course => course.start < changed.end)
+    count = @count_before(@courses.ahead()[bent - 1].end)
+    courses.apply(@courses.ahead()[..bent], @proposal.turns(), edit @new_courses)
+    tracing.trace(
+      @new_courses,
+      edit @new_lines,
+      at => @rig.sum_from(at, @proposal, edit @bookmarks),
+    )
     glare.weigh(@lines.behind(), @new_lines, @limits, edit @new_excesses)
     compared = if goal is :worsen_no_moment { changed } else { reach }
     is_met =
       goal.verdict(@forecast(count, reach)) else goal.is_met_by(@outcome(count, compared, goal))
     if is_met {
       @rig.accept(@proposal)
+      @courses.splice(bent, @new_courses)
       @lines.splice(count, @new_lines)
       @excesses.splice(count, @new_excesses)
     }
@@ -90,27 +103,22 @@ pub LightDesk is Desk {
   }
 }
 
-// Moves the cursor to just before the line that has this moment.
+// Moves the cursors to the start of the course that has this moment.
 fn LightDesk.seek(edit self, moment: Int) {
-  behind = @lines.behind()
-  count = if @lines.ahead()[0].start <= moment {
-    behind.size + count_before(@lines.ahead(), moment + 1) - 1
-  } else {
-    behind.partition_point(line => line.end <= moment)
-  }
-
-  @lines.seek(count)
-  @excesses.seek(count)
+  @courses.seek_past(course => course.end <= moment)
+  start = @courses.ahead()[0].start
+  @lines.seek_past(line => line.end <= start)
+  @excesses.seek(@lines.behind().size)
 }
 
-// How many lines start before a moment, which is expected to be near.
-fn count_before(ahead: [Line], moment: Int) -> Int {
-  ahead.find_where(line => line.start >= moment) else ahead.size
+// How many lines from the cursor on start before a moment.
+fn LightDesk.count_before(self, moment: Int) -> Int {
+  @lines.count_ahead(line => line.start < moment)
 }
 
 // The excess of the lines from the cursor up to a moment, including all of the last one.
 fn LightDesk.excess_until(self, moment: Int) -> Excess {
-  glare.total(@excesses.ahead()[..count_before(@lines.ahead(), moment)])
+  glare.total(@excesses.ahead()[..@count_before(moment)])
 }
 
 // What it would do to replace `count` lines with the new ones. A relief always comes with a lower
@@ -155,7 +163,7 @@ fn relief_range(before: Int, after: Int, nearby: Int, moments: Int, limit: Int) 
 // Reads every moment of the reach, for a change that's too close to call.
 fn LightDesk.outcome(self, count: Int, reach: Span, goal: Goal) -> Outcome {
   earlier = @lines.behind().last_items(tenth)
-  ahead = @lines.ahead()[..max(count_before(@lines.ahead(), reach.end), count)]
+  ahead = @lines.ahead()[..max(@count_before(reach.end), count)]
   before = lines.read(earlier + ahead, reach)
   after = lines.read(earlier + @new_lines + ahead[count..], reach)
   goal.outcome(before, after, @limits)

@@ -1,5 +1,5 @@
 // The lamps' combined output, as a series of straight lines. There are a few for each cue, however
-// far apart the cues are.
+// far apart the cues are. A line isn't exact, but it rounds to the same lux as the exact sum.
 import ./readings { Readings }
 import ./shows { max_lux }
 import ./timeline { Span, tenth }
@@ -7,7 +7,8 @@ import ./timeline { Span, tenth }
 // An output is in lux, with this many bits after the binary point.
 pub const fraction_bits = 32
 
-pub const max_output = max_lux << fraction_bits
+// The highest output that rounds to `max_lux`.
+pub const max_output = (max_lux << fraction_bits) + (1 << (fraction_bits - 1)) - 1
 
 pub inline fn whole_lux(output: Int) -> Int {
   (output + (1 << (fraction_bits - 1))) >> fraction_bits
@@ -17,69 +18,6 @@ pub inline fn whole_lux(output: Int) -> Int {
 pub data Line { start: Int, end: Int, initial: Int, slope: Int }
 
 pub fn Line.output_at(self, moment: Int) -> Int { @initial + @slope * (moment - @start) }
-
-// From the moment `at`, the output is higher by `step`, and its slope is steeper by `bend`.
-pub data Turn { at: Int, step: Int, bend: Int = 0 }
-
-const slot_count = 1024
-
-// A change to the output. Many lamps turn at the same moments, so `slots` has a guess at where each
-// moment's turn is. A wrong guess only leaves that moment with two.
-pub type Change { turns: List<Turn>, slots: [u32; slot_count] }
-
-pub fn Change.new() -> Change { Change { turns: [], slots: [0; slot_count] } }
-
-pub fn Change.clear(edit self) { @turns.clear() }
-
-pub inline fn Change.add(edit self, turn: Turn) {
-  edit slot = @slots[turn.at & (slot_count - 1)]
-  if edit @turns.get(slot) is some(found) and found.at == turn.at {
-    found.step += turn.step
-    found.bend += turn.bend
-  } else {
-    slot = u32(@turns.size)
-    @turns.push(turn)
-  }
-}
-
-// Returns the turns that do anything, in order of time.
-pub fn Change.finish(edit self) -> edit [Turn] {
-  @turns.retain(turn => turn.step != 0 or turn.bend != 0)
-  @turns.sort_by(turn => turn.at)
-  @turns
-}
-
-// Makes `changed` the lines that come of turning these ones. No turn may be before the first line.
-pub fn apply(lines: [Line], turns: [Turn], edit changed: List<Line>) {
-  changed.clear()
-  var next = 0, step = 0, bend = 0
-  for line in lines {
-    var start = line.start
-    while start < line.end {
-      while turns.get(next) is some(turn) and turn.at == start {
-        step += turn.step
-        bend += turn.bend
-        next += 1
-      }
-
-      end = min(turns.get(next)?.at else line.end, line.end)
-      initial = line.output_at(start) + step
-      extend(edit changed, Line { start, end, initial, slope: line.slope + bend })
-      step += bend * (end - start)
-      start = end
-    }
-  }
-}
-
-inline fn extend(edit lines: List<Line>, line: Line) {
-  if edit lines.last() is some(last)
-      and last.slope == line.slope
-      and last.output_at(line.start) == line.initial {
-    last.end = line.end
-  } else {
-    lines.push(line)
-  }
-}
 
 // Each line starts where the one before it ends.
 pub fn are_joined(lines: [Line]) -> Bool {

@@ -1,0 +1,117 @@
+// A close estimate of the lamps' combined output, as a series of straight courses. It's the sum of
+// each lamp's own estimate, so one lamp can be changed without looking at the rest.
+import ./exact_sum { billionths_per_lux }
+
+// An output is in lux, with this many bits after the binary point. Even after a day's fade of a
+// million lux, the rounding of `billionth` and of the slopes comes to less than 2^-31 lux.
+pub const fraction_bits = 104
+
+const billionth = (i128(1) << fraction_bits) / billionths_per_lux
+
+// A wide product's guard is slow. Each of these is a change in the lamps' output, so none wraps.
+inline fn times(output: i128, count: Int) -> i128 { output *% i128(count) }
+
+// The output is `initial` at the moment `start`, and changes by `slope` each moment until `end`.
+pub data Course { start: Int, end: Int, initial: i128, slope: i128 }
+
+pub inline fn Course.output_at(self, moment: Int) -> i128 {
+  @initial + times(@slope, moment - @start)
+}
+
+// From the moment `at`, the output is higher by `step`, and its slope is steeper by `bend`.
+pub data Turn { at: Int, step: i128, bend: i128 = 0 }
+
+// From `start` on, some billionths of a lux are added to the output, or taken away if they're
+// negative. They fade over `length` moments, but jump to `to` at `arrival` if that's sooner.
+pub data Fade { start: Int, length: Int, arrival: Int, from: Int, to: Int }
+
+const slot_count = 1024
+
+// A change to the output. Many lamps turn at the same moments, so `slots` has a guess at where each
+// moment's turn is. A wrong guess only leaves that moment with two. The `fades` have no turns yet.
+pub type Change { fades: List<Fade>, turns: List<Turn>, slots: [u32; slot_count] }
+
+pub fn Change.new() -> Change { Change { fades: [], turns: [], slots: [0; slot_count] } }
+
+pub fn Change.clear(edit self) {
+  @fades.clear()
+  @turns.clear()
+}
+
+// A cue's lamps mostly share an old timing and a new one, so they can be added up as two fades.
+pub inline fn Change.add_fade(edit self, fade: Fade) {
+  for edit recent in @fades.last_items(2) {
+    if (recent.start, recent.length, recent.arrival) == (fade.start, fade.length, fade.arrival) {
+      recent.from += fade.from
+      recent.to += fade.to
+      return
+    }
+  }
+
+  @fades.push(fade)
+}
+
+pub inline fn Change.add_step(edit self, at: Int, billionths: Int) {
+  @add(Turn { at, step: times(billionth, billionths) })
+}
+
+// It's a billionth's slope that's rounded, so fades give the same turns together as apart.
+inline fn Change.add_turns(edit self, fade: Fade) {
+  Fade { start, length, arrival, from, to } = fade
+  slope = if length == 0 { i128(0) } else { times(billionth / length, to - from) }
+  left = times(billionth, to - from) - times(slope, arrival - start + 1)
+  @add(Turn { at: start, step: times(billionth, from) + slope, bend: slope })
+  @add(Turn { at: arrival, step: left, bend: -slope })
+}
+
+inline fn Change.add(edit self, turn: Turn) {
+  edit slot = @slots[turn.at & (slot_count - 1)]
+  if edit @turns.get(slot) is some(found) and found.at == turn.at {
+    found.step += turn.step
+    found.bend += turn.bend
+  } else {
+    slot = u32(@turns.size)
+    @turns.push(turn)
+  }
+}
+
+// Returns the turns that do anything, in order of time.
+pub fn Change.finish(edit self) -> edit [Turn] {
+  for number in 0..@fades.size { @add_turns(@fades[number]) }
+  @fades.clear()
+  @turns.retain(turn => turn.step != 0 or turn.bend != 0)
+  @turns.sort_by(turn => turn.at)
+  @turns
+}
+
+// Makes `changed` the courses that come of turning these ones. No turn may be before the first.
+pub fn apply(courses: [Course], turns: [Turn], edit changed: List<Course>) {
+  changed.clear()
+  var next = 0, step = i128(0), bend = i128(0)
+  for course in courses {
+    var start = course.start
+    while start < course.end {
+      while turns.get(next) is some(turn) and turn.at == start {
+        step += turn.step
+        bend += turn.bend
+        next += 1
+      }
+
+      end = min(turns.get(next)?.at else course.end, course.end)
+      initial = course.output_at(start) + step
+      extend(edit changed, Course { start, end, initial, slope: course.slope + bend })
+      step += times(bend, end - start)
+      start = end
+    }
+  }
+}
+
+inline fn extend(edit courses: List<Course>, course: Course) {
+  if edit courses.last() is some(last)
+      and last.slope == course.slope
+      and last.output_at(course.start) == course.initial {
+    last.end = course.end
+  } else {
+    courses.push(course)
+  }
+}
