@@ -1,0 +1,54 @@
+#!/usr/bin/env python3
+"""Times the built program, $PROGRAM. It counts the processor's time, and compares each show with a
+like one, so that a slow or busy machine doesn't matter."""
+import os
+import resource
+import subprocess
+from pathlib import Path
+
+SETTINGS = """title "T"
+rate 8000
+channels 1
+room -35
+limit loudness -18
+limit sound-jump 12
+limit brightness 900
+limit light-jump 40
+allow sound-cut 20
+allow sound-fade 3
+allow light-cut 50
+allow light-fade 4
+"""
+
+
+def seconds_to_plan(name, lines, limit=120):
+    Path(name).write_text(SETTINGS + "\n".join(lines) + "\n")
+    whole = int(limit) + 1
+    process = subprocess.Popen(
+        [os.environ["PROGRAM"], "plan", name, "sounds", f"{name}-out"],
+        stdout=subprocess.DEVNULL,
+        preexec_fn=lambda: resource.setrlimit(resource.RLIMIT_CPU, (whole, whole)),
+    )
+    _, status, usage = os.wait4(process.pid, 0)
+    seconds = usage.ru_utime + usage.ru_stime
+    print(f"{name} took {seconds:.1f} s of {whole}, and {usage.ru_maxrss // 1024} MB")
+    assert status == 0, f"{name} failed or ran out of time"
+    return seconds
+
+
+def flicker(levels, fade, lux=800):
+    """Cues that are a tenth of a second apart."""
+    lines = ["lamp wash 700 preset 80", f"lamp fire {lux}"]
+    for i, level in enumerate(levels):
+        lines.append(f'{i // 600}:{i % 600 / 10:04.1f} light L{i} fire={level} fade {fade} "Fire"')
+    return lines
+
+
+def an_hour_of_firelight():
+    levels = [10 + i * 37 % 91 for i in range(36000)]
+    finished = seconds_to_plan("fire-0.1", flicker(levels, 0.1) + ["2:00:00 end"])
+    seconds_to_plan("fire-0.2", flicker(levels, 0.2) + ["2:00:00 end"], limit=15 * finished)
+
+
+os.mkdir("sounds")
+an_hour_of_firelight()
