@@ -2,6 +2,7 @@
 """Times the built program, $PROGRAM. It counts the processor's time, and compares each show with a
 like one, so that a slow or busy machine doesn't matter."""
 import os
+import random
 import resource
 import subprocess
 from pathlib import Path
@@ -50,5 +51,18 @@ def an_hour_of_firelight():
     seconds_to_plan("fire-0.2", flicker(levels, 0.2) + ["2:00:00 end"], limit=15 * finished)
 
 
+def flickers_take_time_in_proportion():
+    """Eight times the cues would take 64 times as long, if each had to look at all the rest."""
+    rng = random.Random(1)
+    for kind, lux, has_blackout in ("harsh", 800, False), ("calm", 30, False), ("cut-off", 30, True):
+        fade, limit = rng.randint(11, 25) / 100, 120
+        for minutes in 8, 64:
+            lines = flicker([rng.randint(0, 100) for _ in range(600 * minutes)], fade, lux)
+            if has_blackout:
+                lines.append(f'{minutes}:00 light B wash=0 "Blackout"')
+            limit = 20 * seconds_to_plan(f"{kind}-{minutes}", lines + [f"{minutes}:10 end"], limit)
+
+
 os.mkdir("sounds")
 an_hour_of_firelight()
+flickers_take_time_in_proportion()
