@@ -33,10 +33,13 @@ const giving_back: List<Task> = [:give_back(:cut), :give_back(:fade), :give_back
 // A turn's place in a pass: the numbers of its task, its round and its entry.
 type Place = (Int, Int, Int)
 
+// How many steps had been kept when a task was refused, and the span that the refusal rested on.
+type Refusal { steps: Int, footprint: Span }
+
 // One of the department's cues. `outlasted_by` is the nearest earlier entry whose span ends later,
 // or -1. `waiting` has the entries that can't go until this one has had its next turn, and
-// `refused_at` has how many steps had been kept when each task was last refused. The first
-// of several light cues with the same time takes their joint turns, and has the rest as `partners`.
+// `refusals` has each task's latest. The first of several light cues with the same time takes their
+// joint turns, and has the rest as `partners`.
 type Entry {
   cue: Int,
   partners: List<Int> = [],
@@ -44,7 +47,7 @@ type Entry {
   outlasted_by: Int,
   next_turn: Place = (0, 0, 0),
   waiting: List<Int> = [],
-  refused_at: [Int; 4] = [-1; 4],
+  refusals: [Refusal?; 4] = [none; 4],
 }
 
 pub data Choice { cue: Int, adjustment: Adjustment }
@@ -161,27 +164,31 @@ fn Agenda.task_after(self, task: Int, entry: Entry) -> Int {
   if is_skipped { task + 2 } else { task + 1 }
 }
 
-// A task that was refused would be refused again, until something in the cue's reach changes.
-pub fn Agenda.is_futile(self, turn: Turn, reach: Span) -> Bool {
+// A task that was refused would be refused again, until something in its footprint changes. So this
+// finishes such a turn, and returns whether it did.
+pub fn Agenda.skip_if_futile(edit self, turn: Turn) -> Bool {
   entry = @entries[turn.entry]
-  refused_at = entry.refused_at[entry.next_turn.0]
-  @changes_in(reach).all(changed => changed <= refused_at)
+  Refusal { steps, footprint } = entry.refusals[entry.next_turn.0] else return false
+  if @changes_in(footprint).any(changed => changed > steps) { return false }
+  @finish(turn, footprint, [])
+  true
 }
 
 fn Agenda.changes_in(self, span: Span) -> edit [Int] {
   @changed_at[span.start / second..span.end.ceil_div(second)]
 }
 
-// `kept` has the new choices, and is empty if the step was refused.
-pub fn Agenda.finish(edit self, turn: Turn, reach: Span, kept: [Choice]) {
+// A turn's footprint has every moment that it changed, or that its answer rested on. `kept` has the
+// new choices, and is empty if the step was refused.
+pub fn Agenda.finish(edit self, turn: Turn, footprint: Span, kept: [Choice]) {
   (task, round, number) = @entries[turn.entry].next_turn
   if not kept.is_empty() {
     for choice in kept { @adjustments[choice.cue] = choice.adjustment }
     @steps.extend(kept)
-    @changes_in(reach).fill(@steps.size)
+    @changes_in(footprint).fill(@steps.size)
     @entries[number].next_turn = (task, round + 1, number)
   } else {
-    @entries[number].refused_at[task] = @steps.size
+    @entries[number].refusals[task] = Refusal { steps: @steps.size, footprint }
     @entries[number].next_turn = (@task_after(task, @entries[number]), 0, number)
   }
 
@@ -203,6 +210,6 @@ fn Agenda.end_pass(edit self) {
 
 fn Agenda.begin_tasks(edit self, take tasks: List<Task>) {
   @tasks = tasks
-  for edit entry in @entries { entry.refused_at.fill(-1) }
+  for edit entry in @entries { entry.refusals.fill(none) }
   @begin_pass()
 }

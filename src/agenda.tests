@@ -25,8 +25,11 @@ fn work_through(show: Show, spans: [Span], at_once: Int) -> List<Adjustment> {
     }
 
     (turn, kept) = running.remove(Sim.below(running.size))
-    if agenda.is_futile(turn, span_of(turn, spans)) { expect kept.is_empty() }
-    agenda.finish(turn, span_of(turn, spans), kept)
+    if agenda.skip_if_futile(turn) {
+      expect kept.is_empty()
+    } else {
+      agenda.finish(turn, span_of(turn, spans), kept)
+    }
   }
 
   agenda.adjustments

@@ -56,12 +56,21 @@ pub inline fn Change.add_step(edit self, at: Int, billionths: Int) {
 }
 
 // It's a billionth's slope that's rounded, so fades give the same turns together as apart.
-inline fn Change.add_turns(edit self, fade: Fade) {
-  Fade { start, length, arrival, from, to } = fade
-  slope = if length == 0 { i128(0) } else { times(billionth / length, to - from) }
-  left = times(billionth, to - from) - times(slope, arrival - start + 1)
-  @add(Turn { at: start, step: times(billionth, from) + slope, bend: slope })
-  @add(Turn { at: arrival, step: left, bend: -slope })
+fn Change.add_turns_for_fades(edit self) {
+  var divided_by = 0, unit_slope = i128(0)
+  for number in 0..@fades.size {
+    Fade { start, length, arrival, from, to } = @fades[number]
+    if length != divided_by {
+      (divided_by, unit_slope) = (length, if length == 0 { i128(0) } else { billionth / length })
+    }
+
+    slope = times(unit_slope, to - from)
+    left = times(billionth, to - from) - times(slope, arrival - start + 1)
+    @add(Turn { at: start, step: times(billionth, from) + slope, bend: slope })
+    @add(Turn { at: arrival, step: left, bend: -slope })
+  }
+
+  @fades.clear()
 }
 
 inline fn Change.add(edit self, turn: Turn) {
@@ -77,8 +86,7 @@ inline fn Change.add(edit self, turn: Turn) {
 
 // Returns the turns that do anything, in order of time.
 pub fn Change.finish(edit self) -> edit [Turn] {
-  for number in 0..@fades.size { @add_turns(@fades[number]) }
-  @fades.clear()
+  @add_turns_for_fades()
   @turns.retain(turn => turn.step != 0 or turn.bend != 0)
   @turns.sort_by(turn => turn.at)
   @turns

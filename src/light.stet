@@ -8,28 +8,38 @@ import ./timeline { Span, tenth }
 import ./tracing
 
 // One lamp's straight fade, which rules the lamp until its next ramp starts. `from` and `to` are in
-// billionths of a lux.
-type Ramp { start: i32, stop: i32, fade: i32, from: Int, to: Int }
+// billionths of a lux. `next_finished` is the number of the lamp's next ramp that gets all the way
+// to its level. No revision changes that, since a lengthened fade ends by the next cue.
+type Ramp { start: i32, stop: i32, fade: i32, next_finished: u32 = 0, from: Int, to: Int }
 
 fn Ramp.end(self) -> Int { Int(@start) + @fade }
 
+fn Ramp.is_finished(self) -> Bool { @end() <= @stop }
+
 // Where the next ramp takes over from. This is the only place where a lamp's level is rounded.
 inline fn Ramp.last_level(self) -> Int {
-  if @end() <= @stop { return @to }
-  rise = (@to - @from).mul_div(@stop - @start, @fade, :ceiling) else panic("it's part of the whole")
-  @from + rise
+  if @is_finished() { return @to }
+
+  // The rise is divided in two parts, since it could overflow if it were multiplied first.
+  (rise, steps) = (@to - @from, @stop - @start)
+  @from + rise / @fade * steps + (rise % @fade * steps).ceil_div(@fade)
 }
 
-inline fn Ramp.as_fade(self, sign: Int) -> Fade {
+inline fn Ramp.fade_between(self, from: Int, to: Int) -> Fade {
   arrival = (@end() - 1).clamp(@start, @stop)
-  Fade { start: @start, length: @fade, arrival, from: sign * @from, to: sign * @to }
+  Fade { start: @start, length: @fade, arrival, from, to }
 }
 
 // Adds what it does to the output to play `now` in place of `was`.
 inline fn swap_ramp(edit change: Change, was: Ramp, now: Ramp) {
   if now.start == now.stop { return }  // Any number of these could be added up, and overflow.
-  change.add_fade(was.as_fade(sign: -1))
-  change.add_fade(now.as_fade(sign: 1))
+  if now.fade == was.fade {
+    change.add_fade(now.fade_between(now.from - was.from, now.to - was.to))
+  } else {
+    change.add_fade(was.fade_between(-was.from, -was.to))
+    change.add_fade(now.fade_between(now.from, now.to))
+  }
+
   if now.to != was.to { change.add_step(now.stop, was.to - now.to) }
 }
 
@@ -69,7 +79,16 @@ pub fn Rig.new(show: Show) -> Rig {
     })
   })
 
+  for edit track in tracks { link_to_finished(edit track.ramps) }
   Rig { tracks, places, length: show.length }
+}
+
+fn link_to_finished(edit ramps: [Ramp]) {
+  var next = ramps.size
+  for number in reverse 0..ramps.size {
+    ramps[number].next_finished = u32(next)
+    if ramps[number].is_finished() { next = number }
+  }
 }
 
 // The sum of the lamps, from a tenth of a second before the show.
@@ -131,9 +150,8 @@ fn light_up(edit change: Change, ramp: Ramp) {
 pub fn Rig.end_of_effect(self, cue: Int) -> Int {
   var end = 0
   for place in @places[cue] {
-    arrived = @tracks[place.lamp].ramps[place.ramp + 1..].first_where(
-      ramp => ramp.end() <= ramp.stop
-    ) else return @length
+    ramps = @tracks[place.lamp].ramps[..]
+    arrived = ramps.get(ramps[place.ramp].next_finished) else return @length
     end = max(end, arrived.end())
   }
 
@@ -150,6 +168,8 @@ pub fn Proposal.clear(edit self) {
   @change.clear()
   @end = 0
 }
+
+pub fn Proposal.is_empty(self) -> Bool { @ramps.is_empty() }
 
 pub fn Proposal.turns(edit self) -> edit [Turn] { @change.finish() }
 

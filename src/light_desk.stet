@@ -13,8 +13,13 @@ import ./shows { Show }
 import ./timeline { Span, tenth }
 import ./tracing
 
-// `excesses` has an item for each line. The last four fields are for the change that's being
-// tried, and are kept to reuse their memory.
+// In a run of interrupted fades, a cue's reach is the rest of the run, though a change soon dies
+// away. So a turn mustn't scan its reach unless it has to.
+//
+// `excesses` has an item for each line, and `total` is their sum. `calm` has a span that's known to
+// be within the limit, for the level and then for the jump. The turn so far rests on no moment from
+// `footprint_end` on. The last four fields are for the change that's being tried, and are kept to
+// reuse their memory.
 pub type LightDesk {
   show: read Show,
   limits: Thresholds,
@@ -23,6 +28,9 @@ pub type LightDesk {
   courses: GapList<Course>,
   lines: GapList<Line>,
   excesses: GapList<Excess>,
+  total: Excess,
+  calm: [Span?; 2] = [none; 2],
+  footprint_end: Int = 0,
   proposal: Proposal,
   new_courses: List<Course> = [],
   new_lines: List<Line> = [],
@@ -41,6 +49,7 @@ pub fn LightDesk.new(show: Show, take rig: Rig) -> LightDesk {
     bookmarks,
     courses: GapList.of(all_courses),
     lines: GapList.of(all_lines),
+    total: glare.total(excesses),
     excesses: GapList.of(excesses),
     proposal: Proposal(),
   }
@@ -56,9 +65,9 @@ pub LightDesk is Desk {
   }
 
   fn may_help(edit self, reach: Span, measure: Measure, _remedy: Remedy) -> Bool {
-    @seek(reach.start)
-    excess = @excess_until(reach.end)
-    (if measure.is_jump { excess.jump } else { excess.level }) > 0
+    if @first_excess(reach, measure) < reach.end { return true }
+    @footprint_end = reach.end
+    false
   }
 
   fn allowance(self, _cue: Int) -> Adjustment {
@@ -78,8 +87,10 @@ pub LightDesk is Desk {
       })
     }
 
+    if @proposal.is_empty() { return goal.is_met_by(Outcome {}) }
     @seek(reach.start)
-    changed = reach.until(max(@proposal.end, reach.start) + tenth)
+    changed = reach.until(@proposal.end + tenth)
+    @footprint_end = max(@footprint_end, changed.end)
     bent = @courses.count_ahead(course => course.start < changed.end)
     count = @count_before(@courses.ahead()[bent - 1].end)
     courses.apply(@courses.ahead()[..bent], @proposal.turns(), edit @new_courses)
@@ -89,18 +100,47 @@ pub LightDesk is Desk {
       at => @rig.sum_from(at, @proposal, edit @bookmarks),
     )
     glare.weigh(@lines.behind(), @new_lines, @limits, edit @new_excesses)
+    (before, after) = (glare.total(@excesses.ahead()[..count]), glare.total(@new_excesses))
     compared = if goal is :worsen_no_moment { changed } else { reach }
-    is_met =
-      goal.verdict(@forecast(count, reach)) else goal.is_met_by(@outcome(count, compared, goal))
-    if is_met {
-      @rig.accept(@proposal)
-      @courses.splice(bent, @new_courses)
-      @lines.splice(count, @new_lines)
-      @excesses.splice(count, @new_excesses)
-    }
+    is_met = goal.verdict(@forecast(before, after, @total, compared))
+      else @settle(before, after, count, compared, goal)
+    if not is_met { return false }
 
-    is_met
+    @rig.accept(@proposal)
+    @courses.splice(bent, @new_courses)
+    @lines.splice(count, @new_lines)
+    @excesses.splice(count, @new_excesses)
+    @total.level += after.level - before.level
+    @total.jump += after.jump - before.jump
+    @calm.fill(none)
+    true
   }
+
+  fn end_turn(edit self, reach: Span) -> Span {
+    reach.until(max(replace(edit @footprint_end, 0), reach.start + 1))
+  }
+}
+
+// A moment before which none of the reach is over a measure's limit. If that's inside the reach,
+// the line there has some excess.
+fn LightDesk.first_excess(edit self, reach: Span, measure: Measure) -> Int {
+  @seek(reach.start)
+  edit calm = @calm[if measure.is_jump { 1 } else { 0 }]
+  (ahead, excesses) = (@lines.ahead(), @excesses.ahead())
+  var count = 0
+  if calm is some(known) and known.has(reach.start) {
+    if known.end >= reach.end { return known.end }
+    count = ahead.partition_point(line => line.start < known.end)
+  }
+
+  while ahead.get(count) is some(line) and line.start < reach.end {
+    if (if measure.is_jump { excesses[count].jump } else { excesses[count].level }) > 0 { break }
+    count += 1
+  }
+
+  end = max(ahead.get(count)?.start else @show.length, reach.start)
+  calm = Span { start: reach.start, end }
+  end
 }
 
 // Moves the cursors to the start of the course that has this moment.
@@ -121,12 +161,29 @@ fn LightDesk.excess_until(self, moment: Int) -> Excess {
   glare.total(@excesses.ahead()[..@count_before(moment)])
 }
 
-// What it would do to replace `count` lines with the new ones. A relief always comes with a lower
-// reading, which is all that this desk's `least_gain` asks for.
-fn LightDesk.forecast(self, count: Int, reach: Span) -> Forecast {
-  before = glare.total(@excesses.ahead()[..count])
-  after = glare.total(@new_excesses)
-  nearby = @excess_until(reach.end)
+// Decides a change that's too close to call from the whole show's excess.
+fn LightDesk.settle(
+  edit self,
+  before: Excess,
+  after: Excess,
+  count: Int,
+  reach: Span,
+  goal: Goal,
+) -> Bool {
+  @footprint_end = max(@footprint_end, reach.end)
+  forecast = @forecast(before, after, @excess_until(reach.end), reach)
+  goal.verdict(forecast) else goal.is_met_by(@outcome(count, reach, goal))
+}
+
+// What it would do to change some lines' excess, if that of the reach is at most `nearby`. A relief
+// always comes with a lower reading, which is all that this desk's `least_gain` asks for.
+fn LightDesk.forecast(
+  self,
+  before: Excess,
+  after: Excess,
+  nearby: Excess,
+  reach: Span,
+) -> Forecast {
   level = relief_range(before.level, after.level, nearby.level, reach.size(), @limits.level)
   jump = relief_range(before.jump, after.jump, nearby.jump, reach.size(), @limits.jump)
   may_worsen = after != Excess {}
@@ -154,8 +211,9 @@ const exact_in_a_float = F64(1 << 52)
 // excess is at most `nearby`. Returns the least and most relief that its rounding could give.
 fn relief_range(before: Int, after: Int, nearby: Int, moments: Int, limit: Int) -> (F64, F64) {
   largest_sum = F64(nearby) + F64(after)
-  if before == after and largest_sum <= exact_in_a_float { return (0.0, 0.0) }
-  error = 2.0 * largest_sum * F64(moments + 4) * F64.epsilon()
+  is_sum_exact = largest_sum <= exact_in_a_float
+  if before == after and is_sum_exact { return (0.0, 0.0) }
+  error = 2.0 * largest_sum * F64(if is_sum_exact { 4 } else { moments + 4 }) * F64.epsilon()
   scale = F64(limit).powi(2)
   ((F64(before - after) - error) / scale, (F64(before - after) + error) / scale)
 }

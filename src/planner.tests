@@ -148,6 +148,27 @@ test "so is the plan for a stage that's within a hair of its limit" (_run: u8) {
   expect planned(show, Library()) == plain_planner.plan(show, Map())
 }
 
+// Generates a run of fades that are each interrupted near their end, so that a change dies away
+// long before the run is over. A few other cues come among them.
+fn any_flicker() -> Show {
+  cues = List.filled_by(18, number => {
+    flicker = "spot={sim.one_of([40, Sim.below(101), Sim.below(101)])}/0.5{1 + Sim.below(2)}"
+    other: Text = if Sim.below(8) == 7 { " wash={Sim.below(101)}" } else { "" }
+    "{timeline.time_text(50 * number)} light L {flicker}{other}"
+  })
+
+  var show = show_with(cues.map(cue => cue[..]))
+  show.lamps[1].preset = 40
+  (show.limits.brightness, show.limits.light_jump) = (500 + Sim.below(700), 30 + Sim.below(150))
+  show
+}
+
+test "so is the plan for a flicker" (_run: u8) {
+  set_time_limit(120s)
+  show = any_flicker()
+  expect planned(show, Library()) == plain_planner.plan(show, Map())
+}
+
 test "so is the plan with level and stop cues" (_run: u8) {
   set_time_limit(120s)
   (show, recordings) = any_show_with_levels()

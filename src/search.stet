@@ -27,19 +27,18 @@ pub trait Desk {
 
   // Keeps all of the new choices if that meets the goal, and returns whether it did.
   try_change(edit self, choices: [Choice], reach: Span, goal: Goal) -> Bool fails Self.Failure
+
+  // Returns the turn's footprint, which may be far less than its reach.
+  end_turn(edit self, reach: Span) -> Span
 }
 
 // Returns an adjustment for each of the show's cues, which is empty for other departments' cues.
 pub fn run<D: Desk>(take agenda: Agenda, take desk: D) -> List<Adjustment> fails D.Failure {
   while agenda.next() is some(turn) {
+    if agenda.skip_if_futile(turn) { continue }
     reach = desk.reach(turn.choices)
-    kept = if agenda.is_futile(turn, reach) {
-      List<Choice>()
-    } else {
-      take_turn(edit desk, turn, reach)
-    }
-
-    agenda.finish(turn, reach, kept)
+    kept = take_turn(edit desk, turn, reach)
+    agenda.finish(turn, desk.end_turn(reach), kept)
   }
 
   agenda.adjustments

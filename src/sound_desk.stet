@@ -171,6 +171,8 @@ pub SoundDesk is Desk {
     @known = after
     true
   }
+
+  fn end_turn(edit self, reach: Span) -> Span { reach }
 }
 
 // Previews a span with the proposed faders, or as much of it as shows that they miss the goal.

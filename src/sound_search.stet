@@ -101,12 +101,10 @@ fn SharedAgenda.next_alone(edit self, steps_seen: Int) -> Job? {
 fn SharedAgenda.start_job(edit self, steps_seen: Int) -> Job? {
   loop {
     turn = try @agenda.next()
-    if not @agenda.is_futile(turn, turn.span) {
+    if not @agenda.skip_if_futile(turn) {
       @running += 1
       return Job { turn, steps: copy @agenda.steps[steps_seen..] }
     }
-
-    @agenda.finish(turn, turn.span, [])
   }
 }
 
