@@ -148,3 +148,14 @@ test "a day's fade of a million lux is exact, up or down" (_run: u8) {
     expect level == 20 + (lux * (from * (fade - steps) + to * steps) + 50 * fade) / (100 * fade)
   }
 }
+
+test "a cue can take over from a day's fade of a million lux, at its last step" {
+  running_order = """
+    lamp sun 998300
+    0:00 light L1 sun=100 fade 86400 "x"
+    23:59:59.98 light L2 sun=0 fade 0.02 "x"
+    24:00:00 end
+    """
+  ending = Span { start: timeline.longest_show - 3, end: timeline.longest_show }
+  expect lines.read_levels(Rig(show_of(running_order)).lines(), ending) == [998_320, 499_170, 20]
+}
