@@ -63,6 +63,23 @@ def flickers_take_time_in_proportion():
             limit = 20 * seconds_to_plan(f"{kind}-{minutes}", lines + [f"{minutes}:10 end"], limit)
 
 
+def songs_of_14_tracks():
+    """The products of 26 four-minute songs fit in the sketch, and those of 27 don't."""
+    rng = random.Random(1)
+    for track in range(14):
+        Path(f"sounds/{track}.raw").write_bytes(rng.randbytes(240 * 8000 * 2))
+
+    def show(songs):
+        cue = '{}:00 sound M {}.raw level -14 "Song"'
+        cues = [cue.format(4 * song, track) for song in range(songs) for track in range(14)]
+        return cues + [f"{4 * songs}:00 end"]
+
+    fitting = seconds_to_plan("songs-26", show(26))
+    for songs in 27, 30:
+        seconds_to_plan(f"songs-{songs}", show(songs), limit=3 * fitting)
+
+
 os.mkdir("sounds")
 an_hour_of_firelight()
 flickers_take_time_in_proportion()
+songs_of_14_tracks()
