@@ -1,6 +1,7 @@
 #!/usr/bin/env python3
 """Times the built program, $PROGRAM. It counts the processor's time, and compares each show with a
 like one, so that a slow or busy machine doesn't matter."""
+import math
 import os
 import random
 import resource
@@ -63,23 +64,38 @@ def flickers_take_time_in_proportion():
             limit = 20 * seconds_to_plan(f"{kind}-{minutes}", lines + [f"{minutes}:10 end"], limit)
 
 
+def songs(count, tracks, minutes):
+    """Songs that follow on from each other, whose tracks all need a cut of about 5 dB."""
+    rng = random.Random(1)
+    for track in range(tracks):
+        Path(f"sounds/{track}.raw").write_bytes(rng.randbytes(minutes * 60 * 8000 * 2))
+    level = round(-8 - 10 * math.log10(tracks))
+    return [
+        f'{minutes * song}:00 sound M {track}.raw level {level} "Song"'
+        for song in range(count)
+        for track in range(tracks)
+    ] + [f"{minutes * count}:00 end"]
+
+
 def songs_of_14_tracks():
     """The products of 26 four-minute songs fit in the sketch, and those of 27 don't."""
+    fitting = seconds_to_plan("songs-26", songs(26, 14, 4))
+    for count in 27, 30:
+        seconds_to_plan(f"songs-{count}", songs(count, 14, 4), limit=3 * fitting)
+
+
+def crowds_take_time_in_proportion():
+    """A show that's twice too large for the sketch, against one that takes a quarter of it."""
     rng = random.Random(1)
-    for track in range(14):
-        Path(f"sounds/{track}.raw").write_bytes(rng.randbytes(240 * 8000 * 2))
-
-    def show(songs):
-        cue = '{}:00 sound M {}.raw level -14 "Song"'
-        cues = [cue.format(4 * song, track) for song in range(songs) for track in range(14)]
-        return cues + [f"{4 * songs}:00 end"]
-
-    fitting = seconds_to_plan("songs-26", show(26))
-    for songs in 27, 30:
-        seconds_to_plan(f"songs-{songs}", show(songs), limit=3 * fitting)
+    for tracks in rng.randint(6, 12), rng.randint(13, 20):
+        minutes = rng.randint(1, 4)
+        count = (16 << 20) // (tracks * (tracks + 1) // 2 * 6000 * minutes)
+        short = seconds_to_plan(f"{tracks}-short", songs(count, tracks, minutes))
+        seconds_to_plan(f"{tracks}-long", songs(8 * count, tracks, minutes), limit=24 * short)
 
 
 os.mkdir("sounds")
 an_hour_of_firelight()
 flickers_take_time_in_proportion()
 songs_of_14_tracks()
+crowds_take_time_in_proportion()
