@@ -156,6 +156,11 @@ pub fn Agenda.next(edit self) -> Turn? {
   Turn { choices, span, task: @tasks[task], entry }
 }
 
+// Takes back a turn that wasn't taken, so that `next` gives it again.
+pub fn Agenda.offer_again(edit self, turn: Turn) {
+  @ready.push(@entries[turn.entry].next_turn, (a, b) => a < b)
+}
+
 fn Agenda.choice_for(self, cue: Int) -> Choice { Choice { cue, adjustment: @adjustments[cue] } }
 
 // An entry with no partners skips the joint tasks.

@@ -160,14 +160,21 @@ pub spec fn Energies.at(self, moment: Int) -> Int {
 
 // Mixes the whole show.
 pub fn Mixer.mix(self, faders: [Fader]) -> Energies {
-  numbers = List.filled_by(@passages.size, number => number)
-  mixed = @map_passages(numbers, (passage, edit buffer) => {
-    @mix_part(passage.voices, passage.span, faders, edit buffer)
-  })
-
+  mixed = @mix_passages(List.filled_by(@passages.size, number => number), faders)
   var by_passage = List.filled(@passages.size, List<Int>())
   for (number, energies) in take mixed { by_passage[number] = energies }
   Energies { passages: @passages, by_passage }
+}
+
+// Returns the energies of each of these passages, with its number.
+pub fn Mixer.mix_passages(
+  self,
+  take numbers: List<Int>,
+  faders: [Fader],
+) -> List<(Int, List<Int>)> {
+  @map_passages(numbers, (passage, edit buffer) => {
+    @mix_part(passage.voices, passage.span, faders, edit buffer)
+  })
 }
 
 pub fn Mixer.mix_part(

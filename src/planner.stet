@@ -37,7 +37,7 @@ fn study(show: Show, mixer: Mixer, room: Int) -> (Survey, Sketch) {
 
 // No sound cue changes a reading of the light, or the other way round, so the two departments are
 // searched at the same time.
-fn find_adjustments(show: Show, mixer: Mixer, outline: Sketch) -> List<Adjustment> {
+fn find_adjustments(show: Show, mixer: Mixer, take outline: Sketch) -> List<Adjustment> {
   (for_sound, for_light) = sound_search.run(show, mixer, outline, meanwhile: () => {
     turns = Agenda(show, :light, _ => Span { start: 0, end: 0 })  // They're taken one at a time.
     search.run(turns, LightDesk(show, Rig(show)))

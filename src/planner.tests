@@ -195,6 +195,20 @@ test "so is the plan at a real rate" (_run: u8) {
   expect planned(show, library_of(recordings, show.audio)) == plain_planner.plan(show, recordings)
 }
 
+test "a long show gets the same plan when the sketch has to move along it" (_run: u8) {
+  set_time_limit(120s)
+  var show = any_show()
+  (show.audio.rate, show.length, show.cues) = (1900, 3000, [])
+  for start in 0..2400 by 400 {
+    cues = any_show().cues.filter(cue => cue.action is :sound(_))
+    show.cues += cues.map(cue => Cue { ..cue, at: start + cue.at })
+  }
+
+  (leveled, recordings) = with_levels((show, any_recordings(show.audio)))
+  library = library_of(recordings, show.audio)
+  expect planned(leveled, library, room: 100 + Sim.below(2000)) == planned(leveled, library)
+}
+
 test "a plan's findings are those of measuring each show by itself" (_run: u8) {
   show = any_show()
   library = library_of(any_recordings(show.audio), show.audio)

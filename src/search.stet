@@ -53,6 +53,15 @@ pub fn take_turn<D: Desk>(edit desk: D, turn: Turn, reach: Span) -> List<Choice>
   }
 }
 
+// A turn with no step to try reads nothing.
+pub fn has_step<D: Desk>(desk: D, turn: Turn) -> Bool {
+  match turn.task {
+    :soften(_, remedy) => moved(desk, turn.choices, remedy, 1) != turn.choices
+    :give_back(remedy) => moved(desk, turn.choices, remedy, -1) != turn.choices
+    :put_back => turn.choices[0].adjustment != Adjustment {}
+  }
+}
+
 fn step_size<D: Desk>(desk: D, remedy: Remedy) -> Int {
   if remedy is :cut { desk.cut_step() } else { second / 4 }
 }

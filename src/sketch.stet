@@ -10,7 +10,7 @@ import ./sound { history }
 import ./timeline { Span, second, tenth }
 
 // For each pair of a passage's voices in turn, `products` has an item for each moment. It's empty
-// if there's no room for them, and the passage is then mixed whenever it's needed.
+// while there's no room for them, and the passage is then mixed whenever it's needed.
 // `loudest` has a bound on the square root of each voice's own level, at full gain.
 data Table {
   products: List<F32> = [],
@@ -19,60 +19,111 @@ data Table {
 }
 
 // There's a table for each passage. No fader may be raised above the level that it was written at.
-pub type Sketch { passages: [Passage], tables: List<Table>, tolerances: List<Tolerance> }
+// The tables nearest to the `focus` have products, as far as there's `room`.
+pub type Sketch {
+  passages: [Passage],
+  tables: List<Table>,
+  tolerances: List<Tolerance>,
+  room: Int,
+  focus: Span,
+}
 
 // Each of the `tolerances` is for rows that begin in one block.
 const block_moments = 32
 
 // The number of products goes with the square of the number of voices, so a long crowded show can't
-// have them all. This many take 256 MB.
+// have them all at once. This many take 256 MB.
 pub const usual_room = 64 << 20
 
 // Mixes the show as written, and makes its sketch in the same pass over the files.
 pub fn make(show: Show, mixer: Mixer, room: Int = usual_room) -> (Energies, Sketch) {
-  (faders, crowd) = (score.faders(show), largest_crowd(mixer.passages, room))
-  numbers = List.filled_by(mixer.passages.size, number => number)
-  studied = mixer.map_passages(numbers, (passage, edit buffer) => {
-    if passage.voices.size <= crowd { return study(mixer, passage, faders, edit buffer) }
-    (mixer.mix_part(passage.voices, passage.span, faders, edit buffer), Table {})
+  (passages, faders) = (mixer.passages[..], score.faders(show))
+  var sketch = Sketch {
+    passages,
+    tables: List.filled(passages.size, Table {}),
+    tolerances: List.filled(show.length.ceil_div(block_moments), Tolerance {}),
+    room,
+    focus: Span { start: 0, end: show.length },
+  }
+
+  (fitting, others) = sketch.share_room()
+  var by_passage = List.filled(passages.size, List<Int>())
+  for (number, energies) in take sketch.add_tables(mixer, faders, fitting) {
+    by_passage[number] = energies
+  }
+
+  for (number, energies) in take mixer.mix_passages(others, faders) {
+    by_passage[number] = energies
+  }
+
+  (Energies { passages, by_passage }, sketch)
+}
+
+// Returns the numbers of the passages whose products fit, and those of the rest. Within the focus,
+// the least crowded come first.
+fn Sketch.share_room(self) -> (List<Int>, List<Int>) {
+  var numbers = List.filled_by(@passages.size, number => number), needed = 0, count = 0
+  numbers.sort_by_int(number => @passages[number].voices.size)
+  numbers.sort_by_int(number => {
+    span = @passages[number].span
+    max(max(span.start, @focus.start) - min(span.end, @focus.end), -1)
   })
 
-  var by_passage = List.filled(studied.size, List<Int>())
-  var tables = List.filled(studied.size, Table {})
-  var tolerances = List.filled(show.length.ceil_div(block_moments), Tolerance {})
+  for number in numbers {
+    needed += pair_count(@passages[number].voices.size) * @passages[number].span.size()
+    if needed > @room { break }
+    count += 1
+  }
+
+  others = numbers.split_off(count)
+  (numbers, others)
+}
+
+// Returns these passages' energies, by their numbers. The faders have to be as written.
+fn Sketch.add_tables(
+  edit self,
+  mixer: Mixer,
+  faders: [Fader],
+  take numbers: List<Int>,
+) -> List<(Int, List<Int>)> {
+  var mixed = List<(Int, List<Int>)>()
+  studied = mixer.map_passages(numbers, (passage, edit buffer) => {
+    study(mixer, passage, faders, edit buffer)
+  })
+
   for (number, (energies, table)) in take studied {
-    span = mixer.passages[number].span
+    span = @passages[number].span
     blocks = max(span.start - lanes, 0) / block_moments
-    for edit each in tolerances.first_items(
+    for edit each in @tolerances.first_items(
       (span.end + history).ceil_div(block_moments)
     )[blocks..] {
       each.fixed = larger(each.fixed, table.tolerance.fixed)
       each.per_root = larger(each.per_root, table.tolerance.per_root)
     }
 
-    (by_passage[number], tables[number]) = (energies, table)
+    @tables[number] = table
+    mixed.push((number, energies))
   }
 
-  (
-    Energies { passages: mixer.passages, by_passage },
-    Sketch { passages: mixer.passages, tables, tolerances },
-  )
+  mixed
 }
 
-// The most voices that a passage can have, if all such passages' products are to fit in `room`.
-fn largest_crowd(passages: [Passage], room: Int) -> Int {
-  var needed = List<Int>(), room_left = room
-  for passage in passages {
-    needed.grow_to(passage.voices.size + 1, 0)
-    needed[passage.voices.size] += pair_count(passage.voices.size) * passage.span.size()
+// Whether a span lacks products that it could be given, and that would be less to read than the
+// samples are.
+pub fn Sketch.should_focus_on(self, mixer: Mixer, span: Span) -> Bool {
+  numbers = score.passages_in(@passages, span)
+  span != @focus and any number in numbers.start..numbers.end {
+    @tables[number].products.is_empty() and @passages[number].voices.size < mixer.samples_per_moment
   }
+}
 
-  for crowd, count in needed {
-    if count > room_left { return crowd - 1 }
-    room_left -= count
-  }
-
-  needed.size
+// Gives the room to the passages in a span and around it.
+pub fn Sketch.focus_on(edit self, show: Show, mixer: Mixer, span: Span) {
+  @focus = span
+  (fitting, others) = @share_room()
+  for number in others { @tables[number] = Table {} }
+  missing = fitting.filter(number => @tables[number].products.is_empty())
+  _ = @add_tables(mixer, score.faders(show), missing)
 }
 
 fn study(
@@ -172,9 +223,7 @@ pub fn Sketch.mix_crowds(self, mixer: Mixer, faders: [Fader], span: Span) -> Cro
   }
 
   if numbers.is_empty() { return Map() }
-  Map.of_pairs(mixer.map_passages(numbers, (passage, edit buffer) => {
-    mixer.mix_part(passage.voices, passage.span, faders, edit buffer)
-  }))
+  Map.of_pairs(mixer.mix_passages(numbers, faders))
 }
 
 // Makes `levels` the estimates for a span, in the form that `bounds` takes.

@@ -20,7 +20,11 @@ fn is_within(range: Range, values: [Int]) -> Bool {
 fn expect_bounds_hold(show: Show, revised: Show, recordings: fixtures.Recordings, room: Int) {
   library = library_of(recordings, show.audio)
   players = Mixer(show, library)
-  (_, sketch) = make(show, players, room)
+  var sketch = make(show, players, room).1
+  if room < usual_room and Sim.below(2) == 1 {
+    sketch.focus_on(show, players, fixtures.any_span(show.length))
+  }
+
   (faders, scale, limits) = (score.faders(revised), Scale.of(show), sound.thresholds(show))
   whole = Span { start: 0, end: show.length }
   var levels = List<F32>()

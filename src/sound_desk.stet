@@ -47,6 +47,8 @@ pub fn SoundDesk.new(show: Show, mixer: Mixer, sketch: Sketch) -> SoundDesk {
   SoundDesk { show, mixer, sketch, scale, written: faders, faders, proposed: faders }
 }
 
+pub fn SoundDesk.needs_focus(self, span: Span) -> Bool { @sketch.should_focus_on(@mixer, span) }
+
 // The span whose readings depend on what's played in this one.
 fn reach_of(show: Show, played: Span) -> Span {
   Span { ..played, end: played.end + history }.until(show.length)

@@ -9,13 +9,14 @@ import ./search
 import ./shows { Show }
 import ./sketch { Sketch }
 import ./sound_desk { SoundDesk }
+import ./timeline { Span }
 
 // Returns an adjustment for each of the show's cues, which is empty unless it's for a sound. One
 // core calls `meanwhile` before it joins in, and that list is returned too.
 pub fn run(
   show: Show,
   mixer: Mixer,
-  sketch: Sketch,
+  take sketch: Sketch,
   meanwhile: concurrent fn() -> List<Adjustment>,
 ) -> (List<Adjustment>, List<Adjustment>) {
   changed = tasks.Notify.new()
@@ -34,15 +35,28 @@ pub fn run(
       other
     })
 
-    // The workers may have been paused. Only this task can mix on several cores, so it takes over
-    // while the turns come one by one.
-    var soloist = Worker(show, mixer, sketch)
-    while not Turns.is_done() {
-      while Turns.next_alone(soloist.steps_seen) is some(job) { soloist.take_turn(job) }
-      _ = cores.map(workers, _ => Worker(show, mixer, sketch).take_turns(changed))
+    loop {
+      take_ready_turns(show, mixer, sketch, workers, changed)
+      sketch.focus_on(show, mixer, Turns.resume() else break)
     }
 
     (Turns.adjustments(), results[0])
+  }
+}
+
+// The workers may have been paused. Only this task can mix on several cores, so it takes over while
+// the turns come one by one.
+fn take_ready_turns(
+  show: Show,
+  mixer: Mixer,
+  sketch: Sketch,
+  workers: [Int],
+  changed: tasks.Notify,
+) {
+  var soloist = Worker(show, mixer, sketch)
+  while not Turns.is_idle() {
+    while Turns.next_alone(soloist.steps_seen) is some(job) { soloist.take_turn(job) }
+    _ = cores.map(workers, _ => Worker(show, mixer, sketch).take_turns(changed))
   }
 }
 
@@ -59,6 +73,10 @@ fn Worker.take_turns(take self, changed: tasks.Notify) {
 fn Worker.take_turn(edit self, job: Job) {
   for step in job.steps { @desk.adopt(step.cue, step.adjustment) }
   @steps_seen += job.steps.size
+  if @desk.needs_focus(job.turn.span) and search.has_step(@desk, job.turn) {
+    return Turns.postpone(job.turn)
+  }
+
   bytes_before = @desk.bytes_mixed
   kept = search.take_turn(edit @desk, job.turn, job.turn.span)
   Turns.finish(job.turn, kept, @desk.bytes_mixed - bytes_before >= bytes_worth_sharing)
@@ -70,15 +88,27 @@ data Job { turn: Turn, steps: List<Choice> }
 type Order = job(Job) | stop
 
 // The workers are paused when a turn has needed much mixing, and they had nothing to do beside it.
+// A turn that's outside the sketch is `postponed` until there are no others, so that the sketch
+// seldom has to move.
 type SharedAgenda {
   agenda: Agenda,
   changed: tasks.Notify,
   running: Int = 0,
+  postponed: List<Turn> = [],
   may_pause: Bool = false,
   is_paused: Bool = false,
 }
 
-locked port Turns = SharedAgenda { next, next_alone, finish, allow_pauses, is_done, adjustments }
+locked port Turns = SharedAgenda {
+  next,
+  next_alone,
+  finish,
+  postpone,
+  resume,
+  allow_pauses,
+  is_idle,
+  adjustments,
+}
 
 // Returns none if the worker has to wait for another's turn to end.
 fn SharedAgenda.next(edit self, steps_seen: Int) -> Order? {
@@ -87,7 +117,7 @@ fn SharedAgenda.next(edit self, steps_seen: Int) -> Order? {
     return :job(job)
   }
 
-  if not @is_paused and not @agenda.is_done() { return none }
+  if not @is_paused and not @is_idle() { return none }
   @changed.wake_all()
   :stop
 }
@@ -115,8 +145,22 @@ fn SharedAgenda.finish(edit self, turn: Turn, kept: [Choice], was_costly: Bool) 
   @is_paused = @may_pause and was_costly and @running == 0 and @agenda.turns_ready() == 1
 }
 
+fn SharedAgenda.postpone(edit self, turn: Turn) {
+  @postponed.push(turn)
+  @running -= 1
+}
+
+// Offers the postponed turns again, and returns the earliest one's span, or none if all are done.
+fn SharedAgenda.resume(edit self) -> Span? {
+  if @agenda.is_done() { return none }
+  turns = replace(edit @postponed, [])
+  for turn in turns { @agenda.offer_again(turn) }
+  earliest = turns.min_by(turn => turn.entry) else panic("some turn isn't waiting for another")
+  earliest.span
+}
+
 fn SharedAgenda.allow_pauses(edit self) { @may_pause = true }
 
-fn SharedAgenda.is_done(self) -> Bool { @agenda.is_done() }
+fn SharedAgenda.is_idle(self) -> Bool { @running == 0 and @agenda.turns_ready() == 0 }
 
 fn SharedAgenda.adjustments(self) -> List<Adjustment> { @agenda.adjustments }
