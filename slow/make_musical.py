@@ -1,5 +1,6 @@
 """Makes a two-hour musical to time the program on: FOLDER/show.txt, and 1.9 GB in FOLDER/sounds.
 FOLDER/levels.txt is the same show, with ten level cues and a stop on each song.
+FOLDER/tracks27.txt and tracks30.txt have just that many songs, with 14 tracks to each.
 
 Usage: python3 make_musical.py FOLDER
 """
@@ -101,6 +102,12 @@ def level_cues():
         yield start + (SONG_SECONDS - 10) * 100, f'stop X{n} M{n} fade 5 "Song out"'
 
 
+def tracks(songs):
+    for n in range(songs):
+        for j in range(14):
+            yield n * SONG_SECONDS * 100, f'sound M{n}.{j} song{(n + j) % 30}.raw level -8 "Song {n}"'
+
+
 def save_show(path, lamps, running_order):
     lines = lamps.copy()
     for at, rest in sorted(running_order, key=lambda cue: cue[0]):
@@ -124,6 +131,8 @@ def main(folder):
     running_order = list(cues())
     save_show(folder / "show.txt", lamps, running_order)
     save_show(folder / "levels.txt", lamps, running_order + list(level_cues()))
+    for songs in 27, 30:
+        save_show(folder / f"tracks{songs}.txt", [], tracks(songs))
 
 
 if __name__ == "__main__":

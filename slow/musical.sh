@@ -18,3 +18,8 @@ sum=$(cat "$folder/report" "$folder/out/show.txt" "$folder/out/guide.txt" | cksu
 time "$1" plan "$folder/levels.txt" "$folder/sounds" "$folder/levels" > "$folder/report"
 "$1" measure "$folder/levels/show.txt" "$folder/sounds" > "$folder/measured"
 sed '1,/^AS REVISED$/d' "$folder/report" | cmp - "$folder/measured"
+
+# On four cores, each of these should take at most 20 s.
+for songs in 27 30; do
+  time timeout 20 "$1" plan "$folder/tracks$songs.txt" "$folder/sounds" "$folder/$songs" > /dev/null
+done
