@@ -1,5 +1,8 @@
 # Reviews
 
+The four bugs below have since been fixed, and so has the gap of a bang with two lines. A sound's
+interrupted fades, which the first review mentions under its second bug, are still slow.
+
 ## 2027-01-08, at 8fbb89d
 
 Three bugs were found. None of them costs the audience a warning or dims a safety lamp.
