@@ -1,12 +1,12 @@
 // A close estimate of the lamps' combined output, as a series of straight courses. It's the sum of
 // each lamp's own estimate, so one lamp can be changed without looking at the rest.
-import ./exact_sum { billionths_per_lux }
+import ./exact_sum { millionths_per_lux }
 
 // An output is in lux, with this many bits after the binary point. Even after a day's fade of a
-// million lux, the rounding of `billionth` and of the slopes comes to less than 2^-31 lux.
-pub const fraction_bits = 104
+// million lux, the rounding of `millionth` and of the slopes comes to less than 2^-32 lux.
+pub const fraction_bits = 96
 
-const billionth = (i128(1) << fraction_bits) / billionths_per_lux
+const millionth = (i128(1) << fraction_bits) / millionths_per_lux
 
 // A wide product's guard is slow. Each of these is a change in the lamps' output, so none wraps.
 inline fn times(output: i128, count: Int) -> i128 { output *% i128(count) }
@@ -21,7 +21,7 @@ pub inline fn Course.output_at(self, moment: Int) -> i128 {
 // From the moment `at`, the output is higher by `step`, and its slope is steeper by `bend`.
 pub data Turn { at: Int, step: i128, bend: i128 = 0 }
 
-// From `start` on, some billionths of a lux are added to the output, or taken away if they're
+// From `start` on, some millionths of a lux are added to the output, or taken away if they're
 // negative. They fade over `length` moments, but jump to `to` at `arrival` if that's sooner.
 pub data Fade { start: Int, length: Int, arrival: Int, from: Int, to: Int }
 
@@ -51,22 +51,22 @@ pub inline fn Change.add_fade(edit self, fade: Fade) {
   @fades.push(fade)
 }
 
-pub inline fn Change.add_step(edit self, at: Int, billionths: Int) {
-  @add(Turn { at, step: times(billionth, billionths) })
+pub inline fn Change.add_step(edit self, at: Int, millionths: Int) {
+  @add(Turn { at, step: times(millionth, millionths) })
 }
 
-// It's a billionth's slope that's rounded, so fades give the same turns together as apart.
+// It's a millionth's slope that's rounded, so fades give the same turns together as apart.
 fn Change.add_turns_for_fades(edit self) {
   var divided_by = 0, unit_slope = i128(0)
   for number in 0..@fades.size {
     Fade { start, length, arrival, from, to } = @fades[number]
     if length != divided_by {
-      (divided_by, unit_slope) = (length, if length == 0 { i128(0) } else { billionth / length })
+      (divided_by, unit_slope) = (length, if length == 0 { i128(0) } else { millionth / length })
     }
 
     slope = times(unit_slope, to - from)
-    left = times(billionth, to - from) - times(slope, arrival - start + 1)
-    @add(Turn { at: start, step: times(billionth, from) + slope, bend: slope })
+    left = times(millionth, to - from) - times(slope, arrival - start + 1)
+    @add(Turn { at: start, step: times(millionth, from) + slope, bend: slope })
     @add(Turn { at: arrival, step: left, bend: -slope })
   }
 

@@ -1,10 +1,12 @@
 // Adds up lamps with no rounding, for the moments that an estimate can't settle.
 import big { Integer }
 
-pub const billionths_per_lux = 1_000_000_000
+// A finer unit would slow the planner, which follows a change through interrupted fades until it's
+// rounded away.
+pub const millionths_per_lux = 1_000_000
 
 // What the lamps whose fades have one length give at first, and gain each moment. Both are in
-// billionths of a lux, and have yet to be divided by that length.
+// millionths of a lux, and have yet to be divided by that length.
 type Term { initial: i128 = 0, slope: Int = 0 }
 
 // The sum from the moment `start` until `end`, when some lamp next turns. `steady` has an extra
@@ -12,7 +14,7 @@ type Term { initial: i128 = 0, slope: Int = 0 }
 pub type ExactSum { start: Int, pub readonly end: Int, steady: Int, terms: Map<Int, Term> }
 
 pub fn ExactSum.new(start: Int, end: Int) -> ExactSum {
-  ExactSum { start, end, steady: billionths_per_lux / 2, terms: Map() }
+  ExactSum { start, end, steady: millionths_per_lux / 2, terms: Map() }
 }
 
 // Adds a lamp whose fade has taken `steps` of its steps by `start`, and which next has a cue at
@@ -32,9 +34,9 @@ pub inline fn ExactSum.add(edit self, from: Int, to: Int, fade: Int, steps: Int,
 // This is true only if the sum moves in steps of at least `1 / parts` lux, and so never falls short
 // of a half by less than that. It's much quicker than `level_from`, and is usual for round numbers.
 pub fn ExactSum.is_coarser_than(self, parts: Int) -> Bool {
-  var common = billionths_per_lux / @steady.gcd(billionths_per_lux)
+  var common = millionths_per_lux / @steady.gcd(millionths_per_lux)
   for fade, term in @terms {
-    one_lux = fade * billionths_per_lux
+    one_lux = fade * millionths_per_lux
     denominator = one_lux / one_lux.gcd(term.slope).gcd(Int(term.initial % one_lux))
     common = (common / common.gcd(denominator)).checked_mul(denominator) else return false
   }
@@ -53,7 +55,7 @@ pub fn ExactSum.level_from(self, moment: Int) -> (Int, Int) {
     denominator = denominator.mul_int(fade)
   }
 
-  one_lux = denominator.mul_int(billionths_per_lux)
+  one_lux = denominator.mul_int(millionths_per_lux)
   parts = sum.div_rem_floor(one_lux) else panic("no fade's length is 0")
   level = parts.quotient.to_int() else panic("the lamps add up to at most `max_lux`")
   room = if slope.sign() > 0 { one_lux.sub(parts.remainder).sub_int(1) } else { parts.remainder }

@@ -1,6 +1,6 @@
 // Plays a show's light cues.
 import ./courses { Change, Course, Fade, Turn }
-import ./exact_sum { ExactSum, billionths_per_lux }
+import ./exact_sum { ExactSum, millionths_per_lux }
 import ./lines { Line, fraction_bits }
 import ./readings { Thresholds }
 import ./shows { Move, Percent, Show }
@@ -8,7 +8,7 @@ import ./timeline { Span, tenth }
 import ./tracing
 
 // One lamp's straight fade, which rules the lamp until its next ramp starts. `from` and `to` are in
-// billionths of a lux. `next_finished` is the number of the lamp's next ramp that gets all the way
+// millionths of a lux. `next_finished` is the number of the lamp's next ramp that gets all the way
 // to its level. No revision changes that, since a lengthened fade ends by the next cue.
 type Ramp { start: i32, stop: i32, fade: i32, next_finished: u32 = 0, from: Int, to: Int }
 
@@ -19,10 +19,7 @@ fn Ramp.is_finished(self) -> Bool { @end() <= @stop }
 // Where the next ramp takes over from. This is the only place where a lamp's level is rounded.
 inline fn Ramp.last_level(self) -> Int {
   if @is_finished() { return @to }
-
-  // The rise is divided in two parts, since it could overflow if it were multiplied first.
-  (rise, steps) = (@to - @from, @stop - @start)
-  @from + rise / @fade * steps + (rise % @fade * steps).ceil_div(@fade)
+  @from + ((@to - @from) * (@stop - @start)).ceil_div(@fade)  // A day at `max_lux` just fits.
 }
 
 inline fn Ramp.fade_between(self, from: Int, to: Int) -> Fade {
@@ -52,7 +49,7 @@ data Place { lamp: u32, ramp: u32 }
 // `places` has those of each cue's moves.
 pub type Rig { tracks: List<Track>, places: List<List<Place>>, length: Int }
 
-fn billionths(lux: Int, level: Percent) -> Int { lux * level * (billionths_per_lux / 100) }
+fn millionths(lux: Int, level: Percent) -> Int { lux * level * (millionths_per_lux / 100) }
 
 pub fn thresholds(show: Show) -> Thresholds {
   Thresholds { level: show.limits.brightness, jump: show.limits.light_jump }
@@ -62,7 +59,7 @@ pub fn Rig.new(show: Show) -> Rig {
   // The first moment's jump looks back a tenth of a second, so the presets start there.
   dark = Ramp { start: -tenth, stop: i32(show.length), fade: 0, from: 0, to: 0 }
   var tracks = show.lamps.map(lamp => {
-    preset = billionths(lamp.lux, lamp.preset)
+    preset = millionths(lamp.lux, lamp.preset)
     Track { lux: lamp.lux, ramps: [Ramp { ..dark, from: preset, to: preset }] }
   })
 
@@ -73,7 +70,7 @@ pub fn Rig.new(show: Show) -> Rig {
       edit track = tracks[move.lamp]
       edit previous = track.ramps[track.ramps.size - 1]
       previous.stop = blank.start
-      (from, to) = (previous.last_level(), billionths(track.lux, move.level))
+      (from, to) = (previous.last_level(), millionths(track.lux, move.level))
       track.ramps.push(Ramp { ..blank, from, to, fade: i32(move.fade) })
       Place { lamp: u32(move.lamp), ramp: u32(track.ramps.size - 1) }
     })
@@ -180,7 +177,7 @@ pub fn Rig.propose(self, cue: Int, edit proposal: Proposal, revise: fn(Int, Int)
     track = @tracks[first.lamp]
     var place = first, was = track.ramps[place.ramp]
     move = revise(number, was.stop - was.start)
-    var now = Ramp { ..was, to: billionths(track.lux, move.level), fade: i32(move.fade) }
+    var now = Ramp { ..was, to: millionths(track.lux, move.level), fade: i32(move.fade) }
     if now.to == was.to and now.fade == was.fade { continue }
     loop {
       swap_ramp(edit proposal.change, was, now)
@@ -221,7 +218,7 @@ pub fn Swing.rise(sum: [Line], until: Int) -> Swing {
 type RoughRamp { ramp: Ramp, from: Int }
 
 fn rough_output(level: Int) -> Int {
-  level.mul_div(1 << fraction_bits, billionths_per_lux, :ceiling) else panic("a lamp's output fits")
+  level.mul_div(1 << fraction_bits, millionths_per_lux, :ceiling) else panic("a lamp's output fits")
 }
 
 // How far a ramp has taken its lamp by a moment. A rise's first step has its slope's remainder.

@@ -106,10 +106,10 @@ fn some_sounds(show: Show, recordings: Recordings, is_heard: fn(Int) -> Bool) ->
   Readings { level, jump }
 }
 
-// A lamp's fade, in billionths of a lux, which has taken `steps` of its steps so far.
+// A lamp's fade, in millionths of a lux, which has taken `steps` of its steps so far.
 type Dimmer { from: Int = 0, to: Int, fade: Int = 0, steps: Int = 0 }
 
-const one_lux = 1_000_000_000
+const one_lux = 1_000_000
 
 pub fn light(show: Show) -> Readings {
   var dimmers = show.lamps.map(lamp => Dimmer { to: lamp.lux * lamp.preset * one_lux / 100 })

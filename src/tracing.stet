@@ -5,7 +5,7 @@ import ./lines { Line, fraction_bits, whole_lux }
 
 // Makes `traced` the lines for these courses, each of which gets one or more. `sum_from` is only
 // asked about moments that are very close to half a lux.
-pub fn trace(all: [Course], edit traced: List<Line>, sum_from: fn(Int) -> ExactSum) {
+pub simd fn trace(all: [Course], edit traced: List<Line>, sum_from: fn(Int) -> ExactSum) {
   traced.clear()
   for course in all {
     line = line_above(course, course.start)
@@ -17,7 +17,7 @@ pub fn trace(all: [Course], edit traced: List<Line>, sum_from: fn(Int) -> ExactS
   }
 }
 
-fn trace_with_doubts(course: Course, edit traced: List<Line>, sum_from: fn(Int) -> ExactSum) {
+simd fn trace_with_doubts(course: Course, edit traced: List<Line>, sum_from: fn(Int) -> ExactSum) {
   var start = course.start, sum = ExactSum(start, end: start)
   while start < course.end {
     line = line_above(course, start)
@@ -46,14 +46,14 @@ fn trace_with_doubts(course: Course, edit traced: List<Line>, sum_from: fn(Int) 
 const extra_bits = courses.fraction_bits - fraction_bits
 
 // The rest of a course, as a line that's never below the exact sum. In a line's units, the course
-// is within 2 of that sum, and the shift loses less than 1.
+// is within 1 of that sum, and the shift loses less than 1.
 inline fn line_above(course: Course, start: Int) -> Line {
-  initial = Int(course.output_at(start) >> extra_bits) + 3
+  initial = Int(course.output_at(start) >> extra_bits) + 2
   Line { start, end: course.end, initial, slope: -Int(-course.slope >> extra_bits) }
 }
 
 // After some moments, that line is above the exact sum by less than this.
-inline fn surplus(moments: Int) -> Int { moments + 5 }
+inline fn surplus(moments: Int) -> Int { moments + 3 }
 
 // The first moment at which the surplus might be what takes a line up to the next lux.
 inline fn first_doubt(line: Line) -> Int? {
@@ -69,7 +69,7 @@ const lanes = 16
 
 // Counts the moments, at least up to `size`, until a line is over a half by less than its surplus.
 // A u32 has just the `fraction_bits`, so whole lux are meant to wrap away.
-simd fn count_clear(over_half: u32, slope: u32, size: Int) -> Int {
+inline fn count_clear(over_half: u32, slope: u32, size: Int) -> Int {
   var overs = [u32(0); lanes], surpluses = [u32(0); lanes]
   for k in 0..lanes { overs[k] = over_half +% slope *% u32(k) }
   for k in 0..lanes { surpluses[k] = u32(surplus(k)) }
