@@ -9,6 +9,7 @@ import ./fixtures {
 }
 import ./plain
 import ./readings { Measure }
+import ./end_to_end/machine { steady, write_generated, write_show, write_sound }
 
 const running_order = """
   0:00 scene 1 "The party"
@@ -18,13 +19,15 @@ const running_order = """
   0:10 end
   """
 
+// A second at -6 dB.
+fn bang() -> List<i16> { List.filled(300, i16(16_384)) }
+
 fn with_tool(scene: fn()) {
   text = heading + running_order
-  bang = "\u{0}\u{40}".repeat(300)
   scenarios.run(
     main,
     autostart: false,
-    files: [("show", text.bytes), ("sounds/bang.raw", bang.bytes)],
+    files: [("show", text.bytes), ("sounds/bang.raw", file_of(bang()))],
     scene,
   )
 }
@@ -139,12 +142,12 @@ test "two plans into one folder don't mix" with scenarios {
 
 // Runs a command, and silences its sound just before one of its file operations, if it has so many.
 fn run_with_change(command: Str, operation: Int) -> CommandResult? {
-  write_file("sounds/bang.raw", "\u{0}\u{40}".repeat(300))
+  write_sound("bang.raw", bang())
   (result, change) = sim.pause_at_file_operation(
     operation,
     1m,
     () => run_command(command),
-    _ => write_file("sounds/bang.raw", "\u{0}".repeat(606)),
+    _ => write_sound("bang.raw", List.filled(bang().size + 3, i16(0))),
   )
   if change is none { none } else { result }
 }
@@ -214,13 +217,8 @@ fn warned_moments(guide_text: Str, measure: Measure, length: Int) -> List<Bool> 
   is_warned
 }
 
-fn write_show(show: Show, recordings: Recordings) {
-  write_file("show", show_writer.write(show))
-  for name, samples in recordings { write_file("sounds/{name}", file_of(samples)) }
-}
-
 fn expect_whole_guide(show: Show, recordings: Recordings) {
-  write_show(show, recordings)
+  write_generated(show, recordings)
   expect run_command("plan show sounds out").exit_code == 0
 
   for (measure, values) in plain.scan(show_reader.parse(saved("out/show.txt")), recordings) {
@@ -255,29 +253,12 @@ test "so does the guide with level and stop cues, and the saved show measures as
   })
 }
 
-// The top of a show file, in 8 lines. A moment has one sample, and no change is allowed.
-const short_heading = """
-  title "T"
-  rate 100
-  channels 1
-  room -45
-  limit loudness -18
-  limit sound-jump 12
-  limit brightness 900
-  limit light-jump 40\n
-  """
-
-// Saves a second of loud sound, which begins with these bytes.
-fn write_sound(name: Str, opening: Str = "") {
-  write_file("sounds/{name}", opening.pad_end(200, '@'))
-}
-
 test "a cue isn't lost in the text of the one before it" with scenarios {
   with_tool(() => {
     cues = `0:01 sound S1 hum.raw level -50 "Hum" 0:03 sound S2 bang.raw "Bang"`
-    write_file("show", "{short_heading}{cues}\n0:10 end\n")
-    write_sound("hum.raw")
-    write_sound("bang.raw")
+    write_show("{cues}\n0:10 end\n")
+    write_sound("hum.raw", steady(:minus_6_db, 1s))
+    write_sound("bang.raw", steady(:minus_6_db, 1s))
     expect run_command("plan show sounds out") == CommandResult {
       exit_code: 1,
       stderr: "gentler: show: line 9: the text has a straight double quote inside it\n",
@@ -287,8 +268,8 @@ test "a cue isn't lost in the text of the one before it" with scenarios {
 
 test "a WAV file with a bare file's name isn't measured as bare samples" with scenarios {
   with_tool(() => {
-    write_file("show", "{short_heading}0:01 sound S1 bell.PCM \"Bell\"\n0:10 end\n")
-    write_sound("bell.PCM", "RIFF....WAVE")
+    write_show("0:01 sound S1 bell.PCM \"Bell\"\n0:10 end\n")
+    write_sound("bell.PCM", steady(:minus_6_db, 940ms), opening: "RIFF....WAVE")
     expect run_command("measure show sounds") == CommandResult {
       exit_code: 1,
       stderr: "gentler: S1: bell.PCM: it looks like a WAV file, so its name has to end in .wav\n",
@@ -308,8 +289,8 @@ test "a bare file that only begins like one is measured, and curly quotes are te
     """
   with_tool(() => {
     cue = `0:01 sound S1 song.raw level -40 "Mouse's song, “Good Morning”"`
-    write_file("show", "{short_heading}{cue}\n0:10 end\n")
-    write_sound("song.raw", "RIFF....wave")
+    write_show("{cue}\n0:10 end\n")
+    write_sound("song.raw", steady(:minus_6_db, 940ms), opening: "RIFF....wave")
     expect run_command("measure show sounds") == CommandResult { stdout: expected }
   })
 }
@@ -349,7 +330,7 @@ test "a plan's report ends with the safety lamp that a blackout takes out" with 
     0:02.00  L1  aisle  level 100 -> 0%\n
     """
   with_tool(() => {
-    write_file("show", short_heading + lines)
+    write_show(lines)
     expect run_command("plan show sounds out") == CommandResult { stdout: expected }
     expect saved("out/show.txt").contains("light L1 wash=0 aisle=0/0 fade 1.75")
     expect not (saved("out/show.txt") + saved("out/guide.txt")).contains("SAFETY")
@@ -382,7 +363,7 @@ test "a safety lamp is lowered if it's set below its last written level" with sc
     10:00.00  L40  aisle  level 80 -> 50%\n
     """
   with_tool(() => {
-    write_file("show", short_heading + lines)
+    write_show(lines)
     expect run_command("measure show sounds") == CommandResult { stdout: expected }
   })
 }
@@ -409,7 +390,7 @@ test "a safety lamp never gets dimmer before a cue that the report lists for it"
   recordings = any_recordings(show.audio)
   is_plan = Sim.below(2) == 0
   with_tool(() => {
-    write_show(show, recordings)
+    write_generated(show, recordings)
     printed =
       run_command(if is_plan { "plan show sounds out" } else { "measure show sounds" }).stdout
     played = show_reader.parse(saved(if is_plan { "out/show.txt" } else { "show" }))
@@ -458,7 +439,7 @@ test "a crossfade that's written as two cues is faded" with scenarios {
     Nothing is over a limit.\n
     """
   with_tool(() => {
-    write_file("show", short_heading + lines)
+    write_show(lines)
     expect run_command("plan show sounds out") == CommandResult { stdout: expected }
   })
 }
@@ -500,7 +481,7 @@ test "a crossfade around a scene keeps its safety lamp, and the allowance" with 
     0:02.06  0:02.29  light jump  80 lux  L1\n
     """
   with_tool(() => {
-    write_file("show", short_heading + lines)
+    write_show(lines)
     expect run_command("plan show sounds out") == CommandResult { stdout: expected }
   })
 }
@@ -537,9 +518,9 @@ test "birds in one scene don't get the music cut in another" with scenarios {
     0:02.02  0:03.07  loudness  -11.5 dB  S2\n
     """
   with_tool(() => {
-    write_file("show", short_heading.replace("jump 12", "jump 60") + "{lines}{birds}0:30 end\n")
-    write_file("sounds/music.raw", "@".repeat(1000))
-    write_sound("bang.raw")
+    write_show("{lines}{birds}0:30 end\n", sound_jump: 60)
+    write_sound("music.raw", steady(:minus_6_db, 5s))
+    write_sound("bang.raw", steady(:minus_6_db, 1s))
     expect run_command("plan show sounds out") == CommandResult { stdout: expected }
   })
 }
@@ -561,8 +542,8 @@ test "a stop lets a sound's file outlast the show" with scenarios {
     0:02.52  0:03.23  loudness  -12.9 dB  S1\n
     """
   with_tool(() => {
-    write_file("show", short_heading.replace("room -45", "room -30") + lines)
-    write_file("sounds/house.raw", "!".repeat(500) + "~".repeat(900))
+    write_show(lines, room: -30)
+    write_sound("house.raw", steady(:minus_12_db, 2.5s) + steady(:full_scale, 4.5s))
     expect run_command("measure show sounds") == CommandResult { stdout: expected }
   })
 }
@@ -589,8 +570,8 @@ test "each cue takes over from where the nearest sound with that name has got to
     0:04.56  0:04.76  loudness  -16.5 dB  S1\n
     """
   with_tool(() => {
-    write_file("show", short_heading.replace("room -45", "room -30") + lines)
-    write_file("sounds/hum.raw", "@".repeat(1200))
+    write_show(lines, room: -30)
+    write_sound("hum.raw", steady(:minus_6_db, 6s))
     expect run_command("measure show sounds") == CommandResult { stdout: expected }
   })
 }
@@ -602,8 +583,8 @@ test "a level cue is refused once its sound has ended" with scenarios {
     0:06 end
     """
   with_tool(() => {
-    write_file("show", short_heading + lines)
-    write_file("sounds/bell.raw", "@".repeat(200))
+    write_show(lines)
+    write_sound("bell.raw", steady(:minus_6_db, 1s))
     expect run_command("measure show sounds")
       == CommandResult { exit_code: 1, stderr: "gentler: V1: S1 has already ended\n" }
   })
@@ -617,8 +598,8 @@ test "a level cue is refused while its sound's stop is still fading" with scenar
     0:06 end
     """
   with_tool(() => {
-    write_file("show", short_heading + lines)
-    write_file("sounds/hum.raw", "@".repeat(800))
+    write_show(lines)
+    write_sound("hum.raw", steady(:minus_6_db, 4s))
     expect run_command("plan show sounds out") == CommandResult {
       exit_code: 1,
       stderr: "gentler: show: line 11: V1: S1 already has a stop\n",
@@ -659,8 +640,11 @@ test "level cues on either side of a loud bar let it be cut alone" with scenario
     Nothing is over a limit.\n
     """
   with_tool(() => {
-    write_file("show", short_heading.replace("room -45", "room -30") + lines)
-    write_file("sounds/song.raw", "!".repeat(400) + "~".repeat(200) + "!".repeat(400))
+    write_show(lines, room: -30)
+    write_sound(
+      "song.raw",
+      steady(:minus_12_db, 2s) + steady(:full_scale, 1s) + steady(:minus_12_db, 2s),
+    )
     expect run_command("plan show sounds out") == CommandResult { stdout: expected }
     expect saved("out/show.txt").lines().has(`0:02.00 level V1 S1 -18 fade 0 "The loud bar"`)
   })
@@ -699,8 +683,8 @@ test "a level cue's rise is faded, and a stop is left as it is" with scenarios {
     Nothing is over a limit.\n
     """
   with_tool(() => {
-    write_file("show", short_heading + lines)
-    write_file("sounds/song.raw", "@".repeat(1000))
+    write_show(lines)
+    write_sound("song.raw", steady(:minus_6_db, 5s))
     expect run_command("plan show sounds out") == CommandResult { stdout: expected }
     expect saved("out/show.txt").lines().has(`0:04.00 stop X1 S1 fade 0 "Music out"`)
   })
@@ -738,8 +722,8 @@ test "a level cue's fade is only lengthened up to the next one" with scenarios {
     Nothing is over a limit.\n
     """
   with_tool(() => {
-    write_file("show", short_heading + lines)
-    write_file("sounds/song.raw", "@".repeat(1000))
+    write_show(lines)
+    write_sound("song.raw", steady(:minus_6_db, 5s))
     expect run_command("plan show sounds out") == CommandResult { stdout: expected }
   })
 }
@@ -778,9 +762,9 @@ test "a cue that turns its sound down keeps its fade, though that would hide a k
     0:03.54  0:03.66  sound jump  15.2 dB  S2\n
     """
   with_tool(() => {
-    write_file("show", short_heading.replace("room -45", "room -36") + lines)
-    write_file("sounds/song.raw", "@".repeat(1000))
-    write_file("sounds/knock.raw", "\u{0}".repeat(700) + "@".repeat(40))
+    write_show(lines, room: -36)
+    write_sound("song.raw", steady(:minus_6_db, 5s))
+    write_sound("knock.raw", steady(:silent, 3.5s) + steady(:minus_6_db, 200ms))
     expect run_command("plan show sounds out") == CommandResult { stdout: expected }
   })
 }
@@ -816,8 +800,8 @@ test "a door that slams once has one line in the guide, and two rows in the repo
       0:02 to 0:04  Sudden loud sound: A door slams
     """
   with_tool(() => {
-    write_file("show", short_heading + lines)
-    write_file("sounds/bang.raw", "@".repeat(200))
+    write_show(lines)
+    write_sound("bang.raw", steady(:minus_6_db, 1s))
     expect_plan(report_with_no_changes(measured), scenes)
   })
 }
@@ -848,9 +832,9 @@ test "a bang's halves may begin 0.5 s apart, but not 0.51" with scenarios {
       0:06 to 0:08  Loud sound: Drums
     """
   with_tool(() => {
-    write_file("show", short_heading + lines)
-    write_file("sounds/a.raw", "!".repeat(100) + "~".repeat(200))
-    write_file("sounds/b.raw", "!".repeat(102) + "~".repeat(200))
+    write_show(lines)
+    write_sound("a.raw", steady(:minus_12_db, 500ms) + steady(:full_scale, 1s))
+    write_sound("b.raw", steady(:minus_12_db, 510ms) + steady(:full_scale, 1s))
     expect_plan(report_with_no_changes(measured), scenes)
   })
 }
@@ -883,8 +867,8 @@ test "a bang goes by its causes' text, and not by their cues" with scenarios {
       0:06 to 0:08  Sudden loud sound: Wind
     """
   with_tool(() => {
-    write_file("show", short_heading + lines)
-    write_file("sounds/bang.raw", "@".repeat(200))
+    write_show(lines)
+    write_sound("bang.raw", steady(:minus_6_db, 1s))
     expect_plan(report_with_no_changes(measured), scenes)
   })
 }
@@ -923,8 +907,8 @@ test "a bang's line is where the loud sound's was, under each scene" with scenar
       No surprises.
     """
   with_tool(() => {
-    write_file("show", short_heading + lines)
-    write_file("sounds/roll.raw", "@".repeat(800))
+    write_show(lines)
+    write_sound("roll.raw", steady(:minus_6_db, 4s))
     expect_plan(report_with_no_changes(measured), scenes)
   })
 }
@@ -951,8 +935,8 @@ test "a bang's loud sound may begin first" with scenarios {
       0:02 to 0:05  Sudden loud sound: The bear roars
     """
   with_tool(() => {
-    write_file("show", short_heading.replace("room -45", "room -24") + lines)
-    write_file("sounds/roar.raw", "@".repeat(400))
+    write_show(lines, room: -24)
+    write_sound("roar.raw", steady(:minus_6_db, 2s))
     expect_plan(report_with_no_changes(measured), scenes)
   })
 }
@@ -994,8 +978,8 @@ test "a sound is only loud once the plan's fade takes its jump away" with scenar
       0:03 to 0:08  Loud sound: Thunder
     """
   with_tool(() => {
-    write_file("show", short_heading + lines)
-    write_file("sounds/roll.raw", "@".repeat(1000))
+    write_show(lines)
+    write_sound("roll.raw", steady(:minus_6_db, 5s))
     expect_plan(expected, scenes)
   })
 }
@@ -1007,8 +991,8 @@ test "a stop with the same time as the end is refused, and nothing is saved" wit
     0:03 end
     """
   with_tool(() => {
-    write_file("show", short_heading + lines)
-    write_file("sounds/song.raw", "@".repeat(1000))
+    write_show(lines)
+    write_sound("song.raw", steady(:minus_6_db, 5s))
     expect run_command("plan show sounds out") == CommandResult {
       exit_code: 1,
       stderr: "gentler: show: line 11: the show ends before X1 is done\n",
@@ -1043,8 +1027,8 @@ test "a bang just before a whole second has one line, in its printed order" with
       0:02 to 0:03  Suddenly brighter: A torch
     """
   with_tool(() => {
-    write_file("show", short_heading + lines)
-    write_file("sounds/bang.raw", "@".repeat(200))
+    write_show(lines)
+    write_sound("bang.raw", steady(:minus_6_db, 1s))
     expect_plan(report_with_no_changes(measured), scenes)
   })
 }
@@ -1083,8 +1067,8 @@ test "a bang's line has the same times under each scene that has it" with scenar
       No surprises.
     """
   with_tool(() => {
-    write_file("show", short_heading + lines)
-    write_file("sounds/bang.raw", "@".repeat(200))
+    write_show(lines)
+    write_sound("bang.raw", steady(:minus_6_db, 1s))
     expect_plan(report_with_no_changes(measured), scenes)
   })
 }
@@ -1112,8 +1096,8 @@ test "a quiet knock after a bang isn't called loud" with scenarios {
       0:01 to 0:03  Sudden loud sound: Knocks
     """
   with_tool(() => {
-    write_file("show", short_heading.replace("jump 12", "jump 6") + lines)
-    write_file("sounds/tap.raw", "@".repeat(20))
+    write_show(lines, sound_jump: 6)
+    write_sound("tap.raw", steady(:minus_6_db, 100ms))
     expect_plan(report_with_no_changes(measured), scenes)
   })
 }
@@ -1158,9 +1142,9 @@ test "music isn't changed if a crash's own changes will do" with scenarios {
     Nothing is over a limit.\n
     """
   with_tool(() => {
-    write_file("show", short_heading.replace("room -45", "room -35") + lines)
-    write_file("sounds/music.raw", "@".repeat(1200))
-    write_file("sounds/crash.raw", "~".repeat(60))
+    write_show(lines, room: -35)
+    write_sound("music.raw", steady(:minus_6_db, 6s))
+    write_sound("crash.raw", steady(:full_scale, 300ms))
     expect_calm_plan(expected)
   })
 }
@@ -1199,9 +1183,9 @@ test "music that needs a longer fade doesn't keep a cut as well" with scenarios 
     Nothing is over a limit.\n
     """
   with_tool(() => {
-    write_file("show", short_heading.replace("room -45", "room -35") + lines)
-    write_file("sounds/music.raw", "@".repeat(1200))
-    write_file("sounds/crash.raw", "~".repeat(20))
+    write_show(lines, room: -35)
+    write_sound("music.raw", steady(:minus_6_db, 6s))
+    write_sound("crash.raw", steady(:full_scale, 100ms))
     expect_calm_plan(expected)
   })
 }
@@ -1240,7 +1224,7 @@ test "dusk keeps its fade if night's longer one will do" with scenarios {
     Nothing is over a limit.\n
     """
   with_tool(() => {
-    write_file("show", short_heading.replace("room -45", "room -35") + lines)
+    write_show(lines, room: -35)
     expect_calm_plan(expected)
   })
 }
@@ -1263,7 +1247,7 @@ test "a very slow fade peaks when it reaches half a lux, and no sooner" with sce
     14:59.99  31:00.00  brightness  901 lux  L1\n
     """
   with_tool(() => {
-    write_file("show", short_heading.replace("room -45", "room -35") + lines)
+    write_show(lines, room: -35)
     expect run_command("measure show sounds") == CommandResult { stdout: expected }
   })
 }
@@ -1287,7 +1271,7 @@ test "a very slow fade is too bright until it falls below half a lux, and no lon
     0:00.00  15:00.00  brightness  901 lux  L1\n
     """
   with_tool(() => {
-    write_file("show", short_heading.replace("room -45", "room -35") + lines)
+    write_show(lines, room: -35)
     expect run_command("measure show sounds") == CommandResult { stdout: expected }
   })
 }

@@ -1,0 +1,44 @@
+// Writes shows and sounds on the simulated machine, for the tests that run the real main.
+import server/scenarios { write_file }
+import ../fixtures { Recordings, file_of }
+import ../show_writer
+import ../shows { Show }
+
+// Saves the file "show", with 8 lines of settings above these. A moment has one sample, and no
+// change is allowed unless the lines say so.
+pub fn write_show(lines: Str, room: Int = -45, sound_jump: Int = 12) {
+  write_file("show", """
+    title "T"
+    rate 100
+    channels 1
+    room {room}
+    limit loudness -18
+    limit sound-jump {sound_jump}
+    limit brightness 900
+    limit light-jump 40
+    {lines}
+    """)
+}
+
+// How loud a steady sound reads when it's played at level 0, to the nearest dB.
+pub table Loudness | sample: i16 {
+  silent           | 0
+  minus_12_db      | 8481
+  minus_6_db       | 16_448
+  full_scale       | 32_382
+}
+
+// A stretch of sound for `write_show`'s shows.
+pub fn steady(loudness: Loudness, length: Duration) -> List<i16> {
+  List.filled(length.ms() / 10, loudness.sample)
+}
+
+// Saves a sound whose file begins with the bytes of `opening`.
+pub fn write_sound(name: Str, samples: [i16], opening: Str = "") {
+  write_file("sounds/{name}", concat([opening, file_of(samples)]))
+}
+
+pub fn write_generated(show: Show, recordings: Recordings) {
+  write_file("show", show_writer.write(show))
+  for name, samples in recordings { write_sound(name, samples) }
+}
