@@ -1,5 +1,5 @@
-// Writes shows and sounds on the simulated machine, for the tests that run the real main.
-import server/scenarios { write_file }
+// Writes shows and sounds on the simulated machine that runs the real main, and reads its plans.
+import server/scenarios { CommandResult, read_file, run_command, write_file }
 import ../fixtures { Recordings, file_of }
 import ../show_writer
 import ../shows { Show }
@@ -7,17 +7,20 @@ import ../shows { Show }
 // Saves the file "show", with 8 lines of settings above these. A moment has one sample, and no
 // change is allowed unless the lines say so.
 pub fn write_show(lines: Str, room: Int = -45, sound_jump: Int = 12) {
-  write_file("show", """
-    title "T"
-    rate 100
-    channels 1
-    room {room}
-    limit loudness -18
-    limit sound-jump {sound_jump}
-    limit brightness 900
-    limit light-jump 40
-    {lines}
-    """)
+  write_file(
+    "show",
+    """
+      title "T"
+      rate 100
+      channels 1
+      room {room}
+      limit loudness -18
+      limit sound-jump {sound_jump}
+      limit brightness 900
+      limit light-jump 40
+      {lines}
+      """,
+  )
 }
 
 // How loud a steady sound reads when it's played at level 0, to the nearest dB.
@@ -41,4 +44,16 @@ pub fn write_sound(name: Str, samples: [i16], opening: Str = "") {
 pub fn write_generated(show: Show, recordings: Recordings) {
   write_file("show", show_writer.write(show))
   for name, samples in recordings { write_sound(name, samples) }
+}
+
+pub fn saved(name: Str) -> Text { read_file(name) else panic("it should have been saved") }
+
+// Plans the show, and compares its report, and its guide from the first heading on.
+pub fn expect_plan(report_text: Str, scenes: Str) {
+  expect run_command("plan show sounds out") == CommandResult { stdout: report_text }
+  expect saved("out/guide.txt").cut_text(".\n\n").1 == "{scenes}\n"
+}
+
+pub fn report_with_no_changes(measured: Str) -> Text {
+  "AS WRITTEN\n{measured}\nCHANGES\nNone.\n\nAS REVISED\n{measured}"
 }
