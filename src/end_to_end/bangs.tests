@@ -1,6 +1,6 @@
 // When a sudden sound and a loud sound get one line in the guide.
 import server/scenarios
-import /src/main { with_tool }
+import ../main { with_tool }
 import ./machine { expect_plan, report_with_no_changes, steady, write_show, write_sound }
 
 test "a door that slams once has one line in the guide, and two rows in the report" with scenarios {
