@@ -1,17 +1,12 @@
-// These tests run the real main on a simulated machine.
+// These tests run the real main on a simulated machine, to try its commands, exit codes and saving.
+// Those in end_to_end/ run it the same way, with a file for each of the other topics.
 import sim
 import server/scenarios {
   CommandResult, check_all_or_nothing, check_concurrent, read_file, run_command, start_command,
   write_file,
 }
-import ./fixtures {
-  Recordings, any_large_show, any_recordings, any_show, any_show_with_levels, file_of, heading,
-}
-import ./plain
-import ./readings { Measure }
-import ./end_to_end/machine {
-  expect_plan, report_with_no_changes, saved, steady, write_generated, write_show, write_sound,
-}
+import ./end_to_end/machine { saved, write_sound }
+import ./fixtures { file_of, heading }
 
 // Runs a scene on a machine that has the tool and no files.
 pub fn with_tool(scene: fn()) { scenarios.run(main, autostart: false, scene) }
@@ -183,284 +178,5 @@ test "nothing is reported or saved if a sound changes after it's opened" with sc
     }
 
     expect refusals > 0
-  })
-}
-
-// Reads a time such as 4:05 or 1:04:05.
-fn moment_of(clock: Str) -> Int {
-  var seconds = 0
-  for part in clock.split(':') {
-    seconds = 60 * seconds + (part.to_int() else panic("it's a time"))
-  }
-
-  100 * seconds
-}
-
-table words_for(measure: Measure) -> [Str] {
-  :loudness   => ["Loud sound", "Sudden loud sound"]
-  :sound_jump => ["Sudden sound", "Sudden loud sound"]
-  :brightness => ["Bright light"]
-  :light_jump => ["Suddenly", "Flashing"]
-}
-
-// Reads a guide as a parent would, who looks only under the scene that's playing.
-fn warned_moments(guide_text: Str, measure: Measure, length: Int) -> List<Bool> {
-  var is_warned = List.filled(length, false), scene_start = length
-  for line in guide_text.lines() {
-    if line.cut_text(" (from ").1 is some(time) {
-      scene_start = moment_of(time.trim_suffix(")"))
-
-      // A heading's time is rounded down, so the scene before may have some of that second.
-      is_warned[min(scene_start + 100, length)..].fill(false)
-    } else if line.words().list() is [from, "to", to, ..]
-        and words_for(measure).any(words => line.contains(words)) {
-      is_warned[max(moment_of(from), scene_start)..min(moment_of(to), length)].fill(true)
-    }
-  }
-
-  is_warned
-}
-
-fn expect_whole_guide(show: Show, recordings: Recordings) {
-  write_generated(show, recordings)
-  expect run_command("plan show sounds out").exit_code == 0
-
-  for (measure, values) in plain.scan(show_reader.parse(saved("out/show.txt")), recordings) {
-    is_warned = warned_moments(saved("out/guide.txt"), measure, show.length)
-    limit = plain.limit(show, measure)
-    for at, value in values {
-      if value > limit { expect is_warned[at] }
-    }
-  }
-}
-
-test "the guide has every moment that a plain scan of the saved show finds" (_run: u8)
-    with scenarios {
-  show = any_show()
-  recordings = any_recordings(show.audio)
-  with_tool(() => expect_whole_guide(show, recordings))
-}
-
-test "so does the guide to a long show, or one at a real rate" (_run: u8) with scenarios {
-  (show, recordings) = any_large_show(sim.one_of([:long_show, :real_rate]))
-  with_tool(() => expect_whole_guide(show, recordings))
-}
-
-test "so does the guide with level and stop cues, and the saved show measures as reported" (
-  _run: u8,
-) with scenarios {
-  (show, recordings) = any_show_with_levels()
-  with_tool(() => {
-    expect_whole_guide(show, recordings)
-    revised = run_command("measure out/show.txt sounds").stdout
-    expect run_command("plan show sounds again").stdout.ends_with("\nAS REVISED\n{revised}")
-  })
-}
-
-test "a cue isn't lost in the text of the one before it" with scenarios {
-  with_tool(() => {
-    cues = `0:01 sound S1 hum.raw level -50 "Hum" 0:03 sound S2 bang.raw "Bang"`
-    write_show("{cues}\n0:10 end\n")
-    write_sound("hum.raw", steady(:minus_6_db, 1s))
-    write_sound("bang.raw", steady(:minus_6_db, 1s))
-    expect run_command("plan show sounds out") == CommandResult {
-      exit_code: 1,
-      stderr: "gentler: show: line 9: the text has a straight double quote inside it\n",
-    }
-  })
-}
-
-test "a WAV file with a bare file's name isn't measured as bare samples" with scenarios {
-  with_tool(() => {
-    write_show("0:01 sound S1 bell.PCM \"Bell\"\n0:10 end\n")
-    write_sound("bell.PCM", steady(:minus_6_db, 940ms), opening: "RIFF....WAVE")
-    expect run_command("measure show sounds") == CommandResult {
-      exit_code: 1,
-      stderr: "gentler: S1: bell.PCM: it looks like a WAV file, so its name has to end in .wav\n",
-    }
-  })
-}
-
-test "a bare file that only begins like one is measured, and curly quotes are text" with scenarios {
-  expected = """
-    measure         peak       at     limit  over for
-    loudness    -44.9 dB  0:01.13  -18.0 dB       0 s
-    sound jump    0.1 dB  0:01.13   12.0 dB       0 s
-    brightness     0 lux  0:00.00   900 lux       0 s
-    light jump     0 lux  0:00.00    40 lux       0 s
-
-    Nothing is over a limit.\n
-    """
-  with_tool(() => {
-    cue = `0:01 sound S1 song.raw level -40 "Mouse's song, “Good Morning”"`
-    write_show("{cue}\n0:10 end\n")
-    write_sound("song.raw", steady(:minus_6_db, 940ms), opening: "RIFF....wave")
-    expect run_command("measure show sounds") == CommandResult { stdout: expected }
-  })
-}
-
-test "birds in one scene don't get the music cut in another" with scenarios {
-  lines = """
-    allow sound-cut 6
-    0:00 sound S1 music.raw level -30 "Quiet music"
-    0:02 sound S2 bang.raw "Bang"\n
-    """
-  birds = List.filled_by(20, n => "0:20 sound B{n + 1} bang.raw level -60 \"Birds\"\n").join("")
-  expected = """
-    AS WRITTEN
-    measure        peak       at     limit  over for
-    loudness    -5.7 dB  0:02.09  -18.0 dB    1.09 s
-    sound jump  30.3 dB  0:02.09   60.0 dB       0 s
-    brightness    0 lux  0:00.00   900 lux       0 s
-    light jump    0 lux  0:00.00    40 lux       0 s
-
-       from       to  over in      peak  cues
-    0:02.00  0:03.09  loudness  -5.7 dB  S2
-
-    CHANGES
-    0:02.00  S2  bang.raw  level 0 -> -6 dB
-
-    AS REVISED
-    measure         peak       at     limit  over for
-    loudness    -11.5 dB  0:02.09  -18.0 dB    1.05 s
-    sound jump   24.5 dB  0:02.09   60.0 dB       0 s
-    brightness     0 lux  0:00.00   900 lux       0 s
-    light jump     0 lux  0:00.00    40 lux       0 s
-
-       from       to  over in       peak  cues
-    0:02.02  0:03.07  loudness  -11.5 dB  S2\n
-    """
-  with_tool(() => {
-    write_show("{lines}{birds}0:30 end\n", sound_jump: 60)
-    write_sound("music.raw", steady(:minus_6_db, 5s))
-    write_sound("bang.raw", steady(:minus_6_db, 1s))
-    expect run_command("plan show sounds out") == CommandResult { stdout: expected }
-  })
-}
-
-// The guide has no warnings, and the saved show has just the changes that are reported.
-fn expect_calm_plan(report_text: Str) {
-  expect_plan(report_text, "The beginning (from 0:00)\n  No surprises.")
-  (written, revised) = (show_reader.parse(saved("show")), show_reader.parse(saved("out/show.txt")))
-  expect report_text.contains("CHANGES\n{report.changes(written, revised)}\n")
-}
-
-test "music isn't changed if a crash's own changes will do" with scenarios {
-  lines = """
-    allow sound-cut 20
-    allow sound-fade 3
-    0:03 sound S1 music.raw level -18 fade 1 "Music"
-    0:03.5 sound S2 crash.raw level -3 "Crash"
-    0:10 end
-    """
-  expected = """
-    AS WRITTEN
-    measure        peak       at     limit  over for
-    loudness    -2.5 dB  0:03.79  -18.0 dB    0.39 s
-    sound jump  32.3 dB  0:03.59   12.0 dB    0.16 s
-    brightness    0 lux  0:00.00   900 lux       0 s
-    light jump    0 lux  0:00.00    40 lux       0 s
-
-       from       to  over in        peak  cues
-    0:03.50  0:03.66  sound jump  32.3 dB  S2
-    0:03.50  0:03.89  loudness    -2.5 dB  S2
-
-    CHANGES
-    0:03.50  S2  crash.raw  level -3 -> -23 dB, fade 0 -> 0.3 s
-
-    AS REVISED
-    measure         peak       at     limit  over for
-    loudness    -19.4 dB  0:03.79  -18.0 dB       0 s
-    sound jump   11.9 dB  0:03.67   12.0 dB       0 s
-    brightness     0 lux  0:00.00   900 lux       0 s
-    light jump     0 lux  0:00.00    40 lux       0 s
-
-    Nothing is over a limit.\n
-    """
-  with_tool(() => {
-    write_show(lines, room: -35)
-    write_sound("music.raw", steady(:minus_6_db, 6s))
-    write_sound("crash.raw", steady(:full_scale, 300ms))
-    expect_calm_plan(expected)
-  })
-}
-
-test "music that needs a longer fade doesn't keep a cut as well" with scenarios {
-  lines = """
-    allow sound-cut 20
-    allow sound-fade 3
-    0:03 sound S1 music.raw level -13 fade 1 "Music"
-    0:03.75 sound S2 crash.raw level -3 "Crash"
-    0:10 end
-    """
-  expected = """
-    AS WRITTEN
-    measure        peak       at     limit  over for
-    loudness    -2.0 dB  0:03.84  -18.0 dB    0.19 s
-    sound jump  25.4 dB  0:03.84   12.0 dB    0.13 s
-    brightness    0 lux  0:00.00   900 lux       0 s
-    light jump    0 lux  0:00.00    40 lux       0 s
-
-       from       to  over in        peak  cues
-    0:03.75  0:03.88  sound jump  25.4 dB  S2
-    0:03.75  0:03.94  loudness    -2.0 dB  S2
-
-    CHANGES
-    0:03.00  S1  music.raw  fade 1 -> 1.25 s
-    0:03.75  S2  crash.raw  level -3 -> -21 dB, fade 0 -> 0.1 s
-
-    AS REVISED
-    measure         peak       at     limit  over for
-    loudness    -18.1 dB  0:03.85  -18.0 dB       0 s
-    sound jump   11.2 dB  0:03.84   12.0 dB       0 s
-    brightness     0 lux  0:00.00   900 lux       0 s
-    light jump     0 lux  0:00.00    40 lux       0 s
-
-    Nothing is over a limit.\n
-    """
-  with_tool(() => {
-    write_show(lines, room: -35)
-    write_sound("music.raw", steady(:minus_6_db, 6s))
-    write_sound("crash.raw", steady(:full_scale, 100ms))
-    expect_calm_plan(expected)
-  })
-}
-
-test "dusk keeps its fade if night's longer one will do" with scenarios {
-  lines = """
-    allow light-cut 50
-    allow light-fade 4
-    lamp a 700 preset 60
-    lamp c 300 preset 100
-    0:01 light L1 c=30 fade 1 "Dusk"
-    0:02 light L2 a=0 "Night"
-    0:30 end
-    """
-  expected = """
-    AS WRITTEN
-    measure        peak       at     limit  over for
-    loudness     silent  0:00.00  -18.0 dB       0 s
-    sound jump   silent  0:00.00   12.0 dB       0 s
-    brightness  720 lux  0:00.00   900 lux       0 s
-    light jump  439 lux  0:02.00    40 lux     0.1 s
-
-       from       to  over in        peak  cues
-    0:02.00  0:02.10  light jump  439 lux  L2
-
-    CHANGES
-    0:02.00  L2  a  fade 0 -> 1.25 s
-
-    AS REVISED
-    measure        peak       at     limit  over for
-    loudness     silent  0:00.00  -18.0 dB       0 s
-    sound jump   silent  0:00.00   12.0 dB       0 s
-    brightness  720 lux  0:00.00   900 lux       0 s
-    light jump   34 lux  0:02.09    40 lux       0 s
-
-    Nothing is over a limit.\n
-    """
-  with_tool(() => {
-    write_show(lines, room: -35)
-    expect_calm_plan(expected)
   })
 }
