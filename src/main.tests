@@ -5,7 +5,7 @@ import server/scenarios {
   CommandResult, check_all_or_nothing, check_concurrent, read_file, run_command, start_command,
   write_file,
 }
-import ./end_to_end/machine { saved, write_sound }
+import ./end_to_end/machine { expect_plan, report_with_no_changes, saved, write_show, write_sound }
 import ./fixtures { file_of, heading }
 
 // Runs a scene on a machine that has the tool and no files.
@@ -113,6 +113,64 @@ test "planning a revised show changes nothing more" with scenarios {
     expect run_command("plan out/show.txt sounds again").stdout.contains("CHANGES\nNone.")
     expect saved("out/guide.txt").contains("A balloon pops")
     expect saved("again/guide.txt") == saved("out/guide.txt")
+  })
+}
+
+fn saved_plan(folder: Str) -> (Text, Text) {
+  (saved("{folder}/show.txt"), saved("{folder}/guide.txt"))
+}
+
+test "a plan that leaves a warning is saved the same again, and never over the first"
+    with scenarios {
+  lines = """
+    allow light-cut 20
+    lamp sun 1200
+    lamp aisle 20 preset 50 safety
+    0:01 light L1 sun=100 aisle=100/1 fade 5 "Noon"
+    0:10 end
+    """
+  before_revision = """
+    AS WRITTEN
+    measure         peak       at     limit  over for
+    loudness      silent  0:00.00  -18.0 dB       0 s
+    sound jump    silent  0:00.00   12.0 dB       0 s
+    brightness  1220 lux  0:05.99   900 lux    5.34 s
+    light jump    25 lux  0:01.09    40 lux       0 s
+
+       from       to  over in         peak  cues
+    0:04.66  0:10.00  brightness  1220 lux  L1
+
+    CHANGES
+    0:01.00  L1  sun  level 100 -> 80%\n
+    """
+  revised = """
+    measure        peak       at     limit  over for
+    loudness     silent  0:00.00  -18.0 dB       0 s
+    sound jump   silent  0:00.00   12.0 dB       0 s
+    brightness  980 lux  0:05.99   900 lux    4.42 s
+    light jump   21 lux  0:01.24    40 lux       0 s
+
+       from       to  over in        peak  cues
+    0:05.58  0:10.00  brightness  980 lux  L1\n
+    """
+  with_tool(() => {
+    write_show(lines)
+    expect_plan(
+      "{before_revision}\nAS REVISED\n{revised}",
+      "The beginning (from 0:00)\n  0:05 to 0:10  Bright light: Noon",
+    )
+    files = saved_plan("out")
+
+    expect run_command("plan out/show.txt sounds again")
+      == CommandResult { stdout: report_with_no_changes(revised) }
+    expect saved_plan("again") == files
+
+    expect run_command("plan show sounds out") == CommandResult {
+      exit_code: 3,
+      stderr: "gentler: can't make the folder out: it already exists\n",
+    }
+
+    expect saved_plan("out") == files
   })
 }
 

@@ -130,3 +130,26 @@ test "a very slow fade is too bright until it falls below half a lux, and no lon
     expect run_command("measure show sounds") == CommandResult { stdout: expected }
   })
 }
+
+test "a slow fade that takes over from a quick one is named for the bright stage" with scenarios {
+  lines = """
+    lamp a 1000
+    0:01 light L1 a=100 fade 3 "Dawn"
+    0:02 light L2 a=100 fade 40 "Slower"
+    0:45 end
+    """
+  expected = """
+    measure         peak       at     limit  over for
+    loudness      silent  0:00.00  -18.0 dB       0 s
+    sound jump    silent  0:00.00   12.0 dB       0 s
+    brightness  1000 lux  0:41.96   900 lux    8.98 s
+    light jump    34 lux  0:01.10    40 lux       0 s
+
+       from       to  over in         peak  cues
+    0:36.02  0:45.00  brightness  1000 lux  L2\n
+    """
+  with_tool(() => {
+    write_show(lines)
+    expect run_command("measure show sounds") == CommandResult { stdout: expected }
+  })
+}

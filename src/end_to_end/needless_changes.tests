@@ -1,16 +1,7 @@
 // A plan leaves alone the cues that don't need changing.
 import server/scenarios { CommandResult, run_command }
-import ../report
-import ../show_reader
 import ../main { with_tool }
-import ./machine { expect_plan, saved, steady, write_show, write_sound }
-
-// The guide has no warnings, and the saved show has just the changes that are reported.
-fn expect_calm_plan(report_text: Str) {
-  expect_plan(report_text, "The beginning (from 0:00)\n  No surprises.")
-  (written, revised) = (show_reader.parse(saved("show")), show_reader.parse(saved("out/show.txt")))
-  expect report_text.contains("CHANGES\n{report.changes(written, revised)}\n")
-}
+import ./machine { expect_calm_plan, steady, write_show, write_sound }
 
 test "music isn't changed if a crash's own changes will do" with scenarios {
   lines = """
@@ -168,5 +159,43 @@ test "birds in one scene don't get the music cut in another" with scenarios {
     write_sound("music.raw", steady(:minus_6_db, 5s))
     write_sound("bang.raw", steady(:minus_6_db, 1s))
     expect run_command("plan show sounds out") == CommandResult { stdout: expected }
+  })
+}
+
+test "two horns that are only too loud together are cut no further than they need" with scenarios {
+  lines = """
+    allow sound-cut 12
+    0:01 sound S1 horn.raw level -14 "First horn"
+    0:01 sound S2 horn.raw level -14 "Second horn"
+    0:05 end
+    """
+  expected = """
+    AS WRITTEN
+    measure         peak       at     limit  over for
+    loudness    -14.0 dB  0:01.09  -18.0 dB    1.03 s
+    sound jump   31.0 dB  0:01.09   60.0 dB       0 s
+    brightness     0 lux  0:00.00   900 lux       0 s
+    light jump     0 lux  0:00.00    40 lux       0 s
+
+       from       to  over in       peak  cues
+    0:01.03  0:02.06  loudness  -14.0 dB  S1
+
+    CHANGES
+    0:01.00  S1  horn.raw  level -14 -> -19 dB
+    0:01.00  S2  horn.raw  level -14 -> -18 dB
+
+    AS REVISED
+    measure         peak       at     limit  over for
+    loudness    -18.5 dB  0:01.09  -18.0 dB       0 s
+    sound jump   26.5 dB  0:01.09   60.0 dB       0 s
+    brightness     0 lux  0:00.00   900 lux       0 s
+    light jump     0 lux  0:00.00    40 lux       0 s
+
+    Nothing is over a limit.\n
+    """
+  with_tool(() => {
+    write_show(lines, sound_jump: 60)
+    write_sound("horn.raw", steady(:minus_6_db, 1s))
+    expect_calm_plan(expected)
   })
 }

@@ -7,7 +7,7 @@ import ../readings { Measure }
 import ../show_reader
 import ../shows { Show }
 import ../main { with_tool }
-import ./machine { saved, write_generated }
+import ./machine { expect_plan, report_with_no_changes, saved, write_generated, write_show }
 
 // Reads a time such as 4:05 or 1:04:05.
 fn moment_of(clock: Str) -> Int {
@@ -77,5 +77,41 @@ test "so does the guide with level and stop cues, and the saved show measures as
     expect_whole_guide(show, recordings)
     revised = run_command("measure out/show.txt sounds").stdout
     expect run_command("plan show sounds again").stdout.ends_with("\nAS REVISED\n{revised}")
+  })
+}
+
+test "a bright preset, a drop and a flash across the hour each get their warning" with scenarios {
+  lines = """
+    lamp work 1000 preset 100
+    lamp flash 500
+    0:05 light L1 work=20 "House lights out"
+    59:00 scene 2 "The storm"
+    59:59.9 light L2 flash=100 "Lightning"
+    1:00:00.2 light L3 flash=0 "Lightning"
+    1:00:05 end
+    """
+  measured = """
+    measure         peak       at     limit  over for
+    loudness      silent  0:00.00  -18.0 dB       0 s
+    sound jump    silent  0:00.00   12.0 dB       0 s
+    brightness  1000 lux  0:00.00   900 lux       5 s
+    light jump   800 lux  0:05.00    40 lux     0.3 s
+
+        from          to  over in         peak  cues
+     0:00.00     0:05.00  brightness  1000 lux
+     0:05.00     0:05.10  light jump   800 lux  L1
+    59:59.90  1:00:00.30  light jump   500 lux  L2\n
+    """
+  scenes = """
+    The beginning (from 0:00)
+      0:00 to 0:05  Bright light
+      0:05 to 0:06  Suddenly darker: House lights out
+
+    The storm (from 59:00)
+      59:59 to 1:00:01  Flashing light: Lightning
+    """
+  with_tool(() => {
+    write_show(lines)
+    expect_plan(report_with_no_changes(measured), scenes)
   })
 }
