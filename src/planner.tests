@@ -22,7 +22,10 @@ fn show_with(cues: [Str]) -> Show {
   show_of(cues.map(cue => "{cue} \"x\"\n").join("") + "0:10 end")
 }
 
-fn planned(show: Show, library: Library, room: Int = 1 << 20) -> Show {
+// The sketch of any show here fits in this.
+const ample_room = 1 << 20
+
+fn planned(show: Show, library: Library, room: Int = ample_room) -> Show {
   plan(show, Mixer(show, library), room).revised
 }
 
@@ -127,25 +130,29 @@ test "neither sound nor light is made worse overall" (_run: u8) {
     <= total_excess(plain.light(show), light.thresholds(show))
 }
 
-test "the plan is the one that a plain search finds" (_run: u8) {
-  show = any_show()
-  recordings = any_recordings(show.audio)
-  room = sim.one_of([1 << 20, 1 << 20, 300, 0])
+fn expect_plain_plan(show: Show, recordings: Recordings = Map(), room: Int = ample_room) {
   expect planned(show, library_of(recordings, show.audio), room)
     == plain_planner.plan(show, recordings)
 }
 
+// Room for all of the sketch, for some of it or for none.
+fn any_room() -> Int { sim.one_of([ample_room, ample_room, 300, 0]) }
+
+test "the plan is the one that a plain search finds" (_run: u8) {
+  show = any_show()
+  expect_plain_plan(show, any_recordings(show.audio), any_room())
+}
+
 test "so is the plan for a crossfade among other cues" (_run: u8) {
   show = with_crossfade(any_show())
-  recordings = any_recordings(show.audio)
-  expect planned(show, library_of(recordings, show.audio)) == plain_planner.plan(show, recordings)
+  expect_plain_plan(show, any_recordings(show.audio))
 }
 
 test "so is the plan for a stage that's within a hair of its limit" (_run: u8) {
   set_time_limit(120s)
   var show = any_near_half()
   show.allowance.light_cut = 100  // A lamp at 1% can't be cut by less.
-  expect planned(show, Library()) == plain_planner.plan(show, Map())
+  expect_plain_plan(show)
 }
 
 // Generates a run of fades that are each interrupted near their end, so that a change dies away
@@ -165,34 +172,43 @@ fn any_flicker() -> Show {
 
 test "so is the plan for a flicker" (_run: u8) {
   set_time_limit(120s)
-  show = any_flicker()
-  expect planned(show, Library()) == plain_planner.plan(show, Map())
+  expect_plain_plan(any_flicker())
 }
 
 test "so is the plan with level and stop cues" (_run: u8) {
   set_time_limit(120s)
   (show, recordings) = any_show_with_levels()
-  room = sim.one_of([1 << 20, 1 << 20, 300, 0])
-  expect planned(show, library_of(recordings, show.audio), room)
-    == plain_planner.plan(show, recordings)
+  expect_plain_plan(show, recordings, any_room())
 }
 
 test "so is the plan for level cues that are out of each other's reach" (_run: u8) {
   set_time_limit(120s)
   (show, recordings) = with_levels(any_large_show(:long_sounds))
-  expect planned(show, library_of(recordings, show.audio)) == plain_planner.plan(show, recordings)
+  expect_plain_plan(show, recordings)
 }
 
 test "so is the plan for sounds that are estimated in several pieces" (_run: u8) {
   set_time_limit(120s)
   (show, recordings) = any_large_show(:long_sounds)
-  expect planned(show, library_of(recordings, show.audio)) == plain_planner.plan(show, recordings)
+  expect_plain_plan(show, recordings)
 }
 
 test "so is the plan at a real rate" (_run: u8) {
   set_time_limit(120s)
   (show, recordings) = any_large_show(:real_rate)
-  expect planned(show, library_of(recordings, show.audio)) == plain_planner.plan(show, recordings)
+  expect_plain_plan(show, recordings)
+}
+
+test "an excess that's too large for a float to hold is planned as by a plain search" {
+  running_order = """
+    lamp sun 998000 preset 100
+    0:00 light L1 wash=100 "x"
+    0:55 light L2 wash=100 spot=10 "x"
+    1:00 end
+    """
+  var show = show_of(running_order)
+  (show.allowance.light_cut, show.allowance.light_fade) = (5, 50)
+  expect_plain_plan(show)
 }
 
 test "a long show gets the same plan when the sketch has to move along it" (_run: u8) {
@@ -219,18 +235,6 @@ test "a plan's findings are those of measuring each show by itself" (_run: u8) {
     expect Measure.all.all(measure => found.summary(measure).peak == expected.summary(measure).peak)
     expect report.measurements(measured, found) == report.measurements(measured, expected)
   }
-}
-
-test "an excess that's too large for a float to hold is planned as by a plain search" {
-  running_order = """
-    lamp sun 998000 preset 100
-    0:00 light L1 wash=100 "x"
-    0:55 light L2 wash=100 spot=10 "x"
-    1:00 end
-    """
-  var show = show_of(running_order)
-  (show.allowance.light_cut, show.allowance.light_fade) = (5, 50)
-  expect planned(show, Library()) == plain_planner.plan(show, Map())
 }
 
 // Generates a show with just a crossfade, which can be given up to two seconds but no cut.
