@@ -52,7 +52,7 @@ pub fn GapList.splice<T: Plain>(edit self, count: Size, replacements: [T]) {
   @items[@gap_end..@gap_end + replacements.size].copy_from(replacements)
 }
 
-test "it has the items that a plain list would" (steps: List<(u8, u8, List<u8>)>) {
+test "a gap list has the items that a plain list would" (steps: List<(u8, u8, List<u8>)>) {
   var list = GapList.of(List<u8>()), plain = List<u8>()
   for (position, size, replacements) in steps {
     at = position % (plain.size + 1)

@@ -23,7 +23,7 @@ fn expect_plain_excesses(show: shows.Show) {
 
 test "each line's excess is a plain scan's" (_run: u8) { expect_plain_excesses(any_show()) }
 
-test "so it is with the brightest lamps that a show may have" (_run: u8) {
+test "with the brightest lamps allowed, each line's excess is a plain scan's" (_run: u8) {
   var show = any_show()
   show.lamps[0].lux = max_lux - show.lamps[1..].sum(lamp => lamp.lux)
   expect_plain_excesses(show)

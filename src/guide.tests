@@ -118,7 +118,7 @@ test "the faintest click that's too loud is in the guide, and no fainter one" {
   expect not says_loud(guide_with_click(show, click_of(energy - 1)))
 }
 
-test "so is the faintest that's too far above the room, but not one 1% fainter" (_run: u8) {
+test "the faintest click that's too sudden is in the guide, but not one 1% fainter" (_run: u8) {
   var show = show_of(one_click)
   (show.audio.rate, show.room) = (sim.one_of([1900, 44_100, 48_000]), -2 - Sim.below(89))
   show.limits.sound_jump = 1 + Sim.below(-show.room - 1)

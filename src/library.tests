@@ -30,7 +30,7 @@ test "a file that changes is noticed" {
   expect library.check_unchanged() fails io.Error { reason: :changed, .. }
 }
 
-test "so is one that's removed, or replaced as an editor saves it" {
+test "a file that's removed, or replaced as an editor saves it, is noticed" {
   library = library_with(most_kept_open + 1)
   number = each(0, most_kept_open)
   if each(true, false) { io.save("./{number}.raw", "louder") } else { io.remove("./{number}.raw") }

@@ -11,7 +11,7 @@ fn readings_of(cues: [Str]) -> Readings {
   readings
 }
 
-test "the whole show, and any part of it, reads as a plain scan does" (_run: u8) {
+test "the light of a whole show, and of any part, reads as a plain scan does" (_run: u8) {
   show = any_show()
   expected = plain.light(show)
   expect lines.read(Rig(show).lines(), Span { start: 0, end: show.length }) == expected
@@ -48,7 +48,7 @@ test "800.5 lux reads the same, whichever lamps give it" {
   expect lines.read_levels(output, Span { start: 0, end: 1 }) == [801]
 }
 
-test "so does half a lux on the way up a fade, and on the way down" {
+test "half a lux rounds up, both on the way up a fade and on the way down" {
   readings = readings_of(["0:00 light L1 spot=10 fade 10", "0:10 light L2 spot=0 fade 10"])
   expect (readings.level[994], readings.level[1004]) == (120, 120)
 }
@@ -112,11 +112,11 @@ test "slow fades that all but cancel read as a plain scan does, even if interrup
     """))
 }
 
-test "so does a sum that's half a lux, or as near to it as its fades allow" (_run: u8) {
+test "a sum at half a lux, or as near as its fades allow, reads as a plain scan does" (_run: u8) {
   expect_plain_readings(any_near_half())
 }
 
-test "so do round numbers, which often come to half a lux" (_run: u8) {
+test "round numbers, which often come to half a lux, read as a plain scan does" (_run: u8) {
   var show = any_show()
   for edit lamp in show.lamps { lamp.lux = sim.one_of([1, 25, 100, 250]) }
   for edit cue in show.cues {

@@ -26,7 +26,7 @@ fn readings_of(cues: Str) -> Readings {
 const bang = "0:01 sound S1 bang.raw \"Bang\"\n"
 const bang_energy = 30 * 16_384 * 16_384
 
-test "the whole show, and any part of it, reads as a plain scan does" (_run: u8) {
+test "the sound of a whole show, and of any part, reads as a plain scan does" (_run: u8) {
   show = any_show()
   recordings = any_recordings(show.audio)
   library = library_of(recordings, show.audio)
@@ -39,7 +39,7 @@ test "the whole show, and any part of it, reads as a plain scan does" (_run: u8)
   expect read(show, mixer, span).jump == expected.jump[span.start..span.end]
 }
 
-test "so does every moment of a show with level and stop cues" (_run: u8) {
+test "the sound of a show with level and stop cues reads as a plain scan does" (_run: u8) {
   (show, recordings) = any_show_with_levels()
   library = library_of(recordings, show.audio)
   expect read(show, Mixer(show, library), Span { start: 0, end: show.length })

@@ -43,7 +43,7 @@ test "the widest moment can be at full scale" {
   expect_plain_energy(sounds, List<Gain>.filled(sounds.size, i32(each(65_534, 65_535, 65_536))))
 }
 
-test "so can the most sounds that may play at once" {
+test "the most sounds that may play at once can all be at full scale" {
   sounds = List.filled(max_at_once, List.filled(15_360, i16(each(-32_768, 32_767))))
   expect_plain_energy(sounds, List<Gain>.filled(sounds.size, full_gain))
 }

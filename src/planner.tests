@@ -143,12 +143,12 @@ test "the plan is the one that a plain search finds" (_run: u8) {
   expect_plain_plan(show, any_recordings(show.audio), any_room())
 }
 
-test "so is the plan for a crossfade among other cues" (_run: u8) {
+test "the plan for a crossfade among other cues is a plain search's" (_run: u8) {
   show = with_crossfade(any_show())
   expect_plain_plan(show, any_recordings(show.audio))
 }
 
-test "so is the plan for a stage that's within a hair of its limit" (_run: u8) {
+test "the plan for a stage that's within a hair of its limit is a plain search's" (_run: u8) {
   set_time_limit(120s)
   var show = any_near_half()
   show.allowance.light_cut = 100  // A lamp at 1% can't be cut by less.
@@ -170,30 +170,30 @@ fn any_flicker() -> Show {
   show
 }
 
-test "so is the plan for a flicker" (_run: u8) {
+test "the plan for a flicker is a plain search's" (_run: u8) {
   set_time_limit(120s)
   expect_plain_plan(any_flicker())
 }
 
-test "so is the plan with level and stop cues" (_run: u8) {
+test "the plan for level and stop cues is a plain search's" (_run: u8) {
   set_time_limit(120s)
   (show, recordings) = any_show_with_levels()
   expect_plain_plan(show, recordings, any_room())
 }
 
-test "so is the plan for level cues that are out of each other's reach" (_run: u8) {
+test "the plan for level cues out of each other's reach is a plain search's" (_run: u8) {
   set_time_limit(120s)
   (show, recordings) = with_levels(any_large_show(:long_sounds))
   expect_plain_plan(show, recordings)
 }
 
-test "so is the plan for sounds that are estimated in several pieces" (_run: u8) {
+test "the plan for sounds that are estimated in several pieces is a plain search's" (_run: u8) {
   set_time_limit(120s)
   (show, recordings) = any_large_show(:long_sounds)
   expect_plain_plan(show, recordings)
 }
 
-test "so is the plan at a real rate" (_run: u8) {
+test "the plan for a show at a real rate is a plain search's" (_run: u8) {
   set_time_limit(120s)
   (show, recordings) = any_large_show(:real_rate)
   expect_plain_plan(show, recordings)
@@ -369,7 +369,7 @@ test "putting back any cue's level, fade or both takes some moment further over"
   expect_no_needless_change(show, recordings)
 }
 
-test "so it does in a crossfade among other cues" (_run: u8) {
+test "no change could be put back in a crossfade among other cues" (_run: u8) {
   set_time_limit(120s)
   show = with_crossfade(any_show())
   expect_no_needless_change(show, any_recordings(show.audio))
@@ -391,7 +391,7 @@ fn any_interrupted_calm() -> (Show, Recordings) {
   (show, Map.of_pairs([("music.raw", music), ("crash.raw", crash)]))
 }
 
-test "so it does where a harsh cue comes in on a gentle one" (_run: u8) {
+test "no change could be put back where a harsh cue comes in on a gentle one" (_run: u8) {
   set_time_limit(120s)
   (show, recordings) = any_interrupted_calm()
   expect_no_needless_change(show, recordings)

@@ -6,7 +6,7 @@ test "a show reads back as it was written" (_run: u8) {
   expect show_reader.parse(write(show)) == show
 }
 
-test "so do its level and stop cues" (_run: u8) {
+test "a show's level and stop cues read back as they were written" (_run: u8) {
   (show, _) = any_show_with_levels()
   expect show_reader.parse(write(show)) == show
 }

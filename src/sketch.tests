@@ -122,7 +122,7 @@ test "the loudest cue is the first with the highest level in a plain scan of it 
   expect_loudest_named(show, any_recordings(show.audio))
 }
 
-test "it's the cue that started the sound, whichever has turned it up" (_run: u8) {
+test "the loudest cue is the one that started the sound, whichever turned it up" (_run: u8) {
   (show, recordings) = any_show_with_levels()
   expect_loudest_named(show, recordings)
 }

@@ -42,22 +42,22 @@ test "a show's peaks and surprises are a plain scan's" (_run: u8) {
   expect_plain_findings(show, any_recordings(show.audio))
 }
 
-test "so are those of a show with level and stop cues" (_run: u8) {
+test "with level and stop cues, the peaks and surprises are a plain scan's" (_run: u8) {
   (show, recordings) = any_show_with_levels()
   expect_plain_findings(show, recordings)
 }
 
-test "so are those of a show with many pieces" (_run: u8) {
+test "in a show with many pieces, the peaks and surprises are a plain scan's" (_run: u8) {
   (show, recordings) = any_large_show(:long_show)
   expect_plain_findings(show, recordings)
 }
 
-test "so are those of a show at a real rate" (_run: u8) {
+test "at a real rate, the peaks and surprises are a plain scan's" (_run: u8) {
   (show, recordings) = any_large_show(:real_rate)
   expect_plain_findings(show, recordings)
 }
 
-test "so are those of a long show with level and stop cues, or one at a real rate" (_run: u8) {
+test "in a large show with level cues, the peaks and surprises are a plain scan's" (_run: u8) {
   (show, recordings) = with_levels(any_large_show(sim.one_of(fixtures.Scale.all)))
   expect_plain_findings(show, recordings)
 }
@@ -165,7 +165,7 @@ test "the first cue that's named for a sudden sound has risen as much as any" (_
   expect_most_risen_named(show, recordings)
 }
 
-test "it's the cue that started the sound, whichever has turned it up" (_run: u8) {
+test "a sudden sound is named for the cue that started it, whichever turned it up" (_run: u8) {
   (show, recordings) = with_levels(any_show_with_bed())
   expect_most_risen_named(show, recordings)
 }

@@ -28,7 +28,8 @@ test "a WAV file with a bare file's name isn't measured as bare samples" with sc
   })
 }
 
-test "a bare file that only begins like one is measured, and curly quotes are text" with scenarios {
+test "a bare file that only begins like a WAV is measured, and curly quotes are text"
+    with scenarios {
   expected = """
     measure         peak       at     limit  over for
     loudness    -44.9 dB  0:01.13  -18.0 dB       0 s

@@ -64,12 +64,12 @@ test "the guide has every moment that a plain scan of the saved show finds" (_ru
   with_tool(() => expect_whole_guide(show, recordings))
 }
 
-test "so does the guide to a long show, or one at a real rate" (_run: u8) with scenarios {
+test "the guide to a long show, or one at a real rate, misses no moment" (_run: u8) with scenarios {
   (show, recordings) = any_large_show(sim.one_of([:long_show, :real_rate]))
   with_tool(() => expect_whole_guide(show, recordings))
 }
 
-test "so does the guide with level and stop cues, and the saved show measures as reported" (
+test "with level and stop cues, the guide misses no moment and the saved show measures as reported" (
   _run: u8,
 ) with scenarios {
   (show, recordings) = any_show_with_levels()
