@@ -5,13 +5,15 @@ import big { Integer }
 // rounded away.
 pub const millionths_per_lux = 1_000_000
 
+pub type Millionths = Int
+
 // What the lamps whose fades have one length give at first, and gain each moment. Both are in
 // millionths of a lux, and have yet to be divided by that length.
 type Term { initial: i128 = 0, slope: Int = 0 }
 
-// The sum from the moment `start` until `end`, when some lamp next turns. `steady` has an extra
+// The sum from the moment `start` until `end`, when some fade starts or ends. `steady` has an extra
 // half lux, so that the sum can be rounded down. The `terms` are by their fades' lengths.
-pub type ExactSum { start: Int, pub readonly end: Int, steady: Int, terms: Map<Int, Term> }
+pub type ExactSum { start: Int, pub readonly end: Int, steady: Millionths, terms: Map<Int, Term> }
 
 pub fn ExactSum.new(start: Int, end: Int) -> ExactSum {
   ExactSum { start, end, steady: millionths_per_lux / 2, terms: Map() }
@@ -19,7 +21,14 @@ pub fn ExactSum.new(start: Int, end: Int) -> ExactSum {
 
 // Adds a lamp whose fade has taken `steps` of its steps by `start`, and which next has a cue at
 // the moment `stop`.
-pub inline fn ExactSum.add(edit self, from: Int, to: Int, fade: Int, steps: Int, stop: Int) {
+pub inline fn ExactSum.add(
+  edit self,
+  from: Millionths,
+  to: Millionths,
+  fade: Int,
+  steps: Int,
+  stop: Int,
+) {
   @end = min(@end, stop)
   if steps >= fade {
     @steady += to

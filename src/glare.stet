@@ -1,5 +1,5 @@
 // Works out how far a line of light is over the limits, mostly without visiting its moments.
-import ./lines { Line, distance, fraction_bits, lane_lux, max_output, nearest_lux, whole_lux }
+import ./lines { Line, distance, line_fraction_bits, lane_lux, max_output, nearest_lux, whole_lux }
 import ./readings { Thresholds }
 import ./shows { max_lux }
 import ./timeline { longest_show, tenth }
@@ -152,7 +152,7 @@ inline fn opening_jumps(recent: Row, first: Row, count: i32, limit: i32) -> Int 
 // Along one line, rounding leaves each jump at `least` or one more. Their sum telescopes to the
 // difference between the line's two ends, which tells how many there are of each.
 inline fn later_jumps(line: Line, first: Row, last: Row, limit: Int) -> Int {
-  least = (tenth * line.slope.abs()) >> fraction_bits
+  least = (tenth * line.slope.abs()) >> line_fraction_bits
   if least < limit { return 0 }
   var rise = 0
   for k in 0..tenth { rise += Int(last[lanes - tenth + k]) - first[k] }

@@ -1,28 +1,44 @@
-// Plays a show's light cues.
-import ./courses { Change, Course, Fade, Turn }
-import ./exact_sum { ExactSum, millionths_per_lux }
-import ./lines { Line, fraction_bits }
+// Plays a show's light cues. This is the whole way from the cues to the readings:
+//
+// 1. Each move becomes a `Ramp` of its lamp, in `Millionths` of a lux, which hold any written level
+//    exactly. The ramps are the truth that the later steps have to match.
+// 2. `Rig.courses` adds up the ramps as straight courses, in `CourseUnits` of 2^-96 lux
+//    (courses.stet). Their slopes are rounded, but so finely that a day's fade hardly drifts.
+// 3. `Rig.lines` traces the courses as lines, in `LineUnits` of 2^-32 lux, which fit in vector
+//    lanes (tracing.stet). Where a line comes too near half a lux to be sure which way it rounds,
+//    the ramps are added up as exact fractions (exact_sum.stet).
+// 4. `lines.read` rounds the lines to whole lux, which gives each moment's brightness and jump.
+import ./courses { Change, Course, Fade, Corner }
+import ./exact_sum { ExactSum, Millionths, millionths_per_lux }
+import ./lines { Line, LineUnits, line_fraction_bits }
 import ./readings { Thresholds }
 import ./shows { Move, Percent, Show }
 import ./timeline { Span, tenth }
 import ./tracing
 
-// One lamp's straight fade, which rules the lamp until its next ramp starts. `from` and `to` are in
-// millionths of a lux. `next_finished` is the number of the lamp's next ramp that gets all the way
-// to its level. No revision changes that, since a lengthened fade ends by the next cue.
-type Ramp { start: i32, stop: i32, fade: i32, next_finished: u32 = 0, from: Int, to: Int }
+// One lamp's straight fade, which rules the lamp until its next ramp starts. `next_finished` is the
+// number of the lamp's next ramp that gets all the way to its level. No revision changes that,
+// since a lengthened fade ends by the next cue.
+type Ramp {
+  start: i32,
+  stop: i32,
+  fade: i32,
+  next_finished: u32 = 0,
+  from: Millionths,
+  to: Millionths,
+}
 
 fn Ramp.end(self) -> Int { Int(@start) + @fade }
 
 fn Ramp.is_finished(self) -> Bool { @end() <= @stop }
 
 // Where the next ramp takes over from. This is the only place where a lamp's level is rounded.
-inline fn Ramp.last_level(self) -> Int {
+inline fn Ramp.last_level(self) -> Millionths {
   if @is_finished() { return @to }
   @from + ((@to - @from) * (@stop - @start)).ceil_div(@fade)  // A day at `max_lux` just fits.
 }
 
-inline fn Ramp.fade_between(self, from: Int, to: Int) -> Fade {
+inline fn Ramp.fade_between(self, from: Millionths, to: Millionths) -> Fade {
   arrival = (@end() - 1).clamp(@start, @stop)
   Fade { start: @start, length: @fade, arrival, from, to }
 }
@@ -44,12 +60,12 @@ inline fn swap_ramp(edit change: Change, was: Ramp, now: Ramp) {
 type Track { lux: Int, ramps: List<Ramp> }
 
 // Which of a lamp's ramps a move is.
-data Place { lamp: u32, ramp: u32 }
+data RampId { lamp: u32, ramp: u32 }
 
-// `places` has those of each cue's moves.
-pub type Rig { tracks: List<Track>, places: List<List<Place>>, length: Int }
+// For each cue, `cue_ramps` has the ramps of its moves.
+pub type Rig { tracks: List<Track>, cue_ramps: List<List<RampId>>, length: Int }
 
-fn millionths(lux: Int, level: Percent) -> Int { lux * level * (millionths_per_lux / 100) }
+fn millionths(lux: Int, level: Percent) -> Millionths { lux * level * (millionths_per_lux / 100) }
 
 pub fn thresholds(show: Show) -> Thresholds {
   Thresholds { level: show.limits.brightness, jump: show.limits.light_jump }
@@ -63,8 +79,8 @@ pub fn Rig.new(show: Show) -> Rig {
     Track { lux: lamp.lux, ramps: [Ramp { ..dark, from: preset, to: preset }] }
   })
 
-  places = List.filled_by(show.cues.size, index => {
-    :light(moves) = show.cues[index].action else return List<Place>()
+  cue_ramps = List.filled_by(show.cues.size, index => {
+    :light(moves) = show.cues[index].action else return List<RampId>()
     blank = Ramp { ..dark, start: i32(show.cues[index].at) }
     moves.map(move => {
       edit track = tracks[move.lamp]
@@ -72,12 +88,12 @@ pub fn Rig.new(show: Show) -> Rig {
       previous.stop = blank.start
       (from, to) = (previous.last_level(), millionths(track.lux, move.level))
       track.ramps.push(Ramp { ..blank, from, to, fade: i32(move.fade) })
-      Place { lamp: u32(move.lamp), ramp: u32(track.ramps.size - 1) }
+      RampId { lamp: u32(move.lamp), ramp: u32(track.ramps.size - 1) }
     })
   })
 
   for edit track in tracks { link_to_finished(edit track.ramps) }
-  Rig { tracks, places, length: show.length }
+  Rig { tracks, cue_ramps, length: show.length }
 }
 
 fn link_to_finished(edit ramps: [Ramp]) {
@@ -92,8 +108,8 @@ fn link_to_finished(edit ramps: [Ramp]) {
 pub fn Rig.courses(self) -> List<Course> {
   var change = Change(), sum = List<Course>()
   for track in @tracks { light_up(edit change, track.ramps[0]) }
-  for places in @places {
-    for place in places { light_up(edit change, @tracks[place.lamp].ramps[place.ramp]) }
+  for ids in @cue_ramps {
+    for id in ids { light_up(edit change, @tracks[id.lamp].ramps[id.ramp]) }
   }
 
   courses.apply(
@@ -120,8 +136,8 @@ pub fn Rig.bookmarks(self) -> Bookmarks { List.filled(@tracks.size, 0) }
 pub fn Rig.sum_from(self, moment: Int, proposal: Proposal, edit bookmarks: Bookmarks) -> ExactSum {
   var ramps =
     List.filled_by(@tracks.size, lamp => @tracks[lamp].ramp_at(moment, edit bookmarks[lamp]))
-  for (place, ramp) in proposal.ramps {
-    if ramp.start <= moment < ramp.stop { ramps[place.lamp] = ramp }
+  for (id, ramp) in proposal.ramps {
+    if ramp.start <= moment < ramp.stop { ramps[id.lamp] = ramp }
   }
 
   var sum = ExactSum(moment, @length)
@@ -146,9 +162,9 @@ fn light_up(edit change: Change, ramp: Ramp) {
 // before left the lamp, so a change carries on until a later ramp gets all the way to its level.
 pub fn Rig.end_of_effect(self, cue: Int) -> Int {
   var end = 0
-  for place in @places[cue] {
-    ramps = @tracks[place.lamp].ramps[..]
-    arrived = ramps.get(ramps[place.ramp].next_finished) else return @length
+  for id in @cue_ramps[cue] {
+    ramps = @tracks[id.lamp].ramps[..]
+    arrived = ramps.get(ramps[id.ramp].next_finished) else return @length
     end = max(end, arrived.end())
   }
 
@@ -156,7 +172,7 @@ pub fn Rig.end_of_effect(self, cue: Int) -> Int {
 }
 
 // A change to some cues that the rig hasn't yet taken on. It changes nothing from the moment `end`.
-pub type Proposal { ramps: List<(Place, Ramp)>, change: Change, pub readonly end: Int = 0 }
+pub type Proposal { ramps: List<(RampId, Ramp)>, change: Change, pub readonly end: Int = 0 }
 
 pub fn Proposal.new() -> Proposal { Proposal { ramps: [], change: Change() } }
 
@@ -168,25 +184,25 @@ pub fn Proposal.clear(edit self) {
 
 pub fn Proposal.is_empty(self) -> Bool { @ramps.is_empty() }
 
-pub fn Proposal.turns(edit self) -> edit [Turn] { @change.finish() }
+pub fn Proposal.corners(edit self) -> edit [Corner] { @change.finish() }
 
 // Adds to `proposal` the change to a cue's moves that `revise` gives, from a move's number and the
 // time until its lamp's next cue or the show's end. A proposal may change each lamp only once.
 pub fn Rig.propose(self, cue: Int, edit proposal: Proposal, revise: fn(Int, Int) -> Move) {
-  for number, first in @places[cue] {
+  for number, first in @cue_ramps[cue] {
     track = @tracks[first.lamp]
-    var place = first, was = track.ramps[place.ramp]
+    var id = first, was = track.ramps[id.ramp]
     move = revise(number, was.stop - was.start)
     var now = Ramp { ..was, to: millionths(track.lux, move.level), fade: i32(move.fade) }
     if now.to == was.to and now.fade == was.fade { continue }
     loop {
       swap_ramp(edit proposal.change, was, now)
-      proposal.ramps.push((place, now))
+      proposal.ramps.push((id, now))
       end = if now.to == was.to { min(max(was.end(), now.end()), now.stop) } else { now.stop }
       proposal.end = max(proposal.end, end)
-      place.ramp += 1
+      id.ramp += 1
       from = now.last_level()
-      was = track.ramps.get(place.ramp) else break
+      was = track.ramps.get(id.ramp) else break
       if from == was.from { break }
       now = Ramp { ..was, from }
     }
@@ -194,7 +210,7 @@ pub fn Rig.propose(self, cue: Int, edit proposal: Proposal, revise: fn(Int, Int)
 }
 
 pub fn Rig.accept(edit self, proposal: Proposal) {
-  for (place, ramp) in proposal.ramps { @tracks[place.lamp].ramps[place.ramp] = ramp }
+  for (id, ramp) in proposal.ramps { @tracks[id.lamp].ramps[id.ramp] = ramp }
 }
 
 // A change in the stage's light, from the moment `since` to one at most a tenth of a second later.
@@ -215,21 +231,22 @@ pub fn Swing.rise(sum: [Line], until: Int) -> Swing {
 }
 
 // A ramp in a line's units, with a rounded slope. It only ranks causes, and gives no reading.
-type RoughRamp { ramp: Ramp, from: Int }
+type RoughRamp { ramp: Ramp, from: LineUnits }
 
-fn rough_output(level: Int) -> Int {
-  level.mul_div(1 << fraction_bits, millionths_per_lux, :ceiling) else panic("a lamp's output fits")
+fn rough_output(level: Millionths) -> LineUnits {
+  level.mul_div(1 << line_fraction_bits, millionths_per_lux, :ceiling)
+    else panic("a lamp's output fits")
 }
 
 // How far a ramp has taken its lamp by a moment. A rise's first step has its slope's remainder.
-fn RoughRamp.progress(self, moment: Int) -> Int {
+fn RoughRamp.progress(self, moment: Int) -> LineUnits {
   Ramp { start, stop, fade, to, .. } = @ramp
   if moment < start { return 0 }
   (whole, steps) = (rough_output(to) - @from, min(moment + 1, Int(stop)) - start)
   if steps >= fade { whole } else { max(whole % fade, 0) + whole / fade * steps }
 }
 
-fn RoughRamp.share_of(self, swing: Swing) -> Int {
+fn RoughRamp.share_of(self, swing: Swing) -> LineUnits {
   rise = @progress(swing.until) - @progress(swing.since)
   if swing.is_rise { rise } else { -rise }
 }
@@ -240,10 +257,10 @@ pub fn Rig.causes(self, swings: [Swing]) -> List<Int?> {
 
   var cues = List<Int?>.filled(swings.size, none), largest = List.filled(swings.size, 0)
   var outputs = @tracks.map(track => rough_output(track.ramps[0].to))
-  for cue, places in @places {
-    ramps = places.map(place => {
-      rough = RoughRamp { ramp: @tracks[place.lamp].ramps[place.ramp], from: outputs[place.lamp] }
-      outputs[place.lamp] += rough.progress(@length)
+  for cue, ids in @cue_ramps {
+    ramps = ids.map(id => {
+      rough = RoughRamp { ramp: @tracks[id.lamp].ramps[id.ramp], from: outputs[id.lamp] }
+      outputs[id.lamp] += rough.progress(@length)
       rough
     })
 
@@ -259,7 +276,7 @@ pub fn Rig.causes(self, swings: [Swing]) -> List<Int?> {
 }
 
 // The ramps' combined share of each swing, up to the last one that they can have a part in.
-fn shares_of(ramps: [RoughRamp], swings: [Swing]) -> List<Int> {
+fn shares_of(ramps: [RoughRamp], swings: [Swing]) -> List<LineUnits> {
   var shares = List<Int>()
   for rough in ramps {
     for index, swing in swings {

@@ -93,7 +93,7 @@ pub LightDesk is Desk {
     @footprint_end = max(@footprint_end, changed.end)
     bent = @courses.count_ahead(course => course.start < changed.end)
     count = @count_before(@courses.ahead()[bent - 1].end)
-    courses.apply(@courses.ahead()[..bent], @proposal.turns(), edit @new_courses)
+    courses.apply(@courses.ahead()[..bent], @proposal.corners(), edit @new_courses)
     tracing.trace(
       @new_courses,
       edit @new_lines,

@@ -4,20 +4,22 @@ import ./readings { Readings }
 import ./shows { max_lux }
 import ./timeline { Span, tenth }
 
-// An output is in lux, with this many bits after the binary point.
-pub const fraction_bits = 32
+pub const line_fraction_bits = 32
+
+// Lux, with that many bits after the binary point.
+pub type LineUnits = Int
 
 // The highest output that rounds to `max_lux`.
-pub const max_output = (max_lux << fraction_bits) + (1 << (fraction_bits - 1)) - 1
+pub const max_output = (max_lux << line_fraction_bits) + (1 << (line_fraction_bits - 1)) - 1
 
-pub inline fn whole_lux(output: Int) -> Int {
-  (output + (1 << (fraction_bits - 1))) >> fraction_bits
+pub inline fn whole_lux(output: LineUnits) -> Int {
+  (output + (1 << (line_fraction_bits - 1))) >> line_fraction_bits
 }
 
 // The output is `initial` at the moment `start`, and changes by `slope` each moment until `end`.
-pub data Line { start: Int, end: Int, initial: Int, slope: Int }
+pub data Line { start: Int, end: Int, initial: LineUnits, slope: LineUnits }
 
-pub fn Line.output_at(self, moment: Int) -> Int { @initial + @slope * (moment - @start) }
+pub fn Line.output_at(self, moment: Int) -> LineUnits { @initial + @slope * (moment - @start) }
 
 // Each line starts where the one before it ends.
 pub fn are_joined(lines: [Line]) -> Bool {
@@ -119,7 +121,7 @@ pub fn brightness(lines: [Line], span: Span) -> List<i32> {
 pub inline fn lane_lux(output: Int) -> i32 {
   claim if -(1 << 62) <= output <= 1 << 62 { result == nearest_lux(output) }
 
-  i32.wrap(u64.wrap(output +% (1 << (fraction_bits - 1))) >> fraction_bits)
+  i32.wrap(u64.wrap(output +% (1 << (line_fraction_bits - 1))) >> line_fraction_bits)
 }
 
 simd fn draw(edit levels: [i32], initial: Int, slope: Int) {

@@ -1,7 +1,7 @@
 // Turns courses into lines that round to the exact brightness at every moment.
 import ./courses { Course }
 import ./exact_sum { ExactSum }
-import ./lines { Line, fraction_bits, whole_lux }
+import ./lines { Line, line_fraction_bits, whole_lux }
 
 // Makes `traced` the lines for these courses, each of which gets one or more. `sum_from` is only
 // asked about moments that are very close to half a lux.
@@ -31,19 +31,19 @@ simd fn trace_with_doubts(course: Course, edit traced: List<Line>, sum_from: fn(
     }
 
     if sum.end <= doubt { sum = sum_from(doubt) }
-    if sum.is_coarser_than((1 << fraction_bits) / surplus(line.end - line.start)) {
+    if sum.is_coarser_than((1 << line_fraction_bits) / surplus(line.end - line.start)) {
       start = min(sum.end, course.end)
       traced.push(Line { ..line, end: start })
     } else {
       (level, end) = sum.level_from(doubt)
       start = min(end, course.end)
       if doubt > line.start { traced.push(Line { ..line, end: doubt }) }
-      traced.push(Line { start: doubt, end: start, initial: level << fraction_bits, slope: 0 })
+      traced.push(Line { start: doubt, end: start, initial: level << line_fraction_bits, slope: 0 })
     }
   }
 }
 
-const extra_bits = courses.fraction_bits - fraction_bits
+const extra_bits = courses.course_fraction_bits - line_fraction_bits
 
 // The rest of a course, as a line that's never below the exact sum. In a line's units, the course
 // is within 1 of that sum, and the shift loses less than 1.
@@ -60,7 +60,7 @@ inline fn first_doubt(line: Line) -> Int? {
   (size, last) = (line.end - line.start, line.output_at(line.end - 1))
   (lowest, highest) = (min(line.initial, last) - surplus(size), max(line.initial, last))
   if whole_lux(lowest) == whole_lux(highest) { return none }
-  over_half = u32.wrap(line.initial + (1 << (fraction_bits - 1)))
+  over_half = u32.wrap(line.initial + (1 << (line_fraction_bits - 1)))
   clear = count_clear(over_half, u32.wrap(line.slope), size)
   if clear < size { line.start + clear } else { none }
 }
@@ -68,7 +68,7 @@ inline fn first_doubt(line: Line) -> Int? {
 const lanes = 16
 
 // Counts the moments, at least up to `size`, until a line is over a half by less than its surplus.
-// A u32 has just the `fraction_bits`, so whole lux are meant to wrap away.
+// A u32 has just the `line_fraction_bits`, so whole lux are meant to wrap away.
 inline fn count_clear(over_half: u32, slope: u32, size: Int) -> Int {
   var overs = [u32(0); lanes], surpluses = [u32(0); lanes]
   for k in 0..lanes { overs[k] = over_half +% slope *% u32(k) }
