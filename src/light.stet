@@ -8,18 +8,18 @@
 //    lanes (tracing.stet). Where a line comes too near half a lux to be sure which way it rounds,
 //    the ramps are added up as exact fractions (exact_sum.stet).
 // 4. `lines.read` rounds the lines to whole lux, which gives each moment's brightness and jump.
-import ./courses { Change, Course, Fade, Corner }
+import ./courses { Change, Corner, Course, Fade }
 import ./exact_sum { ExactSum, Millionths, millionths_per_lux }
-import ./lines { Line, LineUnits, line_fraction_bits }
+import ./lines { Line }
 import ./readings { Thresholds }
 import ./shows { Move, Percent, Show }
-import ./timeline { Span, tenth }
+import ./timeline { tenth }
 import ./tracing
 
 // One lamp's straight fade, which rules the lamp until its next ramp starts. `next_finished` is the
 // number of the lamp's next ramp that gets all the way to its level. No revision changes that,
 // since a lengthened fade ends by the next cue.
-type Ramp {
+pub data Ramp {
   start: i32,
   stop: i32,
   fade: i32,
@@ -28,7 +28,7 @@ type Ramp {
   to: Millionths,
 }
 
-fn Ramp.end(self) -> Int { Int(@start) + @fade }
+pub fn Ramp.end(self) -> Int { Int(@start) + @fade }
 
 fn Ramp.is_finished(self) -> Bool { @end() <= @stop }
 
@@ -57,13 +57,17 @@ inline fn swap_ramp(edit change: Change, was: Ramp, now: Ramp) {
 }
 
 // All that one lamp does, in order of time, beginning with its preset.
-type Track { lux: Int, ramps: List<Ramp> }
+pub data Track { lux: Int, ramps: List<Ramp> }
 
 // Which of a lamp's ramps a move is.
-data RampId { lamp: u32, ramp: u32 }
+pub data RampId { lamp: u32, ramp: u32 }
 
 // For each cue, `cue_ramps` has the ramps of its moves.
-pub type Rig { tracks: List<Track>, cue_ramps: List<List<RampId>>, length: Int }
+pub type Rig {
+  pub readonly tracks: List<Track>,
+  pub readonly cue_ramps: List<List<RampId>>,
+  pub readonly length: Int,
+}
 
 fn millionths(lux: Int, level: Percent) -> Millionths { lux * level * (millionths_per_lux / 100) }
 
@@ -211,80 +215,4 @@ pub fn Rig.propose(self, cue: Int, edit proposal: Proposal, revise: fn(Int, Int)
 
 pub fn Rig.accept(edit self, proposal: Proposal) {
   for (id, ramp) in proposal.ramps { @tracks[id.lamp].ramps[id.ramp] = ramp }
-}
-
-// A change in the stage's light, from the moment `since` to one at most a tenth of a second later.
-pub type Swing { since: Int, until: Int, is_rise: Bool }
-
-// The swing that a moment's jump measures.
-pub fn Swing.widest(sum: [Line], until: Int) -> Swing {
-  levels = lines.brightness(sum, Span { start: until - tenth, end: until + 1 })
-  at = levels[..tenth].find_max_by(level => (levels[tenth] - level).abs()) else panic("it has ten")
-  Swing { since: until - tenth + at, until, is_rise: levels[tenth] > levels[at] }
-}
-
-// The rise to a moment from the darkest in the tenth of a second before.
-pub fn Swing.rise(sum: [Line], until: Int) -> Swing {
-  levels = lines.brightness(sum, Span { start: until - tenth, end: until })
-  at = levels.find_min_by(level => level) else panic("it has ten")
-  Swing { since: until - tenth + at, until, is_rise: true }
-}
-
-// A ramp in a line's units, with a rounded slope. It only ranks causes, and gives no reading.
-type RoughRamp { ramp: Ramp, from: LineUnits }
-
-fn rough_output(level: Millionths) -> LineUnits {
-  level.mul_div(1 << line_fraction_bits, millionths_per_lux, :ceiling)
-    else panic("a lamp's output fits")
-}
-
-// How far a ramp has taken its lamp by a moment. A rise's first step has its slope's remainder.
-fn RoughRamp.progress(self, moment: Int) -> LineUnits {
-  Ramp { start, stop, fade, to, .. } = @ramp
-  if moment < start { return 0 }
-  (whole, steps) = (rough_output(to) - @from, min(moment + 1, Int(stop)) - start)
-  if steps >= fade { whole } else { max(whole % fade, 0) + whole / fade * steps }
-}
-
-fn RoughRamp.share_of(self, swing: Swing) -> LineUnits {
-  rise = @progress(swing.until) - @progress(swing.since)
-  if swing.is_rise { rise } else { -rise }
-}
-
-// For each swing, returns the cue whose lamps together moved the light furthest that way, if any.
-pub fn Rig.causes(self, swings: [Swing]) -> List<Int?> {
-  require every i in 1..swings.size { swings[i - 1].until <= swings[i].until }
-
-  var cues = List<Int?>.filled(swings.size, none), largest = List.filled(swings.size, 0)
-  var outputs = @tracks.map(track => rough_output(track.ramps[0].to))
-  for cue, ids in @cue_ramps {
-    ramps = ids.map(id => {
-      rough = RoughRamp { ramp: @tracks[id.lamp].ramps[id.ramp], from: outputs[id.lamp] }
-      outputs[id.lamp] += rough.progress(@length)
-      rough
-    })
-
-    start = ramps.first()?.ramp.start else continue
-    first = swings.partition_point(swing => swing.until < start)
-    for offset, share in shares_of(ramps, swings[first..]) {
-      index = first + offset
-      if share > largest[index] { (largest[index], cues[index]) = (share, cue) }
-    }
-  }
-
-  cues
-}
-
-// The ramps' combined share of each swing, up to the last one that they can have a part in.
-fn shares_of(ramps: [RoughRamp], swings: [Swing]) -> List<LineUnits> {
-  var shares = List<Int>()
-  for rough in ramps {
-    for index, swing in swings {
-      if swing.until - tenth >= min(rough.ramp.end(), Int(rough.ramp.stop)) { break }
-      shares.grow_to(index + 1, 0)
-      shares[index] += rough.share_of(swing)
-    }
-  }
-
-  shares
 }

@@ -1,6 +1,7 @@
 // Measures a whole show against the crew's limits.
 import parallel
-import ./light { Rig, Swing }
+import ./light { Rig }
+import ./light_causes
 import ./meters { Meter, Output }
 import ./mixer { Energies, Mixer }
 import ./readings { Measure, Thresholds }
@@ -86,8 +87,8 @@ fn of_light(show: Show) -> (Summary, Summary) {
   (levels, jumps) = (Meter.brightness(output), Meter.light_jump(output))
   (level, jump) = tally_both(show, light.thresholds(show), levels, jumps)
   parallel.both_complete(
-    () => Summary(levels, level, moments => rig.causes(moments.map(at => Swing.rise(output, at)))),
-    () => Summary(jumps, jump, moments => rig.causes(moments.map(at => Swing.widest(output, at)))),
+    () => Summary(levels, level, moments => light_causes.for_brightness(rig, output, moments)),
+    () => Summary(jumps, jump, moments => light_causes.for_jumps(rig, output, moments)),
   )
 }
 
