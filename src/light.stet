@@ -8,11 +8,13 @@
 //    lanes (tracing.stet). Where a line comes too near half a lux to be sure which way it rounds,
 //    the ramps are added up as exact fractions (exact_sum.stet).
 // 4. `lines.read` rounds the lines to whole lux, which gives each moment's brightness and jump.
-import ./courses { Change, Corner, Course, Fade }
+//
+// light_proposal.stet revises the ramps for the planner, and light_causes.stet ranks the cues.
+import ./courses { Change, Course, Fade }
 import ./exact_sum { ExactSum, Millionths, millionths_per_lux }
 import ./lines { Line }
 import ./readings { Thresholds }
-import ./shows { Move, Percent, Show }
+import ./shows { Percent, Show }
 import ./timeline { tenth }
 import ./tracing
 
@@ -33,7 +35,7 @@ pub fn Ramp.end(self) -> Int { Int(@start) + @fade }
 fn Ramp.is_finished(self) -> Bool { @end() <= @stop }
 
 // Where the next ramp takes over from. This is the only place where a lamp's level is rounded.
-inline fn Ramp.last_level(self) -> Millionths {
+pub inline fn Ramp.last_level(self) -> Millionths {
   if @is_finished() { return @to }
   @from + ((@to - @from) * (@stop - @start)).ceil_div(@fade)  // A day at `max_lux` just fits.
 }
@@ -44,7 +46,7 @@ inline fn Ramp.fade_between(self, from: Millionths, to: Millionths) -> Fade {
 }
 
 // Adds what it does to the output to play `now` in place of `was`.
-inline fn swap_ramp(edit change: Change, was: Ramp, now: Ramp) {
+pub inline fn swap_ramp(edit change: Change, was: Ramp, now: Ramp) {
   if now.start == now.stop { return }  // Any number of these could be added up, and overflow.
   if now.fade == was.fade {
     change.add_fade(now.fade_between(now.from - was.from, now.to - was.to))
@@ -69,7 +71,9 @@ pub type Rig {
   pub readonly length: Int,
 }
 
-fn millionths(lux: Int, level: Percent) -> Millionths { lux * level * (millionths_per_lux / 100) }
+pub fn millionths(lux: Int, level: Percent) -> Millionths {
+  lux * level * (millionths_per_lux / 100)
+}
 
 pub fn thresholds(show: Show) -> Thresholds {
   Thresholds { level: show.limits.brightness, jump: show.limits.light_jump }
@@ -124,11 +128,21 @@ pub fn Rig.courses(self) -> List<Course> {
   sum
 }
 
+fn light_up(edit change: Change, ramp: Ramp) {
+  swap_ramp(edit change, Ramp { ..ramp, from: 0, to: 0 }, ramp)
+}
+
 pub fn Rig.lines(self) -> List<Line> {
   var traced = List<Line>(), bookmarks = @bookmarks()
-  no_change = Proposal()
-  tracing.trace(@courses(), edit traced, moment => @sum_from(moment, no_change, edit bookmarks))
+  tracing.trace(@courses(), edit traced, moment => @sum_from(moment, [], edit bookmarks))
   traced
+}
+
+// A ramp to be played in place of one of the rig's, with the same start and stop.
+pub data Replacement { id: RampId, ramp: Ramp }
+
+pub fn Rig.replace_ramps(edit self, replacements: [Replacement]) {
+  for Replacement { id, ramp } in replacements { @tracks[id.lamp].ramps[id.ramp] = ramp }
 }
 
 // For each lamp, the ramp that was last looked up. The next that's needed is seldom far from it.
@@ -136,11 +150,16 @@ pub type Bookmarks = List<Int>
 
 pub fn Rig.bookmarks(self) -> Bookmarks { List.filled(@tracks.size, 0) }
 
-// The exact sum from a moment on, as it would be with a proposal.
-pub fn Rig.sum_from(self, moment: Int, proposal: Proposal, edit bookmarks: Bookmarks) -> ExactSum {
+// The exact sum from a moment on, as it would be with some ramps replaced.
+pub fn Rig.sum_from(
+  self,
+  moment: Int,
+  replacements: [Replacement],
+  edit bookmarks: Bookmarks,
+) -> ExactSum {
   var ramps =
     List.filled_by(@tracks.size, lamp => @tracks[lamp].ramp_at(moment, edit bookmarks[lamp]))
-  for (id, ramp) in proposal.ramps {
+  for Replacement { id, ramp } in replacements {
     if ramp.start <= moment < ramp.stop { ramps[id.lamp] = ramp }
   }
 
@@ -156,63 +175,4 @@ inline fn Track.ramp_at(self, moment: Int, edit bookmark: Int) -> Ramp {
   while @ramps[bookmark].start > moment { bookmark -= 1 }
   while @ramps[bookmark].stop <= moment { bookmark += 1 }
   @ramps[bookmark]
-}
-
-fn light_up(edit change: Change, ramp: Ramp) {
-  swap_ramp(edit change, Ramp { ..ramp, from: 0, to: 0 }, ramp)
-}
-
-// The moment by which a cue no longer affects the output. Each ramp starts from where the one
-// before left the lamp, so a change carries on until a later ramp gets all the way to its level.
-pub fn Rig.end_of_effect(self, cue: Int) -> Int {
-  var end = 0
-  for id in @cue_ramps[cue] {
-    ramps = @tracks[id.lamp].ramps[..]
-    arrived = ramps.get(ramps[id.ramp].next_finished) else return @length
-    end = max(end, arrived.end())
-  }
-
-  end
-}
-
-// A change to some cues that the rig hasn't yet taken on. It changes nothing from the moment `end`.
-pub type Proposal { ramps: List<(RampId, Ramp)>, change: Change, pub readonly end: Int = 0 }
-
-pub fn Proposal.new() -> Proposal { Proposal { ramps: [], change: Change() } }
-
-pub fn Proposal.clear(edit self) {
-  @ramps.clear()
-  @change.clear()
-  @end = 0
-}
-
-pub fn Proposal.is_empty(self) -> Bool { @ramps.is_empty() }
-
-pub fn Proposal.corners(edit self) -> edit [Corner] { @change.finish() }
-
-// Adds to `proposal` the change to a cue's moves that `revise` gives, from a move's number and the
-// time until its lamp's next cue or the show's end. A proposal may change each lamp only once.
-pub fn Rig.propose(self, cue: Int, edit proposal: Proposal, revise: fn(Int, Int) -> Move) {
-  for number, first in @cue_ramps[cue] {
-    track = @tracks[first.lamp]
-    var id = first, was = track.ramps[id.ramp]
-    move = revise(number, was.stop - was.start)
-    var now = Ramp { ..was, to: millionths(track.lux, move.level), fade: i32(move.fade) }
-    if now.to == was.to and now.fade == was.fade { continue }
-    loop {
-      swap_ramp(edit proposal.change, was, now)
-      proposal.ramps.push((id, now))
-      end = if now.to == was.to { min(max(was.end(), now.end()), now.stop) } else { now.stop }
-      proposal.end = max(proposal.end, end)
-      id.ramp += 1
-      from = now.last_level()
-      was = track.ramps.get(id.ramp) else break
-      if from == was.from { break }
-      now = Ramp { ..was, from }
-    }
-  }
-}
-
-pub fn Rig.accept(edit self, proposal: Proposal) {
-  for (id, ramp) in proposal.ramps { @tracks[id.lamp].ramps[id.ramp] = ramp }
 }

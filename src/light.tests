@@ -2,6 +2,7 @@ import sim
 import ./fixtures { any_near_half, any_show, any_span, show_of }
 import ./plain
 import ./readings { Readings }
+import ./shows { Move }
 import ./timeline { Span }
 
 fn readings_of(cues: [Str]) -> Readings {

@@ -4,7 +4,8 @@ import ./courses { Course }
 import ./gap_list { GapList }
 import ./glare { Excess }
 import ./goals { Forecast, Goal, Outcome }
-import ./light { Bookmarks, Proposal, Rig }
+import ./light { Bookmarks, Rig }
+import ./light_proposal { Proposal }
 import ./lines { Line }
 import ./readings { Measure, Thresholds }
 import ./revision { Adjustment }
@@ -60,7 +61,10 @@ pub LightDesk is Desk {
 
   fn reach(self, choices: [Choice]) -> Span {
     var end = 0
-    for choice in choices { end = max(end, @rig.end_of_effect(choice.cue)) }
+    for choice in choices {
+      end = max(end, light_proposal.end_of_effect(@rig, choice.cue))
+    }
+
     Span { start: @show.cues[choices[0].cue].at, end: end + tenth }.until(@show.length)
   }
 
@@ -82,7 +86,7 @@ pub LightDesk is Desk {
     @proposal.clear()
     for Choice { cue, adjustment } in choices {
       :light(moves) = @show.cues[cue].action else panic("it's a light cue")
-      @rig.propose(cue, edit @proposal, (number, time_left) => {
+      @proposal.add(@rig, cue, (number, time_left) => {
         revision.revise_move(@show, moves[number], adjustment, time_left)
       })
     }
@@ -97,7 +101,7 @@ pub LightDesk is Desk {
     tracing.trace(
       @new_courses,
       edit @new_lines,
-      at => @rig.sum_from(at, @proposal, edit @bookmarks),
+      at => @rig.sum_from(at, @proposal.ramps, edit @bookmarks),
     )
     glare.weigh(@lines.behind(), @new_lines, @limits, edit @new_excesses)
     (before, after) = (glare.total(@excesses.ahead()[..count]), glare.total(@new_excesses))
@@ -106,7 +110,7 @@ pub LightDesk is Desk {
       else @settle(before, after, count, compared, goal)
     if not is_met { return false }
 
-    @rig.accept(@proposal)
+    @rig.replace_ramps(@proposal.ramps)
     @courses.splice(bent, @new_courses)
     @lines.splice(count, @new_lines)
     @excesses.splice(count, @new_excesses)
