@@ -9,10 +9,9 @@ import ./timeline { Span, second }
 // A joint fade is one for all the light cues that have the same time, as in a crossfade.
 pub type Remedy = cut | fade | joint_fade
 
-// A change is given back a step at a time, but put back whole.
-pub type Task = soften(Measure, Remedy) | give_back(Remedy) | put_back
+pub type Task = soften(Measure, Remedy) | step_back(Remedy) | restore
 
-fn Task.is_joint(self) -> Bool { self is :soften(_, :joint_fade) | :give_back(:joint_fade) }
+fn Task.is_joint(self) -> Bool { self is :soften(_, :joint_fade) | :step_back(:joint_fade) }
 
 // Levels come first, since a lower level is also a smaller jump. A jump is met by a fade if it can
 // be, since that leaves the rest of the cue as it was designed. Cues are faded alone first, so
@@ -28,7 +27,7 @@ table treatments(department: Department) -> [Task] {
 }
 
 // A later step can make an earlier one needless.
-const giving_back: List<Task> = [:give_back(:cut), :give_back(:fade), :give_back(:joint_fade)]
+const stepping_back: List<Task> = [:step_back(:cut), :step_back(:fade), :step_back(:joint_fade)]
 
 // A turn's place in a pass: the numbers of its task, its round and its entry.
 type Place = (Int, Int, Int)
@@ -207,9 +206,9 @@ pub fn Agenda.finish(edit self, turn: Turn, footprint: Span, kept: [Choice]) {
 fn Agenda.end_pass(edit self) {
   is_settled = @steps.size == @steps_before_pass
   match @tasks[0] {
-    :soften(_, _) => if is_settled { @begin_tasks(giving_back) } else { @begin_pass() }
-    :give_back(_) => @begin_tasks([:put_back])
-    :put_back => if not is_settled { @begin_pass() }
+    :soften(_, _) => if is_settled { @begin_tasks(stepping_back) } else { @begin_pass() }
+    :step_back(_) => @begin_tasks([:restore])
+    :restore => if not is_settled { @begin_pass() }
   }
 }
 

@@ -41,7 +41,7 @@ pub fn plan(show: Show, recordings: Recordings) -> Show {
     for way in Way.all {
       var groups = groups_for(show, measure, way)
       while not groups.is_empty() {
-        groups.retain(cues => search.give_back(cues, measure, way is :cut))
+        groups.retain(cues => search.step_back(cues, measure, way is :cut))
       }
     }
   }
@@ -50,7 +50,7 @@ pub fn plan(show: Show, recordings: Recordings) -> Show {
     before = copy search.adjustments
     for measure in [Measure.loudness, Measure.brightness] {
       var cues = cues_for(show, measure)
-      while not cues.is_empty() { cues.retain(cue => search.put_back(cue, measure)) }
+      while not cues.is_empty() { cues.retain(cue => search.restore(cue, measure)) }
     }
 
     if search.adjustments == before { break }
@@ -109,19 +109,19 @@ fn Search.soften(edit self, cues: [Int], measure: Measure, is_cut: Bool) -> Bool
   }
 }
 
-// If several cues can't give back a step together, each is asked by itself.
-fn Search.give_back(edit self, cues: [Int], measure: Measure, is_cut: Bool) -> Bool {
+// If several cues can't step back together, each is asked by itself.
+fn Search.step_back(edit self, cues: [Int], measure: Measure, is_cut: Bool) -> Bool {
   trial = @trial(cues, is_cut, -step_size(measure, is_cut)) else return false
   if pair_of(measure).all(each => @relief(trial, each) >= 0.0) {
     @adjustments = trial.adjustments
     return true
   }
 
-  cues.size > 1 and cues.map(cue => @give_back([cue], measure, is_cut)).has(true)
+  cues.size > 1 and cues.map(cue => @step_back([cue], measure, is_cut)).has(true)
 }
 
-// Puts back a cue's level and fade if it can, or else its level, or else its fade.
-fn Search.put_back(edit self, cue: Int, measure: Measure) -> Bool {
+// Restores a cue's level and fade if it can, or else its level, or else its fade.
+fn Search.restore(edit self, cue: Int, measure: Measure) -> Bool {
   was = @adjustments[cue]
   for way in [Adjustment {}, Adjustment { ..was, cut: 0 }, Adjustment { ..was, extra_fade: 0 }] {
     if way == was { continue }

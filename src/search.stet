@@ -48,8 +48,8 @@ pub fn run<D: Desk>(take agenda: Agenda, take desk: D) -> List<Adjustment> fails
 pub fn take_turn<D: Desk>(edit desk: D, turn: Turn, reach: Span) -> List<Choice> fails D.Failure {
   match turn.task {
     :soften(measure, remedy) => soften(edit desk, turn.choices, reach, measure, remedy)
-    :give_back(remedy) => give_back(edit desk, turn.choices, reach, remedy)
-    :put_back => put_back(edit desk, turn.choices[0], reach)
+    :step_back(remedy) => step_back(edit desk, turn.choices, reach, remedy)
+    :restore => restore(edit desk, turn.choices[0], reach)
   }
 }
 
@@ -57,8 +57,8 @@ pub fn take_turn<D: Desk>(edit desk: D, turn: Turn, reach: Span) -> List<Choice>
 pub fn has_step<D: Desk>(desk: D, turn: Turn) -> Bool {
   match turn.task {
     :soften(_, remedy) => moved(desk, turn.choices, remedy, 1) != turn.choices
-    :give_back(remedy) => moved(desk, turn.choices, remedy, -1) != turn.choices
-    :put_back => turn.choices[0].adjustment != Adjustment {}
+    :step_back(remedy) => moved(desk, turn.choices, remedy, -1) != turn.choices
+    :restore => turn.choices[0].adjustment != Adjustment {}
   }
 }
 
@@ -87,18 +87,20 @@ fn soften<D: Desk>(
   }
 }
 
-fn give_back<D: Desk>(edit desk: D, choices: [Choice], reach: Span, remedy: Remedy) -> List<Choice>
+// Takes one step off a change, if that adds to neither measure's excess.
+fn step_back<D: Desk>(edit desk: D, choices: [Choice], reach: Span, remedy: Remedy) -> List<Choice>
     fails D.Failure {
   proposed = moved(desk, choices, remedy, -step_size(desk, remedy))
   if proposed != choices and desk.try_change(proposed, reach, :do_no_harm) { return proposed }
   if choices.size == 1 { return [] }
 
-  // What the cues have given back together may have left one of them with more to spare.
-  choices.flat_map(choice => give_back(edit desk, [choice], desk.reach([choice]), remedy))
+  // Stepping back together may have left one of them with more to spare.
+  choices.flat_map(choice => step_back(edit desk, [choice], desk.reach([choice]), remedy))
 }
 
-// The whole way back may do no harm, even though the first step of it would.
-fn put_back<D: Desk>(edit desk: D, choice: Choice, reach: Span) -> List<Choice> fails D.Failure {
+// Returns a cue's level, its fade or both to what the crew wrote, if no moment gets worse. The
+// whole way back may do no harm, even though the first step of it would.
+fn restore<D: Desk>(edit desk: D, choice: Choice, reach: Span) -> List<Choice> fails D.Failure {
   Adjustment { cut, extra_fade } = choice.adjustment
   var ways = List<Adjustment>()
   if cut > 0 or extra_fade > 0 { ways.push(Adjustment {}) }
