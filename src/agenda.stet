@@ -13,40 +13,61 @@ pub type Task = soften(Measure, Remedy) | step_back(Remedy) | restore
 
 fn Task.is_joint(self) -> Bool { self is :soften(_, :joint_fade) | :step_back(:joint_fade) }
 
+// The search's phases, in order. In a pass, every cue goes through the phase's tasks, and has a
+// turn in each round of a task until its step is refused.
+//
+// Cues are softened first. A later step can make an earlier one needless, so they then step back.
+// Restoring comes last, so that every change that's left has been tried against the finished plan.
+table Phase     | repeats_until_unchanged: Bool {
+  softening     | true
+  stepping_back | false
+  restoring     | true
+}
+
+fn Phase.next(self) -> Phase? { Phase.all.get(Int(self) + 1) }
+
 // Levels come first, since a lower level is also a smaller jump. A jump is met by a fade if it can
 // be, since that leaves the rest of the cue as it was designed. Cues are faded alone first, so
 // that those beside them are left as they are if that will do.
-table treatments(department: Department) -> [Task] {
-  :sound => [:soften(:loudness, :cut), :soften(:sound_jump, :fade), :soften(:sound_jump, :cut)]
-  :light => [
+table tasks_of(phase: Phase, department: Department) -> [Task] {
+  :softening     | :sound => [:soften(:loudness, :cut), :soften(:sound_jump, :fade), :soften(:sound_jump, :cut)]
+  :softening     | :light => [
     :soften(:brightness, :cut),
     :soften(:light_jump, :fade),
     :soften(:light_jump, :joint_fade),
     :soften(:light_jump, :cut),
   ]
+  :stepping_back | _      => [:step_back(:cut), :step_back(:fade), :step_back(:joint_fade)]
+  :restoring     | _      => [:restore]
 }
 
-// A later step can make an earlier one needless.
-const stepping_back: List<Task> = [:step_back(:cut), :step_back(:fade), :step_back(:joint_fade)]
+// No phase has more tasks than softening the light does.
+const most_tasks = 4
 
-// A turn's place in a pass: the numbers of its task, its round and its entry.
-type Place = (Int, Int, Int)
+claim every phase: Phase {
+  every department: Department { tasks_of(phase, department).size <= most_tasks }
+}
+
+// A turn's place in a pass, by the numbers of its task, its round and its entry.
+type Place { task: Int = 0, round: Int = 0, entry: Int }
+
+Place is Ordered
 
 // How many steps had been kept when a task was refused, and the span that the refusal rested on.
 type Refusal { steps: Int, footprint: Span }
 
 // One of the department's cues. `outlasted_by` is the nearest earlier entry whose span ends later,
 // or -1. `waiting` has the entries that can't go until this one has had its next turn, and
-// `refusals` has each task's latest. The first of several light cues with the same time takes their
-// joint turns, and has the rest as `partners`.
+// `refusals` has the latest for each of the phase's tasks. The first of several light cues with the
+// same time takes their joint turns, and has the rest as `partners`.
 type Entry {
   cue: Int,
   partners: List<Int> = [],
   span: Span,
   outlasted_by: Int,
-  next_turn: Place = (0, 0, 0),
+  next_turn: Place,
   waiting: List<Int> = [],
-  refusals: [Refusal?; 4] = [none; 4],
+  refusals: [Refusal?; most_tasks] = [none; most_tasks],
 }
 
 pub data Choice { cue: Int, adjustment: Adjustment }
@@ -61,7 +82,8 @@ pub type Agenda {
   pub readonly steps: List<Choice> = [],
   changed_at: List<Int>,
   entries: List<Entry>,
-  tasks: List<Task>,
+  department: Department,
+  phase: Phase = :softening,
   ready: Heap<Place> = Heap(),
   unfinished: Int = 0,
   steps_before_pass: Int = 0,
@@ -84,7 +106,12 @@ pub fn Agenda.new(show: Show, department: Department, span_of: fn(Int) -> Span) 
       earlier = entries[earlier].outlasted_by
     }
 
-    entries.push(Entry { cue, span, outlasted_by: earlier })
+    entries.push(Entry {
+      cue,
+      span,
+      outlasted_by: earlier,
+      next_turn: Place { entry: entries.size },
+    })
   }
 
   if department is :light { find_partners(show, edit entries) }
@@ -92,7 +119,7 @@ pub fn Agenda.new(show: Show, department: Department, span_of: fn(Int) -> Span) 
     adjustments: List.filled(show.cues.size, Adjustment {}),
     changed_at: List.filled(show.length.ceil_div(second), 0),
     entries,
-    tasks: treatments(department).list(),
+    department,
   }
 
   agenda.begin_pass()
@@ -111,9 +138,11 @@ fn find_partners(show: Show, edit entries: [Entry]) {
   }
 }
 
+fn Agenda.tasks(self) -> [Task] { tasks_of(@phase, @department) }
+
 fn Agenda.begin_pass(edit self) {
   (@unfinished, @steps_before_pass) = (@entries.size, @steps.size)
-  for number in 0..@entries.size { @entries[number].next_turn = (0, 0, number) }
+  for number in 0..@entries.size { @entries[number].next_turn = Place { entry: number } }
   for number in 0..@entries.size { @queue(number) }
 }
 
@@ -136,8 +165,8 @@ fn Agenda.queue(edit self, number: Int) {
     other -= 1
   }
 
-  if last is some((_, _, awaited)) {
-    @entries[awaited].waiting.push(number)
+  if last is some(awaited) {
+    @entries[awaited.entry].waiting.push(number)
   } else {
     @ready.push(own, (a, b) => a < b)
   }
@@ -148,11 +177,12 @@ pub fn Agenda.is_done(self) -> Bool { @unfinished == 0 }
 pub fn Agenda.turns_ready(self) -> Int { @ready.size }
 
 pub fn Agenda.next(edit self) -> Turn? {
-  (task, _, entry) = try @ready.pop((a, b) => a < b)
+  place = try @ready.pop((a, b) => a < b)
+  (task, entry) = (@tasks()[place.task], place.entry)
   Entry { cue, partners, span, .. } = @entries[entry]
   var choices: List<Choice> = [@choice_for(cue)]
-  if @tasks[task].is_joint() { choices += partners.map(partner => @choice_for(partner)) }
-  Turn { choices, span, task: @tasks[task], entry }
+  if task.is_joint() { choices += partners.map(partner => @choice_for(partner)) }
+  Turn { choices, span, task, entry }
 }
 
 // Takes back a turn that wasn't taken, so that `next` gives it again.
@@ -164,15 +194,19 @@ fn Agenda.choice_for(self, cue: Int) -> Choice { Choice { cue, adjustment: @adju
 
 // An entry with no partners skips the joint tasks.
 fn Agenda.task_after(self, task: Int, entry: Entry) -> Int {
-  is_skipped = entry.partners.is_empty() and @tasks.get(task + 1) is some(next) and next.is_joint()
-  if is_skipped { task + 2 } else { task + 1 }
+  var next = task + 1
+  while entry.partners.is_empty() and @tasks().get(next) is some(later) and later.is_joint() {
+    next += 1
+  }
+
+  next
 }
 
 // A task that was refused would be refused again, until something in its footprint changes. So this
 // finishes such a turn, and returns whether it did.
 pub fn Agenda.skip_if_futile(edit self, turn: Turn) -> Bool {
   entry = @entries[turn.entry]
-  Refusal { steps, footprint } = entry.refusals[entry.next_turn.0] else return false
+  Refusal { steps, footprint } = entry.refusals[entry.next_turn.task] else return false
   if @changes_in(footprint).any(changed => changed > steps) { return false }
   @finish(turn, footprint, [])
   true
@@ -185,35 +219,25 @@ fn Agenda.changes_in(self, span: Span) -> edit [Int] {
 // A turn's footprint has every moment that it changed, or that its answer rested on. `kept` has the
 // new choices, and is empty if the step was refused.
 pub fn Agenda.finish(edit self, turn: Turn, footprint: Span, kept: [Choice]) {
-  (task, round, number) = @entries[turn.entry].next_turn
+  (number, task) = (turn.entry, @entries[turn.entry].next_turn.task)
   if not kept.is_empty() {
     for choice in kept { @adjustments[choice.cue] = choice.adjustment }
     @steps.extend(kept)
     @changes_in(footprint).fill(@steps.size)
-    @entries[number].next_turn = (task, round + 1, number)
+    @entries[number].next_turn.round += 1
   } else {
     @entries[number].refusals[task] = Refusal { steps: @steps.size, footprint }
-    @entries[number].next_turn = (@task_after(task, @entries[number]), 0, number)
+    @entries[number].next_turn = Place { task: @task_after(task, @entries[number]), entry: number }
   }
 
-  if @entries[number].next_turn.0 < @tasks.size { @queue(number) } else { @unfinished -= 1 }
+  if @entries[number].next_turn.task < @tasks().size { @queue(number) } else { @unfinished -= 1 }
   for other in replace(edit @entries[number].waiting, []) { @queue(other) }
   if @unfinished == 0 { @end_pass() }
 }
 
-// The treatments are repeated until a pass changes nothing, and so is putting back. That comes
-// last, so every change that's left has been tried against the finished plan.
 fn Agenda.end_pass(edit self) {
-  is_settled = @steps.size == @steps_before_pass
-  match @tasks[0] {
-    :soften(_, _) => if is_settled { @begin_tasks(stepping_back) } else { @begin_pass() }
-    :step_back(_) => @begin_tasks([:restore])
-    :restore => if not is_settled { @begin_pass() }
-  }
-}
-
-fn Agenda.begin_tasks(edit self, take tasks: List<Task>) {
-  @tasks = tasks
+  if @phase.repeats_until_unchanged and @steps.size > @steps_before_pass { return @begin_pass() }
+  @phase = @phase.next() else return
   for edit entry in @entries { entry.refusals.fill(none) }
   @begin_pass()
 }
