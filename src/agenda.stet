@@ -30,7 +30,11 @@ fn Phase.next(self) -> Phase? { Phase.all.get(Int(self) + 1) }
 // be, since that leaves the rest of the cue as it was designed. Cues are faded alone first, so
 // that those beside them are left as they are if that will do.
 table tasks_of(phase: Phase, department: Department) -> [Task] {
-  :softening     | :sound => [:soften(:loudness, :cut), :soften(:sound_jump, :fade), :soften(:sound_jump, :cut)]
+  :softening     | :sound => [
+    :soften(:loudness, :cut),
+    :soften(:sound_jump, :fade),
+    :soften(:sound_jump, :cut),
+  ]
   :softening     | :light => [
     :soften(:brightness, :cut),
     :soften(:light_jump, :fade),
@@ -76,7 +80,7 @@ pub data Choice { cue: Int, adjustment: Adjustment }
 pub data Turn { choices: List<Choice>, span: Span, task: Task, entry: Int }
 
 // `steps` has each one that was kept. For each second of the show, `changed_at` has how many steps
-// had been kept when it last changed.
+// had been kept when it last changed. `postponed` has the entries whose turns were set aside.
 pub type Agenda {
   pub readonly adjustments: List<Adjustment>,
   pub readonly steps: List<Choice> = [],
@@ -85,6 +89,7 @@ pub type Agenda {
   department: Department,
   phase: Phase = :softening,
   ready: Heap<Place> = Heap(),
+  postponed: List<Int> = [],
   unfinished: Int = 0,
   steps_before_pass: Int = 0,
 }
@@ -185,9 +190,16 @@ pub fn Agenda.next(edit self) -> Turn? {
   Turn { choices, span, task, entry }
 }
 
-// Takes back a turn that wasn't taken, so that `next` gives it again.
-pub fn Agenda.offer_again(edit self, turn: Turn) {
-  @ready.push(@entries[turn.entry].next_turn, (a, b) => a < b)
+// Sets aside a turn that wasn't taken. Those that wait for it go on waiting.
+pub fn Agenda.postpone(edit self, turn: Turn) { @postponed.push(turn.entry) }
+
+// Makes the postponed turns ready again, and returns the earliest one's span, or none if the search
+// is done. No other turn may be ready or under way.
+pub fn Agenda.resume_postponed(edit self) -> Span? {
+  if @is_done() { return none }
+  numbers = replace(edit @postponed, [])
+  for number in numbers { @ready.push(@entries[number].next_turn, (a, b) => a < b) }
+  @entries[numbers.min() else panic("some turn isn't waiting for another")].span
 }
 
 fn Agenda.choice_for(self, cue: Int) -> Choice { Choice { cue, adjustment: @adjustments[cue] } }

@@ -1,13 +1,15 @@
 // Plans a gentler show.
+import cores
 import ./agenda { Agenda }
 import ./light { Rig }
 import ./light_desk { LightDesk }
 import ./mixer { Mixer }
 import ./revision { Adjustment }
 import ./search
+import ./shared_agenda { Turns }
 import ./shows { Show }
 import ./sketch { Sketch }
-import ./sound_search
+import ./sound_search { Team }
 import ./survey { Survey }
 import ./timeline { Span }
 
@@ -36,14 +38,30 @@ fn study(show: Show, mixer: Mixer, room: Int) -> (Survey, Sketch) {
 }
 
 // No sound cue changes a reading of the light, or the other way round, so the two departments are
-// searched at the same time.
+// searched at the same time. One core searches the light, and then joins the rest on the sound.
 fn find_adjustments(show: Show, mixer: Mixer, take outline: Sketch) -> List<Adjustment> {
-  (for_sound, for_light) = sound_search.run(show, mixer, outline, meanwhile: () => {
-    turns = Agenda(show, :light, _ => Span { start: 0, end: 0 })  // They're taken one at a time.
-    search.run(turns, LightDesk(show, Rig(show)))
-  })
+  team = Team(show, mixer)
+  (for_sound, for_light) = with Turns = team.shared_agenda() {
+    by_core = cores.map(team.members, core => {
+      var found = List<Adjustment>()
+      if core == 0 {
+        found = search_light(show)
+        Turns.allow_pauses()
+      }
+
+      team.join(outline)
+      found
+    })
+
+    (team.finish(outline), by_core[0])
+  }
 
   List.filled_by(show.cues.size, cue => {
     if show.cues[cue].action is :light(_) { for_light[cue] } else { for_sound[cue] }
   })
+}
+
+fn search_light(show: Show) -> List<Adjustment> {
+  turns = Agenda(show, :light, _ => Span { start: 0, end: 0 })  // They're taken one at a time.
+  search.run(turns, LightDesk(show, Rig(show)))
 }
