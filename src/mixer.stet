@@ -3,20 +3,18 @@
 import cores
 import ./library { Library }
 import ./mixing { Gain, Samples }
-import ./score { Fader, Passage, Voice }
+import ./score { Fader, Passage, Score, Voice }
 import ./shows { Show }
 import ./timeline { Span, tenth }
 
 // The passages are in order of time, and none is longer than `passage_moments`. For each,
-// `places` has its most replayed recording and how far into that it starts, as one number. For each
-// sound cue, `crowds` has the most sounds that play together while its own does.
+// `places` has its most replayed recording and how far into that it starts, as one number.
 pub type Mixer {
   library: read Library,
-  pub readonly voices: List<Voice>,
+  pub readonly score: Score,
   pub readonly passages: List<Passage>,
   pub readonly samples_per_moment: Int,
   places: List<Int>,
-  crowds: List<Int>,
 }
 
 const passage_moments = 128
@@ -27,14 +25,10 @@ pub fn Mixer.new(show: Show, library: Library) -> Mixer {
   })
 
   samples_per_moment = show.audio.samples_per_moment()
-  var passages = List<Passage>(), places = List<Int>(), crowds = List.filled(show.cues.size, 0)
-  voices = voices_of(show, library)
-  replays = replayed_moments(voices)
-  for whole in score.passages(show, voices) {
-    for voice in whole.voices {
-      crowds[voice.sound] = max(crowds[voice.sound], whole.voices.size)
-    }
-
+  var passages = List<Passage>(), places = List<Int>()
+  (laid_out, whole_passages) = score.lay_out(show, library)
+  replays = replayed_moments(laid_out.voices)
+  for whole in whole_passages {
     // The cuts are at the same places in a recording each time that it's played.
     lead = most_replayed(whole, replays)
     elapsed = whole.span.start - lead.origin
@@ -45,28 +39,7 @@ pub fn Mixer.new(show: Show, library: Library) -> Mixer {
     }
   }
 
-  Mixer { library, voices, passages, samples_per_moment, places, crowds }
-}
-
-// Returns a voice for each cue that's for a sound, in their order.
-fn voices_of(show: Show, library: Library) -> List<Voice> {
-  var voices = List<Voice>(), latest = List.filled(show.cues.size, 0)
-  for index, cue in show.cues {
-    sound = show.sound_of(index) else continue
-    voice = if cue.action is :sound(played) {
-      recording = library.number_of(played.file) else panic("every sound is in the library")
-      length = library.size_of(recording).ceil_div(2 * show.audio.samples_per_moment())
-      span = Span { start: cue.at, end: cue.at + length }
-      Voice { cue: index, sound, recording, origin: cue.at, span }
-    } else {
-      voices[latest[sound]].hand_over(show, index)
-    }
-
-    latest[sound] = voices.size
-    voices.push(voice)
-  }
-
-  voices
+  Mixer { library, score: laid_out, passages, samples_per_moment, places }
 }
 
 // How many moments each recording plays for, after its first time.
@@ -354,36 +327,3 @@ fn Mixer.energy_alone(
   if not voice.span.overlaps(span) { return 0 }
   @mix_part([voice], voice.span.within(span), faders, edit buffer).sum()
 }
-
-pub fn Mixer.voice_of(self, cue: Int) -> Voice {
-  @voices[@voices.partition_point(voice => voice.cue < cue)]
-}
-
-// Changes a cue's fader, and so where its sound's later cues take over from.
-pub fn Mixer.set_fader(self, edit faders: [Fader], cue: Int, fader: Fader) {
-  faders[cue] = fader
-  var voice = @voice_of(cue)
-  while voice.next is some(next) {
-    from = faders[voice.cue].gain_at_step(voice.span.size())
-    if from == faders[next].from { break }
-    faders[next].from = from
-    voice = @voice_of(next)
-  }
-}
-
-// The span in which a cue's level affects its sound, which is until a later fade gets all the way
-// to its own. That fade is taken to last for at least `least_fade`.
-pub fn Mixer.effect_of(self, faders: [Fader], cue: Int, least_fade: Int = 0) -> Span {
-  var voice = @voice_of(cue), span = voice.span
-  while voice.next is some(next) {
-    voice = @voice_of(next)
-    span.end = voice.span.end
-    fade = faders[next].fade
-    if fade <= voice.span.size() { return span.until(voice.span.start + max(fade, least_fade)) }
-  }
-
-  span
-}
-
-// The most sounds that play together while a cue's sound does.
-pub fn Mixer.most_at_once(self, cue: Int) -> Int { @crowds[@voice_of(cue).sound] }

@@ -1,4 +1,5 @@
 // Works out which sounds play when, and how loudly.
+import ./library { Library }
 import ./mixing { Gain, full_gain, max_at_once }
 import ./plain_gain
 import ./shows { Action, Cue, Show, SoundLevel }
@@ -19,8 +20,53 @@ pub data Voice {
   span: Span,
 }
 
+// For each sound cue, `crowds` has the most sounds that play together while its own does.
+pub type Score { pub readonly voices: List<Voice>, crowds: List<Int> }
+
+// Returns a show's score, and the passages in which its voices play.
+pub fn lay_out(show: Show, library: Library) -> (Score, List<Passage>) {
+  voices = voices_of(show, library)
+  all = passages(show, voices)
+  var crowds = List.filled(show.cues.size, 0)
+  for passage in all {
+    for voice in passage.voices {
+      crowds[voice.sound] = max(crowds[voice.sound], passage.voices.size)
+    }
+  }
+
+  (Score { voices, crowds }, all)
+}
+
+pub fn Score.voice_of(self, cue: Int) -> Voice {
+  @voices[@voices.partition_point(voice => voice.cue < cue)]
+}
+
+// The most sounds that play together while a cue's sound does.
+pub fn Score.most_at_once(self, cue: Int) -> Int { @crowds[@voice_of(cue).sound] }
+
+// Returns a voice for each cue that's for a sound, in their order.
+fn voices_of(show: Show, library: Library) -> List<Voice> {
+  var voices = List<Voice>(), latest = List.filled(show.cues.size, 0)
+  for index, cue in show.cues {
+    sound = show.sound_of(index) else continue
+    voice = if cue.action is :sound(played) {
+      recording = library.number_of(played.file) else panic("every sound is in the library")
+      length = library.size_of(recording).ceil_div(2 * show.audio.samples_per_moment())
+      span = Span { start: cue.at, end: cue.at + length }
+      Voice { cue: index, sound, recording, origin: cue.at, span }
+    } else {
+      voices[latest[sound]].hand_over(show, index)
+    }
+
+    latest[sound] = voices.size
+    voices.push(voice)
+  }
+
+  voices
+}
+
 // Hands the rest of a sound to a later cue, and returns that cue's voice.
-pub fn Voice.hand_over(edit self, show: Show, cue: Size) -> Voice {
+fn Voice.hand_over(edit self, show: Show, cue: Size) -> Voice {
   Cue { at, name, action, .. } = show.cues[cue]
   if @span.end <= at {
     fail Unplayable { cue: name, reason: "{show.cues[@sound].name} has already ended" }
@@ -36,7 +82,7 @@ pub fn Voice.hand_over(edit self, show: Show, cue: Size) -> Voice {
 pub data Passage { span: Span, voices: List<Voice> }
 
 // The passages are in order of time, and leave out the silences.
-pub fn passages(show: Show, voices: [Voice]) -> List<Passage> {
+fn passages(show: Show, voices: [Voice]) -> List<Passage> {
   var found = List<Passage>(), playing = List<Voice>()
   heard = voices.filter(voice => voice.span.size() > 0)
   for number, voice in heard {
@@ -181,6 +227,32 @@ pub fn faders(show: Show) -> List<Fader> {
   }
 
   found
+}
+
+// Changes a cue's fader, and so where its sound's later cues take over from.
+pub fn Score.set_fader(self, edit faders: [Fader], cue: Int, fader: Fader) {
+  faders[cue] = fader
+  var voice = @voice_of(cue)
+  while voice.next is some(next) {
+    from = faders[voice.cue].gain_at_step(voice.span.size())
+    if from == faders[next].from { break }
+    faders[next].from = from
+    voice = @voice_of(next)
+  }
+}
+
+// The span in which a cue's level affects its sound, which is until a later fade gets all the way
+// to its own. That fade is taken to last for at least `least_fade`.
+pub fn Score.effect_of(self, faders: [Fader], cue: Int, least_fade: Int = 0) -> Span {
+  var voice = @voice_of(cue), span = voice.span
+  while voice.next is some(next) {
+    voice = @voice_of(next)
+    span.end = voice.span.end
+    fade = faders[next].fade
+    if fade <= voice.span.size() { return span.until(voice.span.start + max(fade, least_fade)) }
+  }
+
+  span
 }
 
 // It has the cue's gain and fade, and starts from where the cues above have got the sound to.

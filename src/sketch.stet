@@ -191,9 +191,9 @@ fn highest(values: [F32]) -> F32 {
 // Bounds what it does to the mix to move one cue's fader. The fades that take over from it move by
 // no more than it does.
 pub fn Sketch.shift(self, mixer: Mixer, faders: [Fader], cue: Int, now: Fader) -> Shift {
-  (was, started) = (faders[cue], mixer.voice_of(cue).sound)
+  (was, started) = (faders[cue], mixer.score.voice_of(cue).sound)
   var loudest = F32(0)
-  numbers = score.passages_in(@passages, mixer.effect_of(faders, cue))
+  numbers = score.passages_in(@passages, mixer.score.effect_of(faders, cue))
   for number in numbers.start..numbers.end {
     index = @passages[number].voices.find_where(voice => voice.sound == started) else continue
     if @tables[number].loudest.get(index) is some(own) { loudest = larger(loudest, own) }

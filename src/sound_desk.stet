@@ -56,12 +56,12 @@ fn reach_of(show: Show, played: Span) -> Span {
 
 // The span whose readings may depend on a cue, however the fades are lengthened.
 pub fn widest_reach(show: Show, mixer: Mixer, faders: [Fader], cue: Int) -> Span {
-  reach_of(show, mixer.effect_of(faders, cue, least_fade: show.allowance.sound_fade))
+  reach_of(show, mixer.score.effect_of(faders, cue, least_fade: show.allowance.sound_fade))
 }
 
 // The span in which a new fader changes the mix.
 fn SoundDesk.changed_by(self, cue: Int, now: Fader) -> Span {
-  (was, played) = (@faders[cue], @mixer.effect_of(@faders, cue))
+  (was, played) = (@faders[cue], @mixer.score.effect_of(@faders, cue))
   if now.gain == was.gain { played.until(played.start + max(was.fade, now.fade)) } else { played }
 }
 
@@ -76,13 +76,13 @@ pub fn SoundDesk.adopt(edit self, cue: Int, adjustment: Adjustment) {
   fader = @fader_for(cue, adjustment)
   if fader == @faders[cue] { return }
   @known.forget(@changed_by(cue, fader))
-  @mixer.set_fader(edit @faders, cue, fader)
+  @mixer.score.set_fader(edit @faders, cue, fader)
   @propose(cue, fader)
   @forget_pieces(0)
 }
 
 fn SoundDesk.propose(edit self, cue: Int, fader: Fader) {
-  @mixer.set_fader(edit @proposed, cue, fader)
+  @mixer.score.set_fader(edit @proposed, cue, fader)
 }
 
 fn SoundDesk.forget_pieces(edit self, kept: Int) {
@@ -134,8 +134,8 @@ pub SoundDesk is Desk {
 
   // A sound has to be at its level by its next cue, and by the time that it ends.
   fn allowance(self, cue: Int) -> Adjustment {
-    if @mixer.most_at_once(cue) == 0 { return Adjustment {} }  // It's stopped as it starts.
-    (written, time_left) = (@written[cue], @mixer.voice_of(cue).span.size())
+    if @mixer.score.most_at_once(cue) == 0 { return Adjustment {} }  // It's stopped as it starts.
+    (written, time_left) = (@written[cue], @mixer.score.voice_of(cue).span.size())
     longest = min(revision.longest_fade(@show.allowance, written), time_left)
     Adjustment { cut: @show.allowance.sound_cut, extra_fade: max(longest - written.fade, 0) }
   }
@@ -145,7 +145,7 @@ pub SoundDesk is Desk {
   // that it hardly adds to.
   fn least_gain(self, choices: [Choice], remedy: Remedy, amount: Int) -> F64 {
     if remedy is :fade { return 1.0 }
-    crowd = @mixer.most_at_once(only(choices).cue)
+    crowd = @mixer.score.most_at_once(only(choices).cue)
     F64(10).pow(F64(amount) / F64(4 * crowd) / 10.0)
   }
 

@@ -22,7 +22,7 @@ pub type Team {
 }
 
 pub fn Team.new(show: Show, mixer: Mixer) -> Team {
-  members = List.filled_by(min(cores.count(), 1 + mixer.voices.size), core => core)
+  members = List.filled_by(min(cores.count(), 1 + mixer.score.voices.size), core => core)
   Team { show, mixer, changed: tasks.Notify.new(), members }
 }
 
