@@ -5,7 +5,7 @@ import ./library { Library }
 import ./mixing { Gain, Samples }
 import ./score { Fader, Passage, Score, Voice }
 import ./shows { Show }
-import ./timeline { Span, tenth }
+import ./timeline { Span }
 
 // The passages are in order of time, and none is longer than `passage_moments`. For each,
 // `places` has its most replayed recording and how far into that it starts, as one number.
@@ -95,7 +95,7 @@ pub inline fn Mixer.play(
 }
 
 // Shares out even a few items among the cores, since each may have many voices.
-fn jobs_of<T: Plain>(items: [T], largest: Int) -> List<[T]> {
+pub fn jobs_of<T: Plain>(items: [T], largest: Int) -> List<[T]> {
   items.chunks(items.size.ceil_div(2 * cores.count()).clamp(1, largest)).list()
 }
 
@@ -267,63 +267,4 @@ pub fn Energies.during(self, span: Span) -> List<Int> {
   }
 
   energies
-}
-
-const moments_per_job = 64
-
-// For each moment, returns the sound cue whose sound would be loudest by itself in the tenth of a
-// second up to it.
-pub fn Mixer.loudest_cues(self, faders: [Fader], moments: [Int]) -> List<Int?> {
-  @leading_cues(moments, (voice, window, edit buffer) => {
-    @energy_alone(voice, window, faders, edit buffer)
-  })
-}
-
-// The same for the cue that's furthest above its own average in the second before that tenth.
-pub fn Mixer.most_risen_cues(self, faders: [Fader], moments: [Int]) -> List<Int?> {
-  @leading_cues(moments, (voice, window, edit buffer) => {
-    earlier = Span { start: window.start - timeline.second, end: window.start }
-    latest = @energy_alone(voice, window, faders, edit buffer)
-    latest * (timeline.second / tenth) - @energy_alone(voice, earlier, faders, edit buffer)
-  })
-}
-
-// For each moment, ranks the sounds in the tenth of a second up to it. `rank` is given that span,
-// and is added up over each sound's voices in it and in the second before.
-fn Mixer.leading_cues<E: Copy>(
-  self,
-  moments: [Int],
-  rank: concurrent fn(Voice, Span, edit List<u8>) -> Int fails E,
-) -> List<Int?> fails E {
-  batches = cores.map(jobs_of(moments, moments_per_job), job => {
-    var buffer = List<u8>()
-    job.map(moment => @leading_cue(moment, (voice, window) => rank(voice, window, edit buffer)))
-  })
-
-  batches.flatten()
-}
-
-fn Mixer.leading_cue<E>(self, moment: Int, rank: fn(Voice, Span) -> Int fails E) -> Int? {
-  window = Span { start: moment + 1 - tenth, end: moment + 1 }
-  voices = score.voices_in(@passages, window.with_earlier(timeline.second))
-  audible = score.sounds_of(voices.filter(voice => voice.span.overlaps(window)))
-  if audible is [only] { return only }
-  var ranks = List.filled(audible.size, 0)
-  for voice in voices {
-    place = audible.partition_point(sound => sound < voice.sound)
-    if audible.get(place) == voice.sound { ranks[place] += rank(voice, window) }
-  }
-
-  audible[try ranks.find_max_by(each => each)]
-}
-
-fn Mixer.energy_alone(
-  self,
-  voice: Voice,
-  span: Span,
-  faders: [Fader],
-  edit buffer: List<u8>,
-) -> Int {
-  if not voice.span.overlaps(span) { return 0 }
-  @mix_part([voice], voice.span.within(span), faders, edit buffer).sum()
 }

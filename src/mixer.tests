@@ -6,6 +6,7 @@ import ./plain
 import ./readings { Readings }
 import ./score { Unplayable }
 import ./sound { history, no_jump, to_decibels }
+import ./timeline { tenth }
 
 with Fs, Disk, FileInfo, FileControl = FakeDisk.new()
 

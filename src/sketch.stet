@@ -7,6 +7,7 @@ import ./products { pair_count, pair_number }
 import ./score { Fader, Passage, Voice }
 import ./shows { Show }
 import ./sound { history }
+import ./sound_causes
 import ./timeline { Span, second, tenth }
 
 // For each pair of a passage's voices in turn, `products` has an item for each moment. It's empty
@@ -358,11 +359,11 @@ simd fn sum_tenths(edit energies: [F32]) {
   }
 }
 
-// Gives the same answers as `Mixer.loudest_cues`, which it only asks about the close calls.
+// Gives the same answers as `sound_causes.loudest_cues`, which it only asks about the close calls.
 pub fn Sketch.loudest_cues(self, mixer: Mixer, faders: [Fader], moments: [Int]) -> List<Int?> {
   var cues = parallel.map(moments, moment => @clearly_loudest(faders, moment))
   doubts = List.filled_by(cues.size, index => index).filter(index => cues[index] is none)
-  for number, cue in mixer.loudest_cues(faders, doubts.map(index => moments[index])) {
+  for number, cue in sound_causes.loudest_cues(mixer, faders, doubts.map(index => moments[index])) {
     cues[doubts[number]] = cue
   }
 

@@ -113,7 +113,7 @@ fn expect_loudest_named(show: Show, recordings: fixtures.Recordings) {
     solos.find_where(levels => levels[at] >= 0 and levels[at] == top)
   })
 
-  expect players.loudest_cues(score.faders(show), moments) == expected
+  expect sound_causes.loudest_cues(players, score.faders(show), moments) == expected
   expect sketch.loudest_cues(players, score.faders(show), moments) == expected
 }
 

@@ -8,6 +8,7 @@ import ./readings { Measure, Thresholds }
 import ./score { Fader }
 import ./shows { Show }
 import ./sound
+import ./sound_causes
 import ./summary { Summary }
 import ./surprises { Surprise }
 import ./tally { Tally }
@@ -53,7 +54,12 @@ pub fn Survey.new(show: Show, mixer: Mixer) -> Survey {
   }
 
   mixed = mixer.mix(score.faders(show))
-  Survey.of_mix(show, mixer, mixed, (faders, moments) => mixer.loudest_cues(faders, moments))
+  Survey.of_mix(
+    show,
+    mixer,
+    mixed,
+    (faders, moments) => sound_causes.loudest_cues(mixer, faders, moments),
+  )
 }
 
 pub fn Survey.of_mix<E>(
@@ -73,7 +79,11 @@ pub fn Survey.of_mix<E>(
   faders = score.faders(show)
   Survey {
     loudness: Summary(levels, level, moments => loudest_cues(faders, moments)),
-    sound_jump: Summary(jumps, jump, moments => mixer.most_risen_cues(faders, moments)),
+    sound_jump: Summary(
+      jumps,
+      jump,
+      moments => sound_causes.most_risen_cues(mixer, faders, moments),
+    ),
     brightness,
     light_jump,
   }
