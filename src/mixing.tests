@@ -1,19 +1,12 @@
 import random
 import sim
+import ./fixtures { file_of }
 
 fn any_gain() -> Gain {
   i32(sim.one_of([0, 1, 32_768, 65_535, 65_536, Sim.below(65_537)]))
 }
 
-// The sounds are followed by noise, which mustn't be heard.
-pub fn bytes_of(sounds: [List<i16>]) -> List<u8> {
-  var bytes = List<u8>()
-  for sample in sounds.flatten() { bytes.put_le16(u16.wrap(sample)) }
-  bytes.grow_by(row_bytes, 0x11)
-  bytes
-}
-
-pub fn any_sound(size: Int) -> List<i16> {
+fn any_sound(size: Int) -> List<i16> {
   var rng = random.new(u64(Sim.below(1000)))
   (low, high) = sim.one_of([(-3, 3), (-9000, 9000), (-32_768, 32_767), (-32_768, -32_767)])
   List.filled_by(size, _ => i16(low + rng.below(high - low + 1)))
@@ -27,7 +20,8 @@ fn expect_plain_energy(sounds: [List<i16>], gains: [Gain]) {
     }
   }
 
-  bytes = bytes_of(sounds)
+  // The sounds are followed by noise, which mustn't be heard.
+  bytes = file_of(sounds.flatten()) + List.filled(row_bytes, u8(0x11))
   samples = Samples { bytes, start: 0, size: u16(2 * mix.size), stride: u32(2 * mix.size) }
   expect energy(samples, gains) == mix.sum(sample => sample * sample)
 }

@@ -33,6 +33,11 @@ def save_show(name, lines):
     Path(name).write_text(SETTINGS + "\n".join(lines) + "\n")
 
 
+def clock(seconds):
+    """A cue's time, as a show file has it."""
+    return f"{int(seconds // 60)}:{seconds % 60:05.2f}"
+
+
 def digest(folder):
     """Identifies a plan. The expected ones came from a planner that mixed every step in full,
     and separate scripts then put back its needless changes and gave each bang one line."""
@@ -48,13 +53,14 @@ def two_busy_hours():
     lines = ["rate 48000", "channels 2", "lamp exit 10 preset 100 safety"]
     lines += [f"lamp l{lamp} 25" for lamp in range(120)]
     for at in range(0, 7200, 6):
-        clock = f"{at // 60}:{at % 60:02}"
         if at % 120 == 0:
-            lines.append(f'{clock} sound M{at} music.raw level {rng.randint(-30, -10)} "Music"')
+            level = rng.randint(-30, -10)
+            lines.append(f'{clock(at)} sound M{at} music.raw level {level} "Music"')
         if at % 12 == 0:
-            lines.append(f'{clock} sound S{at} effect.raw level {rng.randint(-25, 0)} "Effect"')
+            level = rng.randint(-25, 0)
+            lines.append(f'{clock(at)} sound S{at} effect.raw level {level} "Effect"')
         moves = " ".join(f"l{lamp}={rng.randint(0, 100)}" for lamp in rng.sample(range(120), 20))
-        lines.append(f'{clock} light L{at} exit=100 {moves} "Lights"')
+        lines.append(f'{clock(at)} light L{at} exit=100 {moves} "Lights"')
     save_show("busy", lines + ["2:00:00 end"])
 
     planned = run("plan", "busy", "sounds", "busy-out")
@@ -76,7 +82,7 @@ def a_day_of_level_cues():
     lines = ["rate 100", "channels 1", '0:00 sound S1 day.raw "Music"']
     for at in range(5, 86400, 5):
         level, fade = rng.randint(-40, 0), rng.choice([0, 0.5, 2, 8])
-        lines.append(f'{at // 60}:{at % 60:02} level V{at} S1 {level} fade {fade} "Change"')
+        lines.append(f'{clock(at)} level V{at} S1 {level} fade {fade} "Change"')
     save_show("day", lines + ['23:59:58 stop X1 S1 fade 2 "Out"', "24:00:00 end"])
 
     planned = run("plan", "day", "sounds", "day-out")
@@ -93,7 +99,7 @@ def a_day_of_bangs():
     Path("sounds/door.raw").write_bytes(b"@@" * 5)
     lines = ["rate 100", "channels 1"]
     for at in range(0, 8640000, 125):
-        lines.append(f'{at // 6000}:{at % 6000 / 100:05.2f} sound S{at} door.raw "A door slams"')
+        lines.append(f'{clock(at / 100)} sound S{at} door.raw "A door slams"')
     Path("bangs").write_text(SETTINGS.split("allow")[0] + "\n".join(lines) + "\n24:00:00 end\n")
 
     run("plan", "bangs", "sounds", "bangs-out")
@@ -125,7 +131,7 @@ def more_files_than_can_be_open():
     lines = ["rate 48000", "channels 1"]
     for n in range(300):
         Path(f"sounds/{n}.raw").write_bytes((100 * n).to_bytes(2, "little") * 9600)
-        lines.append(f'{n // 60}:{n % 60:02} sound S{n} {n}.raw "Beep"')
+        lines.append(f'{clock(n)} sound S{n} {n}.raw "Beep"')
     save_show("many", lines + ["5:00 end"])
 
     planned = run("plan", "many", "sounds", "many-out")
