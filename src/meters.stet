@@ -1,6 +1,6 @@
 // Takes one measure's readings for a whole show, a piece at a time.
+import ./energies { Energies }
 import ./lines { Line }
-import ./mixer { Energies }
 import ./readings { Measure }
 import ./sound { history }
 import ./surprises { Kind }

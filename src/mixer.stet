@@ -1,6 +1,7 @@
 // Reads a show's sounds from their files and mixes them, on all cores. Most of the time goes in
 // fetching the samples from main memory, so the work is arranged to keep them in the cache.
 import cores
+import ./energies { Energies }
 import ./library { Library }
 import ./mixing { Gain, Samples }
 import ./score { Fader, Passage, Score, Voice }
@@ -119,24 +120,10 @@ pub fn Mixer.map_passages<R: Copy + Owned, E: Copy>(
   results
 }
 
-// The sum of the squares of the mixed samples, at each moment of each passage.
-pub data Energies { passages: [Passage], by_passage: List<List<Int>> }
-  where by_passage.size == passages.size,
-    every i in 0..passages.size { by_passage[i].size == passages[i].span.size() },
-    every i in 1..passages.size { passages[i - 1].span.end <= passages[i].span.start }
-
-// A moment that's in no passage is silent.
-pub spec fn Energies.at(self, moment: Int) -> Int {
-  number = @passages.find_where(each => each.span.start <= moment < each.span.end) else return 0
-  @by_passage[number][moment - @passages[number].span.start]
-}
-
 // Mixes the whole show.
 pub fn Mixer.mix(self, faders: [Fader]) -> Energies {
   mixed = @mix_passages(List.filled_by(@passages.size, number => number), faders)
-  var by_passage = List.filled(@passages.size, List<Int>())
-  for (number, energies) in take mixed { by_passage[number] = energies }
-  Energies { passages: @passages, by_passage }
+  Energies.gather(@passages, mixed)
 }
 
 // Returns the energies of each of these passages, with its number.
@@ -239,32 +226,4 @@ fn Mixer.mix_both(
   }
 
   Remix { span, first: energies.0, second: energies.1 }
-}
-
-// Returns the energy at each moment of a span.
-pub fn Energies.during(self, span: Span) -> List<Int> {
-  claim result.size == span.end - span.start
-  claim every i in 0..result.size { result[i] == @at(span.start + i) }
-
-  proof score.all_in_order(@passages)
-  var energies = List.filled(span.size(), 0)
-  numbers = score.passages_in(@passages, span)
-  for number in numbers.start..numbers.end {
-    invariant every i in 0..energies.size {
-      energies[i]
-        == if number < @passages.size and span.start + i >= @passages[number].span.start {
-          0
-        } else {
-          @at(span.start + i)
-        }
-    }
-
-    whole = @passages[number].span
-    part = whole.within(span)
-    energies[part.start - span.start..part.end - span.start].copy_from(
-      @by_passage[number][part.start - whole.start..part.end - whole.start]
-    )
-  }
-
-  energies
 }

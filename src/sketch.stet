@@ -1,7 +1,8 @@
 // Estimates the sound's levels for any setting of the faders, without reading the files again.
 import parallel
 import ./bounds { Row, Scale, Shift, Tolerance, lanes, larger, smaller }
-import ./mixer { Energies, Mixer }
+import ./energies { Energies }
+import ./mixer { Mixer }
 import ./mixing { Gain, full_gain }
 import ./products { pair_count, pair_number }
 import ./score { Fader, Passage, Voice }
@@ -48,16 +49,9 @@ pub fn make(show: Show, mixer: Mixer, room: Int = usual_room) -> (Energies, Sket
   }
 
   (fitting, others) = sketch.share_room()
-  var by_passage = List.filled(passages.size, List<Int>())
-  for (number, energies) in take sketch.add_tables(mixer, faders, fitting) {
-    by_passage[number] = energies
-  }
-
-  for (number, energies) in take mixer.mix_passages(others, faders) {
-    by_passage[number] = energies
-  }
-
-  (Energies { passages, by_passage }, sketch)
+  var mixed = sketch.add_tables(mixer, faders, fitting)
+  mixed.append(mixer.mix_passages(others, faders))
+  (Energies.gather(passages, mixed), sketch)
 }
 
 // Returns the numbers of the passages whose products fit, and those of the rest. Within the focus,

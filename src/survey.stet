@@ -1,9 +1,10 @@
 // Measures a whole show against the crew's limits.
 import parallel
+import ./energies { Energies }
 import ./light { Rig }
 import ./light_causes
 import ./meters { Meter, Output }
-import ./mixer { Energies, Mixer }
+import ./mixer { Mixer }
 import ./readings { Measure, Thresholds }
 import ./score { Fader }
 import ./shows { Show }
