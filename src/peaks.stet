@@ -24,13 +24,10 @@ simd fn highest(values: [Int]) -> Int {
   top
 }
 
-// Returns the highest value, and the first place where it's found.
 pub fn find(values: [Int]) -> Peak {
   require values.size > 0
   claim never panics
-  claim result.at < values.size and values[result.at] == result.value
-  claim every i in 0..values.size { values[i] <= result.value }
-  claim every i in 0..result.at { values[i] < result.value }
+  claim is_peak_of(values, result)
 
   var value = values[0], at: Size = 0, start: Size = 0
   while start < values.size {
