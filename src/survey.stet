@@ -90,6 +90,9 @@ pub fn Survey.of_mix<E>(
   }
 }
 
+// Making an `Output` checks that the lines are joined, which the proofs of the readings rely on.
+// `Survey.is_of` has to share this call with `of_light`. If it made its own from `rig.lines()`,
+// `Survey.new`'s claim wouldn't be proved.
 fn output_of(rig: Rig) -> Output { rig.lines() }
 
 fn of_light(show: Show) -> (Summary, Summary) {
