@@ -47,9 +47,10 @@
   milder stretch that's still over.
 - A sound is only cut for a loud moment if it adds about a quarter of an equal share, among the most
   sounds that play at once while it plays. For a level cue too, that's over the whole of its sound.
-- Sound and level cues are tried alike, in the order written, and needless change is given back.
+- Sound and level cues are tried alike, in the order written. Needless change is then undone a step
+  at a time.
 - Light cues with the same time are faded alone first, then all together, and only then cut for a
-  jump. Needless fade is given back by each alone, or by all together, but not by just some of them.
+  jump. Needless fade is undone for each alone, or for all together, but not for just some of them.
 - Whole changes are put back last, in the order written. A cue gets back both its level and its fade
   if it can, or else its level, or else its fade. A light cue's lamps go back together.
 - The revised show's `allow` lines are 0, so planning it again only writes a guide.
